@@ -1,0 +1,50 @@
+fn problem_with(row: Str) -> Text {
+  _ = parse<Neighborhood>("name,latitude,longitude,need,car_percent\n{row}\n") catch e {
+    return "{e}"
+  }
+
+  "none"
+}
+
+test "a spreadsheet's export is read" {
+  text = "\u{feff}Supply, Name ,phone,Longitude,Latitude\r\n 40 ,\"Hope, Inc.\",555,-83.5,41\r\n"
+  expect parse<Site>(text)
+    == [Site { name: "Hope, Inc.", latitude: 41.0, longitude: -83.5, supply: 40 }]
+}
+
+test "a file may have no rows, but it needs its header" {
+  expect parse<Site>("name,latitude,longitude,supply\n").is_empty()
+  expect parse<Site>("name,latitude,longitude,need\n") fails MissingColumn { name: "supply" }
+  expect parse<Site>("") fails MissingColumn { name: "name" }
+}
+
+test problem_with {
+  "Elm,90,-180,1000000000,100" => "none"
+  " ,0,0,1,50"                 => "name: can't be blank, on line 2"
+  "Elm,90.1,0,1,50"            => "latitude: must be from -90 to 90, on line 2"
+  "Elm,NaN,0,1,50"             => "latitude: must be from -90 to 90, on line 2"
+  "Elm,0,181,1,50"             => "longitude: must be from -180 to 180, on line 2"
+  "Elm,0,0,-1,50"              => "need: must be from 0 to 1,000,000,000, on line 2"
+  "Elm,0,0,1.5,50"             => "need: must be a whole number, on line 2"
+  "Elm,0,0,1,101"              => "car_percent: must be from 0 to 100, on line 2"
+  "Elm,0,0,1,"                 => "car_percent: is empty, but must be a number, on line 2"
+  "Elm,0,0,1"                  => "a row has a different number of cells than the header, on line 2"
+}
+
+fn split(need: Parcels, car_percent: Percent) -> (Int, Int) {
+  place = Neighborhood { name: "Elm", latitude: 0.0, longitude: 0.0, need, car_percent }
+  (place.need_of(:walk), place.need_of(:drive))
+}
+
+test split {
+  100, 70.0          => (30, 70)
+  100, 0.0           => (100, 0)
+  100, 100.0         => (0, 100)
+  1, 50.0            => (1, 0)
+  1_000_000_000, 0.0 => (1_000_000_000, 0)
+}
+
+test "walkers and drivers have all of the need between them" (need: Parcels, cars: Percent) {
+  (walking, driving) = split(need, cars)
+  expect walking + driving == need
+}

@@ -1,0 +1,142 @@
+// Weighs everyone who needs food against a site, with vector instructions.
+//
+// Groups are sorted so that neighbors are side by side, and cut into tiles. A tile has a row for
+// each quantity and a lane for each group, and is skipped whole if the site is too far from it.
+// Lanes are F64 because an F32 would blur the travel limit by about a meter.
+import ./apportion { Bid, max_weight }
+import ./globe { Point }
+import ./places { Neighborhood, Parcels }
+import ./travel { Mode, Travel }
+
+const lanes = 16
+
+type Row = [F64; lanes]
+
+// The households of one neighborhood that travel in one way.
+pub data Group { neighborhood: Size, mode: Mode, need: Parcels }
+
+// Lanes past the last group have no need, so they never compete.
+data Tile { x: Row, y: Row, z: Row, need: Row, range_squared: Row, inverse_range_squared: Row }
+
+// A box around a tile's groups, and the longest of their ranges.
+data Bounds { low: Point, high: Point, range_squared: F64 }
+
+// Group `i` is in lane `i % lanes` of tile `i / lanes`. Groups with no need are left out.
+pub type Demand { pub readonly groups: List<Group>, tiles: List<Tile>, bounds: List<Bounds> }
+
+pub fn Demand.new(neighborhoods: [Neighborhood], limits: Travel) -> Demand {
+  keys = neighborhoods.map(z_order)
+  var order = List.filled_by(neighborhoods.size, i => i)
+  order.sort_by_int(i => keys[i])
+
+  var groups = List<Group>()
+  for mode in Mode.all {
+    for neighborhood in order {
+      need = neighborhoods[neighborhood].need_of(mode)
+      if need > 0 { groups.push(Group { neighborhood, mode, need }) }
+    }
+  }
+
+  points = neighborhoods.map(neighborhood => neighborhood.point())
+  tiles = groups.chunks(lanes).map(members => Tile.new(members, points, limits))
+  bounds = groups.chunks(lanes).map(members => Bounds.new(members, points, limits))
+  Demand { groups, tiles, bounds }
+}
+
+// Interleaves the bits of the latitude and longitude, so that close places tend to have close keys.
+fn z_order(place: Neighborhood) -> Int {
+  row = ((place.latitude + 90.0) * 2048.0).to_int() else panic("a latitude is finite")
+  column = ((place.longitude + 180.0) * 2048.0).to_int() else panic("a longitude is finite")
+  var key = 0
+  for bit in reverse 0..20 {
+    key = key * 4 + ((row >> bit) & 1) * 2 + ((column >> bit) & 1)
+  }
+
+  key
+}
+
+fn row_of<T>(items: [T], value: fn(T) -> F64) -> Row {
+  var row = [0.0; lanes]
+  for lane, item in items { row[lane] = value(item) }
+  row
+}
+
+fn Tile.new(groups: [Group], points: [Point], limits: Travel) -> Tile {
+  range_squared = row_of(groups, group => limits.range_squared(group.mode))
+  Tile {
+    x: row_of(groups, group => points[group.neighborhood].x),
+    y: row_of(groups, group => points[group.neighborhood].y),
+    z: row_of(groups, group => points[group.neighborhood].z),
+    need: row_of(groups, group => F64(group.need)),
+    range_squared,
+    inverse_range_squared: row_of(range_squared[..groups.size], range => 1.0 / range),
+  }
+}
+
+fn Bounds.new(groups: [Group], points: [Point], limits: Travel) -> Bounds {
+  var low = points[groups[0].neighborhood], high = low, range_squared = 0.0
+  for group in groups {
+    Point { x, y, z } = points[group.neighborhood]
+    low = Point { x: min(low.x, x), y: min(low.y, y), z: min(low.z, z) }
+    high = Point { x: max(high.x, x), y: max(high.y, y), z: max(high.z, z) }
+    range_squared = max(range_squared, limits.range_squared(group.mode))
+  }
+
+  Bounds { low, high, range_squared }
+}
+
+// This needs no margin for rounding, as long as it measures a chord just as `Tile.pulls` does.
+inline fn Bounds.may_reach(self, site: Point) -> Bool {
+  nearest = Point {
+    x: site.x.clamp(@low.x, @high.x),
+    y: site.y.clamp(@low.y, @high.y),
+    z: site.z.clamp(@low.z, @high.z),
+  }
+
+  nearest.chord_squared(site) < @range_squared
+}
+
+// A group's pull on a site is its need times the weight of its trip there.
+inline fn Tile.pulls(self, site: Point) -> Row {
+  var pulls = [0.0; lanes]
+  for k in 0..lanes {
+    chord_squared = Point { x: @x[k], y: @y[k], z: @z[k] }.chord_squared(site)
+    pulls[k] = @need[k] * travel.weight(chord_squared, @range_squared[k], @inverse_range_squared[k])
+  }
+
+  pulls
+}
+
+// The tiles that may have a group in reach of a site, and the total of their pulls.
+data Catchment { tiles: List<Int>, pull: F64 }
+
+simd fn Demand.catchment(self, site: Point) -> Catchment {
+  var tiles = List<Int>(), totals = [0.0; lanes]
+  for index, bounds in @bounds {
+    if bounds.may_reach(site) { tiles.push(index) }
+  }
+
+  for index in tiles {
+    pulls = @tiles[index].pulls(site)
+    for k in 0..lanes { totals[k] += pulls[k] }
+  }
+
+  Catchment { tiles, pull: totals.sum() }
+}
+
+// A bid from each group that can reach the site. Weights are rounded up, so that none is lost.
+pub simd fn Demand.bids(self, site: Point) -> List<Bid> {
+  catchment = @catchment(site)
+  scale = F64(max_weight - 1) / catchment.pull
+  var bids = List<Bid>()
+  bids.reserve(catchment.tiles.size * lanes)
+  for index in catchment.tiles {
+    for lane, pull in @tiles[index].pulls(site) {
+      if pull == 0.0 { continue }
+      weight = (pull * scale).to_int(0, max_weight - 1) else panic("a pull is part of the total")
+      bids.push(Bid { group: u32(index * lanes + lane), weight: weight + 1 })
+    }
+  }
+
+  bids
+}

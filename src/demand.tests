@@ -1,0 +1,43 @@
+import ./places { Site }
+import ./plain
+
+test "the bidders and their weights are those of the plain version" (seed: u64) {
+  region = plain.any_region(seed)
+  demand = Demand(region.homes, region.limits)
+  for pantry in region.pantries {
+    expected = plain.shares(region.homes, pantry, region.limits)
+    bids = demand.bids(pantry.point())
+    total = F64(bids.sum(bid => bid.weight))
+    expect bids.size == expected.count(share => share > 0.0)
+    for bid in bids {
+      group = demand.groups[bid.group]
+      share = expected[plain.slot(group.neighborhood, group.mode)]
+      expect share > 0.0
+      expect (F64(bid.weight) / total).is_near(share, 1e-4)
+    }
+  }
+}
+
+// The ways of reaching a site that is this far north of a neighborhood.
+fn modes_at(meters: F64) -> List<Mode> {
+  home = Neighborhood { name: "Elm", latitude: 41.0, longitude: -83.0, need: 2, car_percent: 50.0 }
+  demand = Demand([home], plain.usual_travel)
+  site = Point.at(41.0 + meters / 111_195.080_23, -83.0)
+  demand.bids(site).map(bid => demand.groups[bid.group].mode)
+}
+
+// Twenty minutes is 1,153.846 m on foot and 10,256.410 m by car.
+test "the limits hold to the millimeter" {
+  expect modes_at(0.0) == [:walk, :drive]
+  expect modes_at(1153.845) == [:walk, :drive]
+  expect modes_at(1153.847) == [:drive]
+  expect modes_at(10_256.409) == [:drive]
+  expect modes_at(10_256.411) == []
+}
+
+test "every group bids once, however full the last tile is" {
+  count = each(0..=2 * lanes + 1)
+  home = Neighborhood { name: "Elm", latitude: 0.0, longitude: 0.0, need: 1, car_percent: 0.0 }
+  bids = Demand(List.filled(count, home), plain.usual_travel).bids(home.point())
+  expect bids.map(bid => Int(bid.group)) == List.filled_by(count, i => i)
+}

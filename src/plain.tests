@@ -1,0 +1,90 @@
+// The plain version of the calculation, and generated regions to compare the two on. It takes each
+// pair in turn, in minutes, by the haversine formula, and calls none of the program's code.
+import random
+import ./places { Neighborhood, Site }
+import ./travel { Limit, Mode, Travel }
+
+pub const usual_travel = Travel {
+  walk: Limit { minutes: 20.0, km_per_hour: 4.5 },
+  drive: Limit { minutes: 20.0, km_per_hour: 40.0 },
+  detour: 1.3,
+}
+
+fn kilometers(home: Neighborhood, site: Site) -> F64 {
+  north = ((site.latitude - home.latitude).to_radians() / 2.0).sin()
+  east = ((site.longitude - home.longitude).to_radians() / 2.0).sin()
+  narrowing = home.latitude.to_radians().cos() * site.latitude.to_radians().cos()
+  2.0 * 6371.0088 * (north * north + narrowing * east * east).sqrt().asin()
+}
+
+// The time that a trip takes, as a fraction of the limit.
+pub fn trip(home: Neighborhood, mode: Mode, site: Site, limits: Travel) -> F64 {
+  limit = if mode is :walk { limits.walk } else { limits.drive }
+  kilometers(home, site) * limits.detour / limit.km_per_hour * 60.0 / limit.minutes
+}
+
+pub fn need(home: Neighborhood, mode: Mode) -> F64 {
+  walking = (F64(home.need) * (100.0 - home.car_percent) / 100.0 + 0.5).floor()
+  if mode is :walk { walking } else { F64(home.need) - walking }
+}
+
+// The position of a neighborhood's walkers or drivers in the result of `shares`.
+pub fn slot(neighborhood: Int, mode: Mode) -> Int { neighborhood * 2 + Int(mode) }
+
+// Everyone's part of a site's supply, from 0 to 1.
+pub fn shares(homes: [Neighborhood], site: Site, limits: Travel) -> List<F64> {
+  var pulls = List<F64>()
+  for home in homes {
+    for mode in Mode.all {
+      time = trip(home, mode, site, limits)
+      pulls.push(if time < 1.0 { need(home, mode) * (1.0 - time * time).powi(2) } else { 0.0 })
+    }
+  }
+
+  total = pulls.sum()
+  pulls.map(pull => if pull > 0.0 { pull / total } else { 0.0 })
+}
+
+pub data Region {
+  homes: List<Neighborhood>,
+  pantries: List<Site>,
+  stops: List<Site>,
+  limits: Travel,
+}
+
+// A square of `degrees` on each side, from its northwest corner.
+data Area { north: F64, west: F64, degrees: F64 }
+
+fn Area.any_site(self, edit rng: random.Rng) -> Site {
+  east = @west + rng.float() * @degrees
+  Site {
+    name: "Site",
+    latitude: @north - rng.float() * @degrees,
+    longitude: if east > 180.0 { east - 360.0 } else { east },
+    supply: any_amount(edit rng),
+  }
+}
+
+fn Area.any_home(self, edit rng: random.Rng) -> Neighborhood {
+  Site { latitude, longitude, supply, .. } = @any_site(edit rng)
+  car_percent = [0.0, 100.0, 50.0, rng.float() * 100.0][rng.below(4)]
+  Neighborhood { name: "Home", latitude, longitude, need: supply, car_percent }
+}
+
+fn any_amount(edit rng: random.Rng) -> Int {
+  if rng.chance(0.004) { 1_000_000_000 } else { rng.below([3, 50, 2000][rng.below(3)]) }
+}
+
+// From a few blocks to a state, in places that include the date line and the North Pole.
+pub fn any_region(seed: u64) -> Region {
+  var rng = random.new(seed)
+  (north, west) = [(41.0, -83.0), (0.01, -0.01), (-17.0, 179.99), (90.0, 0.0)][rng.below(4)]
+  area = Area { north, west, degrees: [0.02, 0.1, 0.4, 2.0][rng.below(4)] }
+  drive = Limit { minutes: 5.0 + rng.float() * 55.0, km_per_hour: 20.0 + rng.float() * 80.0 }
+  Region {
+    homes: List.filled_by(rng.below(150), _ => area.any_home(edit rng)),
+    pantries: List.filled_by(rng.below(30), _ => area.any_site(edit rng)),
+    stops: List.filled_by(rng.below(10), _ => area.any_site(edit rng)),
+    limits: Travel { ..usual_travel, drive, detour: 1.0 + rng.float() },
+  }
+}

@@ -4,14 +4,31 @@ import csv
 import io
 import system
 import ./places { Neighborhood, Site }
+import ./study { Study }
+import ./summary
+import ./travel { Detour, Limit, Minutes, Speed, Travel }
 
 // Measures how much pantry food each neighborhood can reach.
 data Options {
-  neighborhoods: cli.File,  // a CSV file of name, latitude, longitude, need, car_percent
-  pantries: cli.File,       // a CSV file of name, latitude, longitude, supply
+  neighborhoods: cli.File,        // a CSV file of name, latitude, longitude, need, car_percent
+  pantries: cli.File,             // a CSV file of name, latitude, longitude, supply
+  walk_minutes: Minutes = 20.0,   // the travel limit for households without a car
+  walk_speed: Speed = 4.5,        // their speed, in km/h
+  drive_minutes: Minutes = 20.0,  // the travel limit for households with a car
+  drive_speed: Speed = 40.0,      // their speed, in km/h
+  detour: Detour = 1.3,           // a trip's length by street, over its length in a straight line
+  top: Size = 10,                 // how many rows to print in each table
 }
 
 Options is cli.Cli { neighborhoods as "NEIGHBORHOODS", pantries as "PANTRIES" }
+
+fn Options.travel(self) -> Travel {
+  Travel {
+    walk: Limit { minutes: @walk_minutes, km_per_hour: @walk_speed },
+    drive: Limit { minutes: @drive_minutes, km_per_hour: @drive_speed },
+    detour: @detour,
+  }
+}
 
 // Each case holds the message for the user.
 type Failure = bad_input(Text) | write_failed(Text)
@@ -24,8 +41,9 @@ fn read_places<T: csv.Csv + Owned>(file: cli.File) -> List<T> {
 fn run(options: Options) {
   neighborhoods = read_places<Neighborhood>(options.neighborhoods)
   pantries = read_places<Site>(options.pantries)
-  summary = "{neighborhoods.size} neighborhoods, {pantries.size} pantries\n"
-  io.with_stdout(add => add(summary)) catch e { fail Failure.write_failed("{e.unquoted()}") }
+  study = Study(neighborhoods, pantries, options.travel())
+  report = summary.render(study, options.top)
+  io.with_stdout(add => add(report)) catch e { fail Failure.write_failed("{e.unquoted()}") }
 }
 
 fn report_error(exit_code: u8, message: Str) -> u8 {

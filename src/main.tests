@@ -29,9 +29,55 @@ fn refusal(message: Str) -> CommandResult {
   CommandResult { exit_code: 2, stderr: "pantrymap: {message}\n" }
 }
 
-test "both files are read" with scenarios {
+test "the summary has the totals, the shortfalls and the stranded supply" with scenarios {
+  expected = """
+    Parcels a week, for 4 neighborhoods and 2 pantries
+    Needed                 500
+    Supplied               270
+    Allocated              200
+    Allocated beyond need    0
+    Unmet                  300
+    Unmet without a car    205
+
+    Largest shortfalls  Need  Allocated  Unmet  Without a car
+    Docks                300        150    150             75
+    Ridge                 80          0     80             80
+    Mill                 100         50     50             50
+    Farms                 20          0     20              0
+
+    Pantries nobody in need can reach  Supply
+    Depot                                  70
+
+    """
   with_tool(() => {
-    expect run_command("n.csv p.csv") == CommandResult { stdout: "4 neighborhoods, 2 pantries\n" }
+    expect run_command("n.csv p.csv") == CommandResult { stdout: expected }
+  })
+}
+
+// The words of the line that starts with `name`.
+fn printed_row(arguments: Str, name: Str) -> Text {
+  output = run_command(arguments).stdout
+  lines = output.lines()
+  line = lines.first_where(each_line => each_line.starts_with(name)) else return "missing"
+  line.words().list().join(" ")
+}
+
+test "each travel option changes who can reach a pantry" with scenarios {
+  with_tool(() => {
+    expect printed_row("n.csv p.csv --walk-minutes 200", "Ridge") == "Ridge 80 21 59 59"
+    expect printed_row("n.csv p.csv --walk-speed 45", "Ridge") == "Ridge 80 21 59 59"
+    expect printed_row("n.csv p.csv --walk-speed 45 --detour 3", "Ridge") == "Ridge 80 0 80 80"
+    expect printed_row("n.csv p.csv --drive-minutes 400", "Farms") == "Farms 20 5 15 0"
+    expect printed_row("n.csv p.csv --drive-minutes 200 --drive-speed 80", "Farms")
+      == "Farms 20 5 15 0"
+    expect run_command("n.csv p.csv --walk-speed 0").exit_code == 2
+  })
+}
+
+test "a table that's cut short says so" with scenarios {
+  with_tool(() => {
+    expect printed_row("n.csv p.csv --top 1", "and") == "and 3 more"
+    expect printed_row("n.csv p.csv --top 1", "Ridge") == "missing"
   })
 }
 

@@ -1,0 +1,60 @@
+// The report for the terminal.
+import unicode { Align }
+import ./study { Study }
+
+// Each table lists at most `top` rows.
+pub fn render(study: Study, top: Size) -> Text {
+  totals(study) + shortfalls(study, top) + stranded_pantries(study, top)
+}
+
+fn totals(study: Study) -> Text {
+  total = study.access.total
+  lines = [
+    ("Needed", total.need),
+    ("Supplied", study.pantries.sum(pantry => pantry.supply)),
+    ("Allocated", total.received),
+    ("Allocated beyond need", total.received - (total.need - total.unmet)),
+    ("Unmet", total.unmet),
+    ("Unmet without a car", total.unmet_without_car),
+  ]
+
+  var rows = List<List<Text>>()
+  for (label, parcels) in lines { rows.push([label, parcels.with_commas()]) }
+  neighborhoods = study.neighborhoods.size.with_noun("neighborhood", "neighborhoods")
+  pantries = study.pantries.size.with_noun("pantry", "pantries")
+  "Parcels a week, for {neighborhoods} and {pantries}\n{unicode.format_table(rows, [:left, :right])}"
+}
+
+fn shortfalls(study: Study, top: Size) -> Text {
+  tallies = study.access.tallies
+  var short = List.filled_by(tallies.size, i => i).filter(i => tallies[i].unmet > 0)
+  short.sort_by_int(i => -tallies[i].unmet)
+  section(["Largest shortfalls", "Need", "Allocated", "Unmet", "Without a car"], short, top, i => [
+    study.neighborhoods[i].name,
+    tallies[i].need.with_commas(),
+    tallies[i].received.with_commas(),
+    tallies[i].unmet.with_commas(),
+    tallies[i].unmet_without_car.with_commas(),
+  ])
+}
+
+fn stranded_pantries(study: Study, top: Size) -> Text {
+  stranded = List
+    .filled_by(study.pantries.size, i => i)
+    .filter(i => study.pantries[i].supply > 0 and study.access.grants[i].is_empty())
+  section(["Pantries nobody in need can reach", "Supply"], stranded, top, i => [
+    study.pantries[i].name,
+    study.pantries[i].supply.with_commas(),
+  ])
+}
+
+// A table of the first `top` items, with a column of names and then columns of numbers.
+fn section<T>(take header: List<Text>, items: [T], top: Size, cells: fn(T) -> List<Text>) -> Text {
+  if items.is_empty() { return "" }
+  var alignments = List.filled(header.size, Align.right)
+  alignments[0] = :left
+  var rows: List<List<Text>> = [header]
+  for item in items.first_items(top) { rows.push(cells(item)) }
+  rest = if items.size > top { "and {(items.size - top).with_commas()} more\n" } else { "" }
+  "\n{unicode.format_table(rows, alignments)}{rest}"
+}

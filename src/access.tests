@@ -1,31 +1,23 @@
-import ./places { Neighborhood, Parcels, Percent }
-import ./plain
-
-fn home(latitude: F64, need: Parcels, car_percent: Percent) -> Neighborhood {
-  Neighborhood { name: "Home", latitude, longitude: -83.0, need, car_percent }
-}
-
-fn pantry(latitude: F64, supply: Parcels) -> Site {
-  Site { name: "Pantry", latitude, longitude: -83.0, supply }
-}
+import ./places { Neighborhood }
+import ./plain { home_at, site_at }
 
 fn tallies_of(homes: [Neighborhood], pantries: [Site]) -> List<Tally> {
   measure(Demand(homes, plain.usual_travel), homes.size, pantries).tallies
 }
 
 test "living beside a pantry means little if thousands rely on it" {
-  near = home(41.0, 100, 0.0)
-  expect tallies_of([near], [pantry(41.0, 100)])[0].received == 100
-  expect tallies_of([near, home(41.01, 5000, 100.0)], [pantry(41.0, 100)])[0].received == 2
+  near = home_at(41.0, 100, 0.0)
+  expect tallies_of([near], [site_at(41.0, 100)])[0].received == 100
+  expect tallies_of([near, home_at(41.01, 5000, 100.0)], [site_at(41.0, 100)])[0].received == 2
 }
 
 test "the drivers' surplus doesn't hide the walkers' shortfall" {
-  expect tallies_of([home(41.05, 100, 70.0)], [pantry(41.0, 500)])
+  expect tallies_of([home_at(41.05, 100, 70.0)], [site_at(41.0, 500)])
     == [Tally { need: 100, received: 500, unmet: 30, unmet_without_car: 30 }]
 }
 
 test "a neighborhood with no need takes nothing" {
-  expect tallies_of([home(41.0, 0, 50.0)], [pantry(41.0, 500)]) == [Tally {}]
+  expect tallies_of([home_at(41.0, 0, 50.0)], [site_at(41.0, 500)]) == [Tally {}]
 }
 
 test "each pantry gives out its supply, fairly, to those within their limit" (seed: u64) {

@@ -140,3 +140,45 @@ pub simd fn Demand.bids(self, site: Point) -> List<Bid> {
 
   bids
 }
+
+// A tile's unmet need, in parcels and as a fraction of each group's need.
+data TileShortfall { parcels: Row, fraction: Row }
+
+// Every group's unmet need, laid out like the tiles.
+pub type Shortfalls { tiles: List<TileShortfall> }
+
+pub fn Demand.shortfalls(self, unmet: [Size]) -> Shortfalls {
+  require unmet.size == @groups.size
+
+  groups = List.filled_by(unmet.size, i => i)
+  tiles = groups.chunks(lanes).map(members => TileShortfall {
+    parcels: row_of(members, i => F64(unmet[i])),
+    fraction: row_of(members, i => F64(unmet[i]) / F64(@groups[i].need)),
+  })
+
+  Shortfalls { tiles }
+}
+
+// `removed` is the unmet need that a new site would meet. `severity` is the fraction of need that's
+// unmet today, averaged over whoever would get its parcels.
+pub data Relief { removed: F64, severity: F64 }
+
+// A new site changes nobody's share of the other sites, so only its own supply is divided here.
+pub simd fn Demand.relief(self, site: Point, supply: Parcels, shortfalls: Shortfalls) -> Relief {
+  catchment = @catchment(site)
+  if catchment.pull == 0.0 { return Relief { removed: 0.0, severity: 0.0 } }
+
+  parcels_per_pull = F64(supply) / catchment.pull
+  var removed = [0.0; lanes], severity = [0.0; lanes]
+  for index in catchment.tiles {
+    pulls = @tiles[index].pulls(site)
+    unmet = shortfalls.tiles[index]
+    for k in 0..lanes {
+      share = pulls[k] * parcels_per_pull
+      removed[k] += if share < unmet.parcels[k] { share } else { unmet.parcels[k] }
+      severity[k] += pulls[k] * unmet.fraction[k]
+    }
+  }
+
+  Relief { removed: removed.sum(), severity: severity.sum() / catchment.pull }
+}

@@ -8,16 +8,17 @@ import ./study { Study }
 import ./summary
 import ./travel { Detour, Limit, Minutes, Speed, Travel }
 
-// Measures how much pantry food each neighborhood can reach.
+// Measures how much pantry food each neighborhood can reach, and ranks proposed mobile stops.
 data Options {
-  neighborhoods: cli.File,        // a CSV file of name, latitude, longitude, need, car_percent
-  pantries: cli.File,             // a CSV file of name, latitude, longitude, supply
-  walk_minutes: Minutes = 20.0,   // the travel limit for households without a car
-  walk_speed: Speed = 4.5,        // their speed, in km/h
+  neighborhoods: cli.File,  // a CSV file of name, latitude, longitude, need, car_percent
+  pantries: cli.File,  // a CSV file of name, latitude, longitude, supply
+  stops: cli.File?,  // proposed mobile stops to rank, with the same columns as PANTRIES
+  walk_minutes: Minutes = 20.0,  // the travel limit for households without a car
+  walk_speed: Speed = 4.5,  // their speed, in km/h
   drive_minutes: Minutes = 20.0,  // the travel limit for households with a car
-  drive_speed: Speed = 40.0,      // their speed, in km/h
-  detour: Detour = 1.3,           // a trip's length by street, over its length in a straight line
-  top: Size = 10,                 // how many rows to print in each table
+  drive_speed: Speed = 40.0,  // their speed, in km/h
+  detour: Detour = 1.3,  // a trip's length by street, over its length in a straight line
+  top: Size = 10,  // how many rows to print in each table
 }
 
 Options is cli.Cli { neighborhoods as "NEIGHBORHOODS", pantries as "PANTRIES" }
@@ -41,7 +42,8 @@ fn read_places<T: csv.Csv + Owned>(file: cli.File) -> List<T> {
 fn run(options: Options) {
   neighborhoods = read_places<Neighborhood>(options.neighborhoods)
   pantries = read_places<Site>(options.pantries)
-  study = Study(neighborhoods, pantries, options.travel())
+  proposals = if options.stops is some(file) { read_places<Site>(file) } else { List<Site>() }
+  study = Study(neighborhoods, pantries, proposals, options.travel())
   report = summary.render(study, options.top)
   io.with_stdout(add => add(report)) catch e { fail Failure.write_failed("{e.unquoted()}") }
 }

@@ -16,11 +16,17 @@ const pantries = """
   Depot,45.00,-83,70
   """
 
+const proposals = """
+  name,latitude,longitude,supply
+  Grange,42.00,-83,60
+  School,41.05,-83,60
+  """
+
 fn with_tool(scene: fn()) {
   scenarios.run(
     main,
     autostart: false,
-    files: [("n.csv", neighborhoods), ("p.csv", pantries)],
+    files: [("n.csv", neighborhoods), ("p.csv", pantries), ("s.csv", proposals)],
     scene,
   )
 }
@@ -51,6 +57,19 @@ test "the summary has the totals, the shortfalls and the stranded supply" with s
     """
   with_tool(() => {
     expect run_command("n.csv p.csv") == CommandResult { stdout: expected }
+  })
+}
+
+test "stops are ranked at the end of the summary" with scenarios {
+  expected = """
+    Best mobile stops  Supply  Unmet need removed  Severity
+    1. School              60                60.0     75.8%
+    2. Grange              60                20.0    100.0%
+
+    """
+  with_tool(() => {
+    expect run_command("n.csv p.csv --stops s.csv").stdout
+      == "{run_command("n.csv p.csv").stdout}\n{expected}"
   })
 }
 

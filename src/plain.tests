@@ -1,7 +1,7 @@
 // The plain version of the calculation, and generated regions to compare the two on. It takes each
 // pair in turn, in minutes, by the haversine formula, and calls none of the program's code.
 import random
-import ./places { Neighborhood, Site }
+import ./places { Neighborhood, Parcels, Percent, Site }
 import ./travel { Limit, Mode, Travel }
 
 pub const usual_travel = Travel {
@@ -43,6 +43,15 @@ pub fn shares(homes: [Neighborhood], site: Site, limits: Travel) -> List<F64> {
 
   total = pulls.sum()
   pulls.map(pull => if pull > 0.0 { pull / total } else { 0.0 })
+}
+
+// Places on one meridian, where 0.01 degrees is 1.1 km.
+pub fn home_at(latitude: F64, need: Parcels, car_percent: Percent) -> Neighborhood {
+  Neighborhood { name: "Home", latitude, longitude: -83.0, need, car_percent }
+}
+
+pub fn site_at(latitude: F64, supply: Parcels) -> Site {
+  Site { name: "Site", latitude, longitude: -83.0, supply }
 }
 
 pub data Region {

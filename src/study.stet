@@ -2,12 +2,26 @@
 import ./access { Access }
 import ./demand { Demand }
 import ./places { Neighborhood, Site }
+import ./stops { Score }
 import ./travel { Travel }
 
-pub data Study { neighborhoods: [Neighborhood], pantries: [Site], demand: Demand, access: Access }
+pub data Study {
+  neighborhoods: [Neighborhood],
+  pantries: [Site],
+  proposals: [Site],
+  demand: Demand,
+  access: Access,
+  ranking: List<Score>,
+}
 
-pub fn Study.new(neighborhoods: [Neighborhood], pantries: [Site], limits: Travel) -> Study {
+pub fn Study.new(
+  neighborhoods: [Neighborhood],
+  pantries: [Site],
+  proposals: [Site],
+  limits: Travel,
+) -> Study {
   demand = Demand(neighborhoods, limits)
-  measured = access.measure(demand, neighborhoods.size, pantries)
-  Study { neighborhoods, pantries, demand, access: measured }
+  today = access.measure(demand, neighborhoods.size, pantries)
+  ranking = stops.rank(demand, today.shortfalls, proposals)
+  Study { neighborhoods, pantries, proposals, demand, access: today, ranking }
 }

@@ -4,7 +4,7 @@ import ./study { Study }
 
 // Each table lists at most `top` rows.
 pub fn render(study: Study, top: Size) -> Text {
-  totals(study) + shortfalls(study, top) + stranded_pantries(study, top)
+  totals(study) + shortfalls(study, top) + stranded_pantries(study, top) + best_stops(study, top)
 }
 
 fn totals(study: Study) -> Text {
@@ -46,6 +46,20 @@ fn stranded_pantries(study: Study, top: Size) -> Text {
     study.pantries[i].name,
     study.pantries[i].supply.with_commas(),
   ])
+}
+
+fn best_stops(study: Study, top: Size) -> Text {
+  places = List.filled_by(study.ranking.size, i => i)
+  section(["Best mobile stops", "Supply", "Unmet need removed", "Severity"], places, top, i => {
+    score = study.ranking[i]
+    stop = study.proposals[score.stop]
+    [
+      "{i + 1}. {stop.name}",
+      stop.supply.with_commas(),
+      score.removed.text().with_commas(),
+      "{score.severity_percent}%",
+    ]
+  })
 }
 
 // A table of the first `top` items, with a column of names and then columns of numbers.

@@ -1,0 +1,59 @@
+import ./access
+import ./places { Neighborhood }
+import ./plain { home_at, site_at }
+
+fn ranking(homes: [Neighborhood], pantries: [Site], stops: [Site]) -> Text {
+  demand = Demand(homes, plain.usual_travel)
+  scores = rank(demand, access.measure(demand, homes.size, pantries).shortfalls, stops)
+  scores.map(score => "{score.stop}: {score.removed}").join(", ")
+}
+
+test "parcels count only where they're needed" {
+  homes = [home_at(41.0, 1000, 0.0), home_at(42.0, 30, 0.0), home_at(43.0, 500, 0.0)]
+  stops = [site_at(41.0, 100), site_at(44.0, 100), site_at(42.0, 100), site_at(43.0, 100)]
+  expect ranking(homes, [site_at(41.0, 1000)], stops) == "3: 100.0, 2: 30.0, 0: 0.0, 1: 0.0"
+}
+
+test "people who have enough still compete for a stop" {
+  homes = [home_at(41.05, 100, 75.0)]
+  expect ranking(homes, [site_at(41.0, 75)], [site_at(41.05, 10)]) == "0: 2.5"
+}
+
+test "a tie goes to the stop whose people are worse off, and then to the one listed first" {
+  homes = [home_at(41.0, 700, 30.0), home_at(42.0, 300, 70.0)]
+  stops = [site_at(41.0, 10), site_at(42.0, 10), site_at(42.001, 10)]
+  expect ranking(homes, [site_at(41.0, 350)], stops) == "1: 10.0, 2: 10.0, 0: 10.0"
+}
+
+test "scores agree with the plain version" (seed: u64) {
+  region = plain.any_region(seed)
+  demand = Demand(region.homes, region.limits)
+  today = access.measure(demand, region.homes.size, region.pantries)
+  for score in rank(demand, today.shortfalls, region.stops) {
+    stop = region.stops[score.stop]
+    shares = plain.shares(region.homes, stop, region.limits)
+    var removed = 0.0, severity = 0.0
+    for i, group in demand.groups {
+      share = shares[plain.slot(group.neighborhood, group.mode)]
+      removed += min(share * F64(stop.supply), F64(today.shortfalls[i]))
+      severity += share * F64(today.shortfalls[i]) / F64(group.need)
+    }
+
+    expect (F64(score.removed.units) / 10.0).is_near(removed, 0.05 + 1e-4 * F64(stop.supply))
+    expect (F64(score.severity_percent.units) / 1000.0).is_near(severity, 0.0006)
+    expect 0 <= score.removed.units <= 10 * min(stop.supply, today.total.unmet)
+  }
+}
+
+test "opening a stop as a pantry removes what its score says, give or take rounding" (seed: u64) {
+  region = plain.any_region(seed)
+  demand = Demand(region.homes, region.limits)
+  today = access.measure(demand, region.homes.size, region.pantries)
+  for score in rank(demand, today.shortfalls, region.stops.first_items(3)) {
+    stop = region.stops[score.stop]
+    opened = access.measure(demand, region.homes.size, region.pantries + [stop])
+    removed = today.total.unmet - opened.total.unmet
+    rounding = F64(demand.bids(stop.point()).size) + 1e-6 * F64(stop.supply)
+    expect (F64(score.removed.units) / 10.0).is_near(F64(removed), rounding)
+  }
+}

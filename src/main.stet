@@ -3,7 +3,9 @@ import cli
 import csv
 import io
 import system
+import ./map
 import ./places { Neighborhood, Site }
+import ./sheets
 import ./study { Study }
 import ./summary
 import ./travel { Detour, Limit, Minutes, Speed, Travel }
@@ -13,6 +15,7 @@ data Options {
   neighborhoods: cli.File,  // a CSV file of name, latitude, longitude, need, car_percent
   pantries: cli.File,  // a CSV file of name, latitude, longitude, supply
   stops: cli.File?,  // proposed mobile stops to rank, with the same columns as PANTRIES
+  out: cli.File?,  // a folder to save the map and the full results in
   walk_minutes: Minutes = 20.0,  // the travel limit for households without a car
   walk_speed: Speed = 4.5,  // their speed, in km/h
   drive_minutes: Minutes = 20.0,  // the travel limit for households with a car
@@ -21,7 +24,9 @@ data Options {
   top: Size = 10,  // how many rows to print in each table
 }
 
-Options is cli.Cli { neighborhoods as "NEIGHBORHOODS", pantries as "PANTRIES" }
+Options is cli.Cli {
+  neighborhoods as "NEIGHBORHOODS", pantries as "PANTRIES", out as "--out FOLDER"
+}
 
 fn Options.travel(self) -> Travel {
   Travel {
@@ -39,11 +44,50 @@ fn read_places<T: csv.Csv + Owned>(file: cli.File) -> List<T> {
   places.parse<T>(text) catch e { fail Failure.bad_input("{file.text()}: {e}") }
 }
 
+table Output  | file_name: Str {
+  access      | "access.csv"
+  allocations | "allocations.csv"
+  ranking     | "ranking.csv"
+  map         | "map.svg"
+}
+
+fn Output.render(self, study: Study) -> Text {
+  match self {
+    :access => sheets.access(study)
+    :allocations => sheets.allocations(study)
+    :ranking => sheets.ranking(study)
+    :map => map.render(study)
+  }
+}
+
+fn would_overwrite(folder: Path, input: cli.File) -> Bool {
+  Output.all.any(output => io.is_same_file("{folder}/{output.file_name}", input.path()))
+}
+
+// Every file is written each time, so that none is left over from an earlier run.
+fn save_results(study: Study, folder: Path, inputs: [cli.File?]) {
+  for input in inputs {
+    if input is some(file) and would_overwrite(folder, file) {
+      fail Failure.bad_input("{file.text()}: the results would overwrite this input")
+    }
+  }
+
+  io.make_folders(folder)
+  for output in Output.all { io.save("{folder}/{output.file_name}", output.render(study)) }
+}
+
 fn run(options: Options) {
   neighborhoods = read_places<Neighborhood>(options.neighborhoods)
   pantries = read_places<Site>(options.pantries)
   proposals = if options.stops is some(file) { read_places<Site>(file) } else { List<Site>() }
   study = Study(neighborhoods, pantries, proposals, options.travel())
+  if options.out is some(folder) {
+    inputs: List<cli.File?> = [options.neighborhoods, options.pantries, options.stops]
+    save_results(study, folder.path(), inputs) catch io.Error(e) {
+      fail Failure.write_failed("{e.unquoted()}")
+    }
+  }
+
   report = summary.render(study, options.top)
   io.with_stdout(add => add(report)) catch e { fail Failure.write_failed("{e.unquoted()}") }
 }

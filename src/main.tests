@@ -1,5 +1,5 @@
 // These tests run the real main on a simulated machine.
-import server/scenarios { CommandResult, run_command }
+import server/scenarios { CommandResult, read_file, run_command, write_file }
 
 // Mill and Docks are at the door of Grace. Ridge is 5.6 km north, and Farms is beyond everything.
 const neighborhoods = """
@@ -104,5 +104,64 @@ test "a file that's missing or wrong is named" with scenarios {
   with_tool(() => {
     expect run_command("n.csv x.csv") == refusal("x.csv: no such file or folder")
     expect run_command("p.csv n.csv") == refusal("p.csv: the header has no column called need")
+  })
+}
+
+fn saved_sheet(name: Str) -> Text? {
+  text = try read_file("results/{name}")
+  text.strip_prefix("\u{feff}")
+}
+
+// The CSV writer quotes a whole row if one of its cells has a minus sign.
+test "the full results are saved as CSV" with scenarios {
+  with_tool(() => {
+    expect run_command("n.csv p.csv --stops s.csv --out results").exit_code == 0
+    expect saved_sheet("access.csv") == """
+      name,latitude,longitude,need,allocated,unmet,unmet_without_car
+      "Mill","41","-83","100","50","50","50"
+      "Docks","41","-83","300","150","150","75"
+      "Ridge","41.05","-83","80","0","80","80"
+      "Farms","42","-83","20","0","20","0"
+
+      """
+    expect saved_sheet("allocations.csv") == """
+      pantry,neighborhood,travel,parcels
+      Grace,Mill,walk,50
+      Grace,Docks,walk,75
+      Grace,Docks,drive,75
+
+      """
+    expect saved_sheet("ranking.csv") == """
+      rank,name,latitude,longitude,supply,unmet_removed,severity_percent
+      "1","School","41.05","-83","60","60.0","75.8"
+      "2","Grange","42","-83","60","20.0","100.0"
+
+      """
+  })
+}
+
+test "a run with no stops leaves no old ranking behind" with scenarios {
+  with_tool(() => {
+    expect run_command("n.csv p.csv --stops s.csv --out results").exit_code == 0
+    expect run_command("n.csv p.csv --out results").exit_code == 0
+    expect saved_sheet("ranking.csv")
+      == "rank,name,latitude,longitude,supply,unmet_removed,severity_percent\n"
+  })
+}
+
+test "the results never overwrite an input" with scenarios {
+  with_tool(() => {
+    write_file("ranking.csv", proposals)
+    expect run_command("n.csv p.csv --stops ranking.csv --out .")
+      == refusal("ranking.csv: the results would overwrite this input")
+    expect read_file("ranking.csv") == proposals
+    expect read_file("access.csv") is none
+  })
+}
+
+test "results that can't be saved end the run with 3" with scenarios {
+  with_tool(() => {
+    write_file("results/access.csv/in-the-way", "")
+    expect run_command("n.csv p.csv --out results").exit_code == 3
   })
 }

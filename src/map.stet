@@ -1,0 +1,147 @@
+// Draws the shortfalls, the pantries and the ranked stops as an SVG image.
+import markup
+import ./access { Tally }
+import ./projection { Pixel, Projection }
+import ./study { Study }
+
+const width = 1000.0
+const height = 840.0
+const margin = 50.0
+const map_top = 110.0
+const map_height = 600.0
+const legend_top = 770.0
+const ink = "#1f2933"
+
+// How much of a neighborhood's need is unmet. The reds also differ in lightness, for readers who
+// are color-blind.
+table Shade | label: Str  | color: Str {
+  met       | "None"      | "#cfe3ee"
+  low       | "Up to 25%" | "#fee8a8"
+  moderate  | "Up to 50%" | "#fdb45c"
+  high      | "Up to 75%" | "#e8603c"
+  severe    | "Over 75%"  | "#9c1127"
+}
+
+fn shade_of(tally: Tally) -> Shade {
+  if tally.unmet == 0 { :met } else { Shade.all[(4 * tally.unmet).ceil_div(tally.need)] }
+}
+
+pub fn render(study: Study) -> Text {
+  positions = study.neighborhoods.map(place => (place.latitude, place.longitude))
+    + study.pantries.map(place => (place.latitude, place.longitude))
+    + study.proposals.map(place => (place.latitude, place.longitude))
+  center = Pixel { x: width / 2.0, y: map_top + map_height / 2.0 }
+  view = Projection.fit(positions, center, width - 2.0 * margin, map_height)
+  total = study.access.total
+  image: Html = """
+    <svg xmlns="http://www.w3.org/2000/svg" width="{width}" height="{height}"
+      viewBox="0 0 {width} {height}" font-family="sans-serif" font-size="13" fill="{ink}">
+    <rect width="{width}" height="{height}" fill="#fbfaf7"/>
+    <text x="30" y="44" font-size="24" font-weight="bold">Where pantry food falls short</text>
+    <text x="30" y="70" font-size="15">{total.unmet.with_commas()} of the {total.need.with_commas()} parcels needed each week are out of reach.</text>
+    {neighborhoods(study, view)}{pantries(study, view)}{stops(study, view)}{scale_bar(view)}
+    {legend()}
+    </svg>
+
+    """
+  image.xml()
+}
+
+// Markers shrink as they multiply, so that a large region doesn't become one blot.
+fn marker_radius(count: Size, largest: F64, uncrowded_count: F64) -> F64 {
+  (largest * (uncrowded_count / F64(count)).sqrt()).clamp(1.5, largest).round_to(1)
+}
+
+// A circle's area is in proportion to its need. Small ones are drawn last, so that they show.
+fn neighborhoods(study: Study, view: Projection) -> List<Html> {
+  tallies = study.access.tallies
+  order = List
+    .filled_by(tallies.size, i => i)
+    .filter(i => tallies[i].need > 0)
+    .sorted_by(i => -tallies[i].need)
+  largest = marker_radius(order.size, 16.0, 150.0)
+  order.map(i => {
+    place = study.neighborhoods[i]
+    tally = tallies[i]
+    at = view.pixel(place.latitude, place.longitude)
+    radius = max(largest * (F64(tally.need) / F64(tallies[order[0]].need)).sqrt(), largest / 6.0)
+    circle: Html = """
+      <circle cx="{at.x}" cy="{at.y}" r="{radius.round_to(1)}" fill="{shade_of(tally).color}" stroke="#7b8794" stroke-width="{(largest / 32.0).round_to(2)}">{tooltip(place.name, "{tally.unmet} of {tally.need} unmet")}</circle>
+
+      """
+    circle
+  })
+}
+
+fn pantries(study: Study, view: Projection) -> List<Html> {
+  radius = marker_radius(study.pantries.size, 6.0, 50.0)
+  study.pantries.map(pantry => {
+    at = view.pixel(pantry.latitude, pantry.longitude)
+    square(at, radius, tooltip(pantry.name, "supplies {pantry.supply}"))
+  })
+}
+
+// Only the best are numbered, and they're drawn last, on top of the others.
+fn stops(study: Study, view: Projection) -> List<Html> {
+  small = marker_radius(study.ranking.size, 7.0, 50.0)
+  var markers = List<Html>()
+  for i, score in reverse study.ranking {
+    stop = study.proposals[score.stop]
+    at = view.pixel(stop.latitude, stop.longitude)
+    title = tooltip(stop.name, "rank {i + 1}, removes {score.removed}")
+    markers.push(
+      if i < 10 { diamond(at, 14.0, "{i + 1}", title) } else { diamond(at, small, "", title) }
+    )
+  }
+
+  markers
+}
+
+fn tooltip(name: Str, detail: Str) -> Html { "<title>{name}: {detail}</title>" }
+
+fn square(at: Pixel, radius: F64, title: Html) -> Html {
+  """
+    <path transform="translate({at.x} {at.y})" d="M{-radius} {-radius}H{radius}V{radius}H{-radius}Z"
+      fill="{ink}" stroke="white" stroke-width="{radius / 4.0}">{title}</path>
+
+    """
+}
+
+fn diamond(at: Pixel, radius: F64, label: Str, title: Html) -> Html {
+  """
+    <g transform="translate({at.x} {at.y})">{title}
+      <path d="M0 {-radius}L{radius} 0L0 {radius}L{-radius} 0Z" fill="#1560bd" stroke="white" stroke-width="{radius / 8.0}"/>
+      <text y="4" text-anchor="middle" font-size="12" font-weight="bold" fill="white">{label}</text>
+    </g>
+
+    """
+}
+
+fn scale_bar(view: Projection) -> Html {
+  km = view.round_distance(160.0)
+  left = (width - 30.0 - km * view.pixels_per_km).round_to(1)
+  """
+    <path d="M{left} 60V66H{width - 30.0}V60" fill="none" stroke="{ink}"/>
+    <text x="{width - 30.0}" y="52" text-anchor="end">{km} km</text>
+    """
+}
+
+fn legend() -> Html {
+  var shades = List<Html>()
+  for i, shade in Shade.all {
+    shades.push("""
+      <circle cx="{38 + i * 110}" cy="26" r="8" fill="{shade.color}" stroke="#7b8794" stroke-width="0.5"/>
+      <text x="{52 + i * 110}" y="31">{shade.label}</text>
+
+      """)
+  }
+
+  """
+    <g transform="translate(0 {legend_top})">
+    <text x="30" font-weight="bold">Share of need that is unmet. Larger circles have more need.</text>
+    {shades}
+    {square(Pixel { x: 680.0, y: 26.0 }, 6.0, "")}<text x="694" y="31">Pantry</text>
+    {diamond(Pixel { x: 790.0, y: 26.0 }, 14.0, "1", "")}<text x="810" y="31">Proposed stop, by rank</text>
+    </g>
+    """
+}

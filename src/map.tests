@@ -1,0 +1,40 @@
+import ./places { Neighborhood }
+import ./plain { home_at, site_at, usual_travel }
+
+fn shade_for(unmet: Int) -> Shade { shade_of(Tally { need: 100, unmet }) }
+
+test shade_for {
+  0   => :met
+  1   => :low
+  25  => :low
+  26  => :moderate
+  75  => :high
+  76  => :severe
+  100 => :severe
+}
+
+test "the map shows each place, and shades a neighborhood by its shortfall" {
+  homes = [home_at(41.0, 100, 0.0), home_at(41.05, 25, 0.0)]
+  image = render(Study(homes, [site_at(41.0, 100)], [site_at(41.05, 10)], usual_travel))
+  expect image.contains(`<circle cx="500" cy="710" r="16" fill="#cfe3ee"`)
+  expect image.contains(`<circle cx="500" cy="110" r="8" fill="#9c1127"`)
+  expect image.contains("<title>Home: 25 of 25 unmet</title>")
+  expect image.contains("<title>Site: supplies 100</title>")
+  expect image.contains("<title>Site: rank 1, removes 10.0</title>")
+}
+
+test "a name can't break the image" {
+  homes = [Neighborhood { ..home_at(41.0, 1, 0.0), name: "<script>&\u{1}" }]
+  image = render(Study(homes, [], [], usual_travel))
+  expect image.contains("&lt;script&gt;&amp;")
+  expect not image.contains("\u{1}")
+}
+
+test "every coordinate is a number" (seed: u64, count: u8) {
+  region = plain.any_region(seed)
+  homes = region.homes.first_items(count)
+  image = render(
+    Study(homes, region.pantries.first_items(count), region.stops.first_items(count), region.limits)
+  )
+  expect not image.lower_ascii().contains("nan") and not image.lower_ascii().contains("inf")
+}

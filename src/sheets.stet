@@ -1,0 +1,72 @@
+// The full results, as CSV for a spreadsheet.
+import csv
+import ./study { Study }
+
+fn sheet(header: [Text]) -> csv.Writer {
+  var writer = csv.Writer.for_people(',', line_ending: :lf)
+  writer.write_row(header)
+  writer
+}
+
+// Excel needs the byte-order mark to show accented names correctly.
+fn finish(take writer: csv.Writer) -> Text { "\u{feff}{writer.take_text()}" }
+
+// A row for each neighborhood, in the order that they were given.
+pub fn access(study: Study) -> Text {
+  var writer =
+    sheet(["name", "latitude", "longitude", "need", "allocated", "unmet", "unmet_without_car"])
+  for i, tally in study.access.tallies {
+    place = study.neighborhoods[i]
+    writer.write_row([
+      place.name,
+      "{place.latitude}",
+      "{place.longitude}",
+      "{tally.need}",
+      "{tally.received}",
+      "{tally.unmet}",
+      "{tally.unmet_without_car}",
+    ])
+  }
+
+  finish(writer)
+}
+
+// A row for each pantry and each group that gets parcels from it.
+pub fn allocations(study: Study) -> Text {
+  groups = study.demand.groups
+  var writer = sheet(["pantry", "neighborhood", "travel", "parcels"])
+  for i, pantry in study.pantries {
+    grants =
+      study.access.grants[i].sorted_by(grant => (groups[grant.group].neighborhood, grant.group))
+    for grant in grants {
+      group = groups[grant.group]
+      writer.write_cell(pantry.name)
+      writer.write_cell(study.neighborhoods[group.neighborhood].name)
+      writer.write_cell(group.mode.name)
+      writer.write_cell("{grant.parcels}")
+      writer.end_row()
+    }
+  }
+
+  finish(writer)
+}
+
+// A row for each proposed stop, best first.
+pub fn ranking(study: Study) -> Text {
+  var writer =
+    sheet(["rank", "name", "latitude", "longitude", "supply", "unmet_removed", "severity_percent"])
+  for i, score in study.ranking {
+    stop = study.proposals[score.stop]
+    writer.write_row([
+      "{i + 1}",
+      stop.name,
+      "{stop.latitude}",
+      "{stop.longitude}",
+      "{stop.supply}",
+      "{score.removed}",
+      "{score.severity_percent}",
+    ])
+  }
+
+  finish(writer)
+}

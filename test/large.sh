@@ -1,0 +1,58 @@
+#!/bin/sh
+# Runs a metropolitan region at the level of census blocks through the built program, $PROGRAM, and
+# audits the files that it saves.
+set -eu
+
+# Prints COUNT places in a square of about 110 km, most of them near its middle.
+places() {
+  awk -v prefix="$1" -v count="$2" -v most="$3" -v columns="$4" 'BEGIN {
+    srand(count)
+    print "name,latitude,longitude," columns
+    for (i = 0; i < count; i++) {
+      latitude = 41 + (rand() + rand() + rand()) / 3
+      longitude = -88 + (rand() + rand() + rand()) / 2.25
+      printf "%s%d,%.6f,%.6f,%d", prefix, i, latitude, longitude, 1 + rand() * most
+      print (columns == "supply" ? "" : "," int(50 + rand() * 51))
+    }
+  }'
+}
+
+places N 100000 30 need,car_percent > n.csv
+places P 2000 1000 supply > p.csv
+places S 10000 600 supply > s.csv
+"$PROGRAM" n.csv p.csv --stops s.csv --out results > summary
+
+for sheet in access allocations ranking; do tr -d '"' < "results/$sheet.csv" > "$sheet"; done
+
+awk -F, '
+  function check(is_right, problem) { if (!is_right) { print problem; failed = 1; exit } }
+  function minutes(from, to, speed,    h) {
+    h = sin((north[to] - north[from]) / 2) ^ 2
+    h += cos(north[from]) * cos(north[to]) * sin((east[to] - east[from]) / 2) ^ 2
+    return 2 * 6371.0088 * atan2(sqrt(h), sqrt(1 - h)) * 1.3 / speed * 60
+  }
+
+  BEGIN { radians = atan2(0, -1) / 180 }
+  FNR == 1 { next }
+  FILENAME ~ /csv$/ { north[$1] = $2 * radians; east[$1] = $3 * radians }
+  FILENAME == "p.csv" { supply[$1] = $4 }
+  FILENAME == "allocations" {
+    check($4 ~ /^[1-9][0-9]*$/, "not whole parcels: " $0)
+    check(minutes($2, $1, $3 == "walk" ? 4.5 : 40) < 20, "beyond the travel limit: " $0)
+    given[$1] += $4
+    received[$2] += $4
+  }
+  FILENAME == "access" { check($5 == received[$1] + 0, "wrong total: " $0); neighborhoods++ }
+  FILENAME == "ranking" {
+    check($6 <= $5 && (FNR == 2 || $6 <= previous), "wrong score or rank: " $0)
+    previous = $6
+    stops++
+  }
+  END {
+    if (failed) exit 1
+    for (name in supply) if (given[name] != supply[name]) { print name " does not add up"; exit 1 }
+    if (neighborhoods != 100000 || stops != 10000) { print "rows are missing"; exit 1 }
+  }
+' n.csv p.csv allocations access ranking
+
+[ "$(grep -c ' unmet</title>' results/map.svg)" = 100000 ]

@@ -2,13 +2,15 @@
 //
 // Groups are sorted so that neighbors are side by side, and cut into tiles. A tile has a row for
 // each quantity and a lane for each group, and is skipped whole if the site is too far from it.
-// Lanes are F64 because an F32 would blur the travel limit by about a meter.
+// So is a block of tiles. Lanes are F64 because an F32 would blur the travel limit by about a
+// meter.
 import ./apportion { Bid, max_weight }
 import ./globe { Point }
 import ./places { Neighborhood, Parcels }
 import ./travel { Mode, Travel }
 
 const lanes = 16
+const tiles_per_block = 32
 
 type Row = [F64; lanes]
 
@@ -18,11 +20,16 @@ pub data Group { neighborhood: Size, mode: Mode, need: Parcels }
 // Lanes past the last group have no need, so they never compete.
 data Tile { x: Row, y: Row, z: Row, need: Row, range_squared: Row, inverse_range_squared: Row }
 
-// A box around a tile's groups, and the longest of their ranges.
+// A box around some groups, and the longest of their ranges.
 data Bounds { low: Point, high: Point, range_squared: F64 }
 
 // Group `i` is in lane `i % lanes` of tile `i / lanes`. Groups with no need are left out.
-pub type Demand { pub readonly groups: List<Group>, tiles: List<Tile>, bounds: List<Bounds> }
+pub type Demand {
+  pub readonly groups: List<Group>,
+  tiles: List<Tile>,
+  tile_bounds: List<Bounds>,
+  block_bounds: List<Bounds>,
+}
 
 pub fn Demand.new(neighborhoods: [Neighborhood], limits: Travel) -> Demand {
   keys = neighborhoods.map(z_order)
@@ -39,8 +46,10 @@ pub fn Demand.new(neighborhoods: [Neighborhood], limits: Travel) -> Demand {
 
   points = neighborhoods.map(neighborhood => neighborhood.point())
   tiles = groups.chunks(lanes).map(members => Tile.new(members, points, limits))
-  bounds = groups.chunks(lanes).map(members => Bounds.new(members, points, limits))
-  Demand { groups, tiles, bounds }
+  tile_bounds = groups.chunks(lanes)
+    .map(members => Bounds.around(members.map(group => Bounds.of_group(group, points, limits))))
+  block_bounds = tile_bounds.chunks(tiles_per_block).map(Bounds.around)
+  Demand { groups, tiles, tile_bounds, block_bounds }
 }
 
 // Interleaves the bits of the latitude and longitude, so that close places tend to have close keys.
@@ -73,13 +82,22 @@ fn Tile.new(groups: [Group], points: [Point], limits: Travel) -> Tile {
   }
 }
 
-fn Bounds.new(groups: [Group], points: [Point], limits: Travel) -> Bounds {
-  var low = points[groups[0].neighborhood], high = low, range_squared = 0.0
-  for group in groups {
-    Point { x, y, z } = points[group.neighborhood]
-    low = Point { x: min(low.x, x), y: min(low.y, y), z: min(low.z, z) }
-    high = Point { x: max(high.x, x), y: max(high.y, y), z: max(high.z, z) }
-    range_squared = max(range_squared, limits.range_squared(group.mode))
+fn Bounds.of_group(group: Group, points: [Point], limits: Travel) -> Bounds {
+  home = points[group.neighborhood]
+  Bounds { low: home, high: home, range_squared: limits.range_squared(group.mode) }
+}
+
+fn Bounds.around(parts: [Bounds]) -> Bounds {
+  var low = parts[0].low, high = parts[0].high, range_squared = 0.0
+  for part in parts {
+    low = Point { x: min(low.x, part.low.x), y: min(low.y, part.low.y), z: min(low.z, part.low.z) }
+    high = Point {
+      x: max(high.x, part.high.x),
+      y: max(high.y, part.high.y),
+      z: max(high.z, part.high.z),
+    }
+
+    range_squared = max(range_squared, part.range_squared)
   }
 
   Bounds { low, high, range_squared }
@@ -107,15 +125,25 @@ inline fn Tile.pulls(self, site: Point) -> Row {
   pulls
 }
 
+fn Demand.tiles_near(self, site: Point) -> List<Int> {
+  var tiles = List<Int>()
+  for block, bounds in @block_bounds {
+    if not bounds.may_reach(site) { continue }
+    first = block * tiles_per_block
+    for index in first..min(first + tiles_per_block, @tile_bounds.size) {
+      if @tile_bounds[index].may_reach(site) { tiles.push(index) }
+    }
+  }
+
+  tiles
+}
+
 // The tiles that may have a group in reach of a site, and the total of their pulls.
 data Catchment { tiles: List<Int>, pull: F64 }
 
 simd fn Demand.catchment(self, site: Point) -> Catchment {
-  var tiles = List<Int>(), totals = [0.0; lanes]
-  for index, bounds in @bounds {
-    if bounds.may_reach(site) { tiles.push(index) }
-  }
-
+  tiles = @tiles_near(site)
+  var totals = [0.0; lanes]
   for index in tiles {
     pulls = @tiles[index].pulls(site)
     for k in 0..lanes { totals[k] += pulls[k] }

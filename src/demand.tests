@@ -1,8 +1,7 @@
 import ./places { Site }
 import ./plain
 
-test "the bidders and their weights are those of the plain version" (seed: u64) {
-  region = plain.any_region(seed)
+fn expect_plain_bids(region: plain.Region) {
   demand = Demand(region.homes, region.limits)
   for pantry in region.pantries {
     expected = plain.shares(region.homes, pantry, region.limits)
@@ -16,6 +15,16 @@ test "the bidders and their weights are those of the plain version" (seed: u64) 
       expect (F64(bid.weight) / total).is_near(share, 1e-4)
     }
   }
+}
+
+test "the bidders and their weights are those of the plain version" (seed: u64) {
+  expect_plain_bids(plain.any_region(seed))
+}
+
+test "skipping blocks of tiles loses nobody" {
+  homes = List.filled_by(1500, i => plain.home_at(41.0 + F64(i) / 2000.0, 10, 50.0))
+  pantries = List.filled_by(25, i => plain.site_at(40.9 + F64(i) / 25.0, 100))
+  expect_plain_bids(plain.Region { homes, pantries, stops: [], limits: plain.usual_travel })
 }
 
 // The ways of reaching a site that is this far north of a neighborhood.

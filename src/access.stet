@@ -1,6 +1,6 @@
 // Divides every pantry's supply, and totals what each neighborhood can reach.
 import parallel
-import ./apportion { Grant }
+import ./apportion { Bid, Grant }
 import ./demand { Demand }
 import ./places { Site }
 
@@ -9,12 +9,37 @@ const batch_size = 16
 
 // Each pantry's grants. Pantries are rounded in order, since each makes up for those before it.
 pub fn allocate(demand: Demand, pantries: [Site]) -> List<List<Grant>> {
+  claim result.size == pantries.size
+  claim every i, grants in result {
+    grants.sum(grant => grant.parcels)
+      == if demand.bids(pantries[i].point()).is_empty() { 0 } else { pantries[i].supply }
+  }
+
+  claim every i, grants in result {
+    every grant in grants { demand.is_in_range(grant.group, pantries[i].point()) }
+  }
+
   var owed = List.filled(demand.groups.size, 0.0), grants = List<List<Grant>>()
-  for batch in pantries.chunks(batch_size) {
-    bids = parallel.map(batch, pantry => demand.bids(pantry.point()))
-    for i, pantry in batch {
-      grants.push(apportion.apportion(pantry.supply, bids[i], edit owed))
+  var batch = List<List<Bid>>(), first = 0
+  for at, pantry in pantries {
+    invariant grants.size == at and 0 <= first <= at <= first + batch.size <= pantries.size
+    invariant every i, bids in batch { bids == demand.bids(pantries[first + i].point()) }
+    invariant every i, given in grants {
+      given.sum(grant => grant.parcels)
+        == if demand.bids(pantries[i].point()).is_empty() { 0 } else { pantries[i].supply }
     }
+
+    invariant every i, given in grants {
+      every grant in given { demand.is_in_range(grant.group, pantries[i].point()) }
+    }
+
+    if at == first + batch.size {
+      first = at
+      batch =
+        parallel.map(pantries[at..].first_items(batch_size), site => demand.bids(site.point()))
+    }
+
+    grants.push(apportion.apportion(pantry.supply, batch[at - first], edit owed))
   }
 
   grants
@@ -30,16 +55,33 @@ pub data Access {
   total: Tally,
 }
 
+pub spec fn parcels_in(grants: [List<Grant>]) -> Int {
+  grants.sum(given => given.sum(grant => grant.parcels))
+}
+
 pub fn measure(demand: Demand, neighborhood_count: Size, pantries: [Site]) -> Access {
+  // Totaling neither loses a parcel nor makes one up.
+  claim result.total.received == parcels_in(result.grants)
+  claim result.total.received == result.tallies.sum(tally => tally.received)
+
   grants = allocate(demand, pantries)
   var received = List.filled(demand.groups.size, 0)
-  for from_pantry in grants {
-    for grant in from_pantry { received[grant.group] += grant.parcels }
+  for at, given in grants {
+    invariant received.sum() == parcels_in(grants[..at])
+
+    for done, grant in given {
+      invariant received.sum() == parcels_in(grants[..at]) + given[..done].sum(one => one.parcels)
+
+      received[grant.group] += grant.parcels
+    }
   }
 
   var shortfalls = List<Size>(), tallies = List.filled(neighborhood_count, Tally {})
   var total = Tally {}
   for i, group in demand.groups {
+    invariant total.received == received[..i].sum()
+    invariant total.received == tallies.sum(one => one.received)
+
     unmet = max(group.need - received[i], 0)
     unmet_without_car = if group.mode is :walk { unmet } else { 0 }
     tally = Tally { need: group.need, received: received[i], unmet, unmet_without_car }

@@ -116,6 +116,10 @@ inline fn Bounds.may_reach(self, site: Point) -> Bool {
 
 // A group's pull on a site is its need times the weight of its trip there.
 inline fn Tile.pulls(self, site: Point) -> Row {
+  claim every k in 0..lanes {
+    if result[k] > 0.0 { @is_in_range(k, site) }
+  }
+
   var pulls = [0.0; lanes]
   for k in 0..lanes {
     chord_squared = Point { x: @x[k], y: @y[k], z: @z[k] }.chord_squared(site)
@@ -152,15 +156,27 @@ simd fn Demand.catchment(self, site: Point) -> Catchment {
   Catchment { tiles, pull: totals.sum() }
 }
 
+// Whether the site is nearer to the group than its travel limit.
+pub spec fn Demand.is_in_range(self, group: Int, site: Point) -> Bool {
+  group >= 0 and @tiles.get(group / lanes) is some(tile) and tile.is_in_range(group % lanes, site)
+}
+
+spec fn Tile.is_in_range(self, lane: Int, site: Point) -> Bool {
+  0 <= lane < lanes
+    and Point { x: @x[lane], y: @y[lane], z: @z[lane] }.chord_squared(site) < @range_squared[lane]
+}
+
 // A bid from each group that can reach the site. Weights are rounded up, so that none is lost.
 pub simd fn Demand.bids(self, site: Point) -> List<Bid> {
+  claim every bid in result { @is_in_range(bid.group, site) }
+
   catchment = @catchment(site)
   scale = F64(max_weight - 1) / catchment.pull
   var bids = List<Bid>()
   bids.reserve(catchment.tiles.size * lanes)
   for index in catchment.tiles {
     for lane, pull in @tiles[index].pulls(site) {
-      if pull == 0.0 { continue }
+      if not (pull > 0.0) { continue }
       weight = (pull * scale).to_int(0, max_weight - 1) else panic("a pull is part of the total")
       bids.push(Bid { group: u32(index * lanes + lane), weight: weight + 1 })
     }

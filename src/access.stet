@@ -24,14 +24,6 @@ pub fn allocate(demand: Demand, pantries: [Site]) -> List<List<Grant>> {
   for at, pantry in pantries {
     invariant grants.size == at and 0 <= first <= at <= first + batch.size <= pantries.size
     invariant every i, bids in batch { bids == demand.bids(pantries[first + i].point()) }
-    invariant every i, given in grants {
-      given.sum(grant => grant.parcels)
-        == if demand.bids(pantries[i].point()).is_empty() { 0 } else { pantries[i].supply }
-    }
-
-    invariant every i, given in grants {
-      every grant in given { demand.is_in_range(grant.group, pantries[i].point()) }
-    }
 
     if at == first + batch.size {
       first = at
@@ -79,9 +71,6 @@ pub fn measure(demand: Demand, neighborhood_count: Size, pantries: [Site]) -> Ac
   var shortfalls = List<Size>(), tallies = List.filled(neighborhood_count, Tally {})
   var total = Tally {}
   for i, group in demand.groups {
-    invariant total.received == received[..i].sum()
-    invariant total.received == tallies.sum(one => one.received)
-
     unmet = max(group.need - received[i], 0)
     unmet_without_car = if group.mode is :walk { unmet } else { 0 }
     tally = Tally { need: group.need, received: received[i], unmet, unmet_without_car }

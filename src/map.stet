@@ -10,6 +10,7 @@ const margin = 50.0
 const map_top = 110.0
 const map_height = 600.0
 const legend_top = 770.0
+const stops_shown = 10
 const ink = "#1f2933"
 
 // How much of a neighborhood's need is unmet. The reds also differ in lightness, for readers who
@@ -81,17 +82,14 @@ fn pantries(study: Study, view: Projection) -> List<Html> {
   })
 }
 
-// Only the best are numbered, and they're drawn last, on top of the others.
+// Only the best are shown, since thousands of proposals would bury the shortfalls.
 fn stops(study: Study, view: Projection) -> List<Html> {
-  small = marker_radius(study.ranking.size, 7.0, 50.0)
   var markers = List<Html>()
-  for i, score in reverse study.ranking {
+  for i, score in reverse study.ranking.first_items(stops_shown) {
     stop = study.proposals[score.stop]
     at = view.pixel(stop.latitude, stop.longitude)
     title = tooltip(stop.name, "rank {i + 1}, removes {score.removed}")
-    markers.push(
-      if i < 10 { diamond(at, 14.0, "{i + 1}", title) } else { diamond(at, small, "", title) }
-    )
+    markers.push(diamond(at, i + 1, title))
   }
 
   markers
@@ -107,11 +105,11 @@ fn square(at: Pixel, radius: F64, title: Html) -> Html {
     """
 }
 
-fn diamond(at: Pixel, radius: F64, label: Str, title: Html) -> Html {
+fn diamond(at: Pixel, rank: Int, title: Html) -> Html {
   """
     <g transform="translate({at.x} {at.y})">{title}
-      <path d="M0 {-radius}L{radius} 0L0 {radius}L{-radius} 0Z" fill="#1560bd" stroke="white" stroke-width="{radius / 8.0}"/>
-      <text y="4" text-anchor="middle" font-size="12" font-weight="bold" fill="white">{label}</text>
+      <path d="M0 -14L14 0L0 14L-14 0Z" fill="#1560bd" stroke="white" stroke-width="2"/>
+      <text y="4" text-anchor="middle" font-size="12" font-weight="bold" fill="white">{rank}</text>
     </g>
 
     """
@@ -141,7 +139,7 @@ fn legend() -> Html {
     <text x="30" font-weight="bold">Share of need that is unmet. Larger circles have more need.</text>
     {shades}
     {square(Pixel { x: 680.0, y: 26.0 }, 6.0, "")}<text x="694" y="31">Pantry</text>
-    {diamond(Pixel { x: 790.0, y: 26.0 }, 14.0, "1", "")}<text x="810" y="31">Proposed stop, by rank</text>
+    {diamond(Pixel { x: 790.0, y: 26.0 }, 1, "")}<text x="810" y="31">Best stops, by rank</text>
     </g>
     """
 }

@@ -23,6 +23,13 @@ test "the map shows each place, and shades a neighborhood by its shortfall" {
   expect image.contains("<title>Site: rank 1, removes 10.0</title>")
 }
 
+test "only the ten best stops are drawn" {
+  proposals = List.filled_by(12, i => site_at(41.0, i))
+  image = render(Study([home_at(41.0, 100, 0.0)], [], proposals, usual_travel))
+  expect image.contains("rank 1, removes 11.0") and image.contains("rank 10, removes 2.0")
+  expect not image.contains("rank 11")
+}
+
 test "a name can't break the image" {
   homes = [Neighborhood { ..home_at(41.0, 1, 0.0), name: "<script>&\u{1}" }]
   image = render(Study(homes, [], [], usual_travel))

@@ -18,3 +18,15 @@
 4. Stops are ranked by the unmet need that they remove, and no stop is lost from the ranking.
 5. A stop never removes more need than it has parcels, or than is unmet.
 6. Scores agree with a plain version of the calculation, within a tolerance.
+
+## Other rules
+- A trip that takes exactly the limit is out of reach.
+- Need is split between walkers and drivers to the nearest parcel, and a half goes to the walkers.
+- A pantry is reachable only if someone with need can reach it. Otherwise its supply isn't allocated.
+- Pantries are rounded in the file's order, so reordering rows can move a parcel between groups.
+- Names can repeat, but can't be blank. Each row is a place of its own.
+- Headings can be in any case and order. Other columns are ignored, and a file may have no rows.
+- One bad row stops the run, with its file, line and column, before anything is saved.
+- `--out` rewrites all four files, each one whole, and refuses to overwrite an input.
+- The map leaves out neighborhoods with no need. It's flat, so it distorts a continent or a pole,
+  but the numbers don't depend on it.

@@ -1,8 +1,9 @@
+import ./fixtures { demand_of }
 import ./places { Neighborhood }
 import ./plain { home_at, site_at }
 
 fn tallies_of(homes: [Neighborhood], pantries: [Site]) -> List<Tally> {
-  measure(Demand(homes, plain.usual_travel), homes.size, pantries).tallies
+  measure(demand_of(homes, plain.usual_travel), homes.size, pantries).tallies
 }
 
 test "living beside a pantry means little if thousands rely on it" {
@@ -22,7 +23,7 @@ test "a neighborhood with no need takes nothing" {
 
 test "each pantry gives out its supply, fairly, to those within their limit" (seed: u64) {
   region = plain.any_region(seed)
-  demand = Demand(region.homes, region.limits)
+  demand = demand_of(region.homes, region.limits)
   grants = allocate(demand, region.pantries)
   for i, site in region.pantries {
     var given = List.filled(region.homes.size * 2, 0)
@@ -42,7 +43,7 @@ test "each pantry gives out its supply, fairly, to those within their limit" (se
 
 test "a neighborhood's tally is the sum of its grants" (seed: u64) {
   region = plain.any_region(seed)
-  demand = Demand(region.homes, region.limits)
+  demand = demand_of(region.homes, region.limits)
   access = measure(demand, region.homes.size, region.pantries)
   var given = List.filled(region.homes.size * 2, 0.0)
   for grant in access.grants.flat_map(grants => copy grants) {
@@ -74,6 +75,6 @@ test "rounding doesn't pile up over many small pantries" (seed: u64) {
     }
   }
 
-  access = measure(Demand(region.homes, region.limits), region.homes.size, pantries)
+  access = measure(demand_of(region.homes, region.limits), region.homes.size, pantries)
   for i, tally in access.tallies { expect F64(tally.received).is_near(exact[i], 3.0) }
 }

@@ -6,7 +6,7 @@
 // meter.
 import ./apportion { Bid, max_weight }
 import ./globe { Point }
-import ./places { Neighborhood, Parcels }
+import ./places { Home, Parcels }
 import ./travel { Mode, Travel }
 
 const lanes = 16
@@ -31,7 +31,7 @@ pub type Demand {
   block_bounds: List<Bounds>,
 }
 
-pub fn Demand.new(neighborhoods: [Neighborhood], limits: Travel) -> Demand {
+pub fn Demand.new(neighborhoods: [Home], limits: Travel) -> Demand {
   keys = neighborhoods.map(z_order)
   var order = List.filled_by(neighborhoods.size, i => i)
   order.sort_by_int(i => keys[i])
@@ -53,7 +53,7 @@ pub fn Demand.new(neighborhoods: [Neighborhood], limits: Travel) -> Demand {
 }
 
 // Interleaves the bits of the latitude and longitude, so that close places tend to have close keys.
-fn z_order(place: Neighborhood) -> Int {
+fn z_order(place: Home) -> Int {
   row = ((place.latitude + 90.0) * 2048.0).to_int() else panic("a latitude is finite")
   column = ((place.longitude + 180.0) * 2048.0).to_int() else panic("a longitude is finite")
   var key = 0

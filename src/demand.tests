@@ -1,8 +1,9 @@
-import ./places { Site }
+import ./fixtures { demand_of }
+import ./places { Neighborhood }
 import ./plain
 
 fn expect_plain_bids(region: plain.Region) {
-  demand = Demand(region.homes, region.limits)
+  demand = demand_of(region.homes, region.limits)
   for pantry in region.pantries {
     expected = plain.shares(region.homes, pantry, region.limits)
     bids = demand.bids(pantry.point())
@@ -30,7 +31,7 @@ test "skipping blocks of tiles loses nobody" {
 // The ways of reaching a site that is this far north of a neighborhood.
 fn modes_at(meters: F64) -> List<Mode> {
   home = Neighborhood { name: "Elm", latitude: 41.0, longitude: -83.0, need: 2, car_percent: 50.0 }
-  demand = Demand([home], plain.usual_travel)
+  demand = demand_of([home], plain.usual_travel)
   site = Point.at(41.0 + meters / 111_195.080_23, -83.0)
   demand.bids(site).map(bid => demand.groups[bid.group].mode)
 }
@@ -47,6 +48,6 @@ test "the limits hold to the millimeter" {
 test "every group bids once, however full the last tile is" {
   count = each(0..=2 * lanes + 1)
   home = Neighborhood { name: "Elm", latitude: 0.0, longitude: 0.0, need: 1, car_percent: 0.0 }
-  bids = Demand(List.filled(count, home), plain.usual_travel).bids(home.point())
+  bids = demand_of(List.filled(count, home), plain.usual_travel).bids(home.home().point())
   expect bids.map(bid => Int(bid.group)) == List.filled_by(count, i => i)
 }

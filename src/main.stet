@@ -1,10 +1,11 @@
-// The command line, and all of the program's reading and writing.
+// The command line, and the order of the program's work.
 import cli
 import csv
 import io
 import system
+import ./input
 import ./map
-import ./places { Neighborhood, Site }
+import ./places { MissingColumn, Places, Site }
 import ./sheets
 import ./study { Study }
 import ./summary
@@ -39,9 +40,17 @@ fn Options.travel(self) -> Travel {
 // Each case holds the message for the user.
 type Failure = bad_input(Text) | write_failed(Text)
 
-fn read_places<T: csv.Csv + Owned>(file: cli.File) -> List<T> {
-  text = io.read_text(file.path()) catch e { fail Failure.bad_input("{e.unquoted()}") }
-  places.parse<T>(text) catch e { fail Failure.bad_input("{file.text()}: {e}") }
+fn read_places<T: Plain>(
+  file: cli.File,
+  read_file: fn(
+    Path,
+  ) -> Places<T> fails io.Error | csv.ParseError | csv.RecordError | MissingColumn,
+) -> Places<T> {
+  read_file(file.path()) catch e {
+    fail Failure.bad_input(
+      if e is io.Error(error) { "{error.unquoted()}" } else { "{file.text()}: {e}" }
+    )
+  }
 }
 
 table Output  | file_name: Str {
@@ -60,14 +69,14 @@ fn Output.render(self, study: Study) -> Text {
   }
 }
 
-fn would_overwrite(folder: Path, input: cli.File) -> Bool {
-  Output.all.any(output => io.is_same_file("{folder}/{output.file_name}", input.path()))
+fn would_overwrite(folder: Path, file: cli.File) -> Bool {
+  Output.all.any(output => io.is_same_file("{folder}/{output.file_name}", file.path()))
 }
 
 // Every file is written each time, so that none is left over from an earlier run.
 fn save_results(study: Study, folder: Path, inputs: [cli.File?]) {
-  for input in inputs {
-    if input is some(file) and would_overwrite(folder, file) {
+  for given in inputs {
+    if given is some(file) and would_overwrite(folder, file) {
       fail Failure.bad_input("{file.text()}: the results would overwrite this input")
     }
   }
@@ -77,9 +86,14 @@ fn save_results(study: Study, folder: Path, inputs: [cli.File?]) {
 }
 
 fn run(options: Options) {
-  neighborhoods = read_places<Neighborhood>(options.neighborhoods)
-  pantries = read_places<Site>(options.pantries)
-  proposals = if options.stops is some(file) { read_places<Site>(file) } else { List<Site>() }
+  neighborhoods = read_places(options.neighborhoods, input.read_homes)
+  pantries = read_places(options.pantries, input.read_sites)
+  proposals = if options.stops is some(file) {
+    read_places(file, input.read_sites)
+  } else {
+    Places<Site>()
+  }
+
   study = Study(neighborhoods, pantries, proposals, options.travel())
   if options.out is some(folder) {
     inputs: List<cli.File?> = [options.neighborhoods, options.pantries, options.stops]

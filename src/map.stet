@@ -28,9 +28,9 @@ fn shade_of(tally: Tally) -> Shade {
 }
 
 pub fn render(study: Study) -> Text {
-  positions = study.neighborhoods.map(place => (place.latitude, place.longitude))
-    + study.pantries.map(place => (place.latitude, place.longitude))
-    + study.proposals.map(place => (place.latitude, place.longitude))
+  positions = study.neighborhoods.rows.map(place => (place.latitude, place.longitude))
+    + study.pantries.rows.map(place => (place.latitude, place.longitude))
+    + study.proposals.rows.map(place => (place.latitude, place.longitude))
   center = Pixel { x: width / 2.0, y: map_top + map_height / 2.0 }
   view = Projection.fit(positions, center, width - 2.0 * margin, map_height)
   total = study.access.total
@@ -62,12 +62,12 @@ fn neighborhoods(study: Study, view: Projection) -> List<Html> {
     .sorted_by(i => -tallies[i].need)
   largest = marker_radius(order.size, 16.0, 150.0)
   order.map(i => {
-    place = study.neighborhoods[i]
+    place = study.neighborhoods.rows[i]
     tally = tallies[i]
     at = view.pixel(place.latitude, place.longitude)
     radius = max(largest * (F64(tally.need) / F64(tallies[order[0]].need)).sqrt(), largest / 6.0)
     circle: Html = """
-      <circle cx="{at.x}" cy="{at.y}" r="{radius.round_to(1)}" fill="{shade_of(tally).color}" stroke="#7b8794" stroke-width="{(largest / 32.0).round_to(2)}">{tooltip(place.name, "{tally.unmet} of {tally.need} unmet")}</circle>
+      <circle cx="{at.x}" cy="{at.y}" r="{radius.round_to(1)}" fill="{shade_of(tally).color}" stroke="#7b8794" stroke-width="{(largest / 32.0).round_to(2)}">{tooltip(study.neighborhoods.name(i), "{tally.unmet} of {tally.need} unmet")}</circle>
 
       """
     circle
@@ -75,10 +75,11 @@ fn neighborhoods(study: Study, view: Projection) -> List<Html> {
 }
 
 fn pantries(study: Study, view: Projection) -> List<Html> {
-  radius = marker_radius(study.pantries.size, 6.0, 50.0)
-  study.pantries.map(pantry => {
+  radius = marker_radius(study.pantries.rows.size, 6.0, 50.0)
+  List.filled_by(study.pantries.rows.size, i => {
+    pantry = study.pantries.rows[i]
     at = view.pixel(pantry.latitude, pantry.longitude)
-    square(at, radius, tooltip(pantry.name, "supplies {pantry.supply}"))
+    square(at, radius, tooltip(study.pantries.name(i), "supplies {pantry.supply}"))
   })
 }
 
@@ -86,9 +87,9 @@ fn pantries(study: Study, view: Projection) -> List<Html> {
 fn stops(study: Study, view: Projection) -> List<Html> {
   var markers = List<Html>()
   for i, score in reverse study.ranking.first_items(stops_shown) {
-    stop = study.proposals[score.stop]
+    stop = study.proposals.rows[score.stop]
     at = view.pixel(stop.latitude, stop.longitude)
-    title = tooltip(stop.name, "rank {i + 1}, removes {score.removed}")
+    title = tooltip(study.proposals.name(score.stop), "rank {i + 1}, removes {score.removed}")
     markers.push(diamond(at, i + 1, title))
   }
 

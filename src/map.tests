@@ -1,3 +1,4 @@
+import ./fixtures { study_of }
 import ./places { Neighborhood }
 import ./plain { home_at, site_at, usual_travel }
 
@@ -15,7 +16,7 @@ test shade_for {
 
 test "the map shows each place, and shades a neighborhood by its shortfall" {
   homes = [home_at(41.0, 100, 0.0), home_at(41.05, 25, 0.0)]
-  image = render(Study(homes, [site_at(41.0, 100)], [site_at(41.05, 10)], usual_travel))
+  image = render(study_of(homes, [site_at(41.0, 100)], [site_at(41.05, 10)], usual_travel))
   expect image.contains(`<circle cx="500" cy="710" r="16" fill="#cfe3ee"`)
   expect image.contains(`<circle cx="500" cy="110" r="8" fill="#9c1127"`)
   expect image.contains("<title>Home: 25 of 25 unmet</title>")
@@ -25,14 +26,14 @@ test "the map shows each place, and shades a neighborhood by its shortfall" {
 
 test "only the ten best stops are drawn" {
   proposals = List.filled_by(12, i => site_at(41.0, i))
-  image = render(Study([home_at(41.0, 100, 0.0)], [], proposals, usual_travel))
+  image = render(study_of([home_at(41.0, 100, 0.0)], [], proposals, usual_travel))
   expect image.contains("rank 1, removes 11.0") and image.contains("rank 10, removes 2.0")
   expect not image.contains("rank 11")
 }
 
 test "a name can't break the image" {
   homes = [Neighborhood { ..home_at(41.0, 1, 0.0), name: "<script>&\u{1}" }]
-  image = render(Study(homes, [], [], usual_travel))
+  image = render(study_of(homes, [], [], usual_travel))
   expect image.contains("&lt;script&gt;&amp;")
   expect not image.contains("\u{1}")
 }
@@ -41,7 +42,12 @@ test "every coordinate is a number" (seed: u64, count: u8) {
   region = plain.any_region(seed)
   homes = region.homes.first_items(count)
   image = render(
-    Study(homes, region.pantries.first_items(count), region.stops.first_items(count), region.limits)
+    study_of(
+      homes,
+      region.pantries.first_items(count),
+      region.stops.first_items(count),
+      region.limits,
+    )
   )
   expect not image.lower_ascii().contains("nan") and not image.lower_ascii().contains("inf")
 }

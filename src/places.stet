@@ -16,23 +16,70 @@ pub data Neighborhood {
   car_percent: Percent,
 }
 
-// A pantry, or a proposed mobile stop.
-pub data Site { name: Name, latitude: Latitude, longitude: Longitude, supply: Parcels }
+pub data NamedSite { name: Name, latitude: Latitude, longitude: Longitude, supply: Parcels }
 
 pub Neighborhood is csv.Csv
-pub Site is csv.Csv
+pub NamedSite is csv.Csv
 
-pub fn Neighborhood.point(self) -> Point { Point.at(@latitude, @longitude) }
+// A neighborhood without its name, and with its need split between those who walk and drive.
+pub data Home { latitude: Latitude, longitude: Longitude, walking: u32, driving: u32 }
+
+// A pantry, or a proposed mobile stop.
+pub data Site { latitude: Latitude, longitude: Longitude, supply: Parcels }
+
+// Half a parcel goes to those who walk.
+pub fn Home.new(latitude: Latitude, longitude: Longitude, need: Parcels, cars: Percent) -> Home {
+  walking = (F64(need) * (100.0 - cars) / 100.0).round().to_int(0, need)
+    else panic("a percentage of the need is no more than the need")
+  Home { latitude, longitude, walking: u32(walking), driving: u32(need - walking) }
+}
+
+pub fn Neighborhood.home(self) -> Home { Home(@latitude, @longitude, @need, @car_percent) }
+
+pub fn Home.point(self) -> Point { Point.at(@latitude, @longitude) }
 pub fn Site.point(self) -> Point { Point.at(@latitude, @longitude) }
 
-// The need of the households that travel this way. Half a parcel goes to those who walk.
-pub fn Neighborhood.need_of(self, mode: Mode) -> Parcels {
-  walking = (F64(@need) * (100.0 - @car_percent) / 100.0).round().to_int(0, @need)
-    else panic("a percentage of the need is no more than the need")
+pub fn Home.need_of(self, mode: Mode) -> u32 {
   match mode {
-    :walk => walking
-    :drive => @need - walking
+    :walk => @walking
+    :drive => @driving
   }
+}
+
+// The rows of a file. Their names are kept end to end, which saves an allocation for each.
+pub type Places<T: Plain> {
+  pub readonly rows: List<T> = [],
+  names: List<u8> = [],
+  name_ends: List<Size> = [],
+}
+
+pub fn Places.new<T: Plain>() -> Places<T> { Places {} }
+
+pub fn Places.name<T: Plain>(self, row: Int) -> Str {
+  @name_bytes(row).utf8() else panic("a name is UTF-8")
+}
+
+pub inline fn Places.name_bytes<T: Plain>(self, row: Int) -> [u8] {
+  start = if row == 0 { 0 } else { @name_ends[row - 1] }
+  @names[start..@name_ends[row]]
+}
+
+pub inline fn Places.push<T: Plain>(edit self, name: Str, row: T) {
+  @rows.push(row)
+  @names.extend(name)
+  @name_ends.push(@names.size)
+}
+
+pub fn Places.reserve<T: Plain>(edit self, rows: Int, name_bytes: Int) {
+  @rows.reserve_exact(rows)
+  @names.reserve_exact(name_bytes)
+  @name_ends.reserve_exact(rows)
+}
+
+pub fn Places.extend<T: Plain>(edit self, more: Places<T>) {
+  for end in more.name_ends { @name_ends.push(@names.size + end) }
+  @rows.extend(more.rows)
+  @names.extend(more.names)
 }
 
 pub data MissingColumn { name: Text }
@@ -41,20 +88,41 @@ pub MissingColumn is Shown {
   fn text(self) -> LogLine { "the header has no column called {@name}" }
 }
 
-// Reads a row for each place. Columns are found by name, and any others are ignored.
-pub fn parse<T: csv.Csv + Owned>(text: Str) -> List<T> {
-  var reader = csv.named_reader(text, ',')
-  reader.rename_columns(name => name.trim().lower_ascii())
+// Reads the header. Columns are found by name, and any others are ignored.
+pub fn reader<T: csv.Csv>(text: Str) -> csv.Reader {
+  var rows = csv.named_reader(text, ',')
+  rows.rename_columns(name => name.trim().lower_ascii())
 
   // Without this, an empty file or a lone wrong header would pass for a list of no places.
   for name in csv.column_names<T>() {
-    if not reader.names.has(name) { fail MissingColumn { name } }
-  }
-
-  var rows = List<T>()
-  while reader.next() {
-    rows.push(reader.decode<T>(csv.RecordOptions { trim_cells: true }))
+    if not rows.names.has(name) { fail MissingColumn { name } }
   }
 
   rows
+}
+
+fn for_each_row<T: csv.Csv + Owned>(text: Str, handle: fn(T)) {
+  var rows = reader<T>(text)
+  while rows.next() {
+    handle(rows.decode<T>(csv.RecordOptions { trim_cells: true }))
+  }
+}
+
+pub fn parse_homes(text: Str) -> Places<Home> {
+  var homes = Places<Home>()
+  for_each_row<Neighborhood>(text, row => homes.push(row.name, row.home()))
+  homes
+}
+
+pub fn parse_sites(text: Str) -> Places<Site> {
+  var sites = Places<Site>()
+  for_each_row<NamedSite>(text, row => {
+    sites.push(row.name, Site {
+      latitude: row.latitude,
+      longitude: row.longitude,
+      supply: row.supply,
+    })
+  })
+
+  sites
 }

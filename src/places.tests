@@ -1,21 +1,19 @@
 fn problem_with(row: Str) -> Text {
-  _ = parse<Neighborhood>("name,latitude,longitude,need,car_percent\n{row}\n") catch e {
-    return "{e}"
-  }
+  _ = parse_homes("name,latitude,longitude,need,car_percent\n{row}\n") catch e { return "{e}" }
 
   "none"
 }
 
 test "a spreadsheet's export is read" {
   text = "\u{feff}Supply, Name ,phone,Longitude,Latitude\r\n 40 ,\"Hope, Inc.\",555,-83.5,41\r\n"
-  expect parse<Site>(text)
-    == [Site { name: "Hope, Inc.", latitude: 41.0, longitude: -83.5, supply: 40 }]
+  expect parse_sites(text).name(0) == "Hope, Inc."
+  expect parse_sites(text).rows == [Site { latitude: 41.0, longitude: -83.5, supply: 40 }]
 }
 
 test "a file may have no rows, but it needs its header" {
-  expect parse<Site>("name,latitude,longitude,supply\n").is_empty()
-  expect parse<Site>("name,latitude,longitude,need\n") fails MissingColumn { name: "supply" }
-  expect parse<Site>("") fails MissingColumn { name: "name" }
+  expect parse_sites("name,latitude,longitude,supply\n").rows.is_empty()
+  expect parse_sites("name,latitude,longitude,need\n") fails MissingColumn { name: "supply" }
+  expect parse_sites("") fails MissingColumn { name: "name" }
 }
 
 test problem_with {
@@ -32,7 +30,7 @@ test problem_with {
 }
 
 fn split(need: Parcels, car_percent: Percent) -> (Int, Int) {
-  place = Neighborhood { name: "Elm", latitude: 0.0, longitude: 0.0, need, car_percent }
+  place = Home(0.0, 0.0, need, car_percent)
   (place.need_of(:walk), place.need_of(:drive))
 }
 

@@ -51,7 +51,7 @@ pub fn home_at(latitude: F64, need: Parcels, car_percent: Percent) -> Neighborho
 }
 
 pub fn site_at(latitude: F64, supply: Parcels) -> Site {
-  Site { name: "Site", latitude, longitude: -83.0, supply }
+  Site { latitude, longitude: -83.0, supply }
 }
 
 pub data Region {
@@ -67,7 +67,6 @@ data Area { north: F64, west: F64, degrees: F64 }
 fn Area.any_site(self, edit rng: random.Rng) -> Site {
   east = @west + rng.float() * @degrees
   Site {
-    name: "Site",
     latitude: @north - rng.float() * @degrees,
     longitude: if east > 180.0 { east - 360.0 } else { east },
     supply: any_amount(edit rng),

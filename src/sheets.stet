@@ -16,9 +16,9 @@ pub fn access(study: Study) -> Text {
   var writer =
     sheet(["name", "latitude", "longitude", "need", "allocated", "unmet", "unmet_without_car"])
   for i, tally in study.access.tallies {
-    place = study.neighborhoods[i]
+    place = study.neighborhoods.rows[i]
     writer.write_row([
-      place.name,
+      study.neighborhoods.name(i),
       "{place.latitude}",
       "{place.longitude}",
       "{tally.need}",
@@ -35,13 +35,13 @@ pub fn access(study: Study) -> Text {
 pub fn allocations(study: Study) -> Text {
   groups = study.demand.groups
   var writer = sheet(["pantry", "neighborhood", "travel", "parcels"])
-  for i, pantry in study.pantries {
+  for i in 0..study.pantries.rows.size {
     grants =
       study.access.grants[i].sorted_by(grant => (groups[grant.group].neighborhood, grant.group))
     for grant in grants {
       group = groups[grant.group]
-      writer.write_cell(pantry.name)
-      writer.write_cell(study.neighborhoods[group.neighborhood].name)
+      writer.write_cell(study.pantries.name(i))
+      writer.write_cell(study.neighborhoods.name(group.neighborhood))
       writer.write_cell(group.mode.name)
       writer.write_cell("{grant.parcels}")
       writer.end_row()
@@ -56,10 +56,10 @@ pub fn ranking(study: Study) -> Text {
   var writer =
     sheet(["rank", "name", "latitude", "longitude", "supply", "unmet_removed", "severity_percent"])
   for i, score in study.ranking {
-    stop = study.proposals[score.stop]
+    stop = study.proposals.rows[score.stop]
     writer.write_row([
       "{i + 1}",
-      stop.name,
+      study.proposals.name(score.stop),
       "{stop.latitude}",
       "{stop.longitude}",
       "{stop.supply}",

@@ -1,9 +1,10 @@
 import ./access
+import ./fixtures { demand_of }
 import ./places { Neighborhood }
 import ./plain { home_at, site_at }
 
 fn ranking(homes: [Neighborhood], pantries: [Site], stops: [Site]) -> Text {
-  demand = Demand(homes, plain.usual_travel)
+  demand = demand_of(homes, plain.usual_travel)
   scores = rank(demand, access.measure(demand, homes.size, pantries).shortfalls, stops)
   scores.map(score => "{score.stop}: {score.removed}").join(", ")
 }
@@ -27,7 +28,7 @@ test "a tie goes to the stop whose people are worse off, and then to the one lis
 
 test "scores agree with the plain version" (seed: u64) {
   region = plain.any_region(seed)
-  demand = Demand(region.homes, region.limits)
+  demand = demand_of(region.homes, region.limits)
   today = access.measure(demand, region.homes.size, region.pantries)
   for score in rank(demand, today.shortfalls, region.stops) {
     stop = region.stops[score.stop]
@@ -47,7 +48,7 @@ test "scores agree with the plain version" (seed: u64) {
 
 test "opening a stop as a pantry removes what its score says, give or take rounding" (seed: u64) {
   region = plain.any_region(seed)
-  demand = Demand(region.homes, region.limits)
+  demand = demand_of(region.homes, region.limits)
   today = access.measure(demand, region.homes.size, region.pantries)
   for score in rank(demand, today.shortfalls, region.stops.first_items(3)) {
     stop = region.stops[score.stop]

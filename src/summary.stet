@@ -11,7 +11,7 @@ fn totals(study: Study) -> Text {
   total = study.access.total
   lines = [
     ("Needed", total.need),
-    ("Supplied", study.pantries.sum(pantry => pantry.supply)),
+    ("Supplied", study.pantries.rows.sum(pantry => pantry.supply)),
     ("Allocated", total.received),
     ("Allocated beyond need", total.received - (total.need - total.unmet)),
     ("Unmet", total.unmet),
@@ -20,8 +20,8 @@ fn totals(study: Study) -> Text {
 
   var rows = List<List<Text>>()
   for (label, parcels) in lines { rows.push([label, parcels.with_commas()]) }
-  neighborhoods = study.neighborhoods.size.with_noun("neighborhood", "neighborhoods")
-  pantries = study.pantries.size.with_noun("pantry", "pantries")
+  neighborhoods = study.neighborhoods.rows.size.with_noun("neighborhood", "neighborhoods")
+  pantries = study.pantries.rows.size.with_noun("pantry", "pantries")
   "Parcels a week, for {neighborhoods} and {pantries}\n{unicode.format_table(rows, [:left, :right])}"
 }
 
@@ -30,7 +30,7 @@ fn shortfalls(study: Study, top: Size) -> Text {
   var short = List.filled_by(tallies.size, i => i).filter(i => tallies[i].unmet > 0)
   short.sort_by_int(i => -tallies[i].unmet)
   section(["Largest shortfalls", "Need", "Allocated", "Unmet", "Without a car"], short, top, i => [
-    study.neighborhoods[i].name,
+    study.neighborhoods.name(i),
     tallies[i].need.with_commas(),
     tallies[i].received.with_commas(),
     tallies[i].unmet.with_commas(),
@@ -40,11 +40,11 @@ fn shortfalls(study: Study, top: Size) -> Text {
 
 fn stranded_pantries(study: Study, top: Size) -> Text {
   stranded = List
-    .filled_by(study.pantries.size, i => i)
-    .filter(i => study.pantries[i].supply > 0 and study.access.grants[i].is_empty())
+    .filled_by(study.pantries.rows.size, i => i)
+    .filter(i => study.pantries.rows[i].supply > 0 and study.access.grants[i].is_empty())
   section(["Pantries nobody in need can reach", "Supply"], stranded, top, i => [
-    study.pantries[i].name,
-    study.pantries[i].supply.with_commas(),
+    study.pantries.name(i),
+    study.pantries.rows[i].supply.with_commas(),
   ])
 }
 
@@ -52,9 +52,9 @@ fn best_stops(study: Study, top: Size) -> Text {
   places = List.filled_by(study.ranking.size, i => i)
   section(["Best mobile stops", "Supply", "Unmet need removed", "Severity"], places, top, i => {
     score = study.ranking[i]
-    stop = study.proposals[score.stop]
+    stop = study.proposals.rows[score.stop]
     [
-      "{i + 1}. {stop.name}",
+      "{i + 1}. {study.proposals.name(score.stop)}",
       stop.supply.with_commas(),
       score.removed.text().with_commas(),
       "{score.severity_percent}%",

@@ -1,0 +1,21 @@
+// Builds the program's values from the plain version's lists of places.
+import ./demand { Demand }
+import ./places { Home, Neighborhood, Places, Site }
+import ./study { Study }
+import ./travel { Travel }
+
+pub fn demand_of(homes: [Neighborhood], limits: Travel) -> Demand {
+  Demand(homes.map(Neighborhood.home), limits)
+}
+
+fn named(sites: [Site]) -> Places<Site> {
+  var places = Places<Site>()
+  for site in sites { places.push("Site", site) }
+  places
+}
+
+pub fn study_of(homes: [Neighborhood], pantries: [Site], stops: [Site], limits: Travel) -> Study {
+  var places = Places<Home>()
+  for home in homes { places.push(home.name, home.home()) }
+  Study(places, named(pantries), named(stops), limits)
+}

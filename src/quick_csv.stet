@@ -1,0 +1,124 @@
+// Reads the usual kind of file quickly: a row on each line, with numbers written as plain decimals.
+// It gives up on anything else, including every mistake, and leaves that to the CSV library.
+import csv
+import ./globe { Latitude, Longitude }
+import ./places { Home, Parcels, Percent, Places, Site }
+
+// These are in the order of the fields of a Neighborhood or a NamedSite.
+pub type Column = name | latitude | longitude | parcels | car_percent | ignored
+
+pub fn columns_of<T: csv.Csv>(header: [u8]) -> List<Column>? {
+  reader = places.reader<T>(try header.utf8()) catch _ { return none }
+  fields = csv.column_names<T>()
+  reader.names.map(name => if fields.find(name) is some(i) { Column.all[i] } else { :ignored })
+}
+
+pub data Numbers {
+  latitude: Latitude = 0.0,
+  longitude: Longitude = 0.0,
+  parcels: Parcels = 0,
+  car_percent: Percent = 0.0,
+}
+
+pub fn Numbers.home(self) -> Home { Home(@latitude, @longitude, @parcels, @car_percent) }
+
+pub fn Numbers.site(self) -> Site {
+  Site { latitude: @latitude, longitude: @longitude, supply: @parcels }
+}
+
+// `lines` has whole lines, with no header.
+pub fn parse<T: Plain>(lines: [u8], columns: [Column], row_of: fn(Numbers) -> T) -> Places<T>? {
+  text = try lines.utf8()
+  var cursor = Cursor { bytes: lines }, found = Places<T>()
+  found.reserve(lines.size / 32, lines.size / 2)
+  while cursor.at < lines.size {
+    if cursor.skip_line_end() { continue }
+    var name = (0, 0), numbers = Numbers {}
+    for i, column in columns {
+      if i > 0 and not cursor.skip(',') { return none }
+      is_quoted = cursor.skip('"')
+      cursor.skip_spaces()
+      match column {
+        :name => name = cursor.words(is_quoted)
+        :latitude => numbers.latitude = try Latitude.of(try cursor.decimal())
+        :longitude => numbers.longitude = try Longitude.of(try cursor.decimal())
+        :parcels => numbers.parcels = try Parcels.of(try cursor.digits(0))
+        :car_percent => numbers.car_percent = try Percent.of(try cursor.decimal())
+        :ignored => _ = cursor.words(is_quoted)
+      }
+
+      cursor.skip_spaces()
+      if is_quoted and not cursor.skip('"') { return none }
+    }
+
+    if cursor.at < lines.size and not cursor.skip_line_end() { return none }
+    name_text = try text.slice(name.0, name.1)
+    if name_text.is_blank() { return none }
+    found.push(name_text, row_of(numbers))
+  }
+
+  found
+}
+
+data Cursor { bytes: [u8], at: Size = 0 }
+
+inline fn Cursor.skip(edit self, byte: u8) -> Bool {
+  if @at >= @bytes.size or @bytes[@at] != byte { return false }
+  @at += 1
+  true
+}
+
+inline fn Cursor.skip_spaces(edit self) {
+  while @skip(' ') {}
+}
+
+inline fn Cursor.skip_line_end(edit self) -> Bool {
+  if @bytes.get(@at) == '\r' and @bytes.get(@at + 1) == '\n' { @at += 1 }
+  @skip('\n')
+}
+
+const ends_bare_cell = ascii_set(",\"\r\n\t")
+const ends_quoted_cell = ascii_set("\"\r\n\t")
+
+// Where a cell's text starts and ends, without any spaces after it.
+inline fn Cursor.words(edit self, is_quoted: Bool) -> (Int, Int) {
+  start = @at
+  rest = @bytes[start..]
+  @at += if is_quoted {
+    rest.find_in_or_end(ends_quoted_cell)
+  } else {
+    rest.find_in_or_end(ends_bare_cell)
+  }
+
+  var end = @at
+  while end > start and @bytes[end - 1] == ' ' { end -= 1 }
+  (start, end)
+}
+
+// Appends one or more digits to `leading`. It gives up on a number of more than 18 digits.
+inline fn Cursor.digits(edit self, leading: Int) -> Int? {
+  require leading >= 0
+
+  start = @at
+  var number = leading
+  while @at < @bytes.size and @bytes[@at].is_digit() {
+    if number >= 100_000_000_000_000_000 { return none }
+    number = number * 10 + Int(@bytes[@at] - '0')
+    @at += 1
+  }
+
+  if @at > start { number } else { none }
+}
+
+inline fn Cursor.decimal(edit self) -> F64? {
+  is_negative = @skip('-')
+  var number = try @digits(0), exponent = 0
+  if @skip('.') {
+    point = @at
+    number = try @digits(number)
+    exponent = point - @at
+  }
+
+  magnitude = F64.from_decimal(number, exponent)
+  if is_negative { -magnitude } else { magnitude }
+}

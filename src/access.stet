@@ -9,17 +9,17 @@ const batch_size = 16
 
 // Each pantry's grants. Pantries are rounded in order, since each makes up for those before it.
 pub fn allocate(demand: Demand, pantries: [Site]) -> List<List<Grant>> {
-  claim result.size == pantries.size
-  claim every i, grants in result {
+  tested claim result.size == pantries.size
+  tested claim every i, grants in result {
     grants.sum(grant => grant.parcels)
       == if demand.bids(pantries[i].point()).is_empty() { 0 } else { pantries[i].supply }
   }
 
-  claim every i, grants in result {
+  tested claim every i, grants in result {
     every grant in grants { demand.is_in_range(grant.group, pantries[i].point()) }
   }
 
-  var owed = List.filled(demand.groups.size, 0.0), grants = List<List<Grant>>()
+  var owed = List.filled(demand.neighborhoods.size, 0.0), grants = List<List<Grant>>()
   var batch = List<List<Bid>>(), first = 0
   for at, pantry in pantries {
     invariant grants.size == at and 0 <= first <= at <= first + batch.size <= pantries.size
@@ -53,11 +53,11 @@ pub spec fn parcels_in(grants: [List<Grant>]) -> Int {
 
 pub fn measure(demand: Demand, neighborhood_count: Size, pantries: [Site]) -> Access {
   // Totaling neither loses a parcel nor makes one up.
-  claim result.total.received == parcels_in(result.grants)
-  claim result.total.received == result.tallies.sum(tally => tally.received)
+  tested claim result.total.received == parcels_in(result.grants)
+  tested claim result.total.received == result.tallies.sum(tally => tally.received)
 
   grants = allocate(demand, pantries)
-  var received = List.filled(demand.groups.size, 0)
+  var received = List.filled(demand.neighborhoods.size, 0)
   for at, given in grants {
     invariant received.sum() == parcels_in(grants[..at])
 
@@ -70,7 +70,13 @@ pub fn measure(demand: Demand, neighborhood_count: Size, pantries: [Site]) -> Ac
 
   var shortfalls = List<Size>(), tallies = List.filled(neighborhood_count, Tally {})
   var total = Tally {}
-  for i, group in demand.groups {
+  for i in 0..received.size {
+    group = demand.group(i)
+    if group.need == 0 {
+      shortfalls.push(0)
+      continue
+    }
+
     unmet = max(group.need - received[i], 0)
     unmet_without_car = if group.mode is :walk { unmet } else { 0 }
     tally = Tally { need: group.need, received: received[i], unmet, unmet_without_car }

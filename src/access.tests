@@ -28,7 +28,7 @@ test "each pantry gives out its supply, fairly, to those within their limit" (se
   for i, site in region.pantries {
     var given = List.filled(region.homes.size * 2, 0)
     for grant in grants[i] {
-      group = demand.groups[grant.group]
+      group = demand.group(grant.group)
       expect plain.trip(region.homes[group.neighborhood], group.mode, site, region.limits) < 1.0
       given[plain.slot(group.neighborhood, group.mode)] += grant.parcels
     }
@@ -47,7 +47,7 @@ test "a neighborhood's tally is the sum of its grants" (seed: u64) {
   access = measure(demand, region.homes.size, region.pantries)
   var given = List.filled(region.homes.size * 2, 0.0)
   for grant in access.grants.flat_map(grants => copy grants) {
-    group = demand.groups[grant.group]
+    group = demand.group(grant.group)
     given[plain.slot(group.neighborhood, group.mode)] += F64(grant.parcels)
   }
 

@@ -2,183 +2,174 @@
 //
 // Groups are sorted so that neighbors are side by side, and cut into tiles. A tile has a row for
 // each quantity and a lane for each group, and is skipped whole if the site is too far from it.
-// So is a block of tiles. Lanes are F64 because an F32 would blur the travel limit by about a
-// meter.
+// Lanes are F64 because an F32 would blur the travel limit by about a meter.
+import parallel
+import cpu/simd512
 import ./apportion { Bid, max_weight }
+import ./box_tree { BoxTree, Row, lanes, lesser }
 import ./globe { Point }
 import ./places { Home, Parcels }
 import ./travel { Mode, Travel }
+import ./z_order
 
-const lanes = 16
-const tiles_per_block = 32
-
-type Row = [F64; lanes]
+pub type Counts = [u32; lanes]
 
 // The households of one neighborhood that travel in one way.
 pub data Group { neighborhood: Size, mode: Mode, need: Parcels }
 
-// Lanes past the last group have no need, so they never compete.
-data Tile { x: Row, y: Row, z: Row, need: Row, range_squared: Row, inverse_range_squared: Row }
+// A lane with no group has no need, so it never competes.
+pub data Tile { x: Row, y: Row, z: Row, need: Counts }
 
-// A box around some groups, and the longest of their ranges.
-data Bounds { low: Point, high: Point, range_squared: F64 }
+// Everyone who travels in one way. `tree` has a box around each of their tiles.
+pub data Crowd { first_tile: Size, range_squared: F64, tree: BoxTree }
 
 // Group `i` is in lane `i % lanes` of tile `i / lanes`. Groups with no need are left out.
 pub type Demand {
-  pub readonly groups: List<Group>,
-  tiles: List<Tile>,
-  tile_bounds: List<Bounds>,
-  block_bounds: List<Bounds>,
+  pub readonly tiles: List<Tile>,
+  pub readonly neighborhoods: List<u32>,  // by group
+  pub readonly walkers: Crowd,
+  pub readonly drivers: Crowd,
 }
 
-pub fn Demand.new(neighborhoods: [Home], limits: Travel) -> Demand {
-  keys = neighborhoods.map(z_order)
-  var order = List.filled_by(neighborhoods.size, i => i)
-  order.sort_by_int(i => keys[i])
+pub fn Demand.new(homes: [Home], limits: Travel) -> Demand {
+  order = z_order.sort(homes.size, i => z_order.key(homes[i].latitude, homes[i].longitude))
+  has_need = parallel.map(homes, home => [home.walking > 0, home.driving > 0])
+  var neighborhoods = List.filled(2 * homes.size + lanes, u32(0))
+  walking_end = list_groups(order, has_need, :walk, edit neighborhoods)
 
-  var groups = List<Group>()
-  for mode in Mode.all {
-    for neighborhood in order {
-      need = neighborhoods[neighborhood].need_of(mode)
-      if need > 0 { groups.push(Group { neighborhood, mode, need }) }
-    }
-  }
+  // A gap of a tile's length keeps walkers and drivers out of each other's tiles, and leaves every
+  // group in its lane. Pulls are added up by lane, so moving one could change a total's last bit.
+  driving_start = walking_end + lanes
+  end = driving_start + list_groups(order, has_need, :drive, edit neighborhoods[driving_start..])
+  neighborhoods.truncate(end)
 
-  points = neighborhoods.map(neighborhood => neighborhood.point())
-  tiles = groups.chunks(lanes).map(members => Tile.new(members, points, limits))
-  tile_bounds = groups.chunks(lanes)
-    .map(members => Bounds.around(members.map(group => Bounds.of_group(group, points, limits))))
-  block_bounds = tile_bounds.chunks(tiles_per_block).map(Bounds.around)
-  Demand { groups, tiles, tile_bounds, block_bounds }
-}
-
-// Interleaves the bits of the latitude and longitude, so that close places tend to have close keys.
-fn z_order(place: Home) -> Int {
-  row = ((place.latitude + 90.0) * 2048.0).to_int() else panic("a latitude is finite")
-  column = ((place.longitude + 180.0) * 2048.0).to_int() else panic("a longitude is finite")
-  var key = 0
-  for bit in reverse 0..20 {
-    key = key * 4 + ((row >> bit) & 1) * 2 + ((column >> bit) & 1)
-  }
-
-  key
-}
-
-fn row_of<T>(items: [T], value: fn(T) -> F64) -> Row {
-  var row = [0.0; lanes]
-  for lane, item in items { row[lane] = value(item) }
-  row
-}
-
-fn Tile.new(groups: [Group], points: [Point], limits: Travel) -> Tile {
-  range_squared = row_of(groups, group => limits.range_squared(group.mode))
-  Tile {
-    x: row_of(groups, group => points[group.neighborhood].x),
-    y: row_of(groups, group => points[group.neighborhood].y),
-    z: row_of(groups, group => points[group.neighborhood].z),
-    need: row_of(groups, group => F64(group.need)),
-    range_squared,
-    inverse_range_squared: row_of(range_squared[..groups.size], range => 1.0 / range),
-  }
-}
-
-fn Bounds.of_group(group: Group, points: [Point], limits: Travel) -> Bounds {
-  home = points[group.neighborhood]
-  Bounds { low: home, high: home, range_squared: limits.range_squared(group.mode) }
-}
-
-fn Bounds.around(parts: [Bounds]) -> Bounds {
-  var low = parts[0].low, high = parts[0].high, range_squared = 0.0
-  for part in parts {
-    low = Point { x: min(low.x, part.low.x), y: min(low.y, part.low.y), z: min(low.z, part.low.z) }
-    high = Point {
-      x: max(high.x, part.high.x),
-      y: max(high.y, part.high.y),
-      z: max(high.z, part.high.z),
+  boundary = driving_start / lanes
+  tiles = parallel.filled_by(end.ceil_div(lanes), index => {
+    if index < boundary {
+      return Tile(homes, neighborhoods[..walking_end], index * lanes, :walk)
     }
 
-    range_squared = max(range_squared, part.range_squared)
-  }
+    Tile(homes, neighborhoods, max(index * lanes, driving_start), :drive)
+  })
 
-  Bounds { low, high, range_squared }
+  walkers = Crowd(tiles[..boundary], 0, limits.range_squared(:walk))
+  drivers = Crowd(tiles[boundary..], boundary, limits.range_squared(:drive))
+  Demand { tiles, neighborhoods, walkers, drivers }
 }
 
-// This needs no margin for rounding, as long as it measures a chord just as `Tile.pulls` does.
-inline fn Bounds.may_reach(self, site: Point) -> Bool {
-  nearest = Point {
-    x: site.x.clamp(@low.x, @high.x),
-    y: site.y.clamp(@low.y, @high.y),
-    z: site.z.clamp(@low.z, @high.z),
+// Lists the neighborhoods where somebody in need travels this way, and returns how many there are.
+fn list_groups(order: [Int], has_need: [[Bool; 2]], mode: Mode, edit neighborhoods: [u32]) -> Size {
+  var count = 0
+  for neighborhood in order {
+    neighborhoods[count] = u32(neighborhood)
+    count += Int(has_need[neighborhood][Int(mode)])
   }
 
-  nearest.chord_squared(site) < @range_squared
+  count
+}
+
+// The tile that has the groups from `first` on.
+fn Tile.new(homes: [Home], neighborhoods: [u32], first: Size, mode: Mode) -> Tile {
+  var tile = Tile { x: [0.0; lanes], y: [0.0; lanes], z: [0.0; lanes], need: [0; lanes] }
+  for group in first..min((first + 1).round_up(lanes), neighborhoods.size) {
+    if neighborhoods.get(group + lanes) is some(later) { homes.prefetch(later) }
+    home = homes[neighborhoods[group]]
+    (point, k) = (home.point(), group % lanes)
+    (tile.x[k], tile.y[k], tile.z[k], tile.need[k]) =
+      (point.x, point.y, point.z, home.need_of(mode))
+  }
+
+  tile
+}
+
+inline fn Tile.point(self, k: Int) -> Point { Point { x: @x[k], y: @y[k], z: @z[k] } }
+
+fn Crowd.new(tiles: [Tile], first_tile: Size, range_squared: F64) -> Crowd {
+  tree = BoxTree(tiles.size, (i, edit boxes, lane) => {
+    for k in 0..lanes {
+      if tiles[i].need[k] > 0 { boxes.include(lane, tiles[i].point(k)) }
+    }
+  })
+
+  Crowd { first_tile, range_squared, tree }
+}
+
+pub inline fn Demand.mode_of(self, tile: Int) -> Mode {
+  if tile < @drivers.first_tile { :walk } else { :drive }
+}
+
+pub inline fn Demand.crowd(self, mode: Mode) -> read Crowd {
+  if mode is :walk { @walkers } else { @drivers }
+}
+
+pub inline fn Demand.group(self, number: Size) -> Group {
+  Group {
+    neighborhood: @neighborhoods[number],
+    mode: @mode_of(number / lanes),
+    need: @tiles[number / lanes].need[number % lanes],
+  }
+}
+
+// Whether the site is nearer to the group than its travel limit.
+pub spec fn Demand.is_in_range(self, group: Int, site: Point) -> Bool {
+  group >= 0
+    and @tiles.get(group / lanes) is some(tile)
+    and tile.point(group % lanes).chord_squared(site)
+      < @crowd(@mode_of(group / lanes)).range_squared
 }
 
 // A group's pull on a site is its need times the weight of its trip there.
-inline fn Tile.pulls(self, site: Point) -> Row {
-  claim every k in 0..lanes {
-    if result[k] > 0.0 { @is_in_range(k, site) }
+inline fn Tile.pulls(self, site: Point, range_squared: F64, inverse_range_squared: F64) -> Row {
+  tested claim every k in 0..lanes {
+    if result[k] > 0.0 { @point(k).chord_squared(site) < range_squared }
   }
 
   var pulls = [0.0; lanes]
   for k in 0..lanes {
-    chord_squared = Point { x: @x[k], y: @y[k], z: @z[k] }.chord_squared(site)
-    pulls[k] = @need[k] * travel.weight(chord_squared, @range_squared[k], @inverse_range_squared[k])
+    weight = travel.weight(@point(k).chord_squared(site), range_squared, inverse_range_squared)
+    pulls[k] = F64(@need[k]) * weight
   }
 
   pulls
 }
 
-fn Demand.tiles_near(self, site: Point) -> List<Int> {
-  var tiles = List<Int>()
-  for block, bounds in @block_bounds {
-    if not bounds.may_reach(site) { continue }
-    first = block * tiles_per_block
-    for index in first..min(first + tiles_per_block, @tile_bounds.size) {
-      if @tile_bounds[index].may_reach(site) { tiles.push(index) }
+// The tiles that may have a group in reach of a site, their pulls, and the total of those. It's
+// reused from site to site, so `pulls` may be longer than `tiles`.
+pub data Catchment { tiles: List<u32> = [], pulls: List<Row> = [], pull: F64 = 0.0 }
+
+pub simd fn Demand.weigh(self, site: Point, edit catchment: Catchment) {
+  simd512.enable()
+  catchment.tiles.clear()
+  var totals = [0.0; lanes]
+  for mode in Mode.all {
+    crowd = @crowd(mode)
+    start = catchment.tiles.size
+    crowd.tree.find(site, crowd.range_squared, crowd.first_tile, edit catchment.tiles)
+    catchment.pulls.grow_to(catchment.tiles.size, [0.0; lanes])
+    (range_squared, inverse_range_squared) = (crowd.range_squared, 1.0 / crowd.range_squared)
+    for i in start..catchment.tiles.size {
+      pulls = @tiles[catchment.tiles[i]].pulls(site, range_squared, inverse_range_squared)
+      catchment.pulls[i] = pulls
+      for k in 0..lanes { totals[k] += pulls[k] }
     }
   }
 
-  tiles
-}
-
-// The tiles that may have a group in reach of a site, and the total of their pulls.
-data Catchment { tiles: List<Int>, pull: F64 }
-
-simd fn Demand.catchment(self, site: Point) -> Catchment {
-  tiles = @tiles_near(site)
-  var totals = [0.0; lanes]
-  for index in tiles {
-    pulls = @tiles[index].pulls(site)
-    for k in 0..lanes { totals[k] += pulls[k] }
-  }
-
-  Catchment { tiles, pull: totals.sum() }
-}
-
-// Whether the site is nearer to the group than its travel limit.
-pub spec fn Demand.is_in_range(self, group: Int, site: Point) -> Bool {
-  group >= 0 and @tiles.get(group / lanes) is some(tile) and tile.is_in_range(group % lanes, site)
-}
-
-spec fn Tile.is_in_range(self, lane: Int, site: Point) -> Bool {
-  0 <= lane < lanes
-    and Point { x: @x[lane], y: @y[lane], z: @z[lane] }.chord_squared(site) < @range_squared[lane]
+  catchment.pull = totals.sum()
 }
 
 // A bid from each group that can reach the site. Weights are rounded up, so that none is lost.
-pub simd fn Demand.bids(self, site: Point) -> List<Bid> {
-  claim every bid in result { @is_in_range(bid.group, site) }
+pub fn Demand.bids(self, site: Point) -> List<Bid> {
+  tested claim every bid in result { @is_in_range(bid.group, site) }
 
-  catchment = @catchment(site)
+  var catchment = Catchment {}, bids = List<Bid>()
+  @weigh(site, edit catchment)
   scale = F64(max_weight - 1) / catchment.pull
-  var bids = List<Bid>()
   bids.reserve(catchment.tiles.size * lanes)
-  for index in catchment.tiles {
-    for lane, pull in @tiles[index].pulls(site) {
+  for i, tile in catchment.tiles {
+    for lane, pull in catchment.pulls[i] {
       if not (pull > 0.0) { continue }
       weight = (pull * scale).to_int(0, max_weight - 1) else panic("a pull is part of the total")
-      bids.push(Bid { group: u32(index * lanes + lane), weight: weight + 1 })
+      bids.push(Bid { group: u32(Int(tile) * lanes + lane), weight: weight + 1 })
     }
   }
 
@@ -192,13 +183,13 @@ data TileShortfall { parcels: Row, fraction: Row }
 pub type Shortfalls { tiles: List<TileShortfall> }
 
 pub fn Demand.shortfalls(self, unmet: [Size]) -> Shortfalls {
-  require unmet.size == @groups.size
-
-  groups = List.filled_by(unmet.size, i => i)
-  tiles = groups.chunks(lanes).map(members => TileShortfall {
-    parcels: row_of(members, i => F64(unmet[i])),
-    fraction: row_of(members, i => F64(unmet[i]) / F64(@groups[i].need)),
-  })
+  var tiles =
+    List.filled(@tiles.size, TileShortfall { parcels: [0.0; lanes], fraction: [0.0; lanes] })
+  for i, parcels in unmet {
+    if parcels == 0 { continue }
+    tiles[i / lanes].parcels[i % lanes] = F64(parcels)
+    tiles[i / lanes].fraction[i % lanes] = F64(parcels) / F64(@group(i).need)
+  }
 
   Shortfalls { tiles }
 }
@@ -208,18 +199,23 @@ pub fn Demand.shortfalls(self, unmet: [Size]) -> Shortfalls {
 pub data Relief { removed: F64, severity: F64 }
 
 // A new site changes nobody's share of the other sites, so only its own supply is divided here.
-pub simd fn Demand.relief(self, site: Point, supply: Parcels, shortfalls: Shortfalls) -> Relief {
-  catchment = @catchment(site)
+pub simd fn Demand.relief(
+  self,
+  site: Point,
+  supply: Parcels,
+  shortfalls: Shortfalls,
+  edit catchment: Catchment,
+) -> Relief {
+  @weigh(site, edit catchment)
   if catchment.pull == 0.0 { return Relief { removed: 0.0, severity: 0.0 } }
 
   parcels_per_pull = F64(supply) / catchment.pull
   var removed = [0.0; lanes], severity = [0.0; lanes]
-  for index in catchment.tiles {
-    pulls = @tiles[index].pulls(site)
-    unmet = shortfalls.tiles[index]
+  for i, tile in catchment.tiles {
+    pulls = catchment.pulls[i]
+    unmet = shortfalls.tiles[tile]
     for k in 0..lanes {
-      share = pulls[k] * parcels_per_pull
-      removed[k] += if share < unmet.parcels[k] { share } else { unmet.parcels[k] }
+      removed[k] += lesser(pulls[k] * parcels_per_pull, unmet.parcels[k])
       severity[k] += pulls[k] * unmet.fraction[k]
     }
   }

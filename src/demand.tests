@@ -10,7 +10,7 @@ fn expect_plain_bids(region: plain.Region) {
     total = F64(bids.sum(bid => bid.weight))
     expect bids.size == expected.count(share => share > 0.0)
     for bid in bids {
-      group = demand.groups[bid.group]
+      group = demand.group(bid.group)
       share = expected[plain.slot(group.neighborhood, group.mode)]
       expect share > 0.0
       expect (F64(bid.weight) / total).is_near(share, 1e-4)
@@ -33,7 +33,7 @@ fn modes_at(meters: F64) -> List<Mode> {
   home = Neighborhood { name: "Elm", latitude: 41.0, longitude: -83.0, need: 2, car_percent: 50.0 }
   demand = demand_of([home], plain.usual_travel)
   site = Point.at(41.0 + meters / 111_195.080_23, -83.0)
-  demand.bids(site).map(bid => demand.groups[bid.group].mode)
+  demand.bids(site).map(bid => demand.group(bid.group).mode)
 }
 
 // Twenty minutes is 1,153.846 m on foot and 10,256.410 m by car.

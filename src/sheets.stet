@@ -33,13 +33,13 @@ pub fn access(study: Study) -> Text {
 
 // A row for each pantry and each group that gets parcels from it.
 pub fn allocations(study: Study) -> Text {
-  groups = study.demand.groups
   var writer = sheet(["pantry", "neighborhood", "travel", "parcels"])
   for i in 0..study.pantries.rows.size {
-    grants =
-      study.access.grants[i].sorted_by(grant => (groups[grant.group].neighborhood, grant.group))
+    grants = study.access.grants[i].sorted_by(
+      grant => (study.demand.group(grant.group).neighborhood, grant.group)
+    )
     for grant in grants {
-      group = groups[grant.group]
+      group = study.demand.group(grant.group)
       writer.write_cell(study.pantries.name(i))
       writer.write_cell(study.neighborhoods.name(group.neighborhood))
       writer.write_cell(group.mode.name)

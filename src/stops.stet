@@ -1,6 +1,6 @@
 // Ranks proposed mobile stops, each as the only addition to today's pantries.
 import parallel
-import ./demand { Demand }
+import ./demand { Catchment, Demand }
 import ./places { Site }
 
 // Scores are compared as they're printed, so that noise in a float's last bits doesn't break ties.
@@ -18,7 +18,12 @@ pub fn rank(demand: Demand, unmet: [Size], stops: [Site]) -> List<Score> {
   }
 
   shortfalls = demand.shortfalls(unmet)
-  reliefs = parallel.map(stops, stop => demand.relief(stop.point(), stop.supply, shortfalls))
+  reliefs = parallel
+    .map(stops.chunks(256).list(), batch => {
+      var catchment = Catchment {}
+      batch.map(stop => demand.relief(stop.point(), stop.supply, shortfalls, edit catchment))
+    })
+    .flatten()
   var scores = List.filled_by(stops.size, stop => Score {
     stop,
     removed: to_tenths(reliefs[stop].removed),

@@ -34,7 +34,9 @@ test "scores agree with the plain version" (seed: u64) {
     stop = region.stops[score.stop]
     shares = plain.shares(region.homes, stop, region.limits)
     var removed = 0.0, severity = 0.0
-    for i, group in demand.groups {
+    for i in 0..demand.neighborhoods.size {
+      group = demand.group(i)
+      if group.need == 0 { continue }
       share = shares[plain.slot(group.neighborhood, group.mode)]
       removed += min(share * F64(stop.supply), F64(today.shortfalls[i]))
       severity += share * F64(today.shortfalls[i]) / F64(group.need)

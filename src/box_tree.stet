@@ -1,0 +1,146 @@
+// Finds which of many boxes are near a point, testing sixteen of them at a time.
+import masks
+import parallel
+import cpu/simd512
+import ./globe { Point }
+
+pub const lanes = 16
+
+// A number for each lane of a vector.
+pub type Row = [F64; lanes]
+
+// A box in each lane. An empty one is infinitely far from everything.
+pub data Boxes {
+  low_x: Row = [F64.infinity(); lanes],
+  low_y: Row = [F64.infinity(); lanes],
+  low_z: Row = [F64.infinity(); lanes],
+  high_x: Row = [-F64.infinity(); lanes],
+  high_y: Row = [-F64.infinity(); lanes],
+  high_z: Row = [-F64.infinity(); lanes],
+}
+
+// Unlike `min` and `max`, these take one instruction, as they make no promise about NaN.
+pub inline fn lesser(a: F64, b: F64) -> F64 {
+  if a < b { a } else { b }
+}
+
+pub inline fn greater(a: F64, b: F64) -> F64 {
+  if a > b { a } else { b }
+}
+
+// Grows one of the boxes until it holds the point.
+pub inline fn Boxes.include(edit self, k: Int, point: Point) {
+  (@low_x[k], @high_x[k]) = (lesser(@low_x[k], point.x), greater(@high_x[k], point.x))
+  (@low_y[k], @high_y[k]) = (lesser(@low_y[k], point.y), greater(@high_y[k], point.y))
+  (@low_z[k], @high_z[k]) = (lesser(@low_z[k], point.z), greater(@high_z[k], point.z))
+}
+
+// No point in the box is nearer than this, even after rounding, since both use `chord_squared`.
+pub inline fn Boxes.nearest_squared(self, k: Int, site: Point) -> F64 {
+  nearest = Point {
+    x: lesser(greater(site.x, @low_x[k]), @high_x[k]),
+    y: lesser(greater(site.y, @low_y[k]), @high_y[k]),
+    z: lesser(greater(site.z, @low_z[k]), @high_z[k]),
+  }
+
+  nearest.chord_squared(site)
+}
+
+inline fn Boxes.in_range(self, site: Point, range_squared: F64) -> u64 {
+  masks.bitmask_x16(k => @nearest_squared(k, site) < range_squared)
+}
+
+// Level 0 has the boxes themselves. Box `i` of each other level holds all of item `i` of the level
+// below, and the last level has one item.
+pub type BoxTree { levels: List<List<Boxes>> }
+
+// `fill(i, edit boxes, k)` makes lane `k` into box `i`.
+pub fn BoxTree.new(count: Size, fill: pure fn(Int, edit Boxes, Int)) -> BoxTree {
+  var levels: List<List<Boxes>> = [level_of(count, fill)]
+  while levels.size == 1 or levels[levels.size - 1].size > 1 {
+    below = levels[levels.size - 1]
+    level = level_of(below.size, (i, edit boxes, k) => {
+      inner = below[i]
+      for j in 0..lanes {
+        if inner.low_x[j] > inner.high_x[j] { continue }
+        boxes.include(k, Point { x: inner.low_x[j], y: inner.low_y[j], z: inner.low_z[j] })
+        boxes.include(k, Point { x: inner.high_x[j], y: inner.high_y[j], z: inner.high_z[j] })
+      }
+    })
+
+    levels.push(level)
+  }
+
+  BoxTree { levels }
+}
+
+fn level_of(count: Size, fill: pure fn(Int, edit Boxes, Int)) -> List<Boxes> {
+  parallel.filled_by(max(count.ceil_div(lanes), 1), item => {
+    var boxes = Boxes {}
+    for k in 0..min(lanes, count - item * lanes) { fill(item * lanes + k, edit boxes, k) }
+    boxes
+  })
+}
+
+// Visits each item of a level that may have a box in range, in order.
+pub inline fn BoxTree.visit(
+  self,
+  level: Size,
+  site: Point,
+  range_squared: F64,
+  visit: fn(Int, Boxes),
+) {
+  // This is a depth-first search. Each level above `depth` has a mask of the boxes still to enter.
+  var waiting = [u64(0); 16], depth = @levels.size - 1, item = 0
+  loop {
+    if depth == level {
+      visit(item, @levels[depth][item])
+    } else {
+      waiting[depth] = @levels[depth][item].in_range(site, range_squared)
+    }
+
+    while waiting[depth] == 0 {
+      (depth, item) = (depth + 1, item / lanes)
+      if depth == @levels.size { return }
+    }
+
+    item = item * lanes + masks.first_set_bit(waiting[depth])
+    waiting[depth] = masks.clear_first_set_bit(waiting[depth])
+    depth -= 1
+  }
+}
+
+// The positions of the bits that are set in each byte.
+const set_bits = List.filled_by(256, byte => {
+  var positions = [u32(0); 8], count = 0
+  for bit in 0..8 {
+    if (byte >> bit) & 1 == 0 { continue }
+    positions[count] = u32(bit)
+    count += 1
+  }
+
+  positions
+})
+
+// Appends the number of each box that's in range, in order, counting the boxes from `first`.
+pub simd fn BoxTree.find(
+  self,
+  site: Point,
+  range_squared: F64,
+  first: Size,
+  edit found: List<u32>,
+) {
+  simd512.enable()
+  @visit(0, site, range_squared, (item, boxes) => {
+    mask = boxes.in_range(site, range_squared)
+    for half in 0..2 {
+      byte = u8.wrap(mask >> (8 * half))
+      base = u32(first + item * lanes + 8 * half)
+      var numbers = set_bits[byte]
+      for k in 0..8 { numbers[k] += base }
+      size = found.size + byte.count_ones()
+      found.extend(numbers)
+      found.truncate(size)
+    }
+  })
+}

@@ -1,0 +1,12 @@
+test "a tree of any depth finds just the boxes in range" {
+  count = each(0, 1, 16, 17, 256, 257, 4100)
+  points = List.filled_by(count, i => Point { x: F64(i % 70), y: F64(i / 70), z: F64(i % 3) })
+  tree = BoxTree(count, (i, edit boxes, k) => boxes.include(k, points[i]))
+  site = Point { x: 3.0, y: 4.0, z: 0.0 }
+  for range_squared in [0.5, 25.0, 900.0, 1e9] {
+    var found = List<u32>()
+    tree.find(site, range_squared, 5, edit found)
+    expect found.map(i => Int(i) - 5)
+      == List.filled_by(count, i => i).filter(i => points[i].chord_squared(site) < range_squared)
+  }
+}

@@ -1,96 +1,66 @@
-// Divides every pantry's supply, and totals what each neighborhood can reach.
+// Totals what each neighborhood can reach.
 import parallel
-import ./apportion { Bid, Grant }
+import ./allocation { Received }
+import ./box_tree { lanes }
 import ./demand { Demand }
-import ./places { Site }
-
-// Bids are collected for this many pantries at a time, on all cores, which bounds their memory.
-const batch_size = 16
-
-// Each pantry's grants. Pantries are rounded in order, since each makes up for those before it.
-pub fn allocate(demand: Demand, pantries: [Site]) -> List<List<Grant>> {
-  tested claim result.size == pantries.size
-  tested claim every i, grants in result {
-    grants.sum(grant => grant.parcels)
-      == if demand.bids(pantries[i].point()).is_empty() { 0 } else { pantries[i].supply }
-  }
-
-  tested claim every i, grants in result {
-    every grant in grants { demand.is_in_range(grant.group, pantries[i].point()) }
-  }
-
-  var owed = List.filled(demand.neighborhoods.size, 0.0), grants = List<List<Grant>>()
-  var batch = List<List<Bid>>(), first = 0
-  for at, pantry in pantries {
-    invariant grants.size == at and 0 <= first <= at <= first + batch.size <= pantries.size
-    invariant every i, bids in batch { bids == demand.bids(pantries[first + i].point()) }
-
-    if at == first + batch.size {
-      first = at
-      batch =
-        parallel.map(pantries[at..].first_items(batch_size), site => demand.bids(site.point()))
-    }
-
-    grants.push(apportion.apportion(pantry.supply, batch[at - first], edit owed))
-  }
-
-  grants
-}
+import ./places { Home }
+import ./travel { Mode }
 
 // `unmet` can be more than `need - received`, as one group's surplus doesn't feed another.
 pub data Tally { need: Int = 0, received: Int = 0, unmet: Int = 0, unmet_without_car: Int = 0 }
 
-pub data Access {
-  grants: List<List<Grant>>,  // by pantry
-  shortfalls: List<Size>,     // by group
-  tallies: List<Tally>,       // by neighborhood
-  total: Tally,
-}
-
-pub spec fn parcels_in(grants: [List<Grant>]) -> Int {
-  grants.sum(given => given.sum(grant => grant.parcels))
-}
-
-pub fn measure(demand: Demand, neighborhood_count: Size, pantries: [Site]) -> Access {
-  // Totaling neither loses a parcel nor makes one up.
-  tested claim result.total.received == parcels_in(result.grants)
-  tested claim result.total.received == result.tallies.sum(tally => tally.received)
-
-  grants = allocate(demand, pantries)
-  var received = List.filled(demand.neighborhoods.size, 0)
-  for at, given in grants {
-    invariant received.sum() == parcels_in(grants[..at])
-
-    for done, grant in given {
-      invariant received.sum() == parcels_in(grants[..at]) + given[..done].sum(one => one.parcels)
-
-      received[grant.group] += grant.parcels
-    }
+fn Tally.plus(self, other: Tally) -> Tally {
+  Tally {
+    need: @need + other.need,
+    received: @received + other.received,
+    unmet: @unmet + other.unmet,
+    unmet_without_car: @unmet_without_car + other.unmet_without_car,
   }
+}
 
-  var shortfalls = List<Size>(), tallies = List.filled(neighborhood_count, Tally {})
+// The parcels that each neighborhood gets on foot and by car.
+pub data Access { walked: List<Size>, driven: List<Size>, total: Tally }
+
+pub fn measure(homes: [Home], demand: Demand, received: Received) -> Access {
+  (walked, driven) = parallel.both_complete(
+    () => by_neighborhood(homes.size, demand, received, :walk),
+    () => by_neighborhood(homes.size, demand, received, :drive),
+  )
+
   var total = Tally {}
-  for i in 0..received.size {
-    group = demand.group(i)
-    if group.need == 0 {
-      shortfalls.push(0)
-      continue
-    }
-
-    unmet = max(group.need - received[i], 0)
-    unmet_without_car = if group.mode is :walk { unmet } else { 0 }
-    tally = Tally { need: group.need, received: received[i], unmet, unmet_without_car }
-    shortfalls.push(unmet)
-    tallies[group.neighborhood].add(tally)
-    total.add(tally)
-  }
-
-  Access { grants, shortfalls, tallies, total }
+  for i, home in homes { total = total.plus(tally_of(home, walked[i], driven[i])) }
+  Access { walked, driven, total }
 }
 
-fn Tally.add(edit self, other: Tally) {
-  @need += other.need
-  @received += other.received
-  @unmet += other.unmet
-  @unmet_without_car += other.unmet_without_car
+fn by_neighborhood(
+  neighborhoods: Size,
+  demand: Demand,
+  received: Received,
+  mode: Mode,
+) -> List<Size> {
+  var parcels = List<Size>.filled(neighborhoods, 0)
+  crowd = demand.crowd(mode)
+  for group in crowd.first_group..crowd.end_group {
+    parcels[demand.neighborhoods[group]] = received.low_bits[group / lanes][group % lanes]
+  }
+
+  for group in received.carries {
+    if demand.group(group).mode == mode { parcels[demand.neighborhoods[group]] += 1 << 32 }
+  }
+
+  parcels
+}
+
+inline fn tally_of(home: Home, walked: Size, driven: Size) -> Tally {
+  unmet_without_car = max(Int(home.walking) - walked, 0)
+  Tally {
+    need: Int(home.walking) + Int(home.driving),
+    received: walked + driven,
+    unmet: unmet_without_car + max(Int(home.driving) - driven, 0),
+    unmet_without_car,
+  }
+}
+
+pub inline fn Access.tally(self, homes: [Home], neighborhood: Int) -> Tally {
+  tally_of(homes[neighborhood], @walked[neighborhood], @driven[neighborhood])
 }

@@ -1,9 +1,14 @@
-import ./fixtures { demand_of }
-import ./places { Neighborhood }
+import ./fixtures { demand_of, study_of }
+import ./places { Neighborhood, Site }
 import ./plain { home_at, site_at }
 
-fn tallies_of(homes: [Neighborhood], pantries: [Site]) -> List<Tally> {
-  measure(demand_of(homes, plain.usual_travel), homes.size, pantries).tallies
+fn tallies_of(
+  homes: [Neighborhood],
+  pantries: [Site],
+  limits: travel.Travel = plain.usual_travel,
+) -> List<Tally> {
+  study = study_of(homes, pantries, [], limits)
+  List.filled_by(homes.size, i => study.tally(i))
 }
 
 test "living beside a pantry means little if thousands rely on it" {
@@ -24,10 +29,10 @@ test "a neighborhood with no need takes nothing" {
 test "each pantry gives out its supply, fairly, to those within their limit" (seed: u64) {
   region = plain.any_region(seed)
   demand = demand_of(region.homes, region.limits)
-  grants = allocate(demand, region.pantries)
+  outcomes = allocation.allocate(demand, region.pantries, keeps_winners: true).outcomes
   for i, site in region.pantries {
     var given = List.filled(region.homes.size * 2, 0)
-    for grant in grants[i] {
+    for grant in allocation.grants(demand, site, outcomes[i]) {
       group = demand.group(grant.group)
       expect plain.trip(region.homes[group.neighborhood], group.mode, site, region.limits) < 1.0
       given[plain.slot(group.neighborhood, group.mode)] += grant.parcels
@@ -43,15 +48,17 @@ test "each pantry gives out its supply, fairly, to those within their limit" (se
 
 test "a neighborhood's tally is the sum of its grants" (seed: u64) {
   region = plain.any_region(seed)
-  demand = demand_of(region.homes, region.limits)
-  access = measure(demand, region.homes.size, region.pantries)
+  study = study_of(region.homes, region.pantries, [], region.limits)
+  tallies = List.filled_by(region.homes.size, i => study.tally(i))
   var given = List.filled(region.homes.size * 2, 0.0)
-  for grant in access.grants.flat_map(grants => copy grants) {
-    group = demand.group(grant.group)
-    given[plain.slot(group.neighborhood, group.mode)] += F64(grant.parcels)
+  for i, pantry in region.pantries {
+    for grant in allocation.grants(study.demand, pantry, study.allocation.outcomes[i]) {
+      group = study.demand.group(grant.group)
+      given[plain.slot(group.neighborhood, group.mode)] += F64(grant.parcels)
+    }
   }
 
-  for i, tally in access.tallies {
+  for i, tally in tallies {
     (walked, driven) = (given[plain.slot(i, :walk)], given[plain.slot(i, :drive)])
     short_on_foot = max(plain.need(region.homes[i], :walk) - walked, 0.0)
     short_by_car = max(plain.need(region.homes[i], :drive) - driven, 0.0)
@@ -61,7 +68,9 @@ test "a neighborhood's tally is the sum of its grants" (seed: u64) {
     expect F64(tally.unmet_without_car) == short_on_foot
   }
 
-  expect access.total.unmet == access.tallies.sum(tally => tally.unmet)
+  expect F64(study.access.total.received) == given.sum()
+  expect study.access.total.received == tallies.sum(tally => tally.received)
+  expect study.access.total.unmet == tallies.sum(tally => tally.unmet)
 }
 
 test "rounding doesn't pile up over many small pantries" (seed: u64) {
@@ -75,6 +84,13 @@ test "rounding doesn't pile up over many small pantries" (seed: u64) {
     }
   }
 
-  access = measure(demand_of(region.homes, region.limits), region.homes.size, pantries)
-  for i, tally in access.tallies { expect F64(tally.received).is_near(exact[i], 3.0) }
+  tallies = tallies_of(region.homes, pantries, region.limits)
+  for i, tally in tallies { expect F64(tally.received).is_near(exact[i], 3.0) }
+}
+
+test "a group can receive more parcels than 32 bits can count" {
+  pantries = List.filled(each(5, 20), site_at(41.0, 1 << 29)).repeat(8)
+  study = study_of([home_at(41.0, 100, 0.0)], pantries, [site_at(41.0, 10)], plain.usual_travel)
+  expect study.tally(0) == Tally { need: 100, received: pantries.size << 29 }
+  expect study.ranking[0].removed.units == 0
 }

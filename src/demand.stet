@@ -5,7 +5,6 @@
 // Lanes are F64 because an F32 would blur the travel limit by about a meter.
 import parallel
 import cpu/simd512
-import ./apportion { Bid, max_weight }
 import ./box_tree { BoxTree, Row, lanes, lesser }
 import ./globe { Point }
 import ./places { Home, Parcels }
@@ -18,10 +17,10 @@ pub type Counts = [u32; lanes]
 pub data Group { neighborhood: Size, mode: Mode, need: Parcels }
 
 // A lane with no group has no need, so it never competes.
-pub data Tile { x: Row, y: Row, z: Row, need: Counts }
+pub data Tile { x: Row, y: Row, z: Row, need: [i32; lanes] }
 
 // Everyone who travels in one way. `tree` has a box around each of their tiles.
-pub data Crowd { first_tile: Size, range_squared: F64, tree: BoxTree }
+pub data Crowd { first_group: Size, end_group: Size, range_squared: F64, tree: BoxTree }
 
 // Group `i` is in lane `i % lanes` of tile `i / lanes`. Groups with no need are left out.
 pub type Demand {
@@ -52,8 +51,8 @@ pub fn Demand.new(homes: [Home], limits: Travel) -> Demand {
     Tile(homes, neighborhoods, max(index * lanes, driving_start), :drive)
   })
 
-  walkers = Crowd(tiles[..boundary], 0, limits.range_squared(:walk))
-  drivers = Crowd(tiles[boundary..], boundary, limits.range_squared(:drive))
+  walkers = Crowd(tiles[..boundary], 0, walking_end, limits.range_squared(:walk))
+  drivers = Crowd(tiles[boundary..], driving_start, end, limits.range_squared(:drive))
   Demand { tiles, neighborhoods, walkers, drivers }
 }
 
@@ -76,7 +75,7 @@ fn Tile.new(homes: [Home], neighborhoods: [u32], first: Size, mode: Mode) -> Til
     home = homes[neighborhoods[group]]
     (point, k) = (home.point(), group % lanes)
     (tile.x[k], tile.y[k], tile.z[k], tile.need[k]) =
-      (point.x, point.y, point.z, home.need_of(mode))
+      (point.x, point.y, point.z, i32(home.need_of(mode)))
   }
 
   tile
@@ -84,18 +83,20 @@ fn Tile.new(homes: [Home], neighborhoods: [u32], first: Size, mode: Mode) -> Til
 
 inline fn Tile.point(self, k: Int) -> Point { Point { x: @x[k], y: @y[k], z: @z[k] } }
 
-fn Crowd.new(tiles: [Tile], first_tile: Size, range_squared: F64) -> Crowd {
+fn Crowd.new(tiles: [Tile], first_group: Size, end_group: Size, range_squared: F64) -> Crowd {
   tree = BoxTree(tiles.size, (i, edit boxes, lane) => {
     for k in 0..lanes {
       if tiles[i].need[k] > 0 { boxes.include(lane, tiles[i].point(k)) }
     }
   })
 
-  Crowd { first_tile, range_squared, tree }
+  Crowd { first_group, end_group, range_squared, tree }
 }
 
+pub inline fn Crowd.first_tile(self) -> Size { @first_group / lanes }
+
 pub inline fn Demand.mode_of(self, tile: Int) -> Mode {
-  if tile < @drivers.first_tile { :walk } else { :drive }
+  if tile < @drivers.first_tile() { :walk } else { :drive }
 }
 
 pub inline fn Demand.crowd(self, mode: Mode) -> read Crowd {
@@ -137,6 +138,18 @@ inline fn Tile.pulls(self, site: Point, range_squared: F64, inverse_range_square
 // reused from site to site, so `pulls` may be longer than `tiles`.
 pub data Catchment { tiles: List<u32> = [], pulls: List<Row> = [], pull: F64 = 0.0 }
 
+// Roughly how many tiles `weigh` would find.
+pub simd fn Demand.estimate_tiles(self, site: Point) -> Size {
+  simd512.enable()
+  var tiles = 0
+  for mode in Mode.all {
+    crowd = @crowd(mode)
+    crowd.tree.visit(0, site, crowd.range_squared, (_, _) => { tiles += lanes })
+  }
+
+  tiles
+}
+
 pub simd fn Demand.weigh(self, site: Point, edit catchment: Catchment) {
   simd512.enable()
   catchment.tiles.clear()
@@ -144,7 +157,7 @@ pub simd fn Demand.weigh(self, site: Point, edit catchment: Catchment) {
   for mode in Mode.all {
     crowd = @crowd(mode)
     start = catchment.tiles.size
-    crowd.tree.find(site, crowd.range_squared, crowd.first_tile, edit catchment.tiles)
+    crowd.tree.find(site, crowd.range_squared, crowd.first_tile(), edit catchment.tiles)
     catchment.pulls.grow_to(catchment.tiles.size, [0.0; lanes])
     (range_squared, inverse_range_squared) = (crowd.range_squared, 1.0 / crowd.range_squared)
     for i in start..catchment.tiles.size {
@@ -157,39 +170,23 @@ pub simd fn Demand.weigh(self, site: Point, edit catchment: Catchment) {
   catchment.pull = totals.sum()
 }
 
-// A bid from each group that can reach the site. Weights are rounded up, so that none is lost.
-pub fn Demand.bids(self, site: Point) -> List<Bid> {
-  tested claim every bid in result { @is_in_range(bid.group, site) }
-
-  var catchment = Catchment {}, bids = List<Bid>()
-  @weigh(site, edit catchment)
-  scale = F64(max_weight - 1) / catchment.pull
-  bids.reserve(catchment.tiles.size * lanes)
-  for i, tile in catchment.tiles {
-    for lane, pull in catchment.pulls[i] {
-      if not (pull > 0.0) { continue }
-      weight = (pull * scale).to_int(0, max_weight - 1) else panic("a pull is part of the total")
-      bids.push(Bid { group: u32(Int(tile) * lanes + lane), weight: weight + 1 })
-    }
-  }
-
-  bids
-}
-
 // A tile's unmet need, in parcels and as a fraction of each group's need.
 data TileShortfall { parcels: Row, fraction: Row }
 
 // Every group's unmet need, laid out like the tiles.
 pub type Shortfalls { tiles: List<TileShortfall> }
 
-pub fn Demand.shortfalls(self, unmet: [Size]) -> Shortfalls {
-  var tiles =
-    List.filled(@tiles.size, TileShortfall { parcels: [0.0; lanes], fraction: [0.0; lanes] })
-  for i, parcels in unmet {
-    if parcels == 0 { continue }
-    tiles[i / lanes].parcels[i % lanes] = F64(parcels)
-    tiles[i / lanes].fraction[i % lanes] = F64(parcels) / F64(@group(i).need)
-  }
+// `unmet` has each tile's unmet need.
+pub fn Demand.shortfalls(self, unmet: [Counts]) -> Shortfalls {
+  tiles = parallel.filled_by(@tiles.size, i => {
+    var tile = TileShortfall { parcels: [0.0; lanes], fraction: [0.0; lanes] }
+    for k in 0..lanes {
+      tile.parcels[k] = F64(unmet[i][k])
+      tile.fraction[k] = F64(unmet[i][k]) / F64(max(@tiles[i].need[k], 1))
+    }
+
+    tile
+  })
 
   Shortfalls { tiles }
 }

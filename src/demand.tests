@@ -2,18 +2,32 @@ import ./fixtures { demand_of }
 import ./places { Neighborhood }
 import ./plain
 
+data Bid { group: Size, pull: F64 }
+
+fn Demand.bids(self, site: Point) -> List<Bid> {
+  var catchment = Catchment {}, bids = List<Bid>()
+  @weigh(site, edit catchment)
+  for i, tile in catchment.tiles {
+    for k, pull in catchment.pulls[i] {
+      if pull > 0.0 { bids.push(Bid { group: Int(tile) * lanes + k, pull }) }
+    }
+  }
+
+  bids
+}
+
 fn expect_plain_bids(region: plain.Region) {
   demand = demand_of(region.homes, region.limits)
   for pantry in region.pantries {
     expected = plain.shares(region.homes, pantry, region.limits)
     bids = demand.bids(pantry.point())
-    total = F64(bids.sum(bid => bid.weight))
+    total = bids.sum(bid => bid.pull)
     expect bids.size == expected.count(share => share > 0.0)
     for bid in bids {
       group = demand.group(bid.group)
       share = expected[plain.slot(group.neighborhood, group.mode)]
       expect share > 0.0
-      expect (F64(bid.weight) / total).is_near(share, 1e-4)
+      expect (bid.pull / total).is_near(share, 1e-4)
     }
   }
 }

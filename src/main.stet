@@ -94,7 +94,13 @@ fn run(options: Options) {
     Places<Site>()
   }
 
-  study = Study(neighborhoods, pantries, proposals, options.travel())
+  study = Study(
+    neighborhoods,
+    pantries,
+    proposals,
+    options.travel(),
+    is_detailed: options.out is not none,
+  )
   if options.out is some(folder) {
     inputs: List<cli.File?> = [options.neighborhoods, options.pantries, options.stops]
     save_results(study, folder.path(), inputs) catch io.Error(e) {

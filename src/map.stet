@@ -55,7 +55,7 @@ fn marker_radius(count: Size, largest: F64, uncrowded_count: F64) -> F64 {
 
 // A circle's area is in proportion to its need. Small ones are drawn last, so that they show.
 fn neighborhoods(study: Study, view: Projection) -> List<Html> {
-  tallies = study.access.tallies
+  tallies = List.filled_by(study.neighborhoods.rows.size, i => study.tally(i))
   order = List
     .filled_by(tallies.size, i => i)
     .filter(i => tallies[i].need > 0)

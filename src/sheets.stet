@@ -1,5 +1,6 @@
 // The full results, as CSV for a spreadsheet.
 import csv
+import ./allocation { GrantLister }
 import ./study { Study }
 
 fn sheet(header: [Text]) -> csv.Writer {
@@ -15,8 +16,8 @@ fn finish(take writer: csv.Writer) -> Text { "\u{feff}{writer.take_text()}" }
 pub fn access(study: Study) -> Text {
   var writer =
     sheet(["name", "latitude", "longitude", "need", "allocated", "unmet", "unmet_without_car"])
-  for i, tally in study.access.tallies {
-    place = study.neighborhoods.rows[i]
+  for i, place in study.neighborhoods.rows {
+    tally = study.tally(i)
     writer.write_row([
       study.neighborhoods.name(i),
       "{place.latitude}",
@@ -34,10 +35,10 @@ pub fn access(study: Study) -> Text {
 // A row for each pantry and each group that gets parcels from it.
 pub fn allocations(study: Study) -> Text {
   var writer = sheet(["pantry", "neighborhood", "travel", "parcels"])
-  for i in 0..study.pantries.rows.size {
-    grants = study.access.grants[i].sorted_by(
-      grant => (study.demand.group(grant.group).neighborhood, grant.group)
-    )
+  var lister = GrantLister {}
+  for i, pantry in study.pantries.rows {
+    lister.list(study.demand, pantry, study.allocation.outcomes[i])
+    grants = lister.grants.sorted_by(grant => study.demand.neighborhoods[grant.group])
     for grant in grants {
       group = study.demand.group(grant.group)
       writer.write_cell(study.pantries.name(i))

@@ -1,6 +1,6 @@
 // Ranks proposed mobile stops, each as the only addition to today's pantries.
 import parallel
-import ./demand { Catchment, Demand }
+import ./demand { Catchment, Counts, Demand }
 import ./places { Site }
 
 // Scores are compared as they're printed, so that noise in a float's last bits doesn't break ties.
@@ -10,7 +10,7 @@ pub type Tenths = Decimal(1)
 pub data Score { stop: Size, removed: Tenths, severity_percent: Tenths }
 
 // `unmet` has each group's unmet need.
-pub fn rank(demand: Demand, unmet: [Size], stops: [Site]) -> List<Score> {
+pub fn rank(demand: Demand, unmet: [Counts], stops: [Site]) -> List<Score> {
   claim every i in 1..result.size { result[i - 1].removed >= result[i].removed }
   claim result.size == stops.size
   claim every stop in 0..stops.size {

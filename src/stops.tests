@@ -1,11 +1,10 @@
-import ./access
-import ./fixtures { demand_of }
+import ./fixtures { study_of }
 import ./places { Neighborhood }
 import ./plain { home_at, site_at }
+import ./travel { Mode }
 
 fn ranking(homes: [Neighborhood], pantries: [Site], stops: [Site]) -> Text {
-  demand = demand_of(homes, plain.usual_travel)
-  scores = rank(demand, access.measure(demand, homes.size, pantries).shortfalls, stops)
+  scores = study_of(homes, pantries, stops, plain.usual_travel).ranking
   scores.map(score => "{score.stop}: {score.removed}").join(", ")
 }
 
@@ -28,35 +27,42 @@ test "a tie goes to the stop whose people are worse off, and then to the one lis
 
 test "scores agree with the plain version" (seed: u64) {
   region = plain.any_region(seed)
-  demand = demand_of(region.homes, region.limits)
-  today = access.measure(demand, region.homes.size, region.pantries)
-  for score in rank(demand, today.shortfalls, region.stops) {
+  today = study_of(region.homes, region.pantries, region.stops, region.limits)
+  for score in today.ranking {
     stop = region.stops[score.stop]
     shares = plain.shares(region.homes, stop, region.limits)
     var removed = 0.0, severity = 0.0
-    for i in 0..demand.neighborhoods.size {
-      group = demand.group(i)
-      if group.need == 0 { continue }
-      share = shares[plain.slot(group.neighborhood, group.mode)]
-      removed += min(share * F64(stop.supply), F64(today.shortfalls[i]))
-      severity += share * F64(today.shortfalls[i]) / F64(group.need)
+    for i, home in region.homes {
+      tally = today.tally(i)
+      for mode in Mode.all {
+        share = shares[plain.slot(i, mode)]
+        if share == 0.0 { continue }
+        unmet = if mode is :walk {
+          tally.unmet_without_car
+        } else {
+          tally.unmet - tally.unmet_without_car
+        }
+
+        removed += min(share * F64(stop.supply), F64(unmet))
+        severity += share * F64(unmet) / plain.need(home, mode)
+      }
     }
 
     expect (F64(score.removed.units) / 10.0).is_near(removed, 0.05 + 1e-4 * F64(stop.supply))
     expect (F64(score.severity_percent.units) / 1000.0).is_near(severity, 0.0006)
-    expect 0 <= score.removed.units <= 10 * min(stop.supply, today.total.unmet)
+    expect 0 <= score.removed.units <= 10 * min(stop.supply, today.access.total.unmet)
   }
 }
 
 test "opening a stop as a pantry removes what its score says, give or take rounding" (seed: u64) {
   region = plain.any_region(seed)
-  demand = demand_of(region.homes, region.limits)
-  today = access.measure(demand, region.homes.size, region.pantries)
-  for score in rank(demand, today.shortfalls, region.stops.first_items(3)) {
+  today = study_of(region.homes, region.pantries, region.stops.first_items(3), region.limits)
+  for score in today.ranking {
     stop = region.stops[score.stop]
-    opened = access.measure(demand, region.homes.size, region.pantries + [stop])
-    removed = today.total.unmet - opened.total.unmet
-    rounding = F64(demand.bids(stop.point()).size) + 1e-6 * F64(stop.supply)
+    opened = study_of(region.homes, region.pantries + [stop], [], region.limits)
+    removed = today.access.total.unmet - opened.access.total.unmet
+    rounding = F64(plain.shares(region.homes, stop, region.limits).count(share => share > 0.0))
+      + 1e-6 * F64(stop.supply)
     expect (F64(score.removed.units) / 10.0).is_near(F64(removed), rounding)
   }
 }

@@ -1,5 +1,6 @@
 // Everything that was given and found in one run, for the reports to show.
-import ./access { Access }
+import ./access { Access, Tally }
+import ./allocation { Allocation }
 import ./demand { Demand }
 import ./places { Home, Places, Site }
 import ./stops { Score }
@@ -10,18 +11,34 @@ pub data Study {
   pantries: Places<Site>,
   proposals: Places<Site>,
   demand: Demand,
+  allocation: Allocation,
   access: Access,
   ranking: List<Score>,
 }
 
+// Only a detailed study can list what each pantry gave to whom.
 pub fn Study.new(
   take neighborhoods: Places<Home>,
   take pantries: Places<Site>,
   take proposals: Places<Site>,
   limits: Travel,
+  is_detailed: Bool,
 ) -> Study {
   demand = Demand(neighborhoods.rows, limits)
-  today = access.measure(demand, neighborhoods.rows.size, pantries.rows)
-  ranking = stops.rank(demand, today.shortfalls, proposals.rows)
-  Study { neighborhoods, pantries, proposals, demand, access: today, ranking }
+  allocated = allocation.allocate(demand, pantries.rows, keeps_winners: is_detailed)
+  today = access.measure(neighborhoods.rows, demand, allocated.received)
+  ranking = stops.rank(demand, allocated.received.unmet(demand), proposals.rows)
+  Study {
+    neighborhoods,
+    pantries,
+    proposals,
+    demand,
+    allocation: allocated,
+    access: today,
+    ranking,
+  }
+}
+
+pub inline fn Study.tally(self, neighborhood: Int) -> Tally {
+  @access.tally(@neighborhoods.rows, neighborhood)
 }

@@ -26,7 +26,7 @@ fn totals(study: Study) -> Text {
 }
 
 fn shortfalls(study: Study, top: Size) -> Text {
-  tallies = study.access.tallies
+  tallies = List.filled_by(study.neighborhoods.rows.size, i => study.tally(i))
   var short = List.filled_by(tallies.size, i => i).filter(i => tallies[i].unmet > 0)
   short.sort_by_int(i => -tallies[i].unmet)
   section(["Largest shortfalls", "Need", "Allocated", "Unmet", "Without a car"], short, top, i => [
@@ -41,7 +41,9 @@ fn shortfalls(study: Study, top: Size) -> Text {
 fn stranded_pantries(study: Study, top: Size) -> Text {
   stranded = List
     .filled_by(study.pantries.rows.size, i => i)
-    .filter(i => study.pantries.rows[i].supply > 0 and study.access.grants[i].is_empty())
+    .filter(
+      i => study.pantries.rows[i].supply > 0 and not study.allocation.outcomes[i].is_reachable
+    )
   section(["Pantries nobody in need can reach", "Supply"], stranded, top, i => [
     study.pantries.name(i),
     study.pantries.rows[i].supply.with_commas(),

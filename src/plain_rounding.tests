@@ -1,0 +1,84 @@
+// The plain version of the allocation, which the program has to match to the last parcel. It takes
+// one group at a time, skips none, and divides in integers.
+import sorted
+import ./allocation { Grant }
+import ./demand { Group }
+import ./places { Home, Parcels, Site }
+import ./travel { Mode, Travel }
+
+pub const max_weight = 1 << 32
+
+pub type Weight = Int where 1 <= it <= max_weight
+
+// A group competes for a supply, and its share is in proportion to its weight.
+pub data Bid { group: u32, weight: Weight }
+
+// A bidder, by its position among the bids, that's waiting for a leftover parcel.
+data Waiting { bidder: Size, owed: F64 }
+
+// Each bidder gets the whole parcels in its share, and those left over go one each to the bidders
+// who are owed most. `owed` has what each group has lost to rounding at the pantries so far.
+// Without it, a small group whose share is a tenth of a parcel at fifty pantries would get none.
+pub fn apportion(supply: Parcels, bids: [Bid], edit owed: [F64]) -> List<Grant> {
+  if bids.is_empty() { return [] }
+  total = bids.sum(bid => bid.weight)
+  var grants = List<Grant>(), queue = List<Waiting>(), leftover: Int = supply
+  for bidder, bid in bids {
+    due = supply * bid.weight
+    whole = due / total
+    remainder = due - whole * total
+    owed[bid.group] += F64(remainder) / F64(total)
+    grants.push(Grant { group: bid.group, parcels: u32(whole) })
+    queue.push(Waiting { bidder, owed: owed[bid.group] })
+    leftover -= whole
+  }
+
+  // Each bidder has lost less than a parcel, so there are enough bidders to take what's left.
+  sorted.select_nth(edit queue, leftover, (a, b) => a.owed > b.owed)
+  for served, winner in queue[..leftover] {
+    grants[winner.bidder].parcels += 1
+    owed[bids[winner.bidder].group] -= 1.0
+  }
+
+  grants.filter(grant => grant.parcels > 0)
+}
+
+fn z_order(place: Home) -> Int {
+  row = ((place.latitude + 90.0) * 2048.0).to_int() else panic("a latitude is finite")
+  column = ((place.longitude + 180.0) * 2048.0).to_int() else panic("a longitude is finite")
+  var key = 0
+  for bit in reverse 0..20 {
+    key = key * 4 + ((row >> bit) & 1) * 2 + ((column >> bit) & 1)
+  }
+
+  key
+}
+
+// Their order settles ties.
+pub fn groups_of(homes: [Home]) -> List<Group> {
+  keys = homes.map(z_order)
+  order = List.filled_by(homes.size, i => i).sorted_by(i => keys[i])
+  Mode.all
+    .flat_map(mode => order.map(i => Group { neighborhood: i, mode, need: homes[i].need_of(mode) }))
+    .filter(group => group.need > 0)
+}
+
+pub fn bids_for(site: Site, homes: [Home], groups: [Group], limits: Travel) -> List<Bid> {
+  pulls = groups.map(group => {
+    range_squared = limits.range_squared(group.mode)
+    chord_squared = homes[group.neighborhood].point().chord_squared(site.point())
+    F64(group.need) * travel.weight(chord_squared, range_squared, 1.0 / range_squared)
+  })
+
+  // A sum of floats depends on the order, so this adds them up as sixteen lanes do.
+  var totals = [0.0; 16], bids = List<Bid>()
+  for i, pull in pulls { totals[i % 16] += pull }
+  scale = F64(max_weight - 1) / totals.sum()
+  for i, pull in pulls {
+    if not (pull > 0.0) { continue }
+    weight = (pull * scale).to_int(0, max_weight - 1) else panic("a pull is part of the total")
+    bids.push(Bid { group: u32(i), weight: weight + 1 })
+  }
+
+  bids
+}

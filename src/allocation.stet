@@ -230,16 +230,3 @@ pub fn grants(demand: Demand, pantry: Site, outcome: Outcome) -> List<Grant> {
   lister.list(demand, pantry, outcome)
   lister.grants
 }
-
-// Each tile's unmet need.
-pub fn Received.unmet(self, demand: Demand) -> List<Counts> {
-  var unmet = parallel.filled_by(@low_bits.size, tile => {
-    (need, received) = (demand.tiles[tile].need, @low_bits[tile])
-    var short = [u32(0); lanes]
-    for k in 0..lanes { short[k] = u32(need[k]) - min(u32(need[k]), received[k]) }
-    short
-  })
-
-  for group in @carries { unmet[group / lanes][group % lanes] = 0 }
-  unmet
-}

@@ -46,7 +46,14 @@ pub inline fn Boxes.nearest_squared(self, k: Int, site: Point) -> F64 {
   nearest.chord_squared(site)
 }
 
-inline fn Boxes.in_range(self, site: Point, range_squared: F64) -> u64 {
+pub inline fn Boxes.farthest_squared(self, k: Int, site: Point) -> F64 {
+  x = greater(site.x - @low_x[k], @high_x[k] - site.x)
+  y = greater(site.y - @low_y[k], @high_y[k] - site.y)
+  z = greater(site.z - @low_z[k], @high_z[k] - site.z)
+  x * x + y * y + z * z
+}
+
+pub inline fn Boxes.in_range(self, site: Point, range_squared: F64) -> u64 {
   masks.bitmask_x16(k => @nearest_squared(k, site) < range_squared)
 }
 

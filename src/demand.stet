@@ -5,7 +5,7 @@
 // Lanes are F64 because an F32 would blur the travel limit by about a meter.
 import parallel
 import cpu/simd512
-import ./box_tree { BoxTree, Row, lanes, lesser }
+import ./box_tree { BoxTree, Row, lanes }
 import ./globe { Point }
 import ./places { Home, Parcels }
 import ./travel { Mode, Travel }
@@ -103,6 +103,11 @@ pub inline fn Demand.crowd(self, mode: Mode) -> read Crowd {
   if mode is :walk { @walkers } else { @drivers }
 }
 
+// The first of a crowd's tiles, and the one after its last.
+pub fn Demand.tiles_of(self, mode: Mode) -> (Size, Size) {
+  if mode is :walk { (0, @drivers.first_tile()) } else { (@drivers.first_tile(), @tiles.size) }
+}
+
 pub inline fn Demand.group(self, number: Size) -> Group {
   Group {
     neighborhood: @neighborhoods[number],
@@ -168,54 +173,4 @@ pub simd fn Demand.weigh(self, site: Point, edit catchment: Catchment) {
   }
 
   catchment.pull = totals.sum()
-}
-
-// A tile's unmet need, in parcels and as a fraction of each group's need.
-data TileShortfall { parcels: Row, fraction: Row }
-
-// Every group's unmet need, laid out like the tiles.
-pub type Shortfalls { tiles: List<TileShortfall> }
-
-// `unmet` has each tile's unmet need.
-pub fn Demand.shortfalls(self, unmet: [Counts]) -> Shortfalls {
-  tiles = parallel.filled_by(@tiles.size, i => {
-    var tile = TileShortfall { parcels: [0.0; lanes], fraction: [0.0; lanes] }
-    for k in 0..lanes {
-      tile.parcels[k] = F64(unmet[i][k])
-      tile.fraction[k] = F64(unmet[i][k]) / F64(max(@tiles[i].need[k], 1))
-    }
-
-    tile
-  })
-
-  Shortfalls { tiles }
-}
-
-// `removed` is the unmet need that a new site would meet. `severity` is the fraction of need that's
-// unmet today, averaged over whoever would get its parcels.
-pub data Relief { removed: F64, severity: F64 }
-
-// A new site changes nobody's share of the other sites, so only its own supply is divided here.
-pub simd fn Demand.relief(
-  self,
-  site: Point,
-  supply: Parcels,
-  shortfalls: Shortfalls,
-  edit catchment: Catchment,
-) -> Relief {
-  @weigh(site, edit catchment)
-  if catchment.pull == 0.0 { return Relief { removed: 0.0, severity: 0.0 } }
-
-  parcels_per_pull = F64(supply) / catchment.pull
-  var removed = [0.0; lanes], severity = [0.0; lanes]
-  for i, tile in catchment.tiles {
-    pulls = catchment.pulls[i]
-    unmet = shortfalls.tiles[tile]
-    for k in 0..lanes {
-      removed[k] += lesser(pulls[k] * parcels_per_pull, unmet.parcels[k])
-      severity[k] += pulls[k] * unmet.fraction[k]
-    }
-  }
-
-  Relief { removed: removed.sum(), severity: severity.sum() / catchment.pull }
 }

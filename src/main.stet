@@ -7,7 +7,7 @@ import ./input
 import ./map
 import ./places { MissingColumn, Places, Site }
 import ./sheets
-import ./study { Study }
+import ./study { Detail, Study }
 import ./summary
 import ./travel { Detour, Limit, Minutes, Speed, Travel }
 
@@ -94,13 +94,8 @@ fn run(options: Options) {
     Places<Site>()
   }
 
-  study = Study(
-    neighborhoods,
-    pantries,
-    proposals,
-    options.travel(),
-    is_detailed: options.out is not none,
-  )
+  detail: Detail = if options.out is none { :summary(options.top) } else { :full }
+  study = Study(neighborhoods, pantries, proposals, options.travel(), detail)
   if options.out is some(folder) {
     inputs: List<cli.File?> = [options.neighborhoods, options.pantries, options.stops]
     save_results(study, folder.path(), inputs) catch io.Error(e) {

@@ -1,7 +1,8 @@
 // Ranks proposed mobile stops, each as the only addition to today's pantries.
 import parallel
-import ./demand { Catchment, Counts, Demand }
+import ./demand { Catchment, Demand }
 import ./places { Site }
+import ./relief { Relief, Shortfalls }
 
 // Scores are compared as they're printed, so that noise in a float's last bits doesn't break ties.
 pub type Tenths = Decimal(1)
@@ -9,32 +10,69 @@ pub type Tenths = Decimal(1)
 // `stop` is a position in the list of proposals.
 pub data Score { stop: Size, removed: Tenths, severity_percent: Tenths }
 
-// `unmet` has each group's unmet need.
-pub fn rank(demand: Demand, unmet: [Counts], stops: [Site]) -> List<Score> {
-  claim every i in 1..result.size { result[i - 1].removed >= result[i].removed }
-  claim result.size == stops.size
-  claim every stop in 0..stops.size {
-    any score in result { score.stop == stop }
-  }
-
-  shortfalls = demand.shortfalls(unmet)
-  reliefs = parallel
-    .map(stops.chunks(256).list(), batch => {
-      var catchment = Catchment {}
-      batch.map(stop => demand.relief(stop.point(), stop.supply, shortfalls, edit catchment))
-    })
-    .flatten()
-  var scores = List.filled_by(stops.size, stop => Score {
+fn Score.new(stop: Size, relief: Relief) -> Score {
+  Score {
     stop,
-    removed: to_tenths(reliefs[stop].removed),
-    severity_percent: to_tenths(reliefs[stop].severity * 100.0),
-  })
-
-  // Where everyone is short, many stops use up their whole supply. The worst off then come first.
-  scores.sort_by(score => (-score.removed.units, -score.severity_percent.units))
-  scores
+    removed: to_tenths(relief.removed),
+    severity_percent: to_tenths(relief.severity * 100.0),
+  }
 }
 
 fn to_tenths(amount: F64) -> Tenths {
   Tenths.units((amount * 10.0).round().to_int(0) else panic("a score is finite, and not negative"))
+}
+
+// Where everyone is short, many stops use up their whole supply. The worst off then come first.
+fn Score.merit(self) -> Int { @removed.units * 1024 + @severity_percent.units }
+
+fn Score.sort_key(self) -> (Int, Int) { (-@merit(), @stop) }
+
+// Every stop, best first.
+pub fn rank(demand: Demand, shortfalls: Shortfalls, stops: [Site]) -> List<Score> {
+  tested claim every i in 1..result.size { result[i - 1].removed >= result[i].removed }
+  tested claim result.size == stops.size
+  tested claim every stop in 0..stops.size {
+    any score in result { score.stop == stop }
+  }
+
+  var scores = score_each(demand, shortfalls, stops, List.filled_by(stops.size, stop => stop))
+  scores.sort_by_int(score => -score.merit())
+  scores
+}
+
+fn score_each(
+  demand: Demand,
+  shortfalls: Shortfalls,
+  stops: [Site],
+  chosen: [Size],
+) -> List<Score> {
+  batches = chosen.chunks(chosen.size / 16 + 4).list()
+  scores = parallel.map(batches, batch => {
+    var catchment = Catchment {}
+    batch.map(stop => Score(stop, shortfalls.relief(demand, stops[stop], edit catchment)))
+  })
+
+  scores.flatten()
+}
+
+// The start of the ranking. It scores the most promising stops until no other could beat them.
+pub fn best(demand: Demand, shortfalls: Shortfalls, stops: [Site], count: Size) -> List<Score> {
+  tested claim result == rank(demand, shortfalls, stops).first_items(count)
+
+  if count == 0 { return [] }
+  var ceilings =
+    parallel.filled_by(stops.size, stop => Score(stop, shortfalls.ceiling(demand, stops[stop])))
+  ceilings.sort_by_int(ceiling => -ceiling.merit())
+  var leaders = List<Score>(), done = 0
+  while done < ceilings.size {
+    next = ceilings[done..].first_items(max(count, 3 * done)).map(ceiling => ceiling.stop)
+    leaders.append(score_each(demand, shortfalls, stops, next))
+    leaders.sort_by(Score.sort_key)
+    leaders.truncate(count)
+    done += next.size
+    last = leaders[leaders.size - 1].sort_key()
+    ceilings.truncate(ceilings.partition_point(ceiling => ceiling.sort_key() < last))
+  }
+
+  leaders
 }

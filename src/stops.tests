@@ -66,3 +66,31 @@ test "opening a stop as a pantry removes what its score says, give or take round
     expect (F64(score.removed.units) / 10.0).is_near(F64(removed), rounding)
   }
 }
+
+test "no stop beats its ceiling, so the best are the start of the ranking" (seed: u64, count: u8) {
+  region = plain.any_region(seed)
+  proposals = region.stops + region.pantries + region.stops
+  today = study_of(region.homes, region.pantries, proposals, region.limits)
+  shortfalls = Shortfalls(today.demand, today.allocation.received)
+  expect best(today.demand, shortfalls, proposals, count % 12)
+    == today.ranking.first_items(count % 12)
+  for score in today.ranking {
+    ceiling = Score(score.stop, shortfalls.ceiling(today.demand, proposals[score.stop]))
+    expect score.removed <= ceiling.removed and score.severity_percent <= ceiling.severity_percent
+  }
+}
+
+test "the best stops are found among many blocks" {
+  homes = List.filled_by(4500, i => home_at(41.0 + F64(i) / 5000.0, 10 + i % 7, 80.0))
+  proposals = List.filled_by(60, i => site_at(40.9 + F64(i * 37 % 60) / 55.0, 250))
+  today = study_of(
+    homes,
+    List.filled_by(9, i => site_at(41.05 + F64(i) / 10.0, 1000 * i + 500)),
+    proposals,
+    plain.usual_travel,
+  )
+  shortfalls = Shortfalls(today.demand, today.allocation.received)
+  for count in [1, 10, 45] {
+    expect best(today.demand, shortfalls, proposals, count) == today.ranking[..count]
+  }
+}

@@ -3,6 +3,7 @@ import ./access { Access, Tally }
 import ./allocation { Allocation }
 import ./demand { Demand }
 import ./places { Home, Places, Site }
+import ./relief { Shortfalls }
 import ./stops { Score }
 import ./travel { Travel }
 
@@ -16,18 +17,25 @@ pub data Study {
   ranking: List<Score>,
 }
 
-// Only a detailed study can list what each pantry gave to whom.
+// A summary ranks just the best stops, and can't list what each pantry gave to whom.
+pub type Detail = summary(top: Size) | full
+
 pub fn Study.new(
   take neighborhoods: Places<Home>,
   take pantries: Places<Site>,
   take proposals: Places<Site>,
   limits: Travel,
-  is_detailed: Bool,
+  detail: Detail,
 ) -> Study {
   demand = Demand(neighborhoods.rows, limits)
-  allocated = allocation.allocate(demand, pantries.rows, keeps_winners: is_detailed)
+  allocated = allocation.allocate(demand, pantries.rows, keeps_winners: detail is :full)
   today = access.measure(neighborhoods.rows, demand, allocated.received)
-  ranking = stops.rank(demand, allocated.received.unmet(demand), proposals.rows)
+  shortfalls = Shortfalls(demand, allocated.received)
+  ranking = match detail {
+    :full => stops.rank(demand, shortfalls, proposals.rows)
+    :summary(top) => stops.best(demand, shortfalls, proposals.rows, top)
+  }
+
   Study {
     neighborhoods,
     pantries,

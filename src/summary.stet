@@ -26,16 +26,32 @@ fn totals(study: Study) -> Text {
 }
 
 fn shortfalls(study: Study, top: Size) -> Text {
-  tallies = List.filled_by(study.neighborhoods.rows.size, i => study.tally(i))
-  var short = List.filled_by(tallies.size, i => i).filter(i => tallies[i].unmet > 0)
-  short.sort_by_int(i => -tallies[i].unmet)
-  section(["Largest shortfalls", "Need", "Allocated", "Unmet", "Without a car"], short, top, i => [
-    study.neighborhoods.name(i),
-    tallies[i].need.with_commas(),
-    tallies[i].received.with_commas(),
-    tallies[i].unmet.with_commas(),
-    tallies[i].unmet_without_car.with_commas(),
-  ])
+  // Whenever the list has grown long, it's cut back to the worst, which the rest then have to beat.
+  var worst = List<Int>(), count = 0, to_beat = 0
+  for i in 0..study.neighborhoods.rows.size {
+    unmet = study.tally(i).unmet
+    count += Int(unmet > 0)
+    if unmet <= to_beat { continue }
+    worst.push(i)
+    if worst.size / 4 > top {
+      worst.sort_by_int(j => -study.tally(j).unmet)
+      to_beat = study.tally(worst[top]).unmet
+      worst.truncate(top)
+    }
+  }
+
+  worst.sort_by_int(i => -study.tally(i).unmet)
+  header: List<Text> = ["Largest shortfalls", "Need", "Allocated", "Unmet", "Without a car"]
+  section(header, count, top, row => {
+    tally = study.tally(worst[row])
+    [
+      study.neighborhoods.name(worst[row]),
+      tally.need.with_commas(),
+      tally.received.with_commas(),
+      tally.unmet.with_commas(),
+      tally.unmet_without_car.with_commas(),
+    ]
+  })
 }
 
 fn stranded_pantries(study: Study, top: Size) -> Text {
@@ -44,15 +60,15 @@ fn stranded_pantries(study: Study, top: Size) -> Text {
     .filter(
       i => study.pantries.rows[i].supply > 0 and not study.allocation.outcomes[i].is_reachable
     )
-  section(["Pantries nobody in need can reach", "Supply"], stranded, top, i => [
-    study.pantries.name(i),
-    study.pantries.rows[i].supply.with_commas(),
+  section(["Pantries nobody in need can reach", "Supply"], stranded.size, top, row => [
+    study.pantries.name(stranded[row]),
+    study.pantries.rows[stranded[row]].supply.with_commas(),
   ])
 }
 
 fn best_stops(study: Study, top: Size) -> Text {
-  places = List.filled_by(study.ranking.size, i => i)
-  section(["Best mobile stops", "Supply", "Unmet need removed", "Severity"], places, top, i => {
+  count = study.proposals.rows.size
+  section(["Best mobile stops", "Supply", "Unmet need removed", "Severity"], count, top, i => {
     score = study.ranking[i]
     stop = study.proposals.rows[score.stop]
     [
@@ -64,13 +80,13 @@ fn best_stops(study: Study, top: Size) -> Text {
   })
 }
 
-// A table of the first `top` items, with a column of names and then columns of numbers.
-fn section<T>(take header: List<Text>, items: [T], top: Size, cells: fn(T) -> List<Text>) -> Text {
-  if items.is_empty() { return "" }
+// A table of the first `top` of `count` rows, with a column of names and then columns of numbers.
+fn section(take header: List<Text>, count: Size, top: Size, cells: fn(Int) -> List<Text>) -> Text {
+  if count == 0 { return "" }
   var alignments = List.filled(header.size, Align.right)
   alignments[0] = :left
   var rows: List<List<Text>> = [header]
-  for item in items.first_items(top) { rows.push(cells(item)) }
-  rest = if items.size > top { "and {(items.size - top).with_commas()} more\n" } else { "" }
+  for row in 0..min(count, top) { rows.push(cells(row)) }
+  rest = if count > top { "and {(count - top).with_commas()} more\n" } else { "" }
   "\n{unicode.format_table(rows, alignments)}{rest}"
 }

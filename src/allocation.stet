@@ -129,7 +129,7 @@ fn Divider.divide(edit self, demand: Demand, pantries: [Site], first: Size, end:
     @batch.shares.divide(
       pantry.supply,
       edit @catchment,
-      (tile, parcels) => @received.add(tile, parcels),
+      (_, tile, parcels) => @received.add(tile, parcels),
     )
   }
 }
@@ -202,24 +202,35 @@ pub data GrantLister {
 }
 
 // Sets `grants` to those of a pantry whose winners were kept, in no particular order.
-pub fn GrantLister.list(edit self, demand: Demand, pantry: Site, outcome: Outcome) {
+pub simd fn GrantLister.list(edit self, demand: Demand, pantry: Site, outcome: Outcome) {
   @grants.clear()
-  @shares.clear()
-  var wholes = List<(u32, Counts)>(), next = 0
-  demand.weigh(pantry.point(), edit @catchment)
-  @shares.divide(pantry.supply, edit @catchment, (tile, parcels) => wholes.push((tile, parcels)))
-  for i, tile in @shares.tiles {
-    var parcels = [u32(0); lanes]
-    if wholes.get(next) is some(found) and found.0 == tile {
-      parcels = found.1
-      next += 1
-    }
+  var winners = copy outcome.winners
+  if outcome.has_wholes {
+    @shares.clear()
+    demand.weigh(pantry.point(), edit @catchment)
+    @shares.divide(pantry.supply, edit @catchment, (i, tile, parcels) => {
+      won = replace(edit winners[i], 0)
+      for_each_lane(won | masks.bitmask_x16(k => parcels[k] != 0), k => {
+        @grants.push(Grant {
+          group: u32(Int(tile) * lanes + k),
+          parcels: parcels[k] + ((won >> k) & 1),
+        })
+      })
+    })
+  } else {
+    demand.find_tiles(pantry.point(), edit @catchment.tiles)
+  }
 
-    won = outcome.winners[i]
-    for_each_lane(won | masks.bitmask_x16(k => parcels[k] != 0), k => {
+  // Most tiles have only a winner or two, so it's quicker to go through four at a time.
+  winners.grow_to(winners.size.round_up(4), 0)
+  tiles = @catchment.tiles[..]
+  for first in 0..winners.size by 4 {
+    var won = u64(0)
+    for i in 0..4 { won |= u64(winners[first + i]) << (i * lanes) }
+    for_each_lane(won, k => {
       @grants.push(Grant {
-        group: u32(Int(tile) * lanes + k),
-        parcels: parcels[k] + ((won >> k) & 1),
+        group: u32(Int(tiles[first + k / lanes]) * lanes + k % lanes),
+        parcels: 1,
       })
     })
   }

@@ -155,17 +155,28 @@ pub simd fn Demand.estimate_tiles(self, site: Point) -> Size {
   tiles
 }
 
-pub simd fn Demand.weigh(self, site: Point, edit catchment: Catchment) {
-  simd512.enable()
-  catchment.tiles.clear()
-  var totals = [0.0; lanes]
+// Sets `tiles` to those that may have a group in reach of the site, in order.
+pub fn Demand.find_tiles(self, site: Point, edit tiles: List<u32>) {
+  tiles.clear()
   for mode in Mode.all {
     crowd = @crowd(mode)
-    start = catchment.tiles.size
-    crowd.tree.find(site, crowd.range_squared, crowd.first_tile(), edit catchment.tiles)
-    catchment.pulls.grow_to(catchment.tiles.size, [0.0; lanes])
-    (range_squared, inverse_range_squared) = (crowd.range_squared, 1.0 / crowd.range_squared)
-    for i in start..catchment.tiles.size {
+    crowd.tree.find(site, crowd.range_squared, crowd.first_tile(), edit tiles)
+  }
+}
+
+pub simd fn Demand.weigh(self, site: Point, edit catchment: Catchment) {
+  simd512.enable()
+  @find_tiles(site, edit catchment.tiles)
+  catchment.pulls.grow_to(catchment.tiles.size, [0.0; lanes])
+  walking_end = catchment.tiles.partition_point(tile => @mode_of(tile) is :walk)
+  var totals = [0.0; lanes]
+  for (mode, start, end) in [
+    (Mode.walk, 0, walking_end),
+    (Mode.drive, walking_end, catchment.tiles.size),
+  ] {
+    range_squared = @crowd(mode).range_squared
+    inverse_range_squared = 1.0 / range_squared
+    for i in start..end {
       pulls = @tiles[catchment.tiles[i]].pulls(site, range_squared, inverse_range_squared)
       catchment.pulls[i] = pulls
       for k in 0..lanes { totals[k] += pulls[k] }

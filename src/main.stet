@@ -4,9 +4,8 @@ import csv
 import io
 import system
 import ./input
-import ./map
+import ./output { Output }
 import ./places { MissingColumn, Places, Site }
-import ./sheets
 import ./study { Detail, Study }
 import ./summary
 import ./travel { Detour, Limit, Minutes, Speed, Travel }
@@ -53,27 +52,10 @@ fn read_places<T: Plain>(
   }
 }
 
-table Output  | file_name: Str {
-  access      | "access.csv"
-  allocations | "allocations.csv"
-  ranking     | "ranking.csv"
-  map         | "map.svg"
-}
-
-fn Output.render(self, study: Study) -> Text {
-  match self {
-    :access => sheets.access(study)
-    :allocations => sheets.allocations(study)
-    :ranking => sheets.ranking(study)
-    :map => map.render(study)
-  }
-}
-
 fn would_overwrite(folder: Path, file: cli.File) -> Bool {
-  Output.all.any(output => io.is_same_file("{folder}/{output.file_name}", file.path()))
+  Output.all.any(saved => io.is_same_file("{folder}/{saved.file_name}", file.path()))
 }
 
-// Every file is written each time, so that none is left over from an earlier run.
 fn save_results(study: Study, folder: Path, inputs: [cli.File?]) {
   for given in inputs {
     if given is some(file) and would_overwrite(folder, file) {
@@ -81,8 +63,7 @@ fn save_results(study: Study, folder: Path, inputs: [cli.File?]) {
     }
   }
 
-  io.make_folders(folder)
-  for output in Output.all { io.save("{folder}/{output.file_name}", output.render(study)) }
+  output.save_all(study, folder)
 }
 
 fn run(options: Options) {

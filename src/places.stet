@@ -1,5 +1,6 @@
 // The neighborhoods, pantries and proposed stops that the food bank supplies, as CSV.
 import csv
+import ./buffer { Buffer }
 import ./globe { Latitude, Longitude, Point }
 import ./travel { Mode }
 
@@ -59,9 +60,32 @@ pub fn Places.name<T: Plain>(self, row: Int) -> Str {
   @name_bytes(row).utf8() else panic("a name is UTF-8")
 }
 
+inline fn Places.name_start<T: Plain>(self, row: Int) -> Size {
+  if row == 0 { 0 } else { @name_ends[row - 1] }
+}
+
 pub inline fn Places.name_bytes<T: Plain>(self, row: Int) -> [u8] {
-  start = if row == 0 { 0 } else { @name_ends[row - 1] }
-  @names[start..@name_ends[row]]
+  @names[@name_start(row)..@name_ends[row]]
+}
+
+pub inline fn Places.add_name<T: Plain>(self, row: Int, edit out: Buffer) {
+  start = @name_start(row)
+  out.add_first(@names[start..], @name_ends[row] - start)
+}
+
+// To read names in no order without waiting for memory, call these two in turn, well ahead.
+pub inline fn Places.prefetch_offset<T: Plain>(self, row: Int) { @name_ends.prefetch(row) }
+
+pub inline fn Places.prefetch_name<T: Plain>(self, row: Int) {
+  @names.prefetch(@name_start(row))
+  @names.prefetch(@name_start(row) + 31)
+}
+
+const simple_characters = ascii_set_where(c => c is 'a'..='z' | 'A'..='Z' | '0'..='9' | ' ')
+
+// Whether a name is just letters and digits, with any spaces between them.
+pub fn is_simple(name: [u8]) -> Bool {
+  name.skip(0, simple_characters) == name.size and name.first() != ' ' and name.last() != ' '
 }
 
 pub inline fn Places.push<T: Plain>(edit self, name: Str, row: T) {

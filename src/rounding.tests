@@ -18,7 +18,7 @@ fn divided(supply: Parcels, weights: [Weight], rounds: Int = 1) -> List<Int> {
   var ledger = Ledger(expected.size / lanes), received = List.filled(expected.size, 0)
   for _ in 0..rounds {
     var shares = Shares {}, catchment = catchment_for(weights), winners = List<Winners>()
-    shares.divide(supply, edit catchment, (tile, parcels) => {
+    shares.divide(supply, edit catchment, (_, tile, parcels) => {
       for k in 0..lanes { received[Int(tile) * lanes + k] += parcels[k] }
     })
 

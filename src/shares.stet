@@ -55,9 +55,14 @@ pub fn Ratio.new(numerator: F64, divisor: F64) -> Ratio {
 
 pub inline fn Ratio.times(self, whole: F64) -> F64 { whole.mul_add(@high, whole * @low) }
 
-// Adds a pantry's remainders, and calls `give` with the tiles' whole parcels, in order.
+// Adds a pantry's remainders, and calls `give` with each tile's position, number and whole parcels.
 // The catchment's pulls are overwritten.
-pub fn Shares.divide(edit self, supply: Parcels, edit catchment: Catchment, give: fn(u32, Counts)) {
+pub fn Shares.divide(
+  edit self,
+  supply: Parcels,
+  edit catchment: Catchment,
+  give: fn(Int, u32, Counts),
+) {
   edit weights = catchment.pulls[..catchment.tiles.size]
   totals = make_weights(edit weights, weight_scale / catchment.pull)
   start = @tiles.size
@@ -81,7 +86,7 @@ pub fn Shares.divide(edit self, supply: Parcels, edit catchment: Catchment, give
         weights,
         supply,
         edit remainders,
-        (i, parcels) => give(catchment.tiles[i], parcels),
+        (i, parcels) => give(i, catchment.tiles[i], parcels),
       )
     }
   }

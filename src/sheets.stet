@@ -1,73 +1,184 @@
-// The full results, as CSV for a spreadsheet.
+// The full results, as CSV for a spreadsheet, a piece at a time.
+//
+// The CSV library guards against formulas, but is too slow for millions of rows. So it only writes
+// the rows whose names need that care, and the others are written here just as it would write them.
 import csv
+import parallel
+import sorted/numbers
 import ./allocation { GrantLister }
+import ./box_tree { lanes }
+import ./buffer { Buffer }
+import ./places { Home, Places }
 import ./study { Study }
-
-fn sheet(header: [Text]) -> csv.Writer {
-  var writer = csv.Writer.for_people(',', line_ending: :lf)
-  writer.write_row(header)
-  writer
-}
+import ./travel { Mode }
 
 // Excel needs the byte-order mark to show accented names correctly.
-fn finish(take writer: csv.Writer) -> Text { "\u{feff}{writer.take_text()}" }
+pub const access_header = "\u{feff}name,latitude,longitude,need,allocated,unmet,unmet_without_car\n"
+pub const allocations_header = "\u{feff}pantry,neighborhood,travel,parcels\n"
 
-// A row for each neighborhood, in the order that they were given.
-pub fn access(study: Study) -> Text {
-  var writer =
-    sheet(["name", "latitude", "longitude", "need", "allocated", "unmet", "unmet_without_car"])
-  for i, place in study.neighborhoods.rows {
-    tally = study.tally(i)
-    writer.write_row([
-      study.neighborhoods.name(i),
-      "{place.latitude}",
-      "{place.longitude}",
-      "{tally.need}",
-      "{tally.received}",
-      "{tally.unmet}",
-      "{tally.unmet_without_car}",
-    ])
-  }
+pub const ranking_header =
+  "\u{feff}rank,name,latitude,longitude,supply,unmet_removed,severity_percent\n"
 
-  finish(writer)
+// The library takes extra care over the start of a file, so this begins with a stand-in header.
+fn by_library(write: fn(edit csv.Writer)) -> Text {
+  var writer = csv.Writer.for_people(',', line_ending: :lf)
+  writer.write_cell("header")
+  writer.end_row()
+  write(edit writer)
+  text = writer.take_text()
+  text.trim_prefix("header\n")
 }
 
-// A row for each pantry and each group that gets parcels from it.
-pub fn allocations(study: Study) -> Text {
-  var writer = sheet(["pantry", "neighborhood", "travel", "parcels"])
-  var lister = GrantLister {}
-  for i, pantry in study.pantries.rows {
-    lister.list(study.demand, pantry, study.allocation.outcomes[i])
-    grants = lister.grants.sorted_by(grant => study.demand.neighborhoods[grant.group])
-    for grant in grants {
-      group = study.demand.group(grant.group)
-      writer.write_cell(study.pantries.name(i))
-      writer.write_cell(study.neighborhoods.name(group.neighborhood))
-      writer.write_cell(group.mode.name)
-      writer.write_cell("{grant.parcels}")
-      writer.end_row()
+// Whether the library writes a name as it is, only puts it in quotes, or does more to its row.
+pub type Quoting = bare | quoted | guarded
+
+pub fn quotings(homes: Places<Home>) -> List<Quoting> {
+  parallel.filled_by(homes.rows.size, i => {
+    name = homes.name_bytes(i)
+
+    // Excel takes a file that starts with ID for another format.
+    if places.is_simple(name) and not name.starts_with("ID") {
+      :bare
+    } else {
+      try_out(homes.name(i))
     }
-  }
-
-  finish(writer)
+  })
 }
 
-// A row for each proposed stop, best first.
-pub fn ranking(study: Study) -> Text {
-  var writer =
-    sheet(["rank", "name", "latitude", "longitude", "supply", "unmet_removed", "severity_percent"])
-  for i, score in study.ranking {
-    stop = study.proposals.rows[score.stop]
-    writer.write_row([
-      "{i + 1}",
-      study.proposals.name(score.stop),
-      "{stop.latitude}",
-      "{stop.longitude}",
-      "{stop.supply}",
-      "{score.removed}",
-      "{score.severity_percent}",
-    ])
+fn try_out(name: Str) -> Quoting {
+  written = by_library((edit writer) => {
+    writer.write_row([name, "1"])
+    for cell in ["1", name, "1"] { writer.write_cell(cell) }
+  })
+
+  if written == "{name},1\n1,{name},1\n" { return :bare }
+  if written == "\"{name}\",1\n1,\"{name}\",1\n" { :quoted } else { :guarded }
+}
+
+// A row for each of these neighborhoods.
+pub fn access(study: Study, quoting: [Quoting], first: Size, end: Size) -> List<u8> {
+  var out = Buffer((end - first) * 80)
+  for i in first..end {
+    (place, tally) = (study.neighborhoods.rows[i], study.tally(i))
+    amounts = [tally.need, tally.received, tally.unmet, tally.unmet_without_car]
+    if quoting[i] is :guarded {
+      cells: List<Text> = [study.neighborhoods.name(i), "{place.latitude}", "{place.longitude}"]
+      out.add(
+        by_library((edit writer) => writer.write_row(cells + amounts.map(amount => "{amount}")))
+      )
+      continue
+    }
+
+    // A minus sign puts every cell of its row in quotes.
+    has_sign = place.latitude < 0.0 or place.longitude < 0.0
+    if has_sign or quoting[i] is :quoted { out.add("\"") }
+    study.neighborhoods.add_name(i, edit out)
+    if not has_sign and quoting[i] is :quoted { out.add("\"") }
+    for degrees in [F64(place.latitude), F64(place.longitude)] {
+      if has_sign { out.add("\",\"") } else { out.add(",") }
+      out.add_float(degrees)
+    }
+
+    for amount in amounts {
+      if has_sign { out.add("\",\"") } else { out.add(",") }
+      out.add_int(amount)
+    }
+
+    if has_sign { out.add("\"\n") } else { out.add("\n") }
   }
 
-  finish(writer)
+  out.into_bytes()
+}
+
+// A row for each of these pantries and each group that gets parcels from it.
+pub fn allocations(study: Study, quoting: [Quoting], first: Size, end: Size) -> List<u8> {
+  var lister = GrantLister {}, rows = List<u64>(), starts: List<Size> = [0]
+  for i in first..end {
+    lister.list(study.demand, study.pantries.rows[i], study.allocation.outcomes[i])
+    for grant in lister.grants {
+      mode = study.demand.mode_of(grant.group / lanes)
+      rows.push(pack(study.demand.neighborhoods[grant.group], mode, grant.parcels))
+    }
+
+    numbers.sort_u64s(edit rows[starts[i - first]..])
+    starts.push(rows.size)
+  }
+
+  var out = Buffer(rows.size * 48)
+  for i in first..end {
+    own_rows = rows[starts[i - first]..starts[i - first + 1]]
+    out = add_grants(study.pantries.name(i), own_rows, study.neighborhoods, quoting, out)
+  }
+
+  out.into_bytes()
+}
+
+// A row as one number, which sorts by neighborhood and then by mode.
+inline fn pack(neighborhood: u32, mode: Mode, parcels: u32) -> u64 {
+  (u64(neighborhood) << 32) | (u64(Int(mode)) << 31) | u64(parcels)
+}
+
+inline fn neighborhood_in(row: u64) -> Int { Int(row >> 32) }
+inline fn mode_in(row: u64) -> Int { Int((row >> 31) & 1) }
+inline fn parcels_in(row: u64) -> Int { Int(row & 0x7fff_ffff) }
+
+const mode_cells = Mode.all.map(mode => buffer.Snippet(",{mode.name},"))
+
+simd fn add_grants(
+  pantry: Str,
+  rows: [u64],
+  homes: Places<Home>,
+  quoting: [Quoting],
+  take out: Buffer,
+) -> Buffer {
+  pantry_quoting = try_out(pantry)
+  pantry_cell =
+    buffer.Snippet(if pantry_quoting is :quoted { "\"{pantry}\"," } else { "{pantry}," })
+  for at, row in rows {
+    if rows.get(at + 32) is some(later) { homes.prefetch_offset(neighborhood_in(later)) }
+    if rows.get(at + 16) is some(later) { homes.prefetch_name(neighborhood_in(later)) }
+    i = neighborhood_in(row)
+    if pantry_quoting is :guarded or quoting[i] is :guarded {
+      out.add(guarded_grant(pantry, homes.name(i), row))
+      continue
+    }
+
+    out.add_snippet(pantry_cell)
+    if quoting[i] is :quoted { out.add("\"") }
+    homes.add_name(i, edit out)
+    if quoting[i] is :quoted { out.add("\"") }
+    out.add_snippet(mode_cells[mode_in(row)])
+    out.add_int(parcels_in(row))
+    out.add("\n")
+  }
+
+  out
+}
+
+fn guarded_grant(pantry: Str, neighborhood: Str, row: u64) -> Text {
+  by_library((edit writer) => {
+    for cell in [pantry, neighborhood, Mode.all[mode_in(row)].name] { writer.write_cell(cell) }
+    writer.write_cell("{parcels_in(row)}")
+  })
+}
+
+// A row for each of these places in the ranking.
+pub fn ranking(study: Study, first: Size, end: Size) -> List<u8> {
+  text = by_library(
+    (edit writer) => for i in first..end {
+      score = study.ranking[i]
+      stop = study.proposals.rows[score.stop]
+      writer.write_row([
+        "{i + 1}",
+        study.proposals.name(score.stop),
+        "{stop.latitude}",
+        "{stop.longitude}",
+        "{stop.supply}",
+        "{score.removed}",
+        "{score.severity_percent}",
+      ])
+    }
+  )
+
+  text.into_bytes()
 }

@@ -1,0 +1,67 @@
+import random
+import ./places { Site }
+import ./plain
+
+// The plain versions, in which the library writes every row.
+fn plain_access(study: Study) -> Text {
+  var writer = csv.Writer.for_people(',', line_ending: :lf)
+  writer.write_row([
+    "name", "latitude", "longitude", "need", "allocated", "unmet", "unmet_without_car",
+  ])
+  for i, place in study.neighborhoods.rows {
+    tally = study.tally(i)
+    writer.write_row([
+      study.neighborhoods.name(i),
+      "{place.latitude}",
+      "{place.longitude}",
+      "{tally.need}",
+      "{tally.received}",
+      "{tally.unmet}",
+      "{tally.unmet_without_car}",
+    ])
+  }
+
+  "\u{feff}{writer.take_text()}"
+}
+
+fn plain_allocations(study: Study) -> Text {
+  var writer = csv.Writer.for_people(',', line_ending: :lf)
+  writer.write_row(["pantry", "neighborhood", "travel", "parcels"])
+  for i, pantry in study.pantries.rows {
+    grants = allocation.grants(study.demand, pantry, study.allocation.outcomes[i])
+    for grant in grants.sorted_by(one => (study.demand.group(one.group).neighborhood, one.group)) {
+      group = study.demand.group(grant.group)
+      writer.write_cell(study.pantries.name(i))
+      writer.write_cell(study.neighborhoods.name(group.neighborhood))
+      writer.write_cell(group.mode.name)
+      writer.write_cell("{grant.parcels}")
+      writer.end_row()
+    }
+  }
+
+  "\u{feff}{writer.take_text()}"
+}
+
+fn any_name(edit rng: random.Rng) -> Text {
+  words = ["Elm", "ID", "7", "1e5", "É", "sep", "The Very Long Name of a Place by the River"]
+  marks = ["", "", "", " ", ", ", "-", "=", "@", "\"", "'", ".", ";", "\t", "\n", "\u{feff}", "＝"]
+  var name: Text = if rng.chance(0.1) { marks[rng.below(marks.size)] } else { "" }
+  for _ in 0..=rng.below(2) {
+    name.add(words[rng.below(words.size)] + marks[rng.below(marks.size)])
+  }
+
+  name
+}
+
+test "the sheets are what the library would write, whatever the names" (seed: u64) {
+  region = plain.any_region(seed)
+  var rng = random.new(seed), homes = Places<Home>(), pantries = Places<Site>()
+  for home in region.homes.first_items(40) { homes.push(any_name(edit rng), home.home()) }
+  for pantry in region.pantries.first_items(8) { pantries.push(any_name(edit rng), pantry) }
+  study = Study(homes, pantries, Places<Site>(), region.limits, :full)
+  quoting = quotings(homes)
+  expect concat([access_header, access(study, quoting, 0, homes.rows.size)]).utf8()
+    == plain_access(study)
+  expect concat([allocations_header, allocations(study, quoting, 0, pantries.rows.size)]).utf8()
+    == plain_allocations(study)
+}

@@ -54,7 +54,7 @@ fn by_neighborhood(
 inline fn tally_of(home: Home, walked: Size, driven: Size) -> Tally {
   unmet_without_car = max(Int(home.walking) - walked, 0)
   Tally {
-    need: Int(home.walking) + Int(home.driving),
+    need: home.need(),
     received: walked + driven,
     unmet: unmet_without_car + max(Int(home.driving) - driven, 0),
     unmet_without_car,

@@ -7,6 +7,7 @@ import parallel
 import cpu/simd512
 import ./box_tree { BoxTree, Row, lanes }
 import ./globe { Point }
+import ./index_sort
 import ./places { Home, Parcels }
 import ./travel { Mode, Travel }
 import ./z_order
@@ -31,7 +32,7 @@ pub type Demand {
 }
 
 pub fn Demand.new(homes: [Home], limits: Travel) -> Demand {
-  order = z_order.sort(homes.size, i => z_order.key(homes[i].latitude, homes[i].longitude))
+  order = index_sort.sort(homes.size, i => z_order.key(homes[i].latitude, homes[i].longitude))
   has_need = parallel.map(homes, home => [home.walking > 0, home.driving > 0])
   var neighborhoods = List.filled(2 * homes.size + lanes, u32(0))
   walking_end = list_groups(order, has_need, :walk, edit neighborhoods)

@@ -1,7 +1,11 @@
 // Draws the shortfalls, the pantries and the ranked stops as an SVG image.
 import markup
+import parallel
 import ./access { Tally }
-import ./projection { Pixel, Projection }
+import ./buffer { Buffer, Snippet }
+import ./index_sort
+import ./places { Home }
+import ./projection { Extent, Pixel, Projection }
 import ./study { Study }
 
 const width = 1000.0
@@ -27,12 +31,34 @@ fn shade_of(tally: Tally) -> Shade {
   if tally.unmet == 0 { :met } else { Shade.all[(4 * tally.unmet).ceil_div(tally.need)] }
 }
 
-pub fn render(study: Study) -> Text {
-  positions = study.neighborhoods.rows.map(place => (place.latitude, place.longitude))
-    + study.pantries.rows.map(place => (place.latitude, place.longitude))
-    + study.proposals.rows.map(place => (place.latitude, place.longitude))
+// A circle's area is in proportion to its need. Small ones are drawn last, so that they show.
+// `order` has the neighborhoods that get a circle, and `largest` is the radius of the first.
+pub type Layout { view: Projection, pub readonly order: List<Int>, largest: F64 }
+
+pub fn Layout.new(study: Study) -> Layout {
+  (view, order) = parallel.both_complete(() => fit(study), () => by_need(study.neighborhoods.rows))
+  largest = marker_radius(order.size, 16.0, 150.0)
+  Layout { view, order, largest }
+}
+
+fn fit(study: Study) -> Projection {
+  var extent = Extent()
+  for place in study.neighborhoods.rows { extent.include(place.latitude, place.longitude) }
+  for place in study.pantries.rows { extent.include(place.latitude, place.longitude) }
+  for place in study.proposals.rows { extent.include(place.latitude, place.longitude) }
   center = Pixel { x: width / 2.0, y: map_top + map_height / 2.0 }
-  view = Projection.fit(positions, center, width - 2.0 * margin, map_height)
+  extent.fit(center, width - 2.0 * margin, map_height)
+}
+
+fn by_need(homes: [Home]) -> List<Int> {
+  var order = index_sort.sort(homes.size, i => (1 << 33) - homes[i].need())
+  order.truncate(order.partition_point(i => homes[i].need() > 0))
+  order
+}
+
+// The image before the circles, and after them.
+pub fn Layout.frame(self, study: Study) -> (Text, Text) {
+  view = @view
   total = study.access.total
   image: Html = """
     <svg xmlns="http://www.w3.org/2000/svg" width="{width}" height="{height}"
@@ -40,12 +66,14 @@ pub fn render(study: Study) -> Text {
     <rect width="{width}" height="{height}" fill="#fbfaf7"/>
     <text x="30" y="44" font-size="24" font-weight="bold">Where pantry food falls short</text>
     <text x="30" y="70" font-size="15">{total.unmet.with_commas()} of the {total.need.with_commas()} parcels needed each week are out of reach.</text>
-    {neighborhoods(study, view)}{pantries(study, view)}{stops(study, view)}{scale_bar(view)}
+    <circle/>{pantries(study, view)}{stops(study, view)}{scale_bar(view)}
     {legend()}
     </svg>
 
     """
-  image.xml()
+  text = image.xml()
+  (before, some(after)) = text.cut_text("<circle/>") else panic("the circles have a placeholder")
+  (before, after)
 }
 
 // Markers shrink as they multiply, so that a large region doesn't become one blot.
@@ -53,25 +81,50 @@ fn marker_radius(count: Size, largest: F64, uncrowded_count: F64) -> F64 {
   (largest * (uncrowded_count / F64(count)).sqrt()).clamp(1.5, largest).round_to(1)
 }
 
-// A circle's area is in proportion to its need. Small ones are drawn last, so that they show.
-fn neighborhoods(study: Study, view: Projection) -> List<Html> {
-  tallies = List.filled_by(study.neighborhoods.rows.size, i => study.tally(i))
-  order = List
-    .filled_by(tallies.size, i => i)
-    .filter(i => tallies[i].need > 0)
-    .sorted_by(i => -tallies[i].need)
-  largest = marker_radius(order.size, 16.0, 150.0)
-  order.map(i => {
-    place = study.neighborhoods.rows[i]
-    tally = tallies[i]
-    at = view.pixel(place.latitude, place.longitude)
-    radius = max(largest * (F64(tally.need) / F64(tallies[order[0]].need)).sqrt(), largest / 6.0)
-    circle: Html = """
-      <circle cx="{at.x}" cy="{at.y}" r="{radius.round_to(1)}" fill="{shade_of(tally).color}" stroke="#7b8794" stroke-width="{(largest / 32.0).round_to(2)}">{tooltip(study.neighborhoods.name(i), "{tally.unmet} of {tally.need} unmet")}</circle>
+// The circles for this part of `order`. There are too many to build each as Html.
+pub fn Layout.circles(self, study: Study, first: Size, end: Size) -> List<u8> {
+  homes = study.neighborhoods
+  most_need = F64(homes.rows[@order[0]].need())
+  outline = "\" stroke=\"#7b8794\" stroke-width=\"{(@largest / 32.0).round_to(2)}\">"
+  styles = Shade.all.map(shade => Snippet("\" fill=\"{shade.color}{outline}"))
 
-      """
-    circle
+  // Fetching everything first lets the processor wait for many places in memory at once.
+  fetched = @order[first..end].map(i => {
+    homes.prefetch_name(i)
+    (i, homes.rows[i], study.tally(i))
   })
+
+  var out = Buffer(fetched.size * 160)
+  for (i, place, tally) in fetched {
+    at = @view.pixel(place.latitude, place.longitude)
+    radius = max(@largest * (F64(tally.need) / most_need).sqrt(), @largest / 6.0)
+    out.add(`<circle cx="`)
+    out.add_float(at.x)
+    out.add(`" cy="`)
+    out.add_float(at.y)
+    out.add(`" r="`)
+    out.add_float(radius.round_to(1))
+    out.add_snippet(styles[Int(shade_of(tally))])
+    out.add("<title>")
+    if places.is_simple(homes.name_bytes(i)) {
+      homes.add_name(i, edit out)
+    } else {
+      out.add(escaped(homes.name(i)))
+    }
+
+    out.add(": ")
+    out.add_int(tally.unmet)
+    out.add(" of ")
+    out.add_int(tally.need)
+    out.add(" unmet</title></circle>\n")
+  }
+
+  out.into_bytes()
+}
+
+fn escaped(name: Str) -> Text {
+  html: Html = "{name}"
+  html.xml()
 }
 
 fn pantries(study: Study, view: Projection) -> List<Html> {

@@ -2,6 +2,13 @@ import ./fixtures { study_of }
 import ./places { Neighborhood }
 import ./plain { home_at, site_at, usual_travel }
 
+fn render(study: Study) -> Text {
+  layout = Layout(study)
+  (head, tail) = layout.frame(study)
+  if layout.order.is_empty() { return head + tail }
+  head + layout.circles(study, 0, layout.order.size).into_text_lossy() + tail
+}
+
 fn shade_for(unmet: Int) -> Shade { shade_of(Tally { need: 100, unmet }) }
 
 test shade_for {
@@ -50,4 +57,33 @@ test "every coordinate is a number" (seed: u64, count: u8) {
     )
   )
   expect not image.lower_ascii().contains("nan") and not image.lower_ascii().contains("inf")
+}
+
+fn plain_circles(study: Study, view: Projection) -> List<Html> {
+  tallies = List.filled_by(study.neighborhoods.rows.size, i => study.tally(i))
+  order = List
+    .filled_by(tallies.size, i => i)
+    .filter(i => tallies[i].need > 0)
+    .sorted_by(i => -tallies[i].need)
+  largest = marker_radius(order.size, 16.0, 150.0)
+  order.map(i => {
+    place = study.neighborhoods.rows[i]
+    tally = tallies[i]
+    at = view.pixel(place.latitude, place.longitude)
+    radius = max(largest * (F64(tally.need) / F64(tallies[order[0]].need)).sqrt(), largest / 6.0)
+    circle: Html = """
+      <circle cx="{at.x}" cy="{at.y}" r="{radius.round_to(1)}" fill="{shade_of(tally).color}" stroke="#7b8794" stroke-width="{(largest / 32.0).round_to(2)}">{tooltip(study.neighborhoods.name(i), "{tally.unmet} of {tally.need} unmet")}</circle>
+
+      """
+    circle
+  })
+}
+
+test "the circles are those of the plain version" (seed: u64, name: places.Name) {
+  region = plain.any_region(seed)
+  homes = region.homes + [Neighborhood { ..home_at(41.0, 1, 0.0), name }]
+  study = study_of(homes, region.pantries.first_items(5), [], region.limits)
+  layout = Layout(study)
+  expected: Html = "<svg>{plain_circles(study, layout.view)}</svg>"
+  expect "<svg>{layout.circles(study, 0, layout.order.size).utf8_lossy()}</svg>" == expected.xml()
 }

@@ -45,7 +45,12 @@ pub fn save_all(study: Study, folder: Path, piece_rows: Size = usual_piece_rows)
         pieces = cut(study.ranking.size, piece_rows / 4, _ => 1)
         save(path, sheets.ranking_header, pieces, (first, end) => sheets.ranking(study, first, end))
       }
-      :map => io.save(path, map.render(study))
+      :map => {
+        layout = map.Layout(study)
+        (head, tail) = layout.frame(study)
+        pieces = cut(layout.order.size, piece_rows / 2, _ => 1)
+        save(path, head, pieces, (first, end) => layout.circles(study, first, end), tail)
+      }
     }
   }
 }

@@ -40,6 +40,8 @@ pub fn Neighborhood.home(self) -> Home { Home(@latitude, @longitude, @need, @car
 pub fn Home.point(self) -> Point { Point.at(@latitude, @longitude) }
 pub fn Site.point(self) -> Point { Point.at(@latitude, @longitude) }
 
+pub fn Home.need(self) -> Int { Int(@walking) + Int(@driving) }
+
 pub fn Home.need_of(self, mode: Mode) -> u32 {
   match mode {
     :walk => @walking

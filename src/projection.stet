@@ -13,36 +13,53 @@ pub type Projection {
   latitude: F64,
   longitude: F64,
   center: Pixel,
+  narrowing: F64,  // a degree of longitude over one of latitude
   pub readonly pixels_per_km: F64,
 }
 
-pub fn Projection.fit(
-  positions: [(Latitude, Longitude)],
-  center: Pixel,
-  width: F64,
-  height: F64,
-) -> Projection {
-  (first_latitude, meridian) = positions.first() else (0.0, 0.0)
-  var south: F64 = first_latitude, north = south, west = 0.0, east = 0.0
-  for (latitude, longitude) in positions {
-    offset = degrees_east(meridian, longitude)
-    (south, north) = (min(south, latitude), max(north, latitude))
-    (west, east) = (min(west, offset), max(east, offset))
+// The edges of some places. `west` and `east` are measured from `meridian`, which is the first
+// one's.
+pub type Extent {
+  meridian: F64? = none,
+  south: F64 = 0.0,
+  north: F64 = 0.0,
+  west: F64 = 0.0,
+  east: F64 = 0.0,
+}
+
+pub fn Extent.new() -> Extent { Extent {} }
+
+pub inline fn Extent.include(edit self, latitude: Latitude, longitude: Longitude) {
+  if @meridian is none {
+    self = Extent { meridian: longitude, south: latitude, north: latitude }
   }
 
-  latitude = (south + north) / 2.0
-  across = max((east - west) * latitude.to_radians().cos(), smallest_span)
-  down = max(north - south, smallest_span)
+  offset = degrees_east(@meridian else longitude, longitude)
+  if latitude < @south { @south = latitude }
+  if latitude > @north { @north = latitude }
+  if offset < @west { @west = offset }
+  if offset > @east { @east = offset }
+}
+
+pub fn Extent.fit(self, center: Pixel, width: F64, height: F64) -> Projection {
+  latitude = (@south + @north) / 2.0
+  longitude = (@meridian else 0.0) + (@west + @east) / 2.0
+  narrowing = latitude.to_radians().cos()
+  across = max((@east - @west) * narrowing, smallest_span)
+  down = max(@north - @south, smallest_span)
   pixels_per_km = min(width / across, height / down) / km_per_degree
-  Projection { latitude, longitude: meridian + (west + east) / 2.0, center, pixels_per_km }
+  Projection { latitude, longitude, center, narrowing, pixels_per_km }
 }
 
 // Goes the short way around, so that a region can straddle the date line.
-fn degrees_east(from: F64, to: F64) -> F64 { (to - from + 180.0).floor_mod(360.0) - 180.0 }
+fn degrees_east(from: F64, to: F64) -> F64 {
+  turned = to - from + 180.0
+  (if 0.0 <= turned < 360.0 { turned } else { turned.floor_mod(360.0) }) - 180.0
+}
 
 pub fn Projection.pixel(self, latitude: Latitude, longitude: Longitude) -> Pixel {
   scale = @pixels_per_km * km_per_degree
-  right = degrees_east(@longitude, longitude) * @latitude.to_radians().cos() * scale
+  right = degrees_east(@longitude, longitude) * @narrowing * scale
   up = (latitude - @latitude) * scale
   Pixel { x: (@center.x + right).round_to(1), y: (@center.y - up).round_to(1) }
 }

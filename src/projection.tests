@@ -1,5 +1,7 @@
 fn fitted(positions: [(Latitude, Longitude)]) -> Projection {
-  Projection.fit(positions, Pixel { x: 100.0, y: 50.0 }, 200.0, 100.0)
+  var extent = Extent()
+  for (latitude, longitude) in positions { extent.include(latitude, longitude) }
+  extent.fit(Pixel { x: 100.0, y: 50.0 }, 200.0, 100.0)
 }
 
 test "north is up and east is right, even across the date line" {

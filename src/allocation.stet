@@ -7,7 +7,7 @@ import hint
 import masks
 import parallel
 import cpu/simd512
-import ./box_tree { lanes }
+import ./box_tree { for_each_lane, lanes }
 import ./demand { Catchment, Counts, Demand }
 import ./places { Site }
 import ./rounding { Ledger, Winners }
@@ -182,14 +182,6 @@ simd fn total_of(take parts: List<Received>) -> Received {
   }
 
   total
-}
-
-inline fn for_each_lane(mask: u64, visit: fn(Int)) {
-  var rest = mask
-  while rest != 0 {
-    visit(masks.first_set_bit(rest))
-    rest = masks.clear_first_set_bit(rest)
-  }
 }
 
 pub data Grant { group: u32, parcels: u32 }

@@ -9,6 +9,15 @@ pub const lanes = 16
 // A number for each lane of a vector.
 pub type Row = [F64; lanes]
 
+// Visits the position of each bit that's set.
+pub inline fn for_each_lane(mask: u64, visit: fn(Int)) {
+  var rest = mask
+  while rest != 0 {
+    visit(masks.first_set_bit(rest))
+    rest = masks.clear_first_set_bit(rest)
+  }
+}
+
 // A box in each lane. An empty one is infinitely far from everything.
 pub data Boxes {
   low_x: Row = [F64.infinity(); lanes],
@@ -87,6 +96,19 @@ fn level_of(count: Size, fill: pure fn(Int, edit Boxes, Int)) -> List<Boxes> {
     for k in 0..min(lanes, count - item * lanes) { fill(item * lanes + k, edit boxes, k) }
     boxes
   })
+}
+
+// A *block* is an item of level 0.
+pub fn BoxTree.block_count(self) -> Size { @levels[0].size }
+
+// The lowest and highest corners of the box around a block.
+pub fn BoxTree.block_corners(self, block: Size) -> (Point, Point) {
+  boxes = @levels[1][block / lanes]
+  k = block % lanes
+  (
+    Point { x: boxes.low_x[k], y: boxes.low_y[k], z: boxes.low_z[k] },
+    Point { x: boxes.high_x[k], y: boxes.high_y[k], z: boxes.high_z[k] },
+  )
 }
 
 // Visits each item of a level that may have a box in range, in order.

@@ -1,8 +1,11 @@
 // Ranks proposed mobile stops, each as the only addition to today's pantries.
 import parallel
 import ./demand { Catchment, Demand }
+import ./estimates
+import ./index_sort
 import ./places { Site }
 import ./relief { Relief, Shortfalls }
+import ./z_order
 
 // Scores are compared as they're printed, so that noise in a float's last bits doesn't break ties.
 pub type Tenths = Decimal(1)
@@ -35,9 +38,32 @@ pub fn rank(demand: Demand, shortfalls: Shortfalls, stops: [Site]) -> List<Score
     any score in result { score.stop == stop }
   }
 
-  var scores = score_each(demand, shortfalls, stops, List.filled_by(stops.size, stop => stop))
+  order = index_sort.sort(stops.size, i => z_order.key(stops[i].latitude, stops[i].longitude))
+  batches = order.chunks(estimates.most_stops).list()
+  var scores =
+    parallel.map(batches, batch => score_neighbors(demand, shortfalls, stops, batch)).flatten()
+  scores.sort_by_int(score => score.stop)
   scores.sort_by_int(score => -score.merit())
   scores
+}
+
+// An estimate usually settles a score, which only has tenths. If not, the stop is weighed exactly.
+fn score_neighbors(
+  demand: Demand,
+  shortfalls: Shortfalls,
+  stops: [Site],
+  batch: [Int],
+) -> List<Score> {
+  rough = estimates.estimate(demand, shortfalls, batch.map(stop => stops[stop]))
+  var catchment = Catchment {}
+  List.filled_by(batch.size, i => {
+    stop = batch[i]
+    if rough[i] is some(estimate) and Score(stop, estimate.low) == Score(stop, estimate.high) {
+      return Score(stop, estimate.low)
+    }
+
+    Score(stop, shortfalls.relief(demand, stops[stop], edit catchment))
+  })
 }
 
 fn score_each(

@@ -1,23 +1,30 @@
 // Allocates every pantry's supply, on an assembly line.
 //
 // Pantries have to be rounded in the file's order, since each makes up for those before it, so one
-// worker does all of that. Meanwhile each of the others counts the parcels of a batch that's been
-// rounded, and divides a later one. Each keeps its own state, as moving it between cores is slow.
+// core does all of that. Each of the others divides a batch of pantries, sends it to be rounded,
+// and counts its parcels when it comes back. A parallel loop would move these jobs from core to
+// core, away from what's in their caches.
+import cores
 import hint
 import masks
 import parallel
+import queue
 import cpu/simd512
 import ./box_tree { for_each_lane, lanes }
 import ./demand { Catchment, Counts, Demand }
 import ./places { Site }
-import ./rounding { Ledger, Winners }
+import ./rounding { Ledger, Winners, zeros }
 import ./shares { Shares }
 
 // Rounding can't keep up with more.
 const dividers = 3
+const rounder = 0
+
+// How far a divider can get ahead of the rounder.
+const batches_each = 3
 
 // Larger batches share the work more evenly, and smaller ones take less memory.
-const usual_batch_tiles = 12_000
+const usual_batch_tiles = 5000
 
 // A group has received its lane of `low_bits`, and 2³² more for each time that it's in `carries`.
 pub data Received { low_bits: List<Counts>, carries: List<Size> = [] }
@@ -27,17 +34,60 @@ pub data Outcome { is_reachable: Bool, has_wholes: Bool, winners: List<Winners> 
 
 pub data Allocation { received: Received, outcomes: List<Outcome> }
 
-// Some pantries in a row, from `first` on.
-data Batch { first: Size = 0, shares: Shares = Shares {}, winners: List<Winners> = [] }
+// The pantries from `first` up to `end`, in lists that belong to the divider on core `owner`.
+data Batch {
+  owner: Size,
+  first: Size = 0,
+  end: Size = 0,
+  shares: Shares = Shares {},
+  winners: List<Winners> = [],
+}
 
-data Divider {
-  batch: Batch = Batch {},
-  catchment: Catchment = Catchment {},
-  received: Received,
+// `bounds` has where each batch starts, and then where the last one ends.
+data Board {
+  bounds: List<Size>,
+  claimed: Size = 0,
+  parts: List<Received> = [],
   outcomes: List<Outcome> = [],
 }
 
-type Worker = rounder(Ledger, List<Batch>) | divider(Divider)
+fn Board.claim_batch(edit self) -> (Size, Size)? {
+  end = try @bounds.get(@claimed + 1)
+  @claimed += 1
+  (@bounds[@claimed - 1], end)
+}
+
+fn Board.post_part(edit self, take part: Received) { @parts.push(part) }
+fn Board.post_outcomes(edit self, take outcomes: List<Outcome>) { @outcomes = outcomes }
+fn Board.collect(edit self) -> (List<Received>, List<Outcome>) { (@parts.take(), @outcomes.take()) }
+
+locked port Work = Board { claim_batch, post_part, post_outcomes, collect }
+
+// Each core has an inbox.
+port Inboxes {
+  handle(core: Int, take request: queue.Request<Batch>) -> queue.Response<Batch>
+}
+
+locked type Inbox { batches: queue.Queue<Batch> }
+
+Inbox is Inboxes {
+  fn handle(edit self, _core: Int, take request: queue.Request<Batch>) -> queue.Response<Batch> {
+    @batches.handle(request)
+  }
+}
+
+fn send(core: Size, take batch: Batch) {
+  if not queue.try_put((take request) => Inboxes.handle(core, request), batch) {
+    panic("an inbox has room for every batch")
+  }
+}
+
+fn receive(core: Size) -> Batch {
+  match take queue.pop<Batch>((take request) => Inboxes.handle(core, request)) {
+    :ok(batch) => batch
+    else => panic("nothing closes an inbox or cancels the work")
+  }
+}
 
 // Listing the grants needs `keeps_winners`, which takes a bit for each bid.
 pub fn allocate(
@@ -62,52 +112,26 @@ pub fn allocate(
     }
   }
 
-  starts = batch_starts(demand, pantries, batch_tiles)
-  var workers: List<Worker> = [:rounder(Ledger(demand.tiles.size), List.filled(dividers, Batch {}))]
-  for _ in 0..dividers {
-    workers.push(:divider(Divider { received: Received { low_bits: [] } }))
-  }
+  inboxes = List.filled_by(dividers + 1, _ => Inbox {
+    batches: queue.Queue<Batch>.new(dividers * batches_each),
+  })
 
-  // A batch is divided in one turn, rounded in the next, and counted in the one after that.
-  var outcomes = List<Outcome>()
-  for turn in 0..starts.size.ceil_div(dividers) + 2 {
-    workers.parallel_each((number, edit worker) => match edit worker {
-      :rounder(ledger, batches) => for edit batch in batches {
-        ledger.round(batch.shares, edit batch.winners)
-      }
-      :divider(divider) => {
-        divider.received.low_bits.grow_to(demand.tiles.size, [0; lanes])
-        divider.count(pantries, keeps_winners)
-        next = turn * dividers + number - 1
-        divider.divide(
-          demand,
-          pantries,
-          starts.get(next) else pantries.size,
-          starts.get(next + 1) else pantries.size,
-        )
+  with Work = Board { bounds: batch_bounds(demand, pantries, batch_tiles) },
+      Inboxes = take inboxes {
+    cores.each(dividers + 1, core => {
+      if core == rounder {
+        round_all(demand, pantries, keeps_winners)
+      } else {
+        divide_all(core, demand, pantries)
       }
     })
 
-    for i in 0..dividers {
-      workers.edit_two(0, i + 1, (edit first, edit other) => {
-        if edit first is :rounder(_, batches) and edit other is :divider(divider) {
-          swap(edit batches[i], edit divider.batch)
-          outcomes.append(divider.outcomes.take())
-        }
-      })
-    }
+    (parts, outcomes) = Work.collect()
+    Allocation { received: total_of(parts), outcomes }
   }
-
-  var parts = List<Received>()
-  for worker in take workers {
-    if take worker is :divider(divider) { parts.push(divider.received) }
-  }
-
-  Allocation { received: total_of(parts), outcomes }
 }
 
-// The first pantry of each batch.
-fn batch_starts(demand: Demand, pantries: [Site], batch_tiles: Size) -> List<Size> {
+fn batch_bounds(demand: Demand, pantries: [Site], batch_tiles: Size) -> List<Size> {
   var starts = List<Size>(), filled = batch_tiles
   for i, tiles in parallel.map(pantries, pantry => demand.estimate_tiles(pantry.point())) {
     if filled + tiles / 2 >= batch_tiles {
@@ -118,31 +142,65 @@ fn batch_starts(demand: Demand, pantries: [Site], batch_tiles: Size) -> List<Siz
     filled += tiles + 1
   }
 
-  starts
+  starts + [pantries.size]
 }
 
-fn Divider.divide(edit self, demand: Demand, pantries: [Site], first: Size, end: Size) {
-  @batch.first = first
-  @batch.shares.clear()
-  for pantry in pantries[first..end] {
-    demand.weigh(pantry.point(), edit @catchment)
-    @batch.shares.divide(
-      pantry.supply,
-      edit @catchment,
-      (_, tile, parcels) => @received.add(tile, parcels),
-    )
+fn divide_all(core: Size, demand: Demand, pantries: [Site]) {
+  var received = Received { low_bits: zeros(demand.tiles.size, [u32(0); lanes]) }
+  var catchment = Catchment {}, away = 0
+  loop {
+    var batch = Batch { owner: core }
+    if away == batches_each {
+      batch = receive(core)
+      received.add_winners(batch.shares.tiles, batch.winners)
+      away -= 1
+    }
+
+    (batch.first, batch.end) = Work.claim_batch() else break
+    batch.shares.clear()
+    for pantry in pantries[batch.first..batch.end] {
+      demand.weigh(pantry.point(), edit catchment)
+      batch.shares.divide(
+        pantry.supply,
+        edit catchment,
+        (_, tile, parcels) => received.add(tile, parcels),
+      )
+    }
+
+    send(rounder, batch)
+    away += 1
   }
+
+  for _ in 0..away {
+    batch = receive(core)
+    received.add_winners(batch.shares.tiles, batch.winners)
+  }
+
+  Work.post_part(received)
 }
 
-fn Divider.count(edit self, pantries: [Site], keeps_winners: Bool) {
-  @received.add_winners(@batch.shares.tiles, @batch.winners)
-  for i, division in @batch.shares.divisions {
-    @outcomes.push(Outcome {
-      is_reachable: division.bidders > 0,
-      has_wholes: division.leftover < pantries[@batch.first + i].supply,
-      winners: if keeps_winners { copy @batch.winners[division.start..division.end] } else { [] },
-    })
+fn round_all(demand: Demand, pantries: [Site], keeps_winners: Bool) {
+  var ledger = Ledger(demand.tiles.size), early = List<Batch>(), outcomes = List<Outcome>()
+  while outcomes.size < pantries.size {
+    next = early.find_where(batch => batch.first == outcomes.size) else {
+      early.push(receive(rounder))
+      continue
+    }
+
+    var batch = early.swap_remove(next)
+    ledger.round(batch.shares, edit batch.winners)
+    for i, division in batch.shares.divisions {
+      outcomes.push(Outcome {
+        is_reachable: division.bidders > 0,
+        has_wholes: division.leftover < pantries[batch.first + i].supply,
+        winners: if keeps_winners { copy batch.winners[division.start..division.end] } else { [] },
+      })
+    }
+
+    send(batch.owner, batch)
   }
+
+  Work.post_outcomes(outcomes)
 }
 
 simd fn Received.add_winners(edit self, tiles: [u32], winners: [Winners]) {

@@ -32,9 +32,18 @@ pub type Ledger {
 
 const tiles_per_cutoff = 256
 
+// The system lends untouched zeros as one shared page, and adding to those interrupts every core.
+// Writing them first doesn't.
+pub fn zeros<T: Plain>(count: Size, zero: T) -> List<T> {
+  var list = List<T>()
+  list.reserve_exact(count)
+  for _ in 0..count { list.push(zero) }
+  list
+}
+
 pub fn Ledger.new(tiles: Size) -> Ledger {
   Ledger {
-    owed: List.filled_by(tiles, _ => [0.0; lanes]),
+    owed: zeros(tiles, [0.0; lanes]),
     unposted: List.filled(tiles, 0),
     cutoffs: List.filled(tiles.ceil_div(tiles_per_cutoff), 0),
   }

@@ -208,7 +208,6 @@ simd fn Received.add_winners(edit self, tiles: [u32], winners: [Winners]) {
   for i, tile in tiles {
     winners.prefetch(i + 1024)
     tiles.prefetch(i + 1024)
-    if tiles.get(i + 32) is some(later) { @low_bits.prefetch(later) }
     won = winners[i]
     var parcels = [u32(0); lanes]
     for k in 0..lanes {
@@ -220,6 +219,7 @@ simd fn Received.add_winners(edit self, tiles: [u32], winners: [Winners]) {
 }
 
 inline fn Received.add(edit self, tile: Int, parcels: Counts) {
+  @low_bits.prefetch(tile + 8)
   var sums = @low_bits[tile]
   for k in 0..lanes { sums[k] = sums[k] +% parcels[k] }
   @low_bits[tile] = sums

@@ -66,6 +66,17 @@ pub inline fn Boxes.in_range(self, site: Point, range_squared: F64) -> u64 {
   masks.bitmask_x16(k => @nearest_squared(k, site) < range_squared)
 }
 
+inline fn Boxes.prefetch(self) {
+  for k in 0..lanes by 8 {
+    @low_x.prefetch(k)
+    @low_y.prefetch(k)
+    @low_z.prefetch(k)
+    @high_x.prefetch(k)
+    @high_y.prefetch(k)
+    @high_z.prefetch(k)
+  }
+}
+
 // Level 0 has the boxes themselves. Box `i` of each other level holds all of item `i` of the level
 // below, and the last level has one item.
 pub type BoxTree { levels: List<List<Boxes>> }
@@ -160,16 +171,27 @@ pub simd fn BoxTree.find(
   edit found: List<u32>,
 ) {
   simd512.enable()
-  @visit(0, site, range_squared, (item, boxes) => {
-    mask = boxes.in_range(site, range_squared)
-    for half in 0..2 {
-      byte = u8.wrap(mask >> (8 * half))
-      base = u32(first + item * lanes + 8 * half)
-      var numbers = set_bits[byte]
-      for k in 0..8 { numbers[k] += base }
-      size = found.size + byte.count_ones()
-      found.extend(numbers)
-      found.truncate(size)
-    }
+  @visit(1, site, range_squared, (item, blocks) => {
+    near = blocks.in_range(site, range_squared)
+    inside = masks.bitmask_x16(k => blocks.farthest_squared(k, site) < range_squared)
+    for_each_lane(near & ~u64(inside), k => @levels[0][item * lanes + k].prefetch())
+    for_each_lane(near, k => {
+      // A block that's all in range needs no closer look, unless it's the last, which may be short.
+      block = item * lanes + k
+      is_whole = (inside >> k) & 1 != 0 and block + 1 < @block_count()
+      mask = if is_whole { 0xffff } else { @levels[0][block].in_range(site, range_squared) }
+      push_set_bits(mask, first + block * lanes, edit found)
+    })
   })
+}
+
+inline fn push_set_bits(mask: u64, first: Size, edit found: List<u32>) {
+  for half in 0..2 {
+    byte = u8.wrap(mask >> (8 * half))
+    var numbers = set_bits[byte]
+    for k in 0..8 { numbers[k] += u32(first + 8 * half) }
+    size = found.size + byte.count_ones()
+    found.extend(numbers)
+    found.truncate(size)
+  }
 }

@@ -6,7 +6,7 @@
 import parallel
 import cpu/simd512
 import ./box_tree { BoxTree, Row, lanes }
-import ./globe { Point }
+import ./globe { Latitude, Longitude, Point }
 import ./index_sort
 import ./places { Home, Parcels }
 import ./travel { Mode, Travel }
@@ -69,17 +69,24 @@ fn list_groups(order: [Int], has_need: [[Bool; 2]], mode: Mode, edit neighborhoo
 }
 
 // The tile that has the groups from `first` on.
-fn Tile.new(homes: [Home], neighborhoods: [u32], first: Size, mode: Mode) -> Tile {
-  var tile = Tile { x: [0.0; lanes], y: [0.0; lanes], z: [0.0; lanes], need: [0; lanes] }
+simd fn Tile.new(homes: [Home], neighborhoods: [u32], first: Size, mode: Mode) -> Tile {
+  simd512.enable()
+  var latitudes: [Latitude; lanes] = [0.0; lanes], longitudes: [Longitude; lanes] = [0.0; lanes]
+  var need = [i32(0); lanes]
   for group in first..min((first + 1).round_up(lanes), neighborhoods.size) {
-    if neighborhoods.get(group + lanes) is some(later) { homes.prefetch(later) }
-    home = homes[neighborhoods[group]]
-    (point, k) = (home.point(), group % lanes)
-    (tile.x[k], tile.y[k], tile.z[k], tile.need[k]) =
-      (point.x, point.y, point.z, i32(home.need_of(mode)))
+    if neighborhoods.get(group + 2 * lanes) is some(later) { homes.prefetch(later) }
+    (home, k) = (homes[neighborhoods[group]], group % lanes)
+    (latitudes[k], longitudes[k], need[k]) =
+      (home.latitude, home.longitude, i32(home.need_of(mode)))
   }
 
-  tile
+  var x = [0.0; lanes], y = x, z = x
+  for k in 0..lanes {
+    point = Point.at(latitudes[k], longitudes[k])
+    (x[k], y[k], z[k]) = (point.x, point.y, point.z)
+  }
+
+  Tile { x, y, z, need }
 }
 
 inline fn Tile.point(self, k: Int) -> Point { Point { x: @x[k], y: @y[k], z: @z[k] } }
@@ -150,7 +157,9 @@ pub simd fn Demand.estimate_tiles(self, site: Point) -> Size {
   var tiles = 0
   for mode in Mode.all {
     crowd = @crowd(mode)
-    crowd.tree.visit(0, site, crowd.range_squared, (_, _) => { tiles += lanes })
+    crowd.tree.visit(1, site, crowd.range_squared, (_, blocks) => {
+      tiles += lanes * blocks.in_range(site, crowd.range_squared).count_ones()
+    })
   }
 
   tiles

@@ -10,7 +10,7 @@ pub type Longitude = F64 where -180.0 <= it <= 180.0, "must be from -180 to 180"
 // In kilometers from the center of the Earth.
 pub data Point { x: F64, y: F64, z: F64 }
 
-pub fn Point.at(latitude: Latitude, longitude: Longitude) -> Point {
+pub inline fn Point.at(latitude: Latitude, longitude: Longitude) -> Point {
   north = latitude.to_radians()
   east = longitude.to_radians()
   Point {

@@ -52,7 +52,7 @@ test "a neighborhood's tally is the sum of its grants" (seed: u64) {
   tallies = List.filled_by(region.homes.size, i => study.tally(i))
   var given = List.filled(region.homes.size * 2, 0.0)
   for i, pantry in region.pantries {
-    for grant in allocation.grants(study.demand, pantry, study.allocation.outcomes[i]) {
+    for grant in allocation.grants(study.demand, pantry, study.outcomes[i]) {
       group = study.demand.group(grant.group)
       given[plain.slot(group.neighborhood, group.mode)] += F64(grant.parcels)
     }
@@ -92,5 +92,5 @@ test "a group can receive more parcels than 32 bits can count" {
   pantries = List.filled(each(5, 20), site_at(41.0, 1 << 29)).repeat(8)
   study = study_of([home_at(41.0, 100, 0.0)], pantries, [site_at(41.0, 10)], plain.usual_travel)
   expect study.tally(0) == Tally { need: 100, received: pantries.size << 29 }
-  expect study.ranking[0].removed.units == 0
+  expect study.rank_stops()[0].removed.units == 0
 }

@@ -6,7 +6,7 @@ import ./plain { home_at, site_at }
 // How many of the stops get an estimate, each of which has to hold the exact relief.
 fn count_estimates(region: plain.Region) -> Size {
   today = study_of(region.homes, region.pantries, [], region.limits)
-  shortfalls = Shortfalls(today.demand, today.allocation.received)
+  shortfalls = today.shortfalls
   estimates = estimate(today.demand, shortfalls, region.stops)
   var catchment = Catchment {}
   for i, stop in region.stops {

@@ -17,5 +17,5 @@ fn named(sites: [Site]) -> Places<Site> {
 pub fn study_of(homes: [Neighborhood], pantries: [Site], stops: [Site], limits: Travel) -> Study {
   var places = Places<Home>()
   for home in homes { places.push(home.name, home.home()) }
-  Study(places, named(pantries), named(stops), limits, :full)
+  Study(places, named(pantries), named(stops), limits, keeps_winners: true)
 }

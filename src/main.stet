@@ -6,7 +6,8 @@ import system
 import ./input
 import ./output { Output }
 import ./places { MissingColumn, Places, Site }
-import ./study { Detail, Study }
+import ./stops { Score }
+import ./study { Study }
 import ./summary
 import ./travel { Detour, Limit, Minutes, Speed, Travel }
 
@@ -56,7 +57,7 @@ fn would_overwrite(folder: Path, file: cli.File) -> Bool {
   Output.all.any(saved => io.is_same_file("{folder}/{saved.file_name}", file.path()))
 }
 
-fn save_results(study: Study, folder: Path, inputs: [cli.File?]) {
+fn save_results(study: Study, folder: Path, inputs: [cli.File?]) -> List<Score> {
   for given in inputs {
     if given is some(file) and would_overwrite(folder, file) {
       fail Failure.bad_input("{file.text()}: the results would overwrite this input")
@@ -75,16 +76,23 @@ fn run(options: Options) {
     Places<Site>()
   }
 
-  detail: Detail = if options.out is none { :summary(options.top) } else { :full }
-  study = Study(neighborhoods, pantries, proposals, options.travel(), detail)
-  if options.out is some(folder) {
+  study = Study(
+    neighborhoods,
+    pantries,
+    proposals,
+    options.travel(),
+    keeps_winners: options.out is not none,
+  )
+  ranking = if options.out is some(folder) {
     inputs: List<cli.File?> = [options.neighborhoods, options.pantries, options.stops]
     save_results(study, folder.path(), inputs) catch io.Error(e) {
       fail Failure.write_failed("{e.unquoted()}")
     }
+  } else {
+    study.best_stops(options.top)
   }
 
-  report = summary.render(study, options.top)
+  report = summary.render(study, ranking, options.top)
   io.with_stdout(add => add(report)) catch e { fail Failure.write_failed("{e.unquoted()}") }
 }
 

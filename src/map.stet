@@ -6,6 +6,7 @@ import ./buffer { Buffer, Snippet }
 import ./index_sort
 import ./places { Home }
 import ./projection { Extent, Pixel, Projection }
+import ./stops { Score }
 import ./study { Study }
 
 const width = 1000.0
@@ -57,7 +58,7 @@ fn by_need(homes: [Home]) -> List<Int> {
 }
 
 // The image before the circles, and after them.
-pub fn Layout.frame(self, study: Study) -> (Text, Text) {
+pub fn Layout.frame(self, study: Study, ranking: [Score]) -> (Text, Text) {
   view = @view
   total = study.access.total
   image: Html = """
@@ -66,7 +67,7 @@ pub fn Layout.frame(self, study: Study) -> (Text, Text) {
     <rect width="{width}" height="{height}" fill="#fbfaf7"/>
     <text x="30" y="44" font-size="24" font-weight="bold">Where pantry food falls short</text>
     <text x="30" y="70" font-size="15">{total.unmet.with_commas()} of the {total.need.with_commas()} parcels needed each week are out of reach.</text>
-    <circle/>{pantries(study, view)}{stops(study, view)}{scale_bar(view)}
+    <circle/>{pantries(study, view)}{best_stops(study, ranking, view)}{scale_bar(view)}
     {legend()}
     </svg>
 
@@ -137,9 +138,9 @@ fn pantries(study: Study, view: Projection) -> List<Html> {
 }
 
 // Only the best are shown, since thousands of proposals would bury the shortfalls.
-fn stops(study: Study, view: Projection) -> List<Html> {
+fn best_stops(study: Study, ranking: [Score], view: Projection) -> List<Html> {
   var markers = List<Html>()
-  for i, score in reverse study.ranking.first_items(stops_shown) {
+  for i, score in reverse ranking.first_items(stops_shown) {
     stop = study.proposals.rows[score.stop]
     at = view.pixel(stop.latitude, stop.longitude)
     title = tooltip(study.proposals.name(score.stop), "rank {i + 1}, removes {score.removed}")

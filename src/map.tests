@@ -4,7 +4,7 @@ import ./plain { home_at, site_at, usual_travel }
 
 fn render(study: Study) -> Text {
   layout = Layout(study)
-  (head, tail) = layout.frame(study)
+  (head, tail) = layout.frame(study, study.rank_stops())
   if layout.order.is_empty() { return head + tail }
   head + layout.circles(study, 0, layout.order.size).into_text_lossy() + tail
 }

@@ -9,6 +9,7 @@ import ./allocation { GrantLister }
 import ./box_tree { lanes }
 import ./buffer { Buffer }
 import ./places { Home, Places }
+import ./stops { Score }
 import ./study { Study }
 import ./travel { Mode }
 
@@ -94,7 +95,7 @@ pub fn access(study: Study, quoting: [Quoting], first: Size, end: Size) -> List<
 pub fn allocations(study: Study, quoting: [Quoting], first: Size, end: Size) -> List<u8> {
   var lister = GrantLister {}, rows = List<u64>(), starts: List<Size> = [0]
   for i in first..end {
-    lister.list(study.demand, study.pantries.rows[i], study.allocation.outcomes[i])
+    lister.list(study.demand, study.pantries.rows[i], study.outcomes[i])
     for grant in lister.grants {
       mode = study.demand.mode_of(grant.group / lanes)
       rows.push(pack(study.demand.neighborhoods[grant.group], mode, grant.parcels))
@@ -163,10 +164,10 @@ fn guarded_grant(pantry: Str, neighborhood: Str, row: u64) -> Text {
 }
 
 // A row for each of these places in the ranking.
-pub fn ranking(study: Study, first: Size, end: Size) -> List<u8> {
+pub fn ranking(study: Study, scores: [Score], first: Size, end: Size) -> List<u8> {
   text = by_library(
     (edit writer) => for i in first..end {
-      score = study.ranking[i]
+      score = scores[i]
       stop = study.proposals.rows[score.stop]
       writer.write_row([
         "{i + 1}",

@@ -28,7 +28,7 @@ fn plain_allocations(study: Study) -> Text {
   var writer = csv.Writer.for_people(',', line_ending: :lf)
   writer.write_row(["pantry", "neighborhood", "travel", "parcels"])
   for i, pantry in study.pantries.rows {
-    grants = allocation.grants(study.demand, pantry, study.allocation.outcomes[i])
+    grants = allocation.grants(study.demand, pantry, study.outcomes[i])
     for grant in grants.sorted_by(one => (study.demand.group(one.group).neighborhood, one.group)) {
       group = study.demand.group(grant.group)
       writer.write_cell(study.pantries.name(i))
@@ -58,7 +58,7 @@ test "the sheets are what the library would write, whatever the names" (seed: u6
   var rng = random.new(seed), homes = Places<Home>(), pantries = Places<Site>()
   for home in region.homes.first_items(40) { homes.push(any_name(edit rng), home.home()) }
   for pantry in region.pantries.first_items(8) { pantries.push(any_name(edit rng), pantry) }
-  study = Study(homes, pantries, Places<Site>(), region.limits, :full)
+  study = Study(homes, pantries, Places<Site>(), region.limits, keeps_winners: true)
   quoting = quotings(homes)
   expect concat([access_header, access(study, quoting, 0, homes.rows.size)]).utf8()
     == plain_access(study)

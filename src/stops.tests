@@ -4,7 +4,7 @@ import ./plain { home_at, site_at }
 import ./travel { Mode }
 
 fn ranking(homes: [Neighborhood], pantries: [Site], stops: [Site]) -> Text {
-  scores = study_of(homes, pantries, stops, plain.usual_travel).ranking
+  scores = study_of(homes, pantries, stops, plain.usual_travel).rank_stops()
   scores.map(score => "{score.stop}: {score.removed}").join(", ")
 }
 
@@ -28,7 +28,7 @@ test "a tie goes to the stop whose people are worse off, and then to the one lis
 test "scores agree with the plain version" (seed: u64) {
   region = plain.any_region(seed)
   today = study_of(region.homes, region.pantries, region.stops, region.limits)
-  for score in today.ranking {
+  for score in today.rank_stops() {
     stop = region.stops[score.stop]
     shares = plain.shares(region.homes, stop, region.limits)
     var removed = 0.0, severity = 0.0
@@ -57,7 +57,7 @@ test "scores agree with the plain version" (seed: u64) {
 test "opening a stop as a pantry removes what its score says, give or take rounding" (seed: u64) {
   region = plain.any_region(seed)
   today = study_of(region.homes, region.pantries, region.stops.first_items(3), region.limits)
-  for score in today.ranking {
+  for score in today.rank_stops() {
     stop = region.stops[score.stop]
     opened = study_of(region.homes, region.pantries + [stop], [], region.limits)
     removed = today.access.total.unmet - opened.access.total.unmet
@@ -71,10 +71,10 @@ test "no stop beats its ceiling, so the best are the start of the ranking" (seed
   region = plain.any_region(seed)
   proposals = region.stops + region.pantries + region.stops
   today = study_of(region.homes, region.pantries, proposals, region.limits)
-  shortfalls = Shortfalls(today.demand, today.allocation.received)
+  shortfalls = today.shortfalls
   expect best(today.demand, shortfalls, proposals, count % 12)
-    == today.ranking.first_items(count % 12)
-  for score in today.ranking {
+    == today.rank_stops().first_items(count % 12)
+  for score in today.rank_stops() {
     ceiling = Score(score.stop, shortfalls.ceiling(today.demand, proposals[score.stop]))
     expect score.removed <= ceiling.removed and score.severity_percent <= ceiling.severity_percent
   }
@@ -89,8 +89,8 @@ test "the best stops are found among many blocks" {
     proposals,
     plain.usual_travel,
   )
-  shortfalls = Shortfalls(today.demand, today.allocation.received)
+  shortfalls = today.shortfalls
   for count in [1, 10, 45] {
-    expect best(today.demand, shortfalls, proposals, count) == today.ranking[..count]
+    expect best(today.demand, shortfalls, proposals, count) == today.rank_stops()[..count]
   }
 }

@@ -1,6 +1,6 @@
 // Everything that was given and found in one run, for the reports to show.
 import ./access { Access, Tally }
-import ./allocation { Allocation }
+import ./allocation { Allocation, Outcome }
 import ./demand { Demand }
 import ./places { Home, Places, Site }
 import ./relief { Shortfalls }
@@ -12,39 +12,30 @@ pub data Study {
   pantries: Places<Site>,
   proposals: Places<Site>,
   demand: Demand,
-  allocation: Allocation,
+  outcomes: List<Outcome>,  // by pantry
   access: Access,
-  ranking: List<Score>,
+  shortfalls: Shortfalls,
 }
 
-// A summary ranks just the best stops, and can't list what each pantry gave to whom.
-pub type Detail = summary(top: Size) | full
-
+// Without `keeps_winners`, it can't list what each pantry gave to whom.
 pub fn Study.new(
   take neighborhoods: Places<Home>,
   take pantries: Places<Site>,
   take proposals: Places<Site>,
   limits: Travel,
-  detail: Detail,
+  keeps_winners: Bool,
 ) -> Study {
   demand = Demand(neighborhoods.rows, limits)
-  allocated = allocation.allocate(demand, pantries.rows, keeps_winners: detail is :full)
-  today = access.measure(neighborhoods.rows, demand, allocated.received)
-  shortfalls = Shortfalls(demand, allocated.received)
-  ranking = match detail {
-    :full => stops.rank(demand, shortfalls, proposals.rows)
-    :summary(top) => stops.best(demand, shortfalls, proposals.rows, top)
-  }
+  Allocation { received, outcomes } = allocation.allocate(demand, pantries.rows, keeps_winners)
+  today = access.measure(neighborhoods.rows, demand, received)
+  shortfalls = Shortfalls(demand, received)
+  Study { neighborhoods, pantries, proposals, demand, outcomes, access: today, shortfalls }
+}
 
-  Study {
-    neighborhoods,
-    pantries,
-    proposals,
-    demand,
-    allocation: allocated,
-    access: today,
-    ranking,
-  }
+pub fn Study.rank_stops(self) -> List<Score> { stops.rank(@demand, @shortfalls, @proposals.rows) }
+
+pub fn Study.best_stops(self, count: Size) -> List<Score> {
+  stops.best(@demand, @shortfalls, @proposals.rows, count)
 }
 
 pub inline fn Study.tally(self, neighborhood: Int) -> Tally {

@@ -1,10 +1,14 @@
 // The report for the terminal.
 import unicode { Align }
+import ./stops { Score }
 import ./study { Study }
 
-// Each table lists at most `top` rows.
-pub fn render(study: Study, top: Size) -> Text {
-  totals(study) + shortfalls(study, top) + stranded_pantries(study, top) + best_stops(study, top)
+// Each table lists at most `top` rows, so `ranking` can stop there.
+pub fn render(study: Study, ranking: [Score], top: Size) -> Text {
+  totals(study)
+    + shortfalls(study, top)
+    + stranded_pantries(study, top)
+    + best_stops(study, ranking, top)
 }
 
 fn totals(study: Study) -> Text {
@@ -57,19 +61,17 @@ fn shortfalls(study: Study, top: Size) -> Text {
 fn stranded_pantries(study: Study, top: Size) -> Text {
   stranded = List
     .filled_by(study.pantries.rows.size, i => i)
-    .filter(
-      i => study.pantries.rows[i].supply > 0 and not study.allocation.outcomes[i].is_reachable
-    )
+    .filter(i => study.pantries.rows[i].supply > 0 and not study.outcomes[i].is_reachable)
   section(["Pantries nobody in need can reach", "Supply"], stranded.size, top, row => [
     study.pantries.name(stranded[row]),
     study.pantries.rows[stranded[row]].supply.with_commas(),
   ])
 }
 
-fn best_stops(study: Study, top: Size) -> Text {
+fn best_stops(study: Study, ranking: [Score], top: Size) -> Text {
   count = study.proposals.rows.size
   section(["Best mobile stops", "Supply", "Unmet need removed", "Severity"], count, top, i => {
-    score = study.ranking[i]
+    score = ranking[i]
     stop = study.proposals.rows[score.stop]
     [
       "{i + 1}. {study.proposals.name(score.stop)}",

@@ -38,10 +38,7 @@ pub fn rank(demand: Demand, shortfalls: Shortfalls, stops: [Site]) -> List<Score
     any score in result { score.stop == stop }
   }
 
-  order = index_sort.sort(stops.size, i => z_order.key(stops[i].latitude, stops[i].longitude))
-  batches = order.chunks(estimates.most_stops).list()
-  var scores =
-    parallel.map(batches, batch => score_neighbors(demand, shortfalls, stops, batch)).flatten()
+  var scores = score_each(demand, shortfalls, stops, List.filled_by(stops.size, stop => stop))
   scores.sort_by_int(score => score.stop)
   scores.sort_by_int(score => -score.merit())
   scores
@@ -52,7 +49,7 @@ fn score_neighbors(
   demand: Demand,
   shortfalls: Shortfalls,
   stops: [Site],
-  batch: [Int],
+  batch: [Size],
 ) -> List<Score> {
   rough = estimates.estimate(demand, shortfalls, batch.map(stop => stops[stop]))
   var catchment = Catchment {}
@@ -72,13 +69,11 @@ fn score_each(
   stops: [Site],
   chosen: [Size],
 ) -> List<Score> {
-  batches = chosen.chunks(chosen.size / 16 + 4).list()
-  scores = parallel.map(batches, batch => {
-    var catchment = Catchment {}
-    batch.map(stop => Score(stop, shortfalls.relief(demand, stops[stop], edit catchment)))
-  })
-
-  scores.flatten()
+  order = index_sort
+    .sort(chosen.size, i => z_order.key(stops[chosen[i]].latitude, stops[chosen[i]].longitude))
+    .map(i => chosen[i])
+  batches = order.chunks(min(order.size / 16 + 1, estimates.most_stops)).list()
+  parallel.map(batches, batch => score_neighbors(demand, shortfalls, stops, batch)).flatten()
 }
 
 // The start of the ranking. It scores the most promising stops until no other could beat them.

@@ -1,6 +1,6 @@
 // Totals what each neighborhood can reach.
 import parallel
-import ./allocation { Received }
+import ./received { Received }
 import ./box_tree { lanes }
 import ./demand { Demand }
 import ./places { Home }

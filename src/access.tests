@@ -1,6 +1,7 @@
 import ./fixtures { demand_of, study_of }
 import ./places { Neighborhood, Site }
 import ./plain { home_at, site_at }
+import ./allocation
 
 fn tallies_of(
   homes: [Neighborhood],

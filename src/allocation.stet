@@ -5,14 +5,13 @@
 // and counts its parcels when it comes back. A parallel loop would move these jobs from core to
 // core, away from what's in their caches.
 import cores
-import hint
 import masks
 import parallel
 import queue
-import cpu/simd512
 import ./box_tree { for_each_lane, lanes }
-import ./demand { Catchment, Counts, Demand }
+import ./demand { Catchment, Demand }
 import ./places { Site }
+import ./received { Received, total_of }
 import ./rounding { Ledger, Winners, zeros }
 import ./shares { Shares }
 
@@ -25,9 +24,6 @@ const batches_each = 3
 
 // Larger batches share the work more evenly, and smaller ones take less memory.
 const usual_batch_tiles = 5000
-
-// A group has received its lane of `low_bits`, and 2³² more for each time that it's in `carries`.
-pub data Received { low_bits: List<Counts>, carries: List<Size> = [] }
 
 // What's kept of a pantry's allocation. Whole parcels aren't, as they can be worked out again.
 pub data Outcome { is_reachable: Bool, has_wholes: Bool, winners: List<Winners> }
@@ -201,45 +197,6 @@ fn round_all(demand: Demand, pantries: [Site], keeps_winners: Bool) {
   }
 
   Work.post_outcomes(outcomes)
-}
-
-simd fn Received.add_winners(edit self, tiles: [u32], winners: [Winners]) {
-  simd512.enable()
-  for i, tile in tiles {
-    winners.prefetch(i + 1024)
-    tiles.prefetch(i + 1024)
-    won = winners[i]
-    var parcels = [u32(0); lanes]
-    for k in 0..lanes {
-      parcels[k] = if (won >> k) & 1 != 0 { 1 } else { 0 }
-    }
-
-    @add(tile, parcels)
-  }
-}
-
-inline fn Received.add(edit self, tile: Int, parcels: Counts) {
-  @low_bits.prefetch(tile + 8)
-  var sums = @low_bits[tile]
-  for k in 0..lanes { sums[k] = sums[k] +% parcels[k] }
-  @low_bits[tile] = sums
-  wrapped = masks.bitmask_x16(k => sums[k] < parcels[k])
-  if wrapped != 0 { add_carries(edit @carries, tile, wrapped) }
-}
-
-fn add_carries(edit carries: List<Size>, tile: Int, wrapped: u16) {
-  hint.no_inline()
-  for_each_lane(wrapped, k => carries.push(tile * lanes + k))
-}
-
-simd fn total_of(take parts: List<Received>) -> Received {
-  var total = parts.remove(0)
-  for part in parts {
-    total.carries.extend(part.carries)
-    for tile, parcels in part.low_bits { total.add(tile, parcels) }
-  }
-
-  total
 }
 
 pub data Grant { group: u32, parcels: u32 }

@@ -1,7 +1,7 @@
 // Works out how much unmet need a new site would remove.
 import parallel
 import cpu/simd512
-import ./allocation { Received }
+import ./received { Received }
 import ./box_tree { Row, lanes, lesser }
 import ./demand { Catchment, Demand }
 import ./places { Site }

@@ -134,7 +134,7 @@ pub spec fn Demand.is_in_range(self, group: Int, site: Point) -> Bool {
 
 // A group's pull on a site is its need times the weight of its trip there.
 inline fn Tile.pulls(self, site: Point, range_squared: F64, inverse_range_squared: F64) -> Row {
-  tested claim every k in 0..lanes {
+  claim every k in 0..lanes {
     if result[k] > 0.0 { @point(k).chord_squared(site) < range_squared }
   }
 

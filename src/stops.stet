@@ -32,48 +32,39 @@ fn Score.sort_key(self) -> (Int, Int) { (-@merit(), @stop) }
 
 // Every stop, best first.
 pub fn rank(demand: Demand, shortfalls: Shortfalls, stops: [Site]) -> List<Score> {
-  tested claim every i in 1..result.size { result[i - 1].removed >= result[i].removed }
-  tested claim result.size == stops.size
-  tested claim every stop in 0..stops.size {
+  claim every i in 1..result.size { result[i - 1].removed >= result[i].removed }
+  claim result.size == stops.size
+  claim every stop in 0..stops.size {
     any score in result { score.stop == stop }
   }
 
-  var scores = score_each(demand, shortfalls, stops, List.filled_by(stops.size, stop => stop))
-  scores.sort_by_int(score => score.stop)
-  scores.sort_by_int(score => -score.merit())
+  reliefs = reliefs_of(demand, shortfalls, stops)
+  var scores = List.filled_by(stops.size, stop => Score(stop, reliefs[stop]))
+  scores.sort_by(score => (-score.removed.units, -score.severity_percent.units))
   scores
 }
 
-// An estimate usually settles a score, which only has tenths. If not, the stop is weighed exactly.
-fn score_neighbors(
-  demand: Demand,
-  shortfalls: Shortfalls,
-  stops: [Site],
-  batch: [Size],
-) -> List<Score> {
-  rough = estimates.estimate(demand, shortfalls, batch.map(stop => stops[stop]))
-  var catchment = Catchment {}
-  List.filled_by(batch.size, i => {
-    stop = batch[i]
-    if rough[i] is some(estimate) and Score(stop, estimate.low) == Score(stop, estimate.high) {
-      return Score(stop, estimate.low)
-    }
-
-    Score(stop, shortfalls.relief(demand, stops[stop], edit catchment))
-  })
+// Each stop's relief, or one so close to it that it has the same score.
+fn reliefs_of(demand: Demand, shortfalls: Shortfalls, stops: [Site]) -> List<Relief> {
+  order = index_sort.sort(stops.size, i => z_order.key(stops[i].latitude, stops[i].longitude))
+  batches = order.chunks(min(order.size / 16 + 1, estimates.most_stops)).list()
+  found = parallel.map(
+    batches,
+    batch => reliefs_of_neighbors(demand, shortfalls, batch.map(i => stops[i])),
+  )
+  var reliefs = List.filled(stops.size, Relief {})
+  for at, relief in found.flatten() { reliefs[order[at]] = relief }
+  reliefs
 }
 
-fn score_each(
-  demand: Demand,
-  shortfalls: Shortfalls,
-  stops: [Site],
-  chosen: [Size],
-) -> List<Score> {
-  order = index_sort
-    .sort(chosen.size, i => z_order.key(stops[chosen[i]].latitude, stops[chosen[i]].longitude))
-    .map(i => chosen[i])
-  batches = order.chunks(min(order.size / 16 + 1, estimates.most_stops)).list()
-  parallel.map(batches, batch => score_neighbors(demand, shortfalls, stops, batch)).flatten()
+// An estimate usually settles a score, which only has tenths. If not, the stop is weighed exactly.
+fn reliefs_of_neighbors(demand: Demand, shortfalls: Shortfalls, stops: [Site]) -> List<Relief> {
+  rough = estimates.estimate(demand, shortfalls, stops)
+  var catchment = Catchment {}
+  List.filled_by(stops.size, i => match rough[i] {
+    some(estimate) if Score(i, estimate.low) == Score(i, estimate.high) => estimate.low
+    else => shortfalls.relief(demand, stops[i], edit catchment)
+  })
 }
 
 // The start of the ranking. It scores the most promising stops until no other could beat them.
@@ -87,7 +78,10 @@ pub fn best(demand: Demand, shortfalls: Shortfalls, stops: [Site], count: Size) 
   var leaders = List<Score>(), done = 0
   while done < ceilings.size {
     next = ceilings[done..].first_items(max(count, 3 * done)).map(ceiling => ceiling.stop)
-    leaders.append(score_each(demand, shortfalls, stops, next))
+    for i, relief in reliefs_of(demand, shortfalls, next.map(stop => stops[stop])) {
+      leaders.push(Score(next[i], relief))
+    }
+
     leaders.sort_by(Score.sort_key)
     leaders.truncate(count)
     done += next.size

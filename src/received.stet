@@ -1,5 +1,4 @@
 // Counts the parcels that each group has received, in 32-bit lanes and with no limit.
-import hint
 import masks
 import cpu/simd512
 import ./box_tree { for_each_lane, lanes }
@@ -34,7 +33,6 @@ pub inline fn Received.add(edit self, tile: Int, parcels: Counts) {
 }
 
 fn add_carries(edit carries: List<Size>, tile: Int, wrapped: u16) {
-  hint.no_inline()
   for_each_lane(wrapped, k => carries.push(tile * lanes + k))
 }
 

@@ -1,6 +1,5 @@
 // Divides a pantry's supply into each group's whole parcels and a remainder, with no rounding
 // error.
-import hint
 import masks
 import cpu/simd512
 import ./box_tree { Row, greater, lanes }
@@ -188,7 +187,6 @@ fn Division.split_slowly(
   supply: Parcels,
   edit remainders: Remainders,
 ) -> Counts {
-  hint.no_inline()
   divisor = whole_number(@divisor)
   var parcels = [u32(0); lanes]
   for k, weight in weights {

@@ -66,21 +66,43 @@ This is a two-step floating catchment analysis.
    unmet need. Ties go to the higher *severity*, which is how much of their need the stop's users
    lack today, and then to the stop that's listed first.
 
-The weighting (src/demand.stet) takes 16 groups at a time with SIMD, on all cores, and skips areas
-that are out of reach. On four cores, 100,000 neighborhoods, 2,000 pantries and 10,000 stops take
-0.4 s and 60 MB, or 1 s with `--out`. If every pantry is in reach of every neighborhood, allocating
-them takes about 4 s.
+## Speed
+
+On four cores, for 200,000 neighborhoods, 3,000 pantries and 20,000 stops:
+
+| Run | Time | Memory |
+|-|-|-|
+| A summary, for drives of 15 to 60 minutes | 30 to 60 ms | 42 to 46 MB |
+| With `--out`, which saves about 220 MB | 160 ms | 60 MB |
+| A summary with everything in reach of every driver | 450 ms | 62 MB |
+
+`slow/load.sh OLD NEW` makes that region, times two builds, and checks that their output is the same.
+
+- Plain CSV is read in pieces on all cores. Anything unusual goes to the CSV library (src/input.stet).
+- The weighting takes 16 groups at a time with SIMD, and skips areas that are out of reach
+  (src/demand.stet).
+- Three cores divide supplies while a fourth rounds them in order (src/allocation.stet).
+- A summary scores only the stops that could be among the best. A score comes from a quick estimate
+  if both ends of its error bounds print the same, and otherwise is worked out in full
+  (src/stops.stet).
+- The files are written in pieces on all cores (src/output.stet).
 
 ## What's proved, and what's tested
 
 Proved, for any run that finishes:
-- A pantry's allocations are whole parcels that add up exactly to its supply, if any group was found
-  to compete for it. That every group in reach is found is only tested.
-- No group is allocated parcels from a pantry that's at or beyond its range. Working out distances
-  from degrees, and ranges from minutes, is only tested.
-- The neighborhoods' totals add up to all of the allocations. That each parcel is counted for the
-  right neighborhood is only tested.
-- The ranking has every stop once, in order of score. The scores themselves are only tested.
+- The weighting gives a group no pull on a site that's at or beyond its range. That such a group then
+  gets no parcels is only tested, as is working out distances from degrees and ranges from minutes.
+- The full ranking, which `--out` saves, has every stop once, in order of score. The scores are only
+  tested, and so is that a summary without `--out` lists the same best stops.
+
+Stated as claims on `allocate`, but only tested so far:
+- A pantry that anyone can reach gives out whole parcels that add up exactly to its supply.
+- No group is allocated parcels from a pantry that's at or beyond its range.
+
+Tested on generated regions:
+- Every allocation is the same, to the parcel, as that of a plain version in integers
+  (src/plain_rounding.tests).
+- The neighborhoods' totals add up to all of the allocations.
 
 Tested on generated regions, against a plain version with no SIMD (src/plain.tests):
 - Given the same shortfalls, a score agrees within 0.05 parcels plus 0.01% of the stop's supply. It's

@@ -73,7 +73,7 @@ On four cores, for 200,000 neighborhoods, 3,000 pantries and 20,000 stops:
 | Run | Time | Memory |
 |-|-|-|
 | A summary, for drives of 15 to 60 minutes | 30 to 60 ms | 42 to 46 MB |
-| With `--out`, which saves about 220 MB | 160 ms | 60 MB |
+| With `--out`, which saves about 260 MB | 160 ms | 60 MB |
 | A summary with everything in reach of every driver | 450 ms | 62 MB |
 
 `slow/load.sh OLD NEW` makes that region, times two builds, and checks that their output is the same.

@@ -30,9 +30,24 @@ pub data Site { latitude: Latitude, longitude: Longitude, supply: Parcels }
 
 // Half a parcel goes to those who walk.
 pub fn Home.new(latitude: Latitude, longitude: Longitude, need: Parcels, cars: Percent) -> Home {
-  walking = (F64(need) * (100.0 - cars) / 100.0).round().to_int(0, need)
-    else panic("a percentage of the need is no more than the need")
-  Home { latitude, longitude, walking: u32(walking), driving: u32(need - walking) }
+  claim Int(result.walking) + Int(result.driving) == need
+
+  rough = F64(need) * cars / 100.0
+  driving = if (rough - rough.floor()).is_near(0.5, 0.000_1) {
+    exact_driving(need, cars)
+  } else {
+    rough.round().to_int(0, need) else panic("a percentage of the need is no more than the need")
+  }
+
+  Home { latitude, longitude, walking: u32(need - driving), driving: u32(driving) }
+}
+
+// No float is exactly 64.4, so close to half a parcel this goes by the percentage's digits.
+fn exact_driving(need: Parcels, cars: Percent) -> Int {
+  (digits, exponent) = cars.decimal_digits() else panic("a percentage is finite")
+  var hundred = i128(1)
+  for _ in exponent..2 { hundred *= 10 }
+  Int((2 * i128(need) * i128(digits) + hundred - 1) / (2 * hundred))
 }
 
 pub fn Neighborhood.home(self) -> Home { Home(@latitude, @longitude, @need, @car_percent) }

@@ -1,3 +1,5 @@
+import ./plain
+
 fn problem_with(row: Str) -> Text {
   _ = parse_homes("name,latitude,longitude,need,car_percent\n{row}\n") catch e { return "{e}" }
 
@@ -35,11 +37,28 @@ fn split(need: Parcels, car_percent: Percent) -> (Int, Int) {
 }
 
 test split {
-  100, 70.0          => (30, 70)
-  100, 0.0           => (100, 0)
-  100, 100.0         => (0, 100)
-  1, 50.0            => (1, 0)
-  1_000_000_000, 0.0 => (1_000_000_000, 0)
+  100, 70.0                 => (30, 70)
+  100, 0.0                  => (100, 0)
+  100, 100.0                => (0, 100)
+  1, 50.0                   => (1, 0)
+  1_000_000_000, 0.0        => (1_000_000_000, 0)
+  125, 64.4                 => (45, 80)
+  125, 64.400_000_000_001   => (44, 81)
+  1000, 99.95               => (1, 999)
+  1_000_000_000, 5e-8       => (1_000_000_000, 0)
+  1_000_000_000, 5.000_1e-8 => (999_999_999, 1)
+}
+
+test "a half goes to the walkers, at every tenth of a percent" {
+  for need in [5, 125, 250, 375, 1500, 999_999_875] {
+    for tenths in 0..=1000 {
+      expect split(need, F64(tenths) / 10.0).0 == (need * (1000 - tenths) + 500) / 1000
+    }
+  }
+}
+
+test "need is split as the plain version does" (need: Parcels, cars: Percent) {
+  expect F64(split(need, cars).0) == plain.need(plain.home_at(0.0, need, cars), :walk)
 }
 
 test "walkers and drivers have all of the need between them" (need: Parcels, cars: Percent) {

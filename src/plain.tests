@@ -23,9 +23,19 @@ pub fn trip(home: Neighborhood, mode: Mode, site: Site, limits: Travel) -> F64 {
   kilometers(home, site) * limits.detour / limit.km_per_hour * 60.0 / limit.minutes
 }
 
+// Splits need in whole numbers, from the percentage as it's written, to 25 places.
 pub fn need(home: Neighborhood, mode: Mode) -> F64 {
-  walking = (F64(home.need) * (100.0 - home.car_percent) / 100.0 + 0.5).floor()
-  if mode is :walk { walking } else { F64(home.need) - walking }
+  written = home.car_percent.without_exponent()
+  (whole, places) = written.cut('.')
+  var with_car = i128(whole.to_int() else panic("a percentage starts with digits"))
+  var everyone = i128(100)
+  for digit in (places else "").first_bytes(25).bytes {
+    (with_car, everyone) = (with_car * 10 + i128(digit - '0'), everyone * 10)
+  }
+
+  on_foot = i128(home.need) * (everyone - with_car)
+  walking = Int(on_foot / everyone) + Int(2 * (on_foot % everyone) >= everyone)
+  F64(if mode is :walk { walking } else { home.need - walking })
 }
 
 // The position of a neighborhood's walkers or drivers in the result of `shares`.
@@ -75,7 +85,8 @@ fn Area.any_site(self, edit rng: random.Rng) -> Site {
 
 fn Area.any_home(self, edit rng: random.Rng) -> Neighborhood {
   Site { latitude, longitude, supply, .. } = @any_site(edit rng)
-  car_percent = [0.0, 100.0, 50.0, rng.float() * 100.0][rng.below(4)]
+  in_tenths = F64(rng.below(1001)) / 10.0
+  car_percent = [0.0, 100.0, 50.0, in_tenths, rng.float() * 100.0][rng.below(5)]
   Neighborhood { name: "Home", latitude, longitude, need: supply, car_percent }
 }
 

@@ -14,7 +14,8 @@
 1. A pantry that anyone can reach gives out exactly its supply, in whole parcels.
 2. Nobody is credited with a pantry beyond their travel limit. Households without a car get nothing
    from a pantry that takes a car to reach.
-3. Rounding is fair: what a group gets from a pantry is within a parcel of its share.
+3. Rounding is fair: what a group gets from a pantry is within a parcel of its share. A share is
+   in proportion to pull, and is worked out to a thousandth of a parcel, whatever the supply.
 4. Stops are ranked by the unmet need that they remove, and no stop is lost from the ranking.
 5. A stop never removes more need than it has parcels, or than is unmet.
 6. Scores agree with a plain version of the calculation, within a tolerance.

@@ -107,8 +107,8 @@ Tested on generated regions:
 Tested on generated regions, against a plain version with no SIMD (src/plain.tests):
 - Given the same shortfalls, a score agrees within 0.05 parcels plus 0.01% of the stop's supply. It's
   never more than that supply, or than the unmet need.
-- A group's allocation from a pantry is within a parcel, plus 0.01% of the supply, of its exact
-  share. Over many small pantries, a neighborhood's total stays within three parcels.
+- A group's allocation from a pantry is within a parcel of its share, which is worked out to a
+  thousandth of a parcel. Over many small pantries, a neighborhood's total stays within three parcels.
 
 Reading the files, the summary, the CSV and the map are only tested. test/large.sh audits what the
 built program saves for the large region above. The range of each input is checked as it's read.

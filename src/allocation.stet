@@ -158,7 +158,7 @@ fn divide_all(core: Size, demand: Demand, pantries: [Site]) {
       demand.weigh(pantry.point(), edit catchment)
       batch.shares.divide(
         pantry.supply,
-        edit catchment,
+        catchment,
         (_, tile, parcels) => received.add(tile, parcels),
       )
     }
@@ -215,7 +215,7 @@ pub simd fn GrantLister.list(edit self, demand: Demand, pantry: Site, outcome: O
   if outcome.has_wholes {
     @shares.clear()
     demand.weigh(pantry.point(), edit @catchment)
-    @shares.divide(pantry.supply, edit @catchment, (i, tile, parcels) => {
+    @shares.divide(pantry.supply, @catchment, (i, tile, parcels) => {
       won = replace(edit winners[i], 0)
       for_each_lane(won | masks.bitmask_x16(k => parcels[k] != 0), k => {
         @grants.push(Grant {

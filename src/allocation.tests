@@ -1,3 +1,4 @@
+import random
 import ./places
 import ./plain
 import ./plain_rounding
@@ -13,10 +14,10 @@ fn expect_plain_grants(
   groups = plain_rounding.groups_of(homes)
   var owed = List.filled(groups.size, 0.0)
   for i, outcome in allocate(demand, pantries, true, batch_tiles).outcomes {
-    bids = plain_rounding.bids_for(pantries[i], homes, groups, limits)
-    expected = plain_rounding.apportion(pantries[i].supply, bids, edit owed)
+    pulls = plain_rounding.pulls_on(pantries[i], homes, groups, limits)
+    expected = plain_rounding.give_out(pantries[i].supply, pulls, edit owed)
     found = grants(demand, pantries[i], outcome).sorted_by(grant => grant.group)
-    expect outcome.is_reachable == not bids.is_empty()
+    expect outcome.is_reachable == pulls.any(pull => pull > 0.0)
     expect found.map(grant => (demand.group(grant.group), grant.parcels))
       == expected.map(grant => (groups[grant.group], grant.parcels))
   }
@@ -47,4 +48,42 @@ test "the grants don't depend on which core runs when" {
   homes = List.filled_by(20, i => plain.home_at(41.0 + F64(i) / 300.0, 5 + i, 70.0).home())
   pantries = List.filled_by(14, i => plain.site_at(41.0 + F64(i) / 200.0, 3 + 5 * i))
   simulate(() => expect_plain_grants(homes, pantries, plain.usual_travel, 1))
+}
+
+// Rule 3, with each share worked out from the pulls alone.
+fn expect_fair_grants(homes: [places.Home], pantries: [Site], limits: travel.Travel) {
+  demand = Demand(homes, limits)
+  groups = plain_rounding.groups_of(homes)
+  for i, outcome in allocate(demand, pantries, keeps_winners: true).outcomes {
+    var given = List.filled(2 * homes.size, 0)
+    for grant in grants(demand, pantries[i], outcome) {
+      group = demand.group(grant.group)
+      given[plain.slot(group.neighborhood, group.mode)] += grant.parcels
+    }
+
+    pulls = plain_rounding.pulls_on(pantries[i], homes, groups, limits)
+    total = pulls.sorted().sum()
+    for j, group in groups {
+      share = if pulls[j] > 0.0 { F64(pantries[i].supply) * pulls[j] / total } else { 0.0 }
+      expect F64(given[plain.slot(group.neighborhood, group.mode)]).is_near(share, 1.001)
+    }
+  }
+}
+
+test "each group is within a parcel of its share, whatever the size of the supply" (seed: u64) {
+  region = plain.any_region(seed)
+  var rng = random.new(seed)
+  pantries =
+    region.pantries.map(site => Site { ..site, supply: rng.below(1_000_000_001) >> rng.below(30) })
+
+  homes = region.homes.map(home => home.home())
+  expect_fair_grants(homes, pantries, region.limits)
+  expect_plain_grants(homes, pantries, region.limits, 50)
+}
+
+test "thousands of small groups don't eat into a large one's share" {
+  small = List.filled(3000, plain.home_at(41.0, 1, 100.0).home())
+  homes = small + [plain.home_at(41.0, 1_000_000_000, 100.0).home()]
+  supply = each(1400, 1_000_000, 4_000_000, 1_000_000_000)
+  expect_fair_grants(homes, [plain.site_at(41.0, supply)], plain.usual_travel)
 }

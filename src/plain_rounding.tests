@@ -1,5 +1,5 @@
 // The plain version of the allocation, which the program has to match to the last parcel. It takes
-// one group at a time, skips none, and divides in integers.
+// one group at a time, skips none, and divides weights in integers.
 import sorted
 import ./allocation { Grant }
 import ./demand { Group }
@@ -16,28 +16,38 @@ pub data Bid { group: u32, weight: Weight }
 // A bidder, by its position among the bids, that's waiting for a leftover parcel.
 data Waiting { bidder: Size, owed: F64 }
 
+// A bidder's share is `whole` parcels and a `fraction` of one.
+data Share { group: u32, whole: Int, fraction: F64 }
+
+pub fn apportion(supply: Parcels, bids: [Bid], edit owed: [F64]) -> List<Grant> {
+  total = bids.sum(bid => bid.weight)
+  shares = bids.map(bid => Share {
+    group: bid.group,
+    whole: supply * bid.weight / total,
+    fraction: F64(supply * bid.weight % total) / F64(total),
+  })
+
+  hand_out(supply, shares, edit owed)
+}
+
 // Each bidder gets the whole parcels in its share, and those left over go one each to the bidders
 // who are owed most. `owed` has what each group has lost to rounding at the pantries so far.
 // Without it, a small group whose share is a tenth of a parcel at fifty pantries would get none.
-pub fn apportion(supply: Parcels, bids: [Bid], edit owed: [F64]) -> List<Grant> {
-  if bids.is_empty() { return [] }
-  total = bids.sum(bid => bid.weight)
+fn hand_out(supply: Parcels, shares: [Share], edit owed: [F64]) -> List<Grant> {
+  if shares.is_empty() { return [] }
   var grants = List<Grant>(), queue = List<Waiting>(), leftover: Int = supply
-  for bidder, bid in bids {
-    due = supply * bid.weight
-    whole = due / total
-    remainder = due - whole * total
-    owed[bid.group] += F64(remainder) / F64(total)
-    grants.push(Grant { group: bid.group, parcels: u32(whole) })
-    queue.push(Waiting { bidder, owed: owed[bid.group] })
-    leftover -= whole
+  for bidder, share in shares {
+    owed[share.group] += share.fraction
+    grants.push(Grant { group: share.group, parcels: u32(share.whole) })
+    queue.push(Waiting { bidder, owed: owed[share.group] })
+    leftover -= share.whole
   }
 
   // Each bidder has lost less than a parcel, so there are enough bidders to take what's left.
   sorted.select_nth(edit queue, leftover, (a, b) => a.owed > b.owed)
   for served, winner in queue[..leftover] {
     grants[winner.bidder].parcels += 1
-    owed[bids[winner.bidder].group] -= 1.0
+    owed[shares[winner.bidder].group] -= 1.0
   }
 
   grants.filter(grant => grant.parcels > 0)
@@ -63,13 +73,47 @@ pub fn groups_of(homes: [Home]) -> List<Group> {
     .filter(group => group.need > 0)
 }
 
-pub fn bids_for(site: Site, homes: [Home], groups: [Group], limits: Travel) -> List<Bid> {
-  pulls = groups.map(group => {
+pub fn pulls_on(site: Site, homes: [Home], groups: [Group], limits: Travel) -> List<F64> {
+  groups.map(group => {
     range_squared = limits.range_squared(group.mode)
     chord_squared = homes[group.neighborhood].point().chord_squared(site.point())
     F64(group.need) * travel.weight(chord_squared, range_squared, 1.0 / range_squared)
   })
+}
 
+// Goes by weights, unless they could move a share by more than a thousandth of a parcel.
+pub fn give_out(supply: Parcels, pulls: [F64], edit owed: [F64]) -> List<Grant> {
+  bids = bids_for(pulls)
+  heaviest = F64(bids.map(bid => bid.weight).max() else 0)
+  scale = F64(max_weight - 1)
+  if F64(supply) / scale * max(F64(bids.size) * heaviest / scale, 1.0) <= 0.001 {
+    return apportion(supply, bids, edit owed)
+  }
+
+  parcels_per_pull = F64(supply) / precise_sum(pulls) * (1.0 + 16.0 * F64.epsilon())
+  shares = bids.map(bid => {
+    share = pulls[bid.group] * parcels_per_pull
+    units = max(((share - share.floor()) * F64(max_weight)).floor(), 1.0)
+    whole = share.to_int() else panic("a share is finite")
+    Share { group: bid.group, whole, fraction: units / F64(max_weight) }
+  })
+
+  hand_out(supply, shares, edit owed)
+}
+
+// Neumaier's sum, in sixteen lanes.
+fn precise_sum(numbers: [F64]) -> F64 {
+  var sums = [0.0; 16], errors = [0.0; 16]
+  for i, number in numbers {
+    (larger, smaller) = (max(sums[i % 16], number), min(sums[i % 16], number))
+    sums[i % 16] = larger + smaller
+    errors[i % 16] += larger - sums[i % 16] + smaller
+  }
+
+  sums.sum() + errors.sum()
+}
+
+fn bids_for(pulls: [F64]) -> List<Bid> {
   // A sum of floats depends on the order, so this adds them up as sixteen lanes do.
   var totals = [0.0; 16], bids = List<Bid>()
   for i, pull in pulls { totals[i % 16] += pull }

@@ -11,16 +11,17 @@ fn catchment_for(weights: [Weight]) -> Catchment {
   Catchment { tiles: List.filled_by(count, i => u32(i)), pulls, pull: F64(max_weight - 1) }
 }
 
-// What each bidder has after `rounds` pantries that are all alike. The plain version has to agree.
+// What each bidder has after `rounds` pantries that are all alike, going by these weights
+// however large the supply is. The plain version has to agree.
 fn divided(supply: Parcels, weights: [Weight], rounds: Int = 1) -> List<Int> {
   bids = List.filled_by(weights.size, i => Bid { group: u32(i), weight: weights[i] })
   var owed = List.filled(weights.size, 0.0), expected = List.filled(weights.size.round_up(lanes), 0)
   var ledger = Ledger(expected.size / lanes), received = List.filled(expected.size, 0)
   for _ in 0..rounds {
-    var shares = Shares {}, catchment = catchment_for(weights), winners = List<Winners>()
-    shares.divide(supply, edit catchment, (_, tile, parcels) => {
+    var shares = Shares {}, winners = List<Winners>()
+    shares.divide(supply, catchment_for(weights), (_, tile, parcels) => {
       for k in 0..lanes { received[Int(tile) * lanes + k] += parcels[k] }
-    })
+    }, tolerance: F64.infinity())
 
     ledger.round(shares, edit winners)
     for i in 0..shares.tiles.size * lanes { received[i] += (winners[i / lanes] >> (i % lanes)) & 1 }

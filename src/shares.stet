@@ -1,13 +1,15 @@
-// Divides a pantry's supply into each group's whole parcels and a remainder, with no rounding
-// error.
+// Divides a pantry's supply into each group's whole parcels and a remainder.
 import masks
 import cpu/simd512
-import ./box_tree { Row, greater, lanes }
+import ./box_tree { Row, greater, lanes, lesser }
 import ./demand { Catchment, Counts }
 import ./places { Parcels }
 
 // Pulls are scaled until they add up to this, and rounded up to whole *weights*, so none is lost.
 const weight_scale = 4_294_967_295.0
+
+// The most that weights may move a share, in parcels. Beyond that, the pulls themselves are used.
+const usual_tolerance = 0.001
 
 // A remainder is stored less `bias`, as an i32 is the quickest to turn into a float.
 pub const bias = 2_147_483_648.0
@@ -55,16 +57,18 @@ pub fn Ratio.new(numerator: F64, divisor: F64) -> Ratio {
 pub inline fn Ratio.times(self, whole: F64) -> F64 { whole.mul_add(@high, whole * @low) }
 
 // Adds a pantry's remainders, and calls `give` with each tile's position, number and whole parcels.
-// The catchment's pulls are overwritten.
 pub fn Shares.divide(
   edit self,
   supply: Parcels,
-  edit catchment: Catchment,
+  catchment: Catchment,
   give: fn(Int, u32, Counts),
+  tolerance: F64 = usual_tolerance,
 ) {
-  edit weights = catchment.pulls[..catchment.tiles.size]
-  totals = make_weights(edit weights, weight_scale / catchment.pull)
-  start = @tiles.size
+  pulls = catchment.pulls[..catchment.tiles.size]
+  (start, scale) = (@tiles.size, weight_scale / catchment.pull)
+  @remainders.grow_to(start + pulls.size, [0; lanes])
+  edit remainders = @remainders[start..]
+  totals = store_remainders(pulls, scale, F64(supply), edit remainders)
   var division = Division {
     start,
     end: start,
@@ -75,14 +79,18 @@ pub fn Shares.divide(
 
   if totals.bidders > 0 and supply > 0 {
     @tiles.extend(catchment.tiles)
-    @remainders.grow_to(@tiles.size, [0; lanes])
     (division.end, division.leftover) = (@tiles.size, supply)
-    edit remainders = @remainders[start..]
-    if F64(supply) * totals.heaviest < min(totals.weight, 2.0 * bias) {
-      store_remainders(weights, F64(supply), edit remainders)
-    } else {
+    if totals.most_error(supply) > tolerance {
+      division.split_finely(
+        pulls,
+        supply,
+        edit remainders,
+        (i, parcels) => give(i, catchment.tiles[i], parcels),
+      )
+    } else if F64(supply) * totals.heaviest >= min(totals.weight, 2.0 * bias) {
       division.split(
-        weights,
+        pulls,
+        scale,
         supply,
         edit remainders,
         (i, parcels) => give(i, catchment.tiles[i], parcels),
@@ -95,22 +103,18 @@ pub fn Shares.divide(
 
 data Totals { weight: F64, heaviest: F64, bidders: Size }
 
-simd fn make_weights(edit pulls: [Row], scale: F64) -> Totals {
-  simd512.enable()
-  var sums = [0.0; lanes], heaviest = [0.0; lanes], bidders = 0
-  for edit row in pulls {
-    var weights = row
-    bidders += masks.bitmask_x16(k => weights[k] > 0.0).count_ones()
-    for k in 0..lanes {
-      weights[k] = if weights[k] > 0.0 { (weights[k] * scale).floor() + 1.0 } else { 0.0 }
-      sums[k] += weights[k]
-      heaviest[k] = greater(heaviest[k], weights[k])
-    }
+// Rounding up adds at most 1 to each weight, and the heaviest pays most for what the others gain.
+fn Totals.most_error(self, supply: Parcels) -> F64 {
+  F64(supply) / weight_scale * max(F64(@bidders) * @heaviest / weight_scale, 1.0)
+}
 
-    row = weights
+inline fn weights_of(pulls: Row, scale: F64) -> Row {
+  var weights = [0.0; lanes]
+  for k in 0..lanes {
+    weights[k] = if pulls[k] > 0.0 { (pulls[k] * scale).floor() + 1.0 } else { 0.0 }
   }
 
-  Totals { weight: sums.sum(), heaviest: heaviest.max() else 0.0, bidders }
+  weights
 }
 
 // Adding this to a whole number leaves it in the float's last bits, which is quicker than
@@ -123,27 +127,45 @@ inline fn is_exception(weight: F64, remainder: F64) -> Bool {
   (weight > 0.0) & ((remainder - bias).abs() >= bias)
 }
 
-// This is the usual case in a city, where nobody's share is as much as a parcel.
-simd fn store_remainders(weights: [Row], supply: F64, edit remainders: [Remainders]) {
-  require remainders.size >= weights.size
+// Totals the weights, and stores the remainders that they leave if nobody's share is as much as a
+// parcel. That's the usual case in a city.
+simd fn store_remainders(
+  pulls: [Row],
+  scale: F64,
+  supply: F64,
+  edit remainders: [Remainders],
+) -> Totals {
+  require remainders.size >= pulls.size
 
   simd512.enable()
-  for i, row in weights {
+  var sums = [0.0; lanes], heaviest = [0.0; lanes], bidders = 0
+  for i, row in pulls {
     remainders.prefetch(i + 64)  // The core that rounds had these last.
+    bidders += masks.bitmask_x16(k => row[k] > 0.0).count_ones()
+    weights = weights_of(row, scale)
     var packed = [i32(0); lanes]
-    for k in 0..lanes { packed[k] = stored(row[k] * supply) }
+    for k in 0..lanes {
+      sums[k] += weights[k]
+      heaviest[k] = greater(heaviest[k], weights[k])
+      packed[k] = stored(weights[k] * supply)
+    }
+
     remainders[i] = packed
   }
+
+  Totals { weight: sums.sum(), heaviest: heaviest.max() else 0.0, bidders }
 }
 
+// Splits the shares in proportion to the weights, with no rounding error.
 simd fn Division.split(
   edit self,
-  weights: [Row],
+  pulls: [Row],
+  scale: F64,
   supply: Parcels,
   edit remainders: [Remainders],
   give: fn(Int, Counts),
 ) {
-  require remainders.size >= weights.size
+  require remainders.size >= pulls.size
 
   simd512.enable()
   divisor = @divisor
@@ -152,8 +174,8 @@ simd fn Division.split(
   // Beyond this, an F64 can't tell a share that's just short of a whole number from that number.
   is_too_large = F64(supply) * divisor >= two_to_the_52
   var given = [0.0; lanes]
-  for i, row in weights {
-    remainders.prefetch(i + 64)
+  for i in 0..pulls.size {
+    row = weights_of(pulls[i], scale)
     var wholes = [0.0; lanes], rests = [0.0; lanes]
     for k in 0..lanes {
       wholes[k] = parcels_per_weight.times(row[k]).floor()
@@ -202,6 +224,56 @@ fn Division.split_slowly(
 
   @leftover -= parcels.sum()
   parcels
+}
+
+// This is more than the rounding error in a share, so together they never fall short of the supply.
+const slightly_over_one = 1.0 + 16.0 * F64.epsilon()
+
+// Splits the shares in proportion to the pulls, to within a hundred-thousandth of a parcel.
+simd fn Division.split_finely(
+  edit self,
+  pulls: [Row],
+  supply: Parcels,
+  edit remainders: [Remainders],
+  give: fn(Int, Counts),
+) {
+  require remainders.size >= pulls.size
+
+  simd512.enable()
+  @divisor = 2.0 * bias
+  parcels_per_pull = F64(supply) / precise_total(pulls) * slightly_over_one
+  var given = [0.0; lanes]
+  for i, row in pulls {
+    var parcels = [u32(0); lanes], packed = [i32(0); lanes]
+    for k in 0..lanes {
+      share = row[k] * parcels_per_pull
+      whole = share.floor()
+      rest = greater(((share - whole) * (2.0 * bias)).floor(), 1.0)
+      parcels[k] = u32.wrap((whole + two_to_the_52).bits())
+      packed[k] = stored(if row[k] > 0.0 { rest } else { 0.0 })
+      given[k] += whole
+    }
+
+    remainders[i] = packed
+    if masks.bitmask_x16(k => parcels[k] != 0) != 0 { give(i, parcels) }
+  }
+
+  @leftover -= whole_number(given.sum())
+}
+
+// Keeps what each addition rounds off, so that the error doesn't grow with the number of pulls.
+simd fn precise_total(pulls: [Row]) -> F64 {
+  simd512.enable()
+  var sums = [0.0; lanes], lost = [0.0; lanes]
+  for row in pulls {
+    for k in 0..lanes {
+      sum = sums[k] + row[k]
+      lost[k] += greater(sums[k], row[k]) - sum + lesser(sums[k], row[k])
+      sums[k] = sum
+    }
+  }
+
+  sums.sum() + lost.sum()
 }
 
 fn whole_number(number: F64) -> Int { number.to_int(0) else panic("a weight is a whole number") }

@@ -28,3 +28,12 @@ expect_text err 'no such file or folder'
 
 expect_exit 0 "$PROGRAM" --help
 expect_text out usage
+
+# A share of 999,980,000.4 loses only its fraction, however many small ones are beside it.
+awk 'BEGIN {
+  print "name,latitude,longitude,need,car_percent\nCity,41,-83,1000000000,100"
+  for (i = 0; i < 20000; i++) print "Farm,41,-83,1,100"
+}' > n.csv
+printf 'name,latitude,longitude,supply\nGrace,41,-83,1000000000\n' > p.csv
+expect_exit 0 "$PROGRAM" n.csv p.csv --out results
+expect_text results/allocations.csv 'Grace,City,drive,999980000'

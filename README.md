@@ -105,7 +105,7 @@ Tested on generated regions:
 - The neighborhoods' totals add up to all of the allocations.
 
 Tested on generated regions, against a plain version with no SIMD (src/plain.tests):
-- Given the same shortfalls, a score agrees within 0.05 parcels plus 0.01% of the stop's supply. It's
+- A score agrees within 0.05 parcels plus 0.01% of the stop's supply. It's
   never more than that supply, or than the unmet need.
 - A group's allocation from a pantry is within a parcel of its share, which is worked out to a
   thousandth of a parcel. Over many small pantries, a neighborhood's total stays within three parcels.

@@ -87,3 +87,11 @@ test "thousands of small groups don't eat into a large one's share" {
   supply = each(1400, 1_000_000, 4_000_000, 1_000_000_000)
   expect_fair_grants(homes, [plain.site_at(41.0, supply)], plain.usual_travel)
 }
+
+test "the grants are fair, and the plain version's, over many blocks" (seed: u64) {
+  set_time_limit(120s)
+  region = plain.any_large_region(seed)
+  homes = region.homes.map(home => home.home())
+  expect_fair_grants(homes, region.pantries, region.limits)
+  expect_plain_grants(homes, region.pantries, region.limits, 200)
+}

@@ -36,6 +36,11 @@ test "the bidders and their weights are those of the plain version" (seed: u64) 
   expect_plain_bids(plain.any_region(seed))
 }
 
+test "so are they over many blocks" (seed: u64) {
+  set_time_limit(120s)
+  expect_plain_bids(plain.any_large_region(seed))
+}
+
 test "skipping blocks of tiles loses nobody" {
   homes = List.filled_by(1500, i => plain.home_at(41.0 + F64(i) / 2000.0, 10, 50.0))
   pantries = List.filled_by(25, i => plain.site_at(40.9 + F64(i) / 25.0, 100))

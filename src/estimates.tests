@@ -32,3 +32,10 @@ test "in a crowd of many blocks, every stop gets an estimate" {
   expect count_estimates(plain.Region { homes, pantries, stops, limits: plain.usual_travel })
     == most_stops
 }
+
+test "an estimate holds the exact relief over many blocks" (seed: u64) {
+  set_time_limit(120s)
+  region = plain.any_large_region(seed)
+  small = region.stops.map(site => Site { ..site, supply: site.supply % 20 })
+  _ = count_estimates(plain.Region { ..region, stops: region.stops + small })
+}

@@ -107,3 +107,49 @@ pub fn any_region(seed: u64) -> Region {
     limits: Travel { ..usual_travel, drive, detour: 1.0 + rng.float() },
   }
 }
+
+// Towns and the country between them, with enough groups to fill many blocks, and in one case of
+// four more than sixteen. There are enough pantries that some people have all that they need.
+pub fn any_large_region(seed: u64) -> Region {
+  var rng = random.new(seed)
+  (north, west) = [(41.0, -83.0), (0.3, -0.3), (-17.0, 179.7), (90.0, 0.0)][rng.below(4)]
+  country = Area { north, west, degrees: [0.1, 0.6, 2.0][rng.below(3)] }
+  areas = List.filled_by(4, i => if i == 0 {
+    country
+  } else {
+    corner = country.any_site(edit rng)
+    Area { north: corner.latitude, west: corner.longitude, degrees: country.degrees / 8.0 }
+  })
+
+  count = if rng.chance(0.25) { 5500 } else { 400 + rng.below(1200) }
+  most_need = [4, 60, 2000][rng.below(3)]
+  homes = List.filled_by(count, _ => Neighborhood {
+    ..areas[rng.below(4)].any_home(edit rng),
+    need: rng.below(most_need),
+  })
+
+  sites = List.filled_by(24, i => Site {
+    ..areas[rng.below(4)].any_site(edit rng),
+    supply: rng.below(if i < 10 { count * most_need / 10 } else { 2000 }),
+  })
+
+  drive = Limit { minutes: 5.0 + rng.float() * 55.0, km_per_hour: 20.0 + rng.float() * 80.0 }
+  Region {
+    homes,
+    pantries: sites[..8],
+    stops: sites[8..],
+    limits: Travel { ..usual_travel, drive },
+  }
+}
+
+// The unmet need that a stop removes, and its severity. `unmet` is in the order of `shares`.
+pub fn relief(region: Region, unmet: [F64], stop: Site) -> (F64, F64) {
+  var removed = 0.0, severity = 0.0
+  for i, share in shares(region.homes, stop, region.limits) {
+    if share == 0.0 { continue }
+    removed += min(share * F64(stop.supply), unmet[i])
+    severity += share * unmet[i] / need(region.homes[i / 2], Mode.all[i % 2])
+  }
+
+  (removed, severity)
+}

@@ -4,6 +4,7 @@ import sorted
 import ./allocation { Grant }
 import ./demand { Group }
 import ./places { Home, Parcels, Site }
+import ./plain
 import ./travel { Mode, Travel }
 
 pub const max_weight = 1 << 32
@@ -125,4 +126,26 @@ fn bids_for(pulls: [F64]) -> List<Bid> {
   }
 
   bids
+}
+
+// What each group still lacks when every pantry has given out its supply, by `plain.slot`.
+pub fn unmet(region: plain.Region) -> List<F64> {
+  var lacking = region.homes.flat_map(home => Mode.all.map(mode => plain.need(home, mode)))
+  homes = List.filled_by(region.homes.size, i => Home {
+    latitude: region.homes[i].latitude,
+    longitude: region.homes[i].longitude,
+    walking: u32(lacking[plain.slot(i, :walk)]),
+    driving: u32(lacking[plain.slot(i, :drive)]),
+  })
+
+  groups = groups_of(homes)
+  var owed = List.filled(groups.size, 0.0)
+  for site in region.pantries {
+    for grant in give_out(site.supply, pulls_on(site, homes, groups, region.limits), edit owed) {
+      edit amount = lacking[plain.slot(groups[grant.group].neighborhood, groups[grant.group].mode)]
+      amount = max(amount - F64(grant.parcels), 0.0)
+    }
+  }
+
+  lacking
 }

@@ -1,7 +1,7 @@
 import ./fixtures { study_of }
 import ./places { Neighborhood }
 import ./plain { home_at, site_at }
-import ./travel { Mode }
+import ./plain_rounding
 
 fn ranking(homes: [Neighborhood], pantries: [Site], stops: [Site]) -> Text {
   scores = study_of(homes, pantries, stops, plain.usual_travel).rank_stops()
@@ -25,33 +25,26 @@ test "a tie goes to the stop whose people are worse off, and then to the one lis
   expect ranking(homes, [site_at(41.0, 350)], stops) == "1: 10.0, 2: 10.0, 0: 10.0"
 }
 
-test "scores agree with the plain version" (seed: u64) {
-  region = plain.any_region(seed)
+fn expect_plain_scores(region: plain.Region) {
   today = study_of(region.homes, region.pantries, region.stops, region.limits)
+  unmet = plain_rounding.unmet(region)
+  expect F64(today.access.total.unmet) == unmet.sum()
   for score in today.rank_stops() {
     stop = region.stops[score.stop]
-    shares = plain.shares(region.homes, stop, region.limits)
-    var removed = 0.0, severity = 0.0
-    for i, home in region.homes {
-      tally = today.tally(i)
-      for mode in Mode.all {
-        share = shares[plain.slot(i, mode)]
-        if share == 0.0 { continue }
-        unmet = if mode is :walk {
-          tally.unmet_without_car
-        } else {
-          tally.unmet - tally.unmet_without_car
-        }
-
-        removed += min(share * F64(stop.supply), F64(unmet))
-        severity += share * F64(unmet) / plain.need(home, mode)
-      }
-    }
-
+    (removed, severity) = plain.relief(region, unmet, stop)
     expect (F64(score.removed.units) / 10.0).is_near(removed, 0.05 + 1e-4 * F64(stop.supply))
     expect (F64(score.severity_percent.units) / 1000.0).is_near(severity, 0.0006)
     expect 0 <= score.removed.units <= 10 * min(stop.supply, today.access.total.unmet)
   }
+}
+
+test "scores agree with the plain version" (seed: u64) {
+  expect_plain_scores(plain.any_region(seed))
+}
+
+test "scores agree with the plain version over many blocks" (seed: u64) {
+  set_time_limit(120s)
+  expect_plain_scores(plain.any_large_region(seed))
 }
 
 test "opening a stop as a pantry removes what its score says, give or take rounding" (seed: u64) {
@@ -67,17 +60,24 @@ test "opening a stop as a pantry removes what its score says, give or take round
   }
 }
 
-test "no stop beats its ceiling, so the best are the start of the ranking" (seed: u64, count: u8) {
-  region = plain.any_region(seed)
+fn expect_best_under_ceilings(region: plain.Region, count: Size) {
   proposals = region.stops + region.pantries + region.stops
   today = study_of(region.homes, region.pantries, proposals, region.limits)
-  shortfalls = today.shortfalls
-  expect best(today.demand, shortfalls, proposals, count % 12)
-    == today.rank_stops().first_items(count % 12)
-  for score in today.rank_stops() {
+  (shortfalls, scores) = (today.shortfalls, today.rank_stops())
+  expect best(today.demand, shortfalls, proposals, count) == scores.first_items(count)
+  for score in scores {
     ceiling = Score(score.stop, shortfalls.ceiling(today.demand, proposals[score.stop]))
     expect score.removed <= ceiling.removed and score.severity_percent <= ceiling.severity_percent
   }
+}
+
+test "no stop beats its ceiling, so the best are the start of the ranking" (seed: u64, count: u8) {
+  expect_best_under_ceilings(plain.any_region(seed), count % 12)
+}
+
+test "no stop beats its ceiling over many blocks" (seed: u64, count: u8) {
+  set_time_limit(120s)
+  expect_best_under_ceilings(plain.any_large_region(seed), count % 12)
 }
 
 test "the best stops are found among many blocks" {

@@ -20,7 +20,10 @@ places() {
 places N 100000 30 need,car_percent > n.csv
 places P 2000 1000 supply > p.csv
 places S 10000 600 supply > s.csv
-"$PROGRAM" n.csv p.csv --stops s.csv --out results > summary
+"$PROGRAM" n.csv p.csv --stops s.csv --top 200 --out results > summary
+
+# A summary alone keeps no grants and skips most stops, but has to say the same.
+"$PROGRAM" n.csv p.csv --stops s.csv --top 200 | cmp - summary
 
 for sheet in access allocations ranking; do tr -d '"' < "results/$sheet.csv" > "$sheet"; done
 

@@ -103,7 +103,7 @@ pub fn allocate(
   tested claim every i, outcome in result.outcomes {
     if keeps_winners {
       every grant in grants(demand, pantries[i], outcome) {
-        demand.is_in_range(grant.group, pantries[i].point())
+        demand.can_reach(grant.group, pantries[i].point())
       }
     }
   }
@@ -225,7 +225,7 @@ pub simd fn GrantLister.list(edit self, demand: Demand, pantry: Site, outcome: O
       })
     })
   } else {
-    demand.find_tiles(pantry.point(), edit @catchment.tiles)
+    @catchment.tiles = demand.find_tiles(pantry.point())
   }
 
   // Most tiles have only a winner or two, so it's quicker to go through four at a time.

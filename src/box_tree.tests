@@ -1,7 +1,7 @@
-test "a tree of any depth finds just the boxes in range" {
+test "a tree of any size finds just the boxes in range" {
   count = each(0, 1, 16, 17, 256, 257, 4100)
   points = List.filled_by(count, i => Point { x: F64(i % 70), y: F64(i / 70), z: F64(i % 3) })
-  tree = BoxTree(count, (i, edit boxes, k) => boxes.include(k, points[i]))
+  tree = BoxTree(count, (i, _) => points[i])
   site = Point { x: 3.0, y: 4.0, z: 0.0 }
   for range_squared in [0.5, 25.0, 900.0, 1e9] {
     var found = List<u32>()

@@ -5,11 +5,11 @@
 // Lanes are F64 because an F32 would blur the travel limit by about a meter.
 import parallel
 import cpu/simd512
-import ./box_tree { BoxTree, Row, lanes }
+import ./box_tree { BoxTree, Row, is_among, lanes }
 import ./globe { Latitude, Longitude, Point }
 import ./index_sort
 import ./places { Home, Parcels }
-import ./travel { Mode, Travel }
+import ./travel { Mode, RangeSquared, Travel }
 import ./z_order
 
 pub type Counts = [u32; lanes]
@@ -21,7 +21,7 @@ pub data Group { neighborhood: Size, mode: Mode, need: Parcels }
 pub data Tile { x: Row, y: Row, z: Row, need: [i32; lanes] }
 
 // Everyone who travels in one way. `tree` has a box around each of their tiles.
-pub data Crowd { first_group: Size, end_group: Size, range_squared: F64, tree: BoxTree }
+pub data Crowd { first_group: Size, end_group: Size, range_squared: RangeSquared, tree: BoxTree }
 
 // Group `i` is in lane `i % lanes` of tile `i / lanes`. Groups with no need are left out.
 pub type Demand {
@@ -30,6 +30,9 @@ pub type Demand {
   pub readonly walkers: Crowd,
   pub readonly drivers: Crowd,
 }
+  claim @drivers.first_tile() <= @tiles.size and @walkers.first_tile() == 0
+  claim holds_all(@walkers.tree, @tiles[..@drivers.first_tile()])
+  claim holds_all(@drivers.tree, @tiles[@drivers.first_tile()..])
 
 pub fn Demand.new(homes: [Home], limits: Travel) -> Demand {
   order = index_sort.sort(homes.size, i => z_order.key(homes[i].latitude, homes[i].longitude))
@@ -91,13 +94,26 @@ simd fn Tile.new(homes: [Home], neighborhoods: [u32], first: Size, mode: Mode) -
 
 inline fn Tile.point(self, k: Int) -> Point { Point { x: @x[k], y: @y[k], z: @z[k] } }
 
-fn Crowd.new(tiles: [Tile], first_group: Size, end_group: Size, range_squared: F64) -> Crowd {
-  tree = BoxTree(tiles.size, (i, edit boxes, lane) => {
-    for k in 0..lanes {
-      if tiles[i].need[k] > 0 { boxes.include(lane, tiles[i].point(k)) }
+// Whether each group is inside its tile's box.
+spec fn holds_all(tree: BoxTree, tiles: [Tile]) -> Bool {
+  every i, tile in tiles {
+    every k in 0..lanes {
+      if tile.need[k] > 0 and tile.point(k).is_real() { tree.holds(i, tile.point(k)) }
     }
-  })
+  }
+}
 
+fn Crowd.new(
+  tiles: [Tile],
+  first_group: Size,
+  end_group: Size,
+  range_squared: RangeSquared,
+) -> Crowd {
+  claim holds_all(result.tree, tiles)
+  claim result.first_group == first_group and result.end_group == end_group
+  claim identical(result.range_squared, range_squared)
+
+  tree = BoxTree(tiles.size, (i, k) => if tiles[i].need[k] > 0 { tiles[i].point(k) } else { none })
   Crowd { first_group, end_group, range_squared, tree }
 }
 
@@ -124,19 +140,30 @@ pub inline fn Demand.group(self, number: Size) -> Group {
   }
 }
 
-// Whether the site is nearer to the group than its travel limit.
-pub spec fn Demand.is_in_range(self, group: Int, site: Point) -> Bool {
-  group >= 0
-    and @tiles.get(group / lanes) is some(tile)
-    and tile.point(group % lanes).chord_squared(site)
-      < @crowd(@mode_of(group / lanes)).range_squared
+// Whether the group has need, and the site is nearer to it than its travel limit.
+pub spec fn Demand.can_reach(self, group: Int, site: Point) -> Bool {
+  0 <= group < @tiles.size * lanes
+    and @tiles[group / lanes].can_reach(
+      group % lanes,
+      site,
+      @crowd(@mode_of(group / lanes)).range_squared,
+    )
+}
+
+spec fn Tile.can_reach(self, k: Int, site: Point, range_squared: F64) -> Bool {
+  0 <= k < lanes and @need[k] > 0 and @point(k).chord_squared(site) < range_squared
+}
+
+// Whether every group that can reach the site is in one of these tiles.
+spec fn Demand.are_all_in(self, site: Point, tiles: [u32]) -> Bool {
+  every group in 0..@tiles.size * lanes {
+    if @can_reach(group, site) { is_among(group / lanes, tiles) }
+  }
 }
 
 // A group's pull on a site is its need times the weight of its trip there.
 inline fn Tile.pulls(self, site: Point, range_squared: F64, inverse_range_squared: F64) -> Row {
-  claim every k in 0..lanes {
-    if result[k] > 0.0 { @point(k).chord_squared(site) < range_squared }
-  }
+  claim every k in 0..lanes { (result[k] > 0.0) == @can_reach(k, site, range_squared) }
 
   var pulls = [0.0; lanes]
   for k in 0..lanes {
@@ -157,7 +184,7 @@ pub simd fn Demand.estimate_tiles(self, site: Point) -> Size {
   var tiles = 0
   for mode in Mode.all {
     crowd = @crowd(mode)
-    crowd.tree.visit(1, site, crowd.range_squared, (_, blocks) => {
+    crowd.tree.visit(site, crowd.range_squared, (_, blocks) => {
       tiles += lanes * blocks.in_range(site, crowd.range_squared).count_ones()
     })
   }
@@ -165,33 +192,66 @@ pub simd fn Demand.estimate_tiles(self, site: Point) -> Size {
   tiles
 }
 
-// Sets `tiles` to those that may have a group in reach of the site, in order.
-pub fn Demand.find_tiles(self, site: Point, edit tiles: List<u32>) {
-  tiles.clear()
-  for mode in Mode.all {
-    crowd = @crowd(mode)
-    crowd.tree.find(site, crowd.range_squared, crowd.first_tile(), edit tiles)
-  }
+// The tiles that may have a group in reach of the site, in order.
+pub fn Demand.find_tiles(self, site: Point) -> List<u32> {
+  claim @are_all_in(site, result)
+
+  var tiles = List<u32>()
+  @walkers.find(@tiles[..@drivers.first_tile()], site, edit tiles)
+  @drivers.find(@tiles[@drivers.first_tile()..], site, edit tiles)
+  tiles
 }
 
-pub simd fn Demand.weigh(self, site: Point, edit catchment: Catchment) {
-  simd512.enable()
-  @find_tiles(site, edit catchment.tiles)
-  catchment.pulls.grow_to(catchment.tiles.size, [0.0; lanes])
-  walking_end = catchment.tiles.partition_point(tile => @mode_of(tile) is :walk)
-  var totals = [0.0; lanes]
-  for (mode, start, end) in [
-    (Mode.walk, 0, walking_end),
-    (Mode.drive, walking_end, catchment.tiles.size),
-  ] {
-    range_squared = @crowd(mode).range_squared
-    inverse_range_squared = 1.0 / range_squared
-    for i in start..end {
-      pulls = @tiles[catchment.tiles[i]].pulls(site, range_squared, inverse_range_squared)
-      catchment.pulls[i] = pulls
-      for k in 0..lanes { totals[k] += pulls[k] }
+fn Crowd.find(self, _tiles: [Tile], site: Point, edit found: List<u32>) {
+  proved require holds_all(@tree, _tiles)
+  claim (old found).is_prefix_of(found)
+  claim every i, tile in _tiles {
+    every k in 0..lanes {
+      if tile.can_reach(k, site, @range_squared) { is_among(@first_tile() + i, found) }
     }
   }
 
-  catchment.pull = totals.sum()
+  prove every i, tile in _tiles {
+    every k in 0..lanes {
+      if tile.can_reach(k, site, @range_squared) { @tree.is_near(i, site, @range_squared) }
+    }
+  } by {
+    box_tree.holder_is_near(@tree, i, tile.point(k), site, @range_squared)
+  }
+
+  @tree.find(site, @range_squared, @first_tile(), edit found)
+}
+
+// Those with a pull are all the groups that can reach the site, and no others.
+pub spec fn Demand.is_catchment(self, site: Point, catchment: Catchment) -> Bool {
+  catchment.tiles == @find_tiles(site)
+    and @are_all_in(site, catchment.tiles)
+    and catchment.tiles.size <= catchment.pulls.size
+    and every i, tile in catchment.tiles { @are_pulls(site, tile, catchment.pulls[i]) }
+}
+
+pub spec fn Demand.are_pulls(self, site: Point, tile: Int, pulls: Row) -> Bool {
+  every k in 0..lanes { (pulls[k] > 0.0) == @can_reach(tile * lanes + k, site) }
+}
+
+pub simd fn Demand.weigh(self, site: Point, edit catchment: Catchment) {
+  claim @is_catchment(site, catchment)
+
+  simd512.enable()
+  tiles = @find_tiles(site)
+  catchment.pulls.grow_to(tiles.size, [0.0; lanes])
+  edit rows = catchment.pulls[..]
+  on_foot = (@walkers.range_squared, 1.0 / @walkers.range_squared)
+  by_car = (@drivers.range_squared, 1.0 / @drivers.range_squared)
+  var totals = [0.0; lanes]
+  for i, tile in tiles {
+    invariant every j in 0..i { @are_pulls(site, tiles[j], rows[j]) }
+
+    (range_squared, inverse) = if @mode_of(tile) is :walk { on_foot } else { by_car }
+    pulls = @tiles[tile].pulls(site, range_squared, inverse)
+    rows[i] = pulls
+    for k in 0..lanes { totals[k] += pulls[k] }
+  }
+
+  (catchment.tiles, catchment.pull) = (tiles, totals.sum())
 }

@@ -54,8 +54,10 @@ pub simd fn estimate(demand: Demand, shortfalls: Shortfalls, stops: [Site]) -> L
     crowd = demand.crowd(mode)
     var stops_near = List.filled(crowd.tree.block_count(), u64(0))
     for i, point in points {
-      crowd.tree.visit(0, point, crowd.range_squared, (number, _) => {
-        stops_near[number] |= u64(1) << i
+      crowd.tree.visit(point, crowd.range_squared, (district, blocks) => {
+        for_each_lane(blocks.in_range(point, crowd.range_squared), k => {
+          stops_near[district * lanes + k] |= u64(1) << i
+        })
       })
     }
 

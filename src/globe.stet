@@ -20,6 +20,8 @@ pub inline fn Point.at(latitude: Latitude, longitude: Longitude) -> Point {
   }
 }
 
+pub spec fn Point.is_real(self) -> Bool { not (@x.is_nan() or @y.is_nan() or @z.is_nan()) }
+
 // The square of the chord, which is the straight line through the ground between two points.
 pub inline fn Point.chord_squared(self, other: Point) -> F64 {
   (x, y, z) = (@x - other.x, @y - other.y, @z - other.z)

@@ -20,7 +20,7 @@ data BlockTotals {
 
 pub type Shortfalls {
   pub readonly unmet: List<[i32; lanes]>,  // by tile
-  blocks: List<List<BlockTotals>>,         // by mode, and then like level 1 of that crowd's tree
+  blocks: List<List<BlockTotals>>,         // by mode, and then by district of that crowd's tree
 }
 
 pub fn Shortfalls.new(demand: Demand, received: Received) -> Shortfalls {
@@ -99,7 +99,7 @@ pub simd fn Shortfalls.ceiling(self, demand: Demand, site: Site) -> Relief {
   for mode in Mode.all {
     crowd = demand.crowd(mode)
     (range_squared, inverse) = (crowd.range_squared, 1.0 / crowd.range_squared)
-    crowd.tree.visit(1, point, range_squared, (item, boxes) => {
+    crowd.tree.visit(point, range_squared, (item, boxes) => {
       totals = @blocks[Int(mode)][item]
       for k in 0..lanes {
         most = travel.weight(boxes.nearest_squared(k, point), range_squared, inverse)

@@ -31,60 +31,211 @@ pub type Demand {
   pub readonly drivers: Crowd,
 }
   claim @drivers.first_tile() <= @tiles.size and @walkers.first_tile() == 0
+  claim @walkers.end_group <= @drivers.first_tile() * lanes
+  claim every group in 0..@tiles.size * lanes {
+    if @tiles[group / lanes].need[group % lanes] > 0 { @walkers.has(group) or @drivers.has(group) }
+  }
   claim holds_all(@walkers.tree, @tiles[..@drivers.first_tile()])
   claim holds_all(@drivers.tree, @tiles[@drivers.first_tile()..])
 
+// Whether these are the groups of these homes, with none left out, and have these travel limits.
+pub spec fn Demand.is_for(self, homes: [Home], limits: Travel) -> Bool {
+  identical(@walkers.range_squared, limits.range_squared(:walk))
+    and identical(@drivers.range_squared, limits.range_squared(:drive))
+    and (every group in 0..@tiles.size * lanes {
+      if @has_need(group) { @matches_home(group, homes) }
+    })
+    and (every i, home in homes {
+      if home.walking > 0 { @has_group(i, :walk) }
+    })
+    and (every i, home in homes {
+      if home.driving > 0 { @has_group(i, :drive) }
+    })
+}
+
+pub spec fn Demand.has_need(self, group: Int) -> Bool {
+  0 <= group < @tiles.size * lanes and @tiles[group / lanes].need[group % lanes] > 0
+}
+
+// Whether the group is the households of this neighborhood that travel in this way.
+pub spec fn Demand.is_group_of(self, group: Int, neighborhood: Int, mode: Mode) -> Bool {
+  @has_need(group)
+    and @neighborhoods.get(group) is some(own)
+    and own == neighborhood
+    and @mode_of(group / lanes) == mode
+}
+
+spec fn Demand.has_group(self, neighborhood: Int, mode: Mode) -> Bool {
+  any group in 0..@tiles.size * lanes { @is_group_of(group, neighborhood, mode) }
+}
+
+spec fn Demand.matches_home(self, group: Int, homes: [Home]) -> Bool {
+  0 <= group < min(@neighborhoods.size, @tiles.size * lanes)
+    and @tiles[group / lanes].has_home(
+      group % lanes,
+      homes,
+      @neighborhoods[group],
+      @mode_of(group / lanes),
+    )
+}
+
+spec fn Tile.has_home(self, k: Int, homes: [Home], neighborhood: Int, mode: Mode) -> Bool {
+  0 <= k < lanes
+    and 0 <= neighborhood < homes.size
+    and @need[k] == homes[neighborhood].need_of(mode)
+    and identical(@point(k), homes[neighborhood].point())
+}
+
 pub fn Demand.new(homes: [Home], limits: Travel) -> Demand {
+  claim result.is_for(homes, limits)
+
   order = index_sort.sort(homes.size, i => z_order.key(homes[i].latitude, homes[i].longitude))
   has_need = parallel.map(homes, home => [home.walking > 0, home.driving > 0])
   var neighborhoods = List.filled(2 * homes.size + lanes, u32(0))
-  walking_end = list_groups(order, has_need, :walk, edit neighborhoods)
+  walking_end = list_groups(order, has_need, :walk, 0, edit neighborhoods)
 
   // A gap of a tile's length keeps walkers and drivers out of each other's tiles, and leaves every
   // group in its lane. Pulls are added up by lane, so moving one could change a total's last bit.
   driving_start = walking_end + lanes
-  end = driving_start + list_groups(order, has_need, :drive, edit neighborhoods[driving_start..])
+  end = list_groups(order, has_need, :drive, driving_start, edit neighborhoods)
   neighborhoods.truncate(end)
+  prove every i, home in homes {
+    if home.walking > 0 {
+      any group in 0..walking_end { neighborhoods[group] == i }
+    }
+  }
+
+  prove every i, home in homes {
+    if home.driving > 0 {
+      any group in driving_start..end { neighborhoods[group] == i }
+    }
+  }
 
   boundary = driving_start / lanes
-  tiles = parallel.filled_by(end.ceil_div(lanes), index => {
-    if index < boundary {
-      return Tile(homes, neighborhoods[..walking_end], index * lanes, :walk)
-    }
-
-    Tile(homes, neighborhoods, max(index * lanes, driving_start), :drive)
+  tiles = parallel.filled_by(end.ceil_div(lanes), index => if index < boundary {
+    Tile(homes, neighborhoods, index, 0, walking_end, :walk)
+  } else {
+    Tile(homes, neighborhoods, index, driving_start, end, :drive)
   })
+
+  prove every group in 0..tiles.size * lanes {
+    if group < walking_end {
+      tiles[group / lanes].has_home(group % lanes, homes, neighborhoods[group], :walk)
+    } else if driving_start <= group < end {
+      tiles[group / lanes].has_home(group % lanes, homes, neighborhoods[group], :drive)
+    } else {
+      tiles[group / lanes].need[group % lanes] == 0
+    }
+  }
 
   walkers = Crowd(tiles[..boundary], 0, walking_end, limits.range_squared(:walk))
   drivers = Crowd(tiles[boundary..], driving_start, end, limits.range_squared(:drive))
-  Demand { tiles, neighborhoods, walkers, drivers }
-}
-
-// Lists the neighborhoods where somebody in need travels this way, and returns how many there are.
-fn list_groups(order: [Int], has_need: [[Bool; 2]], mode: Mode, edit neighborhoods: [u32]) -> Size {
-  var count = 0
-  for neighborhood in order {
-    neighborhoods[count] = u32(neighborhood)
-    count += Int(has_need[neighborhood][Int(mode)])
+  demand = Demand { tiles, neighborhoods, walkers, drivers }
+  prove every group in 0..walking_end {
+    if homes[demand.neighborhoods[group]].walking > 0 {
+      demand.is_group_of(group, demand.neighborhoods[group], :walk)
+    }
   }
 
-  count
+  prove every group in driving_start..end {
+    if homes[demand.neighborhoods[group]].driving > 0 {
+      demand.is_group_of(group, demand.neighborhoods[group], :drive)
+    }
+  }
+
+  prove every i, home in homes {
+    if home.walking > 0 { demand.has_group(i, :walk) }
+  }
+
+  prove every i, home in homes {
+    if home.driving > 0 { demand.has_group(i, :drive) }
+  }
+
+  demand
 }
 
-// The tile that has the groups from `first` on.
-simd fn Tile.new(homes: [Home], neighborhoods: [u32], first: Size, mode: Mode) -> Tile {
+// Lists the neighborhoods where somebody in need travels this way, from `first` on, and returns
+// where they end.
+fn list_groups(
+  order: [Int],
+  has_need: [[Bool; 2]],
+  mode: Mode,
+  first: Size,
+  edit neighborhoods: [u32],
+) -> Size {
+  require first <= neighborhoods.size
+  claim first <= result <= neighborhoods.size
+  claim every group in 0..first { neighborhoods[group] == (old neighborhoods)[group] }
+  claim every i in order {
+    if 0 <= i < has_need.size and has_need[i][Int(mode)] {
+      any group in first..result { neighborhoods[group] == i }
+    }
+  }
+
+  var end = first
+  for done, neighborhood in order {
+    invariant first <= end <= neighborhoods.size
+    invariant every group in 0..first { neighborhoods[group] == (old neighborhoods)[group] }
+    invariant every i in order[..done] {
+      if 0 <= i < has_need.size and has_need[i][Int(mode)] {
+        any group in first..end { neighborhoods[group] == i }
+      }
+    }
+
+    neighborhoods[end] = u32(neighborhood)
+    end += Int(has_need[neighborhood][Int(mode)])
+  }
+
+  end
+}
+
+// Tile number `index`, with those of its groups that are from `first` up to `end`.
+simd fn Tile.new(
+  homes: [Home],
+  neighborhoods: [u32],
+  index: Size,
+  first: Size,
+  end: Size,
+  mode: Mode,
+) -> Tile {
+  require end <= neighborhoods.size
+  claim every k in 0..lanes {
+    if first <= index * lanes + k < end {
+      result.has_home(k, homes, neighborhoods[index * lanes + k], mode)
+    } else {
+      result.need[k] == 0
+    }
+  }
+
   simd512.enable()
   var latitudes: [Latitude; lanes] = [0.0; lanes], longitudes: [Longitude; lanes] = [0.0; lanes]
   var need = [i32(0); lanes]
-  for group in first..min((first + 1).round_up(lanes), neighborhoods.size) {
+  for k in 0..lanes {
+    invariant every j in 0..lanes {
+      if j < k and first <= index * lanes + j < end {
+        homes.get(neighborhoods[index * lanes + j]) is some(home)
+          and identical(latitudes[j], home.latitude)
+          and identical(longitudes[j], home.longitude)
+          and need[j] == home.need_of(mode)
+      } else {
+        need[j] == 0
+      }
+    }
+
+    group = index * lanes + k
+    if not (first <= group < end) { continue }
     if neighborhoods.get(group + 2 * lanes) is some(later) { homes.prefetch(later) }
-    (home, k) = (homes[neighborhoods[group]], group % lanes)
+    home = homes[neighborhoods[group]]
     (latitudes[k], longitudes[k], need[k]) =
       (home.latitude, home.longitude, i32(home.need_of(mode)))
   }
 
   var x = [0.0; lanes], y = x, z = x
   for k in 0..lanes {
+    invariant every j in 0..k {
+      identical(Point { x: x[j], y: y[j], z: z[j] }, Point.at(latitudes[j], longitudes[j]))
+    }
+
     point = Point.at(latitudes[k], longitudes[k])
     (x[k], y[k], z[k]) = (point.x, point.y, point.z)
   }
@@ -116,6 +267,8 @@ fn Crowd.new(
   tree = BoxTree(tiles.size, (i, k) => if tiles[i].need[k] > 0 { tiles[i].point(k) } else { none })
   Crowd { first_group, end_group, range_squared, tree }
 }
+
+pub spec fn Crowd.has(self, group: Int) -> Bool { @first_group <= group < @end_group }
 
 pub inline fn Crowd.first_tile(self) -> Size { @first_group / lanes }
 

@@ -12,8 +12,9 @@ import ./box_tree { for_each_lane, lanes }
 import ./demand { Catchment, Demand }
 import ./places { Site }
 import ./received { Received, total_of }
-import ./rounding { Ledger, Winners, zeros }
+import ./rounding { Award, Ledger, zeros }
 import ./shares { Shares }
+import ./tile_masks { Mask }
 
 // Rounding can't keep up with more.
 const dividers = 3
@@ -26,7 +27,7 @@ const batches_each = 3
 const usual_batch_tiles = 5000
 
 // What's kept of a pantry's allocation. Whole parcels aren't, as they can be worked out again.
-pub data Outcome { is_reachable: Bool, has_wholes: Bool, winners: List<Winners> }
+pub data Outcome { is_reachable: Bool, has_wholes: Bool, winners: List<Mask> }
 
 pub data Allocation { received: Received, outcomes: List<Outcome> }
 
@@ -36,7 +37,7 @@ data Batch {
   first: Size = 0,
   end: Size = 0,
   shares: Shares = Shares {},
-  winners: List<Winners> = [],
+  awards: List<Award> = [],
 }
 
 // `bounds` has where each batch starts, and then where the last one ends.
@@ -148,7 +149,7 @@ fn divide_all(core: Size, demand: Demand, pantries: [Site]) {
     var batch = Batch { owner: core }
     if away == batches_each {
       batch = receive(core)
-      received.add_winners(batch.shares.tiles, batch.winners)
+      batch.add_winners(edit received)
       away -= 1
     }
 
@@ -169,10 +170,16 @@ fn divide_all(core: Size, demand: Demand, pantries: [Site]) {
 
   for _ in 0..away {
     batch = receive(core)
-    received.add_winners(batch.shares.tiles, batch.winners)
+    batch.add_winners(edit received)
   }
 
   Work.post_part(received)
+}
+
+fn Batch.add_winners(self, edit received: Received) {
+  for i, division in @shares.divisions {
+    received.add_winners(@shares.tiles[division.start..division.end], @awards[i].winners)
+  }
 }
 
 fn round_all(demand: Demand, pantries: [Site], keeps_winners: Bool) {
@@ -184,12 +191,13 @@ fn round_all(demand: Demand, pantries: [Site], keeps_winners: Bool) {
     }
 
     var batch = early.swap_remove(next)
-    ledger.round(batch.shares, edit batch.winners)
+    batch.awards.clear()
     for i, division in batch.shares.divisions {
+      batch.awards.push(ledger.round(batch.shares, division))
       outcomes.push(Outcome {
         is_reachable: division.bidders > 0,
         has_wholes: division.leftover < pantries[batch.first + i].supply,
-        winners: if keeps_winners { copy batch.winners[division.start..division.end] } else { [] },
+        winners: if keeps_winners { copy batch.awards[i].winners } else { [] },
       })
     }
 

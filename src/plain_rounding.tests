@@ -36,12 +36,12 @@ pub fn apportion(supply: Parcels, bids: [Bid], edit owed: [F64]) -> List<Grant> 
 // Without it, a small group whose share is a tenth of a parcel at fifty pantries would get none.
 fn hand_out(supply: Parcels, shares: [Share], edit owed: [F64]) -> List<Grant> {
   if shares.is_empty() { return [] }
-  var grants = List<Grant>(), queue = List<Waiting>(), leftover: Int = supply
+  leftover = supply - shares.sum(share => share.whole)
+  var grants = List<Grant>(), queue = List<Waiting>()
   for bidder, share in shares {
-    owed[share.group] += share.fraction
+    if leftover > 0 { owed[share.group] += share.fraction }
     grants.push(Grant { group: share.group, parcels: u32(share.whole) })
     queue.push(Waiting { bidder, owed: owed[share.group] })
-    leftover -= share.whole
   }
 
   // Each bidder has lost less than a parcel, so there are enough bidders to take what's left.
@@ -94,7 +94,7 @@ pub fn give_out(supply: Parcels, pulls: [F64], edit owed: [F64]) -> List<Grant> 
   parcels_per_pull = F64(supply) / precise_sum(pulls) * (1.0 + 16.0 * F64.epsilon())
   shares = bids.map(bid => {
     share = pulls[bid.group] * parcels_per_pull
-    units = max(((share - share.floor()) * F64(max_weight)).floor(), 1.0)
+    units = ((share - share.floor()) * F64(max_weight)).floor()
     whole = share.to_int() else panic("a share is finite")
     Share { group: bid.group, whole, fraction: units / F64(max_weight) }
   })

@@ -3,12 +3,12 @@ import masks
 import cpu/simd512
 import ./box_tree { for_each_lane, lanes }
 import ./demand { Counts }
-import ./rounding { Winners }
+import ./tile_masks { Mask }
 
 // A group has received its lane of `low_bits`, and 2³² more for each time that it's in `carries`.
 pub data Received { low_bits: List<Counts>, carries: List<Size> = [] }
 
-pub simd fn Received.add_winners(edit self, tiles: [u32], winners: [Winners]) {
+pub simd fn Received.add_winners(edit self, tiles: [u32], winners: [Mask]) {
   simd512.enable()
   for i, tile in tiles {
     winners.prefetch(i + 1024)

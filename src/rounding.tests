@@ -18,12 +18,12 @@ fn divided(supply: Parcels, weights: [Weight], rounds: Int = 1) -> List<Int> {
   var owed = List.filled(weights.size, 0.0), expected = List.filled(weights.size.round_up(lanes), 0)
   var ledger = Ledger(expected.size / lanes), received = List.filled(expected.size, 0)
   for _ in 0..rounds {
-    var shares = Shares {}, winners = List<Winners>()
+    var shares = Shares {}
     shares.divide(supply, catchment_for(weights), (_, tile, parcels) => {
       for k in 0..lanes { received[Int(tile) * lanes + k] += parcels[k] }
     }, tolerance: F64.infinity())
 
-    ledger.round(shares, edit winners)
+    winners = ledger.round(shares, shares.divisions[0]).winners
     for i in 0..shares.tiles.size * lanes { received[i] += (winners[i / lanes] >> (i % lanes)) & 1 }
     for grant in plain_rounding.apportion(supply, bids, edit owed) {
       expected[grant.group] += grant.parcels

@@ -4,6 +4,7 @@ import cpu/simd512
 import ./box_tree { Row, greater, lanes, lesser }
 import ./demand { Catchment, Counts }
 import ./places { Parcels }
+import ./tile_masks { Mask }
 
 // Pulls are scaled until they add up to this, and rounded up to whole *weights*, so none is lost.
 const weight_scale = 4_294_967_295.0
@@ -14,17 +15,18 @@ const usual_tolerance = 0.001
 // A remainder is stored less `bias`, as an i32 is the quickest to turn into a float.
 pub const bias = 2_147_483_648.0
 
-// A stored remainder of zero means that a group isn't bidding. So a bidder's remainder that really
-// is zero is listed separately, as is the rare one that needs more than 32 bits. `bidder` is a
-// position among the lanes of the pantry's tiles.
+// The rare remainder that needs more than 32 bits is stored as zero, and listed separately.
+// `bidder` is a position among the lanes of the pantry's tiles.
 pub data Exception { bidder: Size, remainder: F64 }
 
 // One pantry's part of a `Shares`. A group's share is its whole parcels plus its remainder over
-// `divisor`, and `leftover` is the part of the supply that's in the remainders.
+// `divisor`, and `leftover` is the part of the supply that's in the remainders. `bids` has the
+// groups with a pull, and `bidders` counts them.
 pub data Division {
   start: Size,
   end: Size,
   divisor: F64,
+  bids: List<Mask>,
   bidders: Size,
   leftover: Size,
   exceptions: List<Exception> = [],
@@ -68,11 +70,13 @@ pub fn Shares.divide(
   (start, scale) = (@tiles.size, weight_scale / catchment.pull)
   @remainders.grow_to(start + pulls.size, [0; lanes])
   edit remainders = @remainders[start..]
-  totals = store_remainders(pulls, scale, F64(supply), edit remainders)
+  var bids = List<Mask>.filled(pulls.size, 0)
+  totals = store_remainders(pulls, scale, F64(supply), edit bids, edit remainders)
   var division = Division {
     start,
     end: start,
     divisor: totals.weight,
+    bids,
     bidders: totals.bidders,
     leftover: 0,
   }
@@ -123,9 +127,7 @@ const two_to_the_52 = 4_503_599_627_370_496.0
 
 inline fn stored(remainder: F64) -> i32 { i32.wrap((remainder + (two_to_the_52 + bias)).bits()) }
 
-inline fn is_exception(weight: F64, remainder: F64) -> Bool {
-  (weight > 0.0) & ((remainder - bias).abs() >= bias)
-}
+inline fn is_exception(remainder: F64) -> Bool { remainder >= 2.0 * bias }
 
 // Totals the weights, and stores the remainders that they leave if nobody's share is as much as a
 // parcel. That's the usual case in a city.
@@ -133,15 +135,17 @@ simd fn store_remainders(
   pulls: [Row],
   scale: F64,
   supply: F64,
+  edit bids: [Mask],
   edit remainders: [Remainders],
 ) -> Totals {
-  require remainders.size >= pulls.size
+  require bids.size == pulls.size, remainders.size >= pulls.size
 
   simd512.enable()
   var sums = [0.0; lanes], heaviest = [0.0; lanes], bidders = 0
   for i, row in pulls {
     remainders.prefetch(i + 64)  // The core that rounds had these last.
-    bidders += masks.bitmask_x16(k => row[k] > 0.0).count_ones()
+    bids[i] = masks.bitmask_x16(k => row[k] > 0.0)
+    bidders += bids[i].count_ones()
     weights = weights_of(row, scale)
     var packed = [i32(0); lanes]
     for k in 0..lanes {
@@ -182,7 +186,7 @@ simd fn Division.split(
       rests[k] = wholes[k].mul_add(-divisor, row[k] * F64(supply))
     }
 
-    if is_too_large or masks.bitmask_x16(k => is_exception(row[k], rests[k])) != 0 {
+    if is_too_large or masks.bitmask_x16(k => is_exception(rests[k])) != 0 {
       give(i, @split_slowly(i, row, supply, edit remainders[i]))
       continue
     }
@@ -216,7 +220,7 @@ fn Division.split_slowly(
     parcels[k] = u32(due / divisor)
     remainder = F64(due % divisor)
     remainders[k] = stored(remainder)
-    if is_exception(weight, remainder) {
+    if is_exception(remainder) {
       @exceptions.push(Exception { bidder: i * lanes + k, remainder })
       remainders[k] = stored(0.0)
     }
@@ -248,9 +252,8 @@ simd fn Division.split_finely(
     for k in 0..lanes {
       share = row[k] * parcels_per_pull
       whole = share.floor()
-      rest = greater(((share - whole) * (2.0 * bias)).floor(), 1.0)
       parcels[k] = u32.wrap((whole + two_to_the_52).bits())
-      packed[k] = stored(if row[k] > 0.0 { rest } else { 0.0 })
+      packed[k] = stored(((share - whole) * (2.0 * bias)).floor())
       given[k] += whole
     }
 

@@ -156,12 +156,8 @@ fn divide_all(core: Size, demand: Demand, pantries: [Site]) {
     (batch.first, batch.end) = Work.claim_batch() else break
     batch.shares.clear()
     for pantry in pantries[batch.first..batch.end] {
-      demand.weigh(pantry.point(), edit catchment)
-      batch.shares.divide(
-        pantry.supply,
-        catchment,
-        (_, tile, parcels) => received.add(tile, parcels),
-      )
+      offer = batch.shares.offer(demand, pantry, edit catchment)
+      for row in offer.wholes { received.add(offer.tiles[row.at], row.parcels) }
     }
 
     send(rounder, batch)
@@ -222,16 +218,16 @@ pub simd fn GrantLister.list(edit self, demand: Demand, pantry: Site, outcome: O
   var winners = copy outcome.winners
   if outcome.has_wholes {
     @shares.clear()
-    demand.weigh(pantry.point(), edit @catchment)
-    @shares.divide(pantry.supply, @catchment, (i, tile, parcels) => {
-      won = replace(edit winners[i], 0)
-      for_each_lane(won | masks.bitmask_x16(k => parcels[k] != 0), k => {
+    offer = @shares.offer(demand, pantry, edit @catchment)
+    for row in offer.wholes {
+      won = replace(edit winners[row.at], 0)
+      for_each_lane(won | masks.bitmask_x16(k => row.parcels[k] != 0), k => {
         @grants.push(Grant {
-          group: u32(Int(tile) * lanes + k),
-          parcels: parcels[k] + ((won >> k) & 1),
+          group: u32(Int(offer.tiles[row.at]) * lanes + k),
+          parcels: row.parcels[k] + ((won >> k) & 1),
         })
       })
-    })
+    }
   } else {
     @catchment.tiles = demand.find_tiles(pantry.point())
   }

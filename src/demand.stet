@@ -9,6 +9,7 @@ import ./box_tree { BoxTree, Row, is_among, lanes }
 import ./globe { Latitude, Longitude, Point }
 import ./index_sort
 import ./places { Home, Parcels }
+import ./tile_masks { Mask }
 import ./travel { Mode, RangeSquared, Travel }
 import ./z_order
 
@@ -301,6 +302,19 @@ pub spec fn Demand.can_reach(self, group: Int, site: Point) -> Bool {
       site,
       @crowd(@mode_of(group / lanes)).range_squared,
     )
+}
+
+pub spec fn Demand.is_reachable(self, site: Point) -> Bool {
+  any group in 0..@tiles.size * lanes { @can_reach(group, site) }
+}
+
+// Whether each group in a set can reach the site. The set has a mask for each of `tiles`.
+pub spec fn Demand.all_can_reach(self, tiles: [u32], set: [Mask], site: Point) -> Bool {
+  set.size == tiles.size and every i, mask in set {
+    every k in 0..lanes {
+      if has_bit(mask, k) { @can_reach(tiles[i] * lanes + k, site) }
+    }
+  }
 }
 
 spec fn Tile.can_reach(self, k: Int, site: Point, range_squared: F64) -> Bool {

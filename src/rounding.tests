@@ -19,9 +19,9 @@ fn divided(supply: Parcels, weights: [Weight], rounds: Int = 1) -> List<Int> {
   var ledger = Ledger(expected.size / lanes), received = List.filled(expected.size, 0)
   for _ in 0..rounds {
     var shares = Shares {}
-    shares.divide(supply, catchment_for(weights), (_, tile, parcels) => {
-      for k in 0..lanes { received[Int(tile) * lanes + k] += parcels[k] }
-    }, tolerance: F64.infinity())
+    for row in shares.divide(supply, catchment_for(weights), tolerance: F64.infinity()).wholes {
+      for k in 0..lanes { received[row.at * lanes + k] += row.parcels[k] }
+    }
 
     winners = ledger.round(shares, shares.divisions[0]).winners
     for i in 0..shares.tiles.size * lanes { received[i] += (winners[i / lanes] >> (i % lanes)) & 1 }

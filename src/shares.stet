@@ -2,8 +2,8 @@
 import masks
 import cpu/simd512
 import ./box_tree { Row, greater, lanes, lesser }
-import ./demand { Catchment, Counts }
-import ./places { Parcels }
+import ./demand { Catchment, Counts, Demand }
+import ./places { Parcels, Site }
 import ./tile_masks { Mask }
 
 // Pulls are scaled until they add up to this, and rounded up to whole *weights*, so none is lost.
@@ -28,7 +28,7 @@ pub data Division {
   divisor: F64,
   bids: List<Mask>,
   bidders: Size,
-  leftover: Size,
+  leftover: Size = 0,
   exceptions: List<Exception> = [],
 }
 
@@ -58,51 +58,144 @@ pub fn Ratio.new(numerator: F64, divisor: F64) -> Ratio {
 
 pub inline fn Ratio.times(self, whole: F64) -> F64 { whole.mul_add(@high, whole * @low) }
 
-// Adds a pantry's remainders, and calls `give` with each tile's position, number and whole parcels.
+// The whole parcels of the groups in one tile. `at` is its place among the pantry's tiles.
+pub data Wholes { at: Size, parcels: Counts }
+
+// A pantry's allocation, but for who gets the `leftover` parcels.
+pub data Offer {
+  tiles: List<u32>,
+  bids: List<Mask>,
+  wholes: List<Wholes>,
+  leftover: Size,
+  is_reachable: Bool,
+}
+
+pub spec fn count_wholes(wholes: [Wholes]) -> Int { wholes.sum(row => row.parcels.sum()) }
+
+spec fn have_pull(wholes: [Wholes], pulls: [Row]) -> Bool {
+  every row in wholes {
+    row.at < pulls.size and every k in 0..lanes {
+      if row.parcels[k] > 0 { pulls[row.at][k] > 0.0 }
+    }
+  }
+}
+
+spec fn are_bids(bids: [Mask], pulls: [Row]) -> Bool {
+  bids.size == pulls.size and every i, row in pulls {
+    every k in 0..lanes { has_bit(bids[i], k) == (row[k] > 0.0) }
+  }
+}
+
+spec fn has_pull(pulls: [Row]) -> Bool {
+  any i in 0..pulls.size {
+    any k in 0..lanes { pulls[i][k] > 0.0 }
+  }
+}
+
+// Whether this offers all that's due from the pantry, and only to groups that can reach it.
+pub spec fn Offer.is_from(self, demand: Demand, pantry: Site) -> Bool {
+  @tiles == demand.find_tiles(pantry.point())
+    and @is_reachable == demand.is_reachable(pantry.point())
+    and count_wholes(@wholes) + @leftover == (if @is_reachable { pantry.supply } else { 0 })
+    and demand.all_can_reach(@tiles, @bids, pantry.point())
+    and every row in @wholes {
+      row.at < @tiles.size and every k in 0..lanes {
+        if row.parcels[k] > 0 { demand.can_reach(@tiles[row.at] * lanes + k, pantry.point()) }
+      }
+    }
+}
+
+// Weighs a pantry and adds its remainders. `catchment` is scratch space.
+pub fn Shares.offer(edit self, demand: Demand, pantry: Site, edit catchment: Catchment) -> Offer {
+  claim result.is_from(demand, pantry)
+
+  point = pantry.point()
+  demand.weigh(point, edit catchment)
+  spec pulls = catchment.pulls[..catchment.tiles.size]
+  prove if has_pull(pulls) { demand.is_reachable(point) }
+  prove every group in 0..demand.tiles.size * lanes {
+    if demand.can_reach(group, point) { has_pull(pulls) }
+  } by {
+    if catchment.tiles.find_where(tile => tile == group / lanes) is some(i) {
+      prove pulls[i][group % lanes] > 0.0
+    }
+  }
+
+  @divide(pantry.supply, catchment)
+}
+
 pub fn Shares.divide(
   edit self,
   supply: Parcels,
   catchment: Catchment,
-  give: fn(Int, u32, Counts),
   tolerance: F64 = usual_tolerance,
-) {
+) -> Offer {
+  require catchment.tiles.size <= catchment.pulls.size
+  spec in_use = catchment.pulls[..catchment.tiles.size]
+  claim result.tiles == catchment.tiles and result.is_reachable == has_pull(in_use)
+  claim count_wholes(result.wholes) + result.leftover
+    == if result.is_reachable { supply } else { 0 }
+  claim are_bids(result.bids, in_use) and have_pull(result.wholes, in_use)
+
   pulls = catchment.pulls[..catchment.tiles.size]
   (start, scale) = (@tiles.size, weight_scale / catchment.pull)
-  @remainders.grow_to(start + pulls.size, [0; lanes])
+  @tiles.extend(catchment.tiles)
+  @remainders.grow_to(@tiles.size, [0; lanes])
   edit remainders = @remainders[start..]
   var bids = List<Mask>.filled(pulls.size, 0)
   totals = store_remainders(pulls, scale, F64(supply), edit bids, edit remainders)
   var division = Division {
     start,
-    end: start,
+    end: @tiles.size,
     divisor: totals.weight,
     bids,
     bidders: totals.bidders,
-    leftover: 0,
   }
 
-  if totals.bidders > 0 and supply > 0 {
-    @tiles.extend(catchment.tiles)
-    (division.end, division.leftover) = (@tiles.size, supply)
-    if totals.most_error(supply) > tolerance {
-      division.split_finely(
-        pulls,
-        supply,
-        edit remainders,
-        (i, parcels) => give(i, catchment.tiles[i], parcels),
-      )
-    } else if F64(supply) * totals.heaviest >= min(totals.weight, 2.0 * bias) {
-      division.split(
-        pulls,
-        scale,
-        supply,
-        edit remainders,
-        (i, parcels) => give(i, catchment.tiles[i], parcels),
-      )
-    }
+  due = if totals.bidders > 0 { supply } else { 0 }
+  wholes: List<Wholes> = if due > 0 and totals.most_error(supply) > tolerance {
+    division.divisor = 2.0 * bias
+    split_finely(pulls, supply, edit remainders)
+  } else if due > 0 and F64(supply) * totals.heaviest >= min(totals.weight, 2.0 * bias) {
+    split(pulls, scale, supply, totals.weight, edit remainders, edit division.exceptions)
+  } else {
+    []
   }
 
+  leftover = Size(due - total_of(wholes))
+  division.leftover = leftover
   @divisions.push(division)
+  Offer { tiles: catchment.tiles, bids, wholes, leftover, is_reachable: totals.bidders > 0 }
+}
+
+simd fn total_of(wholes: [Wholes]) -> Int {
+  claim result == count_wholes(wholes)
+
+  simd512.enable()
+  var total = 0
+  for done, row in wholes {
+    invariant total == count_wholes(wholes[..done])
+
+    var in_row = 0
+    for k in 0..lanes { in_row += row.parcels[k] }
+    total += in_row
+  }
+
+  total
+}
+
+// Lists a tile's whole parcels, if it has any. A lane with no pull has none.
+inline fn list_wholes(edit wholes: List<Wholes>, pulls: [Row], at: Size, parcels: Counts) {
+  proved require have_pull(wholes, pulls)
+  claim have_pull(wholes, pulls)
+
+  row = pulls[at]
+  var kept = [u32(0); lanes]
+  for k in 0..lanes {
+    kept[k] = if row[k] > 0.0 { parcels[k] } else { 0 }
+  }
+
+  if masks.bitmask_x16(k => kept[k] != 0) != 0 { wholes.push(Wholes { at, parcels: kept }) }
 }
 
 data Totals { weight: F64, heaviest: F64, bidders: Size }
@@ -139,12 +232,17 @@ simd fn store_remainders(
   edit remainders: [Remainders],
 ) -> Totals {
   require bids.size == pulls.size, remainders.size >= pulls.size
+  claim are_bids(bids, pulls) and (result.bidders > 0) == has_pull(pulls)
 
   simd512.enable()
   var sums = [0.0; lanes], heaviest = [0.0; lanes], bidders = 0
   for i, row in pulls {
+    invariant are_bids(bids[..i], pulls[..i])
+    invariant bidders >= 0 and (bidders > 0) == has_pull(pulls[..i])
+
     remainders.prefetch(i + 64)  // The core that rounds had these last.
     bids[i] = masks.bitmask_x16(k => row[k] > 0.0)
+    prove (bids[i].count_ones() > 0) == any k in 0..lanes { row[k] > 0.0 }
     bidders += bids[i].count_ones()
     weights = weights_of(row, scale)
     var packed = [i32(0); lanes]
@@ -161,59 +259,62 @@ simd fn store_remainders(
 }
 
 // Splits the shares in proportion to the weights, with no rounding error.
-simd fn Division.split(
-  edit self,
+simd fn split(
   pulls: [Row],
   scale: F64,
   supply: Parcels,
+  divisor: F64,
   edit remainders: [Remainders],
-  give: fn(Int, Counts),
-) {
+  edit exceptions: List<Exception>,
+) -> List<Wholes> {
   require remainders.size >= pulls.size
+  claim have_pull(result, pulls)
 
   simd512.enable()
-  divisor = @divisor
   parcels_per_weight = Ratio(F64(supply), divisor)
 
   // Beyond this, an F64 can't tell a share that's just short of a whole number from that number.
   is_too_large = F64(supply) * divisor >= two_to_the_52
-  var given = [0.0; lanes]
+  var wholes = List<Wholes>()
   for i in 0..pulls.size {
+    invariant have_pull(wholes, pulls)
+
     row = weights_of(pulls[i], scale)
-    var wholes = [0.0; lanes], rests = [0.0; lanes]
+    var floors = [0.0; lanes], rests = [0.0; lanes]
     for k in 0..lanes {
-      wholes[k] = parcels_per_weight.times(row[k]).floor()
-      rests[k] = wholes[k].mul_add(-divisor, row[k] * F64(supply))
+      floors[k] = parcels_per_weight.times(row[k]).floor()
+      rests[k] = floors[k].mul_add(-divisor, row[k] * F64(supply))
     }
 
     if is_too_large or masks.bitmask_x16(k => is_exception(rests[k])) != 0 {
-      give(i, @split_slowly(i, row, supply, edit remainders[i]))
+      parcels =
+        split_slowly(i, row, supply, whole_number(divisor), edit remainders[i], edit exceptions)
+      list_wholes(edit wholes, pulls, i, parcels)
       continue
     }
 
     var parcels = [u32(0); lanes], packed = [i32(0); lanes]
     for k in 0..lanes {
-      parcels[k] = u32.wrap((wholes[k] + two_to_the_52).bits())
+      parcels[k] = u32.wrap((floors[k] + two_to_the_52).bits())
       packed[k] = stored(rests[k])
-      given[k] += wholes[k]
     }
 
     remainders[i] = packed
-    if masks.bitmask_x16(k => parcels[k] != 0) != 0 { give(i, parcels) }
+    list_wholes(edit wholes, pulls, i, parcels)
   }
 
-  @leftover -= whole_number(given.sum())
+  wholes
 }
 
 // Splits the shares of one tile in integers, which can handle any supply and any remainder.
-fn Division.split_slowly(
-  edit self,
+fn split_slowly(
   i: Size,
   weights: Row,
   supply: Parcels,
+  divisor: Int,
   edit remainders: Remainders,
+  edit exceptions: List<Exception>,
 ) -> Counts {
-  divisor = whole_number(@divisor)
   var parcels = [u32(0); lanes]
   for k, weight in weights {
     due = supply * whole_number(weight)
@@ -221,47 +322,42 @@ fn Division.split_slowly(
     remainder = F64(due % divisor)
     remainders[k] = stored(remainder)
     if is_exception(remainder) {
-      @exceptions.push(Exception { bidder: i * lanes + k, remainder })
+      exceptions.push(Exception { bidder: i * lanes + k, remainder })
       remainders[k] = stored(0.0)
     }
   }
 
-  @leftover -= parcels.sum()
   parcels
 }
 
 // This is more than the rounding error in a share, so together they never fall short of the supply.
 const slightly_over_one = 1.0 + 16.0 * F64.epsilon()
 
-// Splits the shares in proportion to the pulls, to within a hundred-thousandth of a parcel.
-simd fn Division.split_finely(
-  edit self,
-  pulls: [Row],
-  supply: Parcels,
-  edit remainders: [Remainders],
-  give: fn(Int, Counts),
-) {
+// Splits the shares in proportion to the pulls, to within a hundred-thousandth of a parcel. The
+// remainders are out of 2³².
+simd fn split_finely(pulls: [Row], supply: Parcels, edit remainders: [Remainders]) -> List<Wholes> {
   require remainders.size >= pulls.size
+  claim have_pull(result, pulls)
 
   simd512.enable()
-  @divisor = 2.0 * bias
   parcels_per_pull = F64(supply) / precise_total(pulls) * slightly_over_one
-  var given = [0.0; lanes]
+  var wholes = List<Wholes>()
   for i, row in pulls {
+    invariant have_pull(wholes, pulls)
+
     var parcels = [u32(0); lanes], packed = [i32(0); lanes]
     for k in 0..lanes {
       share = row[k] * parcels_per_pull
       whole = share.floor()
       parcels[k] = u32.wrap((whole + two_to_the_52).bits())
       packed[k] = stored(((share - whole) * (2.0 * bias)).floor())
-      given[k] += whole
     }
 
     remainders[i] = packed
-    if masks.bitmask_x16(k => parcels[k] != 0) != 0 { give(i, parcels) }
+    list_wholes(edit wholes, pulls, i, parcels)
   }
 
-  @leftover -= whole_number(given.sum())
+  wholes
 }
 
 // Keeps what each addition rounds off, so that the error doesn't grow with the number of pulls.

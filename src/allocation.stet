@@ -8,13 +8,14 @@ import cores
 import masks
 import parallel
 import queue
+import tasks
+import ./allotment { Allotment, Outcome }
 import ./box_tree { for_each_lane, lanes }
 import ./demand { Catchment, Demand }
 import ./places { Site }
-import ./received { Received, total_of }
-import ./rounding { Award, Ledger, zeros }
-import ./shares { Shares }
-import ./tile_masks { Mask }
+import ./received { Received }
+import ./rounding { Award, Ledger }
+import ./shares { Offer, Shares }
 
 // Rounding can't keep up with more.
 const dividers = 3
@@ -26,11 +27,6 @@ const batches_each = 3
 // Larger batches share the work more evenly, and smaller ones take less memory.
 const usual_batch_tiles = 5000
 
-// What's kept of a pantry's allocation. Whole parcels aren't, as they can be worked out again.
-pub data Outcome { is_reachable: Bool, has_wholes: Bool, winners: List<Mask> }
-
-pub data Allocation { received: Received, outcomes: List<Outcome> }
-
 // The pantries from `first` up to `end`, in lists that belong to the divider on core `owner`.
 data Batch {
   owner: Size,
@@ -41,12 +37,7 @@ data Batch {
 }
 
 // `bounds` has where each batch starts, and then where the last one ends.
-data Board {
-  bounds: List<Size>,
-  claimed: Size = 0,
-  parts: List<Received> = [],
-  outcomes: List<Outcome> = [],
-}
+data Board { bounds: List<Size>, claimed: Size = 0 }
 
 fn Board.claim_batch(edit self) -> (Size, Size)? {
   end = try @bounds.get(@claimed + 1)
@@ -54,11 +45,7 @@ fn Board.claim_batch(edit self) -> (Size, Size)? {
   (@bounds[@claimed - 1], end)
 }
 
-fn Board.post_part(edit self, take part: Received) { @parts.push(part) }
-fn Board.post_outcomes(edit self, take outcomes: List<Outcome>) { @outcomes = outcomes }
-fn Board.collect(edit self) -> (List<Received>, List<Outcome>) { (@parts.take(), @outcomes.take()) }
-
-locked port Work = Board { claim_batch, post_part, post_outcomes, collect }
+locked port Work = Board { claim_batch }
 
 // Each core has an inbox.
 port Inboxes {
@@ -92,22 +79,8 @@ pub fn allocate(
   pantries: [Site],
   keeps_winners: Bool,
   batch_tiles: Size = usual_batch_tiles,
-) -> Allocation {
-  tested claim result.outcomes.size == pantries.size
-  tested claim every i, outcome in result.outcomes {
-    if keeps_winners {
-      grants(demand, pantries[i], outcome).sum(grant => grant.parcels)
-        == if outcome.is_reachable { pantries[i].supply } else { 0 }
-    }
-  }
-
-  tested claim every i, outcome in result.outcomes {
-    if keeps_winners {
-      every grant in grants(demand, pantries[i], outcome) {
-        demand.can_reach(grant.group, pantries[i].point())
-      }
-    }
-  }
+) -> Allotment {
+  claim result.is_sound(demand, pantries) and result.has_all_of(pantries)
 
   inboxes = List.filled_by(dividers + 1, _ => Inbox {
     batches: queue.Queue<Batch>.new(dividers * batches_each),
@@ -115,17 +88,41 @@ pub fn allocate(
 
   with Work = Board { bounds: batch_bounds(demand, pantries, batch_tiles) },
       Inboxes = take inboxes {
-    cores.each(dividers + 1, core => {
-      if core == rounder {
-        round_all(demand, pantries, keeps_winners)
-      } else {
-        divide_all(core, demand, pantries)
-      }
-    })
+    jobs: List<Size> = [rounder, 1, 2, 3]
+    parts = if cores.count() >= jobs.size {
+      run_jobs(jobs, demand, pantries, keeps_winners)
+    } else {
+      // A map would leave some jobs waiting for a core, so the rounder shares one with a divider.
+      tasks.all(
+        () => run_jobs(jobs[1..], demand, pantries, keeps_winners),
+        () => round_all(demand, pantries.size),
+      ).0
+    }
 
-    (parts, outcomes) = Work.collect()
-    Allocation { received: total_of(parts), outcomes }
+    allotment.join(parts, demand, pantries)
   }
+}
+
+// Runs each job on a core of its own, and returns the dividers' parts of the allocation.
+fn run_jobs(
+  jobs: [Size],
+  demand: Demand,
+  pantries: [Site],
+  keeps_winners: Bool,
+) -> List<Allotment?> {
+  claim every found in result {
+    if found is some(part) { part.is_sound(demand, pantries) }
+  }
+
+  cores.map(jobs, core => run_job(core, demand, pantries, keeps_winners))
+}
+
+fn run_job(core: Size, demand: Demand, pantries: [Site], keeps_winners: Bool) -> Allotment? {
+  claim if result is some(part) { part.is_sound(demand, pantries) }
+
+  if core != rounder { return divide_all(core, demand, pantries, keeps_winners) }
+  round_all(demand, pantries.size)
+  none
 }
 
 fn batch_bounds(demand: Demand, pantries: [Site], batch_tiles: Size) -> List<Size> {
@@ -142,65 +139,71 @@ fn batch_bounds(demand: Demand, pantries: [Site], batch_tiles: Size) -> List<Siz
   starts + [pantries.size]
 }
 
-fn divide_all(core: Size, demand: Demand, pantries: [Site]) {
-  var received = Received { low_bits: zeros(demand.tiles.size, [u32(0); lanes]) }
-  var catchment = Catchment {}, away = 0
-  loop {
+// An offer that stays with its divider while the rounder awards its leftover parcels.
+data Pending { pantry: Size, offer: Offer }
+
+spec fn are_offers(pending: [Pending], demand: Demand, pantries: [Site]) -> Bool {
+  every one in pending {
+    one.pantry < pantries.size and one.offer.is_from(demand, pantries[one.pantry])
+  }
+}
+
+fn divide_all(core: Size, demand: Demand, pantries: [Site], keeps_winners: Bool) -> Allotment {
+  claim result.is_sound(demand, pantries)
+
+  var part = Allotment { received: Received(demand.tiles.size) }
+  var pending = Deque<Pending>(), catchment = Catchment {}, away = 0, has_more = true
+  while has_more or away > 0 {
+    invariant part.is_sound(demand, pantries) and are_offers(pending.items(), demand, pantries)
+
     var batch = Batch { owner: core }
-    if away == batches_each {
+    if away == batches_each or not has_more {
       batch = receive(core)
-      batch.add_winners(edit received)
       away -= 1
+      for award in take batch.awards.take() {
+        invariant part.is_sound(demand, pantries) and are_offers(pending.items(), demand, pantries)
+
+        Pending { pantry, offer } = pending.pop_front() else panic("each award is for an offer")
+        part.settle(demand, pantries, pantry, offer, award, keeps_winners)
+      }
     }
 
-    (batch.first, batch.end) = Work.claim_batch() else break
+    (batch.first, batch.end) = Work.claim_batch() else {
+      has_more = false
+      continue
+    }
+
     batch.shares.clear()
-    for pantry in pantries[batch.first..batch.end] {
-      offer = batch.shares.offer(demand, pantry, edit catchment)
-      for row in offer.wholes { received.add(offer.tiles[row.at], row.parcels) }
+    for pantry in batch.first..batch.end {
+      invariant are_offers(pending.items(), demand, pantries)
+
+      offer = batch.shares.offer(demand, pantries[pantry], edit catchment)
+      pending.push_back(Pending { pantry, offer })
     }
 
     send(rounder, batch)
     away += 1
   }
 
-  for _ in 0..away {
-    batch = receive(core)
-    batch.add_winners(edit received)
-  }
-
-  Work.post_part(received)
+  part
 }
 
-fn Batch.add_winners(self, edit received: Received) {
-  for i, division in @shares.divisions {
-    received.add_winners(@shares.tiles[division.start..division.end], @awards[i].winners)
-  }
-}
-
-fn round_all(demand: Demand, pantries: [Site], keeps_winners: Bool) {
-  var ledger = Ledger(demand.tiles.size), early = List<Batch>(), outcomes = List<Outcome>()
-  while outcomes.size < pantries.size {
-    next = early.find_where(batch => batch.first == outcomes.size) else {
+fn round_all(demand: Demand, pantries: Size) {
+  var ledger = Ledger(demand.tiles.size), early = List<Batch>(), done = 0
+  while done < pantries {
+    next = early.find_where(batch => batch.first == done) else {
       early.push(receive(rounder))
       continue
     }
 
     var batch = early.swap_remove(next)
-    batch.awards.clear()
-    for i, division in batch.shares.divisions {
+    for division in batch.shares.divisions {
       batch.awards.push(ledger.round(batch.shares, division))
-      outcomes.push(Outcome {
-        is_reachable: division.bidders > 0,
-        has_wholes: division.leftover < pantries[batch.first + i].supply,
-        winners: if keeps_winners { copy batch.awards[i].winners } else { [] },
-      })
     }
 
+    done = batch.end
     send(batch.owner, batch)
   }
-
-  Work.post_outcomes(outcomes)
 }
 
 pub data Grant { group: u32, parcels: u32 }
@@ -215,8 +218,8 @@ pub data GrantLister {
 // Sets `grants` to those of a pantry whose winners were kept, in no particular order.
 pub simd fn GrantLister.list(edit self, demand: Demand, pantry: Site, outcome: Outcome) {
   @grants.clear()
-  var winners = copy outcome.winners
-  if outcome.has_wholes {
+  var winners = copy outcome.winners else panic("the winners were kept")
+  if outcome.is_reachable and outcome.leftover < pantry.supply {
     @shares.clear()
     offer = @shares.offer(demand, pantry, edit @catchment)
     for row in offer.wholes {

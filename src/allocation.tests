@@ -95,3 +95,20 @@ test "the grants are fair, and the plain version's, over many blocks" (seed: u64
   expect_fair_grants(homes, region.pantries, region.limits)
   expect_plain_grants(homes, region.pantries, region.limits, 200)
 }
+
+test "a group receives its grants, whether or not they're kept" (seed: u64, batch_tiles: u8) {
+  region = plain.any_region(seed)
+  demand = Demand(region.homes.map(home => home.home()), region.limits)
+  var expected = List.filled(demand.tiles.size * lanes, 0)
+  for i, outcome in allocate(demand, region.pantries, keeps_winners: true).outcomes {
+    for grant in grants(demand, region.pantries[i], outcome) {
+      expected[grant.group] += grant.parcels
+    }
+  }
+
+  received = allocate(demand, region.pantries, false, batch_tiles).received
+  for group, parcels in expected {
+    low_bits = Int(received.low_bits[group / lanes][group % lanes])
+    expect low_bits + (received.carries.count(each => each == group) << 32) == parcels
+  }
+}

@@ -7,6 +7,7 @@ import masks
 import sorted
 import cpu/simd512
 import ./box_tree { Row, lanes }
+import ./received { zeros }
 import ./shares { Division, Ratio, Shares, bias }
 import ./tile_masks { Mask, add_position, count_positions, has_position, is_subset }
 
@@ -39,15 +40,6 @@ pub type Ledger {
 }
 
 const tiles_per_cutoff = 256
-
-// The system lends untouched zeros as one shared page, and adding to those interrupts every core.
-// Writing them first doesn't.
-pub fn zeros<T: Plain>(count: Size, zero: T) -> List<T> {
-  var list = List<T>()
-  list.reserve_exact(count)
-  for _ in 0..count { list.push(zero) }
-  list
-}
 
 pub fn Ledger.new(tiles: Size) -> Ledger {
   Ledger {

@@ -1,6 +1,7 @@
 // Everything that was given and found in one run, for the reports to show.
 import ./access { Access, Tally }
-import ./allocation { Allocation, Outcome }
+import ./allocation
+import ./allotment { Allotment, Outcome }
 import ./demand { Demand }
 import ./places { Home, Places, Site }
 import ./relief { Shortfalls }
@@ -26,7 +27,7 @@ pub fn Study.new(
   keeps_winners: Bool,
 ) -> Study {
   demand = Demand(neighborhoods.rows, limits)
-  Allocation { received, outcomes } = allocation.allocate(demand, pantries.rows, keeps_winners)
+  Allotment { received, outcomes } = allocation.allocate(demand, pantries.rows, keeps_winners)
   today = access.measure(neighborhoods.rows, demand, received)
   shortfalls = Shortfalls(demand, received)
   Study { neighborhoods, pantries, proposals, demand, outcomes, access: today, shortfalls }

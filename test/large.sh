@@ -25,6 +25,11 @@ places S 10000 600 supply > s.csv
 # A summary alone keeps no grants and skips most stops, but has to say the same.
 "$PROGRAM" n.csv p.csv --stops s.csv --top 200 | cmp - summary
 
+# With fewer than four cores the jobs are shared out in another way.
+for cores in 1 2 3 4 8; do
+  STET_CORES=$cores "$PROGRAM" n.csv p.csv --stops s.csv --top 200 | cmp - summary
+done
+
 for sheet in access allocations ranking; do tr -d '"' < "results/$sheet.csv" > "$sheet"; done
 
 awk -F, '

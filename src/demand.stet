@@ -8,7 +8,7 @@ import cpu/simd512
 import ./box_tree { BoxTree, Row, is_among, lanes }
 import ./globe { Latitude, Longitude, Point }
 import ./index_sort
-import ./places { Home, Parcels }
+import ./places { Home, Parcels, Site, anyone_can_reach }
 import ./tile_masks { Mask }
 import ./travel { Mode, RangeSquared, Travel }
 import ./z_order
@@ -32,7 +32,8 @@ pub type Demand {
   pub readonly drivers: Crowd,
 }
   claim @drivers.first_tile() <= @tiles.size and @walkers.first_tile() == 0
-  claim @walkers.end_group <= @drivers.first_tile() * lanes
+  claim @walkers.first_group <= @walkers.end_group <= @drivers.first_tile() * lanes
+  claim @drivers.first_group <= @drivers.end_group <= @tiles.size * lanes
   claim every group in 0..@tiles.size * lanes {
     if @tiles[group / lanes].need[group % lanes] > 0 { @walkers.has(group) or @drivers.has(group) }
   }
@@ -56,6 +57,10 @@ pub spec fn Demand.is_for(self, homes: [Home], limits: Travel) -> Bool {
 
 pub spec fn Demand.has_need(self, group: Int) -> Bool {
   0 <= group < @tiles.size * lanes and @tiles[group / lanes].need[group % lanes] > 0
+}
+
+pub spec fn Demand.is_in_crowd(self, group: Int, mode: Mode) -> Bool {
+  @has_need(group) and @mode_of(group / lanes) == mode
 }
 
 // Whether the group is the households of this neighborhood that travel in this way.
@@ -85,6 +90,46 @@ spec fn Tile.has_home(self, k: Int, homes: [Home], neighborhood: Int, mode: Mode
     and 0 <= neighborhood < homes.size
     and @need[k] == homes[neighborhood].need_of(mode)
     and identical(@point(k), homes[neighborhood].point())
+}
+
+pub proof fn reach_is_the_homes(demand: Demand, homes: [Home], limits: Travel, site: Site) {
+  require demand.is_for(homes, limits)
+  claim every group in 0..demand.tiles.size * lanes {
+    every i, home in homes {
+      every mode: Mode {
+        if demand.is_group_of(group, i, mode) {
+          demand.can_reach(group, site.point()) == home.can_reach(mode, site, limits)
+        }
+      }
+    }
+  }
+
+  claim demand.is_reachable(site.point()) == anyone_can_reach(homes, site, limits)
+
+  prove every group in 0..demand.tiles.size * lanes {
+    every i, home in homes {
+      every mode: Mode {
+        if demand.is_group_of(group, i, mode) {
+          demand.can_reach(group, site.point()) == home.can_reach(mode, site, limits)
+        }
+      }
+    }
+  }
+
+  prove every group in 0..demand.tiles.size * lanes {
+    if demand.can_reach(group, site.point()) {
+      demand.is_group_of(group, demand.neighborhoods[group], demand.mode_of(group / lanes))
+        and anyone_can_reach(homes, site, limits)
+    }
+  }
+
+  prove every home in homes {
+    if home.can_reach(:walk, site, limits) { demand.is_reachable(site.point()) }
+  }
+
+  prove every home in homes {
+    if home.can_reach(:drive, site, limits) { demand.is_reachable(site.point()) }
+  }
 }
 
 pub fn Demand.new(homes: [Home], limits: Travel) -> Demand {

@@ -2,7 +2,7 @@
 import csv
 import ./buffer { Buffer }
 import ./globe { Latitude, Longitude, Point }
-import ./travel { Mode }
+import ./travel { Mode, Travel }
 
 // Parcels a week. The limit keeps the exact arithmetic of dividing a supply within 64 bits.
 pub type Parcels = Int where 0 <= it <= 1_000_000_000, "must be from 0 to 1,000,000,000"
@@ -61,6 +61,17 @@ pub fn Home.need_of(self, mode: Mode) -> u32 {
   match mode {
     :walk => @walking
     :drive => @driving
+  }
+}
+
+// Whether some of these households have need, and the site is within their travel limit.
+pub spec fn Home.can_reach(self, mode: Mode, site: Site, limits: Travel) -> Bool {
+  @need_of(mode) > 0 and @point().chord_squared(site.point()) < limits.range_squared(mode)
+}
+
+pub spec fn anyone_can_reach(homes: [Home], site: Site, limits: Travel) -> Bool {
+  any home in homes {
+    home.can_reach(:walk, site, limits) or home.can_reach(:drive, site, limits)
   }
 }
 

@@ -18,6 +18,13 @@ pub spec fn Received.by(self, group: Int) -> Int {
   @low(group) + @carries.count(each => each == group) * (1 << 32)
 }
 
+// The same, with only the first `carries`.
+pub spec fn Received.up_to(self, carries: Int, group: Int) -> Int {
+  require 0 <= carries <= @carries.size
+
+  @low(group) + @carries[..carries].count(each => each == group) * (1 << 32)
+}
+
 pub spec fn Received.total(self) -> Int { range_list(0, @groups()).sum(group => @by(group)) }
 
 // The system lends untouched zeros as one shared page, and adding to those interrupts every core.

@@ -1,12 +1,15 @@
 // Everything that was given and found in one run, for the reports to show.
+part proofs/study
+
 import ./access { Access, Tally }
 import ./allocation
 import ./allotment { Allotment, Outcome }
-import ./demand { Demand }
-import ./places { Home, Places, Site }
+import ./box_tree { lanes }
+import ./demand { Demand, reach_is_the_homes }
+import ./places { Home, Places, Site, anyone_can_reach }
 import ./relief { Shortfalls }
 import ./stops { Score }
-import ./travel { Travel }
+import ./travel { Mode, Travel }
 
 pub data Study {
   neighborhoods: Places<Home>,
@@ -18,6 +21,29 @@ pub data Study {
   shortfalls: Shortfalls,
 }
 
+// The parcels that a pantry gives to the walkers or the drivers of a neighborhood.
+pub spec fn Study.given(self, pantry: Int, neighborhood: Int, mode: Mode) -> Int {
+  if @outcomes.get(pantry) is some(outcome) {
+    credited(outcome, @demand, neighborhood, mode)
+  } else {
+    0
+  }
+}
+
+spec fn credited(outcome: Outcome, demand: Demand, neighborhood: Int, mode: Mode) -> Int {
+  access.sum_for(
+    demand,
+    demand.tiles.size * lanes,
+    neighborhood,
+    mode,
+    group => outcome.credits.to(group),
+  )
+}
+
+spec fn due(homes: [Home], pantry: Site, limits: Travel) -> Int {
+  if anyone_can_reach(homes, pantry, limits) { pantry.supply } else { 0 }
+}
+
 // Without `keeps_winners`, it can't list what each pantry gave to whom.
 pub fn Study.new(
   take neighborhoods: Places<Home>,
@@ -26,11 +52,69 @@ pub fn Study.new(
   limits: Travel,
   keeps_winners: Bool,
 ) -> Study {
+  spec homes = (old neighborhoods).rows
+  spec sites = (old pantries).rows
+  claim result.outcomes.size == sites.size
+  claim identical(result.neighborhoods.rows, homes) and identical(result.pantries.rows, sites)
+
+  // Rule 1. A pantry gives out exactly its supply if anyone can reach it, and otherwise nothing.
+  claim every p, site in sites {
+    result.outcomes[p].is_reachable == anyone_can_reach(homes, site, limits)
+      and range_list(0, homes.size).sum(i => result.given(p, i, :walk) + result.given(p, i, :drive))
+        == due(homes, site, limits)
+  }
+
+  // Rule 2. It gives nothing to those who can't reach it, and takes nothing from anyone.
+  claim every p, site in sites {
+    every i, home in homes {
+      every mode: Mode {
+        result.given(p, i, mode) == 0
+          or result.given(p, i, mode) > 0 and home.can_reach(mode, site, limits)
+      }
+    }
+  }
+
+  // Those are the parcels that the reports count, for each neighborhood and in all.
+  claim every i in 0..homes.size {
+    every mode: Mode {
+      result.access.parcels(i, mode) == range_list(0, sites.size).sum(p => result.given(p, i, mode))
+    }
+  }
+
+  claim result.access.total.received == result.access.walked.sum() + result.access.driven.sum()
+  claim result.access.total.received == sites.sum(site => due(homes, site, limits))
+
   demand = Demand(neighborhoods.rows, limits)
-  Allotment { received, outcomes } = allocation.allocate(demand, pantries.rows, keeps_winners)
-  today = access.measure(neighborhoods.rows, demand, received)
-  shortfalls = Shortfalls(demand, received)
-  Study { neighborhoods, pantries, proposals, demand, outcomes, access: today, shortfalls }
+  all = allocation.allocate(demand, pantries.rows, keeps_winners)
+  proof only_need_receives(all, demand, sites)
+  today = access.measure(neighborhoods.rows, demand, all.received)
+  shortfalls = Shortfalls(demand, all.received)
+  prove every p, site in sites {
+    is_fair_to_homes(all.outcomes[p], demand, homes, site, limits)
+  } by {
+    outcome_by_homes(all.outcomes[p], demand, homes, site, limits)
+  }
+
+  prove every i in 0..homes.size {
+    every mode: Mode {
+      today.parcels(i, mode)
+        == range_list(0, sites.size).sum(p => credited(all.outcomes[p], demand, i, mode))
+    }
+  } by {
+    receipts_by_pantry(all, demand, sites, i, mode)
+  }
+
+  proof total_by_pantry(all, demand, homes, sites, limits)
+
+  Study {
+    neighborhoods,
+    pantries,
+    proposals,
+    demand,
+    outcomes: take all.outcomes,
+    access: today,
+    shortfalls,
+  }
 }
 
 pub fn Study.rank_stops(self) -> List<Score> { stops.rank(@demand, @shortfalls, @proposals.rows) }

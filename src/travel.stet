@@ -1,5 +1,5 @@
 // How far people go for food, and how a pantry's appeal fades with the length of the trip.
-import ./box_tree { greater }
+import ./box_tree { greater, lesser }
 import ./globe
 
 pub type Mode = walk | drive
@@ -13,8 +13,10 @@ pub data Limit { minutes: Minutes, km_per_hour: Speed }
 // `detour` is the length of a trip by street, divided by its length as the crow flies.
 pub data Travel { walk: Limit, drive: Limit, detour: Detour }
 
-// The limits above allow about 5e7 at most. Proofs about floats need some bound.
-pub type RangeSquared = F64 where it <= 1e20
+// The limits above allow about 2e7 at most, but proofs about floats need a bound that they can see.
+const most_range_squared = 1e20
+
+pub type RangeSquared = F64 where it <= most_range_squared
 
 // The squared chord of a trip that takes exactly the limit.
 pub fn Travel.range_squared(self, mode: Mode) -> RangeSquared {
@@ -24,7 +26,7 @@ pub fn Travel.range_squared(self, mode: Mode) -> RangeSquared {
   }
 
   chord = globe.chord_for(limit.minutes / 60.0 * limit.km_per_hour / @detour)
-  chord * chord
+  lesser(chord * chord, most_range_squared)
 }
 
 // No trip in range weighs less than 1e-32, but it takes this floor to prove that none weighs 0.

@@ -1,4 +1,4 @@
-import ./fixtures { demand_of, study_of }
+import ./fixtures { demand_of, grants, study_of }
 import ./places { Neighborhood, Site }
 import ./plain { home_at, site_at }
 import ./allocation
@@ -33,7 +33,7 @@ test "each pantry gives out its supply, fairly, to those within their limit" (se
   outcomes = allocation.allocate(demand, region.pantries, keeps_winners: true).outcomes
   for i, site in region.pantries {
     var given = List.filled(region.homes.size * 2, 0)
-    for grant in allocation.grants(demand, site, outcomes[i]) {
+    for grant in grants(demand, site, outcomes[i]) {
       group = demand.group(grant.group)
       expect plain.trip(region.homes[group.neighborhood], group.mode, site, region.limits) < 1.0
       given[plain.slot(group.neighborhood, group.mode)] += grant.parcels
@@ -53,7 +53,7 @@ test "a neighborhood's tally is the sum of its grants" (seed: u64) {
   tallies = List.filled_by(region.homes.size, i => study.tally(i))
   var given = List.filled(region.homes.size * 2, 0.0)
   for i, pantry in region.pantries {
-    for grant in allocation.grants(study.demand, pantry, study.outcomes[i]) {
+    for grant in grants(study.demand, pantry, study.outcomes[i]) {
       group = study.demand.group(grant.group)
       given[plain.slot(group.neighborhood, group.mode)] += F64(grant.parcels)
     }

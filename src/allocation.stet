@@ -5,12 +5,10 @@
 // and counts its parcels when it comes back. A parallel loop would move these jobs from core to
 // core, away from what's in their caches.
 import cores
-import masks
 import parallel
 import queue
 import tasks
-import ./allotment { Allotment, Outcome }
-import ./box_tree { for_each_lane, lanes }
+import ./allotment { Allotment }
 import ./demand { Catchment, Demand }
 import ./places { Site }
 import ./received { Received }
@@ -204,54 +202,4 @@ fn round_all(demand: Demand, pantries: Size) {
     done = batch.end
     send(batch.owner, batch)
   }
-}
-
-pub data Grant { group: u32, parcels: u32 }
-
-// Lists one pantry's grants after another, in the same memory.
-pub data GrantLister {
-  catchment: Catchment = Catchment {},
-  shares: Shares = Shares {},
-  grants: List<Grant> = [],
-}
-
-// Sets `grants` to those of a pantry whose winners were kept, in no particular order.
-pub simd fn GrantLister.list(edit self, demand: Demand, pantry: Site, outcome: Outcome) {
-  @grants.clear()
-  var winners = copy outcome.winners else panic("the winners were kept")
-  if outcome.is_reachable and outcome.leftover < pantry.supply {
-    @shares.clear()
-    offer = @shares.offer(demand, pantry, edit @catchment)
-    for row in offer.wholes {
-      won = replace(edit winners[row.at], 0)
-      for_each_lane(won | masks.bitmask_x16(k => row.parcels[k] != 0), k => {
-        @grants.push(Grant {
-          group: u32(Int(offer.tiles[row.at]) * lanes + k),
-          parcels: row.parcels[k] + ((won >> k) & 1),
-        })
-      })
-    }
-  } else {
-    @catchment.tiles = demand.find_tiles(pantry.point())
-  }
-
-  // Most tiles have only a winner or two, so it's quicker to go through four at a time.
-  winners.grow_to(winners.size.round_up(4), 0)
-  tiles = @catchment.tiles[..]
-  for first in 0..winners.size by 4 {
-    var won = u64(0)
-    for i in 0..4 { won |= u64(winners[first + i]) << (i * lanes) }
-    for_each_lane(won, k => {
-      @grants.push(Grant {
-        group: u32(Int(tiles[first + k / lanes]) * lanes + k % lanes),
-        parcels: 1,
-      })
-    })
-  }
-}
-
-pub fn grants(demand: Demand, pantry: Site, outcome: Outcome) -> List<Grant> {
-  var lister = GrantLister {}
-  lister.list(demand, pantry, outcome)
-  lister.grants
 }

@@ -1,4 +1,6 @@
 import random
+import ./box_tree { lanes }
+import ./fixtures { grants }
 import ./places
 import ./plain
 import ./plain_rounding

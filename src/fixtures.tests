@@ -1,5 +1,7 @@
 // Builds the program's values from the plain version's lists of places.
+import ./allotment { Outcome }
 import ./demand { Demand }
+import ./granting { Grant, GrantLister }
 import ./places { Home, Neighborhood, Places, Site }
 import ./study { Study }
 import ./travel { Travel }
@@ -18,4 +20,10 @@ pub fn study_of(homes: [Neighborhood], pantries: [Site], stops: [Site], limits: 
   var places = Places<Home>()
   for home in homes { places.push(home.name, home.home()) }
   Study(places, named(pantries), named(stops), limits, keeps_winners: true)
+}
+
+pub fn grants(demand: Demand, pantry: Site, outcome: Outcome) -> List<Grant> {
+  var lister = GrantLister {}
+  lister.list(demand, pantry, outcome)
+  lister.grants
 }

@@ -1,8 +1,8 @@
 // The plain version of the allocation, which the program has to match to the last parcel. It takes
 // one group at a time, skips none, and divides weights in integers.
 import sorted
-import ./allocation { Grant }
 import ./demand { Group }
+import ./granting { Grant }
 import ./places { Home, Parcels, Site }
 import ./plain
 import ./travel { Mode, Travel }

@@ -69,7 +69,7 @@ pub simd fn Received.add_winners(edit self, tiles: [u32], winners: [Mask]) {
   }
 }
 
-inline fn one_each(won: Mask) -> Counts {
+pub inline fn one_each(won: Mask) -> Counts {
   claim every k in 0..lanes { result[k] == Int(has_bit(won, k)) }
   claim result.sum() == won.count_ones()
 

@@ -5,9 +5,9 @@
 import csv
 import parallel
 import sorted/numbers
-import ./allocation { GrantLister }
 import ./box_tree { lanes }
 import ./buffer { Buffer }
+import ./granting { GrantLister }
 import ./places { Home, Places }
 import ./stops { Score }
 import ./study { Study }

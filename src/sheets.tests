@@ -1,4 +1,5 @@
 import random
+import ./fixtures
 import ./places { Site }
 import ./plain
 
@@ -28,7 +29,7 @@ fn plain_allocations(study: Study) -> Text {
   var writer = csv.Writer.for_people(',', line_ending: :lf)
   writer.write_row(["pantry", "neighborhood", "travel", "parcels"])
   for i, pantry in study.pantries.rows {
-    grants = allocation.grants(study.demand, pantry, study.outcomes[i])
+    grants = fixtures.grants(study.demand, pantry, study.outcomes[i])
     for grant in grants.sorted_by(one => (study.demand.group(one.group).neighborhood, one.group)) {
       group = study.demand.group(grant.group)
       writer.write_cell(study.pantries.name(i))

@@ -11,15 +11,17 @@ import ./relief { Shortfalls }
 import ./stops { Score }
 import ./travel { Mode, Travel }
 
-pub data Study {
-  neighborhoods: Places<Home>,
-  pantries: Places<Site>,
-  proposals: Places<Site>,
-  demand: Demand,
-  outcomes: List<Outcome>,  // by pantry
-  access: Access,
-  shortfalls: Shortfalls,
+pub type Study {
+  pub readonly neighborhoods: Places<Home>,
+  pub readonly pantries: Places<Site>,
+  pub readonly proposals: Places<Site>,
+  pub readonly demand: Demand,
+  pub readonly outcomes: List<Outcome>,  // by pantry
+  pub readonly access: Access,
+  pub readonly shortfalls: Shortfalls,
 }
+  claim @outcomes.size == @pantries.rows.size
+  claim every p, outcome in @outcomes { outcome.keeps_rules(@demand, @pantries.rows[p]) }
 
 // The parcels that a pantry gives to the walkers or the drivers of a neighborhood.
 pub spec fn Study.given(self, pantry: Int, neighborhood: Int, mode: Mode) -> Int {
@@ -54,7 +56,6 @@ pub fn Study.new(
 ) -> Study {
   spec homes = (old neighborhoods).rows
   spec sites = (old pantries).rows
-  claim result.outcomes.size == sites.size
   claim identical(result.neighborhoods.rows, homes) and identical(result.pantries.rows, sites)
 
   // Rule 1. A pantry gives out exactly its supply if anyone can reach it, and otherwise nothing.

@@ -20,10 +20,14 @@ data BlockTotals {
 
 pub type Shortfalls {
   pub readonly unmet: List<[i32; lanes]>,  // by tile
-  blocks: List<List<BlockTotals>>,         // by mode, and then by district of that crowd's tree
+  pub readonly total: Size,
+  blocks: List<List<BlockTotals>>,  // by mode, and then by district of that crowd's tree
 }
 
-pub fn Shortfalls.new(demand: Demand, received: Received) -> Shortfalls {
+// `total` is all of the unmet need.
+pub fn Shortfalls.new(demand: Demand, received: Received, total: Size) -> Shortfalls {
+  claim result.total == total
+
   var unmet = parallel.filled_by(demand.tiles.size, tile => {
     var short = demand.tiles[tile].need
     for k in 0..lanes {
@@ -35,7 +39,7 @@ pub fn Shortfalls.new(demand: Demand, received: Received) -> Shortfalls {
 
   for group in received.carries { unmet[group / lanes][group % lanes] = 0 }
   blocks = Mode.all.map(mode => total_blocks(demand, unmet, mode))
-  Shortfalls { unmet, blocks }
+  Shortfalls { unmet, total, blocks }
 }
 
 fn total_blocks(demand: Demand, unmet: [[i32; lanes]], mode: Mode) -> List<BlockTotals> {

@@ -35,6 +35,12 @@ fn expect_plain_scores(region: plain.Region) {
     expect (F64(score.removed.units) / 10.0).is_near(removed, 0.05 + 1e-4 * F64(stop.supply))
     expect (F64(score.severity_percent.units) / 1000.0).is_near(severity, 0.0006)
     expect 0 <= score.removed.units <= 10 * min(stop.supply, today.access.total.unmet)
+
+    // The caps on a score only ever trim rounding error.
+    var catchment = Catchment {}
+    uncapped = today.shortfalls.relief(today.demand, stop, edit catchment)
+    expect uncapped.removed <= min(F64(stop.supply), unmet.sum()) * (1.0 + 1e-12)
+    expect uncapped.severity <= 1.0 + 1e-12
   }
 }
 
@@ -66,7 +72,8 @@ fn expect_best_under_ceilings(region: plain.Region, count: Size) {
   (shortfalls, scores) = (today.shortfalls, today.rank_stops())
   expect best(today.demand, shortfalls, proposals, count) == scores.first_items(count)
   for score in scores {
-    ceiling = Score(score.stop, shortfalls.ceiling(today.demand, proposals[score.stop]))
+    site = proposals[score.stop]
+    ceiling = Score(score.stop, site, shortfalls, shortfalls.ceiling(today.demand, site))
     expect score.removed <= ceiling.removed and score.severity_percent <= ceiling.severity_percent
   }
 }

@@ -22,6 +22,7 @@ pub type Study {
 }
   claim @outcomes.size == @pantries.rows.size
   claim every p, outcome in @outcomes { outcome.keeps_rules(@demand, @pantries.rows[p]) }
+  claim @shortfalls.total == @access.total.unmet
 
 // The parcels that a pantry gives to the walkers or the drivers of a neighborhood.
 pub spec fn Study.given(self, pantry: Int, neighborhood: Int, mode: Mode) -> Int {
@@ -89,7 +90,7 @@ pub fn Study.new(
   all = allocation.allocate(demand, pantries.rows, keeps_winners)
   proof only_need_receives(all, demand, sites)
   today = access.measure(neighborhoods.rows, demand, all.received)
-  shortfalls = Shortfalls(demand, all.received)
+  shortfalls = Shortfalls(demand, all.received, today.total.unmet)
   prove every p, site in sites {
     is_fair_to_homes(all.outcomes[p], demand, homes, site, limits)
   } by {

@@ -446,6 +446,22 @@ pub spec fn Demand.are_pulls(self, site: Point, tile: Int, pulls: Row) -> Bool {
   every k in 0..lanes { (pulls[k] > 0.0) == @can_reach(tile * lanes + k, site) }
 }
 
+// One over the walkers' squared range and the drivers', so that the hot loops don't divide.
+pub inline fn Demand.inverse_ranges(self) -> (F64, F64) {
+  (1.0 / @walkers.range_squared, 1.0 / @drivers.range_squared)
+}
+
+pub inline fn Demand.pulls_in(self, tile: Size, site: Point, inverses: (F64, F64)) -> Row {
+  claim @are_pulls(site, tile, result)
+
+  mode = @mode_of(tile)
+  @tiles[tile].pulls(
+    site,
+    @crowd(mode).range_squared,
+    if mode is :walk { inverses.0 } else { inverses.1 },
+  )
+}
+
 pub simd fn Demand.weigh(self, site: Point, edit catchment: Catchment) {
   claim @is_catchment(site, catchment)
 
@@ -453,14 +469,12 @@ pub simd fn Demand.weigh(self, site: Point, edit catchment: Catchment) {
   tiles = @find_tiles(site)
   catchment.pulls.grow_to(tiles.size, [0.0; lanes])
   edit rows = catchment.pulls[..]
-  on_foot = (@walkers.range_squared, 1.0 / @walkers.range_squared)
-  by_car = (@drivers.range_squared, 1.0 / @drivers.range_squared)
+  inverses = @inverse_ranges()
   var totals = [0.0; lanes]
   for i, tile in tiles {
     invariant every j in 0..i { @are_pulls(site, tiles[j], rows[j]) }
 
-    (range_squared, inverse) = if @mode_of(tile) is :walk { on_foot } else { by_car }
-    pulls = @tiles[tile].pulls(site, range_squared, inverse)
+    pulls = @pulls_in(tile, site, inverses)
     rows[i] = pulls
     for k in 0..lanes { totals[k] += pulls[k] }
   }

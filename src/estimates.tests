@@ -1,4 +1,3 @@
-import ./demand { Catchment }
 import ./fixtures { study_of }
 import ./places { Neighborhood }
 import ./plain { home_at, site_at }
@@ -8,10 +7,9 @@ fn count_estimates(region: plain.Region) -> Size {
   today = study_of(region.homes, region.pantries, [], region.limits)
   shortfalls = today.shortfalls
   estimates = estimate(today.demand, shortfalls, region.stops)
-  var catchment = Catchment {}
   for i, stop in region.stops {
     found = estimates[i] else continue
-    exact = shortfalls.relief(today.demand, stop, edit catchment)
+    exact = shortfalls.relief(today.demand, stop)
     expect found.low.removed <= exact.removed <= found.high.removed
     expect found.low.severity <= exact.severity <= found.high.severity
   }

@@ -143,7 +143,7 @@ fn best_stops(study: Study, ranking: [Score], view: Projection) -> List<Html> {
   for i, score in reverse ranking.first_items(stops_shown) {
     stop = study.proposals.rows[score.stop]
     at = view.pixel(stop.latitude, stop.longitude)
-    title = tooltip(study.proposals.name(score.stop), "rank {i + 1}, removes {score.removed}")
+    title = tooltip(study.proposals.name(score.stop), "rank {i + 1}, removes {score.merit.removed}")
     markers.push(diamond(at, i + 1, title))
   }
 

@@ -3,7 +3,7 @@ import parallel
 import cpu/simd512
 import ./received { Received }
 import ./box_tree { Row, lanes, lesser }
-import ./demand { Catchment, Demand }
+import ./demand { Demand }
 import ./places { Site }
 import ./travel { Mode }
 
@@ -66,28 +66,33 @@ fn total_blocks(demand: Demand, unmet: [[i32; lanes]], mode: Mode) -> List<Block
 }
 
 // A new site changes nobody's share of the other sites, so only its own supply is divided here.
-// `catchment` is scratch space.
-pub simd fn Shortfalls.relief(
-  self,
-  demand: Demand,
-  site: Site,
-  edit catchment: Catchment,
-) -> Relief {
+pub simd fn Shortfalls.relief(self, demand: Demand, site: Site) -> Relief {
   simd512.enable()
-  demand.weigh(site.point(), edit catchment)
-  if catchment.pull == 0.0 { return Relief {} }
-
-  parcels_per_pull = F64(site.supply) / catchment.pull
-  var removed = [0.0; lanes], severity = [0.0; lanes]
-  for i, tile in catchment.tiles {
-    (pulls, need, unmet) = (catchment.pulls[i], demand.tiles[tile].need, @unmet[tile])
+  (point, inverses) = (site.point(), demand.inverse_ranges())
+  tiles = demand.find_tiles(point)
+  var totals = [0.0; lanes], severity = [0.0; lanes]
+  for tile in tiles {
+    pulls = demand.pulls_in(tile, point, inverses)
+    (need, unmet) = (demand.tiles[tile].need, @unmet[tile])
     for k in 0..lanes {
-      removed[k] += lesser(pulls[k] * parcels_per_pull, F64(unmet[k]))
+      totals[k] += pulls[k]
       severity[k] += pulls[k] * (F64(unmet[k]) / F64(max(need[k], 1)))
     }
   }
 
-  Relief { removed: removed.sum(), severity: severity.sum() / catchment.pull }
+  pull = totals.sum()
+  if pull == 0.0 { return Relief {} }
+
+  parcels_per_pull = F64(site.supply) / pull
+  var removed = [0.0; lanes]
+  for tile in tiles {
+    (pulls, unmet) = (demand.pulls_in(tile, point, inverses), @unmet[tile])
+    for k in 0..lanes {
+      removed[k] += lesser(pulls[k] * parcels_per_pull, F64(unmet[k]))
+    }
+  }
+
+  Relief { removed: removed.sum(), severity: severity.sum() / pull }
 }
 
 // This is far more than the rounding error of any sum here.

@@ -175,8 +175,8 @@ pub fn ranking(study: Study, scores: [Score], first: Size, end: Size) -> List<u8
         "{stop.latitude}",
         "{stop.longitude}",
         "{stop.supply}",
-        "{score.removed}",
-        "{score.severity_percent}",
+        "{score.merit.removed}",
+        "{score.merit.severity_percent}",
       ])
     }
   )

@@ -5,7 +5,7 @@ import ./plain_rounding
 
 fn ranking(homes: [Neighborhood], pantries: [Site], stops: [Site]) -> Text {
   scores = study_of(homes, pantries, stops, plain.usual_travel).rank_stops()
-  scores.map(score => "{score.stop}: {score.removed}").join(", ")
+  scores.map(score => "{score.stop}: {score.merit.removed}").join(", ")
 }
 
 test "parcels count only where they're needed" {
@@ -32,13 +32,12 @@ fn expect_plain_scores(region: plain.Region) {
   for score in today.rank_stops() {
     stop = region.stops[score.stop]
     (removed, severity) = plain.relief(region, unmet, stop)
-    expect (F64(score.removed.units) / 10.0).is_near(removed, 0.05 + 1e-4 * F64(stop.supply))
-    expect (F64(score.severity_percent.units) / 1000.0).is_near(severity, 0.0006)
-    expect 0 <= score.removed.units <= 10 * min(stop.supply, today.access.total.unmet)
+    expect (F64(score.merit.removed.units) / 10.0).is_near(removed, 0.05 + 1e-4 * F64(stop.supply))
+    expect (F64(score.merit.severity_percent.units) / 1000.0).is_near(severity, 0.0006)
+    expect 0 <= score.merit.removed.units <= 10 * min(stop.supply, today.access.total.unmet)
 
     // The caps on a score only ever trim rounding error.
-    var catchment = Catchment {}
-    uncapped = today.shortfalls.relief(today.demand, stop, edit catchment)
+    uncapped = today.shortfalls.relief(today.demand, stop)
     expect uncapped.removed <= min(F64(stop.supply), unmet.sum()) * (1.0 + 1e-12)
     expect uncapped.severity <= 1.0 + 1e-12
   }
@@ -62,7 +61,7 @@ test "opening a stop as a pantry removes what its score says, give or take round
     removed = today.access.total.unmet - opened.access.total.unmet
     rounding = F64(plain.shares(region.homes, stop, region.limits).count(share => share > 0.0))
       + 1e-6 * F64(stop.supply)
-    expect (F64(score.removed.units) / 10.0).is_near(F64(removed), rounding)
+    expect (F64(score.merit.removed.units) / 10.0).is_near(F64(removed), rounding)
   }
 }
 
@@ -72,9 +71,10 @@ fn expect_best_under_ceilings(region: plain.Region, count: Size) {
   (shortfalls, scores) = (today.shortfalls, today.rank_stops())
   expect best(today.demand, shortfalls, proposals, count) == scores.first_items(count)
   for score in scores {
-    site = proposals[score.stop]
-    ceiling = Score(score.stop, site, shortfalls, shortfalls.ceiling(today.demand, site))
-    expect score.removed <= ceiling.removed and score.severity_percent <= ceiling.severity_percent
+    expect score.merit == merits.exact(today.demand, shortfalls, proposals[score.stop])
+    ceiling = merits.ceiling(today.demand, shortfalls, proposals[score.stop])
+    expect score.merit.removed <= ceiling.removed
+      and score.merit.severity_percent <= ceiling.severity_percent
   }
 }
 

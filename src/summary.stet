@@ -76,8 +76,8 @@ fn best_stops(study: Study, ranking: [Score], top: Size) -> Text {
     [
       "{i + 1}. {study.proposals.name(score.stop)}",
       stop.supply.with_commas(),
-      score.removed.text().with_commas(),
-      "{score.severity_percent}%",
+      score.merit.removed.text().with_commas(),
+      "{score.merit.severity_percent}%",
     ]
   })
 }

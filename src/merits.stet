@@ -64,14 +64,23 @@ fn estimated(demand: Demand, shortfalls: Shortfalls, sites: [Site]) -> List<Meri
   })
 }
 
+// To a proof, these are none if the call would panic.
+fn known_exact(demand: Demand, shortfalls: Shortfalls, site: Site) -> Merit? {
+  exact(demand, shortfalls, site)
+}
+
+pub fn known_ceiling(demand: Demand, shortfalls: Shortfalls, site: Site) -> Merit? {
+  ceiling(demand, shortfalls, site)
+}
+
 // The proofs suppose these two things, which rest on the sizes of rounding errors and are only
 // tested: an estimate that settles a merit gives the exact one, and no site beats its ceiling.
 pub spec fn estimates_hold(demand: Demand, shortfalls: Shortfalls) -> Bool {
   every sites: List<Site> {
     if sites.size <= estimates.most_stops {
       every i, site in sites {
-        if estimated(demand, shortfalls, sites)[i] is some(merit) {
-          merit == exact(demand, shortfalls, site)
+        if estimated(demand, shortfalls, sites).get(i) is some(some(merit)) {
+          known_exact(demand, shortfalls, site) == merit
         }
       }
     }
@@ -80,13 +89,16 @@ pub spec fn estimates_hold(demand: Demand, shortfalls: Shortfalls) -> Bool {
 
 pub spec fn ceilings_hold(demand: Demand, shortfalls: Shortfalls, sites: [Site]) -> Bool {
   every site in sites {
-    not exact(demand, shortfalls, site).beats(ceiling(demand, shortfalls, site))
+    if known_exact(demand, shortfalls, site) is some(merit)
+        and known_ceiling(demand, shortfalls, site) is some(most) {
+      not merit.beats(most)
+    }
   }
 }
 
 pub spec fn Merit.is_of(self, site: Site, demand: Demand, shortfalls: Shortfalls) -> Bool {
   @is_possible(site, shortfalls)
-    and (not estimates_hold(demand, shortfalls) or self == exact(demand, shortfalls, site))
+    and (not estimates_hold(demand, shortfalls) or known_exact(demand, shortfalls, site) == self)
 }
 
 // Each site's merit, worked out on all cores in batches of neighbors.

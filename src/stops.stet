@@ -1,7 +1,9 @@
 // Ranks proposed mobile stops, each as the only addition to today's pantries.
+part proofs/stops
+
 import parallel
 import ./demand { Catchment, Demand }
-import ./merits { Merit }
+import ./merits { Merit, ceilings_hold, estimates_hold }
 import ./places { Site }
 import ./relief { Shortfalls }
 
@@ -29,14 +31,22 @@ spec fn are_scores(scores: [Score], demand: Demand, shortfalls: Shortfalls, stop
   }
 }
 
+spec fn has_stop(scores: [Score], stop: Int) -> Bool {
+  any score in scores { score.stop == stop }
+}
+
+// Whether these are the scores of all the stops, in order.
+spec fn is_ranking(scores: [Score], demand: Demand, shortfalls: Shortfalls, stops: [Site]) -> Bool {
+  is_in_order(scores)
+    and are_scores(scores, demand, shortfalls, stops)
+    and scores.size == stops.size
+    and every stop in 0..stops.size { has_stop(scores, stop) }
+}
+
 // Every stop, best first.
 pub fn rank(demand: Demand, shortfalls: Shortfalls, stops: [Site]) -> List<Score> {
   claim every i in 1..result.size { result[i - 1].merit.removed >= result[i].merit.removed }
-  claim is_in_order(result) and are_scores(result, demand, shortfalls, stops)
-  claim result.size == stops.size
-  claim every stop in 0..stops.size {
-    any score in result { score.stop == stop }
-  }
+  claim is_ranking(result, demand, shortfalls, stops)
 
   found = merits.of_all(demand, shortfalls, stops)
   var scores = List.filled_by(stops.size, stop => Score { stop, merit: found[stop] })
@@ -53,28 +63,141 @@ fn put_in_order(edit scores: [Score]) {
 
 // The start of the ranking. It scores the most promising stops until no other could beat them.
 pub fn best(demand: Demand, shortfalls: Shortfalls, stops: [Site], count: Size) -> List<Score> {
+  claim is_in_order(result) and are_scores(result, demand, shortfalls, stops)
+  claim result.size == min(count, stops.size)
+  claim every all: List<Score> {
+    if is_ranking(all, demand, shortfalls, stops) and bounds_hold(demand, shortfalls, stops) {
+      result == all.first_items(count)
+    }
+  }
+
   tested claim result == rank(demand, shortfalls, stops).first_items(count)
 
   if count == 0 { return [] }
+  scores = score_contenders(demand, shortfalls, stops, count)
+  prove every all: List<Score> {
+    if is_ranking(all, demand, shortfalls, stops) and bounds_hold(demand, shortfalls, stops) {
+      scores[..min(count, stops.size)] == all[..min(count, stops.size)]
+    }
+  } by {
+    starts_the_ranking(scores, all, demand, shortfalls, stops, count)
+  }
+
+  copy scores.first_items(count)
+}
+
+spec fn bounds_hold(demand: Demand, shortfalls: Shortfalls, stops: [Site]) -> Bool {
+  opaque
+  estimates_hold(demand, shortfalls) and ceilings_hold(demand, shortfalls, stops)
+}
+
+// Whether any stop that has no score has a ceiling that's behind `count` of those that do.
+spec fn has_contenders(
+  scores: [Score],
+  demand: Demand,
+  shortfalls: Shortfalls,
+  stops: [Site],
+  count: Int,
+) -> Bool {
+  every stop, site in stops {
+    has_stop(scores, stop)
+      or 0 < count <= scores.size
+        and merits.known_ceiling(demand, shortfalls, site) is some(merit)
+        and scores[count - 1].is_ahead_of(Score { stop, merit })
+  }
+}
+
+fn score_contenders(
+  demand: Demand,
+  shortfalls: Shortfalls,
+  stops: [Site],
+  count: Size,
+) -> List<Score> {
+  require count > 0
+  claim is_in_order(result) and are_scores(result, demand, shortfalls, stops)
+  claim min(count, stops.size) <= result.size <= stops.size
+  claim has_contenders(result, demand, shortfalls, stops, count)
+
+  ceilings = ceilings_of(demand, shortfalls, stops)
+  var scores = List<Score>(), end = ceilings.size
+  while scores.size < end {
+    invariant is_in_order(scores) and are_scores(scores, demand, shortfalls, stops)
+    invariant 0 <= end <= ceilings.size and has_first_stops(scores, ceilings)
+    invariant scores.size == 0 or scores.size >= min(count, ceilings.size)
+    invariant every j in end..ceilings.size {
+      scores.size > 0 and not ceilings[j].is_ahead_of(scores[min(count, scores.size) - 1])
+    }
+
+    add_scores(
+      edit scores,
+      ceilings,
+      min(end, scores.size + max(count, 3 * scores.size)),
+      demand,
+      shortfalls,
+      stops,
+    )
+    end = count_ahead(ceilings, scores[min(count, scores.size) - 1])
+  }
+
+  prove every ceiling in ceilings {
+    has_stop(scores, ceiling.stop)
+      or count <= scores.size and scores[count - 1].is_ahead_of(ceiling)
+  }
+
+  scores
+}
+
+// Each stop's ceiling, highest first.
+fn ceilings_of(demand: Demand, shortfalls: Shortfalls, stops: [Site]) -> List<Score> {
+  claim is_in_order(result) and result.size == stops.size
+  claim every stop, site in stops {
+    merits.known_ceiling(demand, shortfalls, site) is some(merit)
+      and result.has(Score { stop, merit })
+  }
+
   var ceilings = parallel.filled_by(stops.size, stop => Score {
     stop,
     merit: merits.ceiling(demand, shortfalls, stops[stop]),
   })
 
   ceilings.sort_by_int(ceiling => -ceiling.points())
-  var leaders = List<Score>(), done = 0
-  while done < ceilings.size {
-    next = ceilings[done..].first_items(max(count, 3 * done)).map(ceiling => ceiling.stop)
-    for i, merit in merits.of_all(demand, shortfalls, next.map(stop => stops[stop])) {
-      leaders.push(Score { stop: next[i], merit })
-    }
+  ceilings
+}
 
-    leaders.sort_by(Score.sort_key)
-    leaders.truncate(count)
-    done += next.size
-    last = leaders[leaders.size - 1].sort_key()
-    ceilings.truncate(ceilings.partition_point(ceiling => ceiling.sort_key() < last))
-  }
+fn count_ahead(scores: [Score], other: Score) -> Size {
+  proved require is_in_order(scores)
+  claim result <= scores.size
+    and every j in result..scores.size { not scores[j].is_ahead_of(other) }
 
-  leaders
+  scores.partition_point(score => score.sort_key() < other.sort_key())
+}
+
+// Whether these are the stops that `ceilings` starts with, in any order.
+spec fn has_first_stops(scores: [Score], ceilings: [Score]) -> Bool {
+  scores.size <= ceilings.size
+    and (every j in 0..scores.size { has_stop(scores, ceilings[j].stop) })
+    and every score in scores { has_stop(ceilings[..scores.size], score.stop) }
+}
+
+// Scores the next of `ceilings`, up to `end`.
+fn add_scores(
+  edit scores: List<Score>,
+  ceilings: [Score],
+  end: Size,
+  demand: Demand,
+  shortfalls: Shortfalls,
+  stops: [Site],
+) {
+  require scores.size <= end <= ceilings.size
+  proved require is_in_order(ceilings) and has_first_stops(scores, ceilings)
+  proved require is_in_order(scores) and are_scores(scores, demand, shortfalls, stops)
+  claim scores.size == end and has_first_stops(scores, ceilings)
+  claim is_in_order(scores) and are_scores(scores, demand, shortfalls, stops)
+
+  next = ceilings[scores.size..end]
+  found = merits.of_all(demand, shortfalls, next.map(ceiling => stops[ceiling.stop]))
+  scores.append(List.filled_by(next.size, i => Score { stop: next[i].stop, merit: found[i] }))
+  prove every j in (old scores).size..end { scores[j].stop == ceilings[j].stop }
+  prove has_first_stops(scores, ceilings) and are_scores(scores, demand, shortfalls, stops)
+  put_in_order(edit scores)
 }

@@ -119,9 +119,23 @@ pub fn Study.new(
   }
 }
 
-pub fn Study.rank_stops(self) -> List<Score> { stops.rank(@demand, @shortfalls, @proposals.rows) }
+// Rule 5. A stop never removes more need than it has parcels, or than is unmet.
+spec fn Study.are_possible(self, scores: [Score]) -> Bool {
+  every score in scores {
+    @proposals.rows.get(score.stop) is some(stop)
+      and score.merit.removed.units <= 10 * min(stop.supply, @access.total.unmet)
+  }
+}
+
+pub fn Study.rank_stops(self) -> List<Score> {
+  claim @are_possible(result)
+
+  stops.rank(@demand, @shortfalls, @proposals.rows)
+}
 
 pub fn Study.best_stops(self, count: Size) -> List<Score> {
+  claim @are_possible(result)
+
   stops.best(@demand, @shortfalls, @proposals.rows, count)
 }
 

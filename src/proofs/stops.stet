@@ -1,0 +1,58 @@
+// Why the stops that could be among the best are enough to start the ranking.
+part of stops
+
+// Two lists in order agree at each place, as neither has anything ahead of what the other has
+// there.
+proof fn starts_the_ranking(
+  scores: [Score],
+  all: [Score],
+  demand: Demand,
+  shortfalls: Shortfalls,
+  stops: [Site],
+  count: Int,
+) {
+  require bounds_hold(demand, shortfalls, stops)
+  require is_in_order(scores),
+    are_scores(scores, demand, shortfalls, stops),
+    has_contenders(scores, demand, shortfalls, stops, count)
+  require is_in_order(all),
+    are_scores(all, demand, shortfalls, stops),
+    every stop in 0..stops.size { has_stop(all, stop) }
+  require 0 < count, min(count, all.size) <= scores.size <= all.size
+  claim scores[..min(count, all.size)] == all[..min(count, all.size)]
+
+  prove every score in scores {
+    every other in all {
+      if other.stop == score.stop { other == score }
+    }
+  }
+
+  prove every score in scores { has_stop(all, score.stop) }
+  prove every score in scores { all.has(score) }
+  prove every score in all {
+    scores.has(score) or count <= scores.size and scores[count - 1].is_ahead_of(score)
+  }
+
+  agree(scores, all, count, min(count, all.size))
+}
+
+// Two lists in order agree at each place, as neither has anything ahead of the other's item there.
+proof fn agree(scores: [Score], all: [Score], count: Int, places: Int) {
+  require is_in_order(scores),
+    is_in_order(all),
+    0 <= places <= count,
+    places <= scores.size <= all.size
+  require every score in scores { all.has(score) }
+  require every score in all {
+    scores.has(score) or 0 < count <= scores.size and scores[count - 1].is_ahead_of(score)
+  }
+
+  claim every i in 0..places { scores[i] == all[i] }
+
+  if places > 0 {
+    last = places - 1
+    agree(scores, all, count, last)
+    prove not scores[last].is_ahead_of(all[last])
+    prove not all[last].is_ahead_of(scores[last])
+  }
+}

@@ -1,4 +1,5 @@
 // What some pantries have given out, and the rules that it has to keep.
+import cpu/simd512
 import ./box_tree { lanes }
 import ./demand { Demand }
 import ./places { Site }
@@ -131,6 +132,7 @@ simd fn add_parcels(
     == (old received).total() + count_wholes(offer.wholes) + count_positions(winners)
   claim gained_in_range(old received, received, demand, site)
 
+  simd512.enable()
   for done, row in offer.wholes {
     invariant received.total() == (old received).total() + count_wholes(offer.wholes[..done])
     invariant gained_in_range(old received, received, demand, site)

@@ -317,18 +317,27 @@ pub simd fn BoxTree.find(
       if @is_near(box, site, range_squared) { is_among(first + box, found) }
     }
 
-    near = districts.in_range(site, range_squared)
-    for k in 0..lanes {
-      invariant (old found).is_prefix_of(found)
-      invariant every box in 0..item * 4096 + k * 256 {
+    spec near = districts.in_range(site, range_squared)
+    var rest = districts.in_range(site, range_squared)
+    spec var from = 0
+    while rest != 0 {
+      invariant (old found).is_prefix_of(found) and is_rest_of(rest, near, from)
+      invariant every box in 0..item * 4096 + from * 256 {
         if @is_near(box, site, range_squared) { is_among(first + box, found) }
       }
 
-      if (near >> k) & 1 == 1 {
-        @find_in(item * lanes + k, site, range_squared, first, edit found)
-      }
+      k = masks.first_set_bit(rest)
+      rest = masks.clear_first_set_bit(rest)
+      spec from = k + 1
+      @find_in(item * lanes + k, site, range_squared, first, edit found)
     }
   }
+}
+
+// Whether `rest` has the lanes of `mask` that are numbered `from` or higher.
+spec fn is_rest_of(rest: u64, mask: u64, from: Int) -> Bool {
+  0 <= from <= lanes
+    and every k in 0..64 { has_bit(rest, k) == (from <= k < lanes and has_bit(mask, k)) }
 }
 
 pub spec fn is_among(number: Int, found: [u32]) -> Bool {
@@ -352,13 +361,17 @@ inline fn BoxTree.find_in(
   near = blocks.in_range(site, range_squared)
   inside = masks.bitmask_x16(k => blocks.farthest_squared(k, site) < range_squared)
   for_each_lane(near & ~u64(inside), k => @boxes[district * lanes + k].prefetch())
-  for k in 0..lanes {
-    invariant (old found).is_prefix_of(found)
-    invariant every box in district * 256..district * 256 + k * lanes {
+  var rest = near
+  spec var from = 0
+  while rest != 0 {
+    invariant (old found).is_prefix_of(found) and is_rest_of(rest, near, from)
+    invariant every box in district * 256..district * 256 + from * lanes {
       if @is_near(box, site, range_squared) { is_among(first + box, found) }
     }
 
-    if (near >> k) & 1 == 0 { continue }
+    k = masks.first_set_bit(rest)
+    rest = masks.clear_first_set_bit(rest)
+    spec from = k + 1
 
     // A block that's all in range needs no closer look, unless it's the last, which may be short.
     block = district * lanes + k

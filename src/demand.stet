@@ -409,6 +409,7 @@ pub fn Demand.find_tiles(self, site: Point) -> List<u32> {
   claim @are_all_in(site, result)
 
   var tiles = List<u32>()
+  tiles.reserve(min(@tiles.size, 4096))
   @walkers.find(@tiles[..@drivers.first_tile()], site, edit tiles)
   @drivers.find(@tiles[@drivers.first_tile()..], site, edit tiles)
   tiles

@@ -29,14 +29,20 @@ pub data Home { latitude: Latitude, longitude: Longitude, walking: u32, driving:
 pub data Site { latitude: Latitude, longitude: Longitude, supply: Parcels }
 
 // Half a parcel goes to those who walk.
-pub fn Home.new(latitude: Latitude, longitude: Longitude, need: Parcels, cars: Percent) -> Home {
+pub inline fn Home.new(
+  latitude: Latitude,
+  longitude: Longitude,
+  need: Parcels,
+  cars: Percent,
+) -> Home {
   claim Int(result.walking) + Int(result.driving) == need
 
-  rough = F64(need) * cars / 100.0
-  driving = if (rough - rough.floor()).is_near(0.5, 0.000_1) {
-    exact_driving(need, cars)
+  rough = F64(need) * cars * 0.01
+  nearest = rough.round_half_even()
+  driving = if (rough - nearest).abs() < 0.499_9 {
+    nearest.to_int(0, need) else panic("a percentage of the need is no more than the need")
   } else {
-    rough.round().to_int(0, need) else panic("a percentage of the need is no more than the need")
+    exact_driving(need, cars)
   }
 
   Home { latitude, longitude, walking: u32(need - driving), driving: u32(driving) }

@@ -70,9 +70,11 @@ pub simd fn Shortfalls.relief(self, demand: Demand, site: Site) -> Relief {
   simd512.enable()
   (point, inverses) = (site.point(), demand.inverse_ranges())
   tiles = demand.find_tiles(point)
-  var totals = [0.0; lanes], severity = [0.0; lanes]
+  var totals = [0.0; lanes], severity = [0.0; lanes], rows = List<Row>()
+  rows.reserve_exact(tiles.size)
   for tile in tiles {
     pulls = demand.pulls_in(tile, point, inverses)
+    rows.push(pulls)
     (need, unmet) = (demand.tiles[tile].need, @unmet[tile])
     for k in 0..lanes {
       totals[k] += pulls[k]
@@ -85,8 +87,8 @@ pub simd fn Shortfalls.relief(self, demand: Demand, site: Site) -> Relief {
 
   parcels_per_pull = F64(site.supply) / pull
   var removed = [0.0; lanes]
-  for tile in tiles {
-    (pulls, unmet) = (demand.pulls_in(tile, point, inverses), @unmet[tile])
+  for i, tile in tiles {
+    (pulls, unmet) = (rows[i], @unmet[tile])
     for k in 0..lanes {
       removed[k] += lesser(pulls[k] * parcels_per_pull, F64(unmet[k]))
     }

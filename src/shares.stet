@@ -275,10 +275,14 @@ simd fn split(
 
   // Beyond this, an F64 can't tell a share that's just short of a whole number from that number.
   is_too_large = F64(supply) * divisor >= two_to_the_52
+
+  // A lighter pull has less than a parcel, so `store_remainders` has already stored what it leaves.
+  light_pull = (min(divisor, 2.0 * bias) / F64(supply) - 2.0) / scale
   var wholes = List<Wholes>()
   for i in 0..pulls.size {
     invariant have_pull(wholes, pulls)
 
+    if masks.bitmask_x16(k => pulls[i][k] >= light_pull) == 0 { continue }
     row = weights_of(pulls[i], scale)
     var floors = [0.0; lanes], rests = [0.0; lanes]
     for k in 0..lanes {

@@ -46,7 +46,8 @@ test "so is every grant in the sample county, even if each neighborhood ties wit
   expect_plain_grants(homes, places.parse_sites(sample_pantries).rows, plain.usual_travel, 20)
 }
 
-test "the grants don't depend on which core runs when" {
+test "the grants don't depend on how many cores there are, or on which runs when" {
+  cores.at_most(each(1, 3, 4))
   homes = List.filled_by(20, i => plain.home_at(41.0 + F64(i) / 300.0, 5 + i, 70.0).home())
   pantries = List.filled_by(14, i => plain.site_at(41.0 + F64(i) / 200.0, 3 + 5 * i))
   simulate(() => expect_plain_grants(homes, pantries, plain.usual_travel, 1))

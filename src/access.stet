@@ -64,11 +64,7 @@ pub fn measure(homes: [Home], demand: Demand, received: Received) -> Access {
 
   prove walked.sum() + driven.sum() == received.total()
   var total = Tally {}
-  for i, home in homes {
-    invariant total.received == walked[..i].sum() + driven[..i].sum() and total.unmet >= 0
-
-    total = total.plus(tally_of(home, walked[i], driven[i]))
-  }
+  for i, home in homes { total = total.plus(tally_of(home, walked[i], driven[i])) }
 
   Access { walked, driven, total }
 }

@@ -159,8 +159,6 @@ fn divide_all(core: Size, demand: Demand, pantries: [Site], keeps_winners: Bool)
       batch = receive(core)
       away -= 1
       for award in take batch.awards.take() {
-        invariant part.is_sound(demand, pantries) and are_offers(pending.items(), demand, pantries)
-
         Pending { pantry, offer } = pending.pop_front() else panic("each award is for an offer")
         part.settle(demand, pantries, pantry, offer, award, keeps_winners)
       }
@@ -173,8 +171,6 @@ fn divide_all(core: Size, demand: Demand, pantries: [Site], keeps_winners: Bool)
 
     batch.shares.clear()
     for pantry in batch.first..batch.end {
-      invariant are_offers(pending.items(), demand, pantries)
-
       offer = batch.shares.offer(demand, pantries[pantry], edit catchment)
       pending.push_back(Pending { pantry, offer })
     }

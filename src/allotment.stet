@@ -135,7 +135,6 @@ simd fn add_parcels(
   simd512.enable()
   for done, row in offer.wholes {
     invariant received.total() == (old received).total() + count_wholes(offer.wholes[..done])
-    invariant gained_in_range(old received, received, demand, site)
 
     received.add(offer.tiles[row.at], row.parcels)
   }

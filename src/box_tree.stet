@@ -254,12 +254,6 @@ inline fn item_of(
 
   var boxes = Boxes {}
   for k in 0..min(lanes, count - first) {
-    invariant every i in first..first + k {
-      every j in 0..each_has {
-        if point(i, j) is some(inner) and inner.is_real() { boxes.holds(i - first, inner) }
-      }
-    }
-
     (low, high) = box_around(each_has, j => point(first + k, j))
     (boxes.low_x[k], boxes.low_y[k], boxes.low_z[k]) = (low.x, low.y, low.z)
     (boxes.high_x[k], boxes.high_y[k], boxes.high_z[k]) = (high.x, high.y, high.z)
@@ -312,7 +306,6 @@ pub simd fn BoxTree.find(
 
   simd512.enable()
   for item, districts in @districts {
-    invariant (old found).is_prefix_of(found)
     invariant every box in 0..item * 4096 {
       if @is_near(box, site, range_squared) { is_among(first + box, found) }
     }

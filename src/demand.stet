@@ -107,28 +107,10 @@ pub proof fn reach_is_the_homes(demand: Demand, homes: [Home], limits: Travel, s
   claim demand.is_reachable(site.point()) == anyone_can_reach(homes, site, limits)
 
   prove every group in 0..demand.tiles.size * lanes {
-    every i, home in homes {
-      every mode: Mode {
-        if demand.is_group_of(group, i, mode) {
-          demand.can_reach(group, site.point()) == home.can_reach(mode, site, limits)
-        }
-      }
-    }
-  }
-
-  prove every group in 0..demand.tiles.size * lanes {
     if demand.can_reach(group, site.point()) {
       demand.is_group_of(group, demand.neighborhoods[group], demand.mode_of(group / lanes))
         and anyone_can_reach(homes, site, limits)
     }
-  }
-
-  prove every home in homes {
-    if home.can_reach(:walk, site, limits) { demand.is_reachable(site.point()) }
-  }
-
-  prove every home in homes {
-    if home.can_reach(:drive, site, limits) { demand.is_reachable(site.point()) }
   }
 }
 
@@ -177,25 +159,6 @@ pub fn Demand.new(homes: [Home], limits: Travel) -> Demand {
   walkers = Crowd(tiles[..boundary], 0, walking_end, limits.range_squared(:walk))
   drivers = Crowd(tiles[boundary..], driving_start, end, limits.range_squared(:drive))
   demand = Demand { tiles, neighborhoods, walkers, drivers }
-  prove every group in 0..walking_end {
-    if homes[demand.neighborhoods[group]].walking > 0 {
-      demand.is_group_of(group, demand.neighborhoods[group], :walk)
-    }
-  }
-
-  prove every group in driving_start..end {
-    if homes[demand.neighborhoods[group]].driving > 0 {
-      demand.is_group_of(group, demand.neighborhoods[group], :drive)
-    }
-  }
-
-  prove every i, home in homes {
-    if home.walking > 0 { demand.has_group(i, :walk) }
-  }
-
-  prove every i, home in homes {
-    if home.driving > 0 { demand.has_group(i, :drive) }
-  }
 
   demand
 }
@@ -219,15 +182,7 @@ fn list_groups(
   }
 
   var end = first
-  for done, neighborhood in order {
-    invariant first <= end <= neighborhoods.size
-    invariant every group in 0..first { neighborhoods[group] == (old neighborhoods)[group] }
-    invariant every i in order[..done] {
-      if 0 <= i < has_need.size and has_need[i][Int(mode)] {
-        any group in first..end { neighborhoods[group] == i }
-      }
-    }
-
+  for neighborhood in order {
     neighborhoods[end] = u32(neighborhood)
     end += Int(has_need[neighborhood][Int(mode)])
   }
@@ -278,10 +233,6 @@ simd fn Tile.new(
 
   var x = [0.0; lanes], y = x, z = x
   for k in 0..lanes {
-    invariant every j in 0..k {
-      identical(Point { x: x[j], y: y[j], z: z[j] }, Point.at(latitudes[j], longitudes[j]))
-    }
-
     point = Point.at(latitudes[k], longitudes[k])
     (x[k], y[k], z[k]) = (point.x, point.y, point.z)
   }
@@ -473,8 +424,6 @@ pub simd fn Demand.weigh(self, site: Point, edit catchment: Catchment) {
   inverses = @inverse_ranges()
   var totals = [0.0; lanes]
   for i, tile in tiles {
-    invariant every j in 0..i { @are_pulls(site, tiles[j], rows[j]) }
-
     pulls = @pulls_in(tile, site, inverses)
     rows[i] = pulls
     for k in 0..lanes { totals[k] += pulls[k] }

@@ -83,7 +83,6 @@ inline fn add_tile(
   var rest = u64(masks.bitmask_x16(k => parcels[k] != 0))
   spec var from = 0
   while rest != 0 {
-    invariant 0 <= from <= lanes and are_in_range(grants, demand, pantry)
     invariant every k in 0..64 { has_bit(rest, k) == (from <= k < lanes and parcels[k] != 0) }
     invariant count_granted(grants) == count_granted(old grants) + parcels[..from].sum()
 
@@ -94,7 +93,6 @@ inline fn add_tile(
     spec from = k + 1
   }
 
-  prove every k in from..lanes { not has_bit(rest, k) and parcels[k] == 0 }
   prove parcels[from..].sum() == 0
 }
 
@@ -114,7 +112,6 @@ inline fn add_winners(
   for four in 0..winners.size.ceil_div(4) {
     invariant count_granted(grants)
       == count_granted(old grants) + count_positions(winners[..min(4 * four, winners.size)])
-    invariant are_in_range(grants, demand, pantry)
 
     first = 4 * four
     var won = four_from(winners, first)

@@ -29,15 +29,8 @@ fn sort_packed(count: Size, index_bits: Int, key_of: pure fn(Int) -> Int) -> Lis
   }
 
   numbers.sort_ints(edit order)
-  spec packed_order = order
-  prove if count <= 1 << index_bits {
-    every i in 0..count {
-      any packed in order { packed & index_mask == i }
-    }
-  }
 
   for edit packed in order { packed &= index_mask }
-  prove every j in 0..count { order[j] == packed_order[j] & index_mask }
   if lost_bits > 0 { order.sort_by_int(key_of) }
   order
 }

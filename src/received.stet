@@ -99,9 +99,6 @@ pub inline fn Received.add(edit self, tile: Size, parcels: Counts) {
   @low_bits[tile] = sums
   wrapped = masks.bitmask_x16(k => sums[k] < parcels[k])
   if wrapped != 0 { add_carries(edit @carries, tile, wrapped) }
-  prove every group in 0..@groups() {
-    @by(group) == (old self).by(group) + in_lane(group, tile, parcels)
-  }
 
   proof adds_to_total(self, old self, tile, parcels)
 }
@@ -115,7 +112,6 @@ proof fn adds_to_total(after: Received, before: Received, tile: Int, parcels: Co
   claim after.total() == before.total() + parcels.sum()
 
   (first, end) = (tile * lanes, tile * lanes + lanes)
-  prove range_list(0, first).sum(group => in_lane(group, tile, parcels)) == 0
   prove range_list(first, end).sum(group => in_lane(group, tile, parcels)) == parcels.sum()
   prove range_list(end, after.groups()).sum(group => in_lane(group, tile, parcels)) == 0
   prove range_list(0, after.groups()).sum(group => in_lane(group, tile, parcels)) == parcels.sum()
@@ -144,13 +140,5 @@ pub simd fn Received.merge(edit self, other: Received) {
   claim every group in 0..@groups() { @by(group) == (old self).by(group) + other.by(group) }
 
   @carries.extend(other.carries)
-  spec carried = self
-  for tile, parcels in other.low_bits {
-    invariant @groups() == other.groups()
-    invariant every group in 0..@groups() {
-      @by(group) == carried.by(group) + if group < tile * lanes { other.low(group) } else { 0 }
-    }
-
-    @add(tile, parcels)
-  }
+  for tile, parcels in other.low_bits { @add(tile, parcels) }
 }

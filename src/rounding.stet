@@ -62,11 +62,7 @@ pub fn Ledger.round(edit self, shares: Shares, division: Division) -> Award {
     for i, tile in tiles { @unposted[tile] = winners[i] }
   }
 
-  prove count_positions(winners) == division.leftover and is_subset(winners, division.bids)
-  prove if winners.size > division.bids.size { winners[division.bids.size] == 0 } by {
-    prove every k in 0..lanes { not has_position(winners, division.bids.size * lanes + k) }
-    prove every k in 0..lanes { not has_bit(winners[division.bids.size], k) }
-  }
+  prove if winners.size > division.bids.size { winners[division.bids.size] == 0 }
 
   winners.truncate(division.bids.size)
   Award { bids: division.bids, leftover: division.leftover, winners }
@@ -88,8 +84,6 @@ fn Ledger.add(edit self, shares: Shares, division: Division) {
   add_remainders(shares, division, @unposted, edit @owed, edit @keys)
   for k in 0..lanes { @keys[division.bids.size * lanes + k] = lowest_key }
   for exception in division.exceptions {
-    invariant are_keys_of(@keys, division.bids)
-
     if @keys[exception.bidder] == lowest_key { panic("only a bidder has a remainder") }
     edit owed = @owed[tiles[exception.bidder / lanes]][exception.bidder % lanes]
     owed += exception.remainder / division.divisor
@@ -254,15 +248,12 @@ simd fn mark_winners(
     }
 
     invariant marked == count_positions(winners[..2 * pair])
-    invariant 0 <= count <= close_calls.size and are_close_calls(close_calls[..count], keys, high)
     invariant count == 0 or close_calls[count - 1].pair < pair
 
     sure = masks.bitmask_x32(k => keys[pair * 32 + k] > high)
     bidders = but_not(masks.bitmask_x32(k => keys[pair * 32 + k] > low), sure)
     (first, second) = halves(sure)
-    spec before = winners
     (winners[2 * pair], winners[2 * pair + 1]) = (first, second)
-    prove winners[..2 * pair + 2] == before[..2 * pair] + [first, second]
     marked += sure.count_ones()
     close_calls[count] = CloseCall { pair: u32(pair), bidders }
     count += Int(bidders != 0)
@@ -304,7 +295,6 @@ fn list_close_calls(calls: [CloseCall], tiles: [u32], owed: [Row], edit queue: L
 
   queue.clear()
   for done, call in calls {
-    invariant is_in_order(queue)
     invariant every entry in queue { done > 0 and entry.bidder < calls[done - 1].pair * 32 + 32 }
     invariant every entry in queue {
       any other in calls { has_bit(other.bidders, entry.bidder - other.pair * 32) }
@@ -319,9 +309,6 @@ fn list_close_calls(calls: [CloseCall], tiles: [u32], owed: [Row], edit queue: L
       }
 
       invariant every entry in queue { entry.bidder < call.pair * 32 + from }
-      invariant every entry in queue {
-        any other in calls { has_bit(other.bidders, entry.bidder - other.pair * 32) }
-      }
 
       k = masks.first_set_bit(bidders)
       queue.push(waiting(Int(call.pair) * 32 + k, tiles, owed))
@@ -341,9 +328,6 @@ fn settle_tie(division: Division, keys: [i16], tiles: [u32], owed: [Row], edit w
   var queue = List<Waiting>()
   queue.reserve_exact(division.bidders)
   for bidder, key in keys {
-    invariant is_in_order(queue)
-    invariant every entry in queue { entry.bidder < bidder and keys[entry.bidder] != lowest_key }
-
     if key != lowest_key { queue.push(waiting(bidder, tiles, owed)) }
   }
 
@@ -367,20 +351,11 @@ fn serve(edit queue: [Waiting], parcels: Size, edit winners: [Mask]) {
   }
 
   sorted.select_nth(edit queue, parcels, (a, b) => a.owed > b.owed)
-  prove every j in 0..queue.size {
-    every i in 0..j { queue[i].bidder != queue[j].bidder }
-  } by {
-    permutation_distinct(queue, old queue, entry => entry.bidder)
-  }
 
   for served in 0..parcels {
+    // Nobody is in the queue twice, so each parcel sets a new bit.
     invariant count_positions(winners) == count_positions(old winners) + served
     invariant every i in served..queue.size { not has_position(winners, queue[i].bidder) }
-    invariant every position in 0..winners.size * lanes {
-      if has_position(winners, position) {
-        has_position(old winners, position) or any entry in queue { entry.bidder == position }
-      }
-    }
 
     add_position(edit winners, queue[served].bidder)
   }

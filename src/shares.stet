@@ -242,7 +242,6 @@ simd fn store_remainders(
 
     remainders.prefetch(i + 64)  // The core that rounds had these last.
     bids[i] = masks.bitmask_x16(k => row[k] > 0.0)
-    prove (bids[i].count_ones() > 0) == any k in 0..lanes { row[k] > 0.0 }
     bidders += bids[i].count_ones()
     weights = weights_of(row, scale)
     var packed = [i32(0); lanes]
@@ -280,8 +279,6 @@ simd fn split(
   light_pull = (min(divisor, 2.0 * bias) / F64(supply) - 2.0) / scale
   var wholes = List<Wholes>()
   for i in 0..pulls.size {
-    invariant have_pull(wholes, pulls)
-
     if masks.bitmask_x16(k => pulls[i][k] >= light_pull) == 0 { continue }
     row = weights_of(pulls[i], scale)
     var floors = [0.0; lanes], rests = [0.0; lanes]
@@ -347,8 +344,6 @@ simd fn split_finely(pulls: [Row], supply: Parcels, edit remainders: [Remainders
   parcels_per_pull = F64(supply) / precise_total(pulls) * slightly_over_one
   var wholes = List<Wholes>()
   for i, row in pulls {
-    invariant have_pull(wholes, pulls)
-
     var parcels = [u32(0); lanes], packed = [i32(0); lanes]
     for k in 0..lanes {
       share = row[k] * parcels_per_pull

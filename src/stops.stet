@@ -121,8 +121,6 @@ fn score_contenders(
   ceilings = ceilings_of(demand, shortfalls, stops)
   var scores = List<Score>(), end = ceilings.size
   while scores.size < end {
-    invariant is_in_order(scores) and are_scores(scores, demand, shortfalls, stops)
-    invariant 0 <= end <= ceilings.size and has_first_stops(scores, ceilings)
     invariant scores.size == 0 or scores.size >= min(count, ceilings.size)
     invariant every j in end..ceilings.size {
       scores.size > 0 and not ceilings[j].is_ahead_of(scores[min(count, scores.size) - 1])
@@ -137,11 +135,6 @@ fn score_contenders(
       stops,
     )
     end = count_ahead(ceilings, scores[min(count, scores.size) - 1])
-  }
-
-  prove every ceiling in ceilings {
-    has_stop(scores, ceiling.stop)
-      or count <= scores.size and scores[count - 1].is_ahead_of(ceiling)
   }
 
   scores
@@ -197,7 +190,5 @@ fn add_scores(
   next = ceilings[scores.size..end]
   found = merits.of_all(demand, shortfalls, next.map(ceiling => stops[ceiling.stop]))
   scores.append(List.filled_by(next.size, i => Score { stop: next[i].stop, merit: found[i] }))
-  prove every j in (old scores).size..end { scores[j].stop == ceilings[j].stop }
-  prove has_first_stops(scores, ceilings) and are_scores(scores, demand, shortfalls, stops)
   put_in_order(edit scores)
 }

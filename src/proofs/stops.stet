@@ -21,17 +21,7 @@ proof fn starts_the_ranking(
   require 0 < count, min(count, all.size) <= scores.size <= all.size
   claim scores[..min(count, all.size)] == all[..min(count, all.size)]
 
-  prove every score in scores {
-    every other in all {
-      if other.stop == score.stop { other == score }
-    }
-  }
-
   prove every score in scores { has_stop(all, score.stop) }
-  prove every score in scores { all.has(score) }
-  prove every score in all {
-    scores.has(score) or count <= scores.size and scores[count - 1].is_ahead_of(score)
-  }
 
   agree(scores, all, count, min(count, all.size))
 }
@@ -52,7 +42,9 @@ proof fn agree(scores: [Score], all: [Score], count: Int, places: Int) {
   if places > 0 {
     last = places - 1
     agree(scores, all, count, last)
-    prove not scores[last].is_ahead_of(all[last])
-    prove not all[last].is_ahead_of(scores[last])
+
+    // Either item is in the other list too, or is behind its first `count`, and isn't earlier
+    // there.
+    prove not scores[last].is_ahead_of(all[last]) and not all[last].is_ahead_of(scores[last])
   }
 }

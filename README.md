@@ -59,6 +59,7 @@ This is a two-step floating catchment analysis.
 
 1. Each neighborhood is split by car ownership into two *groups*, walkers and drivers.
 2. A group's pull on a pantry is `need × (1 − (time / limit)²)²`, or nothing beyond its limit.
+   That ratio is taken between straight lines through the ground, and not arcs over it.
 3. Each supply is divided in proportion to pull. Shares are rounded down, and the parcels left over
    go to the groups that have lost most to rounding so far.
 4. Unmet need is counted for each group, so the drivers' surplus never hides the walkers' shortfall.
@@ -76,6 +77,9 @@ On four cores, for 200,000 neighborhoods, 3,000 pantries and 20,000 stops:
 | With `--out`, which saves about 260 MB | 160 ms | 60 MB |
 | A summary with everything in reach of every driver | 450 ms | 62 MB |
 
+Those were measured before the allocation was rearranged for its proofs. A summary now takes about
+5% longer, and up to 10 MB more.
+
 `slow/load.sh OLD NEW` makes that region, times two builds, and checks that their output is the same.
 
 - Plain CSV is read in pieces on all cores. Anything unusual goes to the CSV library (src/input.stet).
@@ -84,31 +88,56 @@ On four cores, for 200,000 neighborhoods, 3,000 pantries and 20,000 stops:
 - Three cores divide supplies while a fourth rounds them in order (src/allocation.stet).
 - A summary scores only the stops that could be among the best. A score comes from a quick estimate
   if both ends of its error bounds print the same, and otherwise is worked out in full
-  (src/stops.stet).
+  (src/stops.stet, src/merits.stet).
 - The files are written in pieces on all cores (src/output.stet).
 
 ## What's proved, and what's tested
 
-Proved, for any run that finishes:
-- The weighting gives a group no pull on a site that's at or beyond its range. That such a group then
-  gets no parcels is only tested, as is working out distances from degrees and ranges from minutes.
-- The full ranking, which `--out` saves, has every stop once, in order of score. The scores are only
-  tested, and so is that a summary without `--out` lists the same best stops.
+The rules are numbered as in NOTES.md. The proofs are about the code that every run uses, for any
+input and any run that finishes. They start from the rows as read, and end at the numbers that go
+to the reports.
 
-Stated as claims on `allocate`, but only tested so far:
-- A pantry that anyone can reach gives out whole parcels that add up exactly to its supply.
-- No group is allocated parcels from a pantry that's at or beyond its range.
+**Proved** (the claims on `Study.new`, `GrantLister.list`, `stops.rank` and `stops.best`):
+- Rule 1. A pantry that anyone in need can reach gives out exactly its supply, in whole parcels.
+  Any other gives out nothing, and only such a pantry is called unreachable.
+- Rule 2. Walkers and drivers get nothing from a pantry that's at or beyond their own range.
+- What a neighborhood is allocated is the sum of what the pantries give it. The neighborhoods' totals
+  add up to the total allocated, which is the supply of the reachable pantries.
+- The grants that go to allocations.csv keep rules 1 and 2 as well. They're worked out a second time,
+  and that they match each neighborhood's total is only tested.
+- Rule 4. The full ranking has every stop once, by need removed, then severity, then the file's
+  order. A summary has as many stops as were asked for, if there are that many, with none twice,
+  and ordered in the same way.
+- Rule 5. No score is more than the stop's supply, or than the total unmet need. That's because
+  scores are capped. That the cap trims only rounding error is tested.
+- Walkers and drivers have all of a neighborhood's need between them.
 
-Tested on generated regions:
-- Every allocation is the same, to the parcel, as that of a plain version in integers
+**Checked on every run.** Rules 1 and 2 rest on these, and the run stops if one is false:
+- The winners that come back from the rounding core are for the same bidders and number of parcels
+  that were sent, and each pantry comes back exactly once.
+- A pantry's whole parcels come to no more than its supply, and there are more bidders than
+  leftover parcels.
+- Dividing a supply again, for allocations.csv, leaves the same number of parcels over.
+
+The range of each input is checked as it's read.
+
+**Proved on two conditions, which are only tested:** a stop's score is the one that weighing it in
+full gives, and a summary's stops are the start of the full ranking. The conditions are that an
+estimate which settles a score is right, and that no stop beats its ceiling (src/merits.stet).
+
+**Only tested,** on generated regions of up to 5,500 neighborhoods:
+- Working out distances from degrees and ranges from minutes, and the size of a pull. They're
+  compared with a plain version that has no SIMD, and goes by arcs (src/plain.tests). Shares agree
+  within 0.01% of the supply, and a limit holds to the millimeter.
+- Rule 3. What a group gets from a pantry is within a parcel of its share, which is worked out to a
+  thousandth of a parcel, for supplies of up to a billion. Over many small pantries, a neighborhood's
+  total stays within three parcels.
+- Every allocation is the same, to the parcel, as that of a plain version of the rounding
   (src/plain_rounding.tests).
-- The neighborhoods' totals add up to all of the allocations.
+- Rule 6. A score agrees with the plain version's, from its own allocation and shortfalls, within
+  0.05 parcels plus 0.01% of the stop's supply.
+- Where need is split between walkers and drivers, against whole numbers, and how much is unmet.
 
-Tested on generated regions, against a plain version with no SIMD (src/plain.tests):
-- A score agrees within 0.05 parcels plus 0.01% of the stop's supply. It's
-  never more than that supply, or than the unmet need.
-- A group's allocation from a pantry is within a parcel of its share, which is worked out to a
-  thousandth of a parcel. Over many small pantries, a neighborhood's total stays within three parcels.
-
-Reading the files, the summary, the CSV and the map are only tested. test/large.sh audits what the
-built program saves for the large region above. The range of each input is checked as it's read.
+Reading the files, and writing the summary, the CSV and the map, are only tested too. test/large.sh
+audits what the built program saves for 100,000 neighborhoods, and checks that it prints the same
+summary without `--out` and on 1 to 8 cores.

@@ -41,6 +41,8 @@ test "each pantry gives out its supply, fairly, to those within their limit" (se
 
     shares = plain.shares(region.homes, site, region.limits)
     expect given.sum() == if shares.any(share => share > 0.0) { site.supply } else { 0 }
+
+    // These shares go by arcs, and pulls by chords. allocation.tests has rule 3 with no such slack.
     for slot, share in shares {
       expect F64(given[slot]).is_near(share * F64(site.supply), 1.0 + 1e-4 * F64(site.supply))
     }

@@ -71,7 +71,8 @@ fn receive(core: Size) -> Batch {
   }
 }
 
-// Listing the grants needs `keeps_winners`, which takes a bit for each bid.
+// Listing the grants needs `keeps_winners`, which takes a bit for each bid. Call this from main's
+// own task, as elsewhere a map runs its jobs one at a time, and they'd wait for each other forever.
 pub fn allocate(
   demand: Demand,
   pantries: [Site],
@@ -86,7 +87,7 @@ pub fn allocate(
 
   with Work = Board { bounds: batch_bounds(demand, pantries, batch_tiles) },
       Inboxes = take inboxes {
-    jobs: List<Size> = [rounder, 1, 2, 3]
+    jobs = List<Size>.filled_by(dividers + 1, core => core)
     parts = if cores.count() >= jobs.size {
       run_jobs(jobs, demand, pantries, keeps_winners)
     } else {

@@ -139,5 +139,5 @@ estimate which settles a score is right, and that no stop beats its ceiling (src
 - Where need is split between walkers and drivers, against whole numbers, and how much is unmet.
 
 Reading the files, and writing the summary, the CSV and the map, are only tested too. test/large.sh
-audits what the built program saves for 100,000 neighborhoods, and checks that it prints the same
-summary without `--out` and on 1 to 8 cores.
+audits what the built program saves for 100,000 neighborhoods, works out ten of the scores again, and
+checks that the summary is the same without `--out` and on 1 to 8 cores.

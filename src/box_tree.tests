@@ -10,3 +10,16 @@ test "a tree of any size finds just the boxes in range" {
       == List.filled_by(count, i => i).filter(i => points[i].chord_squared(site) < range_squared)
   }
 }
+
+test "a visit reaches just the blocks in range, even beyond the first sixteen districts" {
+  tree = BoxTree(4700, (i, _) => Point { x: F64(i / lanes), y: 0.0, z: 0.0 })
+  for middle in [0, 16, 255, 293] {
+    site = Point { x: F64(middle), y: 0.0, z: 0.0 }
+    var visited = List<Int>()
+    tree.visit(site, 10.0, (district, blocks) => {
+      for_each_lane(blocks.in_range(site, 10.0), k => visited.push(district * lanes + k))
+    })
+
+    expect visited == List.filled_by(294, i => i).filter(block => (block - middle).abs() <= 3)
+  }
+}

@@ -87,6 +87,28 @@ test "no stop beats its ceiling over many blocks" (seed: u64, count: u8) {
   expect_best_under_ceilings(plain.any_large_region(seed), count % 12)
 }
 
+test "ceilings and scores are right over several districts, when only one corner is fed" {
+  set_time_limit(120s)
+  homes = List.filled_by(6400, i => Neighborhood {
+    ..home_at(41.0 + F64(i / 80) / 320.0, 10 + i % 7, 100.0),
+    longitude: -83.0 + F64(i % 80) / 320.0,
+  })
+
+  corner = each(0.0, 0.25)
+  pantries: List<Site> = [
+    Site { latitude: 41.0 + corner, longitude: -83.0 + corner, supply: 60_000 },
+  ]
+  stops = List.filled_by(9, i => Site {
+    latitude: 41.0 + F64(i / 3) / 8.0,
+    longitude: -83.0 + F64(i % 3) / 8.0,
+    supply: 300,
+  })
+
+  region = plain.Region { homes, pantries, stops, limits: plain.usual_travel }
+  expect_best_under_ceilings(region, 3)
+  expect_plain_scores(region)
+}
+
 test "the best stops are found among many blocks" {
   homes = List.filled_by(4500, i => home_at(41.0 + F64(i) / 5000.0, 10 + i % 7, 80.0))
   proposals = List.filled_by(60, i => site_at(40.9 + F64(i * 37 % 60) / 55.0, 250))

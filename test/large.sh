@@ -40,9 +40,27 @@ awk -F, '
     return 2 * 6371.0088 * atan2(sqrt(h), sqrt(1 - h)) * 1.3 / speed * 60
   }
 
+  # A group is the name of a neighborhood and a speed.
+  function plain_score(stop, parcels,    group, key, time, pull, total, share, removed) {
+    for (group in need) {
+      split(group, key, SUBSEP)
+      time = minutes(key[1], stop, key[2]) / 20
+      if (time < 1 && need[group] > 0) total += pull[group] = need[group] * (1 - time ^ 2) ^ 2
+    }
+    for (group in pull) {
+      share = parcels * pull[group] / total
+      removed += share < unmet[group] ? share : unmet[group]
+    }
+    return removed
+  }
+
   BEGIN { radians = atan2(0, -1) / 180 }
   FNR == 1 { next }
   FILENAME ~ /csv$/ { north[$1] = $2 * radians; east[$1] = $3 * radians }
+  FILENAME == "n.csv" {
+    need[$1, 4.5] = int(($4 * (100 - $5) + 50) / 100)
+    need[$1, 40] = $4 - need[$1, 4.5]
+  }
   FILENAME == "p.csv" { supply[$1] = $4 }
   FILENAME == "allocations" {
     check($4 ~ /^[1-9][0-9]*$/, "not whole parcels: " $0)
@@ -50,9 +68,16 @@ awk -F, '
     given[$1] += $4
     received[$2] += $4
   }
-  FILENAME == "access" { check($5 == received[$1] + 0, "wrong total: " $0); neighborhoods++ }
+  FILENAME == "access" {
+    check($5 == received[$1] + 0, "wrong total: " $0)
+    unmet[$1, 4.5] = $7
+    unmet[$1, 40] = $6 - $7
+    neighborhoods++
+  }
   FILENAME == "ranking" {
     check($6 <= $5 && (FNR == 2 || $6 <= previous), "wrong score or rank: " $0)
+    error = FNR % 1000 == 2 ? plain_score($2, $5) - $6 : 0
+    check(error ^ 2 <= (0.05 + $5 / 10000) ^ 2, "not the plain score: " $0)
     previous = $6
     stops++
   }
@@ -61,6 +86,6 @@ awk -F, '
     for (name in supply) if (given[name] != supply[name]) { print name " does not add up"; exit 1 }
     if (neighborhoods != 100000 || stops != 10000) { print "rows are missing"; exit 1 }
   }
-' n.csv p.csv allocations access ranking
+' n.csv p.csv s.csv allocations access ranking
 
 [ "$(grep -c ' unmet</title>' results/map.svg)" = 100000 ]

@@ -165,3 +165,21 @@ test "results that can't be saved end the run with 3" with scenarios {
     expect run_command("n.csv p.csv --out results").exit_code == 3
   })
 }
+
+test "a run that can't save one file leaves the earlier results as they were" with scenarios {
+  with_tool(() => {
+    write_file("results/access.csv", "earlier")
+    write_file("results/map.svg/in-the-way", "")
+    expect run_command("n.csv p.csv --out results").exit_code == 3
+    expect read_file("results/access.csv") == "earlier"
+  })
+}
+
+test "two runs that save to one folder take turns" with scenarios {
+  with_tool(
+    () => scenarios.check_concurrent(
+      "n.csv p.csv --stops s.csv --out results",
+      "n.csv p.csv --stops s.csv --out results --walk-minutes 200",
+    )
+  )
+}

@@ -183,3 +183,29 @@ test "two runs that save to one folder take turns" with scenarios {
     )
   )
 }
+
+// What each of the four files in this folder has, if it's there.
+fn saved_files(folder: Str) -> List<Text?> {
+  Output.all.map(saved => read_file("{folder}/{saved.file_name}"))
+}
+
+fn are_from(run: [Text?], found: [Text?]) -> Bool {
+  found.count(file => file is none or run.has(file)) == found.size
+}
+
+test "whatever fails, the saved files are whole, and from one run" with scenarios {
+  later_run = "n.csv p.csv --stops s.csv --walk-minutes 200"
+  with_tool(() => {
+    expect run_command("{later_run} --out expected").exit_code == 0
+    expect run_command("n.csv p.csv --out results").exit_code == 0
+    (earlier, later) = (saved_files("results"), saved_files("expected"))
+
+    outcome = simulate(() => run_command("{later_run} --out results"))
+    found = saved_files("results")
+    expect are_from(earlier, found) or are_from(later, found)
+    if outcome.exit_code == 0 { expect found == later }
+
+    expect run_command("{later_run} --out results").exit_code == 0
+    expect saved_files("results") == later
+  })
+}

@@ -29,5 +29,8 @@
 - Headings can be in any case and order. Other columns are ignored, and a file may have no rows.
 - One bad row stops the run, with its file, line and column, before anything is saved.
 - `--out` rewrites all four files, each one whole, and refuses to overwrite an input.
+- The folder never has files from two runs. Runs take turns, and the old files stay until all four
+  new ones are written, so the disk needs room for both. A failure just after that can leave some
+  of the four missing.
 - The map leaves out neighborhoods with no need. It's flat, so it distorts a continent or a pole,
   but the numbers don't depend on it.

@@ -2,7 +2,6 @@
 import cores
 import file_changes { Writer }
 import io
-import queue
 import tasks
 import ./map
 import ./sheets
@@ -19,65 +18,76 @@ pub table Output | file_name: Str {
 // Few enough that a piece stays in a core's cache until it's written.
 const usual_piece_rows = 4000
 
-// Every file is written each time, so that none is left over from an earlier run. This also ranks
-// the stops, while it waits for the disk to take the largest file, and returns the ranking.
+// This also ranks the stops, while it waits for the disk to take the largest file, and returns the
+// ranking.
 pub fn save_all(study: Study, folder: Path, piece_rows: Size = usual_piece_rows) -> List<Score> {
-  io.make_folders(folder)
-  quoting = sheets.quotings(study.neighborhoods)
-  save(folder, :access, (edit file) => {
-    file.add(sheets.access_header)
-    pieces = cut(study.neighborhoods.rows.size, piece_rows, _ => 1)
-    write(edit file, pieces, (first, end) => sheets.access(study, quoting, first, end))
-  })
+  var scores = List<Score>()
+  replace_files(folder, (edit access_file, edit grants_file, edit ranking_file, edit map_file) => {
+    quoting = sheets.quotings(study.neighborhoods)
+    access_file.add(sheets.access_header)
+    write(
+      edit access_file,
+      cut(study.neighborhoods.rows.size, piece_rows, _ => 1),
+      (first, end) => sheets.access(study, quoting, first, end),
+    )
 
-  (ranking, layout) = save_allocations(
-    study,
-    quoting,
-    folder,
-    piece_rows,
-    () => (study.rank_stops(), map.Layout(study)),
-  )
-  save(folder, :ranking, (edit file) => {
-    file.add(sheets.ranking_header)
-    pieces = cut(ranking.size, piece_rows / 4, _ => 1)
-    write(edit file, pieces, (first, end) => sheets.ranking(study, ranking, first, end))
-  })
+    grants_file.add(sheets.allocations_header)
+    write(
+      edit grants_file,
+      cut(study.pantries.rows.size, piece_rows, i => study.pantries.rows[i].supply),
+      (first, end) => sheets.allocations(study, quoting, first, end),
+    )
 
-  save(folder, :map, (edit file) => {
+    grants_file.flush()
+    (_, (ranking, layout)) =
+      tasks.all(() => grants_file.sync(), () => (study.rank_stops(), map.Layout(study)))
+
+    ranking_file.add(sheets.ranking_header)
+    write(
+      edit ranking_file,
+      cut(ranking.size, piece_rows / 4, _ => 1),
+      (first, end) => sheets.ranking(study, ranking, first, end),
+    )
+
     (head, tail) = layout.frame(study, ranking)
-    file.add(head)
-    pieces = cut(layout.order.size, piece_rows / 2, _ => 1)
-    write(edit file, pieces, (first, end) => layout.circles(study, first, end))
-    file.add(tail)
+    map_file.add(head)
+    write(
+      edit map_file,
+      cut(layout.order.size, piece_rows / 2, _ => 1),
+      (first, end) => layout.circles(study, first, end),
+    )
+
+    map_file.add(tail)
+    scores = ranking
   })
 
-  ranking
+  scores
 }
 
-// Runs `during_sync` once the rows have been written, which is signaled by closing a queue.
-fn save_allocations<T: Copy + Owned>(
-  study: Study,
-  quoting: [sheets.Quoting],
+// Passes `fill` a writer for each Output. The folder never has files from two runs: the old ones
+// stay until all of the new ones are on the disk, and are gone before the first takes its name.
+fn replace_files(
   folder: Path,
-  piece_rows: Size,
-  during_sync: pure fn() -> T,
-) -> T {
-  pieces = cut(study.pantries.rows.size, piece_rows, i => study.pantries.rows[i].supply)
-  (_, made) = queue.Queue<Bool>.new(1).with_handle(
-    written => tasks.all(
-      () => save(folder, :allocations, (edit file) => {
-        file.add(sheets.allocations_header)
-        write(edit file, pieces, (first, end) => sheets.allocations(study, quoting, first, end))
-        queue.close(written)
-      }),
-      () => {
-        _ = queue.pop(written)
-        during_sync()
-      },
-    )
-  )
+  fill: fn(edit Writer, edit Writer, edit Writer, edit Writer) fails io.Error,
+) {
+  io.make_folders(folder)
+  _lock = io.lock("{folder}/")
+  save(folder, :access, (edit access_file) => {
+    save(folder, :allocations, (edit grants_file) => {
+      save(folder, :ranking, (edit ranking_file) => {
+        save(folder, :map, (edit map_file) => {
+          fill(edit access_file, edit grants_file, edit ranking_file, edit map_file)
+          access_file.sync()
+          grants_file.sync()
+          ranking_file.sync()
+          map_file.sync()
+          for output in Output.all { io.remove("{folder}/{output.file_name}", durable: false) }
 
-  made
+          io.sync(folder)
+        })
+      })
+    })
+  })
 }
 
 fn save(folder: Path, output: Output, fill: fn(edit Writer) fails io.Error) {

@@ -65,3 +65,13 @@ test "walkers and drivers have all of the need between them" (need: Parcels, car
   (walking, driving) = split(need, cars)
   expect walking + driving == need
 }
+
+test "a heading that isn't needed may be repeated" {
+  text = "name,Notes,latitude,longitude,supply,notes\nHope,rear door,41,-83.5,40,Tuesdays\n"
+  expect parse_sites(text).rows == [Site { latitude: 41.0, longitude: -83.5, supply: 40 }]
+}
+
+test "a heading that's needed may not" {
+  text = "name,latitude,longitude,supply,{each("supply", " Supply")}\nHope,41,-83.5,40,50\n"
+  expect parse_sites(text) fails csv.ParseError { line: 1, kind: :duplicate_column }
+}

@@ -1,3 +1,4 @@
+import random
 import system { FakeDisk }
 
 with Fs, Disk, FileInfo, FileControl = FakeDisk.new()
@@ -21,4 +22,37 @@ test "a file with a rare kind of row is still read" {
 test "a file that isn't UTF-8 is refused" {
   io.save("p.csv", concat([header, "Caf", [0xe9], ",41,-83,60\n"]))
   expect read_sites("p.csv") fails io.Error { reason: :not_utf8, .. }
+}
+
+// Each column has its heading, and then a cell for each of two sites.
+const needed_columns: List<List<Text>> = [
+  ["Name", "Grace", "Hope"],
+  ["latitude", "41", "42.5"],
+  ["longitude", "-83", "-84"],
+  [" supply", "60", "7"],
+]
+
+// The needed columns and up to four others, in any order.
+fn any_columns(edit rng: random.Rng) -> List<List<Text>> {
+  cells: List<Text> = [
+    "", " ", "notes", "Notes ", "1", "\"a,\"\"b\"", "\"Open\nhours\"", "É", "=A1",
+  ]
+  var columns = needed_columns
+  for _ in 0..rng.below(5) {
+    columns.push(List.filled_by(3, _ => cells[rng.below(cells.size)]))
+  }
+
+  rng.shuffle(edit columns)
+  columns
+}
+
+fn rows_of(columns: [List<Text>]) -> List<Text> {
+  List.filled_by(3, row => columns.map(column => column[row]).join(",") + "\n")
+}
+
+test "other columns make no difference, whatever they have and wherever they are" (seed: u64) {
+  var rng = random.new(seed)
+  io.save("needed.csv", rows_of(needed_columns).join(""))
+  io.save("p.csv", each("", "\u{feff}", "\n") + rows_of(any_columns(edit rng)).join(""))
+  expect read_sites("p.csv") == read_sites("needed.csv")
 }

@@ -146,10 +146,12 @@ pub MissingColumn is Shown {
   fn text(self) -> LogLine { "the header has no column called {@name}" }
 }
 
+fn column_name(heading: Str) -> Text { heading.trim().lower_ascii() }
+
 // Reads the header. Columns are found by name, and any others are ignored.
 pub fn reader<T: csv.Csv>(text: Str) -> csv.Reader {
   var rows = csv.named_reader(text, ',')
-  rows.rename_columns(name => name.trim().lower_ascii())
+  rows.rename_columns(column_name)
 
   // Without this, an empty file or a lone wrong header would pass for a list of no places.
   for name in csv.column_names<T>() {
@@ -159,8 +161,28 @@ pub fn reader<T: csv.Csv>(text: Str) -> csv.Reader {
   rows
 }
 
+// The library refuses any heading that's repeated. If one is, this numbers those that aren't
+// needed. It keeps their line breaks, so that every row stays on its line.
+fn with_distinct_headings<T: csv.Csv>(text: Str) -> Text? {
+  var header = csv.reader(text, ',')
+  if not header.next() or Set.of(header.row.map(column_name)).size == header.row.size {
+    return none
+  }
+
+  var changes = List<csv.Change>()
+  for i, heading in header.row {
+    if csv.column_names<T>().has(column_name(heading)) { continue }
+    changes.push(:set(header.row_number, i, "{i} {heading}"))
+  }
+
+  csv.with_changes(text, csv.Writer.for_programs(','), changes) catch csv.MissingRow(_) {
+    panic("the header is one of the rows")
+  }
+}
+
 fn for_each_row<T: csv.Csv + Owned>(text: Str, handle: fn(T)) {
-  var rows = reader<T>(text)
+  mended = with_distinct_headings<T>(text)
+  var rows = reader<T>(if mended is some(distinct) { distinct } else { text })
   while rows.next() {
     handle(rows.decode<T>(csv.RecordOptions { trim_cells: true }))
   }

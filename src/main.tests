@@ -107,6 +107,13 @@ test "a file that's missing or wrong is named" with scenarios {
   })
 }
 
+test "a row that isn't UTF-8 is found by its line" with scenarios {
+  with_tool(() => {
+    write_file("p.csv", concat([pantries, "\nCa", [0xf1], "ada,41,-83,60\n"]))
+    expect run_command("n.csv p.csv") == refusal("p.csv: a row isn't UTF-8 text, on line 4")
+  })
+}
+
 fn saved_sheet(name: Str) -> Text? {
   text = try read_file("results/{name}")
   text.strip_prefix("\u{feff}")

@@ -56,3 +56,25 @@ test "other columns make no difference, whatever they have and wherever they are
   io.save("p.csv", each("", "\u{feff}", "\n") + rows_of(any_columns(edit rng)).join(""))
   expect read_sites("p.csv") == read_sites("needed.csv")
 }
+
+test "whatever is wrong with a row, the message has its line" (seed: u64) {
+  var rng = random.new(seed)
+  rows = rows_of(any_columns(edit rng))
+  before = rows[0] + (rows[1] + ["", "\n", "\r\n"][rng.below(3)]).repeat(rng.below(300))
+  mistake: List<u8> = each(
+    concat(["x"]),
+    concat(["7,"]),
+    concat(["7\""]),
+    concat(["7\r7"]),
+    concat([[u8(0x80 + rng.below(0x80))]]),
+  )
+
+  (start, some(end)) = rows[2].cut('7') else panic("the second site's supply is 7")
+  io.save("p.csv", concat([before, start, mistake, end, rows[1]]))
+  message = { "{read_sites("p.csv").rows.size} rows" } catch e { "{e}" }
+
+  // A row can span lines, and the message may have the first of them or that of the mistake.
+  expect [before, before + start].any(text => {
+    message.cut_text(" (").0.ends_with(", on line {text.count("\n") + 1}")
+  })
+}

@@ -27,7 +27,9 @@
 - Pantries are rounded in the file's order, so reordering rows can move a parcel between groups.
 - Names can repeat, but can't be blank. Each row is a place of its own.
 - Headings can be in any case and order. Other columns are ignored, and a file may have no rows.
-- One bad row stops the run, with its file, line and column, before anything is saved.
+- Files have to be UTF-8, even in the columns that are ignored.
+- One bad row stops the run before anything is saved. The message has its file and line, and for a
+  wrong value, its column.
 - `--out` rewrites all four files, each one whole, and refuses to overwrite an input.
 - The folder never has files from two runs. Runs take turns, and the old files stay until all four
   new ones are written, so the disk needs room for both. A failure just after that can leave some

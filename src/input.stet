@@ -13,12 +13,22 @@ const overlap = 4096
 
 pub fn read_homes(path: Path) -> Places<Home> {
   read_quickly<Neighborhood, Home>(path, usual_piece_size, Numbers.home)
-    else places.parse_homes(io.read_text(path))
+    else places.parse_homes(read_text(path))
 }
 
 pub fn read_sites(path: Path) -> Places<Site> {
   read_quickly<NamedSite, Site>(path, usual_piece_size, Numbers.site)
-    else places.parse_sites(io.read_text(path))
+    else places.parse_sites(read_text(path))
+}
+
+// Unlike `io.read_text`, this says which line isn't UTF-8.
+fn read_text(path: Path) -> Text {
+  bytes = io.read(path)
+  if bytes.find_invalid_utf8() is some(at) {
+    fail csv.ParseError { line: 1 + bytes[..at].count(byte => byte == '\n'), kind: :invalid_utf8 }
+  }
+
+  bytes.into_text() else panic("no byte is invalid")
 }
 
 // A failure is left for the second reading to report. A pipe can't be read twice, so it's not

@@ -21,7 +21,7 @@ test "a file with a rare kind of row is still read" {
 
 test "a file that isn't UTF-8 is refused" {
   io.save("p.csv", concat([header, "Caf", [0xe9], ",41,-83,60\n"]))
-  expect read_sites("p.csv") fails io.Error { reason: :not_utf8, .. }
+  expect read_sites("p.csv") fails csv.ParseError { line: 2, kind: :invalid_utf8 }
 }
 
 // Each column has its heading, and then a cell for each of two sites.

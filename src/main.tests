@@ -110,7 +110,7 @@ test "a file that's missing or wrong is named" with scenarios {
 test "a row that isn't UTF-8 is found by its line" with scenarios {
   with_tool(() => {
     write_file("p.csv", concat([pantries, "\nCa", [0xf1], "ada,41,-83,60\n"]))
-    expect run_command("n.csv p.csv") == refusal("p.csv: a row isn't UTF-8 text, on line 4")
+    expect run_command("n.csv p.csv") == refusal("p.csv: the data isn't valid UTF-8, on line 4")
   })
 }
 

@@ -38,6 +38,13 @@ test "only the ten best stops are drawn" {
   expect not image.contains("rank 11")
 }
 
+test "a row with no need and no real position doesn't shrink the map" {
+  lake = Neighborhood { ..home_at(0.0, 0, 0.0), longitude: 0.0 }
+  image =
+    render(study_of([home_at(41.0, 100, 0.0), home_at(41.05, 25, 0.0), lake], [], [], usual_travel))
+  expect image.contains(`<circle cx="500" cy="710"`) and image.contains(`<circle cx="500" cy="110"`)
+}
+
 test "a name can't break the image" {
   homes = [Neighborhood { ..home_at(41.0, 1, 0.0), name: "<script>&\u{1}" }]
   image = render(study_of(homes, [], [], usual_travel))

@@ -45,6 +45,21 @@ test "a row with no need and no real position doesn't shrink the map" {
   expect image.contains(`<circle cx="500" cy="710"`) and image.contains(`<circle cx="500" cy="110"`)
 }
 
+test "what isn't drawn makes no difference to the map" (seed: u64) {
+  region = plain.any_region(seed)
+  elsewhere = plain.any_region(seed +% 1)
+  homes = elsewhere.homes.map(home => Neighborhood { ..home, need: 0 }) + region.homes
+  proposals = region.stops + elsewhere.pantries
+  study = study_of(homes, region.pantries, proposals, region.limits)
+  drawn = study_of(
+    homes.filter(home => home.need > 0),
+    region.pantries,
+    study.best_stops(10).map(score => proposals[score.stop]),
+    region.limits,
+  )
+  expect render(study) == render(drawn)
+}
+
 test "a name can't break the image" {
   homes = [Neighborhood { ..home_at(41.0, 1, 0.0), name: "<script>&\u{1}" }]
   image = render(study_of(homes, [], [], usual_travel))

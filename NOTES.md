@@ -34,5 +34,5 @@
 - The folder never has files from two runs. Runs take turns, and the old files stay until all four
   new ones are written, so the disk needs room for both. A failure just after that can leave some
   of the four missing.
-- The map leaves out neighborhoods with no need. It's flat, so it distorts a continent or a pole,
-  but the numbers don't depend on it.
+- The map leaves out neighborhoods with no need, and is zoomed to fit just what it shows. It's flat,
+  so it distorts a continent or a pole, but the numbers don't depend on it.

@@ -36,17 +36,26 @@ fn shade_of(tally: Tally) -> Shade {
 // `order` has the neighborhoods that get a circle, and `largest` is the radius of the first.
 pub type Layout { view: Projection, pub readonly order: List<Int>, largest: F64 }
 
-pub fn Layout.new(study: Study) -> Layout {
-  (view, order) = parallel.both_complete(() => fit(study), () => by_need(study.neighborhoods.rows))
+pub fn Layout.new(study: Study, ranking: [Score]) -> Layout {
+  (view, order) =
+    parallel.both_complete(() => fit(study, ranking), () => by_need(study.neighborhoods.rows))
   largest = marker_radius(order.size, 16.0, 150.0)
   Layout { view, order, largest }
 }
 
-fn fit(study: Study) -> Projection {
+// Only what's drawn has to fit.
+fn fit(study: Study, ranking: [Score]) -> Projection {
   var extent = Extent()
-  for place in study.neighborhoods.rows { extent.include(place.latitude, place.longitude) }
+  for place in study.neighborhoods.rows {
+    if place.need() > 0 { extent.include(place.latitude, place.longitude) }
+  }
+
   for place in study.pantries.rows { extent.include(place.latitude, place.longitude) }
-  for place in study.proposals.rows { extent.include(place.latitude, place.longitude) }
+  for score in ranking.first_items(stops_shown) {
+    stop = study.proposals.rows[score.stop]
+    extent.include(stop.latitude, stop.longitude)
+  }
+
   center = Pixel { x: width / 2.0, y: map_top + map_height / 2.0 }
   extent.fit(center, width - 2.0 * margin, map_height)
 }

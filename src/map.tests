@@ -3,8 +3,9 @@ import ./places { Neighborhood }
 import ./plain { home_at, site_at, usual_travel }
 
 fn render(study: Study) -> Text {
-  layout = Layout(study)
-  (head, tail) = layout.frame(study, study.rank_stops())
+  ranking = study.rank_stops()
+  layout = Layout(study, ranking)
+  (head, tail) = layout.frame(study, ranking)
   if layout.order.is_empty() { return head + tail }
   head + layout.circles(study, 0, layout.order.size).into_text_lossy() + tail
 }
@@ -43,6 +44,12 @@ test "a row with no need and no real position doesn't shrink the map" {
   image =
     render(study_of([home_at(41.0, 100, 0.0), home_at(41.05, 25, 0.0), lake], [], [], usual_travel))
   expect image.contains(`<circle cx="500" cy="710"`) and image.contains(`<circle cx="500" cy="110"`)
+}
+
+test "the map has room for a stop that's beyond everything else" {
+  image = render(study_of([home_at(41.0, 100, 100.0)], [], [site_at(41.05, 10)], usual_travel))
+  expect image.contains(`<circle cx="500" cy="710"`)
+  expect image.contains(`<g transform="translate(500 110)"><title>Site: rank 1`)
 }
 
 test "what isn't drawn makes no difference to the map" (seed: u64) {
@@ -105,7 +112,7 @@ test "the circles are those of the plain version" (seed: u64, name: places.Name)
   region = plain.any_region(seed)
   homes = region.homes + [Neighborhood { ..home_at(41.0, 1, 0.0), name }]
   study = study_of(homes, region.pantries.first_items(5), [], region.limits)
-  layout = Layout(study)
+  layout = Layout(study, [])
   expected: Html = "<svg>{plain_circles(study, layout.view)}</svg>"
   expect "<svg>{layout.circles(study, 0, layout.order.size).utf8_lossy()}</svg>" == expected.xml()
 }

@@ -39,8 +39,7 @@ pub fn save_all(study: Study, folder: Path, piece_rows: Size = usual_piece_rows)
     )
 
     grants_file.flush()
-    (_, (ranking, layout)) =
-      tasks.all(() => grants_file.sync(), () => (study.rank_stops(), map.Layout(study)))
+    (_, (ranking, layout)) = tasks.all(() => grants_file.sync(), () => rank_and_lay_out(study))
 
     ranking_file.add(sheets.ranking_header)
     write(
@@ -62,6 +61,11 @@ pub fn save_all(study: Study, folder: Path, piece_rows: Size = usual_piece_rows)
   })
 
   scores
+}
+
+fn rank_and_lay_out(study: Study) -> (List<Score>, map.Layout) {
+  ranking = study.rank_stops()
+  (ranking, map.Layout(study, ranking))
 }
 
 // Passes `fill` a writer for each Output. The folder never has files from two runs: the old ones

@@ -19,13 +19,18 @@ fn Score.points(self) -> Int { @merit.removed.units * 1024 + @merit.severity_per
 
 fn Score.sort_key(self) -> (Int, Int) { (-@points(), @stop) }
 
-spec fn is_in_order(scores: [Score]) -> Bool {
+pub spec fn is_in_order(scores: [Score]) -> Bool {
   scores.all_distinct(score => score.stop) and every j in 0..scores.size {
     every i in 0..j { scores[i].is_ahead_of(scores[j]) }
   }
 }
 
-spec fn are_scores(scores: [Score], demand: Demand, shortfalls: Shortfalls, stops: [Site]) -> Bool {
+pub spec fn are_scores(
+  scores: [Score],
+  demand: Demand,
+  shortfalls: Shortfalls,
+  stops: [Site],
+) -> Bool {
   every score in scores {
     score.stop < stops.size and score.merit.is_of(stops[score.stop], demand, shortfalls)
   }
@@ -36,7 +41,12 @@ spec fn has_stop(scores: [Score], stop: Int) -> Bool {
 }
 
 // Whether these are the scores of all the stops, in order.
-spec fn is_ranking(scores: [Score], demand: Demand, shortfalls: Shortfalls, stops: [Site]) -> Bool {
+pub spec fn is_ranking(
+  scores: [Score],
+  demand: Demand,
+  shortfalls: Shortfalls,
+  stops: [Site],
+) -> Bool {
   is_in_order(scores)
     and are_scores(scores, demand, shortfalls, stops)
     and scores.size == stops.size
@@ -86,7 +96,7 @@ pub fn best(demand: Demand, shortfalls: Shortfalls, stops: [Site], count: Size) 
   copy scores.first_items(count)
 }
 
-spec fn bounds_hold(demand: Demand, shortfalls: Shortfalls, stops: [Site]) -> Bool {
+pub spec fn bounds_hold(demand: Demand, shortfalls: Shortfalls, stops: [Site]) -> Bool {
   opaque
   estimates_hold(demand, shortfalls) and ceilings_hold(demand, shortfalls, stops)
 }

@@ -58,6 +58,10 @@ pub fn Study.new(
   spec homes = (old neighborhoods).rows
   spec sites = (old pantries).rows
   claim identical(result.neighborhoods.rows, homes) and identical(result.pantries.rows, sites)
+  claim identical(result.proposals.rows, (old proposals).rows)
+
+  // Stops are scored, and grants are listed, for the groups of these homes with these limits.
+  claim result.demand.is_for(homes, limits)
 
   // Rule 1. A pantry gives out exactly its supply if anyone can reach it, and otherwise nothing.
   claim every p, site in sites {
@@ -129,12 +133,22 @@ spec fn Study.are_possible(self, scores: [Score]) -> Bool {
 
 pub fn Study.rank_stops(self) -> List<Score> {
   claim @are_possible(result)
+  claim stops.is_ranking(result, @demand, @shortfalls, @proposals.rows)
 
   stops.rank(@demand, @shortfalls, @proposals.rows)
 }
 
 pub fn Study.best_stops(self, count: Size) -> List<Score> {
   claim @are_possible(result)
+  claim stops.is_in_order(result)
+    and stops.are_scores(result, @demand, @shortfalls, @proposals.rows)
+  claim result.size == min(count, @proposals.rows.size)
+  claim every all: List<Score> {
+    if stops.is_ranking(all, @demand, @shortfalls, @proposals.rows)
+        and stops.bounds_hold(@demand, @shortfalls, @proposals.rows) {
+      result == all.first_items(count)
+    }
+  }
 
   stops.best(@demand, @shortfalls, @proposals.rows, count)
 }

@@ -9,6 +9,18 @@
 - **What is need measured in?** Parcels a week, the same as supply.
 - **Should stops be chosen together?** Each is scored as the only addition to today's pantries, with
   a supply of its own. Two stops near each other can both rank high for the same unmet need.
+- **Should a small neighborhood always have walkers?** Need is split in whole parcels, so a block
+  that needs 2 and where 80% have cars is all drivers. A thousand such blocks, a drive from a pantry
+  with enough, show nothing unmet without a car, though 400 parcels are. Keeping fractions of need
+  would show that, but shortfalls would no longer be whole.
+- **Should a score be what opening the stop would really remove?** A score divides the supply without
+  rounding. Opened as a pantry, the stop gives whole parcels, first to those who lost to rounding
+  elsewhere. One of 250 parcels scored 90.2 and removed 103, so close stops could change places.
+- **Will anyone travel over 300 km?** Pulls go by chords and not arcs. That can move a share by 0.01%
+  of the supply at a range of 300 km, and by about 4% at the most that the options allow.
+- **Are names ever codes?** They're saved as they were read, unless they look like formulas. So a
+  spreadsheet may turn 02134 into 2134. A leading `'` would stop that, but would spoil matching by
+  name in other programs. Names that repeat can't be told apart in allocations.csv.
 
 ## Rules that must always hold
 1. A pantry that anyone can reach gives out exactly its supply, in whole parcels.

@@ -77,8 +77,11 @@ On four cores, for 200,000 neighborhoods, 3,000 pantries and 20,000 stops:
 | With `--out`, which saves about 260 MB | 160 ms | 60 MB |
 | A summary with everything in reach of every driver | 450 ms | 62 MB |
 
-Those were measured before the allocation was rearranged for its proofs. A summary now takes about
-5% longer, and up to 10 MB more.
+Those were measured on an earlier version of the program. A summary now takes about
+5% longer, and up to 10 MB more. `--out` takes about 5% longer too.
+
+Exact ties are slow to round. With 200,000 neighborhoods on 81 points a run takes 3 s, and with all
+of them alike and on one point, 40 s.
 
 `slow/load.sh OLD NEW` makes that region, times two builds, and checks that their output is the same.
 
@@ -97,7 +100,7 @@ The rules are numbered as in NOTES.md. The proofs are about the code that every 
 input and any run that finishes. They start from the rows as read, and end at the numbers that go
 to the reports.
 
-**Proved** (the claims on `Study.new`, `GrantLister.list`, `stops.rank` and `stops.best`):
+**Proved** (the claims in src/study.stet, and on `GrantLister.list` and `Home.new`):
 - Rule 1. A pantry that anyone in need can reach gives out exactly its supply, in whole parcels.
   Any other gives out nothing, and only such a pantry is called unreachable.
 - Rule 2. Walkers and drivers get nothing from a pantry that's at or beyond their own range.
@@ -106,8 +109,8 @@ to the reports.
 - The grants that go to allocations.csv keep rules 1 and 2 as well. They're worked out a second time,
   and that they match each neighborhood's total is only tested.
 - Rule 4. The full ranking has every stop once, by need removed, then severity, then the file's
-  order. A summary has as many stops as were asked for, if there are that many, with none twice,
-  and ordered in the same way.
+  order. Both are compared as they're printed, to a tenth. A summary has as many stops as were asked
+  for, if there are that many, with none twice, and ordered in the same way.
 - Rule 5. No score is more than the stop's supply, or than the total unmet need. That's because
   scores are capped. That the cap trims only rounding error is tested.
 - Walkers and drivers have all of a neighborhood's need between them.
@@ -125,10 +128,11 @@ The range of each input is checked as it's read.
 full gives, and a summary's stops are the start of the full ranking. The conditions are that an
 estimate which settles a score is right, and that no stop beats its ceiling (src/merits.stet).
 
-**Only tested,** on generated regions of up to 5,500 neighborhoods:
+**Only tested,** on generated regions of up to 5,500 neighborhoods, with ranges of up to 100 km:
 - Working out distances from degrees and ranges from minutes, and the size of a pull. They're
   compared with a plain version that has no SIMD, and goes by arcs (src/plain.tests). Shares agree
-  within 0.01% of the supply, and a limit holds to the millimeter.
+  within 0.01% of the supply, and a limit holds to the millimeter. Beyond 300 km, shares and scores
+  can differ by more.
 - Rule 3. What a group gets from a pantry is within a parcel of its share, which is worked out to a
   thousandth of a parcel, for supplies of up to a billion. Over many small pantries, a neighborhood's
   total stays within three parcels.
@@ -140,4 +144,5 @@ estimate which settles a score is right, and that no stop beats its ceiling (src
 
 Reading the files, and writing the summary, the CSV and the map, are only tested too. test/large.sh
 audits what the built program saves for 100,000 neighborhoods, works out ten of the scores again, and
-checks that the summary is the same without `--out` and on 1 to 8 cores.
+checks that the summary is the same without `--out` and on 1 to 8 cores. A simulation checks that
+two runs at once, a kill, a power cut or a failing disk never leave a mix of two runs' files.

@@ -216,3 +216,102 @@ test "whatever fails, the saved files are whole, and from one run" with scenario
     expect saved_files("results") == later
   })
 }
+
+const homes_header = "name,latitude,longitude,need,car_percent\n"
+const sites_header = "name,latitude,longitude,supply\n"
+
+// Blocks that each need 2 parcels, where 80% have cars, a drive from a pantry with plenty.
+fn write_blocks(names: [Text], supply: Int) {
+  write_file("n.csv", homes_header + names.map(name => "{name},41,-83,2,80\n").join(""))
+  write_file("p.csv", "{sites_header}Pantry,41.03,-83,{supply}\n")
+}
+
+test "five small blocks have two parcels of walkers' need, which a stop can meet" with scenarios {
+  expected = """
+    Parcels a week, for 5 neighborhoods and 1 pantry
+    Needed                 10
+    Supplied               16
+    Allocated              16
+    Allocated beyond need   8
+    Unmet                   2
+    Unmet without a car     2
+
+    Largest shortfalls  Need  Allocated  Unmet  Without a car
+    B                      2          2      1              1
+    D                      2          2      1              1
+
+    """
+  ranking = """
+    Best mobile stops  Supply  Unmet need removed  Severity
+    1. School Yard         10                 2.0     20.0%
+    2. Mill Road           10                 0.0      0.0%
+
+    """
+  with_tool(() => {
+    write_blocks(["A", "B", "C", "D", "E"], 16)
+    write_file("s.csv", "{sites_header}Mill Road,41.05,-83,10\nSchool Yard,41,-83,10\n")
+    expect run_command("n.csv p.csv") == CommandResult { stdout: expected }
+    expect run_command("n.csv p.csv --stops s.csv --top 2")
+      == CommandResult { stdout: "{expected}\n{ranking}" }
+  })
+}
+
+test "a thousand small blocks keep their walkers" with scenarios {
+  expected = """
+    Parcels a week, for 1,000 neighborhoods and 1 pantry
+    Needed                 2,000
+    Supplied               3,200
+    Allocated              3,200
+    Allocated beyond need  1,600
+    Unmet                    400
+    Unmet without a car      400
+
+    Largest shortfalls  Need  Allocated  Unmet  Without a car
+    B2                     2          2      1              1
+    B4                     2          2      1              1
+    and 398 more
+
+    """
+  with_tool(() => {
+    write_blocks(List.filled_by(1000, i => "B{i + 1}"), 3200)
+    expect run_command("n.csv p.csv --top 2") == CommandResult { stdout: expected }
+  })
+}
+
+test "a fraction of walkers' need is carried past rows that are whole" with scenarios {
+  rows = """
+    Ash,41,-83,2,80
+    Birch,41,-83,5,100
+    Cedar,41,-83,3,0
+    Dogwood,41,-83,0,50
+    Elm,41,-83,1,90
+    Fir,41,-83,1,50
+    Gum,41,-83,125,64.4
+    Hazel,41,-83,1,50
+
+    """
+  expected = """
+    Parcels a week, for 8 neighborhoods and 0 pantries
+    Needed                 138
+    Supplied                 0
+    Allocated                0
+    Allocated beyond need    0
+    Unmet                  138
+    Unmet without a car     49
+
+    Largest shortfalls  Need  Allocated  Unmet  Without a car
+    Gum                  125          0    125             45
+    Birch                  5          0      5              0
+    Cedar                  3          0      3              3
+    Ash                    2          0      2              0
+    Elm                    1          0      1              1
+    Fir                    1          0      1              0
+    Hazel                  1          0      1              0
+
+    """
+  with_tool(() => {
+    write_file("n.csv", homes_header + rows)
+    write_file("p.csv", sites_header)
+    expect run_command("n.csv p.csv") == CommandResult { stdout: expected }
+  })
+}

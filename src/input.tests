@@ -78,3 +78,48 @@ test "whatever is wrong with a row, the message has its line" (seed: u64) {
     message.cut_text(" (").0.ends_with(", on line {text.count("\n") + 1}")
   })
 }
+
+// A percentage is a whole number of these steps, so that the exact figures are whole numbers too.
+const steps_per_percent = 1_000_000_000_000
+
+// A need and a percentage. Some files are of small blocks, and some repeat one row, whose rounding
+// would add up.
+fn any_needs(edit rng: random.Rng) -> List<(Int, Int)> {
+  count = rng.below([10, 300, 6000][rng.below(3)])
+  most_need = [1, 3, 60, 1_000_000_000][rng.below(4)]
+  kinds = List.filled_by([1, 3, 500][rng.below(3)], _ => {
+    step = [100, 50, 1, 0][rng.below(4)] * steps_per_percent
+    size = if step > 0 { step } else { 10.pow(rng.below(12)) }
+    (rng.below(most_need + 1), size * rng.below(100 * steps_per_percent / size + 1))
+  })
+
+  List.filled_by(count, _ => kinds[rng.below(kinds.size)])
+}
+
+test "walkers have their exact need to the nearest parcel, all the way down a file" (seed: u64) {
+  set_time_limit(120s)
+  var rng = random.new(seed)
+  needs = any_needs(edit rng)
+
+  // A long name spreads the rows over more pieces, and a doubled quote sends them to the library.
+  name = ["Elm", "Elm".repeat(20), "\"The \"\"Elms\"\"\""][rng.below(3)]
+  rows = needs.map(((need, cars)) => {
+    "{name},41,-83,{need},{cars / steps_per_percent}.{(cars % steps_per_percent).zero_pad(12)}\n"
+  })
+
+  io.save("n.csv", "name,latitude,longitude,need,car_percent\n" + rows.join(""))
+  homes = read_homes("n.csv").rows
+  expect homes.size == needs.size
+
+  parcel = i128(100 * steps_per_percent)
+  var walking = i128(0), exact = i128(0)
+  for i, (need, cars) in needs {
+    own = (parcel - cars) * need
+    expect homes[i].need() == need
+    expect (parcel * homes[i].walking - own).abs() < parcel
+
+    walking += homes[i].walking
+    exact += own
+    expect walking == (exact + parcel / 2) / parcel
+  }
+}

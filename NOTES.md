@@ -9,10 +9,6 @@
 - **What is need measured in?** Parcels a week, the same as supply.
 - **Should stops be chosen together?** Each is scored as the only addition to today's pantries, with
   a supply of its own. Two stops near each other can both rank high for the same unmet need.
-- **Should a small neighborhood always have walkers?** Need is split in whole parcels, so a block
-  that needs 2 and where 80% have cars is all drivers. A thousand such blocks, a drive from a pantry
-  with enough, show nothing unmet without a car, though 400 parcels are. Keeping fractions of need
-  would show that, but shortfalls would no longer be whole.
 - **Should a score be what opening the stop would really remove?** A score divides the supply without
   rounding. Opened as a pantry, the stop gives whole parcels, first to those who lost to rounding
   elsewhere. One of 250 parcels scored 90.2 and removed 103, so close stops could change places.
@@ -31,10 +27,16 @@
 4. Stops are ranked by the unmet need that they remove, and no stop is lost from the ranking.
 5. A stop never removes more need than it has parcels, or than is unmet.
 6. Scores agree with a plain version of the calculation, within a tolerance.
+7. However finely a region is cut, and however large the file, its walkers' total need is the exact
+   figure to the nearest parcel.
+8. Each row's walkers are within a parcel of its own exact figure, and its walkers and drivers have
+   all of its need between them.
 
 ## Other rules
 - A trip that takes exactly the limit is out of reach.
-- Need is split between walkers and drivers to the nearest parcel, and a half goes to the walkers.
+- A row's exact walking need is cut to 18 decimal places. It goes by the percentage as it's written,
+  if that has up to 15 significant digits, and otherwise by the nearest 64-bit float, which is
+  right to a millionth of a parcel.
 - A pantry is reachable only if someone with need can reach it. Otherwise its supply isn't allocated.
 - Pantries are rounded in the file's order, so reordering rows can move a parcel between groups.
 - Names can repeat, but can't be blank. Each row is a place of its own.

@@ -15,18 +15,18 @@ For the made-up county in sample/, that prints:
     Allocated              10,950
     Allocated beyond need   3,195
     Unmet                   7,601
-    Unmet without a car     3,493
+    Unmet without a car     3,491
 
     Largest shortfalls  Need  Allocated  Unmet  Without a car
-    Clover Park          231          0    231             65
+    Clover Park          231          0    231             64
     Iron Park            220          0    220             81
-    Stone Hollow         215          0    215             52
+    Stone Hollow         215          0    215             51
     and 103 more
 
     Best mobile stops  Supply  Unmet need removed  Severity
     1. Fairgrounds        600               600.0     96.9%
-    2. Easton Library     600               600.0     52.1%
-    3. Grange Hall        600               361.8     41.6%
+    2. Easton Library     600               600.0     52.0%
+    3. Grange Hall        600               361.6     41.6%
     and 3 more
 
 ## Input
@@ -57,7 +57,11 @@ The exit code is 2 for a bad option or input, and 3 if the results couldn't be w
 
 This is a two-step floating catchment analysis.
 
-1. Each neighborhood is split by car ownership into two *groups*, walkers and drivers.
+1. Each neighborhood is split by car ownership into two *groups*, walkers and drivers. A row's exact
+   walking need is `need × (100 − car_percent) / 100`. Going down the file, the walkers of the rows
+   so far get the sum of those, to the nearest parcel, with a half going to them. Drivers get the
+   rest. So five blocks that each need 2, where 80% have cars, have walkers' needs of 0, 1, 0, 1, 0.
+   Reordering or editing rows can move a parcel of another row's need between walkers and drivers.
 2. A group's pull on a pantry is `need × (1 − (time / limit)²)²`, or nothing beyond its limit.
    That ratio is taken between straight lines through the ground, and not arcs over it.
 3. Each supply is divided in proportion to pull. Shares are rounded down, and the parcels left over
@@ -100,7 +104,8 @@ The rules are numbered as in NOTES.md. The proofs are about the code that every 
 input and any run that finishes. They start from the rows as read, and end at the numbers that go
 to the reports.
 
-**Proved** (the claims in src/study.stet, and on `GrantLister.list` and `Home.new`):
+**Proved** (the claims in src/study.stet, and on `GrantLister.list`, `split_needs` and
+`UnsplitHome.new`):
 - Rule 1. A pantry that anyone in need can reach gives out exactly its supply, in whole parcels.
   Any other gives out nothing, and only such a pantry is called unreachable.
 - Rule 2. Walkers and drivers get nothing from a pantry that's at or beyond their own range.
@@ -113,7 +118,10 @@ to the reports.
   for, if there are that many, with none twice, and ordered in the same way.
 - Rule 5. No score is more than the stop's supply, or than the total unmet need. That's because
   scores are capped. That the cap trims only rounding error is tested.
-- Walkers and drivers have all of a neighborhood's need between them.
+- Rules 7 and 8. Given each row's exact walking need, the walkers of the rows so far have the sum of
+  those to the nearest parcel, with a half going to them. Each row's walkers are less than a parcel
+  from its own figure, and its walkers and drivers have all of its need between them. Working out
+  that figure from the percentage is only tested.
 
 **Checked on every run.** Rules 1 and 2 rest on these, and the run stops if one is false:
 - The winners that come back from the rounding core are for the same bidders and number of parcels
@@ -140,7 +148,7 @@ estimate which settles a score is right, and that no stop beats its ceiling (src
   (src/plain_rounding.tests).
 - Rule 6. A score agrees with the plain version's, from its own allocation and shortfalls, within
   0.05 parcels plus 0.01% of the stop's supply.
-- Where need is split between walkers and drivers, against whole numbers, and how much is unmet.
+- Each row's exact walking need, against whole numbers, and how much is unmet.
 
 Reading the files, and writing the summary, the CSV and the map, are only tested too. test/large.sh
 audits what the built program saves for 100,000 neighborhoods, works out ten of the scores again, and

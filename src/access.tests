@@ -61,10 +61,11 @@ test "a neighborhood's tally is the sum of its grants" (seed: u64) {
     }
   }
 
+  needs = plain.needs(region.homes)
   for i, tally in tallies {
     (walked, driven) = (given[plain.slot(i, :walk)], given[plain.slot(i, :drive)])
-    short_on_foot = max(plain.need(region.homes[i], :walk) - walked, 0.0)
-    short_by_car = max(plain.need(region.homes[i], :drive) - driven, 0.0)
+    short_on_foot = max(needs[plain.slot(i, :walk)] - walked, 0.0)
+    short_by_car = max(needs[plain.slot(i, :drive)] - driven, 0.0)
     expect tally.need == region.homes[i].need
     expect F64(tally.received) == walked + driven
     expect F64(tally.unmet) == short_on_foot + short_by_car

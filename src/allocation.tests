@@ -1,6 +1,6 @@
 import random
 import ./box_tree { lanes }
-import ./fixtures { grants }
+import ./fixtures { grants, homes_of }
 import ./places
 import ./plain
 import ./plain_rounding
@@ -30,12 +30,7 @@ test "every grant is the plain version's, whatever the size of a batch" (
   batch_tiles: u8,
 ) {
   region = plain.any_region(seed)
-  expect_plain_grants(
-    region.homes.map(home => home.home()),
-    region.pantries,
-    region.limits,
-    batch_tiles,
-  )
+  expect_plain_grants(homes_of(region.homes), region.pantries, region.limits, batch_tiles)
 }
 
 const sample_homes: Str = embed "../sample/neighborhoods.csv"
@@ -48,7 +43,7 @@ test "so is every grant in the sample county, even if each neighborhood ties wit
 
 test "the grants don't depend on how many cores there are, or on which runs when" {
   cores.at_most(each(1, 3, 4))
-  homes = List.filled_by(20, i => plain.home_at(41.0 + F64(i) / 300.0, 5 + i, 70.0).home())
+  homes = homes_of(List.filled_by(20, i => plain.home_at(41.0 + F64(i) / 300.0, 5 + i, 70.0)))
   pantries = List.filled_by(14, i => plain.site_at(41.0 + F64(i) / 200.0, 3 + 5 * i))
   simulate(() => expect_plain_grants(homes, pantries, plain.usual_travel, 1))
 }
@@ -79,14 +74,14 @@ test "each group is within a parcel of its share, whatever the size of the suppl
   pantries =
     region.pantries.map(site => Site { ..site, supply: rng.below(1_000_000_001) >> rng.below(30) })
 
-  homes = region.homes.map(home => home.home())
+  homes = homes_of(region.homes)
   expect_fair_grants(homes, pantries, region.limits)
   expect_plain_grants(homes, pantries, region.limits, 50)
 }
 
 test "thousands of small groups don't eat into a large one's share" {
-  small = List.filled(3000, plain.home_at(41.0, 1, 100.0).home())
-  homes = small + [plain.home_at(41.0, 1_000_000_000, 100.0).home()]
+  small = List.filled(3000, plain.home_at(41.0, 1, 100.0))
+  homes = homes_of(small + [plain.home_at(41.0, 1_000_000_000, 100.0)])
   supply = each(1400, 1_000_000, 4_000_000, 1_000_000_000)
   expect_fair_grants(homes, [plain.site_at(41.0, supply)], plain.usual_travel)
 }
@@ -94,14 +89,14 @@ test "thousands of small groups don't eat into a large one's share" {
 test "the grants are fair, and the plain version's, over many blocks" (seed: u64) {
   set_time_limit(120s)
   region = plain.any_large_region(seed)
-  homes = region.homes.map(home => home.home())
+  homes = homes_of(region.homes)
   expect_fair_grants(homes, region.pantries, region.limits)
   expect_plain_grants(homes, region.pantries, region.limits, 200)
 }
 
 test "a group receives its grants, whether or not they're kept" (seed: u64, batch_tiles: u8) {
   region = plain.any_region(seed)
-  demand = Demand(region.homes.map(home => home.home()), region.limits)
+  demand = Demand(homes_of(region.homes), region.limits)
   var expected = List.filled(demand.tiles.size * lanes, 0)
   for i, outcome in allocate(demand, region.pantries, keeps_winners: true).outcomes {
     for grant in grants(demand, region.pantries[i], outcome) {

@@ -67,6 +67,7 @@ test "the limits hold to the millimeter" {
 test "every group bids once, however full the last tile is" {
   count = each(0..=2 * lanes + 1)
   home = Neighborhood { name: "Elm", latitude: 0.0, longitude: 0.0, need: 1, car_percent: 0.0 }
-  bids = demand_of(List.filled(count, home), plain.usual_travel).bids(home.home().point())
+  bids = demand_of(List.filled(count, home), plain.usual_travel)
+    .bids(Point.at(home.latitude, home.longitude))
   expect bids.map(bid => Int(bid.group)) == List.filled_by(count, i => i)
 }

@@ -2,12 +2,14 @@
 import ./allotment { Outcome }
 import ./demand { Demand }
 import ./granting { Grant, GrantLister }
-import ./places { Home, Neighborhood, Places, Site }
+import ./places { Home, Neighborhood, Places, Site, split_needs }
 import ./study { Study }
 import ./travel { Travel }
 
+pub fn homes_of(rows: [Neighborhood]) -> List<Home> { split_needs(rows.map(Neighborhood.unsplit)) }
+
 pub fn demand_of(homes: [Neighborhood], limits: Travel) -> Demand {
-  Demand(homes.map(Neighborhood.home), limits)
+  Demand(homes_of(homes), limits)
 }
 
 fn named(sites: [Site]) -> Places<Site> {
@@ -18,7 +20,7 @@ fn named(sites: [Site]) -> Places<Site> {
 
 pub fn study_of(homes: [Neighborhood], pantries: [Site], stops: [Site], limits: Travel) -> Study {
   var places = Places<Home>()
-  for home in homes { places.push(home.name, home.home()) }
+  for i, home in homes_of(homes) { places.push(homes[i].name, home) }
   Study(places, named(pantries), named(stops), limits, keeps_winners: true)
 }
 

@@ -3,7 +3,7 @@
 import cores
 import csv
 import io
-import ./places { Home, NamedSite, Neighborhood, Places, Site }
+import ./places { Home, NamedSite, Neighborhood, Places, Site, UnsplitHome }
 import ./quick_csv { Column, Numbers }
 
 const usual_piece_size = 128 * 1024
@@ -12,8 +12,9 @@ const usual_piece_size = 128 * 1024
 const overlap = 4096
 
 pub fn read_homes(path: Path) -> Places<Home> {
-  read_quickly<Neighborhood, Home>(path, usual_piece_size, Numbers.home)
-    else places.parse_homes(read_text(path))
+  unsplit = read_quickly<Neighborhood, UnsplitHome>(path, usual_piece_size, Numbers.home)
+    else return places.parse_homes(read_text(path))
+  places.into_homes(unsplit)
 }
 
 pub fn read_sites(path: Path) -> Places<Site> {

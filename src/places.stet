@@ -28,35 +28,102 @@ pub data Home { latitude: Latitude, longitude: Longitude, walking: u32, driving:
 // A pantry, or a proposed mobile stop.
 pub data Site { latitude: Latitude, longitude: Longitude, supply: Parcels }
 
-// Half a parcel goes to those who walk.
-pub inline fn Home.new(
+// A row's exact walking need is cut to a whole number of these parts. Millionths would be too
+// coarse, as a few million rows could lose a parcel between them.
+const parts_per_parcel = 1_000_000_000_000_000_000
+
+type Parts = Int where 0 <= it < parts_per_parcel
+
+// A neighborhood before its need is split, which depends on the rows above it. Its exact walking
+// need is `whole` parcels and `parts` of another.
+pub type UnsplitHome {
+  latitude: Latitude,
+  longitude: Longitude,
+  need: u32,
+  whole: u32,
+  parts: Parts,
+} where whole < need or whole == need and parts == 0
+
+pub inline fn UnsplitHome.new(
   latitude: Latitude,
   longitude: Longitude,
   need: Parcels,
   cars: Percent,
-) -> Home {
-  claim Int(result.walking) + Int(result.driving) == need
+) -> UnsplitHome {
+  claim result.need == need
 
-  rough = F64(need) * cars * 0.01
-  nearest = rough.round_half_even()
-  driving = if (rough - nearest).abs() < 0.499_9 {
-    nearest.to_int(0, need) else panic("a percentage of the need is no more than the need")
-  } else {
-    exact_driving(need, cars)
+  walking = i128(need) * parts_per_parcel - driving_parts(need, cars)
+  whole = walking / parts_per_parcel
+  parts = walking - whole * parts_per_parcel
+  UnsplitHome { latitude, longitude, need: u32(need), whole: u32(whole), parts: Int(parts) }
+}
+
+// No float is exactly 64.4, so this goes by the percentage's digits. It rounds up.
+inline fn driving_parts(need: Parcels, cars: Percent) -> i128 {
+  (digits, exponent) = digits_of(cars)
+  scale = exponent + 16  // One percent of a parcel is 10^16 parts.
+  var parts = i128(need) * (digits * 10.pow(max(scale, 0)))
+  for _ in scale..0 { parts = (parts + 9) / 10 }
+  parts
+}
+
+// Most percentages have six places or fewer, and those are quick to find.
+inline fn digits_of(percent: Percent) -> (Int, Int) {
+  millionths = (percent * 1e6).round_half_even()
+  if millionths / 1e6 == percent and millionths.to_int() is some(digits) { return (digits, -6) }
+  percent.decimal_digits() else panic("a percentage is finite")
+}
+
+pub fn Neighborhood.unsplit(self) -> UnsplitHome {
+  UnsplitHome(@latitude, @longitude, @need, @car_percent)
+}
+
+spec fn UnsplitHome.exact_walking(self) -> Int { @whole * parts_per_parcel + @parts }
+
+// Splits each row's need in whole parcels, and carries what's left of a parcel on to the next row.
+pub fn split_needs(rows: [UnsplitHome]) -> List<Home> {
+  claim result.size == rows.size
+
+  // The walkers of the rows so far have their exact need to the nearest parcel, and get a half.
+  claim every count in 0..=rows.size {
+    result[..count].sum(home => home.walking)
+      == (rows[..count].sum(row => row.exact_walking()) + parts_per_parcel / 2) / parts_per_parcel
   }
 
-  Home { latitude, longitude, walking: u32(need - driving), driving: u32(driving) }
-}
+  // No row pays for the others: its walkers are less than a parcel from their own exact need.
+  claim every i, row in rows {
+    -parts_per_parcel
+      < result[i].walking * parts_per_parcel - row.exact_walking()
+      < parts_per_parcel
+  }
 
-// No float is exactly 64.4, so close to half a parcel this goes by the percentage's digits.
-fn exact_driving(need: Parcels, cars: Percent) -> Int {
-  (digits, exponent) = cars.decimal_digits() else panic("a percentage is finite")
-  var hundred = i128(1)
-  for _ in exponent..2 { hundred *= 10 }
-  Int((2 * i128(need) * i128(digits) + hundred - 1) / (2 * hundred))
-}
+  claim every i, row in rows {
+    result[i].walking + result[i].driving == row.need
+      and identical(result[i].latitude, row.latitude)
+      and identical(result[i].longitude, row.longitude)
+  }
 
-pub fn Neighborhood.home(self) -> Home { Home(@latitude, @longitude, @need, @car_percent) }
+  var homes = List<Home>(), carried = parts_per_parcel / 2
+  homes.reserve_exact(rows.size)
+  for at, row in rows {
+    invariant homes.size == at and 0 <= carried < parts_per_parcel
+    invariant homes.sum(home => home.walking) * parts_per_parcel + carried
+      == rows[..at].sum(each => each.exact_walking()) + parts_per_parcel / 2
+
+    carried += row.parts
+    extra = Int(carried >= parts_per_parcel)
+    carried -= extra * parts_per_parcel
+    walking = row.whole + u32(extra)
+    homes.push(Home {
+      latitude: row.latitude,
+      longitude: row.longitude,
+      walking,
+      driving: row.need - walking,
+    })
+  }
+
+  homes
+}
 
 pub fn Home.point(self) -> Point { Point.at(@latitude, @longitude) }
 pub fn Site.point(self) -> Point { Point.at(@latitude, @longitude) }
@@ -140,6 +207,14 @@ pub fn Places.extend<T: Plain>(edit self, more: Places<T>) {
   @names.extend(more.names)
 }
 
+pub fn into_homes(take unsplit: Places<UnsplitHome>) -> Places<Home> {
+  Places {
+    rows: split_needs(unsplit.rows),
+    names: take unsplit.names,
+    name_ends: take unsplit.name_ends,
+  }
+}
+
 pub data MissingColumn { name: Text }
 
 pub MissingColumn is Shown {
@@ -189,9 +264,9 @@ fn for_each_row<T: csv.Csv + Owned>(text: Str, handle: fn(T)) {
 }
 
 pub fn parse_homes(text: Str) -> Places<Home> {
-  var homes = Places<Home>()
-  for_each_row<Neighborhood>(text, row => homes.push(row.name, row.home()))
-  homes
+  var unsplit = Places<UnsplitHome>()
+  for_each_row<Neighborhood>(text, row => unsplit.push(row.name, row.unsplit()))
+  into_homes(unsplit)
 }
 
 pub fn parse_sites(text: Str) -> Places<Site> {

@@ -1,3 +1,4 @@
+import ./fixtures { homes_of }
 import ./plain
 
 fn problem_with(row: Str) -> Text {
@@ -31,8 +32,9 @@ test problem_with {
   "Elm,0,0,1"                  => "a row has a different number of cells than the header, on line 2"
 }
 
+// The split of a row that has none above it.
 fn split(need: Parcels, car_percent: Percent) -> (Int, Int) {
-  place = Home(0.0, 0.0, need, car_percent)
+  place = homes_of([plain.home_at(0.0, need, car_percent)])[0]
   (place.need_of(:walk), place.need_of(:drive))
 }
 
@@ -57,8 +59,25 @@ test "a half goes to the walkers, at every tenth of a percent" {
   }
 }
 
-test "need is split as the plain version does" (need: Parcels, cars: Percent) {
-  expect F64(split(need, cars).0) == plain.need(plain.home_at(0.0, need, cars), :walk)
+fn walkers(rows: [(Parcels, Percent)]) -> List<Int> {
+  homes_of(rows.map(((need, cars)) => plain.home_at(0.0, need, cars)))
+    .map(home => Int(home.walking))
+}
+
+test walkers {
+  [(2, 80.0), (2, 80.0), (2, 80.0), (2, 80.0), (2, 80.0)] => [0, 1, 0, 1, 0]
+  [(1, 50.0), (7, 100.0), (7, 0.0), (1, 50.0)]            => [1, 0, 7, 0]
+  [(1, 99.9), (1, 69.9), (1, 80.2)]                       => [0, 0, 1]
+  [(1, 50.000_000_000_001), (1, 99.999_999_999_999)]      => [0, 1]
+  [(1, 50.0), (4_194_304, 0.000_023_841_857_910_156_25)]  => [1, 4_194_303]
+  [(1, 50.0), (1, 1e-300)]                                => [1, 0]
+  [(1_000_000_000, 5e-324), (1, -0.0)]                    => [1_000_000_000, 1]
+}
+
+test "need is split as the plain version does" (rows: List<(Parcels, Percent)>) {
+  homes = rows.map(((need, cars)) => plain.home_at(0.0, need, cars))
+  expect homes_of(homes).flat_map(home => [F64(home.walking), F64(home.driving)])
+    == plain.needs(homes)
 }
 
 test "walkers and drivers have all of the need between them" (need: Parcels, cars: Percent) {

@@ -1,5 +1,6 @@
 // The plain version of the calculation, and generated regions to compare the two on. It takes each
 // pair in turn, in minutes, by the haversine formula, and calls none of the program's code.
+import big
 import random
 import ./places { Neighborhood, Parcels, Percent, Site }
 import ./travel { Limit, Mode, Travel }
@@ -23,32 +24,41 @@ pub fn trip(home: Neighborhood, mode: Mode, site: Site, limits: Travel) -> F64 {
   kilometers(home, site) * limits.detour / limit.km_per_hour * 60.0 / limit.minutes
 }
 
-// Splits need in whole numbers, from the percentage as it's written, to 25 places.
-pub fn need(home: Neighborhood, mode: Mode) -> F64 {
+// A row's exact walking need, from the percentage as it's written, cut to 18 decimal places.
+fn exact_walking(home: Neighborhood) -> i128 {
   written = home.car_percent.without_exponent()
-  (whole, places) = written.cut('.')
-  var with_car = i128(whole.to_int() else panic("a percentage starts with digits"))
-  var everyone = i128(100)
-  for digit in (places else "").first_bytes(25).bytes {
-    (with_car, everyone) = (with_car * 10 + i128(digit - '0'), everyone * 10)
-  }
-
-  on_foot = i128(home.need) * (everyone - with_car)
-  walking = Int(on_foot / everyone) + Int(2 * (on_foot % everyone) >= everyone)
-  F64(if mode is :walk { walking } else { home.need - walking })
+  (whole, after_point) = written.cut('.')
+  places = after_point else ""
+  with_car = big.Integer.parse_decimal(whole + places) else panic("a percentage is a decimal")
+  everyone = big.Integer.from_int(10).pow(2 + places.size)
+  on_foot = everyone.sub(with_car).mul_int(home.need).mul_int(10.pow(18))
+  on_foot.div_rounded(everyone, :floor)?.to_i128() else panic("it's no more than the need")
 }
 
-// The position of a neighborhood's walkers or drivers in the result of `shares`.
+// Everyone's need, by `slot`. The walkers of the rows so far have the sum of their exact needs, to
+// the nearest parcel.
+pub fn needs(homes: [Neighborhood]) -> List<F64> {
+  var found = List<F64>(), exact = i128(0), walking_above = 0
+  for home in homes {
+    exact += exact_walking(home)
+    walking_so_far = Int(exact.div_round(10.pow(18), :half_up) else panic("the divisor isn't 0"))
+    walking = walking_so_far - walking_above
+    found.extend([F64(walking), F64(home.need - walking)])
+    walking_above = walking_so_far
+  }
+
+  found
+}
+
+// The position of a neighborhood's walkers or drivers in the results of `needs` and `shares`.
 pub fn slot(neighborhood: Int, mode: Mode) -> Int { neighborhood * 2 + Int(mode) }
 
 // Everyone's part of a site's supply, from 0 to 1.
 pub fn shares(homes: [Neighborhood], site: Site, limits: Travel) -> List<F64> {
   var pulls = List<F64>()
-  for home in homes {
-    for mode in Mode.all {
-      time = trip(home, mode, site, limits)
-      pulls.push(if time < 1.0 { need(home, mode) * (1.0 - time * time).powi(2) } else { 0.0 })
-    }
+  for i, need in needs(homes) {
+    time = trip(homes[i / 2], Mode.all[i % 2], site, limits)
+    pulls.push(if time < 1.0 { need * (1.0 - time * time).powi(2) } else { 0.0 })
   }
 
   total = pulls.sum()
@@ -144,11 +154,12 @@ pub fn any_large_region(seed: u64) -> Region {
 
 // The unmet need that a stop removes, and its severity. `unmet` is in the order of `shares`.
 pub fn relief(region: Region, unmet: [F64], stop: Site) -> (F64, F64) {
+  need = needs(region.homes)
   var removed = 0.0, severity = 0.0
   for i, share in shares(region.homes, stop, region.limits) {
     if share == 0.0 { continue }
     removed += min(share * F64(stop.supply), unmet[i])
-    severity += share * unmet[i] / need(region.homes[i / 2], Mode.all[i % 2])
+    severity += share * unmet[i] / need[i]
   }
 
   (removed, severity)

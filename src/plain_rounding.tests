@@ -130,7 +130,7 @@ fn bids_for(pulls: [F64]) -> List<Bid> {
 
 // What each group still lacks when every pantry has given out its supply, by `plain.slot`.
 pub fn unmet(region: plain.Region) -> List<F64> {
-  var lacking = region.homes.flat_map(home => Mode.all.map(mode => plain.need(home, mode)))
+  var lacking = plain.needs(region.homes)
   homes = List.filled_by(region.homes.size, i => Home {
     latitude: region.homes[i].latitude,
     longitude: region.homes[i].longitude,

@@ -2,7 +2,7 @@
 // It gives up on anything else, including every mistake, and leaves that to the CSV library.
 import csv
 import ./globe { Latitude, Longitude }
-import ./places { Home, Parcels, Percent, Places, Site }
+import ./places { Parcels, Percent, Places, Site, UnsplitHome }
 
 // These are in the order of the fields of a Neighborhood or a NamedSite.
 pub type Column = name | latitude | longitude | parcels | car_percent | ignored
@@ -20,7 +20,9 @@ pub data Numbers {
   car_percent: Percent = 0.0,
 }
 
-pub fn Numbers.home(self) -> Home { Home(@latitude, @longitude, @parcels, @car_percent) }
+pub fn Numbers.home(self) -> UnsplitHome {
+  UnsplitHome(@latitude, @longitude, @parcels, @car_percent)
+}
 
 pub fn Numbers.site(self) -> Site {
   Site { latitude: @latitude, longitude: @longitude, supply: @parcels }

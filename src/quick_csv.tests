@@ -7,7 +7,7 @@ const usual_header = "name,latitude,longitude,need,car_percent\n"
 fn is_read(rows: Str, header: Str = usual_header) -> Bool {
   columns = columns_of<Neighborhood>(header) else return false
   homes = parse(rows, columns, Numbers.home) else return false
-  expect homes == places.parse_homes(header + rows)
+  expect places.into_homes(homes) == places.parse_homes(header + rows)
   true
 }
 

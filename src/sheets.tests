@@ -57,7 +57,10 @@ fn any_name(edit rng: random.Rng) -> Text {
 test "the sheets are what the library would write, whatever the names" (seed: u64) {
   region = plain.any_region(seed)
   var rng = random.new(seed), homes = Places<Home>(), pantries = Places<Site>()
-  for home in region.homes.first_items(40) { homes.push(any_name(edit rng), home.home()) }
+  for home in fixtures.homes_of(region.homes.first_items(40)) {
+    homes.push(any_name(edit rng), home)
+  }
+
   for pantry in region.pantries.first_items(8) { pantries.push(any_name(edit rng), pantry) }
   study = Study(homes, pantries, Places<Site>(), region.limits, keeps_winners: true)
   quoting = quotings(homes)

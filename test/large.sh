@@ -58,7 +58,8 @@ awk -F, '
   FNR == 1 { next }
   FILENAME ~ /csv$/ { north[$1] = $2 * radians; east[$1] = $3 * radians }
   FILENAME == "n.csv" {
-    need[$1, 4.5] = int(($4 * (100 - $5) + 50) / 100)
+    hundredths += $4 * (100 - $5)
+    walking += need[$1, 4.5] = int((hundredths + 50) / 100) - walking
     need[$1, 40] = $4 - need[$1, 4.5]
   }
   FILENAME == "p.csv" { supply[$1] = $4 }
@@ -67,9 +68,12 @@ awk -F, '
     check(minutes($2, $1, $3 == "walk" ? 4.5 : 40) < 20, "beyond the travel limit: " $0)
     given[$1] += $4
     received[$2] += $4
+    if ($3 == "walk") walked[$2] += $4
   }
   FILENAME == "access" {
     check($5 == received[$1] + 0, "wrong total: " $0)
+    short = need[$1, 4.5] - walked[$1]
+    check($7 == (short > 0 ? short : 0), "wrong shortfall without a car: " $0)
     unmet[$1, 4.5] = $7
     unmet[$1, 40] = $6 - $7
     neighborhoods++

@@ -315,3 +315,39 @@ test "a fraction of walkers' need is carried past rows that are whole" with scen
     expect run_command("n.csv p.csv") == CommandResult { stdout: expected }
   })
 }
+
+test "a spreadsheet's empty rows are skipped in all three files" with scenarios {
+  expected = """
+    Parcels a week, for 2 neighborhoods and 1 pantry
+    Needed                 40
+    Supplied               16
+    Allocated              16
+    Allocated beyond need   0
+    Unmet                  24
+    Unmet without a car     8
+
+    Largest shortfalls  Need  Allocated  Unmet  Without a car
+    Birch                 30         12     18              6
+    Ash                   10          4      6              2
+
+    Best mobile stops  Supply  Unmet need removed  Severity
+    1. School Yard         20                20.0     60.0%
+
+    """
+  homes = "{homes_header}Ash,41,-83,10,80\n,,,,\nBirch,41,-83,30,80\n,,,,\n,,,,\n"
+  with_tool(() => {
+    write_file("n.csv", homes.replace("\n", "\r\n"))
+    write_file("p.csv", "{sites_header}\"\",\"\",\"\",\"\"\nPantry,41.03,-83,16\n, , ,\n")
+    write_file("s.csv", "{sites_header}School Yard,41,-83,20\n,,,")
+    expect run_command("n.csv p.csv --stops s.csv") == CommandResult { stdout: expected }
+  })
+}
+
+test "a row with only a note is refused, on a line that counts the empty ones" with scenarios {
+  rows = ",,,,\nPantry,41.03,-83,16,\n,,,,\n,,,,opens in May\n"
+  with_tool(() => {
+    write_file("n.csv", "{homes_header}Ash,41,-83,10,80\n")
+    write_file("p.csv", "name,latitude,longitude,supply,notes\n{rows}")
+    expect run_command("n.csv p.csv") == refusal("p.csv: name: can't be blank, on line 5")
+  })
+}

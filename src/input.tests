@@ -123,3 +123,46 @@ test "walkers have their exact need to the nearest parcel, all the way down a fi
     expect walking == (exact + parcel / 2) / parcel
   }
 }
+
+// A row of one to eight cells, none of which has anything but spaces.
+fn any_empty_row(edit rng: random.Rng) -> Text {
+  cells: List<Text> = ["", "", " ", "   ", "\"\"", "\" \"", "\t", "\u{a0}", "\"\n\""]
+  kinds = 1 + rng.below(cells.size)
+  List.filled_by(1 + rng.below(8), _ => cells[rng.below(kinds)]).join(",")
+}
+
+fn any_empty_rows(edit rng: random.Rng) -> Text {
+  List.filled_by(rng.below(4), _ => any_empty_row(edit rng) + ["\n", "\r\n"][rng.below(2)]).join("")
+}
+
+test "empty rows below the header make no difference, to either reader" (seed: u64) {
+  var rng = random.new(seed)
+  more: List<List<Text>> = [["need", "3", "7"], ["car_percent", "50", "50"]]
+  rows = rows_of(any_columns(edit rng) + more)
+  start = each("", "\u{feff}", "\n")
+  padded =
+    start + rows.map(row => row + any_empty_rows(edit rng)).join("") + any_empty_row(edit rng)
+
+  io.save("bare.csv", start + rows.join(""))
+  io.save("padded.csv", padded)
+  expect read_homes("padded.csv") == read_homes("bare.csv")
+  expect read_sites("padded.csv") == read_sites("bare.csv")
+  expect places.parse_homes(padded) == read_homes("bare.csv")
+  expect places.parse_sites(padded) == read_sites("bare.csv")
+}
+
+fn problem_in(text: Str) -> Text {
+  io.save("p.csv", text)
+  { "{read_sites("p.csv").rows.size} rows" } catch e { "{e}" }
+}
+
+test "a row with anything in it is refused as if the empty rows were blank lines" (seed: u64) {
+  var rng = random.new(seed)
+  above = any_empty_rows(edit rng)
+  cells = List.filled_by(2, _ => ",".repeat(rng.below(4)))
+  row = cells.join(each("x", "0", "-", "\",\"", "\"\"\"\"", "\"", "\r ", "É")) + "\n"
+
+  message = problem_in(header + above + row + ",,,\n")
+  expect message.contains(", on line {2 + above.count("\n")}")
+  expect message == problem_in(header + "\n".repeat(above.count("\n")) + row)
+}

@@ -31,6 +31,7 @@
    figure to the nearest parcel.
 8. Each row's walkers are within a parcel of its own exact figure, and its walkers and drivers have
    all of its need between them.
+9. Adding empty rows below the header changes nothing in the summary or the saved files.
 
 ## Other rules
 - A trip that takes exactly the limit is out of reach.
@@ -40,10 +41,13 @@
 - A pantry is reachable only if someone with need can reach it. Otherwise its supply isn't allocated.
 - Pantries are rounded in the file's order, so reordering rows can move a parcel between groups.
 - Names can repeat, but can't be blank. Each row is a place of its own.
+- A cell is empty if it would make a blank name, so tabs, line breaks and no-break spaces count as
+  spaces. A row with anything in any cell, even an ignored one, isn't empty. Nor is a row that isn't
+  valid CSV, such as one with a space outside its quotes.
 - Headings can be in any case and order. Other columns are ignored, and a file may have no rows.
 - Files have to be UTF-8, even in the columns that are ignored.
 - One bad row stops the run before anything is saved. The message has its file and line, and for a
-  wrong value, its column.
+  wrong value, its column. Line numbers count empty rows.
 - `--out` rewrites all four files, each one whole, and refuses to overwrite an input.
 - The folder never has files from two runs. Runs take turns, and the old files stay until all four
   new ones are written, so the disk needs room for both. A failure just after that can leave some

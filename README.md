@@ -36,6 +36,8 @@ For the made-up county in sample/, that prints:
 | Neighborhoods | `name`, `latitude`, `longitude`, `need`, `car_percent` (0 to 100) |
 | Pantries, and stops | `name`, `latitude`, `longitude`, `supply` |
 
+Below the header, a row whose cells are all empty or only spaces is skipped, however many it has.
+
 Need and supply are whole parcels a week, up to a billion a row. By default people walk at 4.5 km/h
 or drive at 40 km/h, for under 20 minutes, on streets that are 1.3 times as long as a straight line.
 `--help` lists the options that change those.

@@ -343,6 +343,19 @@ test "a spreadsheet's empty rows are skipped in all three files" with scenarios 
   })
 }
 
+test "empty rows change nothing in the summary or the saved files" with scenarios {
+  with_tool(() => {
+    before = run_command("n.csv p.csv --stops s.csv --out before")
+    for (file, text) in [("n.csv", neighborhoods), ("p.csv", pantries), ("s.csv", proposals)] {
+      write_file(file, text.replace("\n", "\n,, \n") + "\n,,,,,,\n")
+    }
+
+    expect before.exit_code == 0
+    expect run_command("n.csv p.csv --stops s.csv --out after") == before
+    expect saved_files("after") == saved_files("before")
+  })
+}
+
 test "a row with only a note is refused, on a line that counts the empty ones" with scenarios {
   rows = ",,,,\nPantry,41.03,-83,16,\n,,,,\n,,,,opens in May\n"
   with_tool(() => {

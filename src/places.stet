@@ -255,9 +255,50 @@ fn with_distinct_headings<T: csv.Csv>(text: Str) -> Text? {
   }
 }
 
+// Whether a row, as it's written, has only blank cells. Spreadsheets leave such rows behind.
+pub fn is_empty_row(row: Str) -> Bool {
+  // Every place has a digit, so this saves parsing it twice.
+  if row.bytes.any(byte => byte.is_digit()) { return false }
+  rows = csv.rows(row, ',') catch _ { return false }
+  rows.all(cells => cells.all(cell => cell.is_blank()))
+}
+
+// The first row as it's written, which ends at a line break that isn't inside quotes.
+fn first_row(text: Str) -> Str {
+  var is_quoted = false
+  for at, byte in text.bytes {
+    if byte == '"' { is_quoted = not is_quoted }
+    if byte == '\n' and not is_quoted { return text.first_bytes(at + 1) }
+  }
+
+  text
+}
+
+// The library refuses a row of the wrong length, even if it's empty, but skips blank lines. This
+// leaves just the line breaks of each empty row below the header, so every row stays on its line.
+fn without_empty_rows(text: Str) -> Text {
+  var kept = "", rest = text, is_below_header = false
+  kept.reserve(text.size)
+  while not rest.is_empty() {
+    row = first_row(rest)
+    is_empty = is_empty_row(row)
+    if is_empty and is_below_header {
+      kept.add("\n".repeat(row.count("\n")))
+    } else {
+      kept.add(row)
+    }
+
+    is_below_header = is_below_header or not is_empty
+    rest = rest.last_bytes(rest.size - row.size)
+  }
+
+  kept
+}
+
 fn for_each_row<T: csv.Csv + Owned>(text: Str, handle: fn(T)) {
-  mended = with_distinct_headings<T>(text)
-  var rows = reader<T>(if mended is some(distinct) { distinct } else { text })
+  filled = without_empty_rows(text)
+  mended = with_distinct_headings<T>(filled)
+  var rows = reader<T>(if mended is some(distinct) { distinct } else { filled })
   while rows.next() {
     handle(rows.decode<T>(csv.RecordOptions { trim_cells: true }))
   }

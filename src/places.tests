@@ -19,6 +19,16 @@ test "a file may have no rows, but it needs its header" {
   expect parse_sites("") fails MissingColumn { name: "name" }
 }
 
+test "an empty row is skipped only below the header, and not inside a cell" {
+  header = "name,latitude,longitude,supply\n"
+  expect parse_sites("{header},,,\n").rows.is_empty()
+  expect parse_sites("{each("", "\n", "\u{feff}\n")},,,\n{header}") fails MissingColumn {
+    name: "name",
+  }
+
+  expect parse_sites("{header}\"Hope\n,,,\nHall\",41,-83,5\n").name(0) == "Hope\n,,,\nHall"
+}
+
 test problem_with {
   "Elm,90,-180,1000000000,100" => "none"
   " ,0,0,1,50"                 => "name: can't be blank, on line 2"

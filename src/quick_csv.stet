@@ -1,5 +1,5 @@
 // Reads the usual kind of file quickly: a row on each line, with numbers written as plain decimals.
-// It gives up on anything else, including every mistake, and leaves that to the CSV library.
+// It skips empty rows, and leaves anything else, including every mistake, to the CSV library.
 import csv
 import ./globe { Latitude, Longitude }
 import ./places { Parcels, Percent, Places, Site, UnsplitHome }
@@ -35,34 +35,46 @@ pub fn parse<T: Plain>(lines: [u8], columns: [Column], row_of: fn(Numbers) -> T)
   found.reserve(lines.size / 32, lines.size / 2)
   while cursor.at < lines.size {
     if cursor.skip_line_end() { continue }
-    var name = (0, 0), numbers = Numbers {}
-    for i, column in columns {
-      if i > 0 and not cursor.skip(',') { return none }
-      is_quoted = cursor.skip('"')
-      cursor.skip_spaces()
-      match column {
-        :name => name = cursor.words(is_quoted)
-        :latitude => numbers.latitude = try Latitude.of(try cursor.decimal())
-        :longitude => numbers.longitude = try Longitude.of(try cursor.decimal())
-        :parcels => numbers.parcels = try Parcels.of(try cursor.digits(0))
-        :car_percent => numbers.car_percent = try Percent.of(try cursor.decimal())
-        :ignored => _ = cursor.words(is_quoted)
-      }
-
-      cursor.skip_spaces()
-      if is_quoted and not cursor.skip('"') { return none }
+    start = cursor.at
+    if cursor.row(text, columns) is some((name, numbers)) {
+      found.push(name, row_of(numbers))
+    } else {
+      cursor.at = min(start + lines[start..].find_or_end('\n') + 1, lines.size)
+      if not places.is_empty_row(try text.slice(start, cursor.at)) { return none }
     }
-
-    if cursor.at < lines.size and not cursor.skip_line_end() { return none }
-    name_text = try text.slice(name.0, name.1)
-    if name_text.is_blank() { return none }
-    found.push(name_text, row_of(numbers))
   }
 
   found
 }
 
 data Cursor { bytes: [u8], at: Size = 0 }
+
+// Reads a place's name and numbers, and the end of its line. `text` is the cursor's bytes.
+inline fn Cursor.row(edit self, text: Str, columns: [Column]) -> (Str, Numbers)? {
+  from text
+
+  var name = (0, 0), numbers = Numbers {}
+  for i, column in columns {
+    if i > 0 and not @skip(',') { return none }
+    is_quoted = @skip('"')
+    @skip_spaces()
+    match column {
+      :name => name = @words(is_quoted)
+      :latitude => numbers.latitude = try Latitude.of(try @decimal())
+      :longitude => numbers.longitude = try Longitude.of(try @decimal())
+      :parcels => numbers.parcels = try Parcels.of(try @digits(0))
+      :car_percent => numbers.car_percent = try Percent.of(try @decimal())
+      :ignored => _ = @words(is_quoted)
+    }
+
+    @skip_spaces()
+    if is_quoted and not @skip('"') { return none }
+  }
+
+  if @at < @bytes.size and not @skip_line_end() { return none }
+  name_text = try text.slice(name.0, name.1)
+  if name_text.is_blank() { none } else { (name_text, numbers) }
+}
 
 inline fn Cursor.skip(edit self, byte: u8) -> Bool {
   if @at >= @bytes.size or @bytes[@at] != byte { return false }

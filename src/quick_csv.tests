@@ -19,6 +19,10 @@ test "the usual kinds of row are read" {
   expect is_read("1,,2,Elm,3,4\n", "\u{feff}Need,phone, Latitude ,name,car_percent,longitude\r\n")
 }
 
+test "empty rows don't send a file to the library" {
+  expect is_read(",,,,\r\nElm,41,-83,1,50\n \n\"\",\" \"\nAsh,41,-83,1,50\n,,,,,,, ")
+}
+
 test "mistakes and rare kinds of row are left to the library" {
   expect not is_read(
     each(

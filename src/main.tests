@@ -364,3 +364,13 @@ test "a row with only a note is refused, on a line that counts the empty ones" w
     expect run_command("n.csv p.csv") == refusal("p.csv: name: can't be blank, on line 5")
   })
 }
+
+test "a second list of stops is refused" with scenarios {
+  with_tool(() => {
+    write_file("north.csv", "{sites_header}School Yard,41,-83,20\n")
+    write_file("south.csv", "{sites_header}Grange,40.9,-83,20\n")
+    outcome = run_command("n.csv p.csv --stops north.csv --stops south.csv")
+    expect outcome.exit_code == 2 and outcome.stdout == ""
+    expect outcome.stderr.contains("--stops")
+  })
+}

@@ -1,4 +1,5 @@
 // These tests run the real main on a simulated machine.
+import random
 import server/scenarios { CommandResult, read_file, run_command, write_file }
 
 // Mill and Docks are at the door of Grace. Ridge is 5.6 km north, and Farms is beyond everything.
@@ -372,5 +373,36 @@ test "a second list of stops is refused" with scenarios {
     outcome = run_command("n.csv p.csv --stops north.csv --stops south.csv")
     expect outcome.exit_code == 2 and outcome.stdout == ""
     expect outcome.stderr.contains("--stops")
+  })
+}
+
+test "a run ranks every stop that it's given, or else does nothing" (seed: u64) with scenarios {
+  var rng = random.new(seed)
+  lists = List.filled_by(
+    rng.below(4),
+    _ => ["--stops ", "--stops="][rng.below(2)] + ["s.csv", "./s.csv", "p.csv"][rng.below(3)],
+  )
+
+  var arguments = lists + ["--out results", "--top 5", "--top=9"]
+  rng.shuffle(edit arguments)
+  arguments.insert(rng.below(arguments.size + 1), "n.csv p.csv")
+  with_tool(() => {
+    outcome = run_command(arguments.join(" "))
+    if lists.size <= 1 {
+      expect outcome.exit_code == 0
+      expect saved_sheet("ranking.csv")?.lines().size == 1 + 2 * lists.size
+    } else {
+      expect outcome.exit_code == 2 and outcome.stdout == ""
+      expect outcome.stderr.contains("--stops")
+      expect saved_files("results").all(file => file is none)
+    }
+  })
+}
+
+test "any other option may be repeated, and the last one counts" with scenarios {
+  with_tool(() => {
+    expect run_command("n.csv p.csv --top 3 --top 1 --detour 9 --detour 1 --out a --out b")
+      == run_command("n.csv p.csv --top 1 --detour 1")
+    expect read_file("a/access.csv") is none and read_file("b/access.csv") is not none
   })
 }

@@ -48,6 +48,8 @@
 - Files have to be UTF-8, even in the columns that are ignored.
 - One bad row stops the run before anything is saved. The message has its file and line, and for a
   wrong value, its column. Line numbers count empty rows.
+- A second `--stops` is refused even if it names the same file. For any other option, the last one
+  counts.
 - `--out` rewrites all four files, each one whole, and refuses to overwrite an input.
 - The folder never has files from two runs. Runs take turns, and the old files stay until all four
   new ones are written, so the disk needs room for both. A failure just after that can leave some

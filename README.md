@@ -40,7 +40,8 @@ Below the header, a row whose cells are all empty or only spaces is skipped, how
 
 Need and supply are whole parcels a week, up to a billion a row. By default people walk at 4.5 km/h
 or drive at 40 km/h, for under 20 minutes, on streets that are 1.3 times as long as a straight line.
-`--help` lists the options that change those.
+`--help` lists the options that change those. All the proposed stops go in one file, and a second
+`--stops` is refused.
 
 ## Output
 

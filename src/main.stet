@@ -100,8 +100,21 @@ fn report_error(exit_code: u8, message: Str) -> u8 {
   io.report(exit_code, "pantrymap: {system.unquoted_line(message)}")
 }
 
+// The library keeps the last of a repeated option. It can refuse repeats, but only of every option,
+// and if `stops` were a list, its help would say that it can be repeated.
+fn read_options() -> Options {
+  options = cli.read<Options>("pantrymap")
+  arguments = Env.args()
+  operands_start = arguments.find_where(argument => argument == "--") else arguments.size
+  if arguments[..operands_start].count(argument => argument.cut('=').0 == "--stops") > 1 {
+    fail cli.invalid("pantrymap", "--stops can only be given once")
+  }
+
+  options
+}
+
 fn main() -> u8 {
-  options = cli.read<Options>("pantrymap") catch e { return cli.report(e) }
+  options = read_options() catch e { return cli.report(e) }
   run(options) catch failure {
     return match failure {
       :bad_input(message) => report_error(2, message)

@@ -399,6 +399,14 @@ test "a run ranks every stop that it's given, or else does nothing" (seed: u64) 
   })
 }
 
+test "a file that's called --stops isn't a second list" with scenarios {
+  with_tool(() => {
+    write_file("--stops", pantries)
+    expect run_command("--stops s.csv --out=--stops=x -- n.csv --stops")
+      == run_command("n.csv p.csv --stops s.csv")
+  })
+}
+
 test "any other option may be repeated, and the last one counts" with scenarios {
   with_tool(() => {
     expect run_command("n.csv p.csv --top 3 --top 1 --detour 9 --detour 1 --out a --out b")

@@ -1,22 +1,7 @@
 # Notes
 
 ## Open questions
-- **Where do travel times come from?** SPEC.md supplies only locations, so a trip is the distance
-  over the Earth's surface, times a detour factor, at a fixed speed. Rivers, highways and buses
-  aren't seen.
-- **What is the travel limit?** SPEC.md gives none. Households with a car drive and the others walk,
-  each for less than 20 minutes unless an option says otherwise.
-- **What is need measured in?** Parcels a week, the same as supply.
-- **Should stops be chosen together?** Each is scored as the only addition to today's pantries, with
-  a supply of its own. Two stops near each other can both rank high for the same unmet need.
-- **Should a score be what opening the stop would really remove?** A score divides the supply without
-  rounding. Opened as a pantry, the stop gives whole parcels, first to those who lost to rounding
-  elsewhere. One of 250 parcels scored 90.2 and removed 103, so close stops could change places.
-- **Will anyone travel over 300 km?** Pulls go by chords and not arcs. That can move a share by 0.01%
-  of the supply at a range of 300 km, and by about 4% at the most that the options allow.
-- **Are names ever codes?** They're saved as they were read, unless they look like formulas. So a
-  spreadsheet may turn 02134 into 2134. A leading `'` would stop that, but would spoil matching by
-  name in other programs. Names that repeat can't be told apart in allocations.csv.
+None.
 
 ## Rules that must always hold
 1. A pantry that anyone can reach gives out exactly its supply, in whole parcels.
@@ -34,13 +19,23 @@
 9. Adding empty rows below the header changes nothing in the summary or the saved files.
 
 ## Other rules
+- A trip is the distance over the Earth's surface, times the detour factor, at a fixed speed. Rivers,
+  highways and buses aren't seen.
+- Pulls go by chords and not arcs. That can move a share by 0.01% of the supply at a range of 300 km,
+  and by about 4% at the most that the options allow.
+- Each stop is scored alone, as the only addition to today's pantries. Two stops near each other can
+  both rank high for the same unmet need.
+- A score isn't rounded to whole parcels, so opening the stop can remove a few parcels more or fewer.
 - A trip that takes exactly the limit is out of reach.
 - A row's exact walking need is cut to 18 decimal places. It goes by the percentage as it's written,
   if that has up to 15 significant digits, and otherwise by the nearest 64-bit float, which is
   right to a millionth of a parcel.
 - A pantry is reachable only if someone with need can reach it. Otherwise its supply isn't allocated.
 - Pantries are rounded in the file's order, so reordering rows can move a parcel between groups.
-- Names can repeat, but can't be blank. Each row is a place of its own.
+- Names can repeat, but can't be blank. Each row is a place of its own, though allocations.csv can't
+  tell apart two with one name.
+- Names are saved as they were read, unless they look like formulas. So a spreadsheet may turn 02134
+  into 2134.
 - A cell is empty if it would make a blank name, so tabs, line breaks and no-break spaces count as
   spaces. A row with anything in any cell, even an ignored one, isn't empty. Nor is a row that isn't
   valid CSV, such as one with a space outside its quotes.

@@ -85,7 +85,7 @@ On four cores, for 200,000 neighborhoods, 3,000 pantries and 20,000 stops:
 | A summary with everything in reach of every driver | 450 ms | 62 MB |
 
 Those were measured on an earlier version of the program. A summary now takes about
-5% longer, and up to 10 MB more. `--out` takes about 5% longer too.
+10% longer, and up to 10 MB more. `--out` takes about 5% longer.
 
 Exact ties are slow to round. With 200,000 neighborhoods on 81 points a run takes 3 s, and with all
 of them alike and on one point, 40 s.
@@ -153,7 +153,8 @@ estimate which settles a score is right, and that no stop beats its ceiling (src
   0.05 parcels plus 0.01% of the stop's supply.
 - Each row's exact walking need, against whole numbers, and how much is unmet.
 
-Reading the files, and writing the summary, the CSV and the map, are only tested too. test/large.sh
-audits what the built program saves for 100,000 neighborhoods, works out ten of the scores again, and
-checks that the summary is the same without `--out` and on 1 to 8 cores. A simulation checks that
-two runs at once, a kill, a power cut or a failing disk never leave a mix of two runs' files.
+Reading the command line and the files, which includes rule 9, and writing the summary, the CSV and
+the map, are only tested too. test/large.sh audits what the built program saves for 100,000
+neighborhoods, works out ten of the scores again, and checks that the summary is the same without
+`--out` and on 1 to 8 cores. A simulation checks that two runs at once, a kill, a power cut or a
+failing disk never leave a mix of two runs' files.

@@ -135,6 +135,7 @@ simd fn add_remainders(
   (tiles, remainders) = (shares.tiles[division.start..], shares.remainders[division.start..])
   inverse = Ratio(1.0, division.divisor)
   for i, bids in division.bids {
+    // So far, only a bidder has a key above the lowest.
     invariant every position in 0..i * lanes {
       position < keys.size
         and (keys[position] == lowest_key or has_position(division.bids, position))
@@ -295,6 +296,7 @@ fn list_close_calls(calls: [CloseCall], tiles: [u32], owed: [Row], edit queue: L
 
   queue.clear()
   for done, call in calls {
+    // The queue stays in order because all of its bidders come before those of this call.
     invariant every entry in queue { done > 0 and entry.bidder < calls[done - 1].pair * 32 + 32 }
     invariant every entry in queue {
       any other in calls { has_bit(other.bidders, entry.bidder - other.pair * 32) }

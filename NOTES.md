@@ -17,15 +17,28 @@ None.
 8. Each row's walkers are within a parcel of its own exact figure, and its walkers and drivers have
    all of its need between them.
 9. Adding empty rows below the header changes nothing in the summary or the saved files.
+10. A plan keeps its promise. Add its first few stops, or all of them, to the end of the pantries
+    file, and Unmet is exactly the "Still unmet" of the last one added. So an open stop keeps rules
+    1 to 3, as a pantry does.
+11. No parcel of need is counted twice. A plan's stops together never remove more from a
+    neighborhood's walkers, or its drivers, than they lack today.
+12. Asking for more stops never changes the earlier choices, and neither `--top` nor `--out` changes
+    the plan.
 
 ## Other rules
 - A trip is the distance over the Earth's surface, times the detour factor, at a fixed speed. Rivers,
   highways and buses aren't seen.
 - Pulls go by chords and not arcs. That can move a share by 0.01% of the supply at a range of 300 km,
   and by about 4% at the most that the options allow.
-- Each stop is scored alone, as the only addition to today's pantries. Two stops near each other can
-  both rank high for the same unmet need.
+- The ranking scores each stop alone, as the only addition to today's pantries, even with `--choose`.
+  Two stops near each other can both rank high for the same unmet need.
+- A plan takes the best stop that's left, as if those before it were open, until it has N, none is
+  left, or the best score is under 1.0 as it's printed. Each row is chosen once at most.
 - A score isn't rounded to whole parcels, so opening the stop can remove a few parcels more or fewer.
+  A plan goes by scores, so a stop can remove more than the one before it, or even nothing.
+- `--choose` needs `--stops`. Its N is written in digits, so 2.0 and 1,000 are refused, and it has no
+  upper limit.
+- With `--choose`, the map marks only the chosen stops, so it has none if the plan has none.
 - A trip that takes exactly the limit is out of reach.
 - A row's exact walking need is cut to 18 decimal places. It goes by the percentage as it's written,
   if that has up to 15 significant digits, and otherwise by the nearest 64-bit float, which is
@@ -45,9 +58,10 @@ None.
   wrong value, its column. Line numbers count empty rows.
 - A second `--stops` is refused even if it names the same file. For any other option, the last one
   counts.
-- `--out` rewrites all four files, each one whole, and refuses to overwrite an input.
-- The folder never has files from two runs. Runs take turns, and the old files stay until all four
+- `--out` rewrites all six files, each one whole, and refuses to overwrite an input. Without
+  `--choose`, the plan's two files have only their headings.
+- The folder never has files from two runs. Runs take turns, and the old files stay until all six
   new ones are written, so the disk needs room for both. A failure just after that can leave some
-  of the four missing.
+  of the six missing.
 - The map leaves out neighborhoods with no need, and is zoomed to fit just what it shows. It's flat,
   so it distorts a continent or a pole, but the numbers don't depend on it.

@@ -30,7 +30,7 @@ test "a neighborhood with no need takes nothing" {
 test "each pantry gives out its supply, fairly, to those within their limit" (seed: u64) {
   region = plain.any_region(seed)
   demand = demand_of(region.homes, region.limits)
-  outcomes = allocation.allocate(demand, region.pantries, keeps_winners: true).outcomes
+  outcomes = allocation.allocate(demand, region.pantries, keeps_winners: true).0.outcomes
   for i, site in region.pantries {
     var given = List.filled(region.homes.size * 2, 0)
     for grant in grants(demand, site, outcomes[i]) {

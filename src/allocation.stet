@@ -71,6 +71,8 @@ fn receive(core: Size) -> Batch {
   }
 }
 
+// The ledger is as the last pantry left it, so that more can be rounded after that one.
+//
 // Listing the grants needs `keeps_winners`, which takes a bit for each bid. Call this from main's
 // own task, as elsewhere a map runs its jobs one at a time, and they'd wait for each other forever.
 pub fn allocate(
@@ -78,8 +80,8 @@ pub fn allocate(
   pantries: [Site],
   keeps_winners: Bool,
   batch_tiles: Size = usual_batch_tiles,
-) -> Allotment {
-  claim result.is_sound(demand, pantries) and result.has_all_of(pantries)
+) -> (Allotment, Ledger) {
+  claim result.0.is_sound(demand, pantries) and result.0.has_all_of(pantries)
 
   inboxes = List.filled_by(dividers + 1, _ => Inbox {
     batches: queue.Queue<Batch>.new(dividers * batches_each),
@@ -88,40 +90,48 @@ pub fn allocate(
   with Work = Board { bounds: batch_bounds(demand, pantries, batch_tiles) },
       Inboxes = take inboxes {
     jobs = List<Size>.filled_by(dividers + 1, core => core)
-    parts = if cores.count() >= jobs.size {
+    finished = if cores.count() >= jobs.size {
       run_jobs(jobs, demand, pantries, keeps_winners)
     } else {
       // A map would leave some jobs waiting for a core, so the rounder shares one with a divider.
-      tasks.all(
+      var (others, ledger) = tasks.all(
         () => run_jobs(jobs[1..], demand, pantries, keeps_winners),
         () => round_all(demand, pantries.size),
-      ).0
+      )
+
+      others.push(:rounded(ledger))
+      others
     }
 
-    allotment.join(parts, demand, pantries)
+    var parts = List<Allotment>(), kept: Ledger? = none
+    for job in take finished {
+      match take job {
+        :divided(part) => parts.push(part)
+        :rounded(ledger) => kept = ledger
+      }
+    }
+
+    (allotment.join(parts, demand, pantries), kept else panic("one of the jobs is the rounder's"))
   }
 }
 
-// Runs each job on a core of its own, and returns the dividers' parts of the allocation.
-fn run_jobs(
-  jobs: [Size],
-  demand: Demand,
-  pantries: [Site],
-  keeps_winners: Bool,
-) -> List<Allotment?> {
-  claim every found in result {
-    if found is some(part) { part.is_sound(demand, pantries) }
+// A divider ends with its part of the allocation, and the rounder with its ledger.
+type Finished = divided(Allotment) | rounded(Ledger)
+
+// Runs each job on a core of its own.
+fn run_jobs(jobs: [Size], demand: Demand, pantries: [Site], keeps_winners: Bool) -> List<Finished> {
+  claim every job in result {
+    if job is :divided(part) { part.is_sound(demand, pantries) }
   }
 
   cores.map(jobs, core => run_job(core, demand, pantries, keeps_winners))
 }
 
-fn run_job(core: Size, demand: Demand, pantries: [Site], keeps_winners: Bool) -> Allotment? {
-  claim if result is some(part) { part.is_sound(demand, pantries) }
+fn run_job(core: Size, demand: Demand, pantries: [Site], keeps_winners: Bool) -> Finished {
+  claim if result is :divided(part) { part.is_sound(demand, pantries) }
 
-  if core != rounder { return divide_all(core, demand, pantries, keeps_winners) }
-  round_all(demand, pantries.size)
-  none
+  if core == rounder { return :rounded(round_all(demand, pantries.size)) }
+  :divided(divide_all(core, demand, pantries, keeps_winners))
 }
 
 fn batch_bounds(demand: Demand, pantries: [Site], batch_tiles: Size) -> List<Size> {
@@ -183,7 +193,7 @@ fn divide_all(core: Size, demand: Demand, pantries: [Site], keeps_winners: Bool)
   part
 }
 
-fn round_all(demand: Demand, pantries: Size) {
+fn round_all(demand: Demand, pantries: Size) -> Ledger {
   var ledger = Ledger(demand.tiles.size), early = List<Batch>(), done = 0
   while done < pantries {
     next = early.find_where(batch => batch.first == done) else {
@@ -199,4 +209,6 @@ fn round_all(demand: Demand, pantries: Size) {
     done = batch.end
     send(batch.owner, batch)
   }
+
+  ledger
 }

@@ -15,7 +15,7 @@ fn expect_plain_grants(
   demand = Demand(homes, limits)
   groups = plain_rounding.groups_of(homes)
   var owed = List.filled(groups.size, 0.0)
-  for i, outcome in allocate(demand, pantries, true, batch_tiles).outcomes {
+  for i, outcome in allocate(demand, pantries, true, batch_tiles).0.outcomes {
     pulls = plain_rounding.pulls_on(pantries[i], homes, groups, limits)
     expected = plain_rounding.give_out(pantries[i].supply, pulls, edit owed)
     found = grants(demand, pantries[i], outcome).sorted_by(grant => grant.group)
@@ -52,7 +52,7 @@ test "the grants don't depend on how many cores there are, or on which runs when
 fn expect_fair_grants(homes: [places.Home], pantries: [Site], limits: travel.Travel) {
   demand = Demand(homes, limits)
   groups = plain_rounding.groups_of(homes)
-  for i, outcome in allocate(demand, pantries, keeps_winners: true).outcomes {
+  for i, outcome in allocate(demand, pantries, keeps_winners: true).0.outcomes {
     var given = List.filled(2 * homes.size, 0)
     for grant in grants(demand, pantries[i], outcome) {
       group = demand.group(grant.group)
@@ -98,13 +98,13 @@ test "a group receives its grants, whether or not they're kept" (seed: u64, batc
   region = plain.any_region(seed)
   demand = Demand(homes_of(region.homes), region.limits)
   var expected = List.filled(demand.tiles.size * lanes, 0)
-  for i, outcome in allocate(demand, region.pantries, keeps_winners: true).outcomes {
+  for i, outcome in allocate(demand, region.pantries, keeps_winners: true).0.outcomes {
     for grant in grants(demand, region.pantries[i], outcome) {
       expected[grant.group] += grant.parcels
     }
   }
 
-  received = allocate(demand, region.pantries, false, batch_tiles).received
+  received = allocate(demand, region.pantries, false, batch_tiles).0.received
   for group, parcels in expected {
     low_bits = Int(received.low_bits[group / lanes][group % lanes])
     expect low_bits + (received.carries.count(each => each == group) << 32) == parcels

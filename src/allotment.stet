@@ -75,17 +75,7 @@ pub fn Allotment.settle(
 
   spec before = @received
   spec site = pantries[pantry]
-  prove demand.all_can_reach(offer.tiles, award.winners, site.point()) by {
-    prove every i, mask in award.winners {
-      every k in 0..lanes {
-        if has_bit(mask, k) {
-          tile_masks.has_position(award.winners, i * lanes + k)
-            and tile_masks.has_position(award.bids, i * lanes + k)
-        }
-      }
-    }
-  }
-
+  proof winners_can_reach(demand, site, offer, award)
   add_parcels(edit @received, demand, pantries[pantry], offer, award.winners)
   spec credits = gains(before, @received)
   outcome = Outcome {
@@ -98,6 +88,20 @@ pub fn Allotment.settle(
 
   prove outcome.keeps_rules(demand, site)
   @outcomes.push(outcome)
+}
+
+pub proof fn winners_can_reach(demand: Demand, site: Site, offer: Offer, award: Award) {
+  require offer.is_from(demand, site), award.bids == offer.bids
+  claim demand.all_can_reach(offer.tiles, award.winners, site.point())
+
+  prove every i, mask in award.winners {
+    every k in 0..lanes {
+      if has_bit(mask, k) {
+        tile_masks.has_position(award.winners, i * lanes + k)
+          and tile_masks.has_position(award.bids, i * lanes + k)
+      }
+    }
+  }
 }
 
 spec fn gains(before: Received, after: Received) -> Credits {
@@ -143,19 +147,14 @@ simd fn add_parcels(
 }
 
 // Joins the cores' parts, with an outcome for each pantry in the file's order.
-pub fn join(take parts: List<Allotment?>, demand: Demand, pantries: [Site]) -> Allotment {
-  proved require every found in parts {
-    if found is some(part) { part.is_sound(demand, pantries) }
-  }
-
+pub fn join(take parts: List<Allotment>, demand: Demand, pantries: [Site]) -> Allotment {
+  proved require every part in parts { part.is_sound(demand, pantries) }
   claim result.is_sound(demand, pantries) and result.has_all_of(pantries)
 
-  some(some(last)) = parts.pop() else panic("the last core has a part")
-  var all = last
-  for found in take parts {
+  var all = parts.pop() else panic("the last core has a part")
+  for part in take parts {
     invariant all.is_sound(demand, pantries)
 
-    part = take found else continue
     all.received.merge(part.received)
     all.outcomes.append(take part.outcomes)
   }

@@ -1,11 +1,13 @@
-// Lists who got how many of a pantry's parcels, from the little that its outcome keeps.
+// Lists who got how many of a pantry's parcels, from the little that its outcome keeps, or who gets
+// those of a new one.
 import masks
-import ./allotment { Outcome }
+import ./allotment { Outcome, winners_can_reach }
 import ./box_tree { lanes }
 import ./demand { Catchment, Counts, Demand }
 import ./places { Site }
 import ./received { one_each }
-import ./shares { Shares, count_wholes }
+import ./rounding { Ledger }
+import ./shares { Offer, Shares, count_wholes }
 import ./tile_masks { Mask, count_positions }
 
 pub data Grant { group: u32, parcels: u32 }
@@ -33,7 +35,7 @@ pub simd fn GrantLister.list(edit self, demand: Demand, pantry: Site, outcome: O
   claim are_in_range(@grants, demand, pantry)
 
   @grants.clear()
-  var winners = copy outcome.winners else panic("the winners were kept")
+  winners = outcome.winners else panic("the winners were kept")
   if not outcome.is_reachable { return }
   if outcome.leftover == pantry.supply {
     add_winners(edit @grants, demand.find_tiles(pantry.point()), winners, demand, pantry)
@@ -43,17 +45,51 @@ pub simd fn GrantLister.list(edit self, demand: Demand, pantry: Site, outcome: O
   @shares.clear()
   offer = @shares.offer(demand, pantry, edit @catchment)
   if offer.leftover != outcome.leftover { panic("dividing a supply again gives the same shares") }
+  add_offer(edit @grants, offer, winners, demand, pantry)
+}
+
+// Sets `grants` to those of a new pantry, which is rounded after all that are in the ledger.
+pub simd fn GrantLister.open(edit self, demand: Demand, pantry: Site, edit ledger: Ledger) {
+  claim count_granted(@grants)
+    == if demand.is_reachable(pantry.point()) { pantry.supply } else { 0 }
+  claim are_in_range(@grants, demand, pantry)
+
+  @grants.clear()
+  @shares.clear()
+  offer = @shares.offer(demand, pantry, edit @catchment)
+  award = ledger.round(@shares, @shares.divisions[0])
+  if award.bids != offer.bids or award.leftover != offer.leftover {
+    panic("the only division is this offer's")
+  }
+
+  proof winners_can_reach(demand, pantry, offer, award)
+  add_offer(edit @grants, offer, award.winners, demand, pantry)
+}
+
+inline fn add_offer(
+  edit grants: List<Grant>,
+  offer: Offer,
+  take winners: List<Mask>,
+  demand: Demand,
+  pantry: Site,
+) {
+  proved require grants.is_empty() and offer.is_from(demand, pantry)
+  proved require count_positions(winners) == offer.leftover
+    and demand.all_can_reach(offer.tiles, winners, pantry.point())
+  claim count_granted(grants) == count_wholes(offer.wholes) + offer.leftover
+  claim are_in_range(grants, demand, pantry)
+
   for done, row in offer.wholes {
-    invariant count_granted(@grants) + count_positions(winners)
+    invariant count_granted(grants) + count_positions(winners)
       == count_wholes(offer.wholes[..done]) + offer.leftover
-    invariant are_in_range(@grants, demand, pantry)
+    invariant are_in_range(grants, demand, pantry)
       and demand.all_can_reach(offer.tiles, winners, pantry.point())
 
     parcels = plus(row.parcels, one_each(replace(edit winners[row.at], 0)))
-    add_tile(edit @grants, offer.tiles[row.at], parcels, demand, pantry)
+    add_tile(edit grants, offer.tiles[row.at], parcels, demand, pantry)
   }
 
-  add_winners(edit @grants, offer.tiles, winners, demand, pantry)
+  add_winners(edit grants, offer.tiles, winners, demand, pantry)
 }
 
 inline fn plus(a: Counts, b: Counts) -> Counts {

@@ -8,6 +8,7 @@ import ./box_tree { lanes }
 import ./demand { Demand, reach_is_the_homes }
 import ./places { Home, Places, Site, anyone_can_reach }
 import ./relief { Shortfalls }
+import ./rounding { Ledger }
 import ./stops { Score }
 import ./travel { Mode, Travel }
 
@@ -17,6 +18,7 @@ pub type Study {
   pub readonly proposals: Places<Site>,
   pub readonly demand: Demand,
   pub readonly outcomes: List<Outcome>,  // by pantry
+  pub readonly ledger: Ledger,           // as the last pantry left it
   pub readonly access: Access,
   pub readonly shortfalls: Shortfalls,
 }
@@ -91,7 +93,7 @@ pub fn Study.new(
   claim result.access.total.received == sites.sum(site => due(homes, site, limits))
 
   demand = Demand(neighborhoods.rows, limits)
-  all = allocation.allocate(demand, pantries.rows, keeps_winners)
+  (all, ledger) = allocation.allocate(demand, pantries.rows, keeps_winners)
   proof only_need_receives(all, demand, sites)
   today = access.measure(neighborhoods.rows, demand, all.received)
   shortfalls = Shortfalls(demand, all.received, today.total.unmet)
@@ -118,6 +120,7 @@ pub fn Study.new(
     proposals,
     demand,
     outcomes: take all.outcomes,
+    ledger,
     access: today,
     shortfalls,
   }

@@ -65,6 +65,33 @@ fn total_blocks(demand: Demand, unmet: [[i32; lanes]], mode: Mode) -> List<Block
   })
 }
 
+pub spec fn Shortfalls.of_group(self, group: Int) -> Int {
+  if 0 <= group < @unmet.size * lanes { @unmet[group / lanes][group % lanes] } else { 0 }
+}
+
+// Gives a group more parcels, and returns how many of them land on need that was unmet.
+pub fn Shortfalls.meet(edit self, demand: Demand, group: Size, parcels: u32) -> u32 {
+  claim result == min(parcels, (old self).of_group(group))
+  claim @total == old @total - result
+  claim every other: Int {
+    @of_group(other) == (old self).of_group(other) - if other == group { result } else { 0 }
+  }
+
+  (tile, own) = (group / lanes, demand.group(group))
+  edit unmet = @unmet[tile][group % lanes]
+  removed = min(parcels, u32(unmet))
+  if removed == 0 { return 0 }
+  unmet -= i32(removed)
+  @total -= removed
+
+  // The totals are whole numbers that an F64 holds exactly, so they don't drift.
+  block = (tile - demand.tiles_of(own.mode).0) / lanes
+  edit totals = @blocks[Int(own.mode)][block / lanes]
+  totals.unmet[block % lanes] -= F64(removed)
+  if unmet == 0 { totals.need_of_short[block % lanes] -= F64(own.need) }
+  removed
+}
+
 // A new site changes nobody's share of the other sites, so only its own supply is divided here.
 pub simd fn Shortfalls.relief(self, demand: Demand, site: Site) -> Relief {
   simd512.enable()

@@ -1,4 +1,5 @@
 // The command line, and the order of the program's work.
+import big
 import cli
 import csv
 import io
@@ -6,16 +7,21 @@ import system
 import ./input
 import ./output { Output }
 import ./places { MissingColumn, Places, Site }
+import ./plan { Plan }
 import ./stops { Score }
 import ./study { Study }
 import ./summary
 import ./travel { Detour, Limit, Minutes, Speed, Travel }
+
+// Any number beyond that of the proposals means all of them, even one that's too large for an Int.
+type MostStops = big.Integer where it.sign() > 0, "must be at least 1"
 
 // Measures how much pantry food each neighborhood can reach, and ranks proposed mobile stops.
 data Options {
   neighborhoods: cli.File,  // a CSV file of name, latitude, longitude, need, car_percent
   pantries: cli.File,  // a CSV file of name, latitude, longitude, supply
   stops: cli.File?,  // proposed mobile stops to rank, with the same columns as PANTRIES
+  choose: MostStops?,  // make a plan of up to N of those stops, to open together
   out: cli.File?,  // a folder to save the map and the full results in
   walk_minutes: Minutes = 20.0,  // the travel limit for households without a car
   walk_speed: Speed = 4.5,  // their speed, in km/h
@@ -26,7 +32,10 @@ data Options {
 }
 
 Options is cli.Cli {
-  neighborhoods as "NEIGHBORHOODS", pantries as "PANTRIES", out as "--out FOLDER"
+  neighborhoods as "NEIGHBORHOODS",
+  pantries as "PANTRIES",
+  choose as "--choose N",
+  out as "--out FOLDER"
 }
 
 fn Options.travel(self) -> Travel {
@@ -67,6 +76,11 @@ fn save_results(study: Study, folder: Path, inputs: [cli.File?]) -> List<Score> 
   output.save_all(study, folder)
 }
 
+fn make_plan(study: Study, options: Options) -> Plan? {
+  (most, proposals) = (try options.choose, study.proposals.rows.size)
+  plan.choose(study, min(most.to_int() else proposals, proposals), keeps_deliveries: false)
+}
+
 fn run(options: Options) {
   neighborhoods = read_places(options.neighborhoods, input.read_homes)
   pantries = read_places(options.pantries, input.read_sites)
@@ -83,6 +97,7 @@ fn run(options: Options) {
     options.travel(),
     keeps_winners: options.out is not none,
   )
+  chosen = make_plan(study, options)
   ranking = if options.out is some(folder) {
     inputs: List<cli.File?> = [options.neighborhoods, options.pantries, options.stops]
     save_results(study, folder.path(), inputs) catch io.Error(e) {
@@ -92,7 +107,7 @@ fn run(options: Options) {
     study.best_stops(options.top)
   }
 
-  report = summary.render(study, ranking, options.top)
+  report = summary.render(study, ranking, chosen, options.top)
   io.with_stdout(add => add(report)) catch e { fail Failure.write_failed("{e.unquoted()}") }
 }
 
@@ -108,6 +123,10 @@ fn read_options() -> Options {
   operands_start = arguments.find_where(argument => argument == "--") else arguments.size
   if arguments[..operands_start].count(argument => argument.cut('=').0 == "--stops") > 1 {
     fail cli.invalid("pantrymap", "--stops can only be given once")
+  }
+
+  if options.choose is not none and options.stops is none {
+    fail cli.invalid("pantrymap", "--choose needs --stops")
   }
 
   options

@@ -414,3 +414,241 @@ test "any other option may be repeated, and the last one counts" with scenarios 
     expect read_file("a/access.csv") is none and read_file("b/access.csv") is not none
   })
 }
+
+// Runs with these rows below the three headers.
+fn expect_summary(homes: Str, open: Str, proposed: Str, options: Str, expected: Str) {
+  with_tool(() => {
+    write_file("n.csv", homes_header + homes)
+    write_file("p.csv", sites_header + open)
+    write_file("s.csv", sites_header + proposed)
+    expect run_command("n.csv p.csv --stops s.csv {options}") == CommandResult { stdout: expected }
+  })
+}
+
+test "a plan passes over a stop whose people are already served" with scenarios {
+  expected = """
+    Parcels a week, for 2 neighborhoods and 1 pantry
+    Needed                 260
+    Supplied               100
+    Allocated              100
+    Allocated beyond need    0
+    Unmet                  160
+    Unmet without a car     55
+
+    Largest shortfalls  Need  Allocated  Unmet  Without a car
+    Riverside            200        100    100             25
+    Hilltop               60          0     60             30
+
+    Best mobile stops  Supply  Unmet need removed  Severity
+    1. Library            100               100.0     50.0%
+    2. School             100               100.0     50.0%
+    3. Grange              60                60.0    100.0%
+
+    Chosen stops  Supply  Unmet need removed  Without a car  Still unmet
+    1. Library       100                 100             25           60
+    2. Grange         60                  60             30            0
+    The plan supplies 160, removes 160 and leaves 0 unmet.
+
+    """
+  expect_summary(
+    "Riverside,40,-83,200,75\nHilltop,41,-83,60,50\n",
+    "Church,40,-83,100\n",
+    "Library,40,-83,100\nSchool,40,-83,100\nGrange,41,-83,60\n",
+    "--choose 2",
+    expected,
+  )
+}
+
+test "a plan ends when no stop that's left is worth opening" with scenarios {
+  expected = """
+    Parcels a week, for 2 neighborhoods and 1 pantry
+    Needed                 2,060
+    Supplied                 300
+    Allocated                300
+    Allocated beyond need      0
+    Unmet                  1,760
+    Unmet without a car      530
+
+    Largest shortfalls   Need  Allocated  Unmet  Without a car
+    Riverside           2,000        300  1,700            500
+    Hilltop                60          0     60             30
+
+    Best mobile stops  Supply  Unmet need removed  Severity
+    1. Mall             1,100             1,100.0     80.0%
+    2. Depot              900               900.0     80.0%
+    3. Corner             800               800.0     85.0%
+    4. Far Field          500                 0.0      0.0%
+
+    Chosen stops  Supply  Unmet need removed  Without a car  Still unmet
+    1. Mall        1,100               1,100              0          660
+    2. Corner        800                 300            200          360
+    The plan supplies 1,900, removes 1,400 and leaves 360 unmet.
+
+    """
+  expect_summary(
+    "Riverside,40,-83,2000,75\nHilltop,41,-83,60,50\n",
+    "Church,40.03,-83,300\n",
+    "Corner,40,-83,800\nMall,40.03,-83,1100\nDepot,40.03,-83,900\nFar Field,42,-83,500\n",
+    "--choose 9",
+    expected,
+  )
+}
+
+test "a tie goes to whoever is worse off once the earlier stops are open" with scenarios {
+  expected = """
+    Parcels a week, for 2 neighborhoods and 1 pantry
+    Needed                 800
+    Supplied               100
+    Allocated              100
+    Allocated beyond need    0
+    Unmet                  700
+    Unmet without a car      0
+
+    Largest shortfalls  Need  Allocated  Unmet  Without a car
+    Easton               400          0    400              0
+    Weston               400        100    300              0
+
+    Best mobile stops  Supply  Unmet need removed  Severity
+    1. Easton Park        200               200.0    100.0%
+    2. Easton Yard        200               200.0    100.0%
+    3. Weston Hall        200               200.0     75.0%
+
+    Chosen stops    Supply  Unmet need removed  Without a car  Still unmet
+    1. Easton Park     200                 200              0          500
+    2. Weston Hall     200                 200              0          300
+    3. Easton Yard     200                 200              0          100
+    The plan supplies 600, removes 600 and leaves 100 unmet.
+
+    """
+  expect_summary(
+    "Easton,40,-83,400,100\nWeston,41,-83,400,100\n",
+    "Church,41,-83,100\n",
+    "Weston Hall,41,-83,200\nEaston Park,40,-83,200\nEaston Yard,40,-83,200\n",
+    "--choose 3",
+    expected,
+  )
+}
+
+test "a plan's table can be cut short, but not its last line" with scenarios {
+  expected = """
+    Parcels a week, for 1 neighborhood and 0 pantries
+    Needed                 1,000
+    Supplied                   0
+    Allocated                  0
+    Allocated beyond need      0
+    Unmet                  1,000
+    Unmet without a car      100
+
+    Largest shortfalls   Need  Allocated  Unmet  Without a car
+    Easton              1,000          0  1,000            100
+
+    Best mobile stops  Supply  Unmet need removed  Severity
+    1. Market             100               100.0    100.0%
+    and 2 more
+
+    Chosen stops  Supply  Unmet need removed  Without a car  Still unmet
+    1. Market        100                 100             10          900
+    and 2 more
+    The plan supplies 300, removes 300 and leaves 700 unmet.
+
+    """
+  expect_summary(
+    "Easton,40,-83,1000,90\n",
+    "",
+    "Market,40,-83,100\nMarket,40,-83,100\nMarket,40,-83,100\n",
+    "--top 1 --choose 5",
+    expected,
+  )
+}
+
+test "an open stop gives out whole parcels, so a score of 6.6 can remove 7" with scenarios {
+  expected = """
+    Parcels a week, for 1 neighborhood and 1 pantry
+    Needed                 100
+    Supplied                80
+    Allocated               80
+    Allocated beyond need    0
+    Unmet                   20
+    Unmet without a car     20
+
+    Largest shortfalls  Need  Allocated  Unmet  Without a car
+    Riverside            100         80     20             20
+
+    Best mobile stops  Supply  Unmet need removed  Severity
+    1. Truck               33                 6.6     20.0%
+    2. Van                  4                 0.8     20.0%
+
+    Chosen stops  Supply  Unmet need removed  Without a car  Still unmet
+    1. Truck          33                   7              7           13
+    The plan supplies 33, removes 7 and leaves 13 unmet.
+
+    """
+  expect_summary(
+    "Riverside,40,-83,100,80\n",
+    "Church,40.03,-83,80\n",
+    "Van,40,-83,4\nTruck,40,-83,33\n",
+    "--choose 2",
+    expected,
+  )
+}
+
+test "a plan may have no stops" with scenarios {
+  expected = """
+    Parcels a week, for 1 neighborhood and 1 pantry
+    Needed                 100
+    Supplied                80
+    Allocated               80
+    Allocated beyond need    0
+    Unmet                   20
+    Unmet without a car     20
+
+    Largest shortfalls  Need  Allocated  Unmet  Without a car
+    Riverside            100         80     20             20
+
+    Best mobile stops  Supply  Unmet need removed  Severity
+    1. Mall                50                 0.0      0.0%
+    2. Far Field           50                 0.0      0.0%
+
+    The plan has no stops.
+
+    """
+  expect_summary(
+    "Riverside,40,-83,100,80\n",
+    "Church,40.03,-83,80\n",
+    "Mall,40.03,-83,50\nFar Field,42,-83,50\n",
+    "--choose 2",
+    expected,
+  )
+}
+
+test "a wrong --choose is refused, and nothing is printed or saved" with scenarios {
+  options = each(
+    "--choose 2",
+    "--stops s.csv --choose 0",
+    "--stops s.csv --choose -1",
+    "--stops s.csv --choose -99999999999999999999",
+    "--stops s.csv --choose 1.5",
+    "--stops s.csv --choose 2.0",
+    "--stops s.csv --choose 1,000",
+    "--stops s.csv --choose 1_0",
+    "--stops s.csv --choose two",
+    "--stops s.csv --choose=",
+    "--stops s.csv --choose",
+  )
+
+  with_tool(() => {
+    outcome = run_command("n.csv p.csv --out results {options}")
+    expect outcome.exit_code == 2 and outcome.stdout == ""
+    expect outcome.stderr.contains("--choose")
+    expect saved_files("results").all(file => file is none)
+  })
+}
+
+test "a plan may ask for any number of stops beyond those there are" with scenarios {
+  most = each("3", "+3", "9223372036854775807", "99999999999999999999")
+  with_tool(() => {
+    all = run_command("n.csv p.csv --stops s.csv --choose 2")
+    expect all.stdout.ends_with("The plan supplies 120, removes 80 and leaves 220 unmet.\n")
+    expect run_command("n.csv p.csv --stops s.csv --choose {most}") == all
+  })
+}

@@ -1,14 +1,16 @@
 // The report for the terminal.
 import unicode { Align }
+import ./plan { Plan }
 import ./stops { Score }
 import ./study { Study }
 
 // Each table lists at most `top` rows, so `ranking` can stop there.
-pub fn render(study: Study, ranking: [Score], top: Size) -> Text {
+pub fn render(study: Study, ranking: [Score], plan: Plan?, top: Size) -> Text {
   totals(study)
     + shortfalls(study, top)
     + stranded_pantries(study, top)
     + best_stops(study, ranking, top)
+    + if plan is some(chosen) { chosen_stops(study, chosen, top) } else { "" }
 }
 
 fn totals(study: Study) -> Text {
@@ -80,6 +82,28 @@ fn best_stops(study: Study, ranking: [Score], top: Size) -> Text {
       "{score.merit.severity_percent}%",
     ]
   })
+}
+
+fn chosen_stops(study: Study, plan: Plan, top: Size) -> Text {
+  last = plan.last() else return "\nThe plan has no stops.\n"
+  header: List<Text> = [
+    "Chosen stops", "Supply", "Unmet need removed", "Without a car", "Still unmet",
+  ]
+  rows = section(header, plan.size, top, i => {
+    chosen = plan[i]
+    [
+      "{i + 1}. {study.proposals.name(chosen.stop)}",
+      study.proposals.rows[chosen.stop].supply.with_commas(),
+      chosen.removed.with_commas(),
+      chosen.removed_without_car.with_commas(),
+      chosen.still_unmet.with_commas(),
+    ]
+  })
+
+  supply = plan.sum(chosen => study.proposals.rows[chosen.stop].supply).with_commas()
+  removed = plan.sum(chosen => chosen.removed).with_commas()
+  unmet = last.still_unmet.with_commas()
+  "{rows}The plan supplies {supply}, removes {removed} and leaves {unmet} unmet.\n"
 }
 
 // A table of the first `top` of `count` rows, with a column of names and then columns of numbers.

@@ -66,19 +66,23 @@ fn would_overwrite(folder: Path, file: cli.File) -> Bool {
   Output.all.any(saved => io.is_same_file("{folder}/{saved.file_name}", file.path()))
 }
 
-fn save_results(study: Study, folder: Path, inputs: [cli.File?]) -> List<Score> {
+fn save_results(study: Study, chosen: Plan?, folder: Path, inputs: [cli.File?]) -> List<Score> {
   for given in inputs {
     if given is some(file) and would_overwrite(folder, file) {
       fail Failure.bad_input("{file.text()}: the results would overwrite this input")
     }
   }
 
-  output.save_all(study, folder)
+  output.save_all(study, chosen, folder)
 }
 
 fn make_plan(study: Study, options: Options) -> Plan? {
   (most, proposals) = (try options.choose, study.proposals.rows.size)
-  plan.choose(study, min(most.to_int() else proposals, proposals), keeps_deliveries: false)
+  plan.choose(
+    study,
+    min(most.to_int() else proposals, proposals),
+    keeps_deliveries: options.out is not none,
+  )
 }
 
 fn run(options: Options) {
@@ -100,7 +104,7 @@ fn run(options: Options) {
   chosen = make_plan(study, options)
   ranking = if options.out is some(folder) {
     inputs: List<cli.File?> = [options.neighborhoods, options.pantries, options.stops]
-    save_results(study, folder.path(), inputs) catch io.Error(e) {
+    save_results(study, chosen, folder.path(), inputs) catch io.Error(e) {
       fail Failure.write_failed("{e.unquoted()}")
     }
   } else {

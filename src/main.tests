@@ -187,12 +187,12 @@ test "two runs that save to one folder take turns" with scenarios {
   with_tool(
     () => scenarios.check_concurrent(
       "n.csv p.csv --stops s.csv --out results",
-      "n.csv p.csv --stops s.csv --out results --walk-minutes 200",
+      "n.csv p.csv --stops s.csv --out results --choose 2 --walk-minutes 200",
     )
   )
 }
 
-// What each of the four files in this folder has, if it's there.
+// What each of the six files in this folder has, if it's there.
 fn saved_files(folder: Str) -> List<Text?> {
   Output.all.map(saved => read_file("{folder}/{saved.file_name}"))
 }
@@ -202,7 +202,7 @@ fn are_from(run: [Text?], found: [Text?]) -> Bool {
 }
 
 test "whatever fails, the saved files are whole, and from one run" with scenarios {
-  later_run = "n.csv p.csv --stops s.csv --walk-minutes 200"
+  later_run = "n.csv p.csv --stops s.csv --choose 2 --walk-minutes 200"
   with_tool(() => {
     expect run_command("{later_run} --out expected").exit_code == 0
     expect run_command("n.csv p.csv --out results").exit_code == 0
@@ -650,5 +650,62 @@ test "a plan may ask for any number of stops beyond those there are" with scenar
     all = run_command("n.csv p.csv --stops s.csv --choose 2")
     expect all.stdout.ends_with("The plan supplies 120, removes 80 and leaves 220 unmet.\n")
     expect run_command("n.csv p.csv --stops s.csv --choose {most}") == all
+  })
+}
+
+test "the plan is saved as CSV" with scenarios {
+  with_tool(() => {
+    expect run_command("n.csv p.csv --stops s.csv --choose 2 --out results").exit_code == 0
+    expect saved_sheet("chosen_stops.csv") == """
+      order,name,latitude,longitude,supply,unmet_removed,unmet_removed_without_car,still_unmet
+      "1","School","41.05","-83","60","60","31","240"
+      "2","Grange","42","-83","60","20","0","220"
+
+      """
+    expect saved_sheet("chosen_allocations.csv") == """
+      order,stop,neighborhood,travel,parcels,unmet_removed
+      1,School,Docks,drive,29,29
+      1,School,Ridge,walk,31,31
+      2,Grange,Farms,drive,60,20
+
+      """
+  })
+}
+
+test "a run with no plan leaves only headings in its files, and the same other sheets"
+    with scenarios {
+  others = ["access.csv", "allocations.csv", "ranking.csv"]
+  with_tool(() => {
+    expect run_command("n.csv p.csv --stops s.csv --choose 2 --out results").exit_code == 0
+    with_plan = others.map(name => saved_sheet(name))
+    expect run_command("n.csv p.csv --stops s.csv --out results").exit_code == 0
+    expect others.map(name => saved_sheet(name)) == with_plan
+    expect saved_sheet("chosen_stops.csv")
+      == "order,name,latitude,longitude,supply,unmet_removed,unmet_removed_without_car,still_unmet\n"
+    expect saved_sheet("chosen_allocations.csv")
+      == "order,stop,neighborhood,travel,parcels,unmet_removed\n"
+  })
+}
+
+test "neither --top nor --out changes the plan" with scenarios {
+  command = "n.csv p.csv --stops s.csv --choose 2"
+  top = each(0, 1)
+  with_tool(() => {
+    whole = run_command(command)
+    expect run_command("{command} --out whole") == whole
+    expect run_command("{command} --top {top} --out cut").stdout.lines().last()
+      == whole.stdout.lines().last()
+    expect saved_files("cut") == saved_files("whole")
+  })
+}
+
+test "the plan's files never overwrite an input, even if there's no plan" with scenarios {
+  (name, choose) = (each("chosen_stops.csv", "chosen_allocations.csv"), each("", " --choose 1"))
+  with_tool(() => {
+    write_file(name, proposals)
+    expect run_command("n.csv p.csv --stops {name} --out .{choose}")
+      == refusal("{name}: the results would overwrite this input")
+    expect read_file(name) == proposals
+    expect read_file("access.csv") is none
   })
 }

@@ -1,29 +1,38 @@
-// Saves the four files. Each is made a piece at a time on all cores, so it's never all in memory.
+// Saves the six files. Each is made a piece at a time on all cores, so it's never all in memory.
 import cores
 import file_changes { Writer }
 import io
 import tasks
 import ./map
+import ./plan { Chosen, Plan }
 import ./sheets
 import ./stops { Score }
 import ./study { Study }
 
-pub table Output | file_name: Str {
-  access         | "access.csv"
-  allocations    | "allocations.csv"
-  ranking        | "ranking.csv"
-  map            | "map.svg"
+pub table Output     | file_name: Str {
+  access             | "access.csv"
+  allocations        | "allocations.csv"
+  ranking            | "ranking.csv"
+  chosen_stops       | "chosen_stops.csv"
+  chosen_allocations | "chosen_allocations.csv"
+  map                | "map.svg"
 }
 
 // Few enough that a piece stays in a core's cache until it's written.
 const usual_piece_rows = 4000
 
 // This also ranks the stops, while it waits for the disk to take the largest file, and returns the
-// ranking.
-pub fn save_all(study: Study, folder: Path, piece_rows: Size = usual_piece_rows) -> List<Score> {
+// ranking. A plan has to have kept its deliveries.
+pub fn save_all(
+  study: Study,
+  plan: Plan?,
+  folder: Path,
+  piece_rows: Size = usual_piece_rows,
+) -> List<Score> {
   var scores = List<Score>()
-  replace_files(folder, (edit access_file, edit grants_file, edit ranking_file, edit map_file) => {
+  replace_files(folder, (edit files) => {
     quoting = sheets.quotings(study.neighborhoods)
+    edit access_file = files[Int(Output.access)]
     access_file.add(sheets.access_header)
     write(
       edit access_file,
@@ -31,6 +40,7 @@ pub fn save_all(study: Study, folder: Path, piece_rows: Size = usual_piece_rows)
       (first, end) => sheets.access(study, quoting, first, end),
     )
 
+    edit grants_file = files[Int(Output.allocations)]
     grants_file.add(sheets.allocations_header)
     write(
       edit grants_file,
@@ -41,6 +51,7 @@ pub fn save_all(study: Study, folder: Path, piece_rows: Size = usual_piece_rows)
     grants_file.flush()
     (_, (ranking, layout)) = tasks.all(() => grants_file.sync(), () => rank_and_lay_out(study))
 
+    edit ranking_file = files[Int(Output.ranking)]
     ranking_file.add(sheets.ranking_header)
     write(
       edit ranking_file,
@@ -48,7 +59,25 @@ pub fn save_all(study: Study, folder: Path, piece_rows: Size = usual_piece_rows)
       (first, end) => sheets.ranking(study, ranking, first, end),
     )
 
+    chosen: [Chosen] = if plan is some(stops) { stops } else { [] }
+    edit stops_file = files[Int(Output.chosen_stops)]
+    stops_file.add(sheets.chosen_stops_header)
+    write(
+      edit stops_file,
+      cut(chosen.size, piece_rows / 4, _ => 1),
+      (first, end) => sheets.chosen_stops(study, chosen, first, end),
+    )
+
+    edit deliveries_file = files[Int(Output.chosen_allocations)]
+    deliveries_file.add(sheets.chosen_allocations_header)
+    write(
+      edit deliveries_file,
+      cut(chosen.size, piece_rows, i => chosen[i].deliveries.size),
+      (first, end) => sheets.chosen_allocations(study, chosen, quoting, first, end),
+    )
+
     (head, tail) = layout.frame(study, ranking)
+    edit map_file = files[Int(Output.map)]
     map_file.add(head)
     write(
       edit map_file,
@@ -68,34 +97,34 @@ fn rank_and_lay_out(study: Study) -> (List<Score>, map.Layout) {
   (ranking, map.Layout(study, ranking))
 }
 
-// Passes `fill` a writer for each Output. The folder never has files from two runs: the old ones
-// stay until all of the new ones are on the disk, and are gone before the first takes its name.
-fn replace_files(
-  folder: Path,
-  fill: fn(edit Writer, edit Writer, edit Writer, edit Writer) fails io.Error,
-) {
+// Passes `fill` a writer for each Output, in order. The folder never has files from two runs: the
+// old ones stay until all of the new ones are on the disk, and are gone before the first takes its
+// name.
+fn replace_files(folder: Path, fill: fn(edit [Writer]) fails io.Error) {
   io.make_folders(folder)
   _lock = io.lock("{folder}/")
-  save(folder, :access, (edit access_file) => {
-    save(folder, :allocations, (edit grants_file) => {
-      save(folder, :ranking, (edit ranking_file) => {
-        save(folder, :map, (edit map_file) => {
-          fill(edit access_file, edit grants_file, edit ranking_file, edit map_file)
-          access_file.sync()
-          grants_file.sync()
-          ranking_file.sync()
-          map_file.sync()
-          for output in Output.all { io.remove("{folder}/{output.file_name}", durable: false) }
-
-          io.sync(folder)
-        })
-      })
-    })
-  })
+  var files = List<Writer>()
+  save_rest(folder, edit files, fill)
 }
 
-fn save(folder: Path, output: Output, fill: fn(edit Writer) fails io.Error) {
-  file_changes.save_by_writer("{folder}/{output.file_name}", fill)
+// Starts to save each Output that isn't yet in `files`, one inside another.
+fn save_rest(folder: Path, edit files: List<Writer>, fill: fn(edit [Writer]) fails io.Error) {
+  if Output.all.get(files.size) is some(next) {
+    file_changes.save_by_writer("{folder}/{next.file_name}", (edit file) => {
+      files.push(file.take())
+      save_rest(folder, edit files, fill)
+      file = files.pop() else panic("the writer was just added")
+    })
+
+    return
+  }
+
+  fill(edit files)
+  for edit file in files { file.sync() }
+
+  for output in Output.all { io.remove("{folder}/{output.file_name}", durable: false) }
+
+  io.sync(folder)
 }
 
 data Piece { first: Size, end: Size }

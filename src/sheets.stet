@@ -9,6 +9,7 @@ import ./box_tree { lanes }
 import ./buffer { Buffer }
 import ./granting { GrantLister }
 import ./places { Home, Places }
+import ./plan { Chosen }
 import ./stops { Score }
 import ./study { Study }
 import ./travel { Mode }
@@ -19,6 +20,11 @@ pub const allocations_header = "\u{feff}pantry,neighborhood,travel,parcels\n"
 
 pub const ranking_header =
   "\u{feff}rank,name,latitude,longitude,supply,unmet_removed,severity_percent\n"
+
+pub const chosen_stops_header = "\u{feff}order,name,latitude,longitude,supply,unmet_removed,unmet_removed_without_car,still_unmet\n"
+
+pub const chosen_allocations_header =
+  "\u{feff}order,stop,neighborhood,travel,parcels,unmet_removed\n"
 
 // The library takes extra care over the start of a file, so this begins with a stand-in header.
 fn by_library(write: fn(edit csv.Writer)) -> Text {
@@ -108,7 +114,7 @@ pub fn allocations(study: Study, quoting: [Quoting], first: Size, end: Size) -> 
   var out = Buffer(rows.size * 48)
   for i in first..end {
     own_rows = rows[starts[i - first]..starts[i - first + 1]]
-    out = add_grants(study.pantries.name(i), own_rows, study.neighborhoods, quoting, out)
+    out = add_grants(study.pantries.name(i), own_rows, none, study.neighborhoods, quoting, out)
   }
 
   out.into_bytes()
@@ -125,41 +131,59 @@ inline fn parcels_in(row: u64) -> Int { Int(row & 0x7fff_ffff) }
 
 const mode_cells = Mode.all.map(mode => buffer.Snippet(",{mode.name},"))
 
+// The first cell of a chosen stop's rows, and the last cell of each. A pantry's rows have neither.
+data PlanCells { order: Size, removed: List<u32> }
+
 simd fn add_grants(
   pantry: Str,
   rows: [u64],
+  plan_cells: PlanCells?,
   homes: Places<Home>,
   quoting: [Quoting],
   take out: Buffer,
 ) -> Buffer {
   pantry_quoting = try_out(pantry)
-  pantry_cell =
-    buffer.Snippet(if pantry_quoting is :quoted { "\"{pantry}\"," } else { "{pantry}," })
+  order_cell = if plan_cells is some(cells) { "{cells.order}," } else { "" }
+  pantry_cell = if pantry_quoting is :quoted { "\"{pantry}\"," } else { "{pantry}," }
+  row_start = buffer.Snippet(order_cell + pantry_cell)
   for at, row in rows {
     if rows.get(at + 32) is some(later) { homes.prefetch_offset(neighborhood_in(later)) }
     if rows.get(at + 16) is some(later) { homes.prefetch_name(neighborhood_in(later)) }
     i = neighborhood_in(row)
     if pantry_quoting is :guarded or quoting[i] is :guarded {
-      out.add(guarded_grant(pantry, homes.name(i), row))
+      out.add(guarded_grant(pantry, homes.name(i), row, plan_cells, at))
       continue
     }
 
-    out.add_snippet(pantry_cell)
+    out.add_snippet(row_start)
     if quoting[i] is :quoted { out.add("\"") }
     homes.add_name(i, edit out)
     if quoting[i] is :quoted { out.add("\"") }
     out.add_snippet(mode_cells[mode_in(row)])
     out.add_int(parcels_in(row))
+    if plan_cells is some(cells) {
+      out.add(",")
+      out.add_int(cells.removed[at])
+    }
+
     out.add("\n")
   }
 
   out
 }
 
-fn guarded_grant(pantry: Str, neighborhood: Str, row: u64) -> Text {
+fn guarded_grant(
+  pantry: Str,
+  neighborhood: Str,
+  row: u64,
+  plan_cells: PlanCells?,
+  at: Size,
+) -> Text {
   by_library((edit writer) => {
+    if plan_cells is some(cells) { writer.write_cell("{cells.order}") }
     for cell in [pantry, neighborhood, Mode.all[mode_in(row)].name] { writer.write_cell(cell) }
     writer.write_cell("{parcels_in(row)}")
+    if plan_cells is some(cells) { writer.write_cell("{cells.removed[at]}") }
   })
 }
 
@@ -182,4 +206,50 @@ pub fn ranking(study: Study, scores: [Score], first: Size, end: Size) -> List<u8
   )
 
   text.into_bytes()
+}
+
+// A row for each of these places in the plan.
+pub fn chosen_stops(study: Study, plan: [Chosen], first: Size, end: Size) -> List<u8> {
+  text = by_library(
+    (edit writer) => for i in first..end {
+      chosen = plan[i]
+      stop = study.proposals.rows[chosen.stop]
+      writer.write_row([
+        "{i + 1}",
+        study.proposals.name(chosen.stop),
+        "{stop.latitude}",
+        "{stop.longitude}",
+        "{stop.supply}",
+        "{chosen.removed}",
+        "{chosen.removed_without_car}",
+        "{chosen.still_unmet}",
+      ])
+    }
+  )
+
+  text.into_bytes()
+}
+
+// A row for each of these places in the plan and each group that gets parcels from its stop.
+pub fn chosen_allocations(
+  study: Study,
+  plan: [Chosen],
+  quoting: [Quoting],
+  first: Size,
+  end: Size,
+) -> List<u8> {
+  var out = Buffer(plan[first..end].sum(chosen => chosen.deliveries.size) * 48)
+  for i in first..end {
+    var rows = plan[i].deliveries.map(delivery => {
+      mode = study.demand.mode_of(delivery.group / lanes)
+      (pack(study.demand.neighborhoods[delivery.group], mode, delivery.parcels), delivery.removed)
+    })
+
+    rows.sort_by(row => row.0)
+    cells = PlanCells { order: i + 1, removed: rows.map(row => row.1) }
+    name = study.proposals.name(plan[i].stop)
+    out = add_grants(name, rows.map(row => row.0), cells, study.neighborhoods, quoting, out)
+  }
+
+  out.into_bytes()
 }

@@ -69,3 +69,53 @@ test "the sheets are what the library would write, whatever the names" (seed: u6
   expect concat([allocations_header, allocations(study, quoting, 0, pantries.rows.size)]).utf8()
     == plain_allocations(study)
 }
+
+// The last rows of allocations.csv, in a run that has the plan's stops as its last pantries, with
+// what each takes off the need that today's run leaves.
+fn plain_chosen_allocations(today: Study, opened: Study) -> Text {
+  var writer = csv.Writer.for_people(',', line_ending: :lf)
+  writer.write_row(["order", "stop", "neighborhood", "travel", "parcels", "unmet_removed"])
+  var lacking = List.filled_by(today.neighborhoods.rows.size, i => {
+    tally = today.tally(i)
+    [tally.unmet_without_car, tally.unmet - tally.unmet_without_car]
+  })
+
+  for i in today.pantries.rows.size..opened.pantries.rows.size {
+    grants = fixtures.grants(opened.demand, opened.pantries.rows[i], opened.outcomes[i])
+    for grant in grants.sorted_by(one => (opened.demand.group(one.group).neighborhood, one.group)) {
+      group = opened.demand.group(grant.group)
+      removed = min(Int(grant.parcels), lacking[group.neighborhood][Int(group.mode)])
+      lacking[group.neighborhood][Int(group.mode)] -= removed
+      writer.write_cell("{i - today.pantries.rows.size + 1}")
+      writer.write_cell(opened.pantries.name(i))
+      writer.write_cell(opened.neighborhoods.name(group.neighborhood))
+      writer.write_cell(group.mode.name)
+      writer.write_cell("{grant.parcels}")
+      writer.write_cell("{removed}")
+      writer.end_row()
+    }
+  }
+
+  "\u{feff}{writer.take_text()}"
+}
+
+test "a plan's allocations are those of its stops as pantries, whatever the names" (seed: u64) {
+  region = plain.any_region(seed)
+  var rng = random.new(seed), homes = Places<Home>(), pantries = Places<Site>()
+  var proposals = Places<Site>()
+  for home in fixtures.homes_of(region.homes.first_items(40)) {
+    homes.push(any_name(edit rng), home)
+  }
+
+  for pantry in region.pantries.first_items(4) { pantries.push(any_name(edit rng), pantry) }
+  for stop in region.stops { proposals.push(any_name(edit rng), stop) }
+  today = Study(homes, pantries, proposals, region.limits, keeps_winners: true)
+  chosen = plan.choose(today, 9, keeps_deliveries: true)
+  for one in chosen {
+    pantries.push(proposals.name(one.stop), proposals.rows[one.stop])
+  }
+
+  opened = Study(homes, pantries, Places<Site>(), region.limits, keeps_winners: true)
+  rows = chosen_allocations(today, chosen, quotings(homes), 0, chosen.size)
+  expect concat([chosen_allocations_header, rows]).utf8() == plain_chosen_allocations(today, opened)
+}

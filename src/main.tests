@@ -653,7 +653,7 @@ test "a plan may ask for any number of stops beyond those there are" with scenar
   })
 }
 
-test "the plan is saved as CSV" with scenarios {
+test "the plan is saved as CSV, and drawn on the map" with scenarios {
   with_tool(() => {
     expect run_command("n.csv p.csv --stops s.csv --choose 2 --out results").exit_code == 0
     expect saved_sheet("chosen_stops.csv") == """
@@ -669,6 +669,7 @@ test "the plan is saved as CSV" with scenarios {
       2,Grange,Farms,drive,60,20
 
       """
+    expect read_file("results/map.svg")?.contains("<title>Grange: removes 20</title>") == true
   })
 }
 

@@ -1,10 +1,11 @@
-// Draws the shortfalls, the pantries and the ranked stops as an SVG image.
+// Draws the shortfalls, the pantries and the best or the chosen stops as an SVG image.
 import markup
 import parallel
 import ./access { Tally }
 import ./buffer { Buffer, Snippet }
 import ./index_sort
 import ./places { Home }
+import ./plan { Plan }
 import ./projection { Extent, Pixel, Projection }
 import ./stops { Score }
 import ./study { Study }
@@ -32,27 +33,50 @@ fn shade_of(tally: Tally) -> Shade {
   if tally.unmet == 0 { :met } else { Shade.all[(4 * tally.unmet).ceil_div(tally.need)] }
 }
 
+// A stop that's drawn, and what hovering says after its name.
+data Mark { stop: Size, detail: Text }
+
+// Without a plan only the best are shown, since thousands of proposals would bury the shortfalls.
+fn marks_of(ranking: [Score], plan: Plan?) -> List<Mark> {
+  if plan is some(stops) {
+    return stops.map(chosen => Mark { stop: chosen.stop, detail: "removes {chosen.removed}" })
+  }
+
+  List.filled_by(min(ranking.size, stops_shown), i => Mark {
+    stop: ranking[i].stop,
+    detail: "rank {i + 1}, removes {ranking[i].merit.removed}",
+  })
+}
+
 // A circle's area is in proportion to its need. Small ones are drawn last, so that they show.
 // `order` has the neighborhoods that get a circle, and `largest` is the radius of the first.
-pub type Layout { view: Projection, pub readonly order: List<Int>, largest: F64 }
+pub type Layout {
+  view: Projection,
+  pub readonly order: List<Int>,
+  largest: F64,
+  marks: List<Mark>,
+  marks_label: Text,
+}
 
-pub fn Layout.new(study: Study, ranking: [Score]) -> Layout {
+pub fn Layout.new(study: Study, ranking: [Score], plan: Plan? = none) -> Layout {
+  marks = marks_of(ranking, plan)
+  marks_label = if plan is none { "Best stops, by rank" } else { "Chosen stops, in order" }
   (view, order) =
-    parallel.both_complete(() => fit(study, ranking), () => by_need(study.neighborhoods.rows))
+    parallel.both_complete(() => fit(study, marks), () => by_need(study.neighborhoods.rows))
   largest = marker_radius(order.size, 16.0, 150.0)
-  Layout { view, order, largest }
+  Layout { view, order, largest, marks, marks_label }
 }
 
 // Only what's drawn has to fit.
-fn fit(study: Study, ranking: [Score]) -> Projection {
+fn fit(study: Study, marks: [Mark]) -> Projection {
   var extent = Extent()
   for place in study.neighborhoods.rows {
     if place.need() > 0 { extent.include(place.latitude, place.longitude) }
   }
 
   for place in study.pantries.rows { extent.include(place.latitude, place.longitude) }
-  for score in ranking.first_items(stops_shown) {
-    stop = study.proposals.rows[score.stop]
+  for mark in marks {
+    stop = study.proposals.rows[mark.stop]
     extent.include(stop.latitude, stop.longitude)
   }
 
@@ -67,7 +91,7 @@ fn by_need(homes: [Home]) -> List<Int> {
 }
 
 // The image before the circles, and after them.
-pub fn Layout.frame(self, study: Study, ranking: [Score]) -> (Text, Text) {
+pub fn Layout.frame(self, study: Study) -> (Text, Text) {
   view = @view
   total = study.access.total
   image: Html = """
@@ -76,8 +100,8 @@ pub fn Layout.frame(self, study: Study, ranking: [Score]) -> (Text, Text) {
     <rect width="{width}" height="{height}" fill="#fbfaf7"/>
     <text x="30" y="44" font-size="24" font-weight="bold">Where pantry food falls short</text>
     <text x="30" y="70" font-size="15">{total.unmet.with_commas()} of the {total.need.with_commas()} parcels needed each week are out of reach.</text>
-    <circle/>{pantries(study, view)}{best_stops(study, ranking, view)}{scale_bar(view)}
-    {legend()}
+    <circle/>{pantries(study, view)}{marked_stops(study, @marks, view)}{scale_bar(view)}
+    {legend(@marks_label)}
     </svg>
 
     """
@@ -146,14 +170,12 @@ fn pantries(study: Study, view: Projection) -> List<Html> {
   })
 }
 
-// Only the best are shown, since thousands of proposals would bury the shortfalls.
-fn best_stops(study: Study, ranking: [Score], view: Projection) -> List<Html> {
+fn marked_stops(study: Study, marks: [Mark], view: Projection) -> List<Html> {
   var markers = List<Html>()
-  for i, score in reverse ranking.first_items(stops_shown) {
-    stop = study.proposals.rows[score.stop]
+  for i, mark in reverse marks {
+    stop = study.proposals.rows[mark.stop]
     at = view.pixel(stop.latitude, stop.longitude)
-    title = tooltip(study.proposals.name(score.stop), "rank {i + 1}, removes {score.merit.removed}")
-    markers.push(diamond(at, i + 1, title))
+    markers.push(diamond(at, i + 1, tooltip(study.proposals.name(mark.stop), mark.detail)))
   }
 
   markers
@@ -169,11 +191,13 @@ fn square(at: Pixel, radius: F64, title: Html) -> Html {
     """
 }
 
-fn diamond(at: Pixel, rank: Int, title: Html) -> Html {
+// It grows to hold a number of more than two digits.
+fn diamond(at: Pixel, number: Int, title: Html) -> Html {
+  radius = 6 + 4 * max("{number}".size, 2)
   """
     <g transform="translate({at.x} {at.y})">{title}
-      <path d="M0 -14L14 0L0 14L-14 0Z" fill="#1560bd" stroke="white" stroke-width="2"/>
-      <text y="4" text-anchor="middle" font-size="12" font-weight="bold" fill="white">{rank}</text>
+      <path d="M0 {-radius}L{radius} 0L0 {radius}L{-radius} 0Z" fill="#1560bd" stroke="white" stroke-width="2"/>
+      <text y="4" text-anchor="middle" font-size="12" font-weight="bold" fill="white">{number}</text>
     </g>
 
     """
@@ -188,7 +212,7 @@ fn scale_bar(view: Projection) -> Html {
     """
 }
 
-fn legend() -> Html {
+fn legend(marks_label: Str) -> Html {
   var shades = List<Html>()
   for i, shade in Shade.all {
     shades.push("""
@@ -203,7 +227,7 @@ fn legend() -> Html {
     <text x="30" font-weight="bold">Share of need that is unmet. Larger circles have more need.</text>
     {shades}
     {square(Pixel { x: 680.0, y: 26.0 }, 6.0, "")}<text x="694" y="31">Pantry</text>
-    {diamond(Pixel { x: 790.0, y: 26.0 }, 1, "")}<text x="810" y="31">Best stops, by rank</text>
+    {diamond(Pixel { x: 790.0, y: 26.0 }, 1, "")}<text x="810" y="31">{marks_label}</text>
     </g>
     """
 }

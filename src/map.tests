@@ -2,10 +2,10 @@ import ./fixtures { study_of }
 import ./places { Neighborhood }
 import ./plain { home_at, site_at, usual_travel }
 
-fn render(study: Study) -> Text {
-  ranking = study.rank_stops()
-  layout = Layout(study, ranking)
-  (head, tail) = layout.frame(study, ranking)
+fn render(study: Study, most_stops: Size? = none) -> Text {
+  chosen = most_stops.map(most => plan.choose(study, most, keeps_deliveries: false))
+  layout = Layout(study, study.rank_stops(), chosen)
+  (head, tail) = layout.frame(study)
   if layout.order.is_empty() { return head + tail }
   head + layout.circles(study, 0, layout.order.size).into_text_lossy() + tail
 }
@@ -37,6 +37,43 @@ test "only the ten best stops are drawn" {
   image = render(study_of([home_at(41.0, 100, 0.0)], [], proposals, usual_travel))
   expect image.contains("rank 1, removes 11.0") and image.contains("rank 10, removes 2.0")
   expect not image.contains("rank 11")
+}
+
+// Each stop's tooltip and its number, from the first to the last.
+fn marks_in(image: Str) -> List<Text> {
+  lines = image.lines()
+  var found = List<Text>()
+  for i, line in reverse lines {
+    (_, some(title)) =
+      line.cut_text(`<g transform="translate(`).1?.cut_text("<title>") else continue
+    number = lines[i + 2].trim_suffix("</text>").cut_last('>').1 else ""
+    found.push("{number}. {title.trim_suffix("</title>")}")
+  }
+
+  found
+}
+
+test "every chosen stop is drawn in place of the ten best, over today's shading" {
+  proposals = List.filled_by(14, i => site_at(41.0, 14 - i))
+  study = study_of([home_at(41.0, 100, 0.0)], [], proposals, usual_travel)
+  image = render(study, 14)
+  expect marks_in(image)
+    == List.filled_by(12, i => "{i + 1}. Site: removes {if i < 11 { 14 - i } else { 1 }}")
+  expect image.contains("<title>Home: 100 of 100 unmet</title>")
+  expect image.contains(">Chosen stops, in order<") and not image.contains("Best stops")
+  expect render(study).contains(">Best stops, by rank<")
+}
+
+test "the map fits the chosen stops, and not the best that weren't chosen" {
+  proposals = [site_at(45.0, 10), site_at(41.05, 10)]
+  image = render(study_of([home_at(41.0, 100, 100.0)], [], proposals, usual_travel), 2)
+  expect image.contains(`<circle cx="500" cy="710"`)
+  expect image.contains(`<g transform="translate(500 110)"><title>Site: removes 10<`)
+}
+
+test "a plan with no stops marks none" {
+  image = render(study_of([home_at(41.0, 100, 0.0)], [], [site_at(45.0, 10)], usual_travel), 1)
+  expect marks_in(image) == [] and image.contains(">Chosen stops, in order<")
 }
 
 test "a row with no need and no real position doesn't shrink the map" {

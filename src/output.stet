@@ -49,7 +49,8 @@ pub fn save_all(
     )
 
     grants_file.flush()
-    (_, (ranking, layout)) = tasks.all(() => grants_file.sync(), () => rank_and_lay_out(study))
+    (_, (ranking, layout)) =
+      tasks.all(() => grants_file.sync(), () => rank_and_lay_out(study, plan))
 
     edit ranking_file = files[Int(Output.ranking)]
     ranking_file.add(sheets.ranking_header)
@@ -76,7 +77,7 @@ pub fn save_all(
       (first, end) => sheets.chosen_allocations(study, chosen, quoting, first, end),
     )
 
-    (head, tail) = layout.frame(study, ranking)
+    (head, tail) = layout.frame(study)
     edit map_file = files[Int(Output.map)]
     map_file.add(head)
     write(
@@ -92,9 +93,9 @@ pub fn save_all(
   scores
 }
 
-fn rank_and_lay_out(study: Study) -> (List<Score>, map.Layout) {
+fn rank_and_lay_out(study: Study, plan: Plan?) -> (List<Score>, map.Layout) {
   ranking = study.rank_stops()
-  (ranking, map.Layout(study, ranking))
+  (ranking, map.Layout(study, ranking, plan))
 }
 
 // Passes `fill` a writer for each Output, in order. The folder never has files from two runs: the

@@ -4,7 +4,7 @@ import ./demand { Demand }
 import ./granting { Grant, GrantLister }
 import ./merits { Tenths }
 import ./relief { Shortfalls }
-import ./stops
+import ./stops { Score, Waiting }
 import ./study { Study }
 
 // A stop that scores less isn't worth opening.
@@ -27,12 +27,11 @@ pub type Plan = List<Chosen>
 // Without `keeps_deliveries`, every stop's list of them is empty.
 pub fn choose(study: Study, most: Size, keeps_deliveries: Bool) -> Plan {
   (demand, sites) = (study.demand, study.proposals.rows)
-  var plan = Plan(), waiting = List<Size>.filled_by(sites.size, stop => stop)
+  var plan = Plan(), waiting = Waiting(demand, study.shortfalls, sites)
   var left = copy study.shortfalls, ledger = copy study.ledger, lister = GrantLister {}
   while plan.size < most {
-    [best] = stops.best(demand, left, waiting.map(stop => sites[stop]), 1) else break
-    if best.merit.removed < least_score { break }
-    stop = waiting.remove(best.stop)
+    Score { stop, merit } = waiting.take_best(demand, left, sites) else break
+    if merit.removed < least_score { break }
     lister.open(demand, sites[stop], edit ledger)
     var chosen = deliver(stop, lister.grants, demand, edit left)
     if not keeps_deliveries { chosen.deliveries = [] }

@@ -1,5 +1,5 @@
 // Ranks proposed mobile stops, each as the only addition to today's pantries.
-part proofs/stops
+part waiting, proofs/stops
 
 import parallel
 import ./demand { Catchment, Demand }

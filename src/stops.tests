@@ -123,3 +123,43 @@ test "the best stops are found among many blocks" {
     expect best(today.demand, shortfalls, proposals, count) == today.rank_stops()[..count]
   }
 }
+
+// Opens the pantries one by one, and takes the best of the stops after each.
+fn expect_best_each_time(region: plain.Region) {
+  today = study_of(region.homes, [], region.stops, region.limits)
+  var waiting = Waiting(today.demand, today.shortfalls, region.stops), taken = Set<Size>()
+  var earlier = today.rank_stops().sorted_by(score => score.stop)
+  for count in 0..=region.pantries.size {
+    now = study_of(region.homes, region.pantries[..count], region.stops, region.limits)
+    scores = now.rank_stops()
+    for score in scores {
+      expect score.merit.removed <= earlier[score.stop].merit.removed
+        and score.merit.severity_percent <= earlier[score.stop].merit.severity_percent
+    }
+
+    found = waiting.take_best(now.demand, now.shortfalls, region.stops)
+    expect found == scores.first_where(score => not taken.has(score.stop))
+    if found is some(score) { taken.add(score.stop) }
+    earlier = scores.sorted_by(score => score.stop)
+  }
+}
+
+test "meeting need never raises a merit, so the best that's waiting is found" (seed: u64) {
+  region = plain.any_region(seed)
+  proposals = region.stops + region.pantries + region.stops
+  expect_best_each_time(plain.Region {
+    ..region,
+    pantries: region.pantries.first_items(10),
+    stops: proposals,
+  })
+}
+
+test "the best that's waiting is found among hundreds that nearly tie" {
+  set_time_limit(120s)
+  expect_best_each_time(plain.Region {
+    homes: List.filled_by(600, i => home_at(41.0 + F64(i) / 2000.0, 10 + i % 7, 80.0)),
+    pantries: List.filled_by(12, i => site_at(41.0 + F64(i * 5 % 12) / 40.0, 700)),
+    stops: List.filled_by(200, i => site_at(41.0 + F64(i * 37 % 100) / 330.0, 25)),
+    limits: plain.usual_travel,
+  })
+}

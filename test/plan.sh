@@ -1,0 +1,60 @@
+#!/bin/sh
+# Has the built program, $PROGRAM, choose 100 of 20,000 stops for 200,000 neighborhoods, and checks
+# the plan against runs that have its stops as pantries.
+set -eu
+
+# Prints COUNT places in a square of about 220 km, most of them near its middle.
+places() {
+  awk -v prefix="$1" -v count="$2" -v least="$3" -v most="$4" -v columns="$5" 'BEGIN {
+    srand(count)
+    print "name,latitude,longitude," columns
+    for (i = 0; i < count; i++) {
+      latitude = 41 + (rand() + rand() + rand()) / 1.5
+      longitude = 10 + (rand() + rand() + rand()) / 1.125
+      printf "%s%d,%.6f,%.6f,%d", prefix, i, latitude, longitude, least + rand() * (most - least)
+      print (columns == "supply" ? "" : "," int(50 + rand() * 51))
+    }
+  }'
+}
+
+places N 200000 1 30 need,car_percent > n.csv
+places P 3000 1 1500 supply > p.csv
+places S 20000 2000 2000 supply > s.csv
+"$PROGRAM" n.csv p.csv --stops s.csv --choose 100 --top 100 --out results > summary
+
+# The plan is the same without --out, and on any number of cores.
+for cores in 1 3 4; do
+  STET_CORES=$cores "$PROGRAM" n.csv p.csv --stops s.csv --choose 100 --top 100 | cmp - summary
+done
+
+tail -n +2 results/chosen_stops.csv > chosen
+tail -n +2 results/chosen_allocations.csv > deliveries
+[ "$(wc -l < chosen)" = 100 ]
+
+# With its first stops as pantries, what's unmet is as promised, and its next stop ranks first.
+for count in 1 2 37 99 100; do
+  head -n "$count" chosen | cut -d, -f2-5 > opened
+  cat p.csv opened > more.csv
+  awk -F, 'NR == FNR { open[$1]; next } !($1 in open)' opened s.csv > rest.csv
+  "$PROGRAM" n.csv more.csv --stops rest.csv --top 1 > later
+  unmet=$(awk '$1 == "Unmet" && NF == 2 { gsub(",", ""); print $2 }' later)
+  [ "$unmet" = "$(sed -n "${count}p" chosen | cut -d, -f8)" ]
+  [ "$count" = 100 ] || grep -q "^1\. $(sed -n "$((count + 1))p" chosen | cut -d, -f2) " later
+done
+
+"$PROGRAM" n.csv more.csv --out later-results > later
+cut -d, -f2-5 deliveries > rows
+grep '^S' later-results/allocations.csv | cmp - rows
+
+# What the stops remove from each neighborhood's walkers and drivers is just what they stop lacking.
+awk -F, '
+  FILENAME == "deliveries" { removed[$3, $4] += $6; next }
+  FNR == 1 { next }
+  FILENAME == "results/access.csv" { walk[$1] = $7; drive[$1] = $6 - $7; next }
+  walk[$1] - removed[$1, "walk"] != $7 || drive[$1] - removed[$1, "drive"] != $6 - $7 {
+    print "the wrong need was removed: " $0
+    exit 1
+  }
+' deliveries results/access.csv later-results/access.csv
+
+[ "$(grep -c ': removes [0-9]*</title>' results/map.svg)" = 100 ]

@@ -103,26 +103,37 @@ pub fn allocate(
       others
     }
 
-    var parts = List<Allotment>(), kept: Ledger? = none
-    for job in take finished {
-      match take job {
-        :divided(part) => parts.push(part)
-        :rounded(ledger) => kept = ledger
-      }
-    }
-
-    (allotment.join(parts, demand, pantries), kept else panic("one of the jobs is the rounder's"))
+    gather(finished, demand, pantries)
   }
 }
 
 // A divider ends with its part of the allocation, and the rounder with its ledger.
 type Finished = divided(Allotment) | rounded(Ledger)
 
-// Runs each job on a core of its own.
-fn run_jobs(jobs: [Size], demand: Demand, pantries: [Site], keeps_winners: Bool) -> List<Finished> {
-  claim every job in result {
+spec fn are_sound(finished: [Finished], demand: Demand, pantries: [Site]) -> Bool {
+  every job in finished {
     if job is :divided(part) { part.is_sound(demand, pantries) }
   }
+}
+
+fn gather(take finished: List<Finished>, demand: Demand, pantries: [Site]) -> (Allotment, Ledger) {
+  proved require are_sound(finished, demand, pantries)
+  claim result.0.is_sound(demand, pantries) and result.0.has_all_of(pantries)
+
+  var parts = List<Allotment>(), kept: Ledger? = none
+  for job in take finished {
+    match take job {
+      :divided(part) => parts.push(part)
+      :rounded(ledger) => kept = ledger
+    }
+  }
+
+  (allotment.join(parts, demand, pantries), kept else panic("one of the jobs is the rounder's"))
+}
+
+// Runs each job on a core of its own.
+fn run_jobs(jobs: [Size], demand: Demand, pantries: [Site], keeps_winners: Bool) -> List<Finished> {
+  claim are_sound(result, demand, pantries)
 
   cores.map(jobs, core => run_job(core, demand, pantries, keeps_winners))
 }

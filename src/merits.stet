@@ -101,6 +101,10 @@ pub spec fn Merit.is_of(self, site: Site, demand: Demand, shortfalls: Shortfalls
     and (not estimates_hold(demand, shortfalls) or known_exact(demand, shortfalls, site) == self)
 }
 
+pub spec fn Merit.is_ceiling_of(self, site: Site, demand: Demand, shortfalls: Shortfalls) -> Bool {
+  if known_exact(demand, shortfalls, site) is some(merit) { not merit.beats(self) } else { true }
+}
+
 // Each site's merit, worked out on all cores in batches of neighbors.
 pub fn of_all(demand: Demand, shortfalls: Shortfalls, sites: [Site]) -> List<Merit> {
   claim result.size == sites.size

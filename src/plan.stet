@@ -1,8 +1,9 @@
 // Chooses stops one at a time, each as if those before it were open.
 import ./box_tree { lanes }
 import ./demand { Demand }
-import ./granting { Grant, GrantLister }
+import ./granting { Grant, GrantLister, are_in_range, count_granted }
 import ./merits { Tenths }
+import ./places { Site }
 import ./relief { Shortfalls }
 import ./stops { Score, Waiting }
 import ./study { Study }
@@ -24,12 +25,77 @@ pub data Chosen {
 
 pub type Plan = List<Chosen>
 
+spec fn Chosen.given_to(self, group: Int) -> Int {
+  @deliveries.sum(one => if one.group == group { one.parcels } else { 0 })
+}
+
+spec fn Chosen.removed_from(self, group: Int) -> Int {
+  @deliveries.sum(one => if one.group == group { one.removed } else { 0 })
+}
+
+// Whether its deliveries add up to what it's said to remove.
+spec fn Chosen.adds_up(self, demand: Demand) -> Bool {
+  @removed == @deliveries.sum(one => one.removed)
+    and @removed_without_car
+      == @deliveries.sum(one => if demand.mode_of(one.group / lanes) is :walk {
+        one.removed
+      } else {
+        0
+      })
+}
+
+// Rules 1 and 2, for an open stop.
+spec fn Chosen.keeps_rules(self, demand: Demand, site: Site) -> Bool {
+  @deliveries.sum(one => one.parcels)
+      == (if demand.is_reachable(site.point()) { site.supply } else { 0 })
+    and every one in @deliveries {
+      one.removed <= one.parcels and demand.can_reach(one.group, site.point())
+    }
+}
+
 // Without `keeps_deliveries`, every stop's list of them is empty.
 pub fn choose(study: Study, most: Size, keeps_deliveries: Bool) -> Plan {
+  claim result.size <= most and result.all_distinct(chosen => chosen.stop)
+
+  // Rule 5, and what's still unmet falls by just what each stop removes.
+  claim every i, chosen in result {
+    study.proposals.rows.get(chosen.stop) is some(site)
+      and chosen.removed_without_car <= chosen.removed <= site.supply
+      and chosen.still_unmet == study.access.total.unmet - result[..i + 1].sum(one => one.removed)
+  }
+
+  claim if keeps_deliveries {
+    every chosen in result {
+      study.proposals.rows.get(chosen.stop) is some(site)
+        and chosen.keeps_rules(study.demand, site)
+        and chosen.adds_up(study.demand)
+    }
+  }
+
+  // Rule 11. The stops remove as much as they give a group, but no more than it lacks today.
+  claim if keeps_deliveries {
+    every group: Int {
+      result.sum(chosen => chosen.removed_from(group))
+        == min(result.sum(chosen => chosen.given_to(group)), study.shortfalls.of_group(group))
+    }
+  }
+
   (demand, sites) = (study.demand, study.proposals.rows)
   var plan = Plan(), waiting = Waiting(demand, study.shortfalls, sites)
   var left = copy study.shortfalls, ledger = copy study.ledger, lister = GrantLister {}
   while plan.size < most {
+    invariant plan.size <= most and plan.all_distinct(chosen => chosen.stop)
+    invariant every chosen in plan { not waiting.has(chosen.stop) }
+    invariant left.total == study.access.total.unmet - plan.sum(chosen => chosen.removed)
+    invariant if keeps_deliveries {
+      every group: Int {
+        left.of_group(group)
+            == study.shortfalls.of_group(group) - plan.sum(chosen => chosen.removed_from(group))
+          and left.of_group(group)
+            == max(study.shortfalls.of_group(group) - plan.sum(chosen => chosen.given_to(group)), 0)
+      }
+    }
+
     Score { stop, merit } = waiting.take_best(demand, left, sites) else break
     if merit.removed < least_score { break }
     lister.open(demand, sites[stop], edit ledger)
@@ -43,6 +109,19 @@ pub fn choose(study: Study, most: Size, keeps_deliveries: Bool) -> Plan {
 
 // Takes a stop's grants off the need that's left.
 fn deliver(stop: Size, grants: [Grant], demand: Demand, edit left: Shortfalls) -> Chosen {
+  claim result.stop == stop and result.adds_up(demand)
+  claim result.still_unmet == left.total and left.total == old left.total - result.removed
+  claim result.removed_without_car <= result.removed <= count_granted(grants)
+  claim result.deliveries.sum(one => one.parcels) == count_granted(grants)
+  claim result.deliveries.size == grants.size and every i, one in result.deliveries {
+    one.group == grants[i].group and one.removed <= one.parcels
+  }
+
+  claim every group: Int {
+    left.of_group(group) == (old left).of_group(group) - result.removed_from(group)
+      and left.of_group(group) == max((old left).of_group(group) - result.given_to(group), 0)
+  }
+
   var chosen = Chosen { stop, still_unmet: left.total }
   chosen.deliveries.reserve_exact(grants.size)
   for grant in grants {

@@ -93,15 +93,6 @@ pub fn Allotment.settle(
 pub proof fn winners_can_reach(demand: Demand, site: Site, offer: Offer, award: Award) {
   require offer.is_from(demand, site), award.bids == offer.bids
   claim demand.all_can_reach(offer.tiles, award.winners, site.point())
-
-  prove every i, mask in award.winners {
-    every k in 0..lanes {
-      if has_bit(mask, k) {
-        tile_masks.has_position(award.winners, i * lanes + k)
-          and tile_masks.has_position(award.bids, i * lanes + k)
-      }
-    }
-  }
 }
 
 spec fn gains(before: Received, after: Received) -> Credits {

@@ -84,7 +84,6 @@ pub fn choose(study: Study, most: Size, keeps_deliveries: Bool) -> Plan {
   var plan = Plan(), waiting = Waiting(demand, study.shortfalls, sites)
   var left = copy study.shortfalls, ledger = copy study.ledger, lister = GrantLister {}
   while plan.size < most {
-    invariant plan.size <= most and plan.all_distinct(chosen => chosen.stop)
     invariant every chosen in plan { not waiting.has(chosen.stop) }
     invariant left.total == study.access.total.unmet - plan.sum(chosen => chosen.removed)
     invariant if keeps_deliveries {

@@ -23,7 +23,7 @@ pub type Shortfalls {
   pub readonly total: Size,
   blocks: List<List<BlockTotals>>,  // by mode, and then by district of that crowd's tree
 }
-  claim every group: Int { @of_group(group) >= 0 }
+  claim every group in 0..@unmet.size * lanes { @of_group(group) >= 0 }
 
 // `total` is all of the unmet need.
 pub fn Shortfalls.new(demand: Demand, received: Received, total: Size) -> Shortfalls {

@@ -128,6 +128,30 @@ pub fn of_all(demand: Demand, shortfalls: Shortfalls, sites: [Site]) -> List<Mer
   merits
 }
 
+// The same, for sites of which many may be alike. Those are worked out just once.
+pub fn of_repeats(demand: Demand, shortfalls: Shortfalls, sites: [Site]) -> List<Merit> {
+  claim result.size == sites.size
+  claim every i, site in sites { result[i].is_of(site, demand, shortfalls) }
+
+  var seen = Map<(u64, u64, Int), Size>(), different = List<Site>(), positions = List<Size>()
+  for done, site in sites {
+    invariant every key, at in seen { at < different.size and key_of(different[at]) == key }
+    invariant positions.size == done
+      and every i, at in positions { at < different.size and identical(different[at], sites[i]) }
+
+    at: Size = seen.get_or_insert(key_of(site), different.size)
+    if at == different.size { different.push(site) }
+    positions.push(at)
+  }
+
+  found = of_all(demand, shortfalls, different)
+  positions.map(at => found[at])
+}
+
+fn key_of(site: Site) -> (u64, u64, Int) {
+  (site.latitude.bits(), site.longitude.bits(), site.supply)
+}
+
 fn of_neighbors(demand: Demand, shortfalls: Shortfalls, sites: [Site]) -> List<Merit> {
   require sites.size <= estimates.most_stops
   claim result.size == sites.size

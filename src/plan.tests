@@ -25,6 +25,14 @@ test "rows that are alike are each chosen once, in the file's order" {
     == [(0, 10), (1, 10), (2, 5)]
 }
 
+test "rows that differ only in supply or in longitude aren't taken for twins" {
+  east = Site { ..site_at(41.0, 30), longitude: -82.995 }
+  proposals = [site_at(41.0, 10), site_at(41.0, 20), east, site_at(41.0, 30)].repeat(5)
+  homes = [home_at(41.0, 100, 0.0), Neighborhood { ..home_at(41.0, 300, 0.0), longitude: -82.985 }]
+  region = Region { homes, pantries: [], stops: proposals, limits: usual_travel }
+  expect choose(today_in(region), 99, keeps_deliveries: false) == plan_by_hand(region, 99)
+}
+
 test "a score that prints as 1.0 is enough, and one that prints as 0.9 isn't" {
   // Only the walkers are short, and they get a hundredth of a stop.
   (homes, pantries) = ([home_at(41.0, 100, 99.0)], [site_at(41.03, 99)])

@@ -100,7 +100,7 @@ fn look_again(
 
   contenders =
     List<Size>.filled_by(fresh.size, i => i).filter(i => fresh[i].sort_key() < best.sort_key())
-  found = merits.of_all(demand, shortfalls, contenders.map(i => stops[fresh[i].stop]))
+  found = merits.of_repeats(demand, shortfalls, contenders.map(i => stops[fresh[i].stop]))
   ceilings.copy_from(fresh)
   for at, i in contenders {
     invariant every j, ceiling in ceilings {

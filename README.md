@@ -1,7 +1,7 @@
 # pantrymap
 
 Measures how much pantry food each neighborhood can really reach once its competitors are counted,
-maps the shortfalls, and ranks proposed mobile stops.
+maps the shortfalls, ranks proposed mobile stops, and chooses several of them to open together.
 
     stet build -o tmp/pantrymap
     tmp/pantrymap sample/neighborhoods.csv sample/pantries.csv \
@@ -29,6 +29,24 @@ For the made-up county in sample/, that prints:
     3. Grange Hall        600               361.6     41.6%
     and 3 more
 
+## Choosing several stops
+
+The ranking scores each stop alone, so its leaders often serve the same people. `--choose N` makes a
+plan of up to N of the stops in `--stops`. With `--choose 3`, the summary above goes on:
+
+    Chosen stops       Supply  Unmet need removed  Without a car  Still unmet
+    1. Fairgrounds        600                 600             22        7,001
+    2. Easton Library     600                 600              2        6,401
+    3. Grange Hall        600                 360              0        6,041
+    The plan supplies 1,800, removes 1,560 and leaves 6,041 unmet.
+
+It opens the stop that ranks first, ranks the rest again, and repeats. It ends at N stops, when none
+is left, or when the best score is under 1.0. Choosing one at a time may miss the best possible set.
+
+An open stop gives out whole parcels, just as it would at the end of the pantries file, and what it
+removes is the fall in Unmet. So a score of 6.6 can remove 7. `--top` cuts the table, but the last
+line covers the whole plan. The rest of the summary still describes today's pantries.
+
 ## Input
 
 | CSV file | Columns |
@@ -45,14 +63,19 @@ or drive at 40 km/h, for under 20 minutes, on streets that are 1.3 times as long
 
 ## Output
 
-`--out FOLDER` saves four files. The CSV files begin with a byte-order mark, for spreadsheets.
+`--out FOLDER` saves six files. The CSV files begin with a byte-order mark, for spreadsheets.
 
 | File | What it has |
 |-|-|
-| map.svg | Neighborhoods shaded by unmet need, the pantries and the ten best stops. Hover for names. |
+| map.svg | Neighborhoods shaded by unmet need, the pantries and the ten best stops, or with `--choose`, every chosen stop. Hover for names. |
 | access.csv | Each neighborhood's need, allocation and shortfall |
 | allocations.csv | The parcels from each pantry to each neighborhood, on foot and by car |
 | ranking.csv | Every proposed stop, best first |
+| chosen_stops.csv | The plan's stops in order, what each removes, and what's still unmet |
+| chosen_allocations.csv | The parcels from each chosen stop to each neighborhood, and how many land on need that was still unmet |
+
+Without `--choose`, the last two have only their headings. The other CSV files and the map's shading
+are the same with or without it.
 
 The exit code is 2 for a bad option or input, and 3 if the results couldn't be written.
 
@@ -87,6 +110,12 @@ On four cores, for 200,000 neighborhoods, 3,000 pantries and 20,000 stops:
 Those were measured on an earlier version of the program. A summary now takes about
 10% longer, and up to 10 MB more. `--out` takes about 5% longer.
 
+Choosing 100 of those stops takes about 0.15 s, and choosing all that are worth opening, about 5 s.
+A plan is slow if thousands of stops nearly tie and all serve the same people, since they're all
+scored again after each choice. In an evenly settled region with everything in reach of every
+driver, choosing 100 takes 2 s if each stop has 250 parcels, 5 s with 1,000 and 24 s with 5,000.
+With `--out`, a plan holds 12 bytes in memory for each row of chosen_allocations.csv.
+
 Exact ties are slow to round. With 200,000 neighborhoods on 81 points a run takes 3 s, and with all
 of them alike and on one point, 40 s.
 
@@ -99,6 +128,7 @@ of them alike and on one point, 40 s.
 - A summary scores only the stops that could be among the best. A score comes from a quick estimate
   if both ends of its error bounds print the same, and otherwise is worked out in full
   (src/stops.stet, src/merits.stet).
+- A plan scores a stop again only while its last score could still come first (src/waiting.stet).
 - The files are written in pieces on all cores (src/output.stet).
 
 ## What's proved, and what's tested
@@ -107,7 +137,7 @@ The rules are numbered as in NOTES.md. The proofs are about the code that every 
 input and any run that finishes. They start from the rows as read, and end at the numbers that go
 to the reports.
 
-**Proved** (the claims in src/study.stet, and on `GrantLister.list`, `split_needs` and
+**Proved** (the claims in src/study.stet and src/plan.stet, and on `GrantLister.list`, `split_needs` and
 `UnsplitHome.new`):
 - Rule 1. A pantry that anyone in need can reach gives out exactly its supply, in whole parcels.
   Any other gives out nothing, and only such a pantry is called unreachable.
@@ -125,6 +155,12 @@ to the reports.
   those to the nearest parcel, with a half going to them. Each row's walkers are less than a parcel
   from its own figure, and its walkers and drivers have all of its need between them. Working out
   that figure from the percentage is only tested.
+- A plan has no more stops than were asked for, and no row twice. No stop removes more than its
+  supply, and "Still unmet" falls from today's Unmet by just what each stop removes.
+- Rule 11, in the rows that go to chosen_allocations.csv. Together, the stops remove from a group
+  all that they give it, or what it lacks today if that's less. Each stop's rows keep rules 1 and 2,
+  and add up to what it's said to remove, in all and without a car. What a group lacks today is only
+  tested.
 
 **Checked on every run.** Rules 1 and 2 rest on these, and the run stops if one is false:
 - The winners that come back from the rounding core are for the same bidders and number of parcels
@@ -132,12 +168,15 @@ to the reports.
 - A pantry's whole parcels come to no more than its supply, and there are more bidders than
   leftover parcels.
 - Dividing a supply again, for allocations.csv, leaves the same number of parcels over.
+- The winners of a chosen stop's leftover parcels are for that stop's bidders and number of parcels.
 
 The range of each input is checked as it's read.
 
 **Proved on two conditions, which are only tested:** a stop's score is the one that weighing it in
 full gives, and a summary's stops are the start of the full ranking. The conditions are that an
 estimate which settles a score is right, and that no stop beats its ceiling (src/merits.stet).
+On those and a third, each of a plan's searches finds the stop that ranks first among those that are
+left (src/waiting.stet). The third is that meeting need never raises a score or a severity.
 
 **Only tested,** on generated regions of up to 5,500 neighborhoods, with ranges of up to 100 km:
 - Working out distances from degrees and ranges from minutes, and the size of a pull. They're
@@ -152,9 +191,12 @@ estimate which settles a score is right, and that no stop beats its ceiling (src
 - Rule 6. A score agrees with the plain version's, from its own allocation and shortfalls, within
   0.05 parcels plus 0.01% of the stop's supply.
 - Each row's exact walking need, against whole numbers, and how much is unmet.
+- Rules 10 and 12, and where a plan ends. A plan is the same, to the parcel, as one that's made by
+  moving the best stop to the pantries file and running the whole study again (src/plan.tests).
 
 Reading the command line and the files, which includes rule 9, and writing the summary, the CSV and
 the map, are only tested too. test/large.sh audits what the built program saves for 100,000
 neighborhoods, works out ten of the scores again, and checks that the summary is the same without
-`--out` and on 1 to 8 cores. A simulation checks that two runs at once, a kill, a power cut or a
-failing disk never leave a mix of two runs' files.
+`--out` and on 1 to 8 cores. test/plan.sh chooses 100 of 20,000 stops for 200,000 neighborhoods,
+and checks the plan and its files against runs that have those stops as pantries. A simulation checks
+that two runs at once, a kill, a power cut or a failing disk never leave a mix of two runs' files.

@@ -1,10 +1,13 @@
 # Notes
 
 ## Open questions
-None.
+- Should the pantries file have `walk_up` too? The ticket gives it only to the stops file, but then
+  a chosen walk-up stop would serve drivers once it's added to the pantries, which breaks rule 10.
+  So for now `yes` there makes a pantry walk-up. Any other cell there is ignored, as it always was,
+  so a misspelled `yes` isn't caught.
 
 ## Rules that must always hold
-1. A pantry that anyone can reach gives out exactly its supply, in whole parcels.
+1. A pantry gives out exactly its supply, in whole parcels, if anyone that it serves can reach it.
 2. Nobody is credited with a pantry beyond their travel limit. Households without a car get nothing
    from a pantry that takes a car to reach.
 3. Rounding is fair: what a group gets from a pantry is within a parcel of its share. A share is
@@ -18,12 +21,15 @@ None.
    all of its need between them.
 9. Adding empty rows below the header changes nothing in the summary or the saved files.
 10. A plan keeps its promise. Add its first few stops, or all of them, to the end of the pantries
-    file, and Unmet is exactly the "Still unmet" of the last one added. So an open stop keeps rules
-    1 to 3, as a pantry does.
+    file, and Unmet is exactly the "Still unmet" of the last one added. A walk-up stop keeps its
+    `walk_up` cell there. So an open stop keeps rules 1 to 3, as a pantry does.
 11. No parcel of need is counted twice. A plan's stops together never remove more from a
     neighborhood's walkers, or its drivers, than they lack today.
 12. Asking for more stops never changes the earlier choices, and neither `--top` nor `--out` changes
     the plan.
+13. A walk-up stop never gives a parcel to a household with a car, and never scores for one.
+14. Where nothing is marked as walk-up, the summary and every figure that's saved are as they would
+    be without the `walk_up` column.
 
 ## Other rules
 - A trip is the distance over the Earth's surface, times the detour factor, at a fixed speed. Rivers,
@@ -43,7 +49,12 @@ None.
 - A row's exact walking need is cut to 18 decimal places. It goes by the percentage as it's written,
   if that has up to 15 significant digits, and otherwise by the nearest 64-bit float, which is
   right to a millionth of a parcel.
-- A pantry is reachable only if someone with need can reach it. Otherwise its supply isn't allocated.
+- A pantry is reachable only if someone with need can reach it, and for a walk-up pantry that has to
+  be a walker. Otherwise its supply isn't allocated.
+- Walk-up stops and the others share one ranking, with the same ties, and a plan picks from both.
+  Neither the summary, the saved files nor the map says which kind a stop is.
+- In the stops file, a `walk_up` cell that isn't `yes`, `no` or empty is a bad row. Its case doesn't
+  matter, nor do spaces around it, of any kind that an empty cell may have.
 - Pantries are rounded in the file's order, so reordering rows can move a parcel between groups.
 - Names can repeat, but can't be blank. Each row is a place of its own, though allocations.csv can't
   tell apart two with one name.
@@ -53,6 +64,7 @@ None.
   spaces. A row with anything in any cell, even an ignored one, isn't empty. Nor is a row that isn't
   valid CSV, such as one with a space outside its quotes.
 - Headings can be in any case and order. Other columns are ignored, and a file may have no rows.
+  A heading that's read can't be repeated, which includes `walk_up` for stops and for pantries.
 - Files have to be UTF-8, even in the columns that are ignored.
 - One bad row stops the run before anything is saved. The message has its file and line, and for a
   wrong value, its column. Line numbers count empty rows.

@@ -147,7 +147,7 @@ fn run_job(core: Size, demand: Demand, pantries: [Site], keeps_winners: Bool) ->
 
 fn batch_bounds(demand: Demand, pantries: [Site], batch_tiles: Size) -> List<Size> {
   var starts = List<Size>(), filled = batch_tiles
-  for i, tiles in parallel.map(pantries, pantry => demand.estimate_tiles(pantry.point())) {
+  for i, tiles in parallel.map(pantries, pantry => demand.estimate_tiles(pantry)) {
     if filled + tiles / 2 >= batch_tiles {
       starts.push(i)
       filled = 0

@@ -25,11 +25,11 @@ pub data Outcome {
 // Rules 1 and 2, for one pantry.
 pub spec fn Outcome.keeps_rules(self, demand: Demand, site: Site) -> Bool {
   groups = demand.tiles.size * lanes
-  @is_reachable == demand.is_reachable(site.point())
+  @is_reachable == demand.is_reachable(site)
     and range_list(0, groups).sum(group => @credits.to(group))
       == (if @is_reachable { site.supply } else { 0 })
     and (every group in 0..groups {
-      @credits.to(group) == 0 or @credits.to(group) > 0 and demand.can_reach(group, site.point())
+      @credits.to(group) == 0 or @credits.to(group) > 0 and demand.can_reach(group, site)
     })
     and @has_fair_winners(demand, site)
 }
@@ -38,7 +38,7 @@ pub spec fn Outcome.keeps_rules(self, demand: Demand, site: Site) -> Bool {
 pub spec fn Outcome.has_fair_winners(self, demand: Demand, site: Site) -> Bool {
   if @winners is some(winners) {
     count_positions(winners) == @leftover
-      and demand.all_can_reach(demand.find_tiles(site.point()), winners, site.point())
+      and demand.all_can_reach(demand.find_tiles(site), winners, site)
   } else {
     true
   }
@@ -92,7 +92,7 @@ pub fn Allotment.settle(
 
 pub proof fn winners_can_reach(demand: Demand, site: Site, offer: Offer, award: Award) {
   require offer.is_from(demand, site), award.bids == offer.bids
-  claim demand.all_can_reach(offer.tiles, award.winners, site.point())
+  claim demand.all_can_reach(offer.tiles, award.winners, site)
 }
 
 spec fn gains(before: Received, after: Received) -> Credits {
@@ -110,7 +110,7 @@ spec fn gains(before: Received, after: Received) -> Credits {
 spec fn gained_in_range(before: Received, after: Received, demand: Demand, site: Site) -> Bool {
   after.groups() == before.groups() and every group in 0..after.groups() {
     after.by(group) == before.by(group)
-      or after.by(group) > before.by(group) and demand.can_reach(group, site.point())
+      or after.by(group) > before.by(group) and demand.can_reach(group, site)
   }
 }
 
@@ -121,8 +121,7 @@ simd fn add_parcels(
   offer: Offer,
   winners: [Mask],
 ) {
-  proved require offer.is_from(demand, site)
-    and demand.all_can_reach(offer.tiles, winners, site.point())
+  proved require offer.is_from(demand, site) and demand.all_can_reach(offer.tiles, winners, site)
   claim received.total()
     == (old received).total() + count_wholes(offer.wholes) + count_positions(winners)
   claim gained_in_range(old received, received, demand, site)

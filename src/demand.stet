@@ -98,16 +98,16 @@ pub proof fn reach_is_the_homes(demand: Demand, homes: [Home], limits: Travel, s
     every i, home in homes {
       every mode: Mode {
         if demand.is_group_of(group, i, mode) {
-          demand.can_reach(group, site.point()) == home.can_reach(mode, site, limits)
+          demand.can_reach(group, site) == home.can_reach(mode, site, limits)
         }
       }
     }
   }
 
-  claim demand.is_reachable(site.point()) == anyone_can_reach(homes, site, limits)
+  claim demand.is_reachable(site) == anyone_can_reach(homes, site, limits)
 
   prove every group in 0..demand.tiles.size * lanes {
-    if demand.can_reach(group, site.point()) {
+    if demand.can_reach(group, site) {
       demand.is_group_of(group, demand.neighborhoods[group], demand.mode_of(group / lanes))
         and anyone_can_reach(homes, site, limits)
     }
@@ -290,22 +290,23 @@ pub inline fn Demand.group(self, number: Size) -> Group {
   }
 }
 
-// Whether the group has need, and the site is nearer to it than its travel limit.
-pub spec fn Demand.can_reach(self, group: Int, site: Point) -> Bool {
+// Whether the group has need, and the site serves it and is nearer to it than its travel limit.
+pub spec fn Demand.can_reach(self, group: Int, site: Site) -> Bool {
   0 <= group < @tiles.size * lanes
+    and site.serves(@mode_of(group / lanes))
     and @tiles[group / lanes].can_reach(
       group % lanes,
-      site,
+      site.point(),
       @crowd(@mode_of(group / lanes)).range_squared,
     )
 }
 
-pub spec fn Demand.is_reachable(self, site: Point) -> Bool {
+pub spec fn Demand.is_reachable(self, site: Site) -> Bool {
   any group in 0..@tiles.size * lanes { @can_reach(group, site) }
 }
 
 // Whether each group in a set can reach the site. The set has a mask for each of `tiles`.
-pub spec fn Demand.all_can_reach(self, tiles: [u32], set: [Mask], site: Point) -> Bool {
+pub spec fn Demand.all_can_reach(self, tiles: [u32], set: [Mask], site: Site) -> Bool {
   set.size == tiles.size and every i, mask in set {
     every k in 0..lanes {
       if has_bit(mask, k) { @can_reach(tiles[i] * lanes + k, site) }
@@ -318,7 +319,7 @@ spec fn Tile.can_reach(self, k: Int, site: Point, range_squared: F64) -> Bool {
 }
 
 // Whether every group that can reach the site is in one of these tiles.
-spec fn Demand.are_all_in(self, site: Point, tiles: [u32]) -> Bool {
+spec fn Demand.are_all_in(self, site: Site, tiles: [u32]) -> Bool {
   every group in 0..@tiles.size * lanes {
     if @can_reach(group, site) { is_among(group / lanes, tiles) }
   }
@@ -342,13 +343,15 @@ inline fn Tile.pulls(self, site: Point, range_squared: F64, inverse_range_square
 pub data Catchment { tiles: List<u32> = [], pulls: List<Row> = [], pull: F64 = 0.0 }
 
 // Roughly how many tiles `weigh` would find.
-pub simd fn Demand.estimate_tiles(self, site: Point) -> Size {
+pub simd fn Demand.estimate_tiles(self, site: Site) -> Size {
   simd512.enable()
+  point = site.point()
   var tiles = 0
   for mode in Mode.all {
+    if not site.serves(mode) { continue }
     crowd = @crowd(mode)
-    crowd.tree.visit(site, crowd.range_squared, (_, blocks) => {
-      tiles += lanes * blocks.in_range(site, crowd.range_squared).count_ones()
+    crowd.tree.visit(point, crowd.range_squared, (_, blocks) => {
+      tiles += lanes * blocks.in_range(point, crowd.range_squared).count_ones()
     })
   }
 
@@ -356,13 +359,17 @@ pub simd fn Demand.estimate_tiles(self, site: Point) -> Size {
 }
 
 // The tiles that may have a group in reach of the site, in order.
-pub fn Demand.find_tiles(self, site: Point) -> List<u32> {
+pub fn Demand.find_tiles(self, site: Site) -> List<u32> {
   claim @are_all_in(site, result)
 
+  point = site.point()
   var tiles = List<u32>()
   tiles.reserve(min(@tiles.size, 4096))
-  @walkers.find(@tiles[..@drivers.first_tile()], site, edit tiles)
-  @drivers.find(@tiles[@drivers.first_tile()..], site, edit tiles)
+  @walkers.find(@tiles[..@drivers.first_tile()], point, edit tiles)
+  if site.serves(:drive) {
+    @drivers.find(@tiles[@drivers.first_tile()..], point, edit tiles)
+  }
+
   tiles
 }
 
@@ -387,14 +394,14 @@ fn Crowd.find(self, _tiles: [Tile], site: Point, edit found: List<u32>) {
 }
 
 // Those with a pull are all the groups that can reach the site, and no others.
-pub spec fn Demand.is_catchment(self, site: Point, catchment: Catchment) -> Bool {
+pub spec fn Demand.is_catchment(self, site: Site, catchment: Catchment) -> Bool {
   catchment.tiles == @find_tiles(site)
     and @are_all_in(site, catchment.tiles)
     and catchment.tiles.size <= catchment.pulls.size
     and every i, tile in catchment.tiles { @are_pulls(site, tile, catchment.pulls[i]) }
 }
 
-pub spec fn Demand.are_pulls(self, site: Point, tile: Int, pulls: Row) -> Bool {
+pub spec fn Demand.are_pulls(self, site: Site, tile: Int, pulls: Row) -> Bool {
   every k in 0..lanes { (pulls[k] > 0.0) == @can_reach(tile * lanes + k, site) }
 }
 
@@ -403,28 +410,37 @@ pub inline fn Demand.inverse_ranges(self) -> (F64, F64) {
   (1.0 / @walkers.range_squared, 1.0 / @drivers.range_squared)
 }
 
-pub inline fn Demand.pulls_in(self, tile: Size, site: Point, inverses: (F64, F64)) -> Row {
+// The site's `point` is passed in so that the hot loops need no trigonometry.
+pub inline fn Demand.pulls_in(
+  self,
+  tile: Size,
+  site: Site,
+  point: Point,
+  inverses: (F64, F64),
+) -> Row {
+  proved require identical(point, site.point())
   claim @are_pulls(site, tile, result)
 
   mode = @mode_of(tile)
+  if not site.serves(mode) { return [0.0; lanes] }
   @tiles[tile].pulls(
-    site,
+    point,
     @crowd(mode).range_squared,
     if mode is :walk { inverses.0 } else { inverses.1 },
   )
 }
 
-pub simd fn Demand.weigh(self, site: Point, edit catchment: Catchment) {
+pub simd fn Demand.weigh(self, site: Site, edit catchment: Catchment) {
   claim @is_catchment(site, catchment)
 
   simd512.enable()
   tiles = @find_tiles(site)
   catchment.pulls.grow_to(tiles.size, [0.0; lanes])
   edit rows = catchment.pulls[..]
-  inverses = @inverse_ranges()
+  (point, inverses) = (site.point(), @inverse_ranges())
   var totals = [0.0; lanes]
   for i, tile in tiles {
-    pulls = @pulls_in(tile, site, inverses)
+    pulls = @pulls_in(tile, site, point, inverses)
     rows[i] = pulls
     for k in 0..lanes { totals[k] += pulls[k] }
   }

@@ -4,7 +4,7 @@ import ./plain
 
 data Bid { group: Size, pull: F64 }
 
-fn Demand.bids(self, site: Point) -> List<Bid> {
+fn Demand.bids(self, site: Site) -> List<Bid> {
   var catchment = Catchment {}, bids = List<Bid>()
   @weigh(site, edit catchment)
   for i, tile in catchment.tiles {
@@ -20,7 +20,7 @@ fn expect_plain_bids(region: plain.Region) {
   demand = demand_of(region.homes, region.limits)
   for pantry in region.pantries {
     expected = plain.shares(region.homes, pantry, region.limits)
-    bids = demand.bids(pantry.point())
+    bids = demand.bids(pantry)
     total = bids.sum(bid => bid.pull)
     expect bids.size == expected.count(share => share > 0.0)
     for bid in bids {
@@ -48,10 +48,10 @@ test "skipping blocks of tiles loses nobody" {
 }
 
 // The ways of reaching a site that is this far north of a neighborhood.
-fn modes_at(meters: F64) -> List<Mode> {
+fn modes_at(meters: F64, is_walk_up: Bool = false) -> List<Mode> {
   home = Neighborhood { name: "Elm", latitude: 41.0, longitude: -83.0, need: 2, car_percent: 50.0 }
   demand = demand_of([home], plain.usual_travel)
-  site = Point.at(41.0 + meters / 111_195.080_23, -83.0)
+  site = Site { ..plain.site_at(41.0 + meters / 111_195.080_23, 1), is_walk_up }
   demand.bids(site).map(bid => demand.group(bid.group).mode)
 }
 
@@ -64,10 +64,15 @@ test "the limits hold to the millimeter" {
   expect modes_at(10_256.411) == []
 }
 
+test "drivers never bid for a walk-up site, however close they live" {
+  expect modes_at(each(0.0, 1153.845), is_walk_up: true) == [:walk]
+  expect modes_at(1153.847, is_walk_up: true) == []
+}
+
 test "every group bids once, however full the last tile is" {
   count = each(0..=2 * lanes + 1)
   home = Neighborhood { name: "Elm", latitude: 0.0, longitude: 0.0, need: 1, car_percent: 0.0 }
   bids = demand_of(List.filled(count, home), plain.usual_travel)
-    .bids(Point.at(home.latitude, home.longitude))
+    .bids(Site { latitude: home.latitude, longitude: home.longitude, supply: 1 })
   expect bids.map(bid => Int(bid.group)) == List.filled_by(count, i => i)
 }

@@ -54,6 +54,7 @@ pub simd fn estimate(demand: Demand, shortfalls: Shortfalls, stops: [Site]) -> L
     crowd = demand.crowd(mode)
     var stops_near = List.filled(crowd.tree.block_count(), u64(0))
     for i, point in points {
+      if not stops[i].serves(mode) { continue }
       crowd.tree.visit(point, crowd.range_squared, (district, blocks) => {
         for_each_lane(blocks.in_range(point, crowd.range_squared), k => {
           stops_near[district * lanes + k] |= u64(1) << i

@@ -15,9 +15,7 @@ pub data Grant { group: u32, parcels: u32 }
 pub spec fn count_granted(grants: [Grant]) -> Int { grants.sum(grant => grant.parcels) }
 
 pub spec fn are_in_range(grants: [Grant], demand: Demand, pantry: Site) -> Bool {
-  every grant in grants {
-    grant.parcels > 0 and demand.can_reach(grant.group, pantry.point())
-  }
+  every grant in grants { grant.parcels > 0 and demand.can_reach(grant.group, pantry) }
 }
 
 // Lists one pantry's grants after another, in the same memory.
@@ -30,15 +28,14 @@ pub data GrantLister {
 // Sets `grants` to those of a pantry whose winners were kept, in no particular order.
 pub simd fn GrantLister.list(edit self, demand: Demand, pantry: Site, outcome: Outcome) {
   proved require outcome.keeps_rules(demand, pantry)
-  claim count_granted(@grants)
-    == if demand.is_reachable(pantry.point()) { pantry.supply } else { 0 }
+  claim count_granted(@grants) == if demand.is_reachable(pantry) { pantry.supply } else { 0 }
   claim are_in_range(@grants, demand, pantry)
 
   @grants.clear()
   winners = outcome.winners else panic("the winners were kept")
   if not outcome.is_reachable { return }
   if outcome.leftover == pantry.supply {
-    add_winners(edit @grants, demand.find_tiles(pantry.point()), winners, demand, pantry)
+    add_winners(edit @grants, demand.find_tiles(pantry), winners, demand, pantry)
     return
   }
 
@@ -50,8 +47,7 @@ pub simd fn GrantLister.list(edit self, demand: Demand, pantry: Site, outcome: O
 
 // Sets `grants` to those of a new pantry, which is rounded after all that are in the ledger.
 pub simd fn GrantLister.open(edit self, demand: Demand, pantry: Site, edit ledger: Ledger) {
-  claim count_granted(@grants)
-    == if demand.is_reachable(pantry.point()) { pantry.supply } else { 0 }
+  claim count_granted(@grants) == if demand.is_reachable(pantry) { pantry.supply } else { 0 }
   claim are_in_range(@grants, demand, pantry)
 
   @grants.clear()
@@ -75,7 +71,7 @@ inline fn add_offer(
 ) {
   proved require grants.is_empty() and offer.is_from(demand, pantry)
   proved require count_positions(winners) == offer.leftover
-    and demand.all_can_reach(offer.tiles, winners, pantry.point())
+    and demand.all_can_reach(offer.tiles, winners, pantry)
   claim count_granted(grants) == count_wholes(offer.wholes) + offer.leftover
   claim are_in_range(grants, demand, pantry)
 
@@ -83,7 +79,7 @@ inline fn add_offer(
     invariant count_granted(grants) + count_positions(winners)
       == count_wholes(offer.wholes[..done]) + offer.leftover
     invariant are_in_range(grants, demand, pantry)
-      and demand.all_can_reach(offer.tiles, winners, pantry.point())
+      and demand.all_can_reach(offer.tiles, winners, pantry)
 
     parcels = plus(row.parcels, one_each(replace(edit winners[row.at], 0)))
     add_tile(edit grants, offer.tiles[row.at], parcels, demand, pantry)
@@ -109,7 +105,7 @@ inline fn add_tile(
   pantry: Site,
 ) {
   proved require every k in 0..lanes {
-    if parcels[k] > 0 { demand.can_reach(tile * lanes + k, pantry.point()) }
+    if parcels[k] > 0 { demand.can_reach(tile * lanes + k, pantry) }
   }
 
   proved require are_in_range(grants, demand, pantry)
@@ -139,7 +135,7 @@ inline fn add_winners(
   demand: Demand,
   pantry: Site,
 ) {
-  proved require demand.all_can_reach(tiles, winners, pantry.point())
+  proved require demand.all_can_reach(tiles, winners, pantry)
     and are_in_range(grants, demand, pantry)
   claim count_granted(grants) == count_granted(old grants) + count_positions(winners)
   claim are_in_range(grants, demand, pantry)

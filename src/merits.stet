@@ -133,7 +133,7 @@ pub fn of_repeats(demand: Demand, shortfalls: Shortfalls, sites: [Site]) -> List
   claim result.size == sites.size
   claim every i, site in sites { result[i].is_of(site, demand, shortfalls) }
 
-  var seen = Map<(u64, u64, Int), Size>(), different = List<Site>(), positions = List<Size>()
+  var seen = Map<(u64, u64, Int, Bool), Size>(), different = List<Site>(), positions = List<Size>()
   for done, site in sites {
     invariant every key, at in seen { at < different.size and key_of(different[at]) == key }
     invariant positions.size == done
@@ -148,8 +148,8 @@ pub fn of_repeats(demand: Demand, shortfalls: Shortfalls, sites: [Site]) -> List
   positions.map(at => found[at])
 }
 
-fn key_of(site: Site) -> (u64, u64, Int) {
-  (site.latitude.bits(), site.longitude.bits(), site.supply)
+fn key_of(site: Site) -> (u64, u64, Int, Bool) {
+  (site.latitude.bits(), site.longitude.bits(), site.supply, site.is_walk_up)
 }
 
 fn of_neighbors(demand: Demand, shortfalls: Shortfalls, sites: [Site]) -> List<Merit> {

@@ -26,7 +26,12 @@ pub NamedSite is csv.Csv
 pub data Home { latitude: Latitude, longitude: Longitude, walking: u32, driving: u32 }
 
 // A pantry, or a proposed mobile stop.
-pub data Site { latitude: Latitude, longitude: Longitude, supply: Parcels }
+pub data Site {
+  latitude: Latitude,
+  longitude: Longitude,
+  supply: Parcels,
+  is_walk_up: Bool = false,
+}
 
 // A row's exact walking need is cut to a whole number of these parts. Millionths would be too
 // coarse, as a few million rows could lose a parcel between them.
@@ -128,6 +133,9 @@ pub fn split_needs(rows: [UnsplitHome]) -> List<Home> {
 pub fn Home.point(self) -> Point { Point.at(@latitude, @longitude) }
 pub fn Site.point(self) -> Point { Point.at(@latitude, @longitude) }
 
+// Rule 13. A walk-up site is only for households without a car.
+pub inline fn Site.serves(self, mode: Mode) -> Bool { mode is :walk or not @is_walk_up }
+
 pub fn Home.need(self) -> Int { Int(@walking) + Int(@driving) }
 
 pub fn Home.need_of(self, mode: Mode) -> u32 {
@@ -137,9 +145,11 @@ pub fn Home.need_of(self, mode: Mode) -> u32 {
   }
 }
 
-// Whether some of these households have need, and the site is within their travel limit.
+// Whether some of these households have need, and the site serves them and is within their limit.
 pub spec fn Home.can_reach(self, mode: Mode, site: Site, limits: Travel) -> Bool {
-  @need_of(mode) > 0 and @point().chord_squared(site.point()) < limits.range_squared(mode)
+  @need_of(mode) > 0
+    and site.serves(mode)
+    and @point().chord_squared(site.point()) < limits.range_squared(mode)
 }
 
 pub spec fn anyone_can_reach(homes: [Home], site: Site, limits: Travel) -> Bool {

@@ -57,8 +57,12 @@ pub fn slot(neighborhood: Int, mode: Mode) -> Int { neighborhood * 2 + Int(mode)
 pub fn shares(homes: [Neighborhood], site: Site, limits: Travel) -> List<F64> {
   var pulls = List<F64>()
   for i, need in needs(homes) {
-    time = trip(homes[i / 2], Mode.all[i % 2], site, limits)
-    pulls.push(if time < 1.0 { need * (1.0 - time * time).powi(2) } else { 0.0 })
+    mode = Mode.all[i % 2]
+    time = trip(homes[i / 2], mode, site, limits)
+    is_turned_away = site.is_walk_up and mode is :drive
+    pulls.push(
+      if time < 1.0 and not is_turned_away { need * (1.0 - time * time).powi(2) } else { 0.0 }
+    )
   }
 
   total = pulls.sum()
@@ -72,6 +76,10 @@ pub fn home_at(latitude: F64, need: Parcels, car_percent: Percent) -> Neighborho
 
 pub fn site_at(latitude: F64, supply: Parcels) -> Site {
   Site { latitude, longitude: -83.0, supply }
+}
+
+pub fn walk_up_at(latitude: F64, supply: Parcels) -> Site {
+  Site { ..site_at(latitude, supply), is_walk_up: true }
 }
 
 pub data Region {
@@ -104,6 +112,16 @@ fn any_amount(edit rng: random.Rng) -> Int {
   if rng.chance(0.004) { 1_000_000_000 } else { rng.below([3, 50, 2000][rng.below(3)]) }
 }
 
+// In half of the regions, some of the sites are walk-up.
+fn Region.with_any_walk_ups(self, edit rng: random.Rng) -> Region {
+  share = [0.0, 0.0, 0.3, 0.7][rng.below(4)]
+  Region {
+    ..self,
+    pantries: @pantries.map(site => Site { ..site, is_walk_up: rng.chance(share / 2.0) }),
+    stops: @stops.map(site => Site { ..site, is_walk_up: rng.chance(share) }),
+  }
+}
+
 // From a few blocks to a state, in places that include the date line and the North Pole.
 pub fn any_region(seed: u64) -> Region {
   var rng = random.new(seed)
@@ -115,7 +133,7 @@ pub fn any_region(seed: u64) -> Region {
     pantries: List.filled_by(rng.below(30), _ => area.any_site(edit rng)),
     stops: List.filled_by(rng.below(10), _ => area.any_site(edit rng)),
     limits: Travel { ..usual_travel, drive, detour: 1.0 + rng.float() },
-  }
+  }.with_any_walk_ups(edit rng)
 }
 
 // Towns and the country between them, with enough groups to fill many blocks, and in one case of
@@ -149,7 +167,7 @@ pub fn any_large_region(seed: u64) -> Region {
     pantries: sites[..8],
     stops: sites[8..],
     limits: Travel { ..usual_travel, drive },
-  }
+  }.with_any_walk_ups(edit rng)
 }
 
 // The unmet need that a stop removes, and its severity. `unmet` is in the order of `shares`.

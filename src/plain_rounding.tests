@@ -76,6 +76,7 @@ pub fn groups_of(homes: [Home]) -> List<Group> {
 
 pub fn pulls_on(site: Site, homes: [Home], groups: [Group], limits: Travel) -> List<F64> {
   groups.map(group => {
+    if site.is_walk_up and group.mode is :drive { return 0.0 }
     range_squared = limits.range_squared(group.mode)
     chord_squared = homes[group.neighborhood].point().chord_squared(site.point())
     F64(group.need) * travel.weight(chord_squared, range_squared, 1.0 / range_squared)

@@ -46,10 +46,9 @@ spec fn Chosen.adds_up(self, demand: Demand) -> Bool {
 
 // Rules 1 and 2, for an open stop.
 spec fn Chosen.keeps_rules(self, demand: Demand, site: Site) -> Bool {
-  @deliveries.sum(one => one.parcels)
-      == (if demand.is_reachable(site.point()) { site.supply } else { 0 })
+  @deliveries.sum(one => one.parcels) == (if demand.is_reachable(site) { site.supply } else { 0 })
     and every one in @deliveries {
-      one.removed <= one.parcels and demand.can_reach(one.group, site.point())
+      one.removed <= one.parcels and demand.can_reach(one.group, site)
     }
 }
 

@@ -1,7 +1,7 @@
 import random
 import ./fixtures { study_of }
 import ./places { Neighborhood, Site }
-import ./plain { Region, home_at, site_at, usual_travel }
+import ./plain { Region, home_at, site_at, usual_travel, walk_up_at }
 import ./plain_rounding
 
 fn today_in(region: Region) -> Study {
@@ -31,6 +31,26 @@ test "rows that differ only in supply or in longitude aren't taken for twins" {
   homes = [home_at(41.0, 100, 0.0), Neighborhood { ..home_at(41.0, 300, 0.0), longitude: -82.985 }]
   region = Region { homes, pantries: [], stops: proposals, limits: usual_travel }
   expect choose(today_in(region), 99, keeps_deliveries: false) == plan_by_hand(region, 99)
+}
+
+test "nor are a walk-up stop and an ordinary one on the same spot" {
+  proposals = [site_at(41.0, 5), walk_up_at(41.0, 5)].repeat(6)
+  (homes, pantries) = ([home_at(41.0, 100, 80.0)], [site_at(41.03, 60)])
+  region = Region { homes, pantries, stops: proposals, limits: usual_travel }
+  expect choose(today_in(region), 99, keeps_deliveries: false) == plan_by_hand(region, 99)
+}
+
+test "a walk-up stop gives walkers all of its parcels, even beyond their need" {
+  today = study_of([home_at(41.0, 100, 80.0)], [], [walk_up_at(41.0, 50)], usual_travel)
+  expect choose(today, 1, keeps_deliveries: true) == [
+    Chosen {
+      stop: 0,
+      removed: 20,
+      removed_without_car: 20,
+      still_unmet: 80,
+      deliveries: [Delivery { group: 0, parcels: 50, removed: 20 }],
+    },
+  ]
 }
 
 test "a score that prints as 1.0 is enough, and one that prints as 0.9 isn't" {
@@ -108,6 +128,7 @@ test "each group is left with what the plain version says, so no need counts twi
   for chosen in plan {
     for delivery in chosen.deliveries {
       group = today.demand.group(delivery.group)
+      if region.stops[chosen.stop].is_walk_up { expect group.mode is :walk }
       edit amount = lacking[plain.slot(group.neighborhood, group.mode)]
       expect F64(delivery.removed) == min(F64(delivery.parcels), amount)
       amount -= F64(delivery.removed)

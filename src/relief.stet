@@ -97,11 +97,11 @@ pub fn Shortfalls.meet(edit self, demand: Demand, group: Size, parcels: u32) -> 
 pub simd fn Shortfalls.relief(self, demand: Demand, site: Site) -> Relief {
   simd512.enable()
   (point, inverses) = (site.point(), demand.inverse_ranges())
-  tiles = demand.find_tiles(point)
+  tiles = demand.find_tiles(site)
   var totals = [0.0; lanes], severity = [0.0; lanes], rows = List<Row>()
   rows.reserve_exact(tiles.size)
   for tile in tiles {
-    pulls = demand.pulls_in(tile, point, inverses)
+    pulls = demand.pulls_in(tile, site, point, inverses)
     rows.push(pulls)
     (need, unmet) = (demand.tiles[tile].need, @unmet[tile])
     for k in 0..lanes {
@@ -136,6 +136,7 @@ pub simd fn Shortfalls.ceiling(self, demand: Demand, site: Site) -> Relief {
   var unmet = [0.0; lanes], met = [0.0; lanes], short = [0.0; lanes], satisfied = [0.0; lanes]
   var in_reach = [0.0; lanes]
   for mode in Mode.all {
+    if not site.serves(mode) { continue }
     crowd = demand.crowd(mode)
     (range_squared, inverse) = (crowd.range_squared, 1.0 / crowd.range_squared)
     crowd.tree.visit(point, range_squared, (item, boxes) => {

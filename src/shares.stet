@@ -94,13 +94,13 @@ spec fn has_pull(pulls: [Row]) -> Bool {
 
 // Whether this offers all that's due from the pantry, and only to groups that can reach it.
 pub spec fn Offer.is_from(self, demand: Demand, pantry: Site) -> Bool {
-  @tiles == demand.find_tiles(pantry.point())
-    and @is_reachable == demand.is_reachable(pantry.point())
+  @tiles == demand.find_tiles(pantry)
+    and @is_reachable == demand.is_reachable(pantry)
     and count_wholes(@wholes) + @leftover == (if @is_reachable { pantry.supply } else { 0 })
-    and demand.all_can_reach(@tiles, @bids, pantry.point())
+    and demand.all_can_reach(@tiles, @bids, pantry)
     and every row in @wholes {
       row.at < @tiles.size and every k in 0..lanes {
-        if row.parcels[k] > 0 { demand.can_reach(@tiles[row.at] * lanes + k, pantry.point()) }
+        if row.parcels[k] > 0 { demand.can_reach(@tiles[row.at] * lanes + k, pantry) }
       }
     }
 }
@@ -109,12 +109,11 @@ pub spec fn Offer.is_from(self, demand: Demand, pantry: Site) -> Bool {
 pub fn Shares.offer(edit self, demand: Demand, pantry: Site, edit catchment: Catchment) -> Offer {
   claim result.is_from(demand, pantry)
 
-  point = pantry.point()
-  demand.weigh(point, edit catchment)
+  demand.weigh(pantry, edit catchment)
   spec pulls = catchment.pulls[..catchment.tiles.size]
-  prove if has_pull(pulls) { demand.is_reachable(point) }
+  prove if has_pull(pulls) { demand.is_reachable(pantry) }
   prove every group in 0..demand.tiles.size * lanes {
-    if demand.can_reach(group, point) { has_pull(pulls) }
+    if demand.can_reach(group, pantry) { has_pull(pulls) }
   } by {
     if catchment.tiles.find_where(tile => tile == group / lanes) is some(i) {
       prove pulls[i][group % lanes] > 0.0

@@ -1,6 +1,6 @@
 import ./fixtures { study_of }
 import ./places { Neighborhood }
-import ./plain { home_at, site_at }
+import ./plain { home_at, site_at, walk_up_at }
 import ./plain_rounding
 
 fn ranking(homes: [Neighborhood], pantries: [Site], stops: [Site]) -> Text {
@@ -17,6 +17,26 @@ test "parcels count only where they're needed" {
 test "people who have enough still compete for a stop" {
   homes = [home_at(41.05, 100, 75.0)]
   expect ranking(homes, [site_at(41.0, 75)], [site_at(41.05, 10)]) == "0: 2.5"
+}
+
+test "but drivers don't compete for a walk-up stop, or make it worth opening" {
+  homes = [home_at(41.0, 100, 80.0), home_at(42.0, 100, 100.0)]
+  stops = [site_at(41.0, 20), walk_up_at(42.0, 20), walk_up_at(41.02, 20), walk_up_at(41.0, 20)]
+  expect ranking(homes, [site_at(41.03, 80)], stops) == "3: 20.0, 0: 4.0, 1: 0.0, 2: 0.0"
+}
+
+test "a walk-up stop scores the same whatever drivers lack" (seed: u64) {
+  region = plain.any_region(seed)
+  stops = (region.stops + region.pantries).map(site => Site { ..site, is_walk_up: true })
+  today = study_of(region.homes, region.pantries.first_items(3), stops, region.limits)
+  var left = copy today.shortfalls
+  for group in today.demand.drivers.first_group..today.demand.drivers.end_group {
+    _ = left.meet(today.demand, group, 1_000_000_000)
+  }
+
+  expect left.total == today.access.total.unmet_without_car
+  expect rank(today.demand, left, stops) == today.rank_stops()
+  expect best(today.demand, today.shortfalls, stops, 3) == best(today.demand, left, stops, 3)
 }
 
 test "a tie goes to the stop whose people are worse off, and then to the one listed first" {
@@ -104,6 +124,19 @@ test "ceilings and scores are right over several districts, when only one corner
     supply: 300,
   })
 
+  region = plain.Region { homes, pantries, stops, limits: plain.usual_travel }
+  expect_best_under_ceilings(region, 3)
+  expect_plain_scores(region)
+}
+
+test "walk-up stops are scored right in a dense town, where only the drivers are fed" {
+  homes = List.filled_by(1500, i => home_at(41.0 + F64(i) / 50_000.0, 10 + i % 7, 70.0))
+  stops = List.filled_by(40, i => Site {
+    ..site_at(40.98 + F64(i / 2) / 300.0, 20 + 60 * (i % 3)),
+    is_walk_up: i % 2 == 0,
+  })
+
+  pantries = [site_at(41.05, 20_000), site_at(41.0, 3000)]
   region = plain.Region { homes, pantries, stops, limits: plain.usual_travel }
   expect_best_under_ceilings(region, 3)
   expect_plain_scores(region)

@@ -119,7 +119,7 @@ proof fn total_by_pantry(
   claim all.received.total() == sites.sum(site => due(homes, site, limits))
 
   prove every site in sites {
-    groups.is_reachable(site.point()) == anyone_can_reach(homes, site, limits)
+    groups.is_reachable(site) == anyone_can_reach(homes, site, limits)
   } by {
     reach_is_the_homes(groups, homes, limits, site)
   }

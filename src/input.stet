@@ -3,7 +3,7 @@
 import cores
 import csv
 import io
-import ./places { Home, NamedSite, Neighborhood, Places, Site, UnsplitHome }
+import ./places { Home, NamedSite, NamedStop, Neighborhood, Places, Site, UnsplitHome }
 import ./quick_csv { Column, Numbers }
 
 const usual_piece_size = 128 * 1024
@@ -20,6 +20,11 @@ pub fn read_homes(path: Path) -> Places<Home> {
 pub fn read_sites(path: Path) -> Places<Site> {
   read_quickly<NamedSite, Site>(path, usual_piece_size, Numbers.site)
     else places.parse_sites(read_text(path))
+}
+
+pub fn read_stops(path: Path) -> Places<Site> {
+  read_quickly<NamedStop, Site>(path, usual_piece_size, Numbers.site)
+    else places.parse_stops(read_text(path))
 }
 
 // Unlike `io.read_text`, this says which line isn't UTF-8.

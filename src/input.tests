@@ -166,3 +166,28 @@ test "a row with anything in it is refused as if the empty rows were blank lines
   expect message.contains(", on line {2 + above.count("\n")}")
   expect message == problem_in(header + "\n".repeat(above.count("\n")) + row)
 }
+
+test "both readers find walk_up, wherever it is and however it's written" (seed: u64) {
+  var rng = random.new(seed)
+  yeses = ["yes", "YES", " Yes ", "\" yes\"", "\tyes", "yes\u{a0}"]
+  noes = ["no", " NO ", "", " ", "\"\"", "\u{a0}"]
+  marks = [rng.chance(0.5), rng.chance(0.5)]
+  var column: List<Text> = [each("walk_up", " Walk_UP")]
+  for is_marked in marks {
+    column.push((if is_marked { yeses } else { noes })[rng.below(6)])
+  }
+
+  var columns = any_columns(edit rng)
+  columns.insert(rng.below(columns.size + 1), column)
+  text = rows_of(columns).join("")
+  io.save("s.csv", text)
+  expect read_stops("s.csv").rows.map(stop => stop.is_walk_up) == marks
+  expect read_stops("s.csv") == places.parse_stops(text)
+}
+
+test "walk_up doesn't send a file to the library, unless it's wrong" {
+  cell = each("yes", " No ", "", "\"YES\"", "maybe", "1")
+  io.save("s.csv", "name,latitude,longitude,supply,walk_up\r\nGrace,41,-83,60,{cell}\r\n")
+  expect (read_quickly<NamedStop, Site>("s.csv", 100, Numbers.site) is none)
+    == (cell is "maybe" | "1")
+}

@@ -19,16 +19,18 @@ type MostStops = big.Integer where it.sign() > 0, "must be at least 1"
 // Measures how much pantry food each neighborhood can reach, and ranks proposed mobile stops.
 data Options {
   neighborhoods: cli.File,  // a CSV file of name, latitude, longitude, need, car_percent
-  pantries: cli.File,  // a CSV file of name, latitude, longitude, supply
-  stops: cli.File?,  // proposed mobile stops to rank, with the same columns as PANTRIES
-  choose: MostStops?,  // make a plan of up to N of those stops, to open together
-  out: cli.File?,  // a folder to save the map and the full results in
-  walk_minutes: Minutes = 20.0,  // the travel limit for households without a car
-  walk_speed: Speed = 4.5,  // their speed, in km/h
+  pantries: cli.File,       // a CSV file of name, latitude, longitude, supply
+  // proposed mobile stops to rank, with the same columns as PANTRIES, and optionally walk_up,
+  // which is yes if a stop serves only households without a car, and otherwise no or empty
+  stops: cli.File?,
+  choose: MostStops?,             // make a plan of up to N of those stops, to open together
+  out: cli.File?,                 // a folder to save the map and the full results in
+  walk_minutes: Minutes = 20.0,   // the travel limit for households without a car
+  walk_speed: Speed = 4.5,        // their speed, in km/h
   drive_minutes: Minutes = 20.0,  // the travel limit for households with a car
-  drive_speed: Speed = 40.0,  // their speed, in km/h
-  detour: Detour = 1.3,  // a trip's length by street, over its length in a straight line
-  top: Size = 10,  // how many rows to print in each table
+  drive_speed: Speed = 40.0,      // their speed, in km/h
+  detour: Detour = 1.3,           // a trip's length by street, over its length in a straight line
+  top: Size = 10,                 // how many rows to print in each table
 }
 
 Options is cli.Cli {
@@ -89,7 +91,7 @@ fn run(options: Options) {
   neighborhoods = read_places(options.neighborhoods, input.read_homes)
   pantries = read_places(options.pantries, input.read_sites)
   proposals = if options.stops is some(file) {
-    read_places(file, input.read_sites)
+    read_places(file, input.read_stops)
   } else {
     Places<Site>()
   }

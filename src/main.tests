@@ -416,11 +416,18 @@ test "any other option may be repeated, and the last one counts" with scenarios 
 }
 
 // Runs with these rows below the three headers.
-fn expect_summary(homes: Str, open: Str, proposed: Str, options: Str, expected: Str) {
+fn expect_summary(
+  homes: Str,
+  open: Str,
+  proposed: Str,
+  options: Str,
+  expected: Str,
+  stops_header: Str = sites_header,
+) {
   with_tool(() => {
     write_file("n.csv", homes_header + homes)
     write_file("p.csv", sites_header + open)
-    write_file("s.csv", sites_header + proposed)
+    write_file("s.csv", stops_header + proposed)
     expect run_command("n.csv p.csv --stops s.csv {options}") == CommandResult { stdout: expected }
   })
 }
@@ -709,4 +716,214 @@ test "the plan's files never overwrite an input, even if there's no plan" with s
     expect read_file(name) == proposals
     expect read_file("access.csv") is none
   })
+}
+
+const walk_up_header = "name,latitude,longitude,supply,walk_up\n"
+
+test "a walk-up stop scores for the walkers whose neighbors with cars are fed" with scenarios {
+  expected = """
+    Parcels a week, for 1 neighborhood and 1 pantry
+    Needed                 100
+    Supplied                80
+    Allocated               80
+    Allocated beyond need    0
+    Unmet                   20
+    Unmet without a car     20
+
+    Largest shortfalls  Need  Allocated  Unmet  Without a car
+    Elm                  100         80     20             20
+
+    Best mobile stops  Supply  Unmet need removed  Severity
+    1. Courtyard           20                20.0    100.0%
+    2. Parking lot         20                 4.0     20.0%
+
+    """
+  expect_summary(
+    "Elm,41,-83,100,80\n",
+    "Depot,41.03,-83,80\n",
+    "Parking lot,41,-83,20,no\nCourtyard,41,-83,20,yes\n",
+    "",
+    expected,
+    walk_up_header,
+  )
+}
+
+test "a walk-up stop that no walker can reach scores nothing" with scenarios {
+  expected = """
+    Parcels a week, for 1 neighborhood and 0 pantries
+    Needed                 100
+    Supplied                 0
+    Allocated                0
+    Allocated beyond need    0
+    Unmet                  100
+    Unmet without a car     20
+
+    Largest shortfalls  Need  Allocated  Unmet  Without a car
+    Elm                  100          0    100             20
+
+    Best mobile stops  Supply  Unmet need removed  Severity
+    1. Mall                50                50.0    100.0%
+    2. Terminal            50                 0.0      0.0%
+
+    """
+  expect_summary(
+    "Elm,41,-83,100,80\n",
+    "",
+    "Terminal,41.02,-83,50,yes\nMall,41.02,-83,50,no\n",
+    "",
+    expected,
+    walk_up_header,
+  )
+}
+
+test "a walk-up stop goes by the walkers' limit, and removes only their need" with scenarios {
+  expected = """
+    Parcels a week, for 1 neighborhood and 0 pantries
+    Needed                 100
+    Supplied                 0
+    Allocated                0
+    Allocated beyond need    0
+    Unmet                  100
+    Unmet without a car     20
+
+    Largest shortfalls  Need  Allocated  Unmet  Without a car
+    Elm                  100          0    100             20
+
+    Best mobile stops  Supply  Unmet need removed  Severity
+    1. Mall                50                50.0    100.0%
+    2. Terminal            50                20.0    100.0%
+
+    """
+  expect_summary(
+    "Elm,41,-83,100,80\n",
+    "",
+    "Terminal,41.02,-83,50,yes\nMall,41.02,-83,50,no\n",
+    "--walk-minutes 60",
+    expected,
+    walk_up_header,
+  )
+}
+
+test "a walk-up stop is divided among walkers by their pull" with scenarios {
+  expected = """
+    Parcels a week, for 3 neighborhoods and 0 pantries
+    Needed                 600
+    Supplied                 0
+    Allocated                0
+    Allocated beyond need    0
+    Unmet                  600
+    Unmet without a car    110
+
+    Largest shortfalls  Need  Allocated  Unmet  Without a car
+    Farms                300          0    300             30
+    Oak                  200          0    200             60
+    Elm                  100          0    100             20
+
+    Best mobile stops  Supply  Unmet need removed  Severity
+    1. School             200                80.0    100.0%
+    2. Courtyard           72                61.1    100.0%
+    3. Grange              40                30.0    100.0%
+
+    """
+  expect_summary(
+    "Elm,41,-83,100,80\nOak,41.006,-83,200,70\nFarms,41.05,-83,300,90\n",
+    "",
+    "Courtyard,41,-83,72,yes\nSchool,41.006,-83,200,yes\nGrange,41.05,-83,40,yes\n",
+    "",
+    expected,
+    walk_up_header,
+  )
+}
+
+test "walk_up can be in any case and position, and both kinds share a ranking" with scenarios {
+  expected = """
+    Parcels a week, for 2 neighborhoods and 2 pantries
+    Needed                 200
+    Supplied               120
+    Allocated              120
+    Allocated beyond need    0
+    Unmet                   80
+    Unmet without a car     50
+
+    Largest shortfalls  Need  Allocated  Unmet  Without a car
+    Oak                  100         40     60             30
+    Elm                  100         80     20             20
+
+    Best mobile stops  Supply  Unmet need removed  Severity
+    1. Elm Yard            10                10.0    100.0%
+    2. Oak Hall            10                10.0     60.0%
+    3. Elm Garage          15                 3.0     20.0%
+    4. Elm Lot             10                 2.0     20.0%
+
+    """
+  expect_summary(
+    "Elm,41,-83,100,80\nOak,42,-83,100,50\n",
+    "Depot,41.03,-83,80\nOak Church,42,-83,40\n",
+    " Yes ,Oak Hall,42,-83,10\n,Elm Lot,41,-83,10\nYES,Elm Yard,41,-83,10\nNo,Elm Garage,41,-83,15\n",
+    "",
+    expected,
+    "Walk_Up,name,latitude,longitude,supply\n",
+  )
+}
+
+test "a plan passes over a walk-up stop that only drivers can reach" with scenarios {
+  expected = """
+    Parcels a week, for 1 neighborhood and 0 pantries
+    Needed                 100
+    Supplied                 0
+    Allocated                0
+    Allocated beyond need    0
+    Unmet                  100
+    Unmet without a car     20
+
+    Largest shortfalls  Need  Allocated  Unmet  Without a car
+    Elm                  100          0    100             20
+
+    Best mobile stops  Supply  Unmet need removed  Severity
+    1. Library             50                50.0    100.0%
+    2. Terminal           100                 0.0      0.0%
+
+    Chosen stops  Supply  Unmet need removed  Without a car  Still unmet
+    1. Library        50                  50             10           50
+    The plan supplies 50, removes 50 and leaves 50 unmet.
+
+    """
+  expect_summary(
+    "Elm,41,-83,100,80\n",
+    "",
+    "Terminal,41.02,-83,100,yes\nLibrary,41,-83,50,no\n",
+    "--choose 2",
+    expected,
+    walk_up_header,
+  )
+}
+
+test "a wrong walk_up is refused, and nothing is printed or saved" with scenarios {
+  with_tool(() => {
+    write_file("s.csv", "{walk_up_header}Parking lot,41,-83,20,no\nCourtyard,41,-83,20,maybe\n")
+    expect run_command("n.csv p.csv --stops s.csv{each("", " --out results")}")
+      == refusal("s.csv: walk_up: must be yes or no, on line 3")
+    expect saved_files("results").all(file => file is none)
+  })
+}
+
+fn with_walk_up(text: Str, cell: Str) -> Text {
+  (header, rows) = text.cut('\n')
+  "{header},walk_up\n" + (rows else "").lines().map(row => "{row},{cell}\n").join("")
+}
+
+test "a walk_up column that marks no stop changes nothing" with scenarios {
+  command = "n.csv p.csv --stops s.csv --choose 2"
+  with_tool(() => {
+    before = run_command("{command} --out before")
+    write_file("n.csv", with_walk_up(neighborhoods, each("yes", "some")))
+    write_file("s.csv", with_walk_up(proposals, each("no", "")))
+    expect before.exit_code == 0
+    expect run_command("{command} --out after") == before
+    expect saved_files("after") == saved_files("before")
+  })
+}
+
+test "the help describes walk_up" with scenarios {
+  with_tool(() => { expect run_command("--help").stdout.contains("walk_up") })
 }

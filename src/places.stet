@@ -1,5 +1,6 @@
 // The neighborhoods, pantries and proposed stops that the food bank supplies, as CSV.
 import csv
+import unicode
 import ./buffer { Buffer }
 import ./globe { Latitude, Longitude, Point }
 import ./travel { Mode, Travel }
@@ -8,6 +9,7 @@ import ./travel { Mode, Travel }
 pub type Parcels = Int where 0 <= it <= 1_000_000_000, "must be from 0 to 1,000,000,000"
 pub type Percent = F64 where 0.0 <= it <= 100.0, "must be from 0 to 100"
 pub type Name = Text where not it.is_blank(), "can't be blank"
+pub type YesOrNo = Text where yes_or_no(it) is not none, "must be yes or no"
 
 pub data Neighborhood {
   name: Name,
@@ -19,8 +21,26 @@ pub data Neighborhood {
 
 pub data NamedSite { name: Name, latitude: Latitude, longitude: Longitude, supply: Parcels }
 
+pub data NamedStop {
+  name: Name,
+  latitude: Latitude,
+  longitude: Longitude,
+  supply: Parcels,
+  walk_up: YesOrNo = "",
+}
+
 pub Neighborhood is csv.Csv
 pub NamedSite is csv.Csv
+pub NamedStop is csv.Csv
+
+const optional_columns: List<Str> = ["walk_up"]
+
+// An empty cell means no. This is none for a cell that's neither.
+pub fn yes_or_no(cell: Str) -> Bool? {
+  word = unicode.trim(cell)
+  if word.equals_no_case_ascii("yes") { return true }
+  if word.is_empty() or word.equals_no_case_ascii("no") { false } else { none }
+}
 
 // A neighborhood without its name, and with its need split between those who walk and drive.
 pub data Home { latitude: Latitude, longitude: Longitude, walking: u32, driving: u32 }
@@ -240,7 +260,7 @@ pub fn reader<T: csv.Csv>(text: Str) -> csv.Reader {
 
   // Without this, an empty file or a lone wrong header would pass for a list of no places.
   for name in csv.column_names<T>() {
-    if not rows.names.has(name) { fail MissingColumn { name } }
+    if not rows.names.has(name) and not optional_columns.has(name) { fail MissingColumn { name } }
   }
 
   rows
@@ -310,7 +330,7 @@ fn for_each_row<T: csv.Csv + Owned>(text: Str, handle: fn(T)) {
   mended = with_distinct_headings<T>(filled)
   var rows = reader<T>(if mended is some(distinct) { distinct } else { filled })
   while rows.next() {
-    handle(rows.decode<T>(csv.RecordOptions { trim_cells: true }))
+    handle(rows.decode<T>(csv.RecordOptions { allow_missing: optional_columns, trim_cells: true }))
   }
 }
 
@@ -331,4 +351,18 @@ pub fn parse_sites(text: Str) -> Places<Site> {
   })
 
   sites
+}
+
+pub fn parse_stops(text: Str) -> Places<Site> {
+  var stops = Places<Site>()
+  for_each_row<NamedStop>(text, row => {
+    stops.push(row.name, Site {
+      latitude: row.latitude,
+      longitude: row.longitude,
+      supply: row.supply,
+      is_walk_up: yes_or_no(row.walk_up) == true,
+    })
+  })
+
+  stops
 }

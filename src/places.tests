@@ -104,3 +104,33 @@ test "a heading that's needed may not" {
   text = "name,latitude,longitude,supply,{each("supply", " Supply")}\nHope,41,-83.5,40,50\n"
   expect parse_sites(text) fails csv.ParseError { line: 1, kind: :duplicate_column }
 }
+
+fn walk_up(cell: Str) -> Text {
+  stops = parse_stops("name,latitude,longitude,supply,walk_up\nHope,41,-83,40,{cell}\n") catch e {
+    return "{e}"
+  }
+
+  "{stops.rows[0].is_walk_up}"
+}
+
+test walk_up {
+  "yes"             => "true"
+  " yEs\t"          => "true"
+  "\"\u{a0}YES\n\"" => "true"
+  "No "             => "false"
+  ""                => "false"
+  " \u{a0}"         => "false"
+  "y"               => "walk_up: must be yes or no, on line 2"
+  "true"            => "walk_up: must be yes or no, on line 2"
+  "0"               => "walk_up: must be yes or no, on line 2"
+  "yes no"          => "walk_up: must be yes or no, on line 2"
+}
+
+test "walk_up may be missing, but not repeated" {
+  expect parse_stops("name,latitude,longitude,supply\nHope,41,-83,40\n").rows
+    == [plain.site_at(41.0, 40)]
+  expect parse_stops("walk_up,name,latitude,longitude,supply, Walk_Up\n") fails csv.ParseError {
+    line: 1,
+    kind: :duplicate_column,
+  }
+}

@@ -4,13 +4,17 @@ import csv
 import ./globe { Latitude, Longitude }
 import ./places { Parcels, Percent, Places, Site, UnsplitHome }
 
-// These are in the order of the fields of a Neighborhood or a NamedSite.
-pub type Column = name | latitude | longitude | parcels | car_percent | ignored
+// These are named after the fields of the files' records.
+pub type Column = name | latitude | longitude | need | supply | car_percent | walk_up | ignored
 
 pub fn columns_of<T: csv.Csv>(header: [u8]) -> List<Column>? {
   reader = places.reader<T>(try header.utf8()) catch _ { return none }
   fields = csv.column_names<T>()
-  reader.names.map(name => if fields.find(name) is some(i) { Column.all[i] } else { :ignored })
+  reader.names.map(name => if fields.has(name) {
+    Column.from_name(name) else panic("each field has a column")
+  } else {
+    :ignored
+  })
 }
 
 pub data Numbers {
@@ -18,6 +22,7 @@ pub data Numbers {
   longitude: Longitude = 0.0,
   parcels: Parcels = 0,
   car_percent: Percent = 0.0,
+  is_walk_up: Bool = false,
 }
 
 pub fn Numbers.home(self) -> UnsplitHome {
@@ -25,7 +30,7 @@ pub fn Numbers.home(self) -> UnsplitHome {
 }
 
 pub fn Numbers.site(self) -> Site {
-  Site { latitude: @latitude, longitude: @longitude, supply: @parcels }
+  Site { latitude: @latitude, longitude: @longitude, supply: @parcels, is_walk_up: @is_walk_up }
 }
 
 // `lines` has whole lines, with no header.
@@ -62,8 +67,12 @@ inline fn Cursor.row(edit self, text: Str, columns: [Column]) -> (Str, Numbers)?
       :name => name = @words(is_quoted)
       :latitude => numbers.latitude = try Latitude.of(try @decimal())
       :longitude => numbers.longitude = try Longitude.of(try @decimal())
-      :parcels => numbers.parcels = try Parcels.of(try @digits(0))
+      :need | :supply => numbers.parcels = try Parcels.of(try @digits(0))
       :car_percent => numbers.car_percent = try Percent.of(try @decimal())
+      :walk_up => {
+        (start, end) = @words(is_quoted)
+        numbers.is_walk_up = try places.yes_or_no(try text.slice(start, end))
+      }
       :ignored => _ = @words(is_quoted)
     }
 

@@ -89,7 +89,7 @@ fn make_plan(study: Study, options: Options) -> Plan? {
 
 fn run(options: Options) {
   neighborhoods = read_places(options.neighborhoods, input.read_homes)
-  pantries = read_places(options.pantries, input.read_sites)
+  pantries = read_places(options.pantries, input.read_pantries)
   proposals = if options.stops is some(file) {
     read_places(file, input.read_stops)
   } else {

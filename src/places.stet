@@ -19,7 +19,7 @@ pub data Neighborhood {
   car_percent: Percent,
 }
 
-pub data NamedSite { name: Name, latitude: Latitude, longitude: Longitude, supply: Parcels }
+pub data NamedPantry { name: Name, latitude: Latitude, longitude: Longitude, supply: Parcels }
 
 pub data NamedStop {
   name: Name,
@@ -30,7 +30,7 @@ pub data NamedStop {
 }
 
 pub Neighborhood is csv.Csv
-pub NamedSite is csv.Csv
+pub NamedPantry is csv.Csv
 pub NamedStop is csv.Csv
 
 const optional_columns: List<Str> = ["walk_up"]
@@ -340,9 +340,9 @@ pub fn parse_homes(text: Str) -> Places<Home> {
   into_homes(unsplit)
 }
 
-pub fn parse_sites(text: Str) -> Places<Site> {
+pub fn parse_pantries(text: Str) -> Places<Site> {
   var sites = Places<Site>()
-  for_each_row<NamedSite>(text, row => {
+  for_each_row<NamedPantry>(text, row => {
     sites.push(row.name, Site {
       latitude: row.latitude,
       longitude: row.longitude,

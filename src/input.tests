@@ -183,6 +183,8 @@ test "both readers find walk_up, wherever it is and however it's written" (seed:
   io.save("s.csv", text)
   expect read_stops("s.csv").rows.map(stop => stop.is_walk_up) == marks
   expect read_stops("s.csv") == places.parse_stops(text)
+  expect read_pantries("s.csv") == read_stops("s.csv")
+  expect places.parse_pantries(text) == read_stops("s.csv")
 }
 
 test "walk_up doesn't send a file to the library, unless it's wrong" {

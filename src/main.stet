@@ -19,9 +19,9 @@ type MostStops = big.Integer where it.sign() > 0, "must be at least 1"
 // Measures how much pantry food each neighborhood can reach, and ranks proposed mobile stops.
 data Options {
   neighborhoods: cli.File,  // a CSV file of name, latitude, longitude, need, car_percent
-  pantries: cli.File,       // a CSV file of name, latitude, longitude, supply
-  // proposed mobile stops to rank, with the same columns as PANTRIES, and optionally walk_up,
-  // which is yes if a stop serves only households without a car, and otherwise no or empty
+  pantries: cli.File,  // a CSV file of name, latitude, longitude, supply, and optionally walk_up
+  // proposed mobile stops to rank, with the same columns as PANTRIES. walk_up is yes for a place
+  // that serves only households without a car, and otherwise no or empty
   stops: cli.File?,
   choose: MostStops?,             // make a plan of up to N of those stops, to open together
   out: cli.File?,                 // a folder to save the map and the full results in

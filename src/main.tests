@@ -912,15 +912,52 @@ fn with_walk_up(text: Str, cell: Str) -> Text {
   "{header},walk_up\n" + (rows else "").lines().map(row => "{row},{cell}\n").join("")
 }
 
-test "a walk_up column that marks no stop changes nothing" with scenarios {
+test "a walk_up column that marks nothing changes nothing" with scenarios {
   command = "n.csv p.csv --stops s.csv --choose 2"
   with_tool(() => {
     before = run_command("{command} --out before")
     write_file("n.csv", with_walk_up(neighborhoods, each("yes", "some")))
+    write_file("p.csv", with_walk_up(pantries, each("no", "Tuesdays")))
     write_file("s.csv", with_walk_up(proposals, each("no", "")))
     expect before.exit_code == 0
     expect run_command("{command} --out after") == before
     expect saved_files("after") == saved_files("before")
+  })
+}
+
+test "a plan with a walk-up stop keeps its promise" with scenarios {
+  (courtyard, mall) = ("Courtyard,41,-83,30,yes\n", "Mall,41,-83,15,no\n")
+  with_tool(() => {
+    write_file("n.csv", "{homes_header}Elm,41,-83,100,80\n")
+    write_file("p.csv", sites_header)
+    write_file("s.csv", walk_up_header + mall + courtyard)
+    expect run_command("n.csv p.csv --stops s.csv --choose 2 --out results").exit_code == 0
+    expect saved_sheet("chosen_stops.csv") == """
+      order,name,latitude,longitude,supply,unmet_removed,unmet_removed_without_car,still_unmet
+      "1","Courtyard","41","-83","30","20","20","80"
+      "2","Mall","41","-83","15","12","0","68"
+
+      """
+    expect saved_sheet("chosen_allocations.csv") == """
+      order,stop,neighborhood,travel,parcels,unmet_removed
+      1,Courtyard,Elm,walk,30,20
+      2,Mall,Elm,walk,3,0
+      2,Mall,Elm,drive,12,12
+
+      """
+
+    write_file("p.csv", walk_up_header + courtyard)
+    expect printed_row("n.csv p.csv", "Unmet") == "Unmet 80"
+    write_file("p.csv", walk_up_header + courtyard + mall)
+    expect printed_row("n.csv p.csv", "Unmet") == "Unmet 68"
+  })
+}
+
+test "a walk-up pantry that only drivers can reach is stranded" with scenarios {
+  with_tool(() => {
+    write_file("p.csv", "{walk_up_header}Grange,42,-83,60,yes\n")
+    expect printed_row("n.csv p.csv", "Allocated") == "Allocated 0"
+    expect printed_row("n.csv p.csv", "Grange") == "Grange 60"
   })
 }
 

@@ -19,7 +19,15 @@ pub data Neighborhood {
   car_percent: Percent,
 }
 
-pub data NamedPantry { name: Name, latitude: Latitude, longitude: Longitude, supply: Parcels }
+// Rule 10 needs a walk-up stop to stay so among the pantries. Rule 14 needs a pantries file that
+// has other words under that heading to be read as if it had none.
+pub data NamedPantry {
+  name: Name,
+  latitude: Latitude,
+  longitude: Longitude,
+  supply: Parcels,
+  walk_up: Text = "",
+}
 
 pub data NamedStop {
   name: Name,
@@ -347,6 +355,7 @@ pub fn parse_pantries(text: Str) -> Places<Site> {
       latitude: row.latitude,
       longitude: row.longitude,
       supply: row.supply,
+      is_walk_up: yes_or_no(row.walk_up) == true,
     })
   })
 

@@ -19,7 +19,7 @@ places() {
 
 places N 100000 30 need,car_percent > n.csv
 places P 2000 1000 supply > p.csv
-places S 10000 600 supply > s.csv
+places S 10000 600 supply | awk '{ print $0 "," (NR == 1 ? "walk_up" : NR % 3 ? "no" : "yes") }' > s.csv
 "$PROGRAM" n.csv p.csv --stops s.csv --top 200 --out results > summary
 
 # A summary alone keeps no grants and skips most stops, but has to say the same.
@@ -44,6 +44,7 @@ awk -F, '
   function plain_score(stop, parcels,    group, key, time, pull, total, share, removed) {
     for (group in need) {
       split(group, key, SUBSEP)
+      if (walk_up[stop] == "yes" && key[2] != 4.5) continue
       time = minutes(key[1], stop, key[2]) / 20
       if (time < 1 && need[group] > 0) total += pull[group] = need[group] * (1 - time ^ 2) ^ 2
     }
@@ -63,6 +64,7 @@ awk -F, '
     need[$1, 40] = $4 - need[$1, 4.5]
   }
   FILENAME == "p.csv" { supply[$1] = $4 }
+  FILENAME == "s.csv" { walk_up[$1] = $5 }
   FILENAME == "allocations" {
     check($4 ~ /^[1-9][0-9]*$/, "not whole parcels: " $0)
     check(minutes($2, $1, $3 == "walk" ? 4.5 : 40) < 20, "beyond the travel limit: " $0)
@@ -80,7 +82,7 @@ awk -F, '
   }
   FILENAME == "ranking" {
     check($6 <= $5 && (FNR == 2 || $6 <= previous), "wrong score or rank: " $0)
-    error = FNR % 1000 == 2 ? plain_score($2, $5) - $6 : 0
+    error = of_kind[walk_up[$2]]++ % 600 == 0 ? plain_score($2, $5) - $6 : 0
     check(error ^ 2 <= (0.05 + $5 / 10000) ^ 2, "not the plain score: " $0)
     previous = $6
     stops++

@@ -71,6 +71,14 @@ pub fn choose(study: Study, most: Size, keeps_deliveries: Bool) -> Plan {
     }
   }
 
+  // Rule 13. A walk-up stop gives parcels to walkers alone, and so removes only their need.
+  claim every chosen in result {
+    if study.proposals.rows.get(chosen.stop) is some(site) and site.is_walk_up {
+      chosen.removed == chosen.removed_without_car
+        and every one in chosen.deliveries { study.demand.mode_of(one.group / lanes) is :walk }
+    }
+  }
+
   // Rule 11. The stops remove as much as they give a group, but no more than it lacks today.
   claim if keeps_deliveries {
     every group: Int {
@@ -110,6 +118,10 @@ fn deliver(stop: Size, grants: [Grant], demand: Demand, edit left: Shortfalls) -
   claim result.stop == stop and result.adds_up(demand)
   claim result.still_unmet == left.total and left.total == old left.total - result.removed
   claim result.removed_without_car <= result.removed <= count_granted(grants)
+  claim if every grant in grants { demand.mode_of(grant.group / lanes) is :walk } {
+    result.removed == result.removed_without_car
+  }
+
   claim result.deliveries.sum(one => one.parcels) == count_granted(grants)
   claim result.deliveries.size == grants.size and every i, one in result.deliveries {
     one.group == grants[i].group and one.removed <= one.parcels

@@ -82,6 +82,13 @@ pub fn Study.new(
     }
   }
 
+  // Rule 13. A walk-up pantry gives nothing to households with a car.
+  claim every p, site in sites {
+    if site.is_walk_up {
+      every i in 0..homes.size { result.given(p, i, :drive) == 0 }
+    }
+  }
+
   // Those are the parcels that the reports count, for each neighborhood and in all.
   claim every i in 0..homes.size {
     every mode: Mode {

@@ -47,12 +47,33 @@ An open stop gives out whole parcels, just as it would at the end of the pantrie
 removes is the fall in Unmet. So a score of 6.6 can remove 7. `--top` cuts the table, but the last
 line covers the whole plan. The rest of the summary still describes today's pantries.
 
+## Walk-up stops
+
+Drivers take nearly all that an ordinary stop brings. To reserve a stop for households without a
+car, put `yes` in the stops file's `walk_up` column:
+
+    name,latitude,longitude,supply,walk_up
+    Parking lot,41,-83,20,no
+    Courtyard,41,-83,20,yes
+
+A cell is `yes` or `no`, in any case and with any spaces around it. An empty cell means `no`, and so
+does a file without the column. Anything else is a bad row.
+
+A walk-up stop's supply is divided among the walkers who can reach it, and its score and severity
+count them alone. So where walkers lack 20 parcels and their neighbors with cars already have their
+80, Parking lot scores 4.0 and Courtyard 20.0. Both kinds go in one ranking, and `--choose` picks
+from both.
+
+When you move a walk-up stop to the pantries file, give that file the column too, and keep the
+stop's `yes`. Otherwise it will serve drivers, and Unmet won't be what the plan said. In the
+pantries file only `yes` counts, and any other cell is ignored.
+
 ## Input
 
 | CSV file | Columns |
 |-|-|
 | Neighborhoods | `name`, `latitude`, `longitude`, `need`, `car_percent` (0 to 100) |
-| Pantries, and stops | `name`, `latitude`, `longitude`, `supply` |
+| Pantries, and stops | `name`, `latitude`, `longitude`, `supply`, and optionally `walk_up` |
 
 Below the header, a row whose cells are all empty or only spaces is skipped, however many it has.
 
@@ -90,6 +111,7 @@ This is a two-step floating catchment analysis.
    Reordering or editing rows can move a parcel of another row's need between walkers and drivers.
 2. A group's pull on a pantry is `need × (1 − (time / limit)²)²`, or nothing beyond its limit.
    That ratio is taken between straight lines through the ground, and not arcs over it.
+   Drivers have no pull on a walk-up stop or pantry.
 3. Each supply is divided in proportion to pull. Shares are rounded down, and the parcels left over
    go to the groups that have lost most to rounding so far.
 4. Unmet need is counted for each group, so the drivers' surplus never hides the walkers' shortfall.
@@ -135,7 +157,7 @@ of them alike and on one point, 40 s.
 
 The rules are numbered as in NOTES.md. The proofs are about the code that every run uses, for any
 input and any run that finishes. They start from the rows as read, and end at the numbers that go
-to the reports.
+to the reports. Only walkers count as able to reach a walk-up stop or pantry.
 
 **Proved** (the claims in src/study.stet and src/plan.stet, and on `GrantLister.list`, `split_needs` and
 `UnsplitHome.new`):
@@ -161,6 +183,9 @@ to the reports.
   all that they give it, or what it lacks today if that's less. Each stop's rows keep rules 1 and 2,
   and add up to what it's said to remove, in all and without a car. What a group lacks today is only
   tested.
+- Rule 13, for parcels. A walk-up stop that's chosen, or a walk-up pantry, gives none to a household
+  with a car, and all that such a stop removes is need without a car. That it never scores for one
+  is only tested.
 
 **Checked on every run.** Rules 1 and 2 rest on these, and the run stops if one is false:
 - The winners that come back from the rounding core are for the same bidders and number of parcels
@@ -190,13 +215,16 @@ left (src/waiting.stet). The third is that meeting need never raises a score or 
   (src/plain_rounding.tests).
 - Rule 6. A score agrees with the plain version's, from its own allocation and shortfalls, within
   0.05 parcels plus 0.01% of the stop's supply.
+- Rule 13, for scores. A walk-up stop's score and severity agree with the plain version's, and stay
+  the same when all of the drivers' need is met.
 - Each row's exact walking need, against whole numbers, and how much is unmet.
 - Rules 10 and 12, and where a plan ends. A plan is the same, to the parcel, as one that's made by
   moving the best stop to the pantries file and running the whole study again (src/plan.tests).
 
-Reading the command line and the files, which includes rule 9, and writing the summary, the CSV and
-the map, are only tested too. test/large.sh audits what the built program saves for 100,000
-neighborhoods, works out ten of the scores again, and checks that the summary is the same without
+Reading the command line and the files, which includes rules 9 and 14, and writing the summary, the
+CSV and the map, are only tested too. test/large.sh audits what the built program saves for 100,000
+neighborhoods, works out 18 of the scores again, and checks that the summary is the same without
 `--out` and on 1 to 8 cores. test/plan.sh chooses 100 of 20,000 stops for 200,000 neighborhoods,
-and checks the plan and its files against runs that have those stops as pantries. A simulation checks
-that two runs at once, a kill, a power cut or a failing disk never leave a mix of two runs' files.
+with and without walk-up stops, and checks the plan and its files against runs that have those stops
+as pantries. A simulation checks that two runs at once, a kill, a power cut or a failing disk never
+leave a mix of two runs' files.

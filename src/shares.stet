@@ -111,13 +111,11 @@ pub fn Shares.offer(edit self, demand: Demand, pantry: Site, edit catchment: Cat
 
   demand.weigh(pantry, edit catchment)
   spec pulls = catchment.pulls[..catchment.tiles.size]
+
+  // Somebody has a pull just when the pantry is reachable.
   prove if has_pull(pulls) { demand.is_reachable(pantry) }
   prove every group in 0..demand.tiles.size * lanes {
     if demand.can_reach(group, pantry) { has_pull(pulls) }
-  } by {
-    if catchment.tiles.find_where(tile => tile == group / lanes) is some(i) {
-      prove pulls[i][group % lanes] > 0.0
-    }
   }
 
   @divide(pantry.supply, catchment)

@@ -159,49 +159,54 @@ The rules are numbered as in NOTES.md. The proofs are about the code that every 
 input and any run that finishes. They start from the rows as read, and end at the numbers that go
 to the reports. Only walkers count as able to reach a walk-up stop or pantry.
 
+The proofs take three things as given, which are only tested: the distances and travel limits, how
+much need is unmet today, and the arithmetic of a stop's score.
+
 **Proved** (the claims in src/study.stet and src/plan.stet, and on `GrantLister.list`, `split_needs` and
 `UnsplitHome.new`):
 - Rule 1. A pantry that anyone in need can reach gives out exactly its supply, in whole parcels.
   Any other gives out nothing, and only such a pantry is called unreachable.
-- Rule 2. Walkers and drivers get nothing from a pantry that's at or beyond their own range.
+- Rule 2. Walkers and drivers get nothing from a pantry that's at or beyond their travel limit.
 - What a neighborhood is allocated is the sum of what the pantries give it. The neighborhoods' totals
   add up to the total allocated, which is the supply of the reachable pantries.
-- The grants that go to allocations.csv keep rules 1 and 2 as well. They're worked out a second time,
-  and that they match each neighborhood's total is only tested.
-- Rule 4. The full ranking has every stop once, by need removed, then severity, then the file's
-  order. Both are compared as they're printed, to a tenth. A summary has as many stops as were asked
-  for, if there are that many, with none twice, and ordered in the same way.
+- The rows for allocations.csv keep rules 1 and 2 as well. That they add up to each neighborhood's
+  total is only tested.
+- Rule 4, in part. The full ranking has every stop once, in order of score, then severity, then the
+  file's order. Scores and severities are compared as they're printed, to a tenth. A summary has as
+  many stops as were asked for, if there are that many, with none twice, and ordered in the same way.
+  **It isn't proved that a score is the need that opening the stop would remove.** Where
+  neighborhoods each need only a few parcels, a score can be far lower, so the stop that would remove
+  most may not rank first or be chosen. REVIEWS.md has examples.
 - Rule 5. No score is more than the stop's supply, or than the total unmet need. That's because
   scores are capped. That the cap trims only rounding error is tested.
-- Rules 7 and 8. Given each row's exact walking need, the walkers of the rows so far have the sum of
-  those to the nearest parcel, with a half going to them. Each row's walkers are less than a parcel
-  from its own figure, and its walkers and drivers have all of its need between them. Working out
-  that figure from the percentage is only tested.
+- Rules 7 and 8. The walkers of the rows so far have their exact need to the nearest parcel, with a
+  half going to them. Each row's walkers are less than a parcel from its own exact figure, and its
+  walkers and drivers have all of its need between them. Working out that figure from `car_percent`
+  is only tested.
 - A plan has no more stops than were asked for, and no row twice. No stop removes more than its
   supply, and "Still unmet" falls from today's Unmet by just what each stop removes.
-- Rule 11, in the rows that go to chosen_allocations.csv. Together, the stops remove from a group
-  all that they give it, or what it lacks today if that's less. Each stop's rows keep rules 1 and 2,
-  and add up to what it's said to remove, in all and without a car. What a group lacks today is only
-  tested.
+- Rule 11, in the rows for chosen_allocations.csv. Together, a plan's stops remove from a group all
+  that they give it, or what it lacks today if that's less. Each stop's rows keep rules 1 and 2, and
+  add up to what it's said to remove, in all and without a car.
 - Rule 13, for parcels. A walk-up stop that's chosen, or a walk-up pantry, gives none to a household
   with a car, and all that such a stop removes is need without a car. That it never scores for one
   is only tested.
 
 **Checked on every run.** Rules 1 and 2 rest on these, and the run stops if one is false:
-- The winners that come back from the rounding core are for the same bidders and number of parcels
-  that were sent, and each pantry comes back exactly once.
-- A pantry's whole parcels come to no more than its supply, and there are more bidders than
-  leftover parcels.
+- Each pantry is allocated exactly once.
+- Once its shares are rounded down, they come to no more than its supply, and fewer parcels are left
+  over than there are groups that can reach it. That goes for a chosen stop too.
+- Those leftover parcels are handed out for the right pantry or stop: its groups and its number of
+  parcels match.
 - Dividing a supply again, for allocations.csv, leaves the same number of parcels over.
-- The winners of a chosen stop's leftover parcels are for that stop's bidders and number of parcels.
 
 The range of each input is checked as it's read.
 
-**Proved on two conditions, which are only tested:** a stop's score is the one that weighing it in
-full gives, and a summary's stops are the start of the full ranking. The conditions are that an
-estimate which settles a score is right, and that no stop beats its ceiling (src/merits.stet).
-On those and a third, each of a plan's searches finds the stop that ranks first among those that are
-left (src/waiting.stet). The third is that meeting need never raises a score or a severity.
+**Proved if the shortcuts are right.** To save time, the program estimates scores, and skips stops
+whose upper bounds are too low (src/merits.stet). That those estimates and bounds are right is only
+tested. If they are, then:
+- Each stop's score is the one that working it out in full would give.
+- A summary's stops are the start of the full ranking.
 
 **Only tested,** on generated regions of up to 5,500 neighborhoods, with ranges of up to 100 km:
 - Working out distances from degrees and ranges from minutes, and the size of a pull. They're
@@ -214,12 +219,15 @@ left (src/waiting.stet). The third is that meeting need never raises a score or 
 - Every allocation is the same, to the parcel, as that of a plain version of the rounding
   (src/plain_rounding.tests).
 - Rule 6. A score agrees with the plain version's, from its own allocation and shortfalls, within
-  0.05 parcels plus 0.01% of the stop's supply.
+  0.05 parcels plus 0.01% of the stop's supply. Neither version rounds to whole parcels. The test
+  against opening the stop is much looser: it allows a parcel for every group that can reach it.
 - Rule 13, for scores. A walk-up stop's score and severity agree with the plain version's, and stay
   the same when all of the drivers' need is met.
 - Each row's exact walking need, against whole numbers, and how much is unmet.
-- Rules 10 and 12, and where a plan ends. A plan is the same, to the parcel, as one that's made by
-  moving the best stop to the pantries file and running the whole study again (src/plan.tests).
+- Rules 10 and 12, where a plan ends, and that each of its choices ranks first among the stops that
+  are left. A plan is the same, to the parcel, as one that's made by moving the best stop to the
+  pantries file and running the whole study again (src/plan.tests). The search for one choice is
+  proved if it's given true upper bounds (src/waiting.stet), but not that a plan gives it those.
 
 Reading the command line and the files, which includes rules 9 and 14, and writing the summary, the
 CSV and the map, are only tested too. test/large.sh audits what the built program saves for 100,000

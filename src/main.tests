@@ -964,3 +964,13 @@ test "a walk-up pantry that only drivers can reach is stranded" with scenarios {
 test "the help describes walk_up" with scenarios {
   with_tool(() => { expect run_command("--help").stdout.contains("walk_up") })
 }
+
+test "a pantry's wrong walk_up is refused, and nothing is printed or saved" with scenarios {
+  with_tool(() => {
+    write_file("n.csv", "{homes_header}Elm,41,-83,100,80\n")
+    write_file("p.csv", "{walk_up_header}Depot,41.05,-83,80,\nCourtyard,41,-83,20,Y\n")
+    expect run_command("n.csv p.csv{each("", " --out results")}")
+      == refusal("p.csv: walk_up: must be yes or no, on line 3")
+    expect saved_files("results").all(file => file is none)
+  })
+}

@@ -974,3 +974,24 @@ test "a pantry's wrong walk_up is refused, and nothing is printed or saved" with
     expect saved_files("results").all(file => file is none)
   })
 }
+
+test "a walk_up cell is obeyed or refused, and alike in both files" (seed: u64) with scenarios {
+  var rng = random.new(seed)
+  pieces = ["yes", "YES", "no", "No", "y", "N", "1", "true", "?", " ", "\t", "\u{a0}"]
+  cell = List.filled_by(rng.below(4), _ => pieces[rng.below(pieces.size)]).join("")
+  word = cell.replace("\u{a0}", " ").trim().lower_ascii()
+  with_tool(() => {
+    write_file("n.csv", "{homes_header}Elm,41,-83,100,80\n")
+    write_file("p.csv", sites_header)
+    write_file("x.csv", "{walk_up_header}Hall,41,-83,50,{cell}\n")
+    (as_pantry, as_stop) = ("n.csv x.csv", "n.csv p.csv --stops x.csv")
+    if word is "yes" | "no" | "" {
+      removed = if word == "yes" { 20 } else { 50 }
+      expect printed_row(as_pantry, "Unmet") == "Unmet {100 - removed}"
+      expect printed_row(as_stop, "1.") == "1. Hall 50 {removed}.0 100.0%"
+    } else {
+      expect run_command(as_pantry) == refusal("x.csv: walk_up: must be yes or no, on line 2")
+      expect run_command(as_stop) == run_command(as_pantry)
+    }
+  })
+}

@@ -1,10 +1,7 @@
 # Notes
 
 ## Open questions
-- Should the pantries file have `walk_up` too? The ticket gives it only to the stops file, but then
-  a chosen walk-up stop would serve drivers once it's added to the pantries, which breaks rule 10.
-  So for now `yes` there makes a pantry walk-up. Any other cell there is ignored, as it always was,
-  so a misspelled `yes` isn't caught.
+None.
 
 ## Rules that must always hold
 1. A pantry gives out exactly its supply, in whole parcels, if anyone that it serves can reach it.
@@ -53,8 +50,8 @@
   be a walker. Otherwise its supply isn't allocated.
 - Walk-up stops and the others share one ranking, with the same ties, and a plan picks from both.
   Neither the summary, the saved files nor the map says which kind a stop is.
-- In the stops file, a `walk_up` cell that isn't `yes`, `no` or empty is a bad row. Its case doesn't
-  matter, nor do spaces around it, of any kind that an empty cell may have.
+- For pantries and stops alike, a `walk_up` cell that isn't `yes`, `no` or empty is a bad row. Its
+  case doesn't matter, nor do spaces, tabs, line breaks or no-break spaces around it.
 - Pantries are rounded in the file's order, so reordering rows can move a parcel between groups.
 - Names can repeat, but can't be blank. Each row is a place of its own, though allocations.csv can't
   tell apart two with one name.

@@ -65,8 +65,8 @@ count them alone. So where walkers lack 20 parcels and their neighbors with cars
 from both.
 
 When you move a walk-up stop to the pantries file, give that file the column too, and keep the
-stop's `yes`. Otherwise it will serve drivers, and Unmet won't be what the plan said. In the
-pantries file only `yes` counts, and any other cell is ignored.
+stop's `yes`. Otherwise it will serve drivers, and Unmet won't be what the plan said. The column is
+read in just the same way in both files.
 
 ## Input
 

@@ -38,7 +38,7 @@ const sample_pantries: Str = embed "../sample/pantries.csv"
 
 test "so is every grant in the sample county, even if each neighborhood ties with a twin" {
   homes = places.parse_homes(sample_homes).rows.repeat(each(1, 2))
-  expect_plain_grants(homes, places.parse_pantries(sample_pantries).rows, plain.usual_travel, 20)
+  expect_plain_grants(homes, places.parse_sites(sample_pantries).rows, plain.usual_travel, 20)
 }
 
 test "the grants don't depend on how many cores there are, or on which runs when" {

@@ -3,7 +3,7 @@
 import cores
 import csv
 import io
-import ./places { Home, NamedPantry, NamedStop, Neighborhood, Places, Site, UnsplitHome }
+import ./places { Home, NamedSite, NamedSite, Neighborhood, Places, Site, UnsplitHome }
 import ./quick_csv { Column, Numbers }
 
 const usual_piece_size = 128 * 1024
@@ -17,14 +17,9 @@ pub fn read_homes(path: Path) -> Places<Home> {
   places.into_homes(unsplit)
 }
 
-pub fn read_pantries(path: Path) -> Places<Site> {
-  read_quickly<NamedPantry, Site>(path, usual_piece_size, Numbers.site)
-    else places.parse_pantries(read_text(path))
-}
-
-pub fn read_stops(path: Path) -> Places<Site> {
-  read_quickly<NamedStop, Site>(path, usual_piece_size, Numbers.site)
-    else places.parse_stops(read_text(path))
+pub fn read_sites(path: Path) -> Places<Site> {
+  read_quickly<NamedSite, Site>(path, usual_piece_size, Numbers.site)
+    else places.parse_sites(read_text(path))
 }
 
 // Unlike `io.read_text`, this says which line isn't UTF-8.

@@ -8,20 +8,20 @@ const header = "name,latitude,longitude,supply\r\n"
 test "each row is read once, wherever the pieces are cut" {
   text = header + "Grace,41,-83,60\r\n\nHope,42.5,-84,7\nA,0,0,0" + each("", "\n")
   io.save("p.csv", text)
-  expect read_quickly<NamedPantry, Site>("p.csv", each(1..50), Numbers.site)
-    == places.parse_pantries(text)
+  expect read_quickly<NamedSite, Site>("p.csv", each(1..50), Numbers.site)
+    == places.parse_sites(text)
 }
 
 test "a file with a rare kind of row is still read" {
   name = each("Grace\nA,1,2,3\nChurch", "Long".repeat(overlap))
   io.save("p.csv", "{header}\"{name}\",41,-83,60\n")
-  expect read_quickly<NamedPantry, Site>("p.csv", 100, Numbers.site) is none
-  expect read_pantries("p.csv").name(0) == name
+  expect read_quickly<NamedSite, Site>("p.csv", 100, Numbers.site) is none
+  expect read_sites("p.csv").name(0) == name
 }
 
 test "a file that isn't UTF-8 is refused" {
   io.save("p.csv", concat([header, "Caf", [0xe9], ",41,-83,60\n"]))
-  expect read_pantries("p.csv") fails csv.ParseError { line: 2, kind: :invalid_utf8 }
+  expect read_sites("p.csv") fails csv.ParseError { line: 2, kind: :invalid_utf8 }
 }
 
 // Each column has its heading, and then a cell for each of two sites.
@@ -54,7 +54,7 @@ test "other columns make no difference, whatever they have and wherever they are
   var rng = random.new(seed)
   io.save("needed.csv", rows_of(needed_columns).join(""))
   io.save("p.csv", each("", "\u{feff}", "\n") + rows_of(any_columns(edit rng)).join(""))
-  expect read_pantries("p.csv") == read_pantries("needed.csv")
+  expect read_sites("p.csv") == read_sites("needed.csv")
 }
 
 test "whatever is wrong with a row, the message has its line" (seed: u64) {
@@ -71,7 +71,7 @@ test "whatever is wrong with a row, the message has its line" (seed: u64) {
 
   (start, some(end)) = rows[2].cut('7') else panic("the second site's supply is 7")
   io.save("p.csv", concat([before, start, mistake, end, rows[1]]))
-  message = { "{read_pantries("p.csv").rows.size} rows" } catch e { "{e}" }
+  message = { "{read_sites("p.csv").rows.size} rows" } catch e { "{e}" }
 
   // A row can span lines, and the message may have the first of them or that of the mistake.
   expect [before, before + start].any(text => {
@@ -146,14 +146,14 @@ test "empty rows below the header make no difference, to either reader" (seed: u
   io.save("bare.csv", start + rows.join(""))
   io.save("padded.csv", padded)
   expect read_homes("padded.csv") == read_homes("bare.csv")
-  expect read_pantries("padded.csv") == read_pantries("bare.csv")
+  expect read_sites("padded.csv") == read_sites("bare.csv")
   expect places.parse_homes(padded) == read_homes("bare.csv")
-  expect places.parse_pantries(padded) == read_pantries("bare.csv")
+  expect places.parse_sites(padded) == read_sites("bare.csv")
 }
 
 fn problem_in(text: Str) -> Text {
   io.save("p.csv", text)
-  { "{read_pantries("p.csv").rows.size} rows" } catch e { "{e}" }
+  { "{read_sites("p.csv").rows.size} rows" } catch e { "{e}" }
 }
 
 test "a row with anything in it is refused as if the empty rows were blank lines" (seed: u64) {
@@ -181,15 +181,13 @@ test "both readers find walk_up, wherever it is and however it's written" (seed:
   columns.insert(rng.below(columns.size + 1), column)
   text = rows_of(columns).join("")
   io.save("s.csv", text)
-  expect read_stops("s.csv").rows.map(stop => stop.is_walk_up) == marks
-  expect read_stops("s.csv") == places.parse_stops(text)
-  expect read_pantries("s.csv") == read_stops("s.csv")
-  expect places.parse_pantries(text) == read_stops("s.csv")
+  expect read_sites("s.csv").rows.map(stop => stop.is_walk_up) == marks
+  expect read_sites("s.csv") == places.parse_sites(text)
 }
 
 test "walk_up doesn't send a file to the library, unless it's wrong" {
   cell = each("yes", " No ", "", "\"YES\"", "maybe", "1")
   io.save("s.csv", "name,latitude,longitude,supply,walk_up\r\nGrace,41,-83,60,{cell}\r\n")
-  expect (read_quickly<NamedStop, Site>("s.csv", 100, Numbers.site) is none)
+  expect (read_quickly<NamedSite, Site>("s.csv", 100, Numbers.site) is none)
     == (cell is "maybe" | "1")
 }

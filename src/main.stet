@@ -89,9 +89,9 @@ fn make_plan(study: Study, options: Options) -> Plan? {
 
 fn run(options: Options) {
   neighborhoods = read_places(options.neighborhoods, input.read_homes)
-  pantries = read_places(options.pantries, input.read_pantries)
+  pantries = read_places(options.pantries, input.read_sites)
   proposals = if options.stops is some(file) {
-    read_places(file, input.read_stops)
+    read_places(file, input.read_sites)
   } else {
     Places<Site>()
   }

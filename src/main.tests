@@ -917,7 +917,7 @@ test "a walk_up column that marks nothing changes nothing" with scenarios {
   with_tool(() => {
     before = run_command("{command} --out before")
     write_file("n.csv", with_walk_up(neighborhoods, each("yes", "some")))
-    write_file("p.csv", with_walk_up(pantries, each("no", "Tuesdays")))
+    write_file("p.csv", with_walk_up(pantries, each("no", "")))
     write_file("s.csv", with_walk_up(proposals, each("no", "")))
     expect before.exit_code == 0
     expect run_command("{command} --out after") == before

@@ -19,17 +19,8 @@ pub data Neighborhood {
   car_percent: Percent,
 }
 
-// Rule 10 needs a walk-up stop to stay so among the pantries. Rule 14 needs a pantries file that
-// has other words under that heading to be read as if it had none.
-pub data NamedPantry {
-  name: Name,
-  latitude: Latitude,
-  longitude: Longitude,
-  supply: Parcels,
-  walk_up: Text = "",
-}
-
-pub data NamedStop {
+// A row of the pantries file or the stops file. Rule 10 needs a row to mean the same in both.
+pub data NamedSite {
   name: Name,
   latitude: Latitude,
   longitude: Longitude,
@@ -38,8 +29,7 @@ pub data NamedStop {
 }
 
 pub Neighborhood is csv.Csv
-pub NamedPantry is csv.Csv
-pub NamedStop is csv.Csv
+pub NamedSite is csv.Csv
 
 const optional_columns: List<Str> = ["walk_up"]
 
@@ -348,9 +338,9 @@ pub fn parse_homes(text: Str) -> Places<Home> {
   into_homes(unsplit)
 }
 
-pub fn parse_pantries(text: Str) -> Places<Site> {
+pub fn parse_sites(text: Str) -> Places<Site> {
   var sites = Places<Site>()
-  for_each_row<NamedPantry>(text, row => {
+  for_each_row<NamedSite>(text, row => {
     sites.push(row.name, Site {
       latitude: row.latitude,
       longitude: row.longitude,
@@ -360,18 +350,4 @@ pub fn parse_pantries(text: Str) -> Places<Site> {
   })
 
   sites
-}
-
-pub fn parse_stops(text: Str) -> Places<Site> {
-  var stops = Places<Site>()
-  for_each_row<NamedStop>(text, row => {
-    stops.push(row.name, Site {
-      latitude: row.latitude,
-      longitude: row.longitude,
-      supply: row.supply,
-      is_walk_up: yes_or_no(row.walk_up) == true,
-    })
-  })
-
-  stops
 }

@@ -9,24 +9,24 @@ fn problem_with(row: Str) -> Text {
 
 test "a spreadsheet's export is read" {
   text = "\u{feff}Supply, Name ,phone,Longitude,Latitude\r\n 40 ,\"Hope, Inc.\",555,-83.5,41\r\n"
-  expect parse_pantries(text).name(0) == "Hope, Inc."
-  expect parse_pantries(text).rows == [Site { latitude: 41.0, longitude: -83.5, supply: 40 }]
+  expect parse_sites(text).name(0) == "Hope, Inc."
+  expect parse_sites(text).rows == [Site { latitude: 41.0, longitude: -83.5, supply: 40 }]
 }
 
 test "a file may have no rows, but it needs its header" {
-  expect parse_pantries("name,latitude,longitude,supply\n").rows.is_empty()
-  expect parse_pantries("name,latitude,longitude,need\n") fails MissingColumn { name: "supply" }
-  expect parse_pantries("") fails MissingColumn { name: "name" }
+  expect parse_sites("name,latitude,longitude,supply\n").rows.is_empty()
+  expect parse_sites("name,latitude,longitude,need\n") fails MissingColumn { name: "supply" }
+  expect parse_sites("") fails MissingColumn { name: "name" }
 }
 
 test "an empty row is skipped only below the header, and not inside a cell" {
   header = "name,latitude,longitude,supply\n"
-  expect parse_pantries("{header},,,\n").rows.is_empty()
-  expect parse_pantries("{each("", "\n", "\u{feff}\n")},,,\n{header}") fails MissingColumn {
+  expect parse_sites("{header},,,\n").rows.is_empty()
+  expect parse_sites("{each("", "\n", "\u{feff}\n")},,,\n{header}") fails MissingColumn {
     name: "name",
   }
 
-  expect parse_pantries("{header}\"Hope\n,,,\nHall\",41,-83,5\n").name(0) == "Hope\n,,,\nHall"
+  expect parse_sites("{header}\"Hope\n,,,\nHall\",41,-83,5\n").name(0) == "Hope\n,,,\nHall"
 }
 
 test problem_with {
@@ -97,16 +97,16 @@ test "walkers and drivers have all of the need between them" (need: Parcels, car
 
 test "a heading that isn't needed may be repeated" {
   text = "name,Notes,latitude,longitude,supply,notes\nHope,rear door,41,-83.5,40,Tuesdays\n"
-  expect parse_pantries(text).rows == [Site { latitude: 41.0, longitude: -83.5, supply: 40 }]
+  expect parse_sites(text).rows == [Site { latitude: 41.0, longitude: -83.5, supply: 40 }]
 }
 
 test "a heading that's needed may not" {
   text = "name,latitude,longitude,supply,{each("supply", " Supply")}\nHope,41,-83.5,40,50\n"
-  expect parse_pantries(text) fails csv.ParseError { line: 1, kind: :duplicate_column }
+  expect parse_sites(text) fails csv.ParseError { line: 1, kind: :duplicate_column }
 }
 
 fn walk_up(cell: Str) -> Text {
-  stops = parse_stops("name,latitude,longitude,supply,walk_up\nHope,41,-83,40,{cell}\n") catch e {
+  stops = parse_sites("name,latitude,longitude,supply,walk_up\nHope,41,-83,40,{cell}\n") catch e {
     return "{e}"
   }
 
@@ -127,9 +127,9 @@ test walk_up {
 }
 
 test "walk_up may be missing, but not repeated" {
-  expect parse_stops("name,latitude,longitude,supply\nHope,41,-83,40\n").rows
+  expect parse_sites("name,latitude,longitude,supply\nHope,41,-83,40\n").rows
     == [plain.site_at(41.0, 40)]
-  expect parse_stops("walk_up,name,latitude,longitude,supply, Walk_Up\n") fails csv.ParseError {
+  expect parse_sites("walk_up,name,latitude,longitude,supply, Walk_Up\n") fails csv.ParseError {
     line: 1,
     kind: :duplicate_column,
   }

@@ -995,3 +995,40 @@ test "a walk_up cell is obeyed or refused, and alike in both files" (seed: u64) 
     }
   })
 }
+
+// Elm's drivers have all that they need, and its walkers have nothing.
+fn write_elm() {
+  write_file("n.csv", "{homes_header}Elm,41,-83,100,80\n")
+  write_file("p.csv", "{sites_header}Depot,41.05,-83,80\n")
+  rows = "Parking lot,41,-83,20,\nCourtyard,41,-83,20,Yes\n"
+  write_file("s.csv", "name,latitude,longitude,supply,Walk-up\n{rows}")
+}
+
+test "a column that's headed Walk-up marks stops as walk-up" with scenarios {
+  expected = """
+    Parcels a week, for 1 neighborhood and 1 pantry
+    Needed                 100
+    Supplied                80
+    Allocated               80
+    Allocated beyond need    0
+    Unmet                   20
+    Unmet without a car     20
+
+    Largest shortfalls  Need  Allocated  Unmet  Without a car
+    Elm                  100         80     20             20
+
+    Best mobile stops  Supply  Unmet need removed  Severity
+    1. Courtyard           20                20.0    100.0%
+    2. Parking lot         20                 4.0     20.0%
+
+    Chosen stops  Supply  Unmet need removed  Without a car  Still unmet
+    1. Courtyard      20                  20             20            0
+    The plan supplies 20, removes 20 and leaves 0 unmet.
+
+    """
+  with_tool(() => {
+    write_elm()
+    expect run_command("n.csv p.csv --stops s.csv --choose 1 --out results")
+      == CommandResult { stdout: expected }
+  })
+}

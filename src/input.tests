@@ -191,3 +191,37 @@ test "walk_up doesn't send a file to the library, unless it's wrong" {
   expect (read_quickly<NamedSite, Site>("s.csv", 100, Numbers.site) is none)
     == (cell is "maybe" | "1")
 }
+
+// These letters in any case, with any hyphens, underscores and spaces around and between them.
+fn any_spelling(letters: Str, edit rng: random.Rng) -> Text {
+  gaps = ["-", "\u{2010}", "\u{2011}", "\u{ad}", "_", " ", "\t", "\u{a0}", "\u{202f}"]
+  var heading = ""
+  for i in 0..=letters.size {
+    while rng.chance(0.25) { heading.add(gaps[rng.below(gaps.size)]) }
+    letter = letters.slice(i, i + 1) else break
+    heading.add(if rng.chance(0.3) { letter.upper_ascii() } else { letter.lower_ascii() })
+  }
+
+  heading
+}
+
+test "a heading is walk_up just if its letters spell that, and can't be repeated" (seed: u64) {
+  var rng = random.new(seed)
+  letters = each("walkup", "walkups", "walk", "nowalkup", "walk.up")
+  var columns = any_columns(edit rng)
+  columns.insert(rng.below(columns.size + 1), [any_spelling(letters, edit rng), "yes", "no"])
+  text = rows_of(columns).join("")
+  io.save("s.csv", text)
+  expect read_sites("s.csv").rows.map(site => site.is_walk_up) == [letters == "walkup", false]
+  expect read_sites("s.csv") == places.parse_sites(text)
+
+  columns.insert(rng.below(columns.size + 1), [any_spelling(letters, edit rng), "yes", "no"])
+  repeated = problem_in("name,latitude,longitude,supply,supply\n")
+  expect problem_in(rows_of(columns).join(""))
+    == if letters == "walkup" { repeated } else { "2 rows" }
+
+  // Neighborhoods have no such column, so there it's ignored, however often it comes.
+  more: List<List<Text>> = [["need", "3", "7"], ["car_percent", "50", "50"]]
+  io.save("n.csv", rows_of(columns + more).join(""))
+  expect read_homes("n.csv").rows.size == 2
+}

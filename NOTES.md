@@ -62,6 +62,8 @@ None.
   valid CSV, such as one with a space outside its quotes.
 - Headings can be in any case and order. Other columns are ignored, and a file may have no rows.
   A heading that's read can't be repeated, which includes `walk_up` for stops and for pantries.
+- In `walk_up`'s heading, no-break and soft hyphens count as hyphens, but dashes don't. Spaces are
+  those that an empty cell may have. Other headings aren't read so loosely.
 - Files have to be UTF-8, even in the columns that are ignored.
 - One bad row stops the run before anything is saved. The message has its file and line, and for a
   wrong value, its column. Line numbers count empty rows.

@@ -57,7 +57,9 @@ car, put `yes` in the stops file's `walk_up` column:
     Courtyard,41,-83,20,yes
 
 A cell is `yes` or `no`, in any case and with any spaces around it. An empty cell means `no`, and so
-does a file without the column. Anything else is a bad row.
+does a file without the column. Anything else is a bad row. The heading can be anything that reads
+`walkup` without its case, hyphens, underscores and spaces, such as `Walk-up`. A file with two such
+headings is refused.
 
 A walk-up stop's supply is divided among the walkers who can reach it, and its score and severity
 count them alone. So where walkers lack 20 parcels and their neighbors with cars already have their

@@ -249,7 +249,20 @@ pub MissingColumn is Shown {
   fn text(self) -> LogLine { "the header has no column called {@name}" }
 }
 
-fn column_name(heading: Str) -> Text { heading.trim().lower_ascii() }
+// The hyphens are ASCII's, Unicode's, the no-break one and the soft one.
+fn is_separator(c: Char) -> Bool {
+  c is '-' | '\u{2010}' | '\u{2011}' | '\u{ad}' | '_' or "{c}".is_blank()
+}
+
+// walk_up may be spelled loosely. It's optional, so nothing would say that it wasn't found.
+fn column_name(heading: Str) -> Text {
+  var letters = ""
+  for c in heading.chars {
+    if not is_separator(c) { letters.push_char(c) }
+  }
+
+  if letters.equals_no_case_ascii("walkup") { "walk_up" } else { heading.trim().lower_ascii() }
+}
 
 // Reads the header. Columns are found by name, and any others are ignored.
 pub fn reader<T: csv.Csv>(text: Str) -> csv.Reader {

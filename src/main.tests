@@ -1032,3 +1032,29 @@ test "a column that's headed Walk-up marks stops as walk-up" with scenarios {
       == CommandResult { stdout: expected }
   })
 }
+
+test "a walk-up stop stays so when the saved stops are used as inputs" with scenarios {
+  expected = """
+    Parcels a week, for 1 neighborhood and 1 pantry
+    Needed                 100
+    Supplied                20
+    Allocated               20
+    Allocated beyond need    0
+    Unmet                   80
+    Unmet without a car      0
+
+    Largest shortfalls  Need  Allocated  Unmet  Without a car
+    Elm                  100         20     80              0
+
+    Best mobile stops  Supply  Unmet need removed  Severity
+    1. Parking lot         20                16.0     80.0%
+    2. Courtyard           20                 0.0      0.0%
+
+    """
+  with_tool(() => {
+    write_elm()
+    expect run_command("n.csv p.csv --stops s.csv --choose 1 --out results").exit_code == 0
+    expect run_command("n.csv results/chosen_stops.csv --stops results/ranking.csv")
+      == CommandResult { stdout: expected }
+  })
+}

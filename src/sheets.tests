@@ -119,3 +119,25 @@ test "a plan's allocations are those of its stops as pantries, whatever the name
   rows = chosen_allocations(today, chosen, quotings(homes), 0, chosen.size)
   expect concat([chosen_allocations_header, rows]).utf8() == plain_chosen_allocations(today, opened)
 }
+
+// Whole sites are compared, so this covers whatever else a site may come to have.
+test "the saved ranking and plan read back as the very stops that were proposed" (
+  seed: u64,
+  odd_stops: List<Site>,
+) {
+  region = plain.any_region(seed)
+  var rng = random.new(seed), homes = Places<Home>(), proposals = Places<Site>()
+  for home in fixtures.homes_of(region.homes.first_items(40)) { homes.push("Home", home) }
+  for stop in region.stops + odd_stops { proposals.push(any_name(edit rng), stop) }
+  study = Study(homes, Places<Site>(), proposals, region.limits, keeps_winners: false)
+
+  scores = study.rank_stops()
+  saved_ranking = concat([ranking_header, ranking(study, scores, 0, scores.size)])
+  expect places.parse_sites(saved_ranking.utf8_lossy()).rows
+    == scores.map(score => proposals.rows[score.stop])
+
+  chosen = plan.choose(study, 9, keeps_deliveries: false)
+  saved_plan = concat([chosen_stops_header, chosen_stops(study, chosen, 0, chosen.size)])
+  expect places.parse_sites(saved_plan.utf8_lossy()).rows
+    == chosen.map(one => proposals.rows[one.stop])
+}

@@ -18,8 +18,8 @@ None.
    all of its need between them.
 9. Adding empty rows below the header changes nothing in the summary or the saved files.
 10. A plan keeps its promise. Add its first few stops, or all of them, to the end of the pantries
-    file, and Unmet is exactly the "Still unmet" of the last one added. A walk-up stop keeps its
-    `walk_up` cell there. So an open stop keeps rules 1 to 3, as a pantry does.
+    file, and Unmet is exactly the "Still unmet" of the last one added. Its saved rows have all that
+    this takes, including `walk_up`. So an open stop keeps rules 1 to 3, as a pantry does.
 11. No parcel of need is counted twice. A plan's stops together never remove more from a
     neighborhood's walkers, or its drivers, than they lack today.
 12. Asking for more stops never changes the earlier choices, and neither `--top` nor `--out` changes
@@ -49,7 +49,7 @@ None.
 - A pantry is reachable only if someone with need can reach it, and for a walk-up pantry that has to
   be a walker. Otherwise its supply isn't allocated.
 - Walk-up stops and the others share one ranking, with the same ties, and a plan picks from both.
-  Neither the summary, the saved files nor the map says which kind a stop is.
+  Neither the summary nor the map says which kind a stop is.
 - For pantries and stops alike, a `walk_up` cell that isn't `yes`, `no` or empty is a bad row. Its
   case doesn't matter, nor do spaces, tabs, line breaks or no-break spaces around it.
 - Pantries are rounded in the file's order, so reordering rows can move a parcel between groups.

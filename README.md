@@ -66,9 +66,9 @@ count them alone. So where walkers lack 20 parcels and their neighbors with cars
 80, Parking lot scores 4.0 and Courtyard 20.0. Both kinds go in one ranking, and `--choose` picks
 from both.
 
-When you move a walk-up stop to the pantries file, give that file the column too, and keep the
-stop's `yes`. Otherwise it will serve drivers, and Unmet won't be what the plan said. The column is
-read in just the same way in both files.
+The pantries file reads the column in just the same way. ranking.csv and chosen_stops.csv end with
+it, so either can be used as stops or as pantries. If you copy their rows by hand, copy that cell
+too. Otherwise a walk-up stop will serve drivers, and Unmet won't be what the plan said.
 
 ## Input
 
@@ -93,8 +93,8 @@ or drive at 40 km/h, for under 20 minutes, on streets that are 1.3 times as long
 | map.svg | Neighborhoods shaded by unmet need, the pantries and the ten best stops, or with `--choose`, every chosen stop. Hover for names. |
 | access.csv | Each neighborhood's need, allocation and shortfall |
 | allocations.csv | The parcels from each pantry to each neighborhood, on foot and by car |
-| ranking.csv | Every proposed stop, best first |
-| chosen_stops.csv | The plan's stops in order, what each removes, and what's still unmet |
+| ranking.csv | Every proposed stop, best first, and whether it's walk-up |
+| chosen_stops.csv | The plan's stops in order, what each removes, what's still unmet, and whether it's walk-up |
 | chosen_allocations.csv | The parcels from each chosen stop to each neighborhood, and how many land on need that was still unmet |
 
 Without `--choose`, the last two have only their headings. The other CSV files and the map's shading

@@ -140,9 +140,9 @@ test "the full results are saved as CSV" with scenarios {
 
       """
     expect saved_sheet("ranking.csv") == """
-      rank,name,latitude,longitude,supply,unmet_removed,severity_percent
-      "1","School","41.05","-83","60","60.0","75.8"
-      "2","Grange","42","-83","60","20.0","100.0"
+      rank,name,latitude,longitude,supply,unmet_removed,severity_percent,walk_up
+      "1","School","41.05","-83","60","60.0","75.8","no"
+      "2","Grange","42","-83","60","20.0","100.0","no"
 
       """
   })
@@ -153,7 +153,7 @@ test "a run with no stops leaves no old ranking behind" with scenarios {
     expect run_command("n.csv p.csv --stops s.csv --out results").exit_code == 0
     expect run_command("n.csv p.csv --out results").exit_code == 0
     expect saved_sheet("ranking.csv")
-      == "rank,name,latitude,longitude,supply,unmet_removed,severity_percent\n"
+      == "rank,name,latitude,longitude,supply,unmet_removed,severity_percent,walk_up\n"
   })
 }
 
@@ -664,9 +664,9 @@ test "the plan is saved as CSV, and drawn on the map" with scenarios {
   with_tool(() => {
     expect run_command("n.csv p.csv --stops s.csv --choose 2 --out results").exit_code == 0
     expect saved_sheet("chosen_stops.csv") == """
-      order,name,latitude,longitude,supply,unmet_removed,unmet_removed_without_car,still_unmet
-      "1","School","41.05","-83","60","60","31","240"
-      "2","Grange","42","-83","60","20","0","220"
+      order,name,latitude,longitude,supply,unmet_removed,unmet_removed_without_car,still_unmet,walk_up
+      "1","School","41.05","-83","60","60","31","240","no"
+      "2","Grange","42","-83","60","20","0","220","no"
 
       """
     expect saved_sheet("chosen_allocations.csv") == """
@@ -689,7 +689,7 @@ test "a run with no plan leaves only headings in its files, and the same other s
     expect run_command("n.csv p.csv --stops s.csv --out results").exit_code == 0
     expect others.map(name => saved_sheet(name)) == with_plan
     expect saved_sheet("chosen_stops.csv")
-      == "order,name,latitude,longitude,supply,unmet_removed,unmet_removed_without_car,still_unmet\n"
+      == "order,name,latitude,longitude,supply,unmet_removed,unmet_removed_without_car,still_unmet,walk_up\n"
     expect saved_sheet("chosen_allocations.csv")
       == "order,stop,neighborhood,travel,parcels,unmet_removed\n"
   })
@@ -933,9 +933,9 @@ test "a plan with a walk-up stop keeps its promise" with scenarios {
     write_file("s.csv", walk_up_header + mall + courtyard)
     expect run_command("n.csv p.csv --stops s.csv --choose 2 --out results").exit_code == 0
     expect saved_sheet("chosen_stops.csv") == """
-      order,name,latitude,longitude,supply,unmet_removed,unmet_removed_without_car,still_unmet
-      "1","Courtyard","41","-83","30","20","20","80"
-      "2","Mall","41","-83","15","12","0","68"
+      order,name,latitude,longitude,supply,unmet_removed,unmet_removed_without_car,still_unmet,walk_up
+      "1","Courtyard","41","-83","30","20","20","80","yes"
+      "2","Mall","41","-83","15","12","0","68","no"
 
       """
     expect saved_sheet("chosen_allocations.csv") == """

@@ -8,7 +8,7 @@ import sorted/numbers
 import ./box_tree { lanes }
 import ./buffer { Buffer }
 import ./granting { GrantLister }
-import ./places { Home, Places }
+import ./places { Home, Places, Site }
 import ./plan { Chosen }
 import ./stops { Score }
 import ./study { Study }
@@ -19,9 +19,9 @@ pub const access_header = "\u{feff}name,latitude,longitude,need,allocated,unmet,
 pub const allocations_header = "\u{feff}pantry,neighborhood,travel,parcels\n"
 
 pub const ranking_header =
-  "\u{feff}rank,name,latitude,longitude,supply,unmet_removed,severity_percent\n"
+  "\u{feff}rank,name,latitude,longitude,supply,unmet_removed,severity_percent,walk_up\n"
 
-pub const chosen_stops_header = "\u{feff}order,name,latitude,longitude,supply,unmet_removed,unmet_removed_without_car,still_unmet\n"
+pub const chosen_stops_header = "\u{feff}order,name,latitude,longitude,supply,unmet_removed,unmet_removed_without_car,still_unmet,walk_up\n"
 
 pub const chosen_allocations_header =
   "\u{feff}order,stop,neighborhood,travel,parcels,unmet_removed\n"
@@ -187,6 +187,10 @@ fn guarded_grant(
   })
 }
 
+fn walk_up_cell(stop: Site) -> Text {
+  if stop.is_walk_up { "yes" } else { "no" }
+}
+
 // A row for each of these places in the ranking.
 pub fn ranking(study: Study, scores: [Score], first: Size, end: Size) -> List<u8> {
   text = by_library(
@@ -201,6 +205,7 @@ pub fn ranking(study: Study, scores: [Score], first: Size, end: Size) -> List<u8
         "{stop.supply}",
         "{score.merit.removed}",
         "{score.merit.severity_percent}",
+        walk_up_cell(stop),
       ])
     }
   )
@@ -223,6 +228,7 @@ pub fn chosen_stops(study: Study, plan: [Chosen], first: Size, end: Size) -> Lis
         "{chosen.removed}",
         "{chosen.removed_without_car}",
         "{chosen.still_unmet}",
+        walk_up_cell(stop),
       ])
     }
   )

@@ -17,11 +17,6 @@ places() {
   }'
 }
 
-# Adds to each stop's row its walk_up cell, if s.csv has that column.
-with_kinds() {
-  awk -F, 'NR == FNR { if (NF == 5) kind[$1] = "," $5; next } { print $0 kind[$1] }' s.csv -
-}
-
 check_plan() {
   "$PROGRAM" n.csv p.csv --stops s.csv --choose 100 --top 100 --out results > summary
 
@@ -36,7 +31,7 @@ check_plan() {
 
   # With its first stops as pantries, what's unmet is as promised, and its next stop ranks first.
   for count in 1 2 37 99 100; do
-    head -n "$count" chosen | cut -d, -f2-5 | with_kinds > opened
+    head -n "$count" chosen | cut -d, -f2-5,9 > opened
     cat p.csv opened > more.csv
     awk -F, 'NR == FNR { open[$1]; next } !($1 in open)' opened s.csv > rest.csv
     "$PROGRAM" n.csv more.csv --stops rest.csv --top 1 > later
@@ -64,12 +59,11 @@ check_plan() {
 }
 
 places N 200000 1 30 need,car_percent > n.csv
-places P 3000 1 1500 supply > p.csv
+places P 3000 1 1500 supply | sed '1s/$/,walk_up/; 2,$s/$/,/' > p.csv
 places S 20000 2000 2000 supply > s.csv
 check_plan
 
 # Again, where every other stop is walk-up, and they are of a size at which both kinds are chosen.
-places P 3000 1 1500 supply | sed '1s/$/,walk_up/; 2,$s/$/,/' > p.csv
 places S 20000 150 150 supply | awk '{ print $0 "," (NR == 1 ? "walk_up" : NR % 2 ? "yes" : "no") }' > s.csv
 check_plan
 grep -q ',yes$' opened

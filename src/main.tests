@@ -1058,3 +1058,46 @@ test "a walk-up stop stays so when the saved stops are used as inputs" with scen
       == CommandResult { stdout: expected }
   })
 }
+
+// A town of 1,000 blocks that are all alike, and a village without cars that's far from it.
+fn town_and_village(block_need: Int, car_percent: Int, village_need: Int) -> Text {
+  List.filled_by(1000, i => "Block {i + 1},41,-83,{block_need},{car_percent}\n").join("")
+    + "Village,42,-83,{village_need},0\n"
+}
+
+test "walkers in small blocks get their share of a pantry" with scenarios {
+  expected = """
+    Parcels a week, for 1,001 neighborhoods and 1 pantry
+    Needed                 10,250
+    Supplied                1,000
+    Allocated               1,000
+    Allocated beyond need       0
+    Unmet                   9,250
+    Unmet without a car     2,950
+
+    Largest shortfalls  Need  Allocated  Unmet  Without a car
+    Village              250          0    250            250
+    and 1,000 more
+
+    """
+  expect_summary(town_and_village(10, 70, 250), "Pantry,41,-83,1000\n", "", "--top 1", expected)
+}
+
+test "and their share of a hundred pantries that have a parcel each" with scenarios {
+  expected = """
+    Parcels a week, for 1,001 neighborhoods and 100 pantries
+    Needed                 10,250
+    Supplied                  100
+    Allocated                 100
+    Allocated beyond need       0
+    Unmet                  10,150
+    Unmet without a car     3,220
+
+    Largest shortfalls  Need  Allocated  Unmet  Without a car
+    Village              250          0    250            250
+    and 1,000 more
+
+    """
+  boxes = List.filled_by(100, i => "Box {i + 1},41,-83,1\n").join("")
+  expect_summary(town_and_village(10, 70, 250), boxes, "", "--top 1", expected)
+}

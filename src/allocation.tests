@@ -61,10 +61,15 @@ fn expect_fair_grants(homes: [places.Home], pantries: [Site], limits: travel.Tra
 
     pulls = plain_rounding.pulls_on(pantries[i], homes, groups, limits)
     total = pulls.sorted().sum()
+    var gained = [0.0, 0.0]  // by mode
     for j, group in groups {
       share = if pulls[j] > 0.0 { F64(pantries[i].supply) * pulls[j] / total } else { 0.0 }
-      expect F64(given[plain.slot(group.neighborhood, group.mode)]).is_near(share, 1.001)
+      parcels = F64(given[plain.slot(group.neighborhood, group.mode)])
+      expect parcels.is_near(share, 1.001)
+      gained[Int(group.mode)] += parcels - share
     }
+
+    expect gained[0].abs() < 1.0 and gained[1].abs() < 1.0
   }
 }
 
@@ -84,6 +89,62 @@ test "thousands of small groups don't eat into a large one's share" {
   homes = homes_of(small + [plain.home_at(41.0, 1_000_000_000, 100.0)])
   supply = each(1400, 1_000_000, 4_000_000, 1_000_000_000)
   expect_fair_grants(homes, [plain.site_at(41.0, supply)], plain.usual_travel)
+}
+
+// Up to 1,500 small blocks that are much alike, so that rounding treats them alike.
+fn any_town(latitude: F64, degrees: F64, edit rng: random.Rng) -> List<places.Neighborhood> {
+  (need, kinds, cars) = (1 + rng.below(12), 1 + rng.below(2), F64(10 * rng.below(11)))
+  List.filled_by(1 + rng.below([3, 40, 1500][rng.below(3)]), _ => {
+    plain.home_at(latitude + degrees * rng.float(), need + rng.below(kinds), cars)
+  })
+}
+
+test "walkers together get their share, and so do drivers, however small the rows" (seed: u64) {
+  set_time_limit(120s)
+  var rng = random.new(seed)
+  homes = homes_of(any_town(41.0, [0.0, 0.005, 0.05][rng.below(3)], edit rng))
+  need = homes.sum(home => home.need())
+  pantries = List.filled_by(6, _ => {
+    // Close to a multiple of the need, every group's share is close to whole.
+    near_whole = max(need * rng.below(100) + rng.below(7) - 3, 0)
+    supplies = [rng.below(5), rng.below(2 * need), near_whole, rng.below(1_000_000_001)]
+    plain.site_at(41.0 + F64(rng.below(2)) / 200.0, supplies[rng.below(4)])
+  })
+
+  expect_fair_grants(homes, pantries, plain.usual_travel)
+  expect_plain_grants(homes, pantries, plain.usual_travel, 200)
+}
+
+test "over many pantries at their door, each town's walkers get their share" (seed: u64) {
+  set_time_limit(120s)
+  var rng = random.new(seed)
+  doors = [41.0, 41.3]
+  homes = homes_of(doors.flat_map(door => any_town(door, 0.0, edit rng)))
+  takes_turns = rng.chance(0.5)
+  pantries = List.filled_by(40, i => {
+    plain.site_at(
+      doors[if takes_turns { i % 2 } else { rng.below(2) }],
+      1 + rng.below(2) * rng.below(9),
+    )
+  })
+
+  demand = Demand(homes, plain.usual_travel)
+  outcomes = allocate(demand, pantries, keeps_winners: true).0.outcomes
+  for door in doors {
+    town = homes.filter(home => home.latitude == door)
+    (walking, need) = (town.sum(home => Int(home.walking)), town.sum(home => home.need()))
+    var supplied = 0, walked = 0
+    for i, pantry in pantries {
+      if pantry.latitude != door { continue }
+      supplied += pantry.supply
+      for grant in grants(demand, pantry, outcomes[i]) {
+        if demand.group(grant.group).mode is :walk { walked += grant.parcels }
+      }
+
+      // It's right to the nearest parcel, all the way down the file.
+      expect 2 * (walked * need - supplied * walking).abs() <= need
+    }
+  }
 }
 
 test "the grants are fair, and the plain version's, over many blocks" (seed: u64) {

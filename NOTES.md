@@ -19,7 +19,7 @@ None.
 9. Adding empty rows below the header changes nothing in the summary or the saved files.
 10. A plan keeps its promise. Add its first few stops, or all of them, to the end of the pantries
     file, and Unmet is exactly the "Still unmet" of the last one added. Its saved rows have all that
-    this takes, including `walk_up`. So an open stop keeps rules 1 to 3, as a pantry does.
+    this takes, including `walk_up`. So an open stop keeps rules 1 to 3 and 15, as a pantry does.
 11. No parcel of need is counted twice. A plan's stops together never remove more from a
     neighborhood's walkers, or its drivers, than they lack today.
 12. Asking for more stops never changes the earlier choices, and neither `--top` nor `--out` changes
@@ -27,6 +27,8 @@ None.
 13. A walk-up stop never gives a parcel to a household with a car, and never scores for one.
 14. Where nothing is marked as walk-up, the summary and every figure that's saved are as they would
     be without the `walk_up` column.
+15. However finely a region is cut, what a pantry's walkers get together is less than a parcel from
+    the sum of their shares, and likewise for its drivers.
 
 ## Other rules
 - A trip is the distance over the Earth's surface, times the detour factor, at a fixed speed. Rivers,
@@ -53,6 +55,7 @@ None.
 - For pantries and stops alike, a `walk_up` cell that isn't `yes`, `no` or empty is a bad row. Its
   case doesn't matter, nor do spaces, tabs, line breaks or no-break spaces around it.
 - Pantries are rounded in the file's order, so reordering rows can move a parcel between groups.
+  Walkers win a tie with drivers for a pantry's odd parcel.
 - Names can repeat, but can't be blank. Each row is a place of its own, though allocations.csv can't
   tell apart two with one name.
 - Names are saved as they were read, unless they look like formulas. So a spreadsheet may turn 02134

@@ -114,12 +114,20 @@ This is a two-step floating catchment analysis.
 2. A group's pull on a pantry is `need × (1 − (time / limit)²)²`, or nothing beyond its limit.
    That ratio is taken between straight lines through the ground, and not arcs over it.
    Drivers have no pull on a walk-up stop or pantry.
-3. Each supply is divided in proportion to pull. Shares are rounded down, and the parcels left over
+3. Each supply is divided in proportion to pull. Its walkers together get the sum of their shares,
+   rounded down, and so do its drivers. The odd parcel goes to whichever of the two have lost more
+   in that way at earlier pantries. On each side, shares are rounded down, and the parcels left over
    go to the groups that have lost most to rounding so far.
 4. Unmet need is counted for each group, so the drivers' surplus never hides the walkers' shortfall.
 5. A stop's supply is divided by pull too, without rounding. Its score is the part that lands on
    unmet need. Ties go to the higher *severity*, which is how much of their need the stop's users
    lack today, and then to the stop that's listed first.
+
+**Rounding can still favor some rows among walkers, or among drivers.** Where shares are under a
+parcel, a pantry's parcels go first to the rows with the largest shares, which are the larger and
+nearer ones. Each row is within a parcel of its share, but a whole district of smaller or farther
+blocks can get nothing, until later pantries that it can reach make that up. Among rows that tie,
+the choice is arbitrary, but the same in every run.
 
 ## Speed
 

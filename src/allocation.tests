@@ -14,10 +14,10 @@ fn expect_plain_grants(
 ) {
   demand = Demand(homes, limits)
   groups = plain_rounding.groups_of(homes)
-  var owed = List.filled(groups.size, 0.0)
+  var losses = plain_rounding.Losses(groups.size)
   for i, outcome in allocate(demand, pantries, true, batch_tiles).0.outcomes {
     pulls = plain_rounding.pulls_on(pantries[i], homes, groups, limits)
-    expected = plain_rounding.give_out(pantries[i].supply, pulls, edit owed)
+    expected = plain_rounding.give_out(pantries[i].supply, pulls, groups, edit losses)
     found = grants(demand, pantries[i], outcome).sorted_by(grant => grant.group)
     expect outcome.is_reachable == pulls.any(pull => pull > 0.0)
     expect found.map(grant => (demand.group(grant.group), grant.parcels))

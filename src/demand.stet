@@ -339,8 +339,13 @@ inline fn Tile.pulls(self, site: Point, range_squared: F64, inverse_range_square
 }
 
 // The tiles that may have a group in reach of a site, their pulls, and the total of those. It's
-// reused from site to site, so `pulls` may be longer than `tiles`.
-pub data Catchment { tiles: List<u32> = [], pulls: List<Row> = [], pull: F64 = 0.0 }
+// reused from site to site, so `pulls` may be longer than `tiles`. The walkers' tiles come first.
+pub data Catchment {
+  tiles: List<u32> = [],
+  walking_tiles: Size = 0,
+  pulls: List<Row> = [],
+  pull: F64 = 0.0,
+}
 
 // Roughly how many tiles `weigh` would find.
 pub simd fn Demand.estimate_tiles(self, site: Site) -> Size {
@@ -445,5 +450,6 @@ pub simd fn Demand.weigh(self, site: Site, edit catchment: Catchment) {
     for k in 0..lanes { totals[k] += pulls[k] }
   }
 
+  catchment.walking_tiles = tiles.partition_point(tile => @mode_of(tile) is :walk)
   (catchment.tiles, catchment.pull) = (tiles, totals.sum())
 }

@@ -20,33 +20,54 @@ data Waiting { bidder: Size, owed: F64 }
 // A bidder's share is `whole` parcels and a `fraction` of one.
 data Share { group: u32, whole: Int, fraction: F64 }
 
-pub fn apportion(supply: Parcels, bids: [Bid], edit owed: [F64]) -> List<Grant> {
+// What each group has lost to rounding at the pantries so far. `to_other_side` is its part of what
+// walkers and drivers have lost to each other, in billionths of a parcel.
+pub data Losses { owed: List<F64>, to_other_side: List<Int> }
+
+const billion = 1_000_000_000
+
+pub fn Losses.new(groups: Size) -> Losses {
+  Losses { owed: List.filled(groups, 0.0), to_other_side: List.filled(groups, 0) }
+}
+
+fn by_weights(supply: Parcels, bids: [Bid]) -> List<Share> {
   total = bids.sum(bid => bid.weight)
-  shares = bids.map(bid => Share {
+  bids.map(bid => Share {
     group: bid.group,
     whole: supply * bid.weight / total,
     fraction: F64(supply * bid.weight % total) / F64(total),
   })
+}
 
+// Divides a supply among bidders who all travel in one way.
+pub fn apportion(supply: Parcels, bids: [Bid], edit owed: [F64]) -> List<Grant> {
+  shares = by_weights(supply, bids)
+  add_fractions(supply, shares, edit owed)
   hand_out(supply, shares, edit owed)
 }
 
+fn add_fractions(supply: Parcels, shares: [Share], edit owed: [F64]) {
+  if shares.sum(share => share.whole) == supply { return }
+  for share in shares { owed[share.group] += share.fraction }
+}
+
 // Each bidder gets the whole parcels in its share, and those left over go one each to the bidders
-// who are owed most. `owed` has what each group has lost to rounding at the pantries so far.
-// Without it, a small group whose share is a tenth of a parcel at fifty pantries would get none.
-fn hand_out(supply: Parcels, shares: [Share], edit owed: [F64]) -> List<Grant> {
+// who are owed most. Otherwise a small group whose share is a tenth of a parcel at fifty pantries
+// would get none.
+fn hand_out(parcels: Parcels, shares: [Share], edit owed: [F64]) -> List<Grant> {
   if shares.is_empty() { return [] }
-  leftover = supply - shares.sum(share => share.whole)
+  leftover = parcels - shares.sum(share => share.whole)
   var grants = List<Grant>(), queue = List<Waiting>()
   for bidder, share in shares {
-    if leftover > 0 { owed[share.group] += share.fraction }
     grants.push(Grant { group: share.group, parcels: u32(share.whole) })
     queue.push(Waiting { bidder, owed: owed[share.group] })
   }
 
-  // Each bidder has lost less than a parcel, so there are enough bidders to take what's left.
-  sorted.select_nth(edit queue, leftover, (a, b) => a.owed > b.owed)
-  for served, winner in queue[..leftover] {
+  if leftover < queue.size {
+    sorted.select_nth(edit queue, leftover, (a, b) => a.owed > b.owed)
+  }
+
+  for winner in queue[..leftover] {
     grants[winner.bidder].parcels += 1
     owed[shares[winner.bidder].group] -= 1.0
   }
@@ -83,13 +104,60 @@ pub fn pulls_on(site: Site, homes: [Home], groups: [Group], limits: Travel) -> L
   })
 }
 
-// Goes by weights, unless they could move a share by more than a thousandth of a parcel.
-pub fn give_out(supply: Parcels, pulls: [F64], edit owed: [F64]) -> List<Grant> {
+// The walkers together get their share, rounded down or up, and the drivers get the rest. It's
+// rounded up unless the drivers have lost more to walkers than the walkers have to drivers.
+pub fn give_out(
+  supply: Parcels,
+  pulls: [F64],
+  groups: [Group],
+  edit losses: Losses,
+) -> List<Grant> {
+  if not pulls.any(pull => pull > 0.0) { return [] }
+  on_foot = walkers_share(supply, pulls, groups.count(group => group.mode is :walk))
+  dues = [on_foot, supply * billion - on_foot]
+  sides = shares_by_mode(supply, pulls, groups, dues)
+  lost =
+    [0, 1].map(i => dues[i] % billion + sides[i].sum(share => losses.to_other_side[share.group]))
+  walked = if lost[0] >= lost[1] { on_foot.ceil_div(billion) } else { on_foot / billion }
+
+  add_fractions(supply, sides[0] + sides[1], edit losses.owed)
+  var grants = List<Grant>()
+  for i, parcels in [walked, supply - walked] {
+    grants.append(hand_out(parcels, sides[i], edit losses.owed))
+    (loss, count) = (dues[i] - parcels * billion, sides[i].size)
+    for j, share in sides[i] {
+      losses.to_other_side[share.group] += loss / count + if j == 0 { loss % count } else { 0 }
+    }
+  }
+
+  grants
+}
+
+// In billionths of a parcel. It's taken as whole if it's within rounding error of that.
+fn walkers_share(supply: Parcels, pulls: [F64], walkers: Size) -> Int {
+  share = F64(supply) * (lane_sum(pulls[..walkers]) / lane_sum(pulls))
+  nearest = share.round().to_int() else panic("a share is finite")
+  rest = if share.is_near(share.round(), F64(supply) * 1e-10) { 0.0 } else { share - share.round() }
+  nearest * billion + ((rest * 1e9).round().to_int() else panic("a share is finite"))
+}
+
+// Goes by weights, unless they could move a share by more than a thousandth of a parcel, or leave
+// the walkers or the drivers no way to get their `dues`.
+fn shares_by_mode(
+  supply: Parcels,
+  pulls: [F64],
+  groups: [Group],
+  dues: [Int],
+) -> List<List<Share>> {
   bids = bids_for(pulls)
   heaviest = F64(bids.map(bid => bid.weight).max() else 0)
   scale = F64(max_weight - 1)
-  if F64(supply) / scale * max(F64(bids.size) * heaviest / scale, 1.0) <= 0.001 {
-    return apportion(supply, bids, edit owed)
+  sides = by_mode(by_weights(supply, bids), groups)
+  if F64(supply) / scale * max(F64(bids.size) * heaviest / scale, 1.0) <= 0.001
+      and [0, 1].all(
+        i => 0 <= dues[i] - sides[i].sum(share => share.whole) * billion <= sides[i].size * billion
+      ) {
+    return sides
   }
 
   parcels_per_pull = F64(supply) / precise_sum(pulls) * (1.0 + 16.0 * F64.epsilon())
@@ -100,7 +168,18 @@ pub fn give_out(supply: Parcels, pulls: [F64], edit owed: [F64]) -> List<Grant> 
     Share { group: bid.group, whole, fraction: units / F64(max_weight) }
   })
 
-  hand_out(supply, shares, edit owed)
+  by_mode(shares, groups)
+}
+
+fn by_mode(shares: [Share], groups: [Group]) -> List<List<Share>> {
+  Mode.all.map(mode => shares.filter(share => groups[share.group].mode == mode))
+}
+
+// A sum of floats depends on the order, so this adds them up as sixteen lanes do.
+fn lane_sum(numbers: [F64]) -> F64 {
+  var sums = [0.0; 16]
+  for i, number in numbers { sums[i % 16] += number }
+  sums.sum()
 }
 
 // Neumaier's sum, in sixteen lanes.
@@ -116,10 +195,8 @@ fn precise_sum(numbers: [F64]) -> F64 {
 }
 
 fn bids_for(pulls: [F64]) -> List<Bid> {
-  // A sum of floats depends on the order, so this adds them up as sixteen lanes do.
-  var totals = [0.0; 16], bids = List<Bid>()
-  for i, pull in pulls { totals[i % 16] += pull }
-  scale = F64(max_weight - 1) / totals.sum()
+  var bids = List<Bid>()
+  scale = F64(max_weight - 1) / lane_sum(pulls)
   for i, pull in pulls {
     if not (pull > 0.0) { continue }
     weight = (pull * scale).to_int(0, max_weight - 1) else panic("a pull is part of the total")
@@ -140,9 +217,10 @@ pub fn unmet(region: plain.Region) -> List<F64> {
   })
 
   groups = groups_of(homes)
-  var owed = List.filled(groups.size, 0.0)
+  var losses = Losses(groups.size)
   for site in region.pantries {
-    for grant in give_out(site.supply, pulls_on(site, homes, groups, region.limits), edit owed) {
+    pulls = pulls_on(site, homes, groups, region.limits)
+    for grant in give_out(site.supply, pulls, groups, edit losses) {
       edit amount = lacking[plain.slot(groups[grant.group].neighborhood, groups[grant.group].mode)]
       amount = max(amount - F64(grant.parcels), 0.0)
     }

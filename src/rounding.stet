@@ -1,15 +1,17 @@
-// Gives a pantry's leftover parcels, one each, to the bidders who have lost most to rounding so
-// far. Otherwise a small group whose share is a tenth of a parcel at fifty pantries would get none.
+// Gives out a pantry's leftover parcels. They're split between its walkers and its drivers, and on
+// each side they go, one each, to the bidders who have lost most to rounding so far. Otherwise a
+// small group whose share is a tenth of a parcel at fifty pantries would get none.
 //
 // This is the one step that can't be spread over the cores, so it touches as little memory as it
 // can. It finds the cutoff among 16-bit *keys*, and compares exact amounts only close to it.
 import masks
 import sorted
 import cpu/simd512
+import ./balance { Balance }
 import ./box_tree { Row, lanes }
 import ./received { zeros }
-import ./shares { Division, Ratio, Shares, bias }
-import ./tile_masks { Mask, add_position, count_positions, has_position, is_subset }
+import ./shares { Division, Ratio, Shares, Side, bias, billion }
+import ./tile_masks { Mask, add_position, count_positions, has_position, is_subset, size_of }
 
 const keys_per_parcel = 16_384
 
@@ -27,90 +29,101 @@ pub type Award {
   claim count_positions(@winners) == @leftover
   claim @winners.size == @bids.size and is_subset(@winners, @bids)
 
-// A bidder, by its position among the lanes of the pantry's tiles.
+// A bidder, by its position among the lanes of its side's tiles.
 data Waiting { bidder: Size, owed: F64 }
 
-pub type Ledger {
-  owed: List<Row>,       // what each group has lost to rounding
-  unposted: List<Mask>,  // each tile's last winners, whose parcels are yet to come off `owed`
-  cutoffs: List<i16>,    // the last cutoff near each tile, which is a good guess at the next
-  keys: List<i16> = [],
-  close_calls: List<CloseCall> = [],
-  queue: List<Waiting> = [],
-}
-
-const tiles_per_cutoff = 256
+// `owed` is what each group has lost to rounding.
+pub type Ledger { owed: List<Row>, balance: Balance }
 
 pub fn Ledger.new(tiles: Size) -> Ledger {
-  Ledger {
-    owed: zeros(tiles, [0.0; lanes]),
-    unposted: List.filled(tiles, 0),
-    cutoffs: List.filled(tiles.ceil_div(tiles_per_cutoff), 0),
-  }
+  Ledger { owed: zeros(tiles, [0.0; lanes]), balance: Balance(tiles) }
 }
 
-// Awards the leftover parcels of one of `shares.divisions`.
-pub fn Ledger.round(edit self, shares: Shares, division: Division) -> Award {
+// Who would get the leftover parcels of one of `shares.divisions`, if it were rounded next.
+pub fn Ledger.award(self, shares: Shares, division: Division) -> Award {
   claim result.bids == division.bids and result.leftover == division.leftover
 
-  // Keys are read two tiles at a time, so there may be a spare tile at the end.
-  var winners = List<Mask>.filled(division.bids.size.round_up(2), 0)
-  if division.leftover > 0 {
-    tiles = shares.tiles[division.start..division.end]
-    @add(shares, division)
-    @choose(division, tiles, edit winners)
-    for i, tile in tiles { @unposted[tile] = winners[i] }
-  }
+  // Rule 15. The walkers win what they're due, to less than a parcel, and so the drivers do too.
+  claim division.walking_tiles <= result.winners.size
+    and (
+      count_positions(result.winners[..division.walking_tiles]) * billion - division.walkers_due
+    ).abs() < billion
 
-  prove if winners.size > division.bids.size { winners[division.bids.size] == 0 }
-
-  winners.truncate(division.bids.size)
+  (walkers, drivers) = shares.sides(division)
+  walked = @balance.walkers_part(walkers, drivers)
+  winners = @choose(walkers, walked) + @choose(drivers, division.leftover - walked)
   Award { bids: division.bids, leftover: division.leftover, winners }
 }
 
-// Whether only bidders have keys, in these tiles and in a spare one after them.
-spec fn are_keys_of(keys: [i16], bids: [Mask]) -> Bool {
-  keys.size >= (bids.size + 1) * lanes and every position in 0..(bids.size + 1) * lanes {
-    keys[position] == lowest_key or has_position(bids, position)
+// Awards those parcels, and records what everyone lost or gained by it.
+pub fn Ledger.round(edit self, shares: Shares, division: Division) -> Award {
+  claim result.bids == division.bids and result.leftover == division.leftover
+
+  award = @award(shares, division)
+  if division.leftover > 0 {
+    (walkers, drivers) = shares.sides(division)
+    @post(walkers, award.winners[..division.walking_tiles])
+    @post(drivers, award.winners[division.walking_tiles..])
   }
+
+  award
 }
 
-// Adds a pantry's remainders to what's owed, and sets `keys`.
-fn Ledger.add(edit self, shares: Shares, division: Division) {
-  claim are_keys_of(@keys, division.bids)
-
-  tiles = shares.tiles[division.start..division.end]
-  @keys.grow_to((division.bids.size + 1) * lanes, 0)
-  add_remainders(shares, division, @unposted, edit @owed, edit @keys)
-  for k in 0..lanes { @keys[division.bids.size * lanes + k] = lowest_key }
-  for exception in division.exceptions {
-    if @keys[exception.bidder] == lowest_key { panic("only a bidder has a remainder") }
-    edit owed = @owed[tiles[exception.bidder / lanes]][exception.bidder % lanes]
-    owed += exception.remainder / division.divisor
-    @keys[exception.bidder] = i16(key_of(owed))
+simd fn Ledger.post(edit self, side: Side, winners: [Mask]) {
+  simd512.enable()
+  for one in side.exceptions {
+    @owed[side.tiles[one.bidder / lanes]][one.bidder % lanes] += side.fraction(one.bidder)
   }
+
+  inverse = Ratio(1.0, side.divisor)
+  for i, tile in side.tiles {
+    (stored, won) = (side.remainders[i], winners[i])
+    var row = @owed[tile]
+    for k in 0..lanes {
+      owed = row[k] + inverse.times(F64(stored[k]) + bias)
+      row[k] = if (won >> k) & 1 != 0 { owed - 1.0 } else { owed }
+    }
+
+    @owed[tile] = row
+  }
+
+  @balance.post(side, size_of(winners))
 }
 
-fn Ledger.choose(edit self, division: Division, tiles: [u32], edit winners: [Mask]) {
-  proved require are_keys_of(@keys, division.bids)
-    and winners.size == division.bids.size.round_up(2)
-  claim count_positions(winners) == division.leftover and is_subset(winners, division.bids)
+// The `parcels` bidders of one side who are owed most, counting their remainders at this pantry.
+fn Ledger.choose(self, side: Side, parcels: Size) -> List<Mask> {
+  require parcels <= side.bidders
+  claim result.size == side.bids.size
+  claim count_positions(result) == parcels and is_subset(result, side.bids)
 
-  keys = @keys[..winners.size * lanes]
-  edit guess = @cutoffs[tiles[tiles.size / 2] / tiles_per_cutoff]
-  band = find_band(keys, division.bidders, division.leftover, guess)
-  guess = i16(band.low)
-  (low, high) = (i16(band.low), i16(band.high))
-  @close_calls.grow_to(winners.size / 2, CloseCall { pair: 0, bidders: 0 })
-  (marked, calls) = mark_winners(keys, low, high, edit winners, edit @close_calls)
-  parcels = Size(division.leftover - marked)
-  if parcels == 0 { return }
+  if parcels == side.bidders { return side.bids }
+
+  // Keys are read two tiles at a time, so there may be a spare tile at the end.
+  var winners = List<Mask>.filled(side.bids.size.round_up(2), 0)
+  if parcels > 0 { mark_most_owed(side, @owed, parcels, edit winners) }
+  prove if winners.size > side.bids.size { winners[side.bids.size] == 0 }
+
+  winners.truncate(side.bids.size)
+  winners
+}
+
+fn mark_most_owed(side: Side, owed: [Row], parcels: Size, edit winners: [Mask]) {
+  proved require winners.size == side.bids.size.round_up(2)
+  claim count_positions(winners) == parcels and is_subset(winners, side.bids)
+
+  keys = keys_of(side, owed)
+  band = find_band(keys, side.bidders, parcels)
+  var close_calls = List.filled(winners.size / 2, CloseCall { pair: 0, bidders: 0 })
+  (marked, calls) =
+    mark_winners(keys, i16(band.low), i16(band.high), edit winners, edit close_calls)
+  rest = Size(parcels - marked)
+  if rest == 0 { return }
 
   // The last parcels go to those in the band who are owed most, unless there's a tie for the last.
-  list_close_calls(@close_calls[..calls], tiles, @owed, edit @queue)
-  serve(edit @queue, parcels, edit winners)
-  if @queue[..parcels].all(winner => winner.owed > @queue[parcels].owed) { return }
-  settle_tie(division, keys, tiles, @owed, edit winners)
+  var queue = list_close_calls(close_calls[..calls], side, owed)
+  serve(edit queue, rest, edit winners)
+  if queue[..rest].all(winner => winner.owed > queue[rest].owed) { return }
+  settle_tie(side, keys, owed, parcels, edit winners)
 }
 
 // A larger amount never has a smaller key. From 512 to 1,024, an F32's last bit is worth one key.
@@ -119,27 +132,21 @@ inline fn key_of(owed: F64) -> i32 {
   bits.clamp(0x4440_0000 + lowest_key + 1, 0x4440_0000 + highest_key) - 0x4440_0000
 }
 
-simd fn add_remainders(
-  shares: Shares,
-  division: Division,
-  unposted: [Mask],
-  edit owed: [Row],
-  edit keys: [i16],
-) {
-  require unposted.size == owed.size
-  claim every position in 0..division.bids.size * lanes {
-    position < keys.size and (keys[position] == lowest_key or has_position(division.bids, position))
-  }
+// Whether only bidders have keys above the lowest.
+spec fn are_keys_of(keys: [i16], bids: [Mask]) -> Bool {
+  every position, key in keys { key == lowest_key or has_position(bids, position) }
+}
+
+// The keys of a side's tiles, and of a spare one if that makes their number even.
+simd fn keys_of(side: Side, owed: [Row]) -> List<i16> {
+  claim result.size == side.bids.size.round_up(2) * lanes and are_keys_of(result, side.bids)
 
   simd512.enable()
-  (tiles, remainders) = (shares.tiles[division.start..], shares.remainders[division.start..])
-  inverse = Ratio(1.0, division.divisor)
-  for i, bids in division.bids {
-    // So far, only a bidder has a key above the lowest.
-    invariant every position in 0..i * lanes {
-      position < keys.size
-        and (keys[position] == lowest_key or has_position(division.bids, position))
-    }
+  var keys = List.filled(side.bids.size.round_up(2) * lanes, i16(lowest_key))
+  (tiles, remainders) = (side.tiles, side.remainders)
+  inverse = Ratio(1.0, side.divisor)
+  for i, bids in side.bids {
+    invariant are_keys_of(keys, side.bids)
 
     // Another core wrote these, and may be far away.
     remainders.prefetch(i + 64)
@@ -149,31 +156,35 @@ simd fn add_remainders(
       later_row.prefetch(8)
     }
 
-    tile = tiles[i]
-    (stored, winners) = (remainders[i], unposted[tile])
-    var row = owed[tile], new_keys = [i16(0); lanes]
+    (stored, row) = (remainders[i], owed[tiles[i]])
+    var new_keys = [i16(0); lanes]
     for k in 0..lanes {
       invariant every j in 0..k { new_keys[j] == lowest_key or has_bit(bids, j) }
 
-      before = if (winners >> k) & 1 != 0 { row[k] - 1.0 } else { row[k] }
-      row[k] = before + inverse.times(F64(stored[k]) + bias)
-      new_keys[k] = i16(if (bids >> k) & 1 != 0 { key_of(row[k]) } else { lowest_key })
+      key = key_of(row[k] + inverse.times(F64(stored[k]) + bias))
+      new_keys[k] = i16(if (bids >> k) & 1 != 0 { key } else { lowest_key })
     }
 
-    owed[tile] = row
     edit place = keys.chunk(i, lanes)
     for k in 0..lanes { place[k] = new_keys[k] }
   }
+
+  for one in side.exceptions {
+    if keys[one.bidder] == lowest_key { panic("only a bidder has a remainder") }
+    keys[one.bidder] = i16(key_of(waiting(one.bidder, side, owed).owed))
+  }
+
+  keys
 }
 
 // Two keys with the cutoff between them, and how many bidders are above each.
 data Band { low: Int, high: Int, above_low: Size, above_high: Size }
 
 // Narrows the band by the secant method, until another count would cost more than it saves.
-fn find_band(keys: [i16], bidders: Size, leftover: Size, guess: Int) -> Band {
+fn find_band(keys: [i16], bidders: Size, leftover: Size) -> Band {
   var band = Band { low: lowest_key, high: highest_key, above_low: bidders, above_high: 0 }
   few = 8 + keys.size / 1024
-  var aim = F64(guess), bidders_per_key = F64(bidders) / F64(keys_per_parcel)
+  var aim = F64(keys_per_parcel / 2), bidders_per_key = F64(bidders) / F64(keys_per_parcel)
   var last_key = 0, last_count = 0, tries = 0
   while band.above_low - band.above_high > few and band.high - band.low > 1 {
     // Halving the band now and then limits the tries, however the keys are spread.
@@ -287,14 +298,14 @@ spec fn is_in_order(queue: [Waiting]) -> Bool {
   }
 }
 
-fn list_close_calls(calls: [CloseCall], tiles: [u32], owed: [Row], edit queue: List<Waiting>) {
+fn list_close_calls(calls: [CloseCall], side: Side, owed: [Row]) -> List<Waiting> {
   proved require every i in 1..calls.size { calls[i - 1].pair < calls[i].pair }
-  claim is_in_order(queue)
-  claim every entry in queue {
+  claim is_in_order(result)
+  claim every entry in result {
     any call in calls { has_bit(call.bidders, entry.bidder - call.pair * 32) }
   }
 
-  queue.clear()
+  var queue = List<Waiting>()
   for done, call in calls {
     // The queue stays in order because all of its bidders come before those of this call.
     invariant every entry in queue { done > 0 and entry.bidder < calls[done - 1].pair * 32 + 32 }
@@ -313,32 +324,34 @@ fn list_close_calls(calls: [CloseCall], tiles: [u32], owed: [Row], edit queue: L
       invariant every entry in queue { entry.bidder < call.pair * 32 + from }
 
       k = masks.first_set_bit(bidders)
-      queue.push(waiting(Int(call.pair) * 32 + k, tiles, owed))
+      queue.push(waiting(Int(call.pair) * 32 + k, side, owed))
       bidders = masks.clear_first_set_bit(bidders)
       spec from = k + 1
     }
   }
+
+  queue
 }
 
 // A tie goes whichever way `select_nth` takes it, given all of the bidders in order.
-fn settle_tie(division: Division, keys: [i16], tiles: [u32], owed: [Row], edit winners: [Mask]) {
-  claim count_positions(winners) == division.leftover
+fn settle_tie(side: Side, keys: [i16], owed: [Row], parcels: Size, edit winners: [Mask]) {
+  claim count_positions(winners) == parcels
   claim every position in 0..winners.size * lanes {
     if has_position(winners, position) { position < keys.size and keys[position] != lowest_key }
   }
 
   var queue = List<Waiting>()
-  queue.reserve_exact(division.bidders)
+  queue.reserve_exact(side.bidders)
   for bidder, key in keys {
-    if key != lowest_key { queue.push(waiting(bidder, tiles, owed)) }
+    if key != lowest_key { queue.push(waiting(bidder, side, owed)) }
   }
 
   winners.fill(0)
-  serve(edit queue, division.leftover, edit winners)
+  serve(edit queue, parcels, edit winners)
 }
 
-inline fn waiting(bidder: Size, tiles: [u32], owed: [Row]) -> Waiting {
-  Waiting { bidder, owed: owed[tiles[bidder / lanes]][bidder % lanes] }
+inline fn waiting(bidder: Size, side: Side, owed: [Row]) -> Waiting {
+  Waiting { bidder, owed: owed[side.tiles[bidder / lanes]][bidder % lanes] + side.fraction(bidder) }
 }
 
 // Gives a parcel each to those in the queue who are owed most.

@@ -4,7 +4,7 @@ import cpu/simd512
 import ./box_tree { Row, greater, lanes, lesser }
 import ./demand { Catchment, Counts, Demand }
 import ./places { Parcels, Site }
-import ./tile_masks { Mask }
+import ./tile_masks { Mask, count_positions, size_of }
 
 // Pulls are scaled until they add up to this, and rounded up to whole *weights*, so none is lost.
 const weight_scale = 4_294_967_295.0
@@ -19,18 +19,29 @@ pub const bias = 2_147_483_648.0
 // `bidder` is a position among the lanes of the pantry's tiles.
 pub data Exception { bidder: Size, remainder: F64 }
 
+// What the walkers or the drivers are due together is counted in billionths of a parcel.
+pub const billion = 1_000_000_000
+
 // One pantry's part of a `Shares`. A group's share is its whole parcels plus its remainder over
-// `divisor`, and `leftover` is the part of the supply that's in the remainders. `bids` has the
-// groups with a pull, and `bidders` counts them.
+// `divisor`, and `leftover` is the part of the supply that's in the remainders. `walkers_due` is
+// the walkers' part of that. `bids` has the groups with a pull.
 pub data Division {
   start: Size,
-  end: Size,
+  walking_tiles: Size,
   divisor: F64,
   bids: List<Mask>,
-  bidders: Size,
   leftover: Size = 0,
+  walkers_due: Int = 0,
   exceptions: List<Exception> = [],
 }
+
+// Whether the walkers and the drivers can each take what they're due, at a parcel for each bidder.
+fn Division.can_be_rounded(self) -> Bool {
+  0 <= @walkers_due <= size_of(@bids[..@walking_tiles]) * billion
+    and 0 <= @drivers_due() <= size_of(@bids[@walking_tiles..]) * billion
+}
+
+fn Division.drivers_due(self) -> Int { @leftover * billion - @walkers_due }
 
 pub type Remainders = [i32; lanes]
 
@@ -44,6 +55,50 @@ pub data Shares {
 pub fn Shares.clear(edit self) {
   @divisions.clear()
   @tiles.clear()
+}
+
+// The walkers or the drivers of one division. Positions count from the first of their own tiles.
+pub type Side {
+  pub readonly tiles: [u32],
+  pub readonly bids: [Mask],
+  pub readonly bidders: Size,
+  pub readonly due: Int where it >= 0,
+  pub readonly remainders: [Remainders],
+  pub readonly divisor: F64,
+  pub readonly exceptions: List<Exception>,
+}
+  claim @bidders == count_positions(@bids)
+
+// The walkers and the drivers of one of `divisions`.
+pub fn Shares.sides(self, division: Division) -> (Side, Side) {
+  claim result.0.bids + result.1.bids == division.bids
+  claim result.0.bids.size == division.walking_tiles and result.0.due == division.walkers_due
+
+  (
+    @side(division, 0, division.walking_tiles, division.walkers_due),
+    @side(division, division.walking_tiles, division.bids.size, division.drivers_due()),
+  )
+}
+
+fn Shares.side(self, division: Division, first: Size, end: Size, due: Int) -> Side {
+  Side {
+    tiles: @tiles[division.start..][first..end],
+    bids: division.bids[first..end],
+    bidders: size_of(division.bids[first..end]),
+    due,
+    remainders: @remainders[division.start..][first..end],
+    divisor: division.divisor,
+    exceptions: division.exceptions
+      .filter(one => first <= one.bidder / lanes < end)
+      .map(one => Exception { ..one, bidder: one.bidder - first * lanes }),
+  }
+}
+
+// The fraction of a parcel in one bidder's share.
+pub inline fn Side.fraction(self, bidder: Size) -> F64 {
+  at = @exceptions.partition_point(one => one.bidder < bidder)
+  if @exceptions.get(at) is some(one) and one.bidder == bidder { return one.remainder / @divisor }
+  (F64(@remainders[bidder / lanes][bidder % lanes]) + bias) / @divisor
 }
 
 // Divides whole numbers by multiplying. `high + low` has twice an F64's precision, and a quotient
@@ -143,26 +198,62 @@ pub fn Shares.divide(
   totals = store_remainders(pulls, scale, F64(supply), edit bids, edit remainders)
   var division = Division {
     start,
-    end: @tiles.size,
+    walking_tiles: catchment.walking_tiles,
     divisor: totals.weight,
     bids,
-    bidders: totals.bidders,
   }
 
   due = if totals.bidders > 0 { supply } else { 0 }
-  wholes: List<Wholes> = if due > 0 and totals.most_error(supply) > tolerance {
-    division.divisor = 2.0 * bias
-    split_finely(pulls, supply, edit remainders)
-  } else if due > 0 and F64(supply) * totals.heaviest >= min(totals.weight, 2.0 * bias) {
-    split(pulls, scale, supply, totals.weight, edit remainders, edit division.exceptions)
-  } else {
-    []
+  var wholes = List<Wholes>()
+  if due > 0 {
+    are_close = totals.most_error(supply) <= tolerance
+    if are_close and F64(supply) * totals.heaviest >= min(totals.weight, 2.0 * bias) {
+      wholes = split(pulls, scale, supply, totals.weight, edit remainders, edit division.exceptions)
+    }
+
+    // Weights that move each share very little can still move the sum of thousands by parcels.
+    (division.leftover, division.walkers_due) = left_by(wholes, supply, catchment)
+    if not (are_close and division.can_be_rounded()) {
+      wholes = split_finely(pulls, supply, edit remainders)
+      (division.leftover, division.walkers_due) = left_by(wholes, supply, catchment)
+      (division.divisor, division.exceptions) = (2.0 * bias, [])
+    }
   }
 
-  leftover = Size(due - total_of(wholes))
-  division.leftover = leftover
+  leftover = division.leftover
   @divisions.push(division)
   Offer { tiles: catchment.tiles, bids, wholes, leftover, is_reachable: totals.bidders > 0 }
+}
+
+// How many parcels these leave over, and how much of that the walkers are due.
+fn left_by(wholes: [Wholes], supply: Parcels, catchment: Catchment) -> (Size, Int) {
+  claim result.0 == supply - count_wholes(wholes)
+
+  walked = total_of(wholes[..wholes.partition_point(row => row.at < catchment.walking_tiles)])
+  (supply - total_of(wholes), walkers_share(supply, catchment) - walked * billion)
+}
+
+// This is more than the relative error in adding up the pulls of ten million groups.
+const sum_error = 1e-10
+
+// The sum of the walkers' shares. If it may be whole but for rounding error, it's taken to be,
+// since rounding it the other way could then miss by a full parcel.
+simd fn walkers_share(supply: Parcels, catchment: Catchment) -> Int {
+  simd512.enable()
+  var pulls = [0.0; lanes]
+  for row in catchment.pulls[..catchment.walking_tiles] {
+    for k in 0..lanes { pulls[k] += row[k] }
+  }
+
+  share = F64(supply) * (pulls.sum() / catchment.pull)
+  rest = share - share.round()
+  billionths = if rest.abs() > F64(supply) * sum_error {
+    (rest * F64(billion)).round()
+  } else {
+    0.0
+  }
+
+  whole_number(share.round()) * billion + whole_number(billionths)
 }
 
 simd fn total_of(wholes: [Wholes]) -> Int {
@@ -371,4 +462,4 @@ simd fn precise_total(pulls: [Row]) -> F64 {
   sums.sum() + lost.sum()
 }
 
-fn whole_number(number: F64) -> Int { number.to_int(0) else panic("a weight is a whole number") }
+fn whole_number(number: F64) -> Int { number.to_int() else panic("weights and shares are finite") }

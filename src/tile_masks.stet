@@ -1,4 +1,5 @@
 // Sets of groups, as a bit for each lane of some tiles.
+import cpu/simd512
 import ./box_tree { lanes }
 
 pub type Mask = u16
@@ -9,6 +10,15 @@ pub spec fn has_position(set: [Mask], position: Int) -> Bool {
 }
 
 pub spec fn count_positions(set: [Mask]) -> Int { set.sum(mask => mask.count_ones()) }
+
+pub simd fn size_of(set: [Mask]) -> Size {
+  claim result == count_positions(set)
+
+  simd512.enable()
+  var size = 0
+  for mask in set { size += mask.count_ones() }
+  size
+}
 
 pub spec fn is_subset(part: [Mask], whole: [Mask]) -> Bool {
   every position in 0..part.size * lanes {

@@ -568,7 +568,7 @@ test "a plan's table can be cut short, but not its last line" with scenarios {
   )
 }
 
-test "an open stop gives out whole parcels, so a score of 6.6 can remove 7" with scenarios {
+test "a score is in whole parcels, so a share of 6.6 scores 7.0" with scenarios {
   expected = """
     Parcels a week, for 1 neighborhood and 1 pantry
     Needed                 100
@@ -582,8 +582,8 @@ test "an open stop gives out whole parcels, so a score of 6.6 can remove 7" with
     Riverside            100         80     20             20
 
     Best mobile stops  Supply  Unmet need removed  Severity
-    1. Truck               33                 6.6     20.0%
-    2. Van                  4                 0.8     20.0%
+    1. Truck               33                 7.0     20.0%
+    2. Van                  4                 1.0     20.0%
 
     Chosen stops  Supply  Unmet need removed  Without a car  Still unmet
     1. Truck          33                   7              7           13
@@ -821,7 +821,7 @@ test "a walk-up stop is divided among walkers by their pull" with scenarios {
 
     Best mobile stops  Supply  Unmet need removed  Severity
     1. School             200                80.0    100.0%
-    2. Courtyard           72                61.1    100.0%
+    2. Courtyard           72                61.0    100.0%
     3. Grange              40                30.0    100.0%
 
     """
@@ -1100,4 +1100,99 @@ test "and their share of a hundred pantries that have a parcel each" with scenar
     """
   boxes = List.filled_by(100, i => "Box {i + 1},41,-83,1\n").join("")
   expect_summary(town_and_village(10, 70, 250), boxes, "", "--top 1", expected)
+}
+
+test "a stop among small blocks scores all that it removes" with scenarios {
+  expected = """
+    Parcels a week, for 1,001 neighborhoods and 1 pantry
+    Needed                 1,300
+    Supplied                 500
+    Allocated                500
+    Allocated beyond need      0
+    Unmet                    800
+    Unmet without a car      800
+
+    Largest shortfalls  Need  Allocated  Unmet  Without a car
+    Village              300          0    300            300
+    and 500 more
+
+    Best mobile stops  Supply  Unmet need removed  Severity
+    1. Town               500               500.0     50.0%
+    and 1 more
+
+    Chosen stops  Supply  Unmet need removed  Without a car  Still unmet
+    1. Town          500                 500            500          300
+    The plan supplies 500, removes 500 and leaves 300 unmet.
+
+    """
+  expect_summary(
+    town_and_village(1, 0, 300),
+    "Pantry,41,-83,500\n",
+    "Town,41,-83,500\nVillage,42,-83,500\n",
+    "--top 1 --choose 1",
+    expected,
+  )
+}
+
+test "a plan has the stop that meets the last of a town's need" with scenarios {
+  expected = """
+    Parcels a week, for 1,001 neighborhoods and 1 pantry
+    Needed                 1,300
+    Supplied                 970
+    Allocated                970
+    Allocated beyond need      0
+    Unmet                    330
+    Unmet without a car      330
+
+    Largest shortfalls  Need  Allocated  Unmet  Without a car
+    Village              300          0    300            300
+    and 30 more
+
+    Best mobile stops  Supply  Unmet need removed  Severity
+    1. Town                30                30.0      3.0%
+
+    Chosen stops  Supply  Unmet need removed  Without a car  Still unmet
+    1. Town           30                  30             30          300
+    The plan supplies 30, removes 30 and leaves 300 unmet.
+
+    """
+  expect_summary(
+    town_and_village(1, 0, 300),
+    "Pantry,41,-83,970\n",
+    "Town,41,-83,30\n",
+    "--top 1 --choose 1",
+    expected,
+  )
+}
+
+test "a stop that scores for a town's walkers removes their need" with scenarios {
+  expected = """
+    Parcels a week, for 1,001 neighborhoods and 1 pantry
+    Needed                 10,250
+    Supplied                7,000
+    Allocated               7,000
+    Allocated beyond need       0
+    Unmet                   3,250
+    Unmet without a car     3,250
+
+    Largest shortfalls  Need  Allocated  Unmet  Without a car
+    Village              250          0    250            250
+    and 1,000 more
+
+    Best mobile stops  Supply  Unmet need removed  Severity
+    1. Town             1,000               300.0     30.0%
+    and 1 more
+
+    Chosen stops  Supply  Unmet need removed  Without a car  Still unmet
+    1. Town        1,000                 300            300        2,950
+    The plan supplies 1,000, removes 300 and leaves 2,950 unmet.
+
+    """
+  expect_summary(
+    town_and_village(10, 70, 250),
+    "Depot,41.05,-83,7000\n",
+    "Town,41,-83,1000\nVillage,42,-83,1000\n",
+    "--top 1 --choose 1",
+    expected,
+  )
 }

@@ -170,6 +170,33 @@ pub fn any_large_region(seed: u64) -> Region {
   }.with_any_walk_ups(edit rng)
 }
 
+// Blocks that each need a few parcels, along a road, so that rounding decides who gets what. They
+// may be on only a few spots, and the pantries may meet nearly all of their need.
+pub fn any_fine_region(seed: u64) -> Region {
+  var rng = random.new(seed)
+  (spots, degrees) = ([1, 4, 1000][rng.below(3)], [0.02, 0.1, 0.5][rng.below(3)])
+  latitudes = List.filled_by(spots, _ => 41.0 + degrees * rng.float())
+  (most_need, cars) = ([1, 3, 10][rng.below(3)], F64(10 * rng.below(11)))
+  homes = List.filled_by(1 + rng.below(400), _ => {
+    home_at(latitudes[rng.below(spots)], 1 + rng.below(most_need), cars)
+  })
+
+  need = homes.sum(home => home.need)
+  sites = List.filled_by(20, i => {
+    site_at(
+      latitudes[rng.below(spots)],
+      rng.below(3 + need / if i < 6 { 3 } else { [8, 100][i % 2] }),
+    )
+  })
+
+  Region {
+    homes,
+    pantries: sites[..rng.below(7)],
+    stops: sites[6..],
+    limits: usual_travel,
+  }.with_any_walk_ups(edit rng)
+}
+
 // The unmet need that a stop removes, and its severity. `unmet` is in the order of `shares`.
 pub fn relief(region: Region, unmet: [F64], stop: Site) -> (F64, F64) {
   need = needs(region.homes)

@@ -63,6 +63,9 @@ pub fn choose(study: Study, most: Size, keeps_deliveries: Bool) -> Plan {
       and chosen.still_unmet == study.access.total.unmet - result[..i + 1].sum(one => one.removed)
   }
 
+  // Rule 16. No truck is sent where it does no good.
+  claim every chosen in result { chosen.removed > 0 }
+
   claim if keeps_deliveries {
     every chosen in result {
       study.proposals.rows.get(chosen.stop) is some(site)

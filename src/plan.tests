@@ -78,6 +78,7 @@ fn plan_by_hand(region: Region, most: Size) -> Plan {
     pantries.push(region.stops[stop])
     after = study_of(region.homes, pantries, rows.map(row => region.stops[row]), region.limits)
     (was, now) = (before.access.total, after.access.total)
+    expect best.merit.removed.units == 10 * (was.unmet - now.unmet)
     plan.push(Chosen {
       stop,
       removed: was.unmet - now.unmet,
@@ -110,6 +111,14 @@ test "so is a plan over many blocks" (seed: u64) {
   set_time_limit(120s)
   region = with_rivals(plain.any_large_region(seed), seed)
   expect choose(today_in(region), 5, keeps_deliveries: false) == plan_by_hand(region, 5)
+}
+
+test "so is a plan among small blocks, where opening one stop can raise another's score" (
+  seed: u64,
+) {
+  set_time_limit(120s)
+  region = plain.any_fine_region(seed)
+  expect choose(today_in(region), 99, keeps_deliveries: false) == plan_by_hand(region, 99)
 }
 
 test "the promise is kept where every leftover parcel is a tie" {

@@ -72,17 +72,22 @@ test "scores agree with the plain version over many blocks" (seed: u64) {
   expect_plain_scores(plain.any_large_region(seed))
 }
 
-test "opening a stop as a pantry removes what its score says, give or take rounding" (seed: u64) {
-  region = plain.any_region(seed)
-  today = study_of(region.homes, region.pantries, region.stops.first_items(3), region.limits)
+// Rule 16, by running the whole study again with each stop as its last pantry.
+fn expect_scores_of_opening(region: plain.Region) {
+  today = study_of(region.homes, region.pantries, region.stops, region.limits)
   for score in today.rank_stops() {
-    stop = region.stops[score.stop]
-    opened = study_of(region.homes, region.pantries + [stop], [], region.limits)
-    removed = today.access.total.unmet - opened.access.total.unmet
-    rounding = F64(plain.shares(region.homes, stop, region.limits).count(share => share > 0.0))
-      + 1e-6 * F64(stop.supply)
-    expect (F64(score.merit.removed.units) / 10.0).is_near(F64(removed), rounding)
+    opened = study_of(region.homes, region.pantries + [region.stops[score.stop]], [], region.limits)
+    expect score.merit.removed.units == 10 * (today.access.total.unmet - opened.access.total.unmet)
   }
+}
+
+test "a score is exactly the fall in Unmet when the stop is the last pantry" (seed: u64) {
+  expect_scores_of_opening(plain.any_region(seed))
+}
+
+test "that's so among small blocks too, where many tie for a parcel" (seed: u64) {
+  set_time_limit(120s)
+  expect_scores_of_opening(plain.any_fine_region(seed))
 }
 
 fn expect_best_under_ceilings(region: plain.Region, count: Size) {

@@ -29,6 +29,8 @@ None.
     be without the `walk_up` column.
 15. However finely a region is cut, what a pantry's walkers get together is less than a parcel from
     the sum of their shares, and likewise for its drivers.
+16. A stop's score is exactly the fall in Unmet when it's added to the end of the pantries file. So
+    no chosen stop removes 0.
 
 ## Other rules
 - A trip is the distance over the Earth's surface, times the detour factor, at a fixed speed. Rivers,
@@ -38,9 +40,9 @@ None.
 - The ranking scores each stop alone, as the only addition to today's pantries, even with `--choose`.
   Two stops near each other can both rank high for the same unmet need.
 - A plan takes the best stop that's left, as if those before it were open, until it has N, none is
-  left, or the best score is under 1.0 as it's printed. Each row is chosen once at most.
-- A score isn't rounded to whole parcels, so opening the stop can remove a few parcels more or fewer.
-  A plan goes by scores, so a stop can remove more than the one before it, or even nothing.
+  left, or none would remove anything. Each row is chosen once at most.
+- Opening a stop changes who's next in line for a leftover parcel, which can raise another's score.
+  So a chosen stop can remove more than the one before it, or than its score in the ranking.
 - `--choose` needs `--stops`. Its N is written in digits, so 2.0 and 1,000 are refused, and it has no
   upper limit.
 - With `--choose`, the map marks only the chosen stops, so it has none if the plan has none.

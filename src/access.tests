@@ -96,5 +96,5 @@ test "a group can receive more parcels than 32 bits can count" {
   pantries = List.filled(each(5, 20), site_at(41.0, 1 << 29)).repeat(8)
   study = study_of([home_at(41.0, 100, 0.0)], pantries, [site_at(41.0, 10)], plain.usual_travel)
   expect study.tally(0) == Tally { need: 100, received: pantries.size << 29 }
-  expect study.rank_stops()[0].merit.removed.units == 0
+  expect study.rank_stops()[0].merit.removed == 0
 }

@@ -44,7 +44,7 @@ fn marks_of(ranking: [Score], plan: Plan?) -> List<Mark> {
 
   List.filled_by(min(ranking.size, stops_shown), i => Mark {
     stop: ranking[i].stop,
-    detail: "rank {i + 1}, removes {ranking[i].merit.removed}",
+    detail: "rank {i + 1}, removes {ranking[i].merit.score()}",
   })
 }
 

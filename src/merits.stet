@@ -1,21 +1,24 @@
-// A stop's relief as it's printed, worked out exactly, from an estimate, or as a ceiling.
+// A stop's relief as it's printed, worked out exactly or as a ceiling.
 import parallel
 import ./demand { Demand }
-import ./estimates
 import ./index_sort
 import ./places { Parcels, Site }
-import ./relief { Relief, Shortfalls }
+import ./relief { Baseline, Relief }
 import ./z_order
 
-// Stops are compared as they're printed, so that noise in a float's last bits doesn't break ties.
+// Severities are compared as they're printed, so that noise in a float's last bits doesn't break
+// ties.
 pub type Tenths = Decimal(1)
 
-pub data Merit { removed: Tenths = 0, severity_percent: Tenths = 0 }
-  where removed.units >= 0 and 0 <= severity_percent.units <= 1000
+pub data Merit { removed: Parcels = 0, severity_percent: Tenths = 0 }
+  where 0 <= severity_percent.units <= 1000
+
+// The score is a whole number of parcels, but is printed with a decimal.
+pub fn Merit.score(self) -> Tenths { Tenths.units(10 * @removed) }
 
 // Rule 5. A stop never removes more need than it has parcels, or than is unmet.
-pub spec fn Merit.is_possible(self, site: Site, shortfalls: Shortfalls) -> Bool {
-  @removed.units <= 10 * site.supply and @removed.units <= 10 * shortfalls.total
+pub spec fn Merit.is_possible(self, site: Site, baseline: Baseline) -> Bool {
+  @removed <= site.supply and @removed <= baseline.shortfalls.total
 }
 
 // Where everyone is short, many stops use up their whole supply. The worst off then come first.
@@ -24,114 +27,85 @@ pub spec fn Merit.beats(self, other: Merit) -> Bool {
     or @removed == other.removed and @severity_percent > other.severity_percent
 }
 
-// A sum of floats can come out a little too high, so this caps it at what's possible.
-fn Merit.new(relief: Relief, site: Site, shortfalls: Shortfalls) -> Merit {
-  claim result.is_possible(site, shortfalls)
+// A merit beats those that have fewer points.
+pub fn Merit.points(self) -> Int { @removed * 1024 + @severity_percent.units }
 
-  Merit {
-    removed: to_tenths(relief.removed, min(site.supply, shortfalls.total)),
-    severity_percent: to_tenths(relief.severity * 100.0, 100),
-  }
+fn Merit.new(removed: Parcels, severity: F64) -> Merit {
+  tenths = (severity * 100.0 * 10.0).round().to_int(0) else panic("a severity is from 0 to 1")
+  Merit { removed, severity_percent: Tenths.units(tenths) }
 }
 
-fn to_tenths(amount: F64, most: Parcels) -> Tenths {
-  tenths = (amount * 10.0).round().to_int(0) else panic("a score is finite, and not negative")
-  Tenths.units(min(tenths, most * 10))
-}
+// A stop's merit if it opens next, and one that it can't beat whatever other sites open first.
+pub data Appraisal { merit: Merit = Merit {}, lasting: Merit = Merit {} }
 
-pub fn exact(demand: Demand, shortfalls: Shortfalls, site: Site) -> Merit {
-  claim result.is_possible(site, shortfalls)
+pub fn exact(demand: Demand, baseline: Baseline, site: Site) -> Appraisal {
+  claim result.merit.is_possible(site, baseline)
 
-  Merit(shortfalls.relief(demand, site), site, shortfalls)
-}
-
-pub fn ceiling(demand: Demand, shortfalls: Shortfalls, site: Site) -> Merit {
-  Merit(shortfalls.ceiling(demand, site), site, shortfalls)
-}
-
-// An estimate settles a merit if both of its ends print the same, which they usually do.
-fn estimated(demand: Demand, shortfalls: Shortfalls, sites: [Site]) -> List<Merit?> {
-  claim result.size == sites.size
-  claim every i, site in sites {
-    if result[i] is some(merit) { merit.is_possible(site, shortfalls) }
+  Relief { removed, most_removed, severity } = baseline.relief(demand, site)
+  if removed > min(site.supply, baseline.shortfalls.total) {
+    panic("a parcel meets at most one parcel of need")
   }
 
-  rough = estimates.estimate(demand, shortfalls, sites)
-  List.filled_by(sites.size, i => {
-    estimate = try rough[i]
-    low = Merit(estimate.low, sites[i], shortfalls)
-    if low == Merit(estimate.high, sites[i], shortfalls) { low } else { none }
-  })
+  Appraisal { merit: Merit(removed, severity), lasting: Merit(most_removed, severity) }
+}
+
+// This is much quicker to work out, and it too holds whatever other sites open first.
+pub fn ceiling(demand: Demand, baseline: Baseline, site: Site) -> Merit {
+  most = baseline.shortfalls.ceiling(demand, site)
+  Merit(most.removed, most.severity)
 }
 
 // To a proof, these are none if the call would panic.
-fn known_exact(demand: Demand, shortfalls: Shortfalls, site: Site) -> Merit? {
-  exact(demand, shortfalls, site)
+fn known_exact(demand: Demand, baseline: Baseline, site: Site) -> Merit? {
+  exact(demand, baseline, site).merit
 }
 
-pub fn known_ceiling(demand: Demand, shortfalls: Shortfalls, site: Site) -> Merit? {
-  ceiling(demand, shortfalls, site)
+pub fn known_ceiling(demand: Demand, baseline: Baseline, site: Site) -> Merit? {
+  ceiling(demand, baseline, site)
 }
 
-// The proofs suppose these two things, which rest on the sizes of rounding errors and are only
-// tested: an estimate that settles a merit gives the exact one, and no site beats its ceiling.
-pub spec fn estimates_hold(demand: Demand, shortfalls: Shortfalls) -> Bool {
-  every sites: List<Site> {
-    if sites.size <= estimates.most_stops {
-      every i, site in sites {
-        if estimated(demand, shortfalls, sites).get(i) is some(some(merit)) {
-          known_exact(demand, shortfalls, site) == merit
-        }
-      }
-    }
-  }
-}
-
-pub spec fn ceilings_hold(demand: Demand, shortfalls: Shortfalls, sites: [Site]) -> Bool {
+// The proofs suppose that no site beats its ceiling, which rests on the sizes of rounding errors
+// and is only tested.
+pub spec fn ceilings_hold(demand: Demand, baseline: Baseline, sites: [Site]) -> Bool {
   every site in sites {
-    if known_exact(demand, shortfalls, site) is some(merit)
-        and known_ceiling(demand, shortfalls, site) is some(most) {
+    if known_exact(demand, baseline, site) is some(merit)
+        and known_ceiling(demand, baseline, site) is some(most) {
       not merit.beats(most)
     }
   }
 }
 
-pub spec fn Merit.is_of(self, site: Site, demand: Demand, shortfalls: Shortfalls) -> Bool {
-  @is_possible(site, shortfalls)
-    and (not estimates_hold(demand, shortfalls) or known_exact(demand, shortfalls, site) == self)
+pub spec fn Merit.is_of(self, site: Site, demand: Demand, baseline: Baseline) -> Bool {
+  @is_possible(site, baseline) and known_exact(demand, baseline, site) == self
 }
 
-pub spec fn Merit.is_ceiling_of(self, site: Site, demand: Demand, shortfalls: Shortfalls) -> Bool {
-  if known_exact(demand, shortfalls, site) is some(merit) { not merit.beats(self) } else { true }
+pub spec fn Merit.is_ceiling_of(self, site: Site, demand: Demand, baseline: Baseline) -> Bool {
+  if known_exact(demand, baseline, site) is some(merit) { not merit.beats(self) } else { true }
 }
 
-// Each site's merit, worked out on all cores in batches of neighbors.
-pub fn of_all(demand: Demand, shortfalls: Shortfalls, sites: [Site]) -> List<Merit> {
+// Each site's appraisal, worked out on all cores. Neighbors go together, as they share their tiles.
+pub fn of_all(demand: Demand, baseline: Baseline, sites: [Site]) -> List<Appraisal> {
   claim result.size == sites.size
-  claim every i, site in sites { result[i].is_of(site, demand, shortfalls) }
+  claim every i, site in sites { result[i].merit.is_of(site, demand, baseline) }
 
   order = index_sort.sort(sites.size, i => z_order.key(sites[i].latitude, sites[i].longitude))
-  size = min(order.size / 16 + 1, estimates.most_stops)
-  found = parallel.filled_by(order.size.ceil_div(size), batch => {
-    of_neighbors(demand, shortfalls, order[batch * size..].first_items(size).map(i => sites[i]))
-  })
-
-  var merits = List.filled(sites.size, Merit {})
+  found = parallel.map(order, i => exact(demand, baseline, sites[i]))
+  var all = List.filled(sites.size, Appraisal {})
   for at, i in order {
     invariant every done in order[..at] {
-      0 <= done < sites.size and merits[done].is_of(sites[done], demand, shortfalls)
+      0 <= done < sites.size and all[done].merit.is_of(sites[done], demand, baseline)
     }
 
-    merits[i] = found[at / size][at % size]
+    all[i] = found[at]
   }
 
-  merits
+  all
 }
 
 // The same, for sites of which many may be alike. Those are worked out just once.
-pub fn of_repeats(demand: Demand, shortfalls: Shortfalls, sites: [Site]) -> List<Merit> {
+pub fn of_repeats(demand: Demand, baseline: Baseline, sites: [Site]) -> List<Appraisal> {
   claim result.size == sites.size
-  claim every i, site in sites { result[i].is_of(site, demand, shortfalls) }
+  claim every i, site in sites { result[i].merit.is_of(site, demand, baseline) }
 
   var seen = Map<(u64, u64, Int, Bool), Size>(), different = List<Site>(), positions = List<Size>()
   for done, site in sites {
@@ -144,19 +118,10 @@ pub fn of_repeats(demand: Demand, shortfalls: Shortfalls, sites: [Site]) -> List
     positions.push(at)
   }
 
-  found = of_all(demand, shortfalls, different)
+  found = of_all(demand, baseline, different)
   positions.map(at => found[at])
 }
 
 fn key_of(site: Site) -> (u64, u64, Int, Bool) {
   (site.latitude.bits(), site.longitude.bits(), site.supply, site.is_walk_up)
-}
-
-fn of_neighbors(demand: Demand, shortfalls: Shortfalls, sites: [Site]) -> List<Merit> {
-  require sites.size <= estimates.most_stops
-  claim result.size == sites.size
-  claim every i, site in sites { result[i].is_of(site, demand, shortfalls) }
-
-  settled = estimated(demand, shortfalls, sites)
-  List.filled_by(sites.size, i => settled[i] else exact(demand, shortfalls, sites[i]))
 }

@@ -197,15 +197,13 @@ pub fn any_fine_region(seed: u64) -> Region {
   }.with_any_walk_ups(edit rng)
 }
 
-// The unmet need that a stop removes, and its severity. `unmet` is in the order of `shares`.
-pub fn relief(region: Region, unmet: [F64], stop: Site) -> (F64, F64) {
+// A stop's severity. `unmet` is in the order of `shares`.
+pub fn severity(region: Region, unmet: [F64], stop: Site) -> F64 {
   need = needs(region.homes)
-  var removed = 0.0, severity = 0.0
+  var total = 0.0
   for i, share in shares(region.homes, stop, region.limits) {
-    if share == 0.0 { continue }
-    removed += min(share * F64(stop.supply), unmet[i])
-    severity += share * unmet[i] / need[i]
+    if share > 0.0 { total += share * unmet[i] / need[i] }
   }
 
-  (removed, severity)
+  total
 }

@@ -206,9 +206,18 @@ fn bids_for(pulls: [F64]) -> List<Bid> {
   bids
 }
 
-// What each group still lacks when every pantry has given out its supply, by `plain.slot`.
-pub fn unmet(region: plain.Region) -> List<F64> {
-  var lacking = plain.needs(region.homes)
+// A region with some sites open. `lacking` is what each group still lacks, by `plain.slot`.
+pub data Served {
+  homes: List<Home>,
+  groups: List<Group>,
+  limits: Travel,
+  losses: Losses,
+  lacking: List<F64>,
+}
+
+// Opens every pantry.
+pub fn Served.new(region: plain.Region) -> Served {
+  lacking = plain.needs(region.homes)
   homes = List.filled_by(region.homes.size, i => Home {
     latitude: region.homes[i].latitude,
     longitude: region.homes[i].longitude,
@@ -217,14 +226,19 @@ pub fn unmet(region: plain.Region) -> List<F64> {
   })
 
   groups = groups_of(homes)
-  var losses = Losses(groups.size)
-  for site in region.pantries {
-    pulls = pulls_on(site, homes, groups, region.limits)
-    for grant in give_out(site.supply, pulls, groups, edit losses) {
-      edit amount = lacking[plain.slot(groups[grant.group].neighborhood, groups[grant.group].mode)]
-      amount = max(amount - F64(grant.parcels), 0.0)
-    }
+  var served = Served { homes, groups, limits: region.limits, losses: Losses(groups.size), lacking }
+  for site in region.pantries { served = served.after(site) }
+  served
+}
+
+pub fn Served.after(take self, site: Site) -> Served {
+  pulls = pulls_on(site, @homes, @groups, @limits)
+  for grant in give_out(site.supply, pulls, @groups, edit @losses) {
+    edit amount = @lacking[plain.slot(@groups[grant.group].neighborhood, @groups[grant.group].mode)]
+    amount = max(amount - F64(grant.parcels), 0.0)
   }
 
-  lacking
+  self
 }
+
+pub fn unmet(region: plain.Region) -> List<F64> { Served(region).lacking }

@@ -2,14 +2,10 @@
 import ./box_tree { lanes }
 import ./demand { Demand }
 import ./granting { Grant, GrantLister, are_in_range, count_granted }
-import ./merits { Tenths }
 import ./places { Site }
 import ./relief { Shortfalls }
 import ./stops { Score, Waiting }
 import ./study { Study }
-
-// A stop that scores less isn't worth opening.
-const least_score: Tenths = 1
 
 // A stop's parcels for one group. `removed` is how many of them land on need that was still unmet.
 pub data Delivery { group: u32, parcels: u32, removed: u32 }
@@ -85,30 +81,37 @@ pub fn choose(study: Study, most: Size, keeps_deliveries: Bool) -> Plan {
   // Rule 11. The stops remove as much as they give a group, but no more than it lacks today.
   claim if keeps_deliveries {
     every group: Int {
-      result.sum(chosen => chosen.removed_from(group))
-        == min(result.sum(chosen => chosen.given_to(group)), study.shortfalls.of_group(group))
+      result.sum(chosen => chosen.removed_from(group)) == min(
+        result.sum(chosen => chosen.given_to(group)),
+        study.baseline.shortfalls.of_group(group),
+      )
     }
   }
 
   (demand, sites) = (study.demand, study.proposals.rows)
-  var plan = Plan(), waiting = Waiting(demand, study.shortfalls, sites)
-  var left = copy study.shortfalls, ledger = copy study.ledger, lister = GrantLister {}
+  var plan = Plan(), waiting = Waiting(demand, study.baseline, sites)
+  var left = copy study.baseline, lister = GrantLister {}
   while plan.size < most {
     invariant every chosen in plan { not waiting.has(chosen.stop) }
-    invariant left.total == study.access.total.unmet - plan.sum(chosen => chosen.removed)
+    invariant left.shortfalls.total == study.access.total.unmet - plan.sum(chosen => chosen.removed)
     invariant if keeps_deliveries {
       every group: Int {
-        left.of_group(group)
-            == study.shortfalls.of_group(group) - plan.sum(chosen => chosen.removed_from(group))
-          and left.of_group(group)
-            == max(study.shortfalls.of_group(group) - plan.sum(chosen => chosen.given_to(group)), 0)
+        left.shortfalls.of_group(group)
+            == study.baseline.shortfalls.of_group(group)
+              - plan.sum(chosen => chosen.removed_from(group))
+          and left.shortfalls.of_group(group) == max(
+            study.baseline.shortfalls.of_group(group) - plan.sum(chosen => chosen.given_to(group)),
+            0,
+          )
       }
     }
 
     Score { stop, merit } = waiting.take_best(demand, left, sites) else break
-    if merit.removed < least_score { break }
-    lister.open(demand, sites[stop], edit ledger)
-    var chosen = deliver(stop, lister.grants, demand, edit left)
+    if merit.removed == 0 { break }
+    lister.open(demand, sites[stop], edit left.ledger)
+    var chosen = deliver(stop, lister.grants, demand, edit left.shortfalls)
+    if chosen.removed != merit.removed { panic("a stop removes just what it scores") }
+    waiting.forget_near(sites[stop], demand, sites)
     if not keeps_deliveries { chosen.deliveries = [] }
     plan.push(chosen)
   }

@@ -53,11 +53,13 @@ test "a walk-up stop gives walkers all of its parcels, even beyond their need" {
   ]
 }
 
-test "a score that prints as 1.0 is enough, and one that prints as 0.9 isn't" {
+test "a stop that would remove a parcel is chosen, and one that would remove none isn't" {
   // Only the walkers are short, and they get a hundredth of a stop.
   (homes, pantries) = ([home_at(41.0, 100, 99.0)], [site_at(41.03, 99)])
   expect choices(homes, pantries, [site_at(41.0, 96)]) == [(0, 1)]
-  expect choices(homes, pantries, [site_at(41.0, 94)]) == []
+  expect choices(homes, pantries, [site_at(41.0, 94)]) == [(0, 1)]
+  expect choices(homes, pantries, [site_at(41.0, 50)]) == [(0, 1)]
+  expect choices(homes, pantries, [site_at(41.0, 49)]) == []
 }
 
 test "with no proposals, no need or no supply, the plan is empty" {
@@ -73,12 +75,12 @@ fn plan_by_hand(region: Region, most: Size) -> Plan {
   var rows = List<Size>.filled_by(region.stops.size, row => row), before = today_in(region)
   while plan.size < most and not rows.is_empty() {
     best = before.rank_stops()[0]
-    if best.merit.removed.units < 10 { break }
+    if best.merit.removed == 0 { break }
     stop = rows.remove(best.stop)
     pantries.push(region.stops[stop])
     after = study_of(region.homes, pantries, rows.map(row => region.stops[row]), region.limits)
     (was, now) = (before.access.total, after.access.total)
-    expect best.merit.removed.units == 10 * (was.unmet - now.unmet)
+    expect best.merit.removed == was.unmet - now.unmet
     plan.push(Chosen {
       stop,
       removed: was.unmet - now.unmet,

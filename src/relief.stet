@@ -1,22 +1,27 @@
 // Works out how much unmet need a new site would remove.
+import masks
 import parallel
 import cpu/simd512
 import ./received { Received }
-import ./box_tree { Row, lanes, lesser }
-import ./demand { Demand }
-import ./places { Site }
+import ./box_tree { Row, lanes }
+import ./demand { Catchment, Demand }
+import ./places { Parcels, Site }
+import ./rounding { Ledger }
+import ./shares { Offer, Shares, billion }
+import ./tile_masks { Mask, size_of }
 import ./travel { Mode }
 
-// `removed` is the unmet need that a new site would meet. `severity` is the fraction of need that's
-// unmet today, averaged over whoever would get its parcels.
-pub data Relief { removed: F64 = 0.0, severity: F64 = 0.0 }
+// `removed` is the unmet need that a new site would meet if it opened next, and `most_removed` is
+// the most that it could, whatever other sites open first. `severity` is the fraction of need
+// that's unmet today, averaged over those who can reach it by their pull.
+pub data Relief { removed: Parcels = 0, most_removed: Parcels = 0, severity: F64 = 0.0 }
 
-// The totals of a *block* of sixteen tiles in each lane. A group is *short* if it has unmet need.
-data BlockTotals {
-  need: Row = [0.0; lanes],
-  unmet: Row = [0.0; lanes],
-  need_of_short: Row = [0.0; lanes],
-}
+// What the sites that are open leave for the next one: who still lacks parcels, and who's owed
+// them.
+pub data Baseline { shortfalls: Shortfalls, ledger: Ledger }
+
+// The totals of a *block* of sixteen tiles in each lane.
+data BlockTotals { need: Row = [0.0; lanes], unmet: Row = [0.0; lanes] }
 
 pub type Shortfalls {
   pub readonly unmet: List<[i32; lanes]>,  // by tile
@@ -50,16 +55,14 @@ fn total_blocks(demand: Demand, unmet: [[i32; lanes]], mode: Mode) -> List<Block
     start = first + item * lanes * lanes
     for i in 0..min(lanes * lanes, end - start) {
       (need, short) = (demand.tiles[start + i].need, unmet[start + i])
-      var all = 0, lacking = 0, of_short = 0
+      var all = 0, lacking = 0
       for k in 0..lanes {
         all += need[k]
         lacking += short[k]
-        of_short += if short[k] > 0 { need[k] } else { 0 }
       }
 
       totals.need[i / lanes] += F64(all)
       totals.unmet[i / lanes] += F64(lacking)
-      totals.need_of_short[i / lanes] += F64(of_short)
     }
 
     totals
@@ -78,7 +81,7 @@ pub fn Shortfalls.meet(edit self, demand: Demand, group: Size, parcels: u32) -> 
     @of_group(other) == (old self).of_group(other) - if other == group { result } else { 0 }
   }
 
-  (tile, own) = (group / lanes, demand.group(group))
+  (tile, mode) = (group / lanes, demand.mode_of(group / lanes))
   edit unmet = @unmet[tile][group % lanes]
   removed = min(parcels, u32(unmet))
   if removed == 0 { return 0 }
@@ -86,43 +89,67 @@ pub fn Shortfalls.meet(edit self, demand: Demand, group: Size, parcels: u32) -> 
   @total -= removed
 
   // The totals are whole numbers that an F64 holds exactly, so they don't drift.
-  block = (tile - demand.tiles_of(own.mode).0) / lanes
-  edit totals = @blocks[Int(own.mode)][block / lanes]
+  block = (tile - demand.tiles_of(mode).0) / lanes
+  edit totals = @blocks[Int(mode)][block / lanes]
   totals.unmet[block % lanes] -= F64(removed)
-  if unmet == 0 { totals.need_of_short[block % lanes] -= F64(own.need) }
   removed
 }
 
-// A new site changes nobody's share of the other sites, so only its own supply is divided here.
-pub simd fn Shortfalls.relief(self, demand: Demand, site: Site) -> Relief {
+// A site at the end of the pantries file changes nobody's parcels from the others. So this divides
+// and rounds only its own supply, by the same code as a pantry's, and leaves the ledger as it is.
+pub simd fn Baseline.relief(self, demand: Demand, site: Site) -> Relief {
   simd512.enable()
-  (point, inverses) = (site.point(), demand.inverse_ranges())
-  tiles = demand.find_tiles(site)
-  var totals = [0.0; lanes], severity = [0.0; lanes], rows = List<Row>()
-  rows.reserve_exact(tiles.size)
-  for tile in tiles {
-    pulls = demand.pulls_in(tile, site, point, inverses)
-    rows.push(pulls)
-    (need, unmet) = (demand.tiles[tile].need, @unmet[tile])
-    for k in 0..lanes {
-      totals[k] += pulls[k]
-      severity[k] += pulls[k] * (F64(unmet[k]) / F64(max(need[k], 1)))
-    }
+  var shares = Shares {}, catchment = Catchment {}
+  offer = shares.offer(demand, site, edit catchment)
+  if not offer.is_reachable { return Relief {} }
+
+  division = shares.divisions[0]
+  winners = @ledger.award(shares, division).winners
+  (met, short) = @shortfalls.after_wholes(offer)
+  var removed = met
+  for i, won in winners { removed += (won & short[i]).count_ones() }
+
+  // At best, each side's leftover parcels all go to groups that are still short.
+  (walkers, drivers) = shares.sides(division)
+  most_won = min(walkers.due.ceil_div(billion), size_of(short[..division.walking_tiles]))
+    + min(drivers.due.ceil_div(billion), size_of(short[division.walking_tiles..]))
+
+  Relief {
+    removed,
+    most_removed: met + min(most_won, offer.leftover),
+    severity: @shortfalls.severity(demand, catchment),
+  }
+}
+
+// How much need a site's whole parcels would meet, and which of its bidders would still be short.
+simd fn Shortfalls.after_wholes(self, offer: Offer) -> (Size, List<Mask>) {
+  simd512.enable()
+  var met = 0, short = List<Mask>.filled(offer.tiles.size, 0)
+  for i, tile in offer.tiles {
+    unmet = @unmet[tile]
+    short[i] = offer.bids[i] & masks.bitmask_x16(k => unmet[k] > 0)
   }
 
-  pull = totals.sum()
-  if pull == 0.0 { return Relief {} }
-
-  parcels_per_pull = F64(site.supply) / pull
-  var removed = [0.0; lanes]
-  for i, tile in tiles {
-    (pulls, unmet) = (rows[i], @unmet[tile])
-    for k in 0..lanes {
-      removed[k] += lesser(pulls[k] * parcels_per_pull, F64(unmet[k]))
-    }
+  for row in offer.wholes {
+    unmet = @unmet[offer.tiles[row.at]]
+    var in_row = 0
+    for k in 0..lanes { in_row += min(Int(row.parcels[k]), Int(unmet[k])) }
+    met += in_row
+    short[row.at] &= masks.bitmask_x16(k => Int(unmet[k]) > Int(row.parcels[k]))
   }
 
-  Relief { removed: removed.sum(), severity: severity.sum() / pull }
+  (met, short)
+}
+
+simd fn Shortfalls.severity(self, demand: Demand, catchment: Catchment) -> F64 {
+  simd512.enable()
+  var sums = [0.0; lanes]
+  for i, tile in catchment.tiles {
+    (pulls, need, unmet) = (catchment.pulls[i], demand.tiles[tile].need, @unmet[tile])
+    for k in 0..lanes { sums[k] += pulls[k] * (F64(unmet[k]) / F64(max(need[k], 1))) }
+  }
+
+  sums.sum() / catchment.pull
 }
 
 // This is far more than the rounding error of any sum here.
@@ -133,8 +160,7 @@ const margin = 1.000_001
 pub simd fn Shortfalls.ceiling(self, demand: Demand, site: Site) -> Relief {
   simd512.enable()
   point = site.point()
-  var unmet = [0.0; lanes], met = [0.0; lanes], short = [0.0; lanes], satisfied = [0.0; lanes]
-  var in_reach = [0.0; lanes]
+  var unmet = [0.0; lanes], met = [0.0; lanes], in_reach = [0.0; lanes]
   for mode in Mode.all {
     if not site.serves(mode) { continue }
     crowd = demand.crowd(mode)
@@ -146,18 +172,16 @@ pub simd fn Shortfalls.ceiling(self, demand: Demand, site: Site) -> Relief {
         least = travel.weight(boxes.farthest_squared(k, point), range_squared, inverse)
         unmet[k] += most * totals.unmet[k]
         met[k] += least * (totals.need[k] - totals.unmet[k])
-        short[k] += most * totals.need_of_short[k]
-        satisfied[k] += least * (totals.need[k] - totals.need_of_short[k])
         in_reach[k] += if most > 0.0 { totals.unmet[k] } else { 0.0 }
       }
     })
   }
 
   if in_reach.sum() == 0.0 { return Relief {} }
+  removed = min(F64(site.supply), in_reach.sum()).to_int(0) else panic("need is finite")
   Relief {
-    removed: margin * min(F64(site.supply) * part(short.sum(), satisfied.sum()), in_reach.sum()),
-    severity: margin * part(unmet.sum(), met.sum()),
+    removed,
+    most_removed: removed,
+    severity: margin * (unmet.sum() / (unmet.sum() + met.sum())),
   }
 }
-
-fn part(amount: F64, rest: F64) -> F64 { amount / (amount + rest) }

@@ -4,14 +4,14 @@ import ./plain
 fn expect_shortfalls_of_a_new_run(region: plain.Region) {
   today = study_of(region.homes, region.pantries, [], region.limits)
   later = study_of(region.homes, region.pantries + region.stops, [], region.limits)
-  var left = copy today.shortfalls, removed = 0
+  var left = copy today.baseline.shortfalls, removed = 0
   for i, stop in region.stops {
     for grant in grants(later.demand, stop, later.outcomes[region.pantries.size + i]) {
       removed += left.meet(today.demand, grant.group, grant.parcels)
     }
   }
 
-  expect left == later.shortfalls
+  expect left == later.baseline.shortfalls
   expect removed == today.access.total.unmet - later.access.total.unmet
 }
 

@@ -203,7 +203,7 @@ pub fn ranking(study: Study, scores: [Score], first: Size, end: Size) -> List<u8
         "{stop.latitude}",
         "{stop.longitude}",
         "{stop.supply}",
-        "{score.merit.removed}",
+        "{score.merit.score()}",
         "{score.merit.severity_percent}",
         walk_up_cell(stop),
       ])

@@ -2,10 +2,11 @@
 part waiting, proofs/stops
 
 import parallel
-import ./demand { Catchment, Demand }
-import ./merits { Merit, ceilings_hold, estimates_hold }
+import ./demand { Demand }
+import ./globe { Point }
+import ./merits { Merit, ceilings_hold }
 import ./places { Site }
-import ./relief { Shortfalls }
+import ./relief { Baseline }
 
 // `stop` is a position in the list of proposals.
 pub data Score { stop: Size, merit: Merit }
@@ -15,9 +16,7 @@ pub spec fn Score.is_ahead_of(self, other: Score) -> Bool {
   @merit.beats(other.merit) or @merit == other.merit and @stop < other.stop
 }
 
-fn Score.points(self) -> Int { @merit.removed.units * 1024 + @merit.severity_percent.units }
-
-fn Score.sort_key(self) -> (Int, Int) { (-@points(), @stop) }
+fn Score.sort_key(self) -> (Int, Int) { (-@merit.points(), @stop) }
 
 pub spec fn is_in_order(scores: [Score]) -> Bool {
   scores.all_distinct(score => score.stop) and every j in 0..scores.size {
@@ -25,14 +24,9 @@ pub spec fn is_in_order(scores: [Score]) -> Bool {
   }
 }
 
-pub spec fn are_scores(
-  scores: [Score],
-  demand: Demand,
-  shortfalls: Shortfalls,
-  stops: [Site],
-) -> Bool {
+pub spec fn are_scores(scores: [Score], demand: Demand, baseline: Baseline, stops: [Site]) -> Bool {
   every score in scores {
-    score.stop < stops.size and score.merit.is_of(stops[score.stop], demand, shortfalls)
+    score.stop < stops.size and score.merit.is_of(stops[score.stop], demand, baseline)
   }
 }
 
@@ -41,25 +35,20 @@ spec fn has_stop(scores: [Score], stop: Int) -> Bool {
 }
 
 // Whether these are the scores of all the stops, in order.
-pub spec fn is_ranking(
-  scores: [Score],
-  demand: Demand,
-  shortfalls: Shortfalls,
-  stops: [Site],
-) -> Bool {
+pub spec fn is_ranking(scores: [Score], demand: Demand, baseline: Baseline, stops: [Site]) -> Bool {
   is_in_order(scores)
-    and are_scores(scores, demand, shortfalls, stops)
+    and are_scores(scores, demand, baseline, stops)
     and scores.size == stops.size
     and every stop in 0..stops.size { has_stop(scores, stop) }
 }
 
 // Every stop, best first.
-pub fn rank(demand: Demand, shortfalls: Shortfalls, stops: [Site]) -> List<Score> {
+pub fn rank(demand: Demand, baseline: Baseline, stops: [Site]) -> List<Score> {
   claim every i in 1..result.size { result[i - 1].merit.removed >= result[i].merit.removed }
-  claim is_ranking(result, demand, shortfalls, stops)
+  claim is_ranking(result, demand, baseline, stops)
 
-  found = merits.of_all(demand, shortfalls, stops)
-  var scores = List.filled_by(stops.size, stop => Score { stop, merit: found[stop] })
+  found = merits.of_all(demand, baseline, stops)
+  var scores = List.filled_by(stops.size, stop => Score { stop, merit: found[stop].merit })
   put_in_order(edit scores)
   scores
 }
@@ -72,63 +61,58 @@ fn put_in_order(edit scores: [Score]) {
 }
 
 // The start of the ranking. It scores the most promising stops until no other could beat them.
-pub fn best(demand: Demand, shortfalls: Shortfalls, stops: [Site], count: Size) -> List<Score> {
-  claim is_in_order(result) and are_scores(result, demand, shortfalls, stops)
+pub fn best(demand: Demand, baseline: Baseline, stops: [Site], count: Size) -> List<Score> {
+  claim is_in_order(result) and are_scores(result, demand, baseline, stops)
   claim result.size == min(count, stops.size)
   claim every all: List<Score> {
-    if is_ranking(all, demand, shortfalls, stops) and bounds_hold(demand, shortfalls, stops) {
+    if is_ranking(all, demand, baseline, stops) and bounds_hold(demand, baseline, stops) {
       result == all.first_items(count)
     }
   }
 
-  tested claim result == rank(demand, shortfalls, stops).first_items(count)
+  tested claim result == rank(demand, baseline, stops).first_items(count)
 
   if count == 0 { return [] }
-  scores = score_contenders(demand, shortfalls, stops, count)
+  scores = score_contenders(demand, baseline, stops, count)
   prove every all: List<Score> {
-    if is_ranking(all, demand, shortfalls, stops) and bounds_hold(demand, shortfalls, stops) {
+    if is_ranking(all, demand, baseline, stops) and bounds_hold(demand, baseline, stops) {
       scores[..min(count, stops.size)] == all[..min(count, stops.size)]
     }
   } by {
-    starts_the_ranking(scores, all, demand, shortfalls, stops, count)
+    starts_the_ranking(scores, all, demand, baseline, stops, count)
   }
 
   copy scores.first_items(count)
 }
 
-pub spec fn bounds_hold(demand: Demand, shortfalls: Shortfalls, stops: [Site]) -> Bool {
+pub spec fn bounds_hold(demand: Demand, baseline: Baseline, stops: [Site]) -> Bool {
   opaque
-  estimates_hold(demand, shortfalls) and ceilings_hold(demand, shortfalls, stops)
+  ceilings_hold(demand, baseline, stops)
 }
 
 // Whether any stop that has no score has a ceiling that's behind `count` of those that do.
 spec fn has_contenders(
   scores: [Score],
   demand: Demand,
-  shortfalls: Shortfalls,
+  baseline: Baseline,
   stops: [Site],
   count: Int,
 ) -> Bool {
   every stop, site in stops {
     has_stop(scores, stop)
       or 0 < count <= scores.size
-        and merits.known_ceiling(demand, shortfalls, site) is some(merit)
+        and merits.known_ceiling(demand, baseline, site) is some(merit)
         and scores[count - 1].is_ahead_of(Score { stop, merit })
   }
 }
 
-fn score_contenders(
-  demand: Demand,
-  shortfalls: Shortfalls,
-  stops: [Site],
-  count: Size,
-) -> List<Score> {
+fn score_contenders(demand: Demand, baseline: Baseline, stops: [Site], count: Size) -> List<Score> {
   require count > 0
-  claim is_in_order(result) and are_scores(result, demand, shortfalls, stops)
+  claim is_in_order(result) and are_scores(result, demand, baseline, stops)
   claim min(count, stops.size) <= result.size <= stops.size
-  claim has_contenders(result, demand, shortfalls, stops, count)
+  claim has_contenders(result, demand, baseline, stops, count)
 
-  ceilings = ceilings_of(demand, shortfalls, stops)
+  ceilings = ceilings_of(demand, baseline, stops)
   var scores = List<Score>(), end = ceilings.size
   while scores.size < end {
     invariant scores.size == 0 or scores.size >= min(count, ceilings.size)
@@ -141,7 +125,7 @@ fn score_contenders(
       ceilings,
       min(end, scores.size + max(count, 3 * scores.size)),
       demand,
-      shortfalls,
+      baseline,
       stops,
     )
     end = count_ahead(ceilings, scores[min(count, scores.size) - 1])
@@ -151,19 +135,19 @@ fn score_contenders(
 }
 
 // Each stop's ceiling, highest first.
-fn ceilings_of(demand: Demand, shortfalls: Shortfalls, stops: [Site]) -> List<Score> {
+fn ceilings_of(demand: Demand, baseline: Baseline, stops: [Site]) -> List<Score> {
   claim is_in_order(result) and result.size == stops.size
   claim every stop, site in stops {
-    merits.known_ceiling(demand, shortfalls, site) is some(merit)
+    merits.known_ceiling(demand, baseline, site) is some(merit)
       and result.has(Score { stop, merit })
   }
 
   var ceilings = parallel.filled_by(stops.size, stop => Score {
     stop,
-    merit: merits.ceiling(demand, shortfalls, stops[stop]),
+    merit: merits.ceiling(demand, baseline, stops[stop]),
   })
 
-  ceilings.sort_by_int(ceiling => -ceiling.points())
+  ceilings.sort_by_int(ceiling => -ceiling.merit.points())
   ceilings
 }
 
@@ -188,17 +172,17 @@ fn add_scores(
   ceilings: [Score],
   end: Size,
   demand: Demand,
-  shortfalls: Shortfalls,
+  baseline: Baseline,
   stops: [Site],
 ) {
   require scores.size <= end <= ceilings.size
   proved require is_in_order(ceilings) and has_first_stops(scores, ceilings)
-  proved require is_in_order(scores) and are_scores(scores, demand, shortfalls, stops)
+  proved require is_in_order(scores) and are_scores(scores, demand, baseline, stops)
   claim scores.size == end and has_first_stops(scores, ceilings)
-  claim is_in_order(scores) and are_scores(scores, demand, shortfalls, stops)
+  claim is_in_order(scores) and are_scores(scores, demand, baseline, stops)
 
   next = ceilings[scores.size..end]
-  found = merits.of_all(demand, shortfalls, next.map(ceiling => stops[ceiling.stop]))
-  scores.append(List.filled_by(next.size, i => Score { stop: next[i].stop, merit: found[i] }))
+  found = merits.of_all(demand, baseline, next.map(ceiling => stops[ceiling.stop]))
+  scores.append(List.filled_by(next.size, i => Score { stop: next[i].stop, merit: found[i].merit }))
   put_in_order(edit scores)
 }

@@ -5,7 +5,7 @@ import ./plain_rounding
 
 fn ranking(homes: [Neighborhood], pantries: [Site], stops: [Site]) -> Text {
   scores = study_of(homes, pantries, stops, plain.usual_travel).rank_stops()
-  scores.map(score => "{score.stop}: {score.merit.removed}").join(", ")
+  scores.map(score => "{score.stop}: {score.merit.score()}").join(", ")
 }
 
 test "parcels count only where they're needed" {
@@ -16,7 +16,7 @@ test "parcels count only where they're needed" {
 
 test "people who have enough still compete for a stop" {
   homes = [home_at(41.05, 100, 75.0)]
-  expect ranking(homes, [site_at(41.0, 75)], [site_at(41.05, 10)]) == "0: 2.5"
+  expect ranking(homes, [site_at(41.0, 75)], [site_at(41.05, 10)]) == "0: 3.0"
 }
 
 test "but drivers don't compete for a walk-up stop, or make it worth opening" {
@@ -29,14 +29,14 @@ test "a walk-up stop scores the same whatever drivers lack" (seed: u64) {
   region = plain.any_region(seed)
   stops = (region.stops + region.pantries).map(site => Site { ..site, is_walk_up: true })
   today = study_of(region.homes, region.pantries.first_items(3), stops, region.limits)
-  var left = copy today.shortfalls
+  var left = copy today.baseline
   for group in today.demand.drivers.first_group..today.demand.drivers.end_group {
-    _ = left.meet(today.demand, group, 1_000_000_000)
+    _ = left.shortfalls.meet(today.demand, group, 1_000_000_000)
   }
 
-  expect left.total == today.access.total.unmet_without_car
+  expect left.shortfalls.total == today.access.total.unmet_without_car
   expect rank(today.demand, left, stops) == today.rank_stops()
-  expect best(today.demand, today.shortfalls, stops, 3) == best(today.demand, left, stops, 3)
+  expect best(today.demand, today.baseline, stops, 3) == best(today.demand, left, stops, 3)
 }
 
 test "a tie goes to the stop whose people are worse off, and then to the one listed first" {
@@ -47,19 +47,18 @@ test "a tie goes to the stop whose people are worse off, and then to the one lis
 
 fn expect_plain_scores(region: plain.Region) {
   today = study_of(region.homes, region.pantries, region.stops, region.limits)
-  unmet = plain_rounding.unmet(region)
+  served = plain_rounding.Served(region)
+  unmet = served.lacking
   expect F64(today.access.total.unmet) == unmet.sum()
   for score in today.rank_stops() {
     stop = region.stops[score.stop]
-    (removed, severity) = plain.relief(region, unmet, stop)
-    expect (F64(score.merit.removed.units) / 10.0).is_near(removed, 0.05 + 1e-4 * F64(stop.supply))
-    expect (F64(score.merit.severity_percent.units) / 1000.0).is_near(severity, 0.0006)
-    expect 0 <= score.merit.removed.units <= 10 * min(stop.supply, today.access.total.unmet)
-
-    // The caps on a score only ever trim rounding error.
-    uncapped = today.shortfalls.relief(today.demand, stop)
-    expect uncapped.removed <= min(F64(stop.supply), unmet.sum()) * (1.0 + 1e-12)
-    expect uncapped.severity <= 1.0 + 1e-12
+    expect F64(score.merit.removed) == unmet.sum() - served.after(stop).lacking.sum()
+    expect (F64(score.merit.severity_percent.units) / 1000.0).is_near(
+      plain.severity(region, unmet, stop),
+      0.0006,
+    )
+    expect score.merit.removed <= min(stop.supply, today.access.total.unmet)
+    expect today.baseline.relief(today.demand, stop).severity <= 1.0 + 1e-12
   }
 }
 
@@ -77,7 +76,7 @@ fn expect_scores_of_opening(region: plain.Region) {
   today = study_of(region.homes, region.pantries, region.stops, region.limits)
   for score in today.rank_stops() {
     opened = study_of(region.homes, region.pantries + [region.stops[score.stop]], [], region.limits)
-    expect score.merit.removed.units == 10 * (today.access.total.unmet - opened.access.total.unmet)
+    expect score.merit.removed == today.access.total.unmet - opened.access.total.unmet
   }
 }
 
@@ -93,11 +92,11 @@ test "that's so among small blocks too, where many tie for a parcel" (seed: u64)
 fn expect_best_under_ceilings(region: plain.Region, count: Size) {
   proposals = region.stops + region.pantries + region.stops
   today = study_of(region.homes, region.pantries, proposals, region.limits)
-  (shortfalls, scores) = (today.shortfalls, today.rank_stops())
-  expect best(today.demand, shortfalls, proposals, count) == scores.first_items(count)
+  (baseline, scores) = (today.baseline, today.rank_stops())
+  expect best(today.demand, baseline, proposals, count) == scores.first_items(count)
   for score in scores {
-    expect score.merit == merits.exact(today.demand, shortfalls, proposals[score.stop])
-    ceiling = merits.ceiling(today.demand, shortfalls, proposals[score.stop])
+    expect score.merit == merits.exact(today.demand, baseline, proposals[score.stop]).merit
+    ceiling = merits.ceiling(today.demand, baseline, proposals[score.stop])
     expect score.merit.removed <= ceiling.removed
       and score.merit.severity_percent <= ceiling.severity_percent
   }
@@ -156,33 +155,44 @@ test "the best stops are found among many blocks" {
     proposals,
     plain.usual_travel,
   )
-  shortfalls = today.shortfalls
+  baseline = today.baseline
   for count in [1, 10, 45] {
-    expect best(today.demand, shortfalls, proposals, count) == today.rank_stops()[..count]
+    expect best(today.demand, baseline, proposals, count) == today.rank_stops()[..count]
   }
 }
 
 // Opens the pantries one by one, and takes the best of the stops after each.
 fn expect_best_each_time(region: plain.Region) {
   today = study_of(region.homes, [], region.stops, region.limits)
-  var waiting = Waiting(today.demand, today.shortfalls, region.stops), taken = Set<Size>()
-  var earlier = today.rank_stops().sorted_by(score => score.stop)
+  var waiting = Waiting(today.demand, today.baseline, region.stops), taken = Set<Size>()
+  var ceilings = List.filled(region.stops.size, List<Merit>())  // all that each stop has had
   for count in 0..=region.pantries.size {
     now = study_of(region.homes, region.pantries[..count], region.stops, region.limits)
     scores = now.rank_stops()
-    for score in scores {
-      expect score.merit.removed <= earlier[score.stop].merit.removed
-        and score.merit.severity_percent <= earlier[score.stop].merit.severity_percent
+    for Score { stop, merit } in scores {
+      ceilings[stop].push(merits.ceiling(now.demand, now.baseline, region.stops[stop]))
+      ceilings[stop].push(merits.exact(now.demand, now.baseline, region.stops[stop]).lasting)
+      expect ceilings[stop].all(most => {
+        merit.removed <= most.removed and merit.severity_percent <= most.severity_percent
+      })
     }
 
-    found = waiting.take_best(now.demand, now.shortfalls, region.stops)
+    if count > 0 {
+      waiting.forget_near(region.pantries[count - 1], now.demand, region.stops)
+    }
+
+    found = waiting.take_best(now.demand, now.baseline, region.stops)
     expect found == scores.first_where(score => not taken.has(score.stop))
     if found is some(score) { taken.add(score.stop) }
-    earlier = scores.sorted_by(score => score.stop)
   }
 }
 
-test "meeting need never raises a merit, so the best that's waiting is found" (seed: u64) {
+test "the best that's waiting is found among small blocks, where scores rise and fall" (seed: u64) {
+  set_time_limit(120s)
+  expect_best_each_time(plain.any_fine_region(seed))
+}
+
+test "no stop ever beats a lasting ceiling, so the best that's waiting is found" (seed: u64) {
   region = plain.any_region(seed)
   proposals = region.stops + region.pantries + region.stops
   expect_best_each_time(plain.Region {

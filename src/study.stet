@@ -7,8 +7,7 @@ import ./allotment { Allotment, Outcome }
 import ./box_tree { lanes }
 import ./demand { Demand, reach_is_the_homes }
 import ./places { Home, Places, Site, anyone_can_reach }
-import ./relief { Shortfalls }
-import ./rounding { Ledger }
+import ./relief { Baseline, Shortfalls }
 import ./stops { Score }
 import ./travel { Mode, Travel }
 
@@ -18,13 +17,12 @@ pub type Study {
   pub readonly proposals: Places<Site>,
   pub readonly demand: Demand,
   pub readonly outcomes: List<Outcome>,  // by pantry
-  pub readonly ledger: Ledger,           // as the last pantry left it
   pub readonly access: Access,
-  pub readonly shortfalls: Shortfalls,
+  pub readonly baseline: Baseline,  // as the last pantry left it
 }
   claim @outcomes.size == @pantries.rows.size
   claim every p, outcome in @outcomes { outcome.keeps_rules(@demand, @pantries.rows[p]) }
-  claim @shortfalls.total == @access.total.unmet
+  claim @baseline.shortfalls.total == @access.total.unmet
 
 // The parcels that a pantry gives to the walkers or the drivers of a neighborhood.
 pub spec fn Study.given(self, pantry: Int, neighborhood: Int, mode: Mode) -> Int {
@@ -127,9 +125,8 @@ pub fn Study.new(
     proposals,
     demand,
     outcomes: take all.outcomes,
-    ledger,
     access: today,
-    shortfalls,
+    baseline: Baseline { shortfalls, ledger },
   }
 }
 
@@ -137,30 +134,29 @@ pub fn Study.new(
 spec fn Study.are_possible(self, scores: [Score]) -> Bool {
   every score in scores {
     @proposals.rows.get(score.stop) is some(stop)
-      and score.merit.removed.units <= 10 * min(stop.supply, @access.total.unmet)
+      and score.merit.removed <= min(stop.supply, @access.total.unmet)
   }
 }
 
 pub fn Study.rank_stops(self) -> List<Score> {
   claim @are_possible(result)
-  claim stops.is_ranking(result, @demand, @shortfalls, @proposals.rows)
+  claim stops.is_ranking(result, @demand, @baseline, @proposals.rows)
 
-  stops.rank(@demand, @shortfalls, @proposals.rows)
+  stops.rank(@demand, @baseline, @proposals.rows)
 }
 
 pub fn Study.best_stops(self, count: Size) -> List<Score> {
   claim @are_possible(result)
-  claim stops.is_in_order(result)
-    and stops.are_scores(result, @demand, @shortfalls, @proposals.rows)
+  claim stops.is_in_order(result) and stops.are_scores(result, @demand, @baseline, @proposals.rows)
   claim result.size == min(count, @proposals.rows.size)
   claim every all: List<Score> {
-    if stops.is_ranking(all, @demand, @shortfalls, @proposals.rows)
-        and stops.bounds_hold(@demand, @shortfalls, @proposals.rows) {
+    if stops.is_ranking(all, @demand, @baseline, @proposals.rows)
+        and stops.bounds_hold(@demand, @baseline, @proposals.rows) {
       result == all.first_items(count)
     }
   }
 
-  stops.best(@demand, @shortfalls, @proposals.rows, count)
+  stops.best(@demand, @baseline, @proposals.rows, count)
 }
 
 pub inline fn Study.tally(self, neighborhood: Int) -> Tally {

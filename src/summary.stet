@@ -78,7 +78,7 @@ fn best_stops(study: Study, ranking: [Score], top: Size) -> Text {
     [
       "{i + 1}. {study.proposals.name(score.stop)}",
       stop.supply.with_commas(),
-      score.merit.removed.text().with_commas(),
+      score.merit.score().text().with_commas(),
       "{score.merit.severity_percent}%",
     ]
   })

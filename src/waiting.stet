@@ -1,40 +1,59 @@
 // Finds the best stop again and again, as need is met, without scoring them all each time.
 //
-// Meeting need never raises a stop's score or its severity. So the last merit that a stop had is a
-// ceiling on it from then on, and it needs another look only while that's ahead of the best so far.
+// Opening a stop can raise the score of another that shares its people, by changing who's next in
+// line for a leftover parcel. So a stop's last merit is a ceiling on it only until one opens
+// nearby, and then it goes back to its *lasting* ceiling. It needs another look only while its
+// ceiling is ahead of the best so far.
 part of stops
 
 // The stops that are yet to be chosen, each with a merit that it can't beat, highest first.
-pub type Waiting { ceilings: List<Score> }
+pub type Waiting {
+  ceilings: List<Score>,
+  lasting: List<Merit>,  // by stop
+  points: List<Point>,   // by stop
+}
   claim is_in_order(@ceilings)
 
 pub spec fn Waiting.has(self, stop: Int) -> Bool { has_stop(@ceilings, stop) }
 
-spec fn are_ceilings(
-  ceilings: [Score],
-  demand: Demand,
-  shortfalls: Shortfalls,
-  stops: [Site],
-) -> Bool {
+spec fn are_ceilings(ceilings: [Score], demand: Demand, baseline: Baseline, stops: [Site]) -> Bool {
   every ceiling in ceilings {
-    ceiling.stop < stops.size
-      and ceiling.merit.is_ceiling_of(stops[ceiling.stop], demand, shortfalls)
+    ceiling.stop < stops.size and ceiling.merit.is_ceiling_of(stops[ceiling.stop], demand, baseline)
   }
 }
 
-pub fn Waiting.new(demand: Demand, shortfalls: Shortfalls, stops: [Site]) -> Waiting {
+pub fn Waiting.new(demand: Demand, baseline: Baseline, stops: [Site]) -> Waiting {
   claim every stop in 0..stops.size { result.has(stop) }
 
-  Waiting { ceilings: ceilings_of(demand, shortfalls, stops) }
+  ceilings = ceilings_of(demand, baseline, stops)
+  var lasting = List.filled(stops.size, Merit {})
+  for ceiling in ceilings { lasting[ceiling.stop] = ceiling.merit }
+  Waiting { ceilings, lasting, points: stops.map(Site.point) }
 }
 
-// Removes the stop that ranks first. No group may lack more than it did at the last call.
-pub fn Waiting.take_best(
-  edit self,
-  demand: Demand,
-  shortfalls: Shortfalls,
-  stops: [Site],
-) -> Score? {
+// Forgets the merits that a newly opened site may have raised.
+pub fn Waiting.forget_near(edit self, opened: Site, demand: Demand, stops: [Site]) {
+  claim every stop: Int { @has(stop) == (old self).has(stop) }
+
+  point = opened.point()
+  for edit ceiling in @ceilings {
+    both_serve_drivers = opened.serves(:drive) and stops[ceiling.stop].serves(:drive)
+    range_squared = max(
+      demand.walkers.range_squared,
+      if both_serve_drivers { demand.drivers.range_squared } else { 0.0 },
+    )
+
+    // Nobody can reach two sites that are twice their range apart. The rest is for rounding error.
+    if @points[ceiling.stop].chord_squared(point) < 4.001 * range_squared {
+      ceiling.merit = @lasting[ceiling.stop]
+    }
+  }
+
+  put_in_order(edit @ceilings)
+}
+
+// Removes the stop that ranks first. `forget_near` has to be told of each site that has opened.
+pub fn Waiting.take_best(edit self, demand: Demand, baseline: Baseline, stops: [Site]) -> Score? {
   claim match result {
     some(best) => (old self).has(best.stop)
       and every stop: Int { @has(stop) == ((old self).has(stop) and stop != best.stop) }
@@ -43,17 +62,17 @@ pub fn Waiting.take_best(
 
   // It has the stop's own score, and that's ahead of the most that any other could have.
   claim if result is some(best) {
-    are_scores([best], demand, shortfalls, stops)
+    are_scores([best], demand, baseline, stops)
       and every other in @ceilings { best.is_ahead_of(other) }
   }
 
-  claim if bounds_hold(demand, shortfalls, stops)
-      and are_ceilings(old @ceilings, demand, shortfalls, stops) {
-    are_ceilings(@ceilings, demand, shortfalls, stops)
+  claim if bounds_hold(demand, baseline, stops)
+      and are_ceilings(old @ceilings, demand, baseline, stops) {
+    are_ceilings(@ceilings, demand, baseline, stops)
   }
 
   first = try @ceilings.first()
-  var best = Score { ..first, merit: merits.exact(demand, shortfalls, stops[first.stop]) }
+  var best = Score { ..first, merit: merits.exact(demand, baseline, stops[first.stop]).merit }
   @ceilings[0] = best
   var done = 1
   loop {
@@ -61,15 +80,16 @@ pub fn Waiting.take_best(
     invariant every i, ceiling in @ceilings { ceiling.stop == (old @ceilings)[i].stop }
     invariant every i in done..@ceilings.size { @ceilings[i] == (old @ceilings)[i] }
     invariant every i in 0..done { not @ceilings[i].is_ahead_of(best) }
-    invariant @ceilings[..done].has(best) and are_scores([best], demand, shortfalls, stops)
-    invariant if bounds_hold(demand, shortfalls, stops)
-        and are_ceilings(old @ceilings, demand, shortfalls, stops) {
-      are_ceilings(@ceilings, demand, shortfalls, stops)
+    invariant @ceilings[..done].has(best) and are_scores([best], demand, baseline, stops)
+    invariant if bounds_hold(demand, baseline, stops)
+        and are_ceilings(old @ceilings, demand, baseline, stops) {
+      are_ceilings(@ceilings, demand, baseline, stops)
     }
 
     count = count_ahead(@ceilings[done..].first_items(3 * done), best)
     if count == 0 { break }
-    best = look_again(edit @ceilings[done..done + count], best, demand, shortfalls, stops)
+    best =
+      look_again(edit @ceilings[done..done + count], edit @lasting, best, demand, baseline, stops)
     done += count
   }
 
@@ -80,40 +100,44 @@ pub fn Waiting.take_best(
 // Lowers these ceilings, and makes each that's still ahead of `best` a score. Returns the new best.
 fn look_again(
   edit ceilings: [Score],
+  edit lasting: [Merit],
   best: Score,
   demand: Demand,
-  shortfalls: Shortfalls,
+  baseline: Baseline,
   stops: [Site],
 ) -> Score {
   claim every i, ceiling in ceilings { ceiling.stop == (old ceilings)[i].stop }
-  claim result == best or ceilings.has(result) and are_scores([result], demand, shortfalls, stops)
+  claim result == best or ceilings.has(result) and are_scores([result], demand, baseline, stops)
   claim not best.is_ahead_of(result)
     and every ceiling in ceilings { not ceiling.is_ahead_of(result) }
-  claim if bounds_hold(demand, shortfalls, stops) {
-    are_ceilings(ceilings, demand, shortfalls, stops)
-  }
+  claim if bounds_hold(demand, baseline, stops) { are_ceilings(ceilings, demand, baseline, stops) }
 
   fresh = parallel.map(ceilings, one => Score {
     ..one,
-    merit: merits.ceiling(demand, shortfalls, stops[one.stop]),
+    merit: merits.ceiling(demand, baseline, stops[one.stop]),
   })
 
   contenders =
     List<Size>.filled_by(fresh.size, i => i).filter(i => fresh[i].sort_key() < best.sort_key())
-  found = merits.of_repeats(demand, shortfalls, contenders.map(i => stops[fresh[i].stop]))
+  found = merits.of_repeats(demand, baseline, contenders.map(i => stops[fresh[i].stop]))
   ceilings.copy_from(fresh)
+  for one in fresh {
+    if one.merit.points() < lasting[one.stop].points() { lasting[one.stop] = one.merit }
+  }
+
   for at, i in contenders {
     invariant every j, ceiling in ceilings {
       ceiling.stop == fresh[j].stop
         and ceiling.stop < stops.size
         and if contenders[..at].has(j) {
-          ceiling.merit.is_of(stops[ceiling.stop], demand, shortfalls)
+          ceiling.merit.is_of(stops[ceiling.stop], demand, baseline)
         } else {
           ceiling == fresh[j]
         }
     }
 
-    ceilings[i].merit = found[at]
+    ceilings[i].merit = found[at].merit
+    lasting[fresh[i].stop] = found[at].lasting
   }
 
   leader = ceilings.min_by(Score.sort_key) else best

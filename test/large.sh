@@ -41,18 +41,13 @@ awk -F, '
   }
 
   # A group is the name of a neighborhood and a speed.
-  function plain_score(stop, parcels,    group, key, time, pull, total, share, removed) {
+  function share_on_foot(pantry,    group, key, time, pull) {
     for (group in need) {
       split(group, key, SUBSEP)
-      if (walk_up[stop] == "yes" && key[2] != 4.5) continue
-      time = minutes(key[1], stop, key[2]) / 20
-      if (time < 1 && need[group] > 0) total += pull[group] = need[group] * (1 - time ^ 2) ^ 2
+      time = minutes(key[1], pantry, key[2]) / 20
+      if (time < 1) pull[key[2]] += need[group] * (1 - time ^ 2) ^ 2
     }
-    for (group in pull) {
-      share = parcels * pull[group] / total
-      removed += share < unmet[group] ? share : unmet[group]
-    }
-    return removed
+    return supply[pantry] * pull[4.5] / (pull[4.5] + pull[40])
   }
 
   BEGIN { radians = atan2(0, -1) / 180 }
@@ -64,34 +59,42 @@ awk -F, '
     need[$1, 40] = $4 - need[$1, 4.5]
   }
   FILENAME == "p.csv" { supply[$1] = $4 }
-  FILENAME == "s.csv" { walk_up[$1] = $5 }
   FILENAME == "allocations" {
     check($4 ~ /^[1-9][0-9]*$/, "not whole parcels: " $0)
     check(minutes($2, $1, $3 == "walk" ? 4.5 : 40) < 20, "beyond the travel limit: " $0)
     given[$1] += $4
     received[$2] += $4
-    if ($3 == "walk") walked[$2] += $4
+    if ($3 == "walk") { walked[$2] += $4; given_on_foot[$1] += $4 }
   }
   FILENAME == "access" {
     check($5 == received[$1] + 0, "wrong total: " $0)
     short = need[$1, 4.5] - walked[$1]
     check($7 == (short > 0 ? short : 0), "wrong shortfall without a car: " $0)
-    unmet[$1, 4.5] = $7
-    unmet[$1, 40] = $6 - $7
     neighborhoods++
   }
   FILENAME == "ranking" {
     check($6 <= $5 && (FNR == 2 || $6 <= previous), "wrong score or rank: " $0)
-    error = of_kind[walk_up[$2]]++ % 600 == 0 ? plain_score($2, $5) - $6 : 0
-    check(error ^ 2 <= (0.05 + $5 / 10000) ^ 2, "not the plain score: " $0)
     previous = $6
     stops++
   }
   END {
     if (failed) exit 1
     for (name in supply) if (given[name] != supply[name]) { print name " does not add up"; exit 1 }
+    for (i = 0; i < 2000; i += 200) {
+      name = "P" i
+      if ((given_on_foot[name] - share_on_foot(name)) ^ 2 >= 1) { print name " is unfair"; exit 1 }
+    }
     if (neighborhoods != 100000 || stops != 10000) { print "rows are missing"; exit 1 }
   }
-' n.csv p.csv s.csv allocations access ranking
+' n.csv p.csv allocations access ranking
 
 [ "$(grep -c ' unmet</title>' results/map.svg)" = 100000 ]
+
+# A score is the fall in Unmet when the stop's saved row is added to the pantries.
+unmet() { awk '$1 == "Unmet" && NF == 2 { gsub(",", ""); print $2 }'; }
+for rank in 1 2 $(seq 250 250 10000); do
+  row=$(sed -n "$((rank + 1))p" ranking)
+  { sed '1s/$/,walk_up/; 2,$s/$/,/' p.csv; echo "$row" | cut -d, -f2-5,8; } > more.csv
+  fall=$(($(unmet < summary) - $("$PROGRAM" n.csv more.csv | unmet)))
+  [ "$fall.0" = "$(echo "$row" | cut -d, -f6)" ] || { echo "$row removes $fall"; exit 1; }
+done

@@ -7,16 +7,16 @@ proof fn starts_the_ranking(
   scores: [Score],
   all: [Score],
   demand: Demand,
-  shortfalls: Shortfalls,
+  baseline: Baseline,
   stops: [Site],
   count: Int,
 ) {
-  require bounds_hold(demand, shortfalls, stops)
+  require bounds_hold(demand, baseline, stops)
   require is_in_order(scores),
-    are_scores(scores, demand, shortfalls, stops),
-    has_contenders(scores, demand, shortfalls, stops, count)
+    are_scores(scores, demand, baseline, stops),
+    has_contenders(scores, demand, baseline, stops, count)
   require is_in_order(all),
-    are_scores(all, demand, shortfalls, stops),
+    are_scores(all, demand, baseline, stops),
     every stop in 0..stops.size { has_stop(all, stop) }
   require 0 < count, min(count, all.size) <= scores.size <= all.size
   claim scores[..min(count, all.size)] == all[..min(count, all.size)]

@@ -115,6 +115,13 @@ test "walkers together get their share, and so do drivers, however small the row
   expect_plain_grants(homes, pantries, plain.usual_travel, 200)
 }
 
+test "that's so where thousands of shares are all a hair from being whole" {
+  homes = homes_of(List.filled(1500, plain.home_at(41.0, 10, each(10.0, 70.0, 80.0))))
+  pantries = [-1, 0, 1].map(more => plain.site_at(41.0, 150 * 15_000 + more))
+  expect_fair_grants(homes, pantries, plain.usual_travel)
+  expect_plain_grants(homes, pantries, plain.usual_travel, 200)
+}
+
 test "over many pantries at their door, each town's walkers get their share" (seed: u64) {
   set_time_limit(120s)
   var rng = random.new(seed)

@@ -62,5 +62,7 @@ for program in "$@"; do
   mkdir "$results"
   study --drive-minutes 30 --out "$results"
   for minutes in 15 20 30 45 60; do study --drive-minutes "$minutes"; done
+  study --out "$results/usual"
+  study --choose 100
   diff -rq "$folder/results1" "$results"
 done

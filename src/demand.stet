@@ -240,7 +240,7 @@ simd fn Tile.new(
   Tile { x, y, z, need }
 }
 
-inline fn Tile.point(self, k: Int) -> Point { Point { x: @x[k], y: @y[k], z: @z[k] } }
+pub inline fn Tile.point(self, k: Int) -> Point { Point { x: @x[k], y: @y[k], z: @z[k] } }
 
 // Whether each group is inside its tile's box.
 spec fn holds_all(tree: BoxTree, tiles: [Tile]) -> Bool {
@@ -326,7 +326,7 @@ spec fn Demand.are_all_in(self, site: Site, tiles: [u32]) -> Bool {
 }
 
 // A group's pull on a site is its need times the weight of its trip there.
-inline fn Tile.pulls(self, site: Point, range_squared: F64, inverse_range_squared: F64) -> Row {
+pub inline fn Tile.pulls(self, site: Point, range_squared: F64, inverse_range_squared: F64) -> Row {
   claim every k in 0..lanes { (result[k] > 0.0) == @can_reach(k, site, range_squared) }
 
   var pulls = [0.0; lanes]

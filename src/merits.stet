@@ -4,6 +4,7 @@ import ./demand { Demand }
 import ./index_sort
 import ./places { Parcels, Site }
 import ./relief { Baseline, Relief }
+import ./waste { Terms }
 import ./z_order
 
 // Severities are compared as they're printed, so that noise in a float's last bits doesn't break
@@ -36,17 +37,17 @@ fn Merit.new(removed: Parcels, severity: F64) -> Merit {
 }
 
 // A stop's merit if it opens next, and one that it can't beat whatever other sites open first.
-pub data Appraisal { merit: Merit = Merit {}, lasting: Merit = Merit {} }
+pub data Appraisal { merit: Merit = Merit {}, lasting: Merit = Merit {}, terms: Terms = Terms {} }
 
 pub fn exact(demand: Demand, baseline: Baseline, site: Site) -> Appraisal {
   claim result.merit.is_possible(site, baseline)
 
-  Relief { removed, most_removed, severity } = baseline.relief(demand, site)
+  Relief { removed, most_removed, severity, terms } = baseline.relief(demand, site)
   if removed > min(site.supply, baseline.shortfalls.total) {
     panic("a parcel meets at most one parcel of need")
   }
 
-  Appraisal { merit: Merit(removed, severity), lasting: Merit(most_removed, severity) }
+  Appraisal { merit: Merit(removed, severity), lasting: Merit(most_removed, severity), terms }
 }
 
 // This is much quicker to work out, and it too holds whatever other sites open first.

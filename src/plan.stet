@@ -112,6 +112,7 @@ pub fn choose(study: Study, most: Size, keeps_deliveries: Bool) -> Plan {
     var chosen = deliver(stop, lister.grants, demand, edit left.shortfalls)
     if chosen.removed != merit.removed { panic("a stop removes just what it scores") }
     waiting.forget_near(sites[stop], demand, sites)
+    waiting.tighten(merit, demand, left, sites)
     if not keeps_deliveries { chosen.deliveries = [] }
     plan.push(chosen)
   }

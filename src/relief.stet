@@ -7,14 +7,20 @@ import ./box_tree { Row, lanes }
 import ./demand { Catchment, Demand }
 import ./places { Parcels, Site }
 import ./rounding { Ledger }
-import ./shares { Offer, Shares, billion }
+import ./shares { Offer, Shares, billion, small_share_error }
 import ./tile_masks { Mask, size_of }
 import ./travel { Mode }
+import ./waste { Terms }
 
 // `removed` is the unmet need that a new site would meet if it opened next, and `most_removed` is
 // the most that it could, whatever other sites open first. `severity` is the fraction of need
 // that's unmet today, averaged over those who can reach it by their pull.
-pub data Relief { removed: Parcels = 0, most_removed: Parcels = 0, severity: F64 = 0.0 }
+pub data Relief {
+  removed: Parcels = 0,
+  most_removed: Parcels = 0,
+  severity: F64 = 0.0,
+  terms: Terms = Terms {},
+}
 
 // What the sites that are open leave for the next one: who still lacks parcels, and who's owed
 // them.
@@ -118,6 +124,11 @@ pub simd fn Baseline.relief(self, demand: Demand, site: Site) -> Relief {
     removed,
     most_removed: met + min(most_won, offer.leftover),
     severity: @shortfalls.severity(demand, catchment),
+    terms: Terms {
+      leftover: drivers.due / billion,
+      parcels_per_pull: F64(site.supply) / catchment.pull,
+      error: small_share_error(site.supply, walkers.bidders + drivers.bidders),
+    },
   }
 }
 

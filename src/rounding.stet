@@ -13,10 +13,10 @@ import ./received { zeros }
 import ./shares { Division, Ratio, Shares, Side, bias, billion }
 import ./tile_masks { Mask, add_position, count_positions, has_position, is_subset, size_of }
 
-const keys_per_parcel = 16_384
+pub const keys_per_parcel = 16_384
 
 // The key of a group that isn't bidding. Every bidder's is higher.
-const lowest_key = -32_768
+pub const lowest_key = -32_768
 const highest_key = 32_767
 
 // Who gets one pantry's leftover parcels.
@@ -33,7 +33,7 @@ pub type Award {
 data Waiting { bidder: Size, owed: F64 }
 
 // `owed` is what each group has lost to rounding.
-pub type Ledger { owed: List<Row>, balance: Balance }
+pub type Ledger { pub readonly owed: List<Row>, balance: Balance }
 
 pub fn Ledger.new(tiles: Size) -> Ledger {
   Ledger { owed: zeros(tiles, [0.0; lanes]), balance: Balance(tiles) }
@@ -112,7 +112,9 @@ fn mark_most_owed(side: Side, owed: [Row], parcels: Size, edit winners: [Mask]) 
   claim count_positions(winners) == parcels and is_subset(winners, side.bids)
 
   keys = keys_of(side, owed)
-  band = find_band(keys, side.bidders, parcels)
+
+  // With a narrower band, another count would cost more than it saves.
+  band = find_band(keys, side.bidders, parcels, 8 + keys.size / 1024)
   var close_calls = List.filled(winners.size / 2, CloseCall { pair: 0, bidders: 0 })
   (marked, calls) =
     mark_winners(keys, i16(band.low), i16(band.high), edit winners, edit close_calls)
@@ -127,7 +129,7 @@ fn mark_most_owed(side: Side, owed: [Row], parcels: Size, edit winners: [Mask]) 
 }
 
 // A larger amount never has a smaller key. From 512 to 1,024, an F32's last bit is worth one key.
-inline fn key_of(owed: F64) -> i32 {
+pub inline fn key_of(owed: F64) -> i32 {
   bits = i32.wrap((F32(owed) + 768.0).bits())
   bits.clamp(0x4440_0000 + lowest_key + 1, 0x4440_0000 + highest_key) - 0x4440_0000
 }
@@ -180,10 +182,9 @@ simd fn keys_of(side: Side, owed: [Row]) -> List<i16> {
 // Two keys with the cutoff between them, and how many bidders are above each.
 data Band { low: Int, high: Int, above_low: Size, above_high: Size }
 
-// Narrows the band by the secant method, until another count would cost more than it saves.
-fn find_band(keys: [i16], bidders: Size, leftover: Size) -> Band {
+// Narrows the band by the secant method, until it has at most `few` bidders, or only one key.
+fn find_band(keys: [i16], bidders: Size, leftover: Size, few: Size) -> Band {
   var band = Band { low: lowest_key, high: highest_key, above_low: bidders, above_high: 0 }
-  few = 8 + keys.size / 1024
   var aim = F64(keys_per_parcel / 2), bidders_per_key = F64(bidders) / F64(keys_per_parcel)
   var last_key = 0, last_count = 0, tries = 0
   while band.above_low - band.above_high > few and band.high - band.low > 1 {
@@ -210,7 +211,10 @@ fn find_band(keys: [i16], bidders: Size, leftover: Size) -> Band {
   band
 }
 
-simd fn count_above(keys: [i16], cutoff: i16) -> Size {
+// A key that has as many of these above it as can be, up to `most`.
+pub fn cutoff_for(keys: [i16], most: Size) -> i16 { i16(find_band(keys, keys.size, most, 0).high) }
+
+pub simd fn count_above(keys: [i16], cutoff: i16) -> Size {
   simd512.enable()
   var count = 0, at: Size = 0
   while at + 64 <= keys.size {

@@ -293,6 +293,11 @@ fn Totals.most_error(self, supply: Parcels) -> F64 {
   F64(supply) / weight_scale * max(F64(@bidders) * @heaviest / weight_scale, 1.0)
 }
 
+// More than a share that's under a parcel can differ from its pull's part of the supply.
+pub fn small_share_error(supply: Parcels, bidders: Size) -> F64 {
+  F64(supply + bidders + 16) / weight_scale
+}
+
 inline fn weights_of(pulls: Row, scale: F64) -> Row {
   var weights = [0.0; lanes]
   for k in 0..lanes {

@@ -4,9 +4,12 @@ part waiting, proofs/stops
 import parallel
 import ./demand { Demand }
 import ./globe { Point }
+import ./index_sort
 import ./merits { Merit, ceilings_hold }
 import ./places { Site }
 import ./relief { Baseline }
+import ./waste { Terms }
+import ./z_order
 
 // `stop` is a position in the list of proposals.
 pub data Score { stop: Size, merit: Merit }

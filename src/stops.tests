@@ -181,6 +181,7 @@ fn expect_best_each_time(region: plain.Region) {
       waiting.forget_near(region.pantries[count - 1], now.demand, region.stops)
     }
 
+    waiting.tighten(Merit {}, now.demand, now.baseline, region.stops)
     found = waiting.take_best(now.demand, now.baseline, region.stops)
     expect found == scores.first_where(score => not taken.has(score.stop))
     if found is some(score) { taken.add(score.stop) }

@@ -11,6 +11,7 @@ pub type Waiting {
   ceilings: List<Score>,
   lasting: List<Merit>,  // by stop
   points: List<Point>,   // by stop
+  terms: List<Terms>,    // by stop, once it has been scored
 }
   claim is_in_order(@ceilings)
 
@@ -28,7 +29,12 @@ pub fn Waiting.new(demand: Demand, baseline: Baseline, stops: [Site]) -> Waiting
   ceilings = ceilings_of(demand, baseline, stops)
   var lasting = List.filled(stops.size, Merit {})
   for ceiling in ceilings { lasting[ceiling.stop] = ceiling.merit }
-  Waiting { ceilings, lasting, points: stops.map(Site.point) }
+  Waiting {
+    ceilings,
+    lasting,
+    points: stops.map(Site.point),
+    terms: List.filled(stops.size, Terms {}),
+  }
 }
 
 // Forgets the merits that a newly opened site may have raised.
@@ -47,6 +53,26 @@ pub fn Waiting.forget_near(edit self, opened: Site, demand: Demand, stops: [Site
     if @points[ceiling.stop].chord_squared(point) < 4.001 * range_squared {
       ceiling.merit = @lasting[ceiling.stop]
     }
+  }
+
+  put_in_order(edit @ceilings)
+}
+
+// Takes what they're sure to waste off the ceilings that are at least `bar`. That's much quicker
+// than scoring those stops again, and can't change which is best.
+pub fn Waiting.tighten(edit self, bar: Merit, demand: Demand, baseline: Baseline, stops: [Site]) {
+  claim every stop: Int { @has(stop) == (old self).has(stop) }
+
+  count = @ceilings.partition_point(ceiling => ceiling.merit.points() >= bar.points())
+  order = index_sort.sort(count, i => {
+    site = stops[@ceilings[i].stop]
+    z_order.key(site.latitude, site.longitude)
+  })
+
+  offers = order.map(i => (@points[@ceilings[i].stop], @terms[@ceilings[i].stop]))
+  for at, wasted in waste.least(demand, baseline, offers) {
+    edit ceiling = @ceilings[order[at]]
+    ceiling.merit.removed = min(ceiling.merit.removed, stops[ceiling.stop].supply - wasted)
   }
 
   put_in_order(edit @ceilings)
@@ -88,8 +114,15 @@ pub fn Waiting.take_best(edit self, demand: Demand, baseline: Baseline, stops: [
 
     count = count_ahead(@ceilings[done..].first_items(3 * done), best)
     if count == 0 { break }
-    best =
-      look_again(edit @ceilings[done..done + count], edit @lasting, best, demand, baseline, stops)
+    best = look_again(
+      edit @ceilings[done..done + count],
+      edit @lasting,
+      edit @terms,
+      best,
+      demand,
+      baseline,
+      stops,
+    )
     done += count
   }
 
@@ -101,6 +134,7 @@ pub fn Waiting.take_best(edit self, demand: Demand, baseline: Baseline, stops: [
 fn look_again(
   edit ceilings: [Score],
   edit lasting: [Merit],
+  edit terms: [Terms],
   best: Score,
   demand: Demand,
   baseline: Baseline,
@@ -138,6 +172,7 @@ fn look_again(
 
     ceilings[i].merit = found[at].merit
     lasting[fresh[i].stop] = found[at].lasting
+    terms[fresh[i].stop] = found[at].terms
   }
 
   leader = ceilings.min_by(Score.sort_key) else best

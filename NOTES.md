@@ -1,7 +1,9 @@
 # Notes
 
 ## Open questions
-None.
+- Does "a plan of 100 in a few seconds" have to hold however tightly the 200,000 neighborhoods are
+  packed? It doesn't if they're all in a square of 20 km, or of 40 km with stops of 5,000. The plan
+  stays exact there, and takes longer. README.md has the times.
 
 ## Rules that must always hold
 1. A pantry gives out exactly its supply, in whole parcels, if anyone that it serves can reach it.

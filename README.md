@@ -26,7 +26,7 @@ For the made-up county in sample/, that prints:
     Best mobile stops  Supply  Unmet need removed  Severity
     1. Fairgrounds        600               600.0     96.9%
     2. Easton Library     600               600.0     52.0%
-    3. Grange Hall        600               361.6     41.6%
+    3. Grange Hall        600               360.0     41.6%
     and 3 more
 
 ## Choosing several stops
@@ -41,11 +41,12 @@ plan of up to N of the stops in `--stops`. With `--choose 3`, the summary above 
     The plan supplies 1,800, removes 1,560 and leaves 6,041 unmet.
 
 It opens the stop that ranks first, ranks the rest again, and repeats. It ends at N stops, when none
-is left, or when the best score is under 1.0. Choosing one at a time may miss the best possible set.
+is left, or when none would remove anything. Choosing one at a time may miss the best possible set.
 
-An open stop gives out whole parcels, just as it would at the end of the pantries file, and what it
-removes is the fall in Unmet. So a score of 6.6 can remove 7. `--top` cuts the table, but the last
-line covers the whole plan. The rest of the summary still describes today's pantries.
+An open stop gives out whole parcels, just as it would at the end of the pantries file. What it
+removes is the fall in Unmet, which is its score once those before it are open. `--top` cuts the
+table, but the last line covers the whole plan. The rest of the summary still describes today's
+pantries.
 
 ## Walk-up stops
 
@@ -119,48 +120,54 @@ This is a two-step floating catchment analysis.
    in that way at earlier pantries. On each side, shares are rounded down, and the parcels left over
    go to the groups that have lost most to rounding so far.
 4. Unmet need is counted for each group, so the drivers' surplus never hides the walkers' shortfall.
-5. A stop's supply is divided by pull too, without rounding. Its score is the part that lands on
-   unmet need. Ties go to the higher *severity*, which is how much of their need the stop's users
-   lack today, and then to the stop that's listed first.
+5. A stop's score is exactly the fall in Unmet when it's added to the end of the pantries file. Ties
+   go to the higher *severity*, which is how much of their need the stop's users lack today, and
+   then to the stop that's listed first.
 
 **Rounding can still favor some rows among walkers, or among drivers.** Where shares are under a
 parcel, a pantry's parcels go first to the rows with the largest shares, which are the larger and
 nearer ones. Each row is within a parcel of its share, but a whole district of smaller or farther
 blocks can get nothing, until later pantries that it can reach make that up. Among rows that tie,
-the choice is arbitrary, but the same in every run.
+the choice is arbitrary, but the same in every run. Scores follow these whole parcels, so among small
+blocks, two stops that are close together can score quite differently. And since each side's total
+comes first, a row's own total can drift by several parcels over thousands of pantries.
 
 ## Speed
 
-On four cores, for 200,000 neighborhoods, 3,000 pantries and 20,000 stops:
+On four cores, for 200,000 neighborhoods, 3,000 pantries and 20,000 stops of 250 parcels, in a
+region of 220 by 350 km with a dozen cities:
 
 | Run | Time | Memory |
 |-|-|-|
-| A summary, for drives of 15 to 60 minutes | 30 to 60 ms | 42 to 46 MB |
-| With `--out`, which saves about 260 MB | 160 ms | 60 MB |
-| A summary with everything in reach of every driver | 450 ms | 62 MB |
+| A summary | 0.06 s | 50 MB |
+| With `--out` | 0.3 s | 62 MB |
+| A plan of 100 | 0.15 s | 56 MB |
+| A plan of 100, if each block needs 1 | 0.2 s | 44 MB |
+| A plan of 100, if each stop has 5,000 | 0.3 s | 63 MB |
+| A plan of 1,000 | 1 s | 60 MB |
+| A plan of every stop that removes anything | 75 s | 65 MB |
+| A summary with 60-minute drives | 0.12 s | 55 MB |
+| A summary with everything in reach of every driver | 2.2 s | 70 MB |
 
-Those were measured on an earlier version of the program. A summary now takes about
-10% longer, and up to 10 MB more. `--out` takes about 5% longer.
-
-Choosing 100 of those stops takes about 0.15 s, and choosing all that are worth opening, about 5 s.
-A plan is slow if thousands of stops nearly tie and all serve the same people, since they're all
-scored again after each choice. In an evenly settled region with everything in reach of every
-driver, choosing 100 takes 2 s if each stop has 250 parcels, 5 s with 1,000 and 24 s with 5,000.
+A plan is slow if thousands of stops nearly tie and all serve the same people, since they all need
+another look after each choice. With the same places spread evenly over a square of 40 km, choosing
+100 takes 0.8 s, or 6 s if each stop has 5,000 parcels. In a square of 20 km it takes 6 s, or 17 s
+for small blocks whose need is nearly all met, and stops of 5,000 take 0.8 s for each choice.
 With `--out`, a plan holds 12 bytes in memory for each row of chosen_allocations.csv.
 
-Exact ties are slow to round. With 200,000 neighborhoods on 81 points a run takes 3 s, and with all
-of them alike and on one point, 40 s.
+Exact ties are slow to round. With 200,000 neighborhoods on 81 points, a saved run takes 1.4 s. With
+all of them alike and on one point, a run takes 12 s.
 
-`slow/load.sh OLD NEW` makes that region, times two builds, and checks that their output is the same.
+`slow/load.sh OLD NEW` makes the first region, times two builds, and checks that their output is the same.
 
 - Plain CSV is read in pieces on all cores. Anything unusual goes to the CSV library (src/input.stet).
 - The weighting takes 16 groups at a time with SIMD, and skips areas that are out of reach
   (src/demand.stet).
 - Three cores divide supplies while a fourth rounds them in order (src/allocation.stet).
-- A summary scores only the stops that could be among the best. A score comes from a quick estimate
-  if both ends of its error bounds print the same, and otherwise is worked out in full
-  (src/stops.stet, src/merits.stet).
-- A plan scores a stop again only while its last score could still come first (src/waiting.stet).
+- A summary scores only the stops that could be among the best (src/stops.stet). A score comes from
+  the code that divides and rounds a pantry's supply (src/relief.stet).
+- A plan scores a stop again only while it could still come first (src/waiting.stet). It rules many
+  out by the parcels that they're sure to give to drivers who lack nothing (src/waste.stet).
 - The files are written in pieces on all cores (src/output.stet).
 
 ## What's proved, and what's tested
@@ -172,8 +179,8 @@ to the reports. Only walkers count as able to reach a walk-up stop or pantry.
 The proofs take three things as given, which are only tested: the distances and travel limits, how
 much need is unmet today, and the arithmetic of a stop's score.
 
-**Proved** (the claims in src/study.stet and src/plan.stet, and on `GrantLister.list`, `split_needs` and
-`UnsplitHome.new`):
+**Proved** (the claims in src/study.stet and src/plan.stet, and on `GrantLister.list`, `Ledger.award`,
+`split_needs` and `UnsplitHome.new`):
 - Rule 1. A pantry that anyone in need can reach gives out exactly its supply, in whole parcels.
   Any other gives out nothing, and only such a pantry is called unreachable.
 - Rule 2. Walkers and drivers get nothing from a pantry that's at or beyond their travel limit.
@@ -184,11 +191,9 @@ much need is unmet today, and the arithmetic of a stop's score.
 - Rule 4, in part. The full ranking has every stop once, in order of score, then severity, then the
   file's order. Scores and severities are compared as they're printed, to a tenth. A summary has as
   many stops as were asked for, if there are that many, with none twice, and ordered in the same way.
-  **It isn't proved that a score is the need that opening the stop would remove.** Where
-  neighborhoods each need only a few parcels, a score can be far lower, so the stop that would remove
-  most may not rank first or be chosen. REVIEWS.md has examples.
-- Rule 5. No score is more than the stop's supply, or than the total unmet need. That's because
-  scores are capped. That the cap trims only rounding error is tested.
+  That a score in the ranking is what opening the stop would remove is only tested.
+- Rule 15, in part. Of a pantry's leftover parcels, its walkers win what they're due, to less than a
+  parcel. Working out what they're due from the pulls is only tested.
 - Rules 7 and 8. The walkers of the rows so far have their exact need to the nearest parcel, with a
   half going to them. Each row's walkers are less than a parcel from its own exact figure, and its
   walkers and drivers have all of its need between them. Working out that figure from `car_percent`
@@ -210,13 +215,13 @@ much need is unmet today, and the arithmetic of a stop's score.
   parcels match.
 - Dividing a supply again, for allocations.csv, leaves the same number of parcels over.
 
+So are rule 5, that no score is more than the stop's supply or the total unmet need, and rule 16 for
+a plan, that each chosen stop removes just what it scored. From that it's proved that none removes 0.
 The range of each input is checked as it's read.
 
-**Proved if the shortcuts are right.** To save time, the program estimates scores, and skips stops
-whose upper bounds are too low (src/merits.stet). That those estimates and bounds are right is only
-tested. If they are, then:
-- Each stop's score is the one that working it out in full would give.
-- A summary's stops are the start of the full ranking.
+**Proved if the shortcut is right.** To save time, a summary skips stops whose upper bounds are too
+low (src/merits.stet). That those bounds are right is only tested. If they are, a summary's stops
+are the start of the full ranking.
 
 **Only tested,** on generated regions of up to 5,500 neighborhoods, with ranges of up to 100 km:
 - Working out distances from degrees and ranges from minutes, and the size of a pull. They're
@@ -224,13 +229,14 @@ tested. If they are, then:
   within 0.01% of the supply, and a limit holds to the millimeter. Beyond 300 km, shares and scores
   can differ by more.
 - Rule 3. What a group gets from a pantry is within a parcel of its share, which is worked out to a
-  thousandth of a parcel, for supplies of up to a billion. Over many small pantries, a neighborhood's
-  total stays within three parcels.
+  thousandth of a parcel, for supplies of up to a billion. Over up to 116 small pantries, a
+  neighborhood's total stays within three parcels.
+- Rule 15. What a pantry's walkers get, and its drivers, is less than a parcel from the sum of their
+  shares. Over many pantries at one door, its walkers' total is right to the nearest parcel.
 - Every allocation is the same, to the parcel, as that of a plain version of the rounding
   (src/plain_rounding.tests).
-- Rule 6. A score agrees with the plain version's, from its own allocation and shortfalls, within
-  0.05 parcels plus 0.01% of the stop's supply. Neither version rounds to whole parcels. The test
-  against opening the stop is much looser: it allows a parcel for every group that can reach it.
+- Rules 6 and 16. A score is exactly the plain version's, and exactly the fall in Unmet when the whole
+  study is run again with the stop as its last pantry. A severity agrees within 0.06 of a point.
 - Rule 13, for scores. A walk-up stop's score and severity agree with the plain version's, and stay
   the same when all of the drivers' need is met.
 - Each row's exact walking need, against whole numbers, and how much is unmet.
@@ -241,8 +247,9 @@ tested. If they are, then:
 
 Reading the command line and the files, which includes rules 9 and 14, and writing the summary, the
 CSV and the map, are only tested too. test/large.sh audits what the built program saves for 100,000
-neighborhoods, works out 18 of the scores again, and checks that the summary is the same without
-`--out` and on 1 to 8 cores. test/plan.sh chooses 100 of 20,000 stops for 200,000 neighborhoods,
+neighborhoods, checks 42 scores by opening their stops, and checks that the summary is the same
+without `--out` and on 1 to 8 cores.
+test/plan.sh chooses 100 of 20,000 stops for 200,000 neighborhoods,
 with and without walk-up stops, and checks the plan and its files against runs that have those stops
 as pantries. A simulation checks that two runs at once, a kill, a power cut or a failing disk never
 leave a mix of two runs' files.

@@ -1,5 +1,7 @@
 # Reviews
 
+The three bugs below have since been fixed, and the owner has settled the three questions.
+
 ## 2027-01-08, of commit 1bd51ea
 
 ### Bug: where neighborhoods are small, a score can be far below what the stop removes

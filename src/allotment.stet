@@ -90,7 +90,7 @@ pub fn Allotment.settle(
   @outcomes.push(outcome)
 }
 
-pub proof fn winners_can_reach(demand: Demand, site: Site, offer: Offer, award: Award) {
+proof fn winners_can_reach(demand: Demand, site: Site, offer: Offer, award: Award) {
   require offer.is_from(demand, site), award.bids == offer.bids
   claim demand.all_can_reach(offer.tiles, award.winners, site)
 }

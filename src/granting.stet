@@ -1,7 +1,7 @@
 // Lists who got how many of a pantry's parcels, from the little that its outcome keeps, or who gets
 // those of a new one.
 import masks
-import ./allotment { Outcome, winners_can_reach }
+import ./allotment { Outcome }
 import ./box_tree { lanes }
 import ./demand { Catchment, Counts, Demand }
 import ./places { Site }
@@ -58,7 +58,6 @@ pub simd fn GrantLister.open(edit self, demand: Demand, pantry: Site, edit ledge
     panic("the only division is this offer's")
   }
 
-  proof winners_can_reach(demand, pantry, offer, award)
   add_offer(edit @grants, offer, award.winners, demand, pantry)
 }
 

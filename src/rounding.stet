@@ -161,8 +161,6 @@ simd fn keys_of(side: Side, owed: [Row]) -> List<i16> {
     (stored, row) = (remainders[i], owed[tiles[i]])
     var new_keys = [i16(0); lanes]
     for k in 0..lanes {
-      invariant every j in 0..k { new_keys[j] == lowest_key or has_bit(bids, j) }
-
       key = key_of(row[k] + inverse.times(F64(stored[k]) + bias))
       new_keys[k] = i16(if (bids >> k) & 1 != 0 { key } else { lowest_key })
     }

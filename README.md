@@ -78,6 +78,7 @@ too. Otherwise a walk-up stop will serve drivers, and Unmet won't be what the pl
 | Neighborhoods | `name`, `latitude`, `longitude`, `need`, `car_percent` (0 to 100) |
 | Pantries, and stops | `name`, `latitude`, `longitude`, `supply`, and optionally `walk_up` |
 
+Headings can be in any case and order, and other columns are ignored.
 Below the header, a row whose cells are all empty or only spaces is skipped, however many it has.
 
 Need and supply are whole parcels a week, up to a billion a row. By default people walk at 4.5 km/h
@@ -192,18 +193,18 @@ much need is unmet today, and the arithmetic of a stop's score.
   file's order. Scores and severities are compared as they're printed, to a tenth. A summary has as
   many stops as were asked for, if there are that many, with none twice, and ordered in the same way.
   That a score in the ranking is what opening the stop would remove is only tested.
-- Rule 15, in part. Of a pantry's leftover parcels, its walkers win what they're due, to less than a
+- Rule 3, in part. Of a pantry's leftover parcels, its walkers win what they're due, to less than a
   parcel. Working out what they're due from the pulls is only tested.
-- Rules 7 and 8. The walkers of the rows so far have their exact need to the nearest parcel, with a
+- Rule 6. The walkers of the rows so far have their exact need to the nearest parcel, with a
   half going to them. Each row's walkers are less than a parcel from its own exact figure, and its
   walkers and drivers have all of its need between them. Working out that figure from `car_percent`
   is only tested.
 - A plan has no more stops than were asked for, and no row twice. No stop removes more than its
   supply, and "Still unmet" falls from today's Unmet by just what each stop removes.
-- Rule 11, in the rows for chosen_allocations.csv. Together, a plan's stops remove from a group all
+- Rule 9, in the rows for chosen_allocations.csv. Together, a plan's stops remove from a group all
   that they give it, or what it lacks today if that's less. Each stop's rows keep rules 1 and 2, and
   add up to what it's said to remove, in all and without a car.
-- Rule 13, for parcels. A walk-up stop that's chosen, or a walk-up pantry, gives none to a household
+- Rule 2, for walk-up parcels. A walk-up stop that's chosen, or a walk-up pantry, gives none to a household
   with a car, and all that such a stop removes is need without a car. That it never scores for one
   is only tested.
 
@@ -215,8 +216,8 @@ much need is unmet today, and the arithmetic of a stop's score.
   parcels match.
 - Dividing a supply again, for allocations.csv, leaves the same number of parcels over.
 
-So are rule 5, that no score is more than the stop's supply or the total unmet need, and rule 16 for
-a plan, that each chosen stop removes just what it scored. From that it's proved that none removes 0.
+So are two parts of rule 4: that no score is more than the stop's supply or the total unmet need, and
+that each chosen stop removes just what it scored. From that it's proved that none removes 0.
 The range of each input is checked as it's read.
 
 **Proved if the shortcut is right.** To save time, a summary skips stops whose upper bounds are too
@@ -231,21 +232,21 @@ are the start of the full ranking.
 - Rule 3. What a group gets from a pantry is within a parcel of its share, which is worked out to a
   thousandth of a parcel, for supplies of up to a billion. Over up to 116 small pantries, a
   neighborhood's total stays within three parcels.
-- Rule 15. What a pantry's walkers get, and its drivers, is less than a parcel from the sum of their
+- Rule 3. What a pantry's walkers get, and its drivers, is less than a parcel from the sum of their
   shares. Over many pantries at one door, its walkers' total is right to the nearest parcel.
 - Every allocation is the same, to the parcel, as that of a plain version of the rounding
   (src/plain_rounding.tests).
-- Rules 6 and 16. A score is exactly the plain version's, and exactly the fall in Unmet when the whole
+- Rules 4 and 5. A score is exactly the plain version's, and exactly the fall in Unmet when the whole
   study is run again with the stop as its last pantry. A severity agrees within 0.06 of a point.
-- Rule 13, for scores. A walk-up stop's score and severity agree with the plain version's, and stay
+- Rule 2, for scores. A walk-up stop's score and severity agree with the plain version's, and stay
   the same when all of the drivers' need is met.
 - Each row's exact walking need, against whole numbers, and how much is unmet.
-- Rules 10 and 12, where a plan ends, and that each of its choices ranks first among the stops that
+- Rules 8 and 10, where a plan ends, and that each of its choices ranks first among the stops that
   are left. A plan is the same, to the parcel, as one that's made by moving the best stop to the
   pantries file and running the whole study again (src/plan.tests). The search for one choice is
   proved if it's given true upper bounds (src/waiting.stet), but not that a plan gives it those.
 
-Reading the command line and the files, which includes rules 9 and 14, and writing the summary, the
+Reading the command line and the files, which includes rule 7, and writing the summary, the
 CSV and the map, are only tested too. test/large.sh audits what the built program saves for 100,000
 neighborhoods, checks 42 scores by opening their stops, and checks that the summary is the same
 without `--out` and on 1 to 8 cores.

@@ -17,7 +17,7 @@ pub data Merit { removed: Parcels = 0, severity_percent: Tenths = 0 }
 // The score is a whole number of parcels, but is printed with a decimal.
 pub fn Merit.score(self) -> Tenths { Tenths.units(10 * @removed) }
 
-// Rule 5. A stop never removes more need than it has parcels, or than is unmet.
+// Rule 4. A stop never removes more need than it has parcels, or than is unmet.
 pub spec fn Merit.is_possible(self, site: Site, baseline: Baseline) -> Bool {
   @removed <= site.supply and @removed <= baseline.shortfalls.total
 }

@@ -19,7 +19,7 @@ pub data Neighborhood {
   car_percent: Percent,
 }
 
-// A row of the pantries file or the stops file. Rule 10 needs a row to mean the same in both.
+// A row of the pantries file or the stops file. Rule 8 needs a row to mean the same in both.
 pub data NamedSite {
   name: Name,
   latitude: Latitude,
@@ -151,7 +151,7 @@ pub fn split_needs(rows: [UnsplitHome]) -> List<Home> {
 pub fn Home.point(self) -> Point { Point.at(@latitude, @longitude) }
 pub fn Site.point(self) -> Point { Point.at(@latitude, @longitude) }
 
-// Rule 13. A walk-up site is only for households without a car.
+// Rule 2. A walk-up site is only for households without a car.
 pub inline fn Site.serves(self, mode: Mode) -> Bool { mode is :walk or not @is_walk_up }
 
 pub fn Home.need(self) -> Int { Int(@walking) + Int(@driving) }

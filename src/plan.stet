@@ -52,14 +52,14 @@ spec fn Chosen.keeps_rules(self, demand: Demand, site: Site) -> Bool {
 pub fn choose(study: Study, most: Size, keeps_deliveries: Bool) -> Plan {
   claim result.size <= most and result.all_distinct(chosen => chosen.stop)
 
-  // Rule 5, and what's still unmet falls by just what each stop removes.
+  // Rule 4, and what's still unmet falls by just what each stop removes.
   claim every i, chosen in result {
     study.proposals.rows.get(chosen.stop) is some(site)
       and chosen.removed_without_car <= chosen.removed <= site.supply
       and chosen.still_unmet == study.access.total.unmet - result[..i + 1].sum(one => one.removed)
   }
 
-  // Rule 16. No truck is sent where it does no good.
+  // Rule 4. No truck is sent where it does no good.
   claim every chosen in result { chosen.removed > 0 }
 
   claim if keeps_deliveries {
@@ -70,7 +70,7 @@ pub fn choose(study: Study, most: Size, keeps_deliveries: Bool) -> Plan {
     }
   }
 
-  // Rule 13. A walk-up stop gives parcels to walkers alone, and so removes only their need.
+  // Rule 2. A walk-up stop gives parcels to walkers alone, and so removes only their need.
   claim every chosen in result {
     if study.proposals.rows.get(chosen.stop) is some(site) and site.is_walk_up {
       chosen.removed == chosen.removed_without_car
@@ -78,7 +78,7 @@ pub fn choose(study: Study, most: Size, keeps_deliveries: Bool) -> Plan {
     }
   }
 
-  // Rule 11. The stops remove as much as they give a group, but no more than it lacks today.
+  // Rule 9. The stops remove as much as they give a group, but no more than it lacks today.
   claim if keeps_deliveries {
     every group: Int {
       result.sum(chosen => chosen.removed_from(group)) == min(

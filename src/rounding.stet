@@ -43,7 +43,7 @@ pub fn Ledger.new(tiles: Size) -> Ledger {
 pub fn Ledger.award(self, shares: Shares, division: Division) -> Award {
   claim result.bids == division.bids and result.leftover == division.leftover
 
-  // Rule 15. The walkers win what they're due, to less than a parcel, and so the drivers do too.
+  // Rule 3. The walkers win what they're due, to less than a parcel, and so the drivers do too.
   claim division.walking_tiles <= result.winners.size
     and (
       count_positions(result.winners[..division.walking_tiles]) * billion - division.walkers_due

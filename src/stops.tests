@@ -71,7 +71,7 @@ test "scores agree with the plain version over many blocks" (seed: u64) {
   expect_plain_scores(plain.any_large_region(seed))
 }
 
-// Rule 16, by running the whole study again with each stop as its last pantry.
+// Rule 4, by running the whole study again with each stop as its last pantry.
 fn expect_scores_of_opening(region: plain.Region) {
   today = study_of(region.homes, region.pantries, region.stops, region.limits)
   for score in today.rank_stops() {

@@ -80,7 +80,7 @@ pub fn Study.new(
     }
   }
 
-  // Rule 13. A walk-up pantry gives nothing to households with a car.
+  // Rule 2. A walk-up pantry gives nothing to households with a car.
   claim every p, site in sites {
     if site.is_walk_up {
       every i in 0..homes.size { result.given(p, i, :drive) == 0 }
@@ -130,7 +130,7 @@ pub fn Study.new(
   }
 }
 
-// Rule 5. A stop never removes more need than it has parcels, or than is unmet.
+// Rule 4. A stop never removes more need than it has parcels, or than is unmet.
 spec fn Study.are_possible(self, scores: [Score]) -> Bool {
   every score in scores {
     @proposals.rows.get(score.stop) is some(stop)

@@ -1,10 +1,10 @@
 // Totals what each neighborhood can reach.
 import parallel
-import ./received { Received }
-import ./box_tree { lanes }
 import ./demand { Demand }
 import ./places { Home }
+import ./received { Received }
 import ./travel { Mode }
+import ./vectors { lanes }
 
 // `unmet` can be more than `need - received`, as one group's surplus doesn't feed another.
 pub data Tally { need: Int = 0, received: Int = 0, unmet: Int = 0, unmet_without_car: Int = 0 }

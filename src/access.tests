@@ -1,7 +1,7 @@
+import ./allocation
 import ./fixtures { demand_of, grants, study_of }
 import ./places { Neighborhood, Site }
 import ./plain { home_at, site_at }
-import ./allocation
 
 fn tallies_of(
   homes: [Neighborhood],

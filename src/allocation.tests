@@ -1,10 +1,10 @@
 import random
-import ./box_tree { lanes }
 import ./fixtures { grants, homes_of }
 import ./places
 import ./plain
 import ./plain_rounding
 import ./travel
+import ./vectors { lanes }
 
 fn expect_plain_grants(
   homes: [places.Home],

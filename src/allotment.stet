@@ -1,12 +1,12 @@
 // What some pantries have given out, and the rules that it has to keep.
 import cpu/simd512
-import ./box_tree { lanes }
 import ./demand { Demand }
 import ./places { Site }
 import ./received { Received }
 import ./rounding { Award }
 import ./shares { Offer, count_wholes }
 import ./tile_masks { Mask, count_positions }
+import ./vectors { lanes }
 
 // How many of one pantry's parcels each group was credited with. Only proofs have this.
 pub spec data Credits { by_group: List<Int> }

@@ -6,9 +6,8 @@
 // thousands of groups would drown it out.
 import masks
 import cpu/simd512
-import ./box_tree { lanes }
-import ./received { zeros }
 import ./shares { Side, billion }
+import ./vectors { lanes, zeros }
 
 // What each group has lost to the other side, in billionths of a parcel.
 pub type Balance { lost: List<[Int; lanes]> }

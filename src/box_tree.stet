@@ -3,20 +3,7 @@ import masks
 import parallel
 import cpu/simd512
 import ./globe { Point }
-
-pub const lanes = 16
-
-// A number for each lane of a vector.
-pub type Row = [F64; lanes]
-
-// Visits the position of each bit that's set.
-pub inline fn for_each_lane(mask: u64, visit: fn(Int)) {
-  var rest = mask
-  while rest != 0 {
-    visit(masks.first_set_bit(rest))
-    rest = masks.clear_first_set_bit(rest)
-  }
-}
+import ./vectors { Row, for_each_lane, greater, lanes, lesser }
 
 // A box in each lane. An empty one is infinitely far from everything.
 pub data Boxes {
@@ -26,15 +13,6 @@ pub data Boxes {
   high_x: Row = [-F64.infinity(); lanes],
   high_y: Row = [-F64.infinity(); lanes],
   high_z: Row = [-F64.infinity(); lanes],
-}
-
-// Unlike `min` and `max`, these take one instruction, as they make no promise about NaN.
-pub inline fn lesser(a: F64, b: F64) -> F64 {
-  if a < b { a } else { b }
-}
-
-pub inline fn greater(a: F64, b: F64) -> F64 {
-  if a > b { a } else { b }
 }
 
 spec fn Boxes.holds(self, k: Int, point: Point) -> Bool {

@@ -5,15 +5,14 @@
 // Lanes are F64 because an F32 would blur the travel limit by about a meter.
 import parallel
 import cpu/simd512
-import ./box_tree { BoxTree, Row, is_among, lanes }
+import ./box_tree { BoxTree, is_among }
 import ./globe { Latitude, Longitude, Point }
 import ./index_sort
 import ./places { Home, Parcels, Site, anyone_can_reach }
 import ./tile_masks { Mask }
 import ./travel { Mode, RangeSquared, Travel }
+import ./vectors { Counts, Row, lanes }
 import ./z_order
-
-pub type Counts = [u32; lanes]
 
 // The households of one neighborhood that travel in one way.
 pub data Group { neighborhood: Size, mode: Mode, need: Parcels }

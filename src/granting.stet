@@ -2,13 +2,13 @@
 // those of a new one.
 import masks
 import ./allotment { Outcome }
-import ./box_tree { lanes }
-import ./demand { Catchment, Counts, Demand }
+import ./demand { Catchment, Demand }
 import ./places { Site }
 import ./received { one_each }
 import ./rounding { Ledger }
 import ./shares { Offer, Shares, count_wholes }
 import ./tile_masks { Mask, count_positions }
+import ./vectors { Counts, lanes }
 
 pub data Grant { group: u32, parcels: u32 }
 

@@ -1,11 +1,11 @@
 // Chooses stops one at a time, each as if those before it were open.
-import ./box_tree { lanes }
 import ./demand { Demand }
 import ./granting { Grant, GrantLister, are_in_range, count_granted }
 import ./places { Site }
 import ./relief { Shortfalls }
 import ./stops { Score, Waiting }
 import ./study { Study }
+import ./vectors { lanes }
 
 // A stop's parcels for one group. `removed` is how many of them land on need that was still unmet.
 pub data Delivery { group: u32, parcels: u32, removed: u32 }

@@ -1,9 +1,8 @@
 // Counts the parcels that each group has received, in 32-bit lanes and with no limit.
 import masks
 import cpu/simd512
-import ./box_tree { lanes }
-import ./demand { Counts }
 import ./tile_masks { Mask, count_positions }
+import ./vectors { Counts, lanes, zeros }
 
 // A group has received its lane of `low_bits`, and 2³² more for each time that it's in `carries`.
 pub data Received { low_bits: List<Counts>, carries: List<Size> = [] }
@@ -26,17 +25,6 @@ pub spec fn Received.up_to(self, carries: Int, group: Int) -> Int {
 }
 
 pub spec fn Received.total(self) -> Int { range_list(0, @groups()).sum(group => @by(group)) }
-
-// The system lends untouched zeros as one shared page, and adding to those interrupts every core.
-// Writing them first doesn't.
-pub fn zeros<T: Plain>(count: Size, zero: T) -> List<T> {
-  claim result.size == count and every item in result { identical(item, zero) }
-
-  var list = List<T>()
-  list.reserve_exact(count)
-  for _ in 0..count { list.push(zero) }
-  list
-}
 
 pub fn Received.new(tiles: Size) -> Received {
   claim result.low_bits.size == tiles and every group: Int { result.by(group) == 0 }

@@ -2,14 +2,14 @@
 import masks
 import parallel
 import cpu/simd512
-import ./received { Received }
-import ./box_tree { Row, lanes }
 import ./demand { Catchment, Demand }
 import ./places { Parcels, Site }
+import ./received { Received }
 import ./rounding { Ledger }
 import ./shares { Offer, Shares, billion, small_share_error }
 import ./tile_masks { Mask, size_of }
 import ./travel { Mode }
+import ./vectors { Row, lanes }
 import ./waste { Terms }
 
 // `removed` is the unmet need that a new site would meet if it opened next, and `most_removed` is

@@ -8,10 +8,9 @@ import masks
 import sorted
 import cpu/simd512
 import ./balance { Balance }
-import ./box_tree { Row, lanes }
-import ./received { zeros }
 import ./shares { Division, Ratio, Shares, Side, bias, billion }
 import ./tile_masks { Mask, add_position, count_positions, has_position, is_subset, size_of }
+import ./vectors { Row, lanes, zeros }
 
 pub const keys_per_parcel = 16_384
 

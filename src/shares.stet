@@ -1,10 +1,10 @@
 // Divides a pantry's supply into each group's whole parcels and a remainder.
 import masks
 import cpu/simd512
-import ./box_tree { Row, greater, lanes, lesser }
-import ./demand { Catchment, Counts, Demand }
+import ./demand { Catchment, Demand }
 import ./places { Parcels, Site }
 import ./tile_masks { Mask, count_positions, size_of }
+import ./vectors { Counts, Row, greater, lanes, lesser }
 
 // Pulls are scaled until they add up to this, and rounded up to whole *weights*, so none is lost.
 const weight_scale = 4_294_967_295.0

@@ -5,7 +5,6 @@
 import csv
 import parallel
 import sorted/numbers
-import ./box_tree { lanes }
 import ./buffer { Buffer }
 import ./granting { GrantLister }
 import ./places { Home, Places, Site }
@@ -13,6 +12,7 @@ import ./plan { Chosen }
 import ./stops { Score }
 import ./study { Study }
 import ./travel { Mode }
+import ./vectors { lanes }
 
 // Excel needs the byte-order mark to show accented names correctly.
 pub const access_header = "\u{feff}name,latitude,longitude,need,allocated,unmet,unmet_without_car\n"

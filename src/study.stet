@@ -4,12 +4,12 @@ part proofs/study
 import ./access { Access, Tally }
 import ./allocation
 import ./allotment { Allotment, Outcome }
-import ./box_tree { lanes }
 import ./demand { Demand, reach_is_the_homes }
 import ./places { Home, Places, Site, anyone_can_reach }
 import ./relief { Baseline, Shortfalls }
 import ./stops { Score }
 import ./travel { Mode, Travel }
+import ./vectors { lanes }
 
 pub type Study {
   pub readonly neighborhoods: Places<Home>,

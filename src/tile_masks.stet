@@ -1,6 +1,6 @@
 // Sets of groups, as a bit for each lane of some tiles.
 import cpu/simd512
-import ./box_tree { lanes }
+import ./vectors { lanes }
 
 pub type Mask = u16
 

@@ -1,6 +1,6 @@
 // How far people go for food, and how a pantry's appeal fades with the length of the trip.
-import ./box_tree { greater, lesser }
 import ./globe
+import ./vectors { greater, lesser }
 
 pub type Mode = walk | drive
 

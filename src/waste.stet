@@ -5,7 +5,6 @@
 import masks
 import parallel
 import cpu/simd512
-import ./box_tree { Row, for_each_lane, greater, lanes }
 import ./demand { Demand, Tile }
 import ./globe { Point }
 import ./places { Parcels }
@@ -13,6 +12,7 @@ import ./relief { Baseline }
 import ./rounding { count_above, cutoff_for, key_of, keys_per_parcel, lowest_key }
 import ./tile_masks { Mask }
 import ./travel
+import ./vectors { Row, for_each_lane, greater, lanes }
 
 // What a stop offers drivers, which doesn't depend on what else is open. They get at least
 // `leftover` parcels by rounding. A share that's under a parcel is within `error` of the group's

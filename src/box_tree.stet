@@ -240,14 +240,6 @@ inline fn item_of(
   boxes
 }
 
-pub fn BoxTree.block_count(self) -> Size { @boxes.size }
-
-// The lowest and highest corners of the box around a block.
-pub fn BoxTree.block_corners(self, block: Size) -> (Point, Point) {
-  boxes = @blocks[block / lanes]
-  (boxes.low(block % lanes), boxes.high(block % lanes))
-}
-
 // Visits each district that's in range, in order, with the boxes of its blocks.
 pub inline fn BoxTree.visit(self, site: Point, range_squared: F64, visit: fn(Int, Boxes)) {
   for item, districts in @districts {
@@ -346,7 +338,7 @@ inline fn BoxTree.find_in(
 
     // A block that's all in range needs no closer look, unless it's the last, which may be short.
     block = district * lanes + k
-    is_whole = (inside >> k) & 1 != 0 and block + 1 < @block_count()
+    is_whole = (inside >> k) & 1 != 0 and block + 1 < @boxes.size
     mask = if is_whole { 0xffff } else { @boxes[block].in_range(site, range_squared) }
     push_set_bits(u8.wrap(mask), first + block * lanes, edit found)
     push_set_bits(u8.wrap(mask >> 8), first + block * lanes + 8, edit found)

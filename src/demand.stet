@@ -11,7 +11,7 @@ import ./index_sort
 import ./places { Home, Parcels, Site, anyone_can_reach }
 import ./tile_masks { Mask }
 import ./travel { Mode, RangeSquared, Travel }
-import ./vectors { Counts, Row, lanes }
+import ./vectors { Row, lanes }
 import ./z_order
 
 // The households of one neighborhood that travel in one way.
@@ -405,23 +405,17 @@ pub spec fn Demand.is_catchment(self, site: Site, catchment: Catchment) -> Bool 
     and every i, tile in catchment.tiles { @are_pulls(site, tile, catchment.pulls[i]) }
 }
 
-pub spec fn Demand.are_pulls(self, site: Site, tile: Int, pulls: Row) -> Bool {
+spec fn Demand.are_pulls(self, site: Site, tile: Int, pulls: Row) -> Bool {
   every k in 0..lanes { (pulls[k] > 0.0) == @can_reach(tile * lanes + k, site) }
 }
 
 // One over the walkers' squared range and the drivers', so that the hot loops don't divide.
-pub inline fn Demand.inverse_ranges(self) -> (F64, F64) {
+inline fn Demand.inverse_ranges(self) -> (F64, F64) {
   (1.0 / @walkers.range_squared, 1.0 / @drivers.range_squared)
 }
 
 // The site's `point` is passed in so that the hot loops need no trigonometry.
-pub inline fn Demand.pulls_in(
-  self,
-  tile: Size,
-  site: Site,
-  point: Point,
-  inverses: (F64, F64),
-) -> Row {
+inline fn Demand.pulls_in(self, tile: Size, site: Site, point: Point, inverses: (F64, F64)) -> Row {
   proved require identical(point, site.point())
   claim @are_pulls(site, tile, result)
 

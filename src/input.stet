@@ -3,8 +3,8 @@
 import cores
 import csv
 import io
-import ./places { Home, NamedSite, NamedSite, Neighborhood, Places, Site, UnsplitHome }
-import ./quick_csv { Column, Numbers }
+import ./places { Home, NamedSite, Neighborhood, Places, Site, UnsplitHome }
+import ./quick_csv { Numbers }
 
 const usual_piece_size = 128 * 1024
 

@@ -1,6 +1,6 @@
 // Chooses stops one at a time, each as if those before it were open.
 import ./demand { Demand }
-import ./granting { Grant, GrantLister, are_in_range, count_granted }
+import ./granting { Grant, GrantLister, count_granted }
 import ./places { Site }
 import ./relief { Shortfalls }
 import ./stops { Score, Waiting }

@@ -1,8 +1,8 @@
 // Why the stops that could be among the best are enough to start the ranking.
 part of stops
 
-// Two lists in order agree at each place, as neither has anything ahead of what the other has
-// there.
+// A stop that wasn't scored is no better than its ceiling, which is behind `count` of the scores.
+// So it isn't among the first `count` of the ranking, and the scores have all that are.
 proof fn starts_the_ranking(
   scores: [Score],
   all: [Score],

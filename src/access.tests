@@ -1,6 +1,7 @@
 import ./allocation
 import ./fixtures { demand_of, grants, study_of }
-import ./places { Neighborhood, Site }
+import ./input { Neighborhood }
+import ./places { Site }
 import ./plain { home_at, site_at }
 
 fn tallies_of(

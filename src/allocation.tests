@@ -1,5 +1,6 @@
 import random
 import ./fixtures { grants, homes_of }
+import ./input
 import ./places
 import ./plain
 import ./plain_rounding
@@ -37,8 +38,8 @@ const sample_homes: Str = embed "../sample/neighborhoods.csv"
 const sample_pantries: Str = embed "../sample/pantries.csv"
 
 test "so is every grant in the sample county, even if each neighborhood ties with a twin" {
-  homes = places.parse_homes(sample_homes).rows.repeat(each(1, 2))
-  expect_plain_grants(homes, places.parse_sites(sample_pantries).rows, plain.usual_travel, 20)
+  homes = input.parse_homes(sample_homes).rows.repeat(each(1, 2))
+  expect_plain_grants(homes, input.parse_sites(sample_pantries).rows, plain.usual_travel, 20)
 }
 
 test "the grants don't depend on how many cores there are, or on which runs when" {
@@ -92,7 +93,7 @@ test "thousands of small groups don't eat into a large one's share" {
 }
 
 // Up to 1,500 small blocks that are much alike, so that rounding treats them alike.
-fn any_town(latitude: F64, degrees: F64, edit rng: random.Rng) -> List<places.Neighborhood> {
+fn any_town(latitude: F64, degrees: F64, edit rng: random.Rng) -> List<input.Neighborhood> {
   (need, kinds, cars) = (1 + rng.below(12), 1 + rng.below(2), F64(10 * rng.below(11)))
   List.filled_by(1 + rng.below([3, 40, 1500][rng.below(3)]), _ => {
     plain.home_at(latitude + degrees * rng.float(), need + rng.below(kinds), cars)

@@ -1,5 +1,5 @@
 import ./fixtures { demand_of }
-import ./places { Neighborhood }
+import ./input { Neighborhood }
 import ./plain
 
 data Bid { group: Size, pull: F64 }

@@ -2,7 +2,8 @@
 import ./allotment { Outcome }
 import ./demand { Demand }
 import ./granting { Grant, GrantLister }
-import ./places { Home, Neighborhood, Places, Site, split_needs }
+import ./input { Neighborhood }
+import ./places { Home, Places, Site, split_needs }
 import ./study { Study }
 import ./travel { Travel }
 

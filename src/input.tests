@@ -1,22 +1,90 @@
 import random
 import system { FakeDisk }
+import ./plain
 
 with Fs, Disk, FileInfo, FileControl = FakeDisk.new()
 
 const header = "name,latitude,longitude,supply\r\n"
 
-test "each row is read once, wherever the pieces are cut" {
-  text = header + "Grace,41,-83,60\r\n\nHope,42.5,-84,7\nA,0,0,0" + each("", "\n")
-  io.save("p.csv", text)
-  expect read_quickly<NamedSite, Site>("p.csv", each(1..50), Numbers.site)
-    == places.parse_sites(text)
+fn problem_with(row: Str) -> Text {
+  _ = parse_homes("name,latitude,longitude,need,car_percent\n{row}\n") catch e { return "{e}" }
+
+  "none"
 }
 
-test "a file with a rare kind of row is still read" {
-  name = each("Grace\nA,1,2,3\nChurch", "Long".repeat(overlap))
-  io.save("p.csv", "{header}\"{name}\",41,-83,60\n")
-  expect read_quickly<NamedSite, Site>("p.csv", 100, Numbers.site) is none
-  expect read_sites("p.csv").name(0) == name
+test "a spreadsheet's export is read" {
+  text = "\u{feff}Supply, Name ,phone,Longitude,Latitude\r\n 40 ,\"Hope, Inc.\",555,-83.5,41\r\n"
+  expect parse_sites(text).name(0) == "Hope, Inc."
+  expect parse_sites(text).rows == [Site { latitude: 41.0, longitude: -83.5, supply: 40 }]
+}
+
+test "a file may have no rows, but it needs its header" {
+  expect parse_sites("name,latitude,longitude,supply\n").rows.is_empty()
+  expect parse_sites("name,latitude,longitude,need\n") fails MissingColumn { name: "supply" }
+  expect parse_sites("") fails MissingColumn { name: "name" }
+}
+
+test "an empty row is skipped only below the header, and not inside a cell" {
+  headings = "name,latitude,longitude,supply\n"
+  expect parse_sites("{headings},,,\n").rows.is_empty()
+  expect parse_sites("{each("", "\n", "\u{feff}\n")},,,\n{headings}") fails MissingColumn {
+    name: "name",
+  }
+
+  expect parse_sites("{headings}\"Hope\n,,,\nHall\",41,-83,5\n").name(0) == "Hope\n,,,\nHall"
+}
+
+test problem_with {
+  "Elm,90,-180,1000000000,100" => "none"
+  " ,0,0,1,50"                 => "name: can't be blank, on line 2"
+  "Elm,90.1,0,1,50"            => "latitude: must be from -90 to 90, on line 2"
+  "Elm,NaN,0,1,50"             => "latitude: must be from -90 to 90, on line 2"
+  "Elm,0,181,1,50"             => "longitude: must be from -180 to 180, on line 2"
+  "Elm,0,0,-1,50"              => "need: must be from 0 to 1,000,000,000, on line 2"
+  "Elm,0,0,1.5,50"             => "need: must be a whole number, on line 2"
+  "Elm,0,0,1,101"              => "car_percent: must be from 0 to 100, on line 2"
+  "Elm,0,0,1,"                 => "car_percent: is empty, but must be a number, on line 2"
+  "Elm,0,0,1"                  => "a row has a different number of cells than the header, on line 2"
+}
+
+test "a heading that isn't needed may be repeated" {
+  text = "name,Notes,latitude,longitude,supply,notes\nHope,rear door,41,-83.5,40,Tuesdays\n"
+  expect parse_sites(text).rows == [Site { latitude: 41.0, longitude: -83.5, supply: 40 }]
+}
+
+test "a heading that's needed may not" {
+  text = "name,latitude,longitude,supply,{each("supply", " Supply")}\nHope,41,-83.5,40,50\n"
+  expect parse_sites(text) fails csv.ParseError { line: 1, kind: :duplicate_column }
+}
+
+fn walk_up(cell: Str) -> Text {
+  stops = parse_sites("name,latitude,longitude,supply,walk_up\nHope,41,-83,40,{cell}\n") catch e {
+    return "{e}"
+  }
+
+  "{stops.rows[0].is_walk_up}"
+}
+
+test walk_up {
+  "yes"             => "true"
+  " yEs\t"          => "true"
+  "\"\u{a0}YES\n\"" => "true"
+  "No "             => "false"
+  ""                => "false"
+  " \u{a0}"         => "false"
+  "y"               => "walk_up: must be yes or no, on line 2"
+  "true"            => "walk_up: must be yes or no, on line 2"
+  "0"               => "walk_up: must be yes or no, on line 2"
+  "yes no"          => "walk_up: must be yes or no, on line 2"
+}
+
+test "walk_up may be missing, but not repeated" {
+  expect parse_sites("name,latitude,longitude,supply\nHope,41,-83,40\n").rows
+    == [plain.site_at(41.0, 40)]
+  expect parse_sites("walk_up,name,latitude,longitude,supply, Walk_Up\n") fails csv.ParseError {
+    line: 1,
+    kind: :duplicate_column,
+  }
 }
 
 test "a file that isn't UTF-8 is refused" {
@@ -147,8 +215,8 @@ test "empty rows below the header make no difference, to either reader" (seed: u
   io.save("padded.csv", padded)
   expect read_homes("padded.csv") == read_homes("bare.csv")
   expect read_sites("padded.csv") == read_sites("bare.csv")
-  expect places.parse_homes(padded) == read_homes("bare.csv")
-  expect places.parse_sites(padded) == read_sites("bare.csv")
+  expect parse_homes(padded) == read_homes("bare.csv")
+  expect parse_sites(padded) == read_sites("bare.csv")
 }
 
 fn problem_in(text: Str) -> Text {
@@ -182,14 +250,7 @@ test "both readers find walk_up, wherever it is and however it's written" (seed:
   text = rows_of(columns).join("")
   io.save("s.csv", text)
   expect read_sites("s.csv").rows.map(stop => stop.is_walk_up) == marks
-  expect read_sites("s.csv") == places.parse_sites(text)
-}
-
-test "walk_up doesn't send a file to the library, unless it's wrong" {
-  cell = each("yes", " No ", "", "\"YES\"", "maybe", "1")
-  io.save("s.csv", "name,latitude,longitude,supply,walk_up\r\nGrace,41,-83,60,{cell}\r\n")
-  expect (read_quickly<NamedSite, Site>("s.csv", 100, Numbers.site) is none)
-    == (cell is "maybe" | "1")
+  expect read_sites("s.csv") == parse_sites(text)
 }
 
 // These letters in any case, with any hyphens, underscores and spaces around and between them.
@@ -213,7 +274,7 @@ test "a heading is walk_up just if its letters spell that, and can't be repeated
   text = rows_of(columns).join("")
   io.save("s.csv", text)
   expect read_sites("s.csv").rows.map(site => site.is_walk_up) == [letters == "walkup", false]
-  expect read_sites("s.csv") == places.parse_sites(text)
+  expect read_sites("s.csv") == parse_sites(text)
 
   columns.insert(rng.below(columns.size + 1), [any_spelling(letters, edit rng), "yes", "no"])
   repeated = problem_in("name,latitude,longitude,supply,supply\n")

@@ -4,9 +4,9 @@ import cli
 import csv
 import io
 import system
-import ./input
+import ./input { MissingColumn }
 import ./output { Output }
-import ./places { MissingColumn, Places, Site }
+import ./places { Places, Site }
 import ./plan { Plan }
 import ./stops { Score }
 import ./study { Study }

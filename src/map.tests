@@ -1,5 +1,5 @@
 import ./fixtures { study_of }
-import ./places { Neighborhood }
+import ./input { Name, Neighborhood }
 import ./plain { home_at, site_at, usual_travel }
 
 fn render(study: Study, most_stops: Size? = none) -> Text {
@@ -145,7 +145,7 @@ fn plain_circles(study: Study, view: Projection) -> List<Html> {
   })
 }
 
-test "the circles are those of the plain version" (seed: u64, name: places.Name) {
+test "the circles are those of the plain version" (seed: u64, name: Name) {
   region = plain.any_region(seed)
   homes = region.homes + [Neighborhood { ..home_at(41.0, 1, 0.0), name }]
   study = study_of(homes, region.pantries.first_items(5), [], region.limits)

@@ -1,47 +1,6 @@
 import ./fixtures { homes_of }
 import ./plain
 
-fn problem_with(row: Str) -> Text {
-  _ = parse_homes("name,latitude,longitude,need,car_percent\n{row}\n") catch e { return "{e}" }
-
-  "none"
-}
-
-test "a spreadsheet's export is read" {
-  text = "\u{feff}Supply, Name ,phone,Longitude,Latitude\r\n 40 ,\"Hope, Inc.\",555,-83.5,41\r\n"
-  expect parse_sites(text).name(0) == "Hope, Inc."
-  expect parse_sites(text).rows == [Site { latitude: 41.0, longitude: -83.5, supply: 40 }]
-}
-
-test "a file may have no rows, but it needs its header" {
-  expect parse_sites("name,latitude,longitude,supply\n").rows.is_empty()
-  expect parse_sites("name,latitude,longitude,need\n") fails MissingColumn { name: "supply" }
-  expect parse_sites("") fails MissingColumn { name: "name" }
-}
-
-test "an empty row is skipped only below the header, and not inside a cell" {
-  header = "name,latitude,longitude,supply\n"
-  expect parse_sites("{header},,,\n").rows.is_empty()
-  expect parse_sites("{each("", "\n", "\u{feff}\n")},,,\n{header}") fails MissingColumn {
-    name: "name",
-  }
-
-  expect parse_sites("{header}\"Hope\n,,,\nHall\",41,-83,5\n").name(0) == "Hope\n,,,\nHall"
-}
-
-test problem_with {
-  "Elm,90,-180,1000000000,100" => "none"
-  " ,0,0,1,50"                 => "name: can't be blank, on line 2"
-  "Elm,90.1,0,1,50"            => "latitude: must be from -90 to 90, on line 2"
-  "Elm,NaN,0,1,50"             => "latitude: must be from -90 to 90, on line 2"
-  "Elm,0,181,1,50"             => "longitude: must be from -180 to 180, on line 2"
-  "Elm,0,0,-1,50"              => "need: must be from 0 to 1,000,000,000, on line 2"
-  "Elm,0,0,1.5,50"             => "need: must be a whole number, on line 2"
-  "Elm,0,0,1,101"              => "car_percent: must be from 0 to 100, on line 2"
-  "Elm,0,0,1,"                 => "car_percent: is empty, but must be a number, on line 2"
-  "Elm,0,0,1"                  => "a row has a different number of cells than the header, on line 2"
-}
-
 // The split of a row that has none above it.
 fn split(need: Parcels, car_percent: Percent) -> (Int, Int) {
   place = homes_of([plain.home_at(0.0, need, car_percent)])[0]
@@ -93,44 +52,4 @@ test "need is split as the plain version does" (rows: List<(Parcels, Percent)>) 
 test "walkers and drivers have all of the need between them" (need: Parcels, cars: Percent) {
   (walking, driving) = split(need, cars)
   expect walking + driving == need
-}
-
-test "a heading that isn't needed may be repeated" {
-  text = "name,Notes,latitude,longitude,supply,notes\nHope,rear door,41,-83.5,40,Tuesdays\n"
-  expect parse_sites(text).rows == [Site { latitude: 41.0, longitude: -83.5, supply: 40 }]
-}
-
-test "a heading that's needed may not" {
-  text = "name,latitude,longitude,supply,{each("supply", " Supply")}\nHope,41,-83.5,40,50\n"
-  expect parse_sites(text) fails csv.ParseError { line: 1, kind: :duplicate_column }
-}
-
-fn walk_up(cell: Str) -> Text {
-  stops = parse_sites("name,latitude,longitude,supply,walk_up\nHope,41,-83,40,{cell}\n") catch e {
-    return "{e}"
-  }
-
-  "{stops.rows[0].is_walk_up}"
-}
-
-test walk_up {
-  "yes"             => "true"
-  " yEs\t"          => "true"
-  "\"\u{a0}YES\n\"" => "true"
-  "No "             => "false"
-  ""                => "false"
-  " \u{a0}"         => "false"
-  "y"               => "walk_up: must be yes or no, on line 2"
-  "true"            => "walk_up: must be yes or no, on line 2"
-  "0"               => "walk_up: must be yes or no, on line 2"
-  "yes no"          => "walk_up: must be yes or no, on line 2"
-}
-
-test "walk_up may be missing, but not repeated" {
-  expect parse_sites("name,latitude,longitude,supply\nHope,41,-83,40\n").rows
-    == [plain.site_at(41.0, 40)]
-  expect parse_sites("walk_up,name,latitude,longitude,supply, Walk_Up\n") fails csv.ParseError {
-    line: 1,
-    kind: :duplicate_column,
-  }
 }

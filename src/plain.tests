@@ -2,7 +2,8 @@
 // pair in turn, in minutes, by the haversine formula, and calls none of the program's code.
 import big
 import random
-import ./places { Neighborhood, Parcels, Percent, Site }
+import ./input { Neighborhood }
+import ./places { Parcels, Percent, Site }
 import ./travel { Limit, Mode, Travel }
 
 pub const usual_travel = Travel {

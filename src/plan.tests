@@ -1,6 +1,7 @@
 import random
 import ./fixtures { study_of }
-import ./places { Neighborhood, Site }
+import ./input { Neighborhood }
+import ./places { Site }
 import ./plain { Region, home_at, site_at, usual_travel, walk_up_at }
 import ./plain_rounding
 

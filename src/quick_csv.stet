@@ -1,14 +1,86 @@
-// Reads the usual kind of file quickly: a row on each line, with numbers written as plain decimals.
-// It skips empty rows, and leaves anything else, including every mistake, to the CSV library.
+// A shortcut for input.stet, for the usual kind of file: a row on each line, with numbers written
+// as plain decimals. Each core takes a piece of the file at a time, so it's never all in memory. It
+// gives up on anything unusual, including every mistake.
+import cores
 import csv
+import io
 import ./globe { Latitude, Longitude }
-import ./places { Parcels, Percent, Places, Site, UnsplitHome }
+import ./input { NamedSite, Neighborhood }
+import ./places { Home, Parcels, Percent, Places, Site, UnsplitHome }
+
+const usual_piece_size = 128 * 1024
+
+// A piece is read with this much more, to finish its last line.
+const overlap = 4096
+
+pub fn read_homes(path: Path) -> Places<Home>? {
+  places.into_homes(try read_file<Neighborhood, UnsplitHome>(path, usual_piece_size, Numbers.home))
+}
+
+pub fn read_sites(path: Path) -> Places<Site>? {
+  read_file<NamedSite, Site>(path, usual_piece_size, Numbers.site)
+}
+
+// A failure is left for the second reading to report. A pipe can't be read twice, so it's not
+// opened.
+fn read_file<Record: csv.Csv, T: Plain>(
+  path: Path,
+  piece_size: Size,
+  row_of: pure fn(Numbers) -> T,
+) -> Places<T>? {
+  {
+    if (try io.stat(path)).kind is not :file { return none }
+    file = io.open(path)
+    file.fail_if_changed(() => read_pieces<Record, T>(file, piece_size, row_of))
+  } catch _ {
+    none
+  }
+}
+
+data Unusual {}
+
+fn read_pieces<Record: csv.Csv, T: Plain>(
+  file: io.File,
+  piece_size: Size,
+  row_of: pure fn(Numbers) -> T,
+) -> Places<T> {
+  size = file.size()
+  top = file.read_exact(0, min(size, overlap)) else fail Unusual {}
+  header_end = top.find('\n') else fail Unusual {}
+  columns = columns_of<Record>(top[..header_end + 1]) else fail Unusual {}
+  starts =
+    List.filled_by((size - header_end).ceil_div(piece_size), i => header_end + i * piece_size)
+
+  // These sizes are guesses, which only save the lists from growing.
+  var found = Places<T>()
+  found.reserve(size / 32, size / 2)
+  cores.fold(
+    starts,
+    :in_order,
+    found,
+    start => {
+      bytes = file.read_exact(start, min(piece_size + overlap, size - start)) else fail Unusual {}
+      lines = whole_lines(bytes, piece_size, start + bytes.size == size) else fail Unusual {}
+      parse(lines, columns, row_of) else fail Unusual {}
+    },
+    (edit all, take piece) => all.extend(piece),
+  )
+}
+
+// The lines that follow each line break in the first `piece_size` bytes.
+fn whole_lines(bytes: [u8], piece_size: Size, ends_file: Bool) -> [u8]? {
+  own = bytes.first_items(piece_size)
+  first_break = own.find('\n') else return bytes[..0]
+  end = own.size + bytes[own.size..].find_or_end('\n') + 1
+  if end > bytes.size and not ends_file { return none }
+  bytes[first_break + 1..min(end, bytes.size)]
+}
 
 // These are named after the fields of the files' records.
-pub type Column = name | latitude | longitude | need | supply | car_percent | walk_up | ignored
+type Column = name | latitude | longitude | need | supply | car_percent | walk_up | ignored
 
-pub fn columns_of<T: csv.Csv>(header: [u8]) -> List<Column>? {
-  reader = places.reader<T>(try header.utf8()) catch _ { return none }
+fn columns_of<T: csv.Csv>(header: [u8]) -> List<Column>? {
+  reader = input.read_header<T>(try header.utf8()) catch _ { return none }
   fields = csv.column_names<T>()
   reader.names.map(name => if fields.has(name) {
     Column.from_name(name) else panic("each field has a column")
@@ -17,7 +89,7 @@ pub fn columns_of<T: csv.Csv>(header: [u8]) -> List<Column>? {
   })
 }
 
-pub data Numbers {
+data Numbers {
   latitude: Latitude = 0.0,
   longitude: Longitude = 0.0,
   parcels: Parcels = 0,
@@ -25,16 +97,14 @@ pub data Numbers {
   is_walk_up: Bool = false,
 }
 
-pub fn Numbers.home(self) -> UnsplitHome {
-  UnsplitHome(@latitude, @longitude, @parcels, @car_percent)
-}
+fn Numbers.home(self) -> UnsplitHome { UnsplitHome(@latitude, @longitude, @parcels, @car_percent) }
 
-pub fn Numbers.site(self) -> Site {
+fn Numbers.site(self) -> Site {
   Site { latitude: @latitude, longitude: @longitude, supply: @parcels, is_walk_up: @is_walk_up }
 }
 
 // `lines` has whole lines, with no header.
-pub fn parse<T: Plain>(lines: [u8], columns: [Column], row_of: fn(Numbers) -> T) -> Places<T>? {
+fn parse<T: Plain>(lines: [u8], columns: [Column], row_of: fn(Numbers) -> T) -> Places<T>? {
   text = try lines.utf8()
   var cursor = Cursor { bytes: lines }, found = Places<T>()
   found.reserve(lines.size / 32, lines.size / 2)
@@ -45,7 +115,7 @@ pub fn parse<T: Plain>(lines: [u8], columns: [Column], row_of: fn(Numbers) -> T)
       found.push(name, row_of(numbers))
     } else {
       cursor.at = min(start + lines[start..].find_or_end('\n') + 1, lines.size)
-      if not places.is_empty_row(try text.slice(start, cursor.at)) { return none }
+      if not input.is_empty_row(try text.slice(start, cursor.at)) { return none }
     }
   }
 
@@ -71,7 +141,7 @@ inline fn Cursor.row(edit self, text: Str, columns: [Column]) -> (Str, Numbers)?
       :car_percent => numbers.car_percent = try Percent.of(try @decimal())
       :walk_up => {
         (start, end) = @words(is_quoted)
-        numbers.is_walk_up = try places.yes_or_no(try text.slice(start, end))
+        numbers.is_walk_up = try input.yes_or_no(try text.slice(start, end))
       }
       :ignored => _ = @words(is_quoted)
     }

@@ -1,5 +1,7 @@
 import random
-import ./places { Neighborhood }
+import system { FakeDisk }
+
+with Fs, Disk, FileInfo, FileControl = FakeDisk.new()
 
 const usual_header = "name,latitude,longitude,need,car_percent\n"
 
@@ -7,7 +9,7 @@ const usual_header = "name,latitude,longitude,need,car_percent\n"
 fn is_read(rows: Str, header: Str = usual_header) -> Bool {
   columns = columns_of<Neighborhood>(header) else return false
   homes = parse(rows, columns, Numbers.home) else return false
-  expect places.into_homes(homes) == places.parse_homes(header + rows)
+  expect places.into_homes(homes) == input.parse_homes(header + rows)
   true
 }
 
@@ -57,4 +59,25 @@ test "a damaged row is read as the library reads it, or not at all" (seed: u64) 
 
 test "a decimal is the float that the library reads" (digits: u64, count: u8) {
   expect is_read("Elm,41.{"{digits}".first_bytes(1 + count % 16)},0,1,50")
+}
+
+const sites_header = "name,latitude,longitude,supply\r\n"
+
+test "each row is read once, wherever the pieces are cut" {
+  text = sites_header + "Grace,41,-83,60\r\n\nHope,42.5,-84,7\nA,0,0,0" + each("", "\n")
+  io.save("p.csv", text)
+  expect read_file<NamedSite, Site>("p.csv", each(1..50), Numbers.site) == input.parse_sites(text)
+}
+
+test "a file with a rare kind of row is still read" {
+  name = each("Grace\nA,1,2,3\nChurch", "Long".repeat(overlap))
+  io.save("p.csv", "{sites_header}\"{name}\",41,-83,60\n")
+  expect read_file<NamedSite, Site>("p.csv", 100, Numbers.site) is none
+  expect input.read_sites("p.csv").name(0) == name
+}
+
+test "walk_up doesn't send a file to the library, unless it's wrong" {
+  cell = each("yes", " No ", "", "\"YES\"", "maybe", "1")
+  io.save("s.csv", "name,latitude,longitude,supply,walk_up\r\nGrace,41,-83,60,{cell}\r\n")
+  expect (read_file<NamedSite, Site>("s.csv", 100, Numbers.site) is none) == (cell is "maybe" | "1")
 }

@@ -1,5 +1,6 @@
 import random
 import ./fixtures
+import ./input
 import ./places { Site }
 import ./plain
 
@@ -133,11 +134,11 @@ test "the saved ranking and plan read back as the very stops that were proposed"
 
   scores = study.rank_stops()
   saved_ranking = concat([ranking_header, ranking(study, scores, 0, scores.size)])
-  expect places.parse_sites(saved_ranking.utf8_lossy()).rows
+  expect input.parse_sites(saved_ranking.utf8_lossy()).rows
     == scores.map(score => proposals.rows[score.stop])
 
   chosen = plan.choose(study, 9, keeps_deliveries: false)
   saved_plan = concat([chosen_stops_header, chosen_stops(study, chosen, 0, chosen.size)])
-  expect places.parse_sites(saved_plan.utf8_lossy()).rows
+  expect input.parse_sites(saved_plan.utf8_lossy()).rows
     == chosen.map(one => proposals.rows[one.stop])
 }

@@ -1,5 +1,5 @@
 import ./fixtures { study_of }
-import ./places { Neighborhood }
+import ./input { Neighborhood }
 import ./plain { home_at, site_at, walk_up_at }
 import ./plain_rounding
 

@@ -1,5 +1,5 @@
 import ./fixtures { study_of }
-import ./places { Neighborhood }
+import ./input { Neighborhood }
 import ./plain
 
 test "the largest shortfalls come first, and ties stay in order" (needs: List<u8>, top: u8) {

@@ -1,6 +1,7 @@
 import random
 import ./fixtures { study_of }
 import ./granting { GrantLister }
+import ./input { Neighborhood }
 import ./places { Site }
 import ./plain { home_at, site_at }
 
@@ -41,7 +42,7 @@ test "a stop wastes at least what it's said to" (seed: u64) {
   })
 
   // A large row has whole parcels in its share.
-  large = places.Neighborhood { ..region.homes[0], need: rng.below(2) * rng.below(2000) }
+  large = Neighborhood { ..region.homes[0], need: rng.below(2) * rng.below(2000) }
   _ = wasted(plain.Region { ..region, homes: region.homes + [large], stops })
 }
 

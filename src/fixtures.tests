@@ -3,7 +3,8 @@ import ./allotment { Outcome }
 import ./demand { Demand }
 import ./granting { Grant, GrantLister }
 import ./input { Neighborhood }
-import ./places { Home, Places, Site, split_needs }
+import ./needs { split_needs }
+import ./places { Home, Places, Site }
 import ./study { Study }
 import ./travel { Travel }
 

@@ -7,7 +7,8 @@ import csv
 import io
 import unicode
 import ./globe { Latitude, Longitude }
-import ./places { Home, Parcels, Percent, Places, Site, UnsplitHome }
+import ./needs { Percent, UnsplitHome }
+import ./places { Home, Parcels, Places, Site }
 import ./quick_csv
 
 pub type Name = Text where not it.is_blank(), "can't be blank"
@@ -56,7 +57,7 @@ fn read_text(path: Path) -> Text {
 pub fn parse_homes(text: Str) -> Places<Home> {
   var unsplit = Places<UnsplitHome>()
   for_each_row<Neighborhood>(text, row => unsplit.push(row.name, row.unsplit()))
-  places.into_homes(unsplit)
+  needs.into_homes(unsplit)
 }
 
 pub fn parse_sites(text: Str) -> Places<Site> {

@@ -3,7 +3,8 @@
 import big
 import random
 import ./input { Neighborhood }
-import ./places { Parcels, Percent, Site }
+import ./needs { Percent }
+import ./places { Parcels, Site }
 import ./travel { Limit, Mode, Travel }
 
 pub const usual_travel = Travel {

@@ -6,7 +6,8 @@ import csv
 import io
 import ./globe { Latitude, Longitude }
 import ./input { NamedSite, Neighborhood }
-import ./places { Home, Parcels, Percent, Places, Site, UnsplitHome }
+import ./needs { Percent, UnsplitHome }
+import ./places { Home, Parcels, Places, Site }
 
 const usual_piece_size = 128 * 1024
 
@@ -14,7 +15,7 @@ const usual_piece_size = 128 * 1024
 const overlap = 4096
 
 pub fn read_homes(path: Path) -> Places<Home>? {
-  places.into_homes(try read_file<Neighborhood, UnsplitHome>(path, usual_piece_size, Numbers.home))
+  needs.into_homes(try read_file<Neighborhood, UnsplitHome>(path, usual_piece_size, Numbers.home))
 }
 
 pub fn read_sites(path: Path) -> Places<Site>? {

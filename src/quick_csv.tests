@@ -9,7 +9,7 @@ const usual_header = "name,latitude,longitude,need,car_percent\n"
 fn is_read(rows: Str, header: Str = usual_header) -> Bool {
   columns = columns_of<Neighborhood>(header) else return false
   homes = parse(rows, columns, Numbers.home) else return false
-  expect places.into_homes(homes) == input.parse_homes(header + rows)
+  expect needs.into_homes(homes) == input.parse_homes(header + rows)
   true
 }
 

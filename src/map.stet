@@ -4,6 +4,7 @@ import parallel
 import ./access { Tally }
 import ./buffer { Buffer, Snippet }
 import ./index_sort
+import ./names
 import ./places { Home }
 import ./plan { Plan }
 import ./projection { Extent, Pixel, Projection }
@@ -124,7 +125,7 @@ pub fn Layout.circles(self, study: Study, first: Size, end: Size) -> List<u8> {
 
   // Fetching everything first lets the processor wait for many places in memory at once.
   fetched = @order[first..end].map(i => {
-    homes.prefetch_name(i)
+    homes.names.prefetch_name(i)
     (i, homes.rows[i], study.tally(i))
   })
 
@@ -140,8 +141,8 @@ pub fn Layout.circles(self, study: Study, first: Size, end: Size) -> List<u8> {
     out.add_float(radius.round_to(1))
     out.add_snippet(styles[Int(shade_of(tally))])
     out.add("<title>")
-    if places.is_simple(homes.name_bytes(i)) {
-      homes.add_name(i, edit out)
+    if names.is_simple(homes.names.bytes(i)) {
+      homes.names.write(i, edit out)
     } else {
       out.add(escaped(homes.name(i)))
     }

@@ -1,6 +1,6 @@
 // The neighborhoods, pantries and proposed stops that the food bank supplies.
-import ./buffer { Buffer }
 import ./globe { Latitude, Longitude, Point }
+import ./names { Names }
 import ./travel { Mode, Travel }
 
 // Parcels a week. The limit keeps the exact arithmetic of dividing a supply within 64 bits.
@@ -45,68 +45,31 @@ pub spec fn anyone_can_reach(homes: [Home], site: Site, limits: Travel) -> Bool 
   }
 }
 
-// The rows of a file. Their names are kept end to end, which saves an allocation for each.
-pub type Places<T: Plain> {
-  pub readonly rows: List<T> = [],
-  names: List<u8> = [],
-  name_ends: List<Size> = [],
-}
+// The rows of a file, and the name of each.
+pub type Places<T: Plain> { pub readonly rows: List<T> = [], pub readonly names: Names }
 
-pub fn Places.new<T: Plain>() -> Places<T> { Places {} }
+pub fn Places.new<T: Plain>() -> Places<T> { Places { names: Names() } }
 
-pub fn Places.name<T: Plain>(self, row: Int) -> Str {
-  @name_bytes(row).utf8() else panic("a name is UTF-8")
-}
-
-inline fn Places.name_start<T: Plain>(self, row: Int) -> Size {
-  if row == 0 { 0 } else { @name_ends[row - 1] }
-}
-
-pub inline fn Places.name_bytes<T: Plain>(self, row: Int) -> [u8] {
-  @names[@name_start(row)..@name_ends[row]]
-}
-
-pub inline fn Places.add_name<T: Plain>(self, row: Int, edit out: Buffer) {
-  start = @name_start(row)
-  out.add_first(@names[start..], @name_ends[row] - start)
-}
-
-// To read names in no order without waiting for memory, call these two in turn, well ahead.
-pub inline fn Places.prefetch_offset<T: Plain>(self, row: Int) { @name_ends.prefetch(row) }
-
-pub inline fn Places.prefetch_name<T: Plain>(self, row: Int) {
-  @names.prefetch(@name_start(row))
-  @names.prefetch(@name_start(row) + 31)
-}
-
-const simple_characters = ascii_set_where(c => c is 'a'..='z' | 'A'..='Z' | '0'..='9' | ' ')
-
-// Whether a name is just letters and digits, with any spaces between them.
-pub fn is_simple(name: [u8]) -> Bool {
-  name.skip(0, simple_characters) == name.size and name.first() != ' ' and name.last() != ' '
-}
+pub fn Places.name<T: Plain>(self, row: Int) -> Str { @names.text(row) }
 
 pub inline fn Places.push<T: Plain>(edit self, name: Str, row: T) {
   @rows.push(row)
-  @names.extend(name)
-  @name_ends.push(@names.size)
+  @names.push(name)
 }
 
 pub fn Places.reserve<T: Plain>(edit self, rows: Int, name_bytes: Int) {
   @rows.reserve_exact(rows)
-  @names.reserve_exact(name_bytes)
-  @name_ends.reserve_exact(rows)
+  @names.reserve(rows, name_bytes)
 }
 
 pub fn Places.extend<T: Plain>(edit self, more: Places<T>) {
-  for end in more.name_ends { @name_ends.push(@names.size + end) }
   @rows.extend(more.rows)
   @names.extend(more.names)
 }
 
-// The same places, with other rows.
+// The same names, with other rows.
 pub fn Places.with_rows<T: Plain, U: Plain>(take self, take rows: List<U>) -> Places<U> {
   require rows.size == @rows.size
 
-  Places { rows, names: take @names, name_ends: take @name_ends }
+  Places { rows, names: take @names }
 }

@@ -7,6 +7,7 @@ import parallel
 import sorted/numbers
 import ./buffer { Buffer }
 import ./granting { GrantLister }
+import ./names
 import ./places { Home, Places, Site }
 import ./plan { Chosen }
 import ./stops { Score }
@@ -41,10 +42,10 @@ pub type Quoting = bare | quoted | guarded
 
 pub fn quotings(homes: Places<Home>) -> List<Quoting> {
   parallel.filled_by(homes.rows.size, i => {
-    name = homes.name_bytes(i)
+    name = homes.names.bytes(i)
 
     // Excel takes a file that starts with ID for another format.
-    if places.is_simple(name) and not name.starts_with("ID") {
+    if names.is_simple(name) and not name.starts_with("ID") {
       :bare
     } else {
       try_out(homes.name(i))
@@ -79,7 +80,7 @@ pub fn access(study: Study, quoting: [Quoting], first: Size, end: Size) -> List<
     // A minus sign puts every cell of its row in quotes.
     has_sign = place.latitude < 0.0 or place.longitude < 0.0
     if has_sign or quoting[i] is :quoted { out.add("\"") }
-    study.neighborhoods.add_name(i, edit out)
+    study.neighborhoods.names.write(i, edit out)
     if not has_sign and quoting[i] is :quoted { out.add("\"") }
     for degrees in [F64(place.latitude), F64(place.longitude)] {
       if has_sign { out.add("\",\"") } else { out.add(",") }
@@ -147,8 +148,8 @@ simd fn add_grants(
   pantry_cell = if pantry_quoting is :quoted { "\"{pantry}\"," } else { "{pantry}," }
   row_start = buffer.Snippet(order_cell + pantry_cell)
   for at, row in rows {
-    if rows.get(at + 32) is some(later) { homes.prefetch_offset(neighborhood_in(later)) }
-    if rows.get(at + 16) is some(later) { homes.prefetch_name(neighborhood_in(later)) }
+    if rows.get(at + 32) is some(later) { homes.names.prefetch_offset(neighborhood_in(later)) }
+    if rows.get(at + 16) is some(later) { homes.names.prefetch_name(neighborhood_in(later)) }
     i = neighborhood_in(row)
     if pantry_quoting is :guarded or quoting[i] is :guarded {
       out.add(guarded_grant(pantry, homes.name(i), row, plan_cells, at))
@@ -157,7 +158,7 @@ simd fn add_grants(
 
     out.add_snippet(row_start)
     if quoting[i] is :quoted { out.add("\"") }
-    homes.add_name(i, edit out)
+    homes.names.write(i, edit out)
     if quoting[i] is :quoted { out.add("\"") }
     out.add_snippet(mode_cells[mode_in(row)])
     out.add_int(parcels_in(row))

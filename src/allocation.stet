@@ -13,7 +13,7 @@ import ./demand { Catchment, Demand }
 import ./places { Site }
 import ./received { Received }
 import ./rounding { Award, Ledger }
-import ./shares { Offer, Shares }
+import ./shares { Division, Offer, Shares }
 
 // Rounding can't keep up with more.
 const dividers = 3
@@ -31,6 +31,7 @@ data Batch {
   first: Size = 0,
   end: Size = 0,
   shares: Shares = Shares {},
+  divisions: List<Division> = [],
   awards: List<Award> = [],
 }
 
@@ -192,8 +193,10 @@ fn divide_all(core: Size, demand: Demand, pantries: [Site], keeps_winners: Bool)
     }
 
     batch.shares.clear()
+    batch.divisions.clear()
     for pantry in batch.first..batch.end {
       offer = batch.shares.offer(demand, pantries[pantry], edit catchment)
+      batch.divisions.push(offer.division)
       pending.push_back(Pending { pantry, offer })
     }
 
@@ -213,9 +216,7 @@ fn round_all(demand: Demand, pantries: Size) -> Ledger {
     }
 
     var batch = early.swap_remove(next)
-    for division in batch.shares.divisions {
-      batch.awards.push(ledger.round(batch.shares, division))
-    }
+    for division in batch.divisions { batch.awards.push(ledger.round(batch.shares, division)) }
 
     done = batch.end
     send(batch.owner, batch)

@@ -68,7 +68,7 @@ pub fn Allotment.settle(
   keeps_winners: Bool,
 ) {
   // The award has come from another core, by way of queues that no proof sees into.
-  require award.bids == offer.bids, award.leftover == offer.leftover
+  require award.bids == offer.division.bids, award.leftover == offer.division.leftover
   proved require pantry < pantries.size and offer.is_from(demand, pantries[pantry])
   proved require @is_sound(demand, pantries)
   claim @is_sound(demand, pantries)
@@ -81,7 +81,7 @@ pub fn Allotment.settle(
   outcome = Outcome {
     pantry,
     is_reachable: offer.is_reachable,
-    leftover: offer.leftover,
+    leftover: offer.division.leftover,
     winners: if keeps_winners { award.winners } else { none },
     credits: proof_only(credits),
   }
@@ -91,7 +91,7 @@ pub fn Allotment.settle(
 }
 
 proof fn winners_can_reach(demand: Demand, site: Site, offer: Offer, award: Award) {
-  require offer.is_from(demand, site), award.bids == offer.bids
+  require offer.is_from(demand, site), award.bids == offer.division.bids
   claim demand.all_can_reach(offer.tiles, award.winners, site)
 }
 

@@ -41,7 +41,10 @@ pub simd fn GrantLister.list(edit self, demand: Demand, pantry: Site, outcome: O
 
   @shares.clear()
   offer = @shares.offer(demand, pantry, edit @catchment)
-  if offer.leftover != outcome.leftover { panic("dividing a supply again gives the same shares") }
+  if offer.division.leftover != outcome.leftover {
+    panic("dividing a supply again gives the same shares")
+  }
+
   add_offer(edit @grants, offer, winners, demand, pantry)
 }
 
@@ -53,11 +56,7 @@ pub simd fn GrantLister.open(edit self, demand: Demand, pantry: Site, edit ledge
   @grants.clear()
   @shares.clear()
   offer = @shares.offer(demand, pantry, edit @catchment)
-  award = ledger.round(@shares, @shares.divisions[0])
-  if award.bids != offer.bids or award.leftover != offer.leftover {
-    panic("the only division is this offer's")
-  }
-
+  award = ledger.round(@shares, offer.division)
   add_offer(edit @grants, offer, award.winners, demand, pantry)
 }
 
@@ -69,14 +68,14 @@ inline fn add_offer(
   pantry: Site,
 ) {
   proved require grants.is_empty() and offer.is_from(demand, pantry)
-  proved require count_positions(winners) == offer.leftover
+  proved require count_positions(winners) == offer.division.leftover
     and demand.all_can_reach(offer.tiles, winners, pantry)
-  claim count_granted(grants) == count_wholes(offer.wholes) + offer.leftover
+  claim count_granted(grants) == count_wholes(offer.wholes) + offer.division.leftover
   claim are_in_range(grants, demand, pantry)
 
   for done, row in offer.wholes {
     invariant count_granted(grants) + count_positions(winners)
-      == count_wholes(offer.wholes[..done]) + offer.leftover
+      == count_wholes(offer.wholes[..done]) + offer.division.leftover
     invariant are_in_range(grants, demand, pantry)
       and demand.all_can_reach(offer.tiles, winners, pantry)
 

@@ -109,7 +109,7 @@ pub simd fn Baseline.relief(self, demand: Demand, site: Site) -> Relief {
   offer = shares.offer(demand, site, edit catchment)
   if not offer.is_reachable { return Relief {} }
 
-  division = shares.divisions[0]
+  division = offer.division
   winners = @ledger.award(shares, division).winners
   (met, short) = @shortfalls.after_wholes(offer)
   var removed = met
@@ -122,7 +122,7 @@ pub simd fn Baseline.relief(self, demand: Demand, site: Site) -> Relief {
 
   Relief {
     removed,
-    most_removed: met + min(most_won, offer.leftover),
+    most_removed: met + min(most_won, division.leftover),
     severity: @shortfalls.severity(demand, catchment),
     terms: Terms {
       leftover: drivers.due / billion,
@@ -138,7 +138,7 @@ simd fn Shortfalls.after_wholes(self, offer: Offer) -> (Size, List<Mask>) {
   var met = 0, short = List<Mask>.filled(offer.tiles.size, 0)
   for i, tile in offer.tiles {
     unmet = @unmet[tile]
-    short[i] = offer.bids[i] & masks.bitmask_x16(k => unmet[k] > 0)
+    short[i] = offer.division.bids[i] & masks.bitmask_x16(k => unmet[k] > 0)
   }
 
   for row in offer.wholes {

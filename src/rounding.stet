@@ -38,7 +38,7 @@ pub fn Ledger.new(tiles: Size) -> Ledger {
   Ledger { owed: zeros(tiles, [0.0; lanes]), balance: Balance(tiles) }
 }
 
-// Who would get the leftover parcels of one of `shares.divisions`, if it were rounded next.
+// Who would get the leftover parcels of a division, if it were rounded next.
 pub fn Ledger.award(self, shares: Shares, division: Division) -> Award {
   claim result.bids == division.bids and result.leftover == division.leftover
 

@@ -19,11 +19,12 @@ fn divided(supply: Parcels, weights: [Weight], rounds: Int = 1) -> List<Int> {
   var ledger = Ledger(expected.size / lanes), received = List.filled(expected.size, 0)
   for _ in 0..rounds {
     var shares = Shares {}
-    for row in shares.divide(supply, catchment_for(weights), tolerance: F64.infinity()).wholes {
+    offer = shares.divide(supply, catchment_for(weights), tolerance: F64.infinity())
+    for row in offer.wholes {
       for k in 0..lanes { received[row.at * lanes + k] += row.parcels[k] }
     }
 
-    winners = ledger.round(shares, shares.divisions[0]).winners
+    winners = ledger.round(shares, offer.division).winners
     for i in 0..shares.tiles.size * lanes { received[i] += (winners[i / lanes] >> (i % lanes)) & 1 }
     for grant in plain_rounding.apportion(supply, bids, edit owed) {
       expected[grant.group] += grant.parcels

@@ -22,9 +22,10 @@ pub data Exception { bidder: Size, remainder: F64 }
 // What the walkers or the drivers are due together is counted in billionths of a parcel.
 pub const billion = 1_000_000_000
 
-// One pantry's part of a `Shares`. A group's share is its whole parcels plus its remainder over
-// `divisor`, and `leftover` is the part of the supply that's in the remainders. `walkers_due` is
-// the walkers' part of that. `bids` has the groups with a pull.
+// What it takes to round a pantry's shares, apart from their remainders, which are in a `Shares`
+// from `start` on. A group's share is its whole parcels plus its remainder over `divisor`, and
+// `leftover` is the part of the supply that's in the remainders. `walkers_due` is the walkers' part
+// of that. `bids` has the groups with a pull.
 pub data Division {
   start: Size,
   walking_tiles: Size,
@@ -45,17 +46,10 @@ fn Division.drivers_due(self) -> Int { @leftover * billion - @walkers_due }
 
 pub type Remainders = [i32; lanes]
 
-// The remainders of several pantries, end to end. `remainders` may be longer than `tiles`.
-pub data Shares {
-  divisions: List<Division> = [],
-  tiles: List<u32> = [],
-  remainders: List<Remainders> = [],
-}
+// The remainders of several divisions, end to end. `remainders` may be longer than `tiles`.
+pub data Shares { tiles: List<u32> = [], remainders: List<Remainders> = [] }
 
-pub fn Shares.clear(edit self) {
-  @divisions.clear()
-  @tiles.clear()
-}
+pub fn Shares.clear(edit self) { @tiles.clear() }
 
 // The walkers or the drivers of one division. Positions count from the first of their own tiles.
 pub type Side {
@@ -69,7 +63,7 @@ pub type Side {
 }
   claim @bidders == count_positions(@bids)
 
-// The walkers and the drivers of one of `divisions`.
+// The walkers and the drivers of a division whose remainders are here.
 pub fn Shares.sides(self, division: Division) -> (Side, Side) {
   claim result.0.bids + result.1.bids == division.bids
   claim result.0.bids.size == division.walking_tiles and result.0.due == division.walkers_due
@@ -116,14 +110,8 @@ pub inline fn Ratio.times(self, whole: F64) -> F64 { whole.mul_add(@high, whole 
 // The whole parcels of the groups in one tile. `at` is its place among the pantry's tiles.
 pub data Wholes { at: Size, parcels: Counts }
 
-// A pantry's allocation, but for who gets the `leftover` parcels.
-pub data Offer {
-  tiles: List<u32>,
-  bids: List<Mask>,
-  wholes: List<Wholes>,
-  leftover: Size,
-  is_reachable: Bool,
-}
+// A pantry's allocation, but for who gets the leftover parcels of its division.
+pub data Offer { tiles: List<u32>, wholes: List<Wholes>, division: Division, is_reachable: Bool }
 
 pub spec fn count_wholes(wholes: [Wholes]) -> Int { wholes.sum(row => row.parcels.sum()) }
 
@@ -151,8 +139,9 @@ spec fn has_pull(pulls: [Row]) -> Bool {
 pub spec fn Offer.is_from(self, demand: Demand, pantry: Site) -> Bool {
   @tiles == demand.find_tiles(pantry)
     and @is_reachable == demand.is_reachable(pantry)
-    and count_wholes(@wholes) + @leftover == (if @is_reachable { pantry.supply } else { 0 })
-    and demand.all_can_reach(@tiles, @bids, pantry)
+    and count_wholes(@wholes) + @division.leftover
+      == (if @is_reachable { pantry.supply } else { 0 })
+    and demand.all_can_reach(@tiles, @division.bids, pantry)
     and every row in @wholes {
       row.at < @tiles.size and every k in 0..lanes {
         if row.parcels[k] > 0 { demand.can_reach(@tiles[row.at] * lanes + k, pantry) }
@@ -185,9 +174,9 @@ pub fn Shares.divide(
   require catchment.tiles.size <= catchment.pulls.size
   spec in_use = catchment.pulls[..catchment.tiles.size]
   claim result.tiles == catchment.tiles and result.is_reachable == has_pull(in_use)
-  claim count_wholes(result.wholes) + result.leftover
+  claim count_wholes(result.wholes) + result.division.leftover
     == if result.is_reachable { supply } else { 0 }
-  claim are_bids(result.bids, in_use) and have_pull(result.wholes, in_use)
+  claim are_bids(result.division.bids, in_use) and have_pull(result.wholes, in_use)
 
   pulls = catchment.pulls[..catchment.tiles.size]
   (start, scale) = (@tiles.size, weight_scale / catchment.pull)
@@ -220,9 +209,7 @@ pub fn Shares.divide(
     }
   }
 
-  leftover = division.leftover
-  @divisions.push(division)
-  Offer { tiles: catchment.tiles, bids, wholes, leftover, is_reachable: totals.bidders > 0 }
+  Offer { tiles: catchment.tiles, wholes, division, is_reachable: totals.bidders > 0 }
 }
 
 // How many parcels these leave over, and how much of that the walkers are due.

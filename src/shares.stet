@@ -1,4 +1,8 @@
 // Divides a pantry's supply into each group's whole parcels and a remainder.
+//
+// It usually goes by *weights*, which are the pulls as whole numbers, and so divide exactly. Where
+// those would be unfair, which takes a very large supply or thousands of shares that are all nearly
+// whole, it goes by the pulls themselves.
 import masks
 import cpu/simd512
 import ./demand { Catchment, Demand }
@@ -6,10 +10,10 @@ import ./places { Parcels, Site }
 import ./tile_masks { Mask, count_positions, size_of }
 import ./vectors { Counts, Row, greater, lanes, lesser }
 
-// Pulls are scaled until they add up to this, and rounded up to whole *weights*, so none is lost.
+// Pulls are scaled until they add up to this, and rounded up to whole weights, so none is lost.
 const weight_scale = 4_294_967_295.0
 
-// The most that weights may move a share, in parcels. Beyond that, the pulls themselves are used.
+// The most that weights may move a share, in parcels.
 const usual_tolerance = 0.001
 
 // A remainder is stored less `bias`, as an i32 is the quickest to turn into a float.
@@ -31,15 +35,9 @@ pub data Division {
   walking_tiles: Size,
   divisor: F64,
   bids: List<Mask>,
-  leftover: Size = 0,
-  walkers_due: Int = 0,
-  exceptions: List<Exception> = [],
-}
-
-// Whether the walkers and the drivers can each take what they're due, at a parcel for each bidder.
-fn Division.can_be_rounded(self) -> Bool {
-  0 <= @walkers_due <= size_of(@bids[..@walking_tiles]) * billion
-    and 0 <= @drivers_due() <= size_of(@bids[@walking_tiles..]) * billion
+  leftover: Size,
+  walkers_due: Int,
+  exceptions: List<Exception>,
 }
 
 fn Division.drivers_due(self) -> Int { @leftover * billion - @walkers_due }
@@ -165,6 +163,7 @@ pub fn Shares.offer(edit self, demand: Demand, pantry: Site, edit catchment: Cat
   @divide(pantry.supply, catchment)
 }
 
+// Only a test sets `tolerance`, to have weights used whatever the supply.
 pub fn Shares.divide(
   edit self,
   supply: Parcels,
@@ -179,45 +178,88 @@ pub fn Shares.divide(
   claim are_bids(result.division.bids, in_use) and have_pull(result.wholes, in_use)
 
   pulls = catchment.pulls[..catchment.tiles.size]
-  (start, scale) = (@tiles.size, weight_scale / catchment.pull)
+  start = @tiles.size
   @tiles.extend(catchment.tiles)
   @remainders.grow_to(@tiles.size, [0; lanes])
   edit remainders = @remainders[start..]
   var bids = List<Mask>.filled(pulls.size, 0)
-  totals = store_remainders(pulls, scale, F64(supply), edit bids, edit remainders)
-  var division = Division {
-    start,
-    walking_tiles: catchment.walking_tiles,
-    divisor: totals.weight,
-    bids,
+  weights =
+    store_remainders(pulls, weight_scale / catchment.pull, F64(supply), edit bids, edit remainders)
+  is_reachable = weights.bidders > 0
+  split = if is_reachable and supply > 0 {
+    split_if_weights_are_fair(supply, catchment, weights, bids, tolerance, edit remainders)
+      else split_without_weights(supply, catchment, edit remainders)
+  } else {
+    Split { divisor: weights.total }
   }
 
-  due = if totals.bidders > 0 { supply } else { 0 }
-  var wholes = List<Wholes>()
-  if due > 0 {
-    are_close = totals.most_error(supply) <= tolerance
-    if are_close and F64(supply) * totals.heaviest >= min(totals.weight, 2.0 * bias) {
-      wholes = split(pulls, scale, supply, totals.weight, edit remainders, edit division.exceptions)
-    }
-
-    // Weights that move each share very little can still move the sum of thousands by parcels.
-    (division.leftover, division.walkers_due) = left_by(wholes, supply, catchment)
-    if not (are_close and division.can_be_rounded()) {
-      wholes = split_finely(pulls, supply, edit remainders)
-      (division.leftover, division.walkers_due) = left_by(wholes, supply, catchment)
-      (division.divisor, division.exceptions) = (2.0 * bias, [])
-    }
-  }
-
-  Offer { tiles: catchment.tiles, wholes, division, is_reachable: totals.bidders > 0 }
+  Split { wholes, divisor, exceptions, leftover, walkers_due } = take split
+  walking_tiles = catchment.walking_tiles
+  division = Division { start, walking_tiles, divisor, bids, leftover, walkers_due, exceptions }
+  Offer { tiles: catchment.tiles, wholes, division, is_reachable }
 }
 
-// How many parcels these leave over, and how much of that the walkers are due.
-fn left_by(wholes: [Wholes], supply: Parcels, catchment: Catchment) -> (Size, Int) {
-  claim result.0 == supply - count_wholes(wholes)
+// The parts of an offer and its division that depend on which way the shares were split.
+data Split {
+  wholes: List<Wholes> = [],
+  divisor: F64,
+  exceptions: List<Exception> = [],
+  leftover: Size = 0,
+  walkers_due: Int = 0,
+}
+
+// Works out how many parcels `wholes` leave over, and how much of that the walkers are due.
+fn Split.new(
+  supply: Parcels,
+  catchment: Catchment,
+  take wholes: List<Wholes>,
+  divisor: F64,
+  take exceptions: List<Exception>,
+) -> Split {
+  claim result.wholes == old wholes and count_wholes(result.wholes) + result.leftover == supply
 
   walked = total_of(wholes[..wholes.partition_point(row => row.at < catchment.walking_tiles)])
-  (supply - total_of(wholes), walkers_share(supply, catchment) - walked * billion)
+  leftover = supply - total_of(wholes)
+  walkers_due = walkers_share(supply, catchment) - walked * billion
+  Split { wholes, divisor, exceptions, leftover, walkers_due }
+}
+
+// Whether the walkers and the drivers can each take what they're due, at a parcel for each bidder.
+fn Split.can_be_rounded(self, walkers: [Mask], drivers: [Mask]) -> Bool {
+  0 <= @walkers_due <= size_of(walkers) * billion
+    and 0 <= @leftover * billion - @walkers_due <= size_of(drivers) * billion
+}
+
+// The usual way, which carries on from `store_remainders`. It's none if the weights would move a
+// share by more than `tolerance`, or leave a side no way to get what it's due.
+fn split_if_weights_are_fair(
+  supply: Parcels,
+  catchment: Catchment,
+  weights: Weights,
+  bids: [Mask],
+  tolerance: F64,
+  edit remainders: [Remainders],
+) -> Split? {
+  require catchment.tiles.size <= catchment.pulls.size
+  claim if result is some(split) { split.is_of(supply, catchment) }
+
+  if weights.most_error(supply) > tolerance { return none }
+  var wholes = List<Wholes>(), exceptions = List<Exception>()
+  if F64(supply) * weights.heaviest >= min(weights.total, 2.0 * bias) {
+    pulls = catchment.pulls[..catchment.tiles.size]
+    wholes = split_heavy_tiles(pulls, weights, supply, edit remainders, edit exceptions)
+  }
+
+  // Weights that move each share very little can still move the sum of thousands by parcels.
+  split = Split(supply, catchment, wholes, weights.total, exceptions)
+  (walkers, drivers) = (bids[..catchment.walking_tiles], bids[catchment.walking_tiles..])
+  if split.can_be_rounded(walkers, drivers) { split } else { none }
+}
+
+// Whether it has all of the supply, and whole parcels only for those with a pull.
+spec fn Split.is_of(self, supply: Parcels, catchment: Catchment) -> Bool {
+  count_wholes(@wholes) + @leftover == supply
+    and have_pull(@wholes, catchment.pulls.first_items(catchment.tiles.size))
 }
 
 // This is more than the relative error in adding up the pulls of ten million groups.
@@ -273,10 +315,11 @@ inline fn list_wholes(edit wholes: List<Wholes>, pulls: [Row], at: Size, parcels
   if masks.bitmask_x16(k => kept[k] != 0) != 0 { wholes.push(Wholes { at, parcels: kept }) }
 }
 
-data Totals { weight: F64, heaviest: F64, bidders: Size }
+// A pull is multiplied by `scale` to make its weight.
+data Weights { scale: F64, total: F64, heaviest: F64, bidders: Size }
 
 // Rounding up adds at most 1 to each weight, and the heaviest pays most for what the others gain.
-fn Totals.most_error(self, supply: Parcels) -> F64 {
+fn Weights.most_error(self, supply: Parcels) -> F64 {
   F64(supply) / weight_scale * max(F64(@bidders) * @heaviest / weight_scale, 1.0)
 }
 
@@ -310,7 +353,7 @@ simd fn store_remainders(
   supply: F64,
   edit bids: [Mask],
   edit remainders: [Remainders],
-) -> Totals {
+) -> Weights {
   require bids.size == pulls.size, remainders.size >= pulls.size
   claim are_bids(bids, pulls) and (result.bidders > 0) == has_pull(pulls)
 
@@ -334,15 +377,14 @@ simd fn store_remainders(
     remainders[i] = packed
   }
 
-  Totals { weight: sums.sum(), heaviest: heaviest.max() else 0.0, bidders }
+  Weights { scale, total: sums.sum(), heaviest: heaviest.max() else 0.0, bidders }
 }
 
-// Splits the shares in proportion to the weights, with no rounding error.
-simd fn split(
+// Splits the shares of the tiles where one may be as much as a parcel, with no rounding error.
+simd fn split_heavy_tiles(
   pulls: [Row],
-  scale: F64,
+  weights: Weights,
   supply: Parcels,
-  divisor: F64,
   edit remainders: [Remainders],
   edit exceptions: List<Exception>,
 ) -> List<Wholes> {
@@ -350,6 +392,7 @@ simd fn split(
   claim have_pull(result, pulls)
 
   simd512.enable()
+  (scale, divisor) = (weights.scale, weights.total)
   parcels_per_weight = Ratio(F64(supply), divisor)
 
   // Beyond this, an F64 can't tell a share that's just short of a whole number from that number.
@@ -368,8 +411,14 @@ simd fn split(
     }
 
     if is_too_large or masks.bitmask_x16(k => is_exception(rests[k])) != 0 {
-      parcels =
-        split_slowly(i, row, supply, whole_number(divisor), edit remainders[i], edit exceptions)
+      parcels = split_tile_too_large_for_floats(
+        i,
+        row,
+        supply,
+        whole_number(divisor),
+        edit remainders[i],
+        edit exceptions,
+      )
       list_wholes(edit wholes, pulls, i, parcels)
       continue
     }
@@ -387,8 +436,8 @@ simd fn split(
   wholes
 }
 
-// Splits the shares of one tile in integers, which can handle any supply and any remainder.
-fn split_slowly(
+// It uses integers, which are slower, but can handle any supply and any remainder.
+fn split_tile_too_large_for_floats(
   i: Size,
   weights: Row,
   supply: Parcels,
@@ -414,13 +463,18 @@ fn split_slowly(
 // This is more than the rounding error in a share, so together they never fall short of the supply.
 const slightly_over_one = 1.0 + 16.0 * F64.epsilon()
 
-// Splits the shares in proportion to the pulls, to within a hundred-thousandth of a parcel. The
-// remainders are out of 2³².
-simd fn split_finely(pulls: [Row], supply: Parcels, edit remainders: [Remainders]) -> List<Wholes> {
-  require remainders.size >= pulls.size
-  claim have_pull(result, pulls)
+// Splits the shares in proportion to the pulls, to within a hundred-thousandth of a parcel. It
+// replaces every remainder with one that's out of 2³².
+simd fn split_without_weights(
+  supply: Parcels,
+  catchment: Catchment,
+  edit remainders: [Remainders],
+) -> Split {
+  require catchment.tiles.size <= catchment.pulls.size, catchment.tiles.size <= remainders.size
+  claim result.is_of(supply, catchment)
 
   simd512.enable()
+  pulls = catchment.pulls[..catchment.tiles.size]
   parcels_per_pull = F64(supply) / precise_total(pulls) * slightly_over_one
   var wholes = List<Wholes>()
   for i, row in pulls {
@@ -436,7 +490,7 @@ simd fn split_finely(pulls: [Row], supply: Parcels, edit remainders: [Remainders
     list_wholes(edit wholes, pulls, i, parcels)
   }
 
-  wholes
+  Split(supply, catchment, wholes, 2.0 * bias, [])
 }
 
 // Keeps what each addition rounds off, so that the error doesn't grow with the number of pulls.

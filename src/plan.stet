@@ -2,7 +2,7 @@
 import ./demand { Demand }
 import ./granting { Grant, GrantLister, count_granted }
 import ./places { Site }
-import ./relief { Shortfalls }
+import ./shortfalls { Shortfalls }
 import ./stops { Score, Waiting }
 import ./study { Study }
 import ./vectors { lanes }

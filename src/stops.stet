@@ -2,13 +2,14 @@
 part waiting, proofs/stops
 
 import parallel
+import ./ceilings { ceilings_hold, is_ceiling_of, known_ceiling, rough_ceiling }
 import ./demand { Demand }
 import ./globe { Point }
 import ./index_sort
-import ./merits { Merit, ceilings_hold }
+import ./merits { Merit }
 import ./places { Site }
-import ./relief { Baseline }
-import ./waste { Terms }
+import ./shortfalls { Baseline }
+import ./waste { OfferToDrivers }
 import ./z_order
 
 // `stop` is a position in the list of proposals.
@@ -68,7 +69,7 @@ pub fn best(demand: Demand, baseline: Baseline, stops: [Site], count: Size) -> L
   claim is_in_order(result) and are_scores(result, demand, baseline, stops)
   claim result.size == min(count, stops.size)
   claim every all: List<Score> {
-    if is_ranking(all, demand, baseline, stops) and bounds_hold(demand, baseline, stops) {
+    if is_ranking(all, demand, baseline, stops) and ceilings_hold(demand, baseline, stops) {
       result == all.first_items(count)
     }
   }
@@ -78,7 +79,7 @@ pub fn best(demand: Demand, baseline: Baseline, stops: [Site], count: Size) -> L
   if count == 0 { return [] }
   scores = score_contenders(demand, baseline, stops, count)
   prove every all: List<Score> {
-    if is_ranking(all, demand, baseline, stops) and bounds_hold(demand, baseline, stops) {
+    if is_ranking(all, demand, baseline, stops) and ceilings_hold(demand, baseline, stops) {
       scores[..min(count, stops.size)] == all[..min(count, stops.size)]
     }
   } by {
@@ -86,11 +87,6 @@ pub fn best(demand: Demand, baseline: Baseline, stops: [Site], count: Size) -> L
   }
 
   copy scores.first_items(count)
-}
-
-pub spec fn bounds_hold(demand: Demand, baseline: Baseline, stops: [Site]) -> Bool {
-  opaque
-  ceilings_hold(demand, baseline, stops)
 }
 
 // Whether any stop that has no score has a ceiling that's behind `count` of those that do.
@@ -104,7 +100,7 @@ spec fn has_contenders(
   every stop, site in stops {
     has_stop(scores, stop)
       or 0 < count <= scores.size
-        and merits.known_ceiling(demand, baseline, site) is some(merit)
+        and known_ceiling(demand, baseline, site) is some(merit)
         and scores[count - 1].is_ahead_of(Score { stop, merit })
   }
 }
@@ -141,13 +137,12 @@ fn score_contenders(demand: Demand, baseline: Baseline, stops: [Site], count: Si
 fn ceilings_of(demand: Demand, baseline: Baseline, stops: [Site]) -> List<Score> {
   claim is_in_order(result) and result.size == stops.size
   claim every stop, site in stops {
-    merits.known_ceiling(demand, baseline, site) is some(merit)
-      and result.has(Score { stop, merit })
+    known_ceiling(demand, baseline, site) is some(merit) and result.has(Score { stop, merit })
   }
 
   var ceilings = parallel.filled_by(stops.size, stop => Score {
     stop,
-    merit: merits.ceiling(demand, baseline, stops[stop]),
+    merit: rough_ceiling(demand, baseline, stops[stop]),
   })
 
   ceilings.sort_by_int(ceiling => -ceiling.merit.points())

@@ -1,3 +1,4 @@
+import ./demand { Catchment }
 import ./fixtures { study_of }
 import ./input { Neighborhood }
 import ./plain { home_at, site_at, walk_up_at }
@@ -50,6 +51,7 @@ fn expect_plain_scores(region: plain.Region) {
   served = plain_rounding.Served(region)
   unmet = served.lacking
   expect F64(today.access.total.unmet) == unmet.sum()
+  var catchment = Catchment {}
   for score in today.rank_stops() {
     stop = region.stops[score.stop]
     expect F64(score.merit.removed) == unmet.sum() - served.after(stop).lacking.sum()
@@ -58,7 +60,12 @@ fn expect_plain_scores(region: plain.Region) {
       0.0006,
     )
     expect score.merit.removed <= min(stop.supply, today.access.total.unmet)
-    expect today.baseline.relief(today.demand, stop).severity <= 1.0 + 1e-12
+
+    // Printing to a tenth would hide a severity that's just over 1.
+    today.demand.weigh(stop, edit catchment)
+    if catchment.pull > 0.0 {
+      expect merits.severity_of(today.baseline.shortfalls, today.demand, catchment) <= 1.0 + 1e-12
+    }
   }
 }
 
@@ -95,8 +102,8 @@ fn expect_best_under_ceilings(region: plain.Region, count: Size) {
   (baseline, scores) = (today.baseline, today.rank_stops())
   expect best(today.demand, baseline, proposals, count) == scores.first_items(count)
   for score in scores {
-    expect score.merit == merits.exact(today.demand, baseline, proposals[score.stop]).merit
-    ceiling = merits.ceiling(today.demand, baseline, proposals[score.stop])
+    expect score.merit == merits.appraise(today.demand, baseline, proposals[score.stop]).merit
+    ceiling = rough_ceiling(today.demand, baseline, proposals[score.stop])
     expect score.merit.removed <= ceiling.removed
       and score.merit.severity_percent <= ceiling.severity_percent
   }
@@ -170,8 +177,8 @@ fn expect_best_each_time(region: plain.Region) {
     now = study_of(region.homes, region.pantries[..count], region.stops, region.limits)
     scores = now.rank_stops()
     for Score { stop, merit } in scores {
-      ceilings[stop].push(merits.ceiling(now.demand, now.baseline, region.stops[stop]))
-      ceilings[stop].push(merits.exact(now.demand, now.baseline, region.stops[stop]).lasting)
+      ceilings[stop].push(rough_ceiling(now.demand, now.baseline, region.stops[stop]))
+      ceilings[stop].push(merits.appraise(now.demand, now.baseline, region.stops[stop]).best_case)
       expect ceilings[stop].all(most => {
         merit.removed <= most.removed and merit.severity_percent <= most.severity_percent
       })

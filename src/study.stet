@@ -4,9 +4,10 @@ part proofs/study
 import ./access { Access, Tally }
 import ./allocation
 import ./allotment { Allotment, Outcome }
+import ./ceilings { ceilings_hold }
 import ./demand { Demand, reach_is_the_homes }
 import ./places { Home, Places, Site, anyone_can_reach }
-import ./relief { Baseline, Shortfalls }
+import ./shortfalls { Baseline, Shortfalls }
 import ./stops { Score }
 import ./travel { Mode, Travel }
 import ./vectors { lanes }
@@ -151,7 +152,7 @@ pub fn Study.best_stops(self, count: Size) -> List<Score> {
   claim result.size == min(count, @proposals.rows.size)
   claim every all: List<Score> {
     if stops.is_ranking(all, @demand, @baseline, @proposals.rows)
-        and stops.bounds_hold(@demand, @baseline, @proposals.rows) {
+        and ceilings_hold(@demand, @baseline, @proposals.rows) {
       result == all.first_items(count)
     }
   }

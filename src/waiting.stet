@@ -9,9 +9,9 @@ part of stops
 // The stops that are yet to be chosen, each with a merit that it can't beat, highest first.
 pub type Waiting {
   ceilings: List<Score>,
-  lasting: List<Merit>,  // by stop
-  points: List<Point>,   // by stop
-  terms: List<Terms>,    // by stop, once it has been scored
+  lasting: List<Merit>,         // by stop
+  points: List<Point>,          // by stop
+  terms: List<OfferToDrivers>,  // by stop, once it has been scored
 }
   claim is_in_order(@ceilings)
 
@@ -19,7 +19,8 @@ pub spec fn Waiting.has(self, stop: Int) -> Bool { has_stop(@ceilings, stop) }
 
 spec fn are_ceilings(ceilings: [Score], demand: Demand, baseline: Baseline, stops: [Site]) -> Bool {
   every ceiling in ceilings {
-    ceiling.stop < stops.size and ceiling.merit.is_ceiling_of(stops[ceiling.stop], demand, baseline)
+    ceiling.stop < stops.size
+      and is_ceiling_of(ceiling.merit, stops[ceiling.stop], demand, baseline)
   }
 }
 
@@ -33,7 +34,7 @@ pub fn Waiting.new(demand: Demand, baseline: Baseline, stops: [Site]) -> Waiting
     ceilings,
     lasting,
     points: stops.map(Site.point),
-    terms: List.filled(stops.size, Terms {}),
+    terms: List.filled(stops.size, OfferToDrivers {}),
   }
 }
 
@@ -92,13 +93,13 @@ pub fn Waiting.take_best(edit self, demand: Demand, baseline: Baseline, stops: [
       and every other in @ceilings { best.is_ahead_of(other) }
   }
 
-  claim if bounds_hold(demand, baseline, stops)
+  claim if ceilings_hold(demand, baseline, stops)
       and are_ceilings(old @ceilings, demand, baseline, stops) {
     are_ceilings(@ceilings, demand, baseline, stops)
   }
 
   first = try @ceilings.first()
-  var best = Score { ..first, merit: merits.exact(demand, baseline, stops[first.stop]).merit }
+  var best = Score { ..first, merit: merits.appraise(demand, baseline, stops[first.stop]).merit }
   @ceilings[0] = best
   var done = 1
   loop {
@@ -107,7 +108,7 @@ pub fn Waiting.take_best(edit self, demand: Demand, baseline: Baseline, stops: [
     invariant every i in done..@ceilings.size { @ceilings[i] == (old @ceilings)[i] }
     invariant every i in 0..done { not @ceilings[i].is_ahead_of(best) }
     invariant @ceilings[..done].has(best) and are_scores([best], demand, baseline, stops)
-    invariant if bounds_hold(demand, baseline, stops)
+    invariant if ceilings_hold(demand, baseline, stops)
         and are_ceilings(old @ceilings, demand, baseline, stops) {
       are_ceilings(@ceilings, demand, baseline, stops)
     }
@@ -134,7 +135,7 @@ pub fn Waiting.take_best(edit self, demand: Demand, baseline: Baseline, stops: [
 fn look_again(
   edit ceilings: [Score],
   edit lasting: [Merit],
-  edit terms: [Terms],
+  edit terms: [OfferToDrivers],
   best: Score,
   demand: Demand,
   baseline: Baseline,
@@ -144,11 +145,13 @@ fn look_again(
   claim result == best or ceilings.has(result) and are_scores([result], demand, baseline, stops)
   claim not best.is_ahead_of(result)
     and every ceiling in ceilings { not ceiling.is_ahead_of(result) }
-  claim if bounds_hold(demand, baseline, stops) { are_ceilings(ceilings, demand, baseline, stops) }
+  claim if ceilings_hold(demand, baseline, stops) {
+    are_ceilings(ceilings, demand, baseline, stops)
+  }
 
   fresh = parallel.map(ceilings, one => Score {
     ..one,
-    merit: merits.ceiling(demand, baseline, stops[one.stop]),
+    merit: rough_ceiling(demand, baseline, stops[one.stop]),
   })
 
   contenders =
@@ -171,8 +174,8 @@ fn look_again(
     }
 
     ceilings[i].merit = found[at].merit
-    lasting[fresh[i].stop] = found[at].lasting
-    terms[fresh[i].stop] = found[at].terms
+    lasting[fresh[i].stop] = found[at].best_case
+    terms[fresh[i].stop] = found[at].to_drivers
   }
 
   leader = ceilings.min_by(Score.sort_key) else best

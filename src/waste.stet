@@ -1,4 +1,5 @@
-// Quickly counts parcels that a stop is sure to give to drivers who lack nothing.
+// Quickly counts parcels that a stop is sure to give to drivers who lack nothing. Its supply
+// less that waste is a ceiling on its score (see ceilings.stet).
 //
 // In a dense city, a stop has a few hundred parcels for tens of thousands of groups, so only those
 // near the front of the line can win one. They go on a shortlist, which nearby stops share.
@@ -8,8 +9,8 @@ import cpu/simd512
 import ./demand { Demand, Tile }
 import ./globe { Point }
 import ./places { Parcels }
-import ./relief { Baseline }
 import ./rounding { count_above, cutoff_for, key_of, keys_per_parcel, lowest_key }
+import ./shortfalls { Baseline }
 import ./tile_masks { Mask }
 import ./travel
 import ./vectors { Row, for_each_lane, greater, lanes }
@@ -17,7 +18,7 @@ import ./vectors { Row, for_each_lane, greater, lanes }
 // What a stop offers drivers, which doesn't depend on what else is open. They get at least
 // `leftover` parcels by rounding. A share that's under a parcel is within `error` of the group's
 // pull times `parcels_per_pull`.
-pub data Terms { leftover: Parcels = 0, parcels_per_pull: F64 = 0.0, error: F64 = 0.0 }
+pub data OfferToDrivers { leftover: Parcels = 0, parcels_per_pull: F64 = 0.0, error: F64 = 0.0 }
 
 // This is far more than the rounding error in a distance.
 const margin_km = 0.001
@@ -28,11 +29,11 @@ const stops_per_shortlist = 128
 const groups_per_parcel = 40
 
 // The least that each stop would waste if it opened next. Neighbors should be side by side.
-pub fn least(demand: Demand, baseline: Baseline, stops: [(Point, Terms)]) -> List<Size> {
+pub fn least(demand: Demand, baseline: Baseline, stops: [(Point, OfferToDrivers)]) -> List<Size> {
   batches = parallel.filled_by(stops.size.ceil_div(stops_per_shortlist), number => {
     batch = stops[number * stops_per_shortlist..].first_items(stops_per_shortlist)
     shortlist = shortlist_for(batch, demand, baseline) else return List<Size>.filled(batch.size, 0)
-    batch.map(((point, terms)) => shortlist.waste(point, terms, demand.drivers.range_squared))
+    batch.map(((point, offer)) => shortlist.waste(point, offer, demand.drivers.range_squared))
   })
 
   batches.flat_map(batch => batch)
@@ -49,14 +50,18 @@ data Listed {
 data Shortlist { groups: List<Listed>, cutoff: i16 }
 
 // There's none if it would have everyone on it, or nobody.
-simd fn shortlist_for(stops: [(Point, Terms)], demand: Demand, baseline: Baseline) -> Shortlist? {
+simd fn shortlist_for(
+  stops: [(Point, OfferToDrivers)],
+  demand: Demand,
+  baseline: Baseline,
+) -> Shortlist? {
   simd512.enable()
   middle = stops[stops.size / 2].0
   var radius = 0.0, parcels_per_pull = 0.0, size = 0
-  for (point, terms) in stops {
+  for (point, offer) in stops {
     radius = max(radius, point.chord_squared(middle).sqrt() + margin_km)
-    parcels_per_pull = max(parcels_per_pull, terms.parcels_per_pull)
-    size = max(size, groups_per_parcel * terms.leftover)
+    parcels_per_pull = max(parcels_per_pull, offer.parcels_per_pull)
+    size = max(size, groups_per_parcel * offer.leftover)
   }
 
   var tiles = List<u32>()
@@ -98,9 +103,9 @@ simd fn shortlist_for(stops: [(Point, Terms)], demand: Demand, baseline: Baselin
   Shortlist { groups, cutoff }
 }
 
-simd fn Shortlist.waste(self, stop: Point, terms: Terms, range_squared: F64) -> Size {
+simd fn Shortlist.waste(self, stop: Point, offer: OfferToDrivers, range_squared: F64) -> Size {
   simd512.enable()
-  Terms { leftover, parcels_per_pull, error } = terms
+  OfferToDrivers { leftover, parcels_per_pull, error } = offer
   if leftover == 0 { return 0 }
   var keys = List.filled(@groups.size.round_up(2) * lanes, i16(lowest_key)), fed_keys = copy keys
   inverse = 1.0 / range_squared

@@ -2,6 +2,7 @@ import random
 import ./fixtures { study_of }
 import ./granting { GrantLister }
 import ./input { Neighborhood }
+import ./merits
 import ./places { Site }
 import ./plain { home_at, site_at }
 
@@ -10,7 +11,8 @@ import ./plain { home_at, site_at }
 fn wasted(region: plain.Region) -> (Int, Int) {
   today = study_of(region.homes, region.pantries, [], region.limits)
   (demand, baseline) = (today.demand, today.baseline)
-  offers = region.stops.map(stop => (stop.point(), baseline.relief(demand, stop).terms))
+  offers =
+    region.stops.map(stop => (stop.point(), merits.appraise(demand, baseline, stop).to_drivers))
   found = least(demand, baseline, offers)
   var lister = GrantLister {}, total = 0
   for i, stop in region.stops {

@@ -11,7 +11,7 @@ proof fn starts_the_ranking(
   stops: [Site],
   count: Int,
 ) {
-  require bounds_hold(demand, baseline, stops)
+  require ceilings_hold(demand, baseline, stops)
   require is_in_order(scores),
     are_scores(scores, demand, baseline, stops),
     has_contenders(scores, demand, baseline, stops, count)

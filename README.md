@@ -166,8 +166,8 @@ all of them alike and on one point, a run takes 12 s.
   (src/demand.stet).
 - Three cores divide supplies while a fourth rounds them in order (src/allocation.stet).
 - A summary scores only the stops that could be among the best (src/stops.stet). A score comes from
-  the code that divides and rounds a pantry's supply (src/relief.stet).
-- A plan scores a stop again only while it could still come first (src/waiting.stet). It rules many
+  the code that divides and rounds a pantry's supply (src/merits.stet).
+- A plan scores a stop again only while it could still come first (src/candidates.stet). It rules many
   out by the parcels that they're sure to give to drivers who lack nothing (src/waste.stet).
 - The files are written in pieces on all cores (src/output.stet).
 
@@ -221,7 +221,7 @@ that each chosen stop removes just what it scored. From that it's proved that no
 The range of each input is checked as it's read.
 
 **Proved if the shortcut is right.** To save time, a summary skips stops whose upper bounds are too
-low (src/merits.stet). That those bounds are right is only tested. If they are, a summary's stops
+low (src/ceilings.stet). That those bounds are right is only tested. If they are, a summary's stops
 are the start of the full ranking.
 
 **Only tested,** on generated regions of up to 5,500 neighborhoods, with ranges of up to 100 km:
@@ -244,7 +244,7 @@ are the start of the full ranking.
 - Rules 8 and 10, where a plan ends, and that each of its choices ranks first among the stops that
   are left. A plan is the same, to the parcel, as one that's made by moving the best stop to the
   pantries file and running the whole study again (src/plan.tests). The search for one choice is
-  proved if it's given true upper bounds (src/waiting.stet), but not that a plan gives it those.
+  proved if it's given true upper bounds (src/candidates.stet), but not that a plan gives it those.
 
 Reading the command line and the files, which includes rule 7, and writing the summary, the
 CSV and the map, are only tested too. test/large.sh audits what the built program saves for 100,000

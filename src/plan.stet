@@ -3,7 +3,7 @@ import ./demand { Demand }
 import ./granting { Grant, GrantLister, count_granted }
 import ./places { Site }
 import ./shortfalls { Shortfalls }
-import ./stops { Score, Waiting }
+import ./stops { Candidates, Score }
 import ./study { Study }
 import ./vectors { lanes }
 
@@ -89,10 +89,10 @@ pub fn choose(study: Study, most: Size, keeps_deliveries: Bool) -> Plan {
   }
 
   (demand, sites) = (study.demand, study.proposals.rows)
-  var plan = Plan(), waiting = Waiting(demand, study.baseline, sites)
+  var plan = Plan(), candidates = Candidates(demand, study.baseline, sites)
   var left = copy study.baseline, lister = GrantLister {}
   while plan.size < most {
-    invariant every chosen in plan { not waiting.has(chosen.stop) }
+    invariant every chosen in plan { not candidates.has(chosen.stop) }
     invariant left.shortfalls.total == study.access.total.unmet - plan.sum(chosen => chosen.removed)
     invariant if keeps_deliveries {
       every group: Int {
@@ -106,13 +106,12 @@ pub fn choose(study: Study, most: Size, keeps_deliveries: Bool) -> Plan {
       }
     }
 
-    Score { stop, merit } = waiting.take_best(demand, left, sites) else break
+    Score { stop, merit } = candidates.take_best(demand, left) else break
     if merit.removed == 0 { break }
     lister.open(demand, sites[stop], edit left.ledger)
     var chosen = deliver(stop, lister.grants, demand, edit left.shortfalls)
     if chosen.removed != merit.removed { panic("a stop removes just what it scores") }
-    waiting.forget_near(sites[stop], demand, sites)
-    waiting.tighten(merit, demand, left, sites)
+    candidates.note_opening(sites[stop], merit, demand, left)
     if not keeps_deliveries { chosen.deliveries = [] }
     plan.push(chosen)
   }

@@ -1,5 +1,5 @@
 // Ranks proposed mobile stops, each as the only addition to today's pantries.
-part waiting, proofs/stops
+part candidates, proofs/stops
 
 import parallel
 import ./ceilings { ceilings_hold, is_ceiling_of, known_ceiling, rough_ceiling }

@@ -171,7 +171,7 @@ test "the best stops are found among many blocks" {
 // Opens the pantries one by one, and takes the best of the stops after each.
 fn expect_best_each_time(region: plain.Region) {
   today = study_of(region.homes, [], region.stops, region.limits)
-  var waiting = Waiting(today.demand, today.baseline, region.stops), taken = Set<Size>()
+  var candidates = Candidates(today.demand, today.baseline, region.stops), taken = Set<Size>()
   var ceilings = List.filled(region.stops.size, List<Merit>())  // all that each stop has had
   for count in 0..=region.pantries.size {
     now = study_of(region.homes, region.pantries[..count], region.stops, region.limits)
@@ -185,22 +185,21 @@ fn expect_best_each_time(region: plain.Region) {
     }
 
     if count > 0 {
-      waiting.forget_near(region.pantries[count - 1], now.demand, region.stops)
+      candidates.note_opening(region.pantries[count - 1], Merit {}, now.demand, now.baseline)
     }
 
-    waiting.tighten(Merit {}, now.demand, now.baseline, region.stops)
-    found = waiting.take_best(now.demand, now.baseline, region.stops)
+    found = candidates.take_best(now.demand, now.baseline)
     expect found == scores.first_where(score => not taken.has(score.stop))
     if found is some(score) { taken.add(score.stop) }
   }
 }
 
-test "the best that's waiting is found among small blocks, where scores rise and fall" (seed: u64) {
+test "the best candidate is found among small blocks, where scores rise and fall" (seed: u64) {
   set_time_limit(120s)
   expect_best_each_time(plain.any_fine_region(seed))
 }
 
-test "no stop ever beats a lasting ceiling, so the best that's waiting is found" (seed: u64) {
+test "no stop ever beats a lasting ceiling, so the best candidate is found" (seed: u64) {
   region = plain.any_region(seed)
   proposals = region.stops + region.pantries + region.stops
   expect_best_each_time(plain.Region {
@@ -210,7 +209,7 @@ test "no stop ever beats a lasting ceiling, so the best that's waiting is found"
   })
 }
 
-test "the best that's waiting is found among hundreds that nearly tie" {
+test "the best candidate is found among hundreds that nearly tie" {
   set_time_limit(120s)
   expect_best_each_time(plain.Region {
     homes: List.filled_by(600, i => home_at(41.0 + F64(i) / 2000.0, 10 + i % 7, 80.0)),

@@ -7,7 +7,7 @@ import parallel
 import sorted/numbers
 import ./buffer { Buffer }
 import ./granting { GrantLister }
-import ./names
+import ./names { Names }
 import ./places { Home, Places, Site }
 import ./plan { Chosen }
 import ./stops { Score }
@@ -115,7 +115,14 @@ pub fn allocations(study: Study, quoting: [Quoting], first: Size, end: Size) -> 
   var out = Buffer(rows.size * 48)
   for i in first..end {
     own_rows = rows[starts[i - first]..starts[i - first + 1]]
-    out = add_grants(study.pantries.name(i), own_rows, none, study.neighborhoods, quoting, out)
+    out = add_grants(
+      [study.pantries.name(i)],
+      own_rows,
+      at => [parcels_in(own_rows[at])],
+      study.neighborhoods.names,
+      quoting,
+      out,
+    )
   }
 
   out.into_bytes()
@@ -132,39 +139,43 @@ inline fn parcels_in(row: u64) -> Int { Int(row & 0x7fff_ffff) }
 
 const mode_cells = Mode.all.map(mode => buffer.Snippet(",{mode.name},"))
 
-// The first cell of a chosen stop's rows, and the last cell of each. A pantry's rows have neither.
-data PlanCells { order: Size, removed: List<u32> }
-
-simd fn add_grants(
-  pantry: Str,
+// Adds one site's rows. Each has `site_cells`, the group's neighborhood and mode, and its
+// `amounts`.
+simd fn add_grants<n>(
+  site_cells: [Str],
   rows: [u64],
-  plan_cells: PlanCells?,
-  homes: Places<Home>,
+  amounts: fn(Int) -> [Int; n],
+  homes: Names,
   quoting: [Quoting],
   take out: Buffer,
 ) -> Buffer {
-  pantry_quoting = try_out(pantry)
-  order_cell = if plan_cells is some(cells) { "{cells.order}," } else { "" }
-  pantry_cell = if pantry_quoting is :quoted { "\"{pantry}\"," } else { "{pantry}," }
-  row_start = buffer.Snippet(order_cell + pantry_cell)
+  var start = "", is_site_guarded = false
+  for cell in site_cells {
+    match try_out(cell) {
+      :bare => start.add("{cell},")
+      :quoted => start.add("\"{cell}\",")
+      :guarded => is_site_guarded = true
+    }
+  }
+
+  row_start = buffer.Snippet(start)
   for at, row in rows {
-    if rows.get(at + 32) is some(later) { homes.names.prefetch_offset(neighborhood_in(later)) }
-    if rows.get(at + 16) is some(later) { homes.names.prefetch_name(neighborhood_in(later)) }
+    if rows.get(at + 32) is some(later) { homes.prefetch_offset(neighborhood_in(later)) }
+    if rows.get(at + 16) is some(later) { homes.prefetch_name(neighborhood_in(later)) }
     i = neighborhood_in(row)
-    if pantry_quoting is :guarded or quoting[i] is :guarded {
-      out.add(guarded_grant(pantry, homes.name(i), row, plan_cells, at))
+    if is_site_guarded or quoting[i] is :guarded {
+      out.add(guarded_grant(site_cells, homes.text(i), Mode.all[mode_in(row)], amounts(at)))
       continue
     }
 
     out.add_snippet(row_start)
     if quoting[i] is :quoted { out.add("\"") }
-    homes.names.write(i, edit out)
+    homes.write(i, edit out)
     if quoting[i] is :quoted { out.add("\"") }
     out.add_snippet(mode_cells[mode_in(row)])
-    out.add_int(parcels_in(row))
-    if plan_cells is some(cells) {
-      out.add(",")
-      out.add_int(cells.removed[at])
+    for k, amount in amounts(at) {
+      if k > 0 { out.add(",") }
+      out.add_int(amount)
     }
 
     out.add("\n")
@@ -173,64 +184,52 @@ simd fn add_grants(
   out
 }
 
-fn guarded_grant(
-  pantry: Str,
-  neighborhood: Str,
-  row: u64,
-  plan_cells: PlanCells?,
-  at: Size,
-) -> Text {
+fn guarded_grant(site_cells: [Str], neighborhood: Str, mode: Mode, amounts: [Int]) -> Text {
   by_library((edit writer) => {
-    if plan_cells is some(cells) { writer.write_cell("{cells.order}") }
-    for cell in [pantry, neighborhood, Mode.all[mode_in(row)].name] { writer.write_cell(cell) }
-    writer.write_cell("{parcels_in(row)}")
-    if plan_cells is some(cells) { writer.write_cell("{cells.removed[at]}") }
+    for cell in site_cells { writer.write_cell(cell) }
+    for cell in [neighborhood, mode.name] { writer.write_cell(cell) }
+    for amount in amounts { writer.write_cell("{amount}") }
   })
-}
-
-fn walk_up_cell(stop: Site) -> Text {
-  if stop.is_walk_up { "yes" } else { "no" }
 }
 
 // A row for each of these places in the ranking.
 pub fn ranking(study: Study, scores: [Score], first: Size, end: Size) -> List<u8> {
-  text = by_library(
-    (edit writer) => for i in first..end {
-      score = scores[i]
-      stop = study.proposals.rows[score.stop]
-      writer.write_row([
-        "{i + 1}",
-        study.proposals.name(score.stop),
-        "{stop.latitude}",
-        "{stop.longitude}",
-        "{stop.supply}",
-        "{score.merit.score()}",
-        "{score.merit.severity_percent}",
-        walk_up_cell(stop),
-      ])
-    }
-  )
-
-  text.into_bytes()
+  stop_rows(study.proposals, first, end, i => {
+    Score { stop, merit } = scores[i]
+    (stop, ["{merit.score()}", "{merit.severity_percent}"])
+  })
 }
 
 // A row for each of these places in the plan.
 pub fn chosen_stops(study: Study, plan: [Chosen], first: Size, end: Size) -> List<u8> {
+  stop_rows(study.proposals, first, end, i => {
+    Chosen { stop, removed, removed_without_car, still_unmet, .. } = plan[i]
+    (stop, ["{removed}", "{removed_without_car}", "{still_unmet}"])
+  })
+}
+
+// Numbered rows that can be read back as stops or as pantries. `entry` gives the stop at a place in
+// the list, and the figures that go between its supply and its walk_up.
+fn stop_rows(
+  proposals: Places<Site>,
+  first: Size,
+  end: Size,
+  entry: fn(Int) -> (Size, List<Text>),
+) -> List<u8> {
   text = by_library(
     (edit writer) => for i in first..end {
-      chosen = plan[i]
-      stop = study.proposals.rows[chosen.stop]
-      writer.write_row([
+      (stop, figures) = entry(i)
+      site = proposals.rows[stop]
+      var cells: List<Text> = [
         "{i + 1}",
-        study.proposals.name(chosen.stop),
-        "{stop.latitude}",
-        "{stop.longitude}",
-        "{stop.supply}",
-        "{chosen.removed}",
-        "{chosen.removed_without_car}",
-        "{chosen.still_unmet}",
-        walk_up_cell(stop),
-      ])
+        proposals.name(stop),
+        "{site.latitude}",
+        "{site.longitude}",
+        "{site.supply}",
+      ]
+      cells.append(figures)
+      cells.push(if site.is_walk_up { "yes" } else { "no" })
+      writer.write_row(cells)
     }
   )
 
@@ -253,9 +252,15 @@ pub fn chosen_allocations(
     })
 
     rows.sort_by(row => row.0)
-    cells = PlanCells { order: i + 1, removed: rows.map(row => row.1) }
-    name = study.proposals.name(plan[i].stop)
-    out = add_grants(name, rows.map(row => row.0), cells, study.neighborhoods, quoting, out)
+    order = "{i + 1}"
+    out = add_grants(
+      [order[..], study.proposals.name(plan[i].stop)],
+      rows.map(row => row.0),
+      at => [parcels_in(rows[at].0), Int(rows[at].1)],
+      study.neighborhoods.names,
+      quoting,
+      out,
+    )
   }
 
   out.into_bytes()

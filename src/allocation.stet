@@ -76,6 +76,7 @@ fn receive(core: Size) -> Batch {
 //
 // Listing the grants needs `keeps_winners`, which takes a bit for each bid. Call this from main's
 // own task, as elsewhere a map runs its jobs one at a time, and they'd wait for each other forever.
+// Only a test sets `batch_tiles`.
 pub fn allocate(
   demand: Demand,
   pantries: [Site],

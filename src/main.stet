@@ -8,7 +8,6 @@ import ./input { MissingColumn }
 import ./output { Output }
 import ./places { Places, Site }
 import ./plan { Plan }
-import ./stops { Score }
 import ./study { Study }
 import ./summary
 import ./travel { Detour, Limit, Minutes, Speed, Travel }
@@ -48,8 +47,8 @@ fn Options.travel(self) -> Travel {
   }
 }
 
-// Each case holds the message for the user.
-type Failure = bad_input(Text) | write_failed(Text)
+// An input that can't be read is one of these too, so any io.Error is about writing the results.
+data BadInput { message: Text }
 
 fn read_places<T: Plain>(
   file: cli.File,
@@ -58,9 +57,9 @@ fn read_places<T: Plain>(
   ) -> Places<T> fails io.Error | csv.ParseError | csv.RecordError | MissingColumn,
 ) -> Places<T> {
   read_file(file.path()) catch e {
-    fail Failure.bad_input(
-      if e is io.Error(error) { "{error.unquoted()}" } else { "{file.text()}: {e}" }
-    )
+    fail BadInput {
+      message: if e is io.Error(error) { "{error.unquoted()}" } else { "{file.text()}: {e}" },
+    }
   }
 }
 
@@ -68,14 +67,14 @@ fn would_overwrite(folder: Path, file: cli.File) -> Bool {
   Output.all.any(saved => io.is_same_file("{folder}/{saved.file_name}", file.path()))
 }
 
-fn save_results(study: Study, chosen: Plan?, folder: Path, inputs: [cli.File?]) -> List<Score> {
+fn refuse_to_overwrite(options: Options) {
+  folder = options.out else return
+  inputs: List<cli.File?> = [options.neighborhoods, options.pantries, options.stops]
   for given in inputs {
-    if given is some(file) and would_overwrite(folder, file) {
-      fail Failure.bad_input("{file.text()}: the results would overwrite this input")
+    if given is some(file) and would_overwrite(folder.path(), file) {
+      fail BadInput { message: "{file.text()}: the results would overwrite this input" }
     }
   }
-
-  output.save_all(study, chosen, folder)
 }
 
 fn make_plan(study: Study, options: Options) -> Plan? {
@@ -104,17 +103,13 @@ fn run(options: Options) {
     keeps_winners: options.out is not none,
   )
   chosen = make_plan(study, options)
-  ranking = if options.out is some(folder) {
-    inputs: List<cli.File?> = [options.neighborhoods, options.pantries, options.stops]
-    save_results(study, chosen, folder.path(), inputs) catch io.Error(e) {
-      fail Failure.write_failed("{e.unquoted()}")
-    }
-  } else {
-    study.best_stops(options.top)
-  }
+  refuse_to_overwrite(options)
 
+  // A summary alone needs only the start of the ranking, which is much quicker to find.
+  ranking = if options.out is none { study.best_stops(options.top) } else { study.rank_stops() }
+  if options.out is some(folder) { output.save_all(study, ranking, chosen, folder.path()) }
   report = summary.render(study, ranking, chosen, options.top)
-  io.with_stdout(add => add(report)) catch e { fail Failure.write_failed("{e.unquoted()}") }
+  io.with_stdout(add => add(report))
 }
 
 fn report_error(exit_code: u8, message: Str) -> u8 {
@@ -142,8 +137,8 @@ fn main() -> u8 {
   options = read_options() catch e { return cli.report(e) }
   run(options) catch failure {
     return match failure {
-      :bad_input(message) => report_error(2, message)
-      :write_failed(message) => report_error(3, message)
+      BadInput(bad) => report_error(2, bad.message)
+      io.Error(error) => report_error(3, "{error.unquoted()}")
     }
   }
 

@@ -2,10 +2,9 @@
 import cores
 import file_changes { Writer }
 import io
-import tasks
 import ./map
 import ./plan { Chosen, Plan }
-import ./sheets
+import ./sheets { Quoting }
 import ./stops { Score }
 import ./study { Study }
 
@@ -21,81 +20,86 @@ pub table Output     | file_name: Str {
 // Few enough that a piece stays in a core's cache until it's written.
 const usual_piece_rows = 4000
 
-// This also ranks the stops, while it waits for the disk to take the largest file, and returns the
-// ranking. A plan has to have kept its deliveries.
+// `ranking` has every stop, and a plan has to have kept its deliveries. Only a test sets
+// `piece_rows`.
 pub fn save_all(
   study: Study,
+  ranking: [Score],
   plan: Plan?,
   folder: Path,
   piece_rows: Size = usual_piece_rows,
-) -> List<Score> {
-  var scores = List<Score>()
+) {
+  results = Results {
+    study,
+    ranking,
+    chosen: if plan is some(stops) { stops } else { [] },
+    quoting: sheets.quotings(study.neighborhoods),
+    layout: map.Layout(study, ranking, plan),
+  }
+
   replace_files(folder, (edit files) => {
-    quoting = sheets.quotings(study.neighborhoods)
-    edit access_file = files[Int(Output.access)]
-    access_file.add(sheets.access_header)
-    write(
-      edit access_file,
-      cut(study.neighborhoods.rows.size, piece_rows, _ => 1),
-      (first, end) => sheets.access(study, quoting, first, end),
-    )
-
-    edit grants_file = files[Int(Output.allocations)]
-    grants_file.add(sheets.allocations_header)
-    write(
-      edit grants_file,
-      cut(study.pantries.rows.size, piece_rows, i => study.pantries.rows[i].supply),
-      (first, end) => sheets.allocations(study, quoting, first, end),
-    )
-
-    grants_file.flush()
-    (_, (ranking, layout)) =
-      tasks.all(() => grants_file.sync(), () => rank_and_lay_out(study, plan))
-
-    edit ranking_file = files[Int(Output.ranking)]
-    ranking_file.add(sheets.ranking_header)
-    write(
-      edit ranking_file,
-      cut(ranking.size, piece_rows / 4, _ => 1),
-      (first, end) => sheets.ranking(study, ranking, first, end),
-    )
-
-    chosen: [Chosen] = if plan is some(stops) { stops } else { [] }
-    edit stops_file = files[Int(Output.chosen_stops)]
-    stops_file.add(sheets.chosen_stops_header)
-    write(
-      edit stops_file,
-      cut(chosen.size, piece_rows / 4, _ => 1),
-      (first, end) => sheets.chosen_stops(study, chosen, first, end),
-    )
-
-    edit deliveries_file = files[Int(Output.chosen_allocations)]
-    deliveries_file.add(sheets.chosen_allocations_header)
-    write(
-      edit deliveries_file,
-      cut(chosen.size, piece_rows, i => chosen[i].deliveries.size),
-      (first, end) => sheets.chosen_allocations(study, chosen, quoting, first, end),
-    )
-
-    (head, tail) = layout.frame(study)
-    edit map_file = files[Int(Output.map)]
-    map_file.add(head)
-    write(
-      edit map_file,
-      cut(layout.order.size, piece_rows / 2, _ => 1),
-      (first, end) => layout.circles(study, first, end),
-    )
-
-    map_file.add(tail)
-    scores = ranking
+    for output in Output.all { results.write(output, piece_rows, edit files[Int(output)]) }
   })
-
-  scores
 }
 
-fn rank_and_lay_out(study: Study, plan: Plan?) -> (List<Score>, map.Layout) {
-  ranking = study.rank_stops()
-  (ranking, map.Layout(study, ranking, plan))
+// All that the files are made from.
+data Results {
+  study: read Study,
+  ranking: [Score],
+  chosen: [Chosen],
+  quoting: List<Quoting>,
+  layout: map.Layout,
+}
+
+fn Results.write(self, output: Output, piece_rows: Size, edit file: Writer) {
+  (head, tail) = @frame(output)
+  file.add(head)
+  file = cores.fold(
+    @pieces(output, piece_rows),
+    :in_order,
+    file.take(),
+    piece => @render(output, piece),
+    (edit writer, take bytes) => writer.add(bytes),
+  )
+
+  file.add(tail)
+}
+
+// What a file has before its pieces, and after them.
+fn Results.frame(self, output: Output) -> (Text, Text) {
+  match output {
+    :access => (sheets.access_header, "")
+    :allocations => (sheets.allocations_header, "")
+    :ranking => (sheets.ranking_header, "")
+    :chosen_stops => (sheets.chosen_stops_header, "")
+    :chosen_allocations => (sheets.chosen_allocations_header, "")
+    :map => @layout.frame(@study)
+  }
+}
+
+// Rows that are longer or slower to make go in smaller pieces.
+fn Results.pieces(self, output: Output, piece_rows: Size) -> List<Piece> {
+  pantries = @study.pantries.rows
+  match output {
+    :access => cut(@study.neighborhoods.rows.size, piece_rows, _ => 1)
+    :allocations => cut(pantries.size, piece_rows, i => pantries[i].supply)
+    :ranking => cut(@ranking.size, piece_rows / 4, _ => 1)
+    :chosen_stops => cut(@chosen.size, piece_rows / 4, _ => 1)
+    :chosen_allocations => cut(@chosen.size, piece_rows, i => @chosen[i].deliveries.size)
+    :map => cut(@layout.order.size, piece_rows / 2, _ => 1)
+  }
+}
+
+fn Results.render(self, output: Output, piece: Piece) -> List<u8> {
+  Piece { first, end } = piece
+  match output {
+    :access => sheets.access(@study, @quoting, first, end)
+    :allocations => sheets.allocations(@study, @quoting, first, end)
+    :ranking => sheets.ranking(@study, @ranking, first, end)
+    :chosen_stops => sheets.chosen_stops(@study, @chosen, first, end)
+    :chosen_allocations => sheets.chosen_allocations(@study, @chosen, @quoting, first, end)
+    :map => @layout.circles(@study, first, end)
+  }
 }
 
 // Passes `fill` a writer for each Output, in order. The folder never has files from two runs: the
@@ -141,14 +145,4 @@ fn cut(count: Size, piece_rows: Size, rows: fn(Int) -> Int) -> List<Piece> {
   }
 
   pieces
-}
-
-fn write(edit file: Writer, pieces: [Piece], render: pure fn(Size, Size) -> List<u8>) {
-  file = cores.fold(
-    pieces,
-    :in_order,
-    file.take(),
-    piece => render(piece.first, piece.end),
-    (edit writer, take bytes) => writer.add(bytes),
-  )
 }

@@ -2,8 +2,12 @@
 import random
 import server/scenarios { CommandResult, read_file, run_command, write_file }
 
+const homes_header = "name,latitude,longitude,need,car_percent\n"
+const sites_header = "name,latitude,longitude,supply\n"
+const walk_up_header = "name,latitude,longitude,supply,walk_up\n"
+
 // Mill and Docks are at the door of Grace. Ridge is 5.6 km north, and Farms is beyond everything.
-const neighborhoods = """
+const usual_homes = """
   name,latitude,longitude,need,car_percent
   Mill,41.00,-83,100,0
   Docks,41.00,-83,300,50
@@ -11,25 +15,36 @@ const neighborhoods = """
   Farms,42.00,-83,20,100
   """
 
-const pantries = """
+const usual_pantries = """
   name,latitude,longitude,supply
   Grace,41.00,-83,200
   Depot,45.00,-83,70
   """
 
-const proposals = """
+const usual_stops = """
   name,latitude,longitude,supply
   Grange,42.00,-83,60
   School,41.05,-83,60
   """
 
-fn with_tool(scene: fn()) {
+// Starts a machine that has these as n.csv, p.csv and s.csv.
+fn with_files(
+  homes: Str = usual_homes,
+  pantries: Str = usual_pantries,
+  stops: Str = usual_stops,
+  scene: fn(),
+) {
   scenarios.run(
     main,
     autostart: false,
-    files: [("n.csv", neighborhoods), ("p.csv", pantries), ("s.csv", proposals)],
+    files: [("n.csv", homes), ("p.csv", pantries), ("s.csv", stops)],
     scene,
   )
+}
+
+// Expects a run to succeed, and to print just this.
+fn expect_output(arguments: Str, stdout: Str) {
+  expect run_command(arguments) == CommandResult { stdout }
 }
 
 fn refusal(message: Str) -> CommandResult {
@@ -56,9 +71,7 @@ test "the summary has the totals, the shortfalls and the stranded supply" with s
     Depot                                  70
 
     """
-  with_tool(() => {
-    expect run_command("n.csv p.csv") == CommandResult { stdout: expected }
-  })
+  with_files(() => expect_output("n.csv p.csv", expected))
 }
 
 test "stops are ranked at the end of the summary" with scenarios {
@@ -68,7 +81,7 @@ test "stops are ranked at the end of the summary" with scenarios {
     2. Grange              60                20.0    100.0%
 
     """
-  with_tool(() => {
+  with_files(() => {
     expect run_command("n.csv p.csv --stops s.csv").stdout
       == "{run_command("n.csv p.csv").stdout}\n{expected}"
   })
@@ -83,7 +96,7 @@ fn printed_row(arguments: Str, name: Str) -> Text {
 }
 
 test "each travel option changes who can reach a pantry" with scenarios {
-  with_tool(() => {
+  with_files(() => {
     expect printed_row("n.csv p.csv --walk-minutes 200", "Ridge") == "Ridge 80 21 59 59"
     expect printed_row("n.csv p.csv --walk-speed 45", "Ridge") == "Ridge 80 21 59 59"
     expect printed_row("n.csv p.csv --walk-speed 45 --detour 3", "Ridge") == "Ridge 80 0 80 80"
@@ -95,22 +108,22 @@ test "each travel option changes who can reach a pantry" with scenarios {
 }
 
 test "a table that's cut short says so" with scenarios {
-  with_tool(() => {
+  with_files(() => {
     expect printed_row("n.csv p.csv --top 1", "and") == "and 3 more"
     expect printed_row("n.csv p.csv --top 1", "Ridge") == "missing"
   })
 }
 
 test "a file that's missing or wrong is named" with scenarios {
-  with_tool(() => {
+  with_files(() => {
     expect run_command("n.csv x.csv") == refusal("x.csv: no such file or folder")
     expect run_command("p.csv n.csv") == refusal("p.csv: the header has no column called need")
   })
 }
 
 test "a row that isn't UTF-8 is found by its line" with scenarios {
-  with_tool(() => {
-    write_file("p.csv", concat([pantries, "\nCa", [0xf1], "ada,41,-83,60\n"]))
+  with_files(() => {
+    write_file("p.csv", concat([usual_pantries, "\nCa", [0xf1], "ada,41,-83,60\n"]))
     expect run_command("n.csv p.csv") == refusal("p.csv: the data isn't valid UTF-8, on line 4")
   })
 }
@@ -122,7 +135,7 @@ fn saved_sheet(name: Str) -> Text? {
 
 // The CSV writer quotes a whole row if one of its cells has a minus sign.
 test "the full results are saved as CSV" with scenarios {
-  with_tool(() => {
+  with_files(() => {
     expect run_command("n.csv p.csv --stops s.csv --out results").exit_code == 0
     expect saved_sheet("access.csv") == """
       name,latitude,longitude,need,allocated,unmet,unmet_without_car
@@ -149,7 +162,7 @@ test "the full results are saved as CSV" with scenarios {
 }
 
 test "a run with no stops leaves no old ranking behind" with scenarios {
-  with_tool(() => {
+  with_files(() => {
     expect run_command("n.csv p.csv --stops s.csv --out results").exit_code == 0
     expect run_command("n.csv p.csv --out results").exit_code == 0
     expect saved_sheet("ranking.csv")
@@ -158,24 +171,24 @@ test "a run with no stops leaves no old ranking behind" with scenarios {
 }
 
 test "the results never overwrite an input" with scenarios {
-  with_tool(() => {
-    write_file("ranking.csv", proposals)
+  with_files(() => {
+    write_file("ranking.csv", usual_stops)
     expect run_command("n.csv p.csv --stops ranking.csv --out .")
       == refusal("ranking.csv: the results would overwrite this input")
-    expect read_file("ranking.csv") == proposals
+    expect read_file("ranking.csv") == usual_stops
     expect read_file("access.csv") is none
   })
 }
 
 test "results that can't be saved end the run with 3" with scenarios {
-  with_tool(() => {
+  with_files(() => {
     write_file("results/access.csv/in-the-way", "")
     expect run_command("n.csv p.csv --out results").exit_code == 3
   })
 }
 
 test "a run that can't save one file leaves the earlier results as they were" with scenarios {
-  with_tool(() => {
+  with_files(() => {
     write_file("results/access.csv", "earlier")
     write_file("results/map.svg/in-the-way", "")
     expect run_command("n.csv p.csv --out results").exit_code == 3
@@ -184,7 +197,7 @@ test "a run that can't save one file leaves the earlier results as they were" wi
 }
 
 test "two runs that save to one folder take turns" with scenarios {
-  with_tool(
+  with_files(
     () => scenarios.check_concurrent(
       "n.csv p.csv --stops s.csv --out results",
       "n.csv p.csv --stops s.csv --out results --choose 2 --walk-minutes 200",
@@ -203,7 +216,7 @@ fn are_from(run: [Text?], found: [Text?]) -> Bool {
 
 test "whatever fails, the saved files are whole, and from one run" with scenarios {
   later_run = "n.csv p.csv --stops s.csv --choose 2 --walk-minutes 200"
-  with_tool(() => {
+  with_files(() => {
     expect run_command("{later_run} --out expected").exit_code == 0
     expect run_command("n.csv p.csv --out results").exit_code == 0
     (earlier, later) = (saved_files("results"), saved_files("expected"))
@@ -218,13 +231,9 @@ test "whatever fails, the saved files are whole, and from one run" with scenario
   })
 }
 
-const homes_header = "name,latitude,longitude,need,car_percent\n"
-const sites_header = "name,latitude,longitude,supply\n"
-
-// Blocks that each need 2 parcels, where 80% have cars, a drive from a pantry with plenty.
-fn write_blocks(names: [Text], supply: Int) {
-  write_file("n.csv", homes_header + names.map(name => "{name},41,-83,2,80\n").join(""))
-  write_file("p.csv", "{sites_header}Pantry,41.03,-83,{supply}\n")
+// Blocks that each need 2 parcels, where 80% have cars.
+fn blocks(names: [Text]) -> Text {
+  homes_header + names.map(name => "{name},41,-83,2,80\n").join("")
 }
 
 test "five small blocks have two parcels of walkers' need, which a stop can meet" with scenarios {
@@ -248,13 +257,15 @@ test "five small blocks have two parcels of walkers' need, which a stop can meet
     2. Mill Road           10                 0.0      0.0%
 
     """
-  with_tool(() => {
-    write_blocks(["A", "B", "C", "D", "E"], 16)
-    write_file("s.csv", "{sites_header}Mill Road,41.05,-83,10\nSchool Yard,41,-83,10\n")
-    expect run_command("n.csv p.csv") == CommandResult { stdout: expected }
-    expect run_command("n.csv p.csv --stops s.csv --top 2")
-      == CommandResult { stdout: "{expected}\n{ranking}" }
-  })
+  with_files(
+    homes: blocks(["A", "B", "C", "D", "E"]),
+    pantries: "{sites_header}Pantry,41.03,-83,16\n",
+    stops: "{sites_header}Mill Road,41.05,-83,10\nSchool Yard,41,-83,10\n",
+    () => {
+      expect_output("n.csv p.csv", expected)
+      expect_output("n.csv p.csv --stops s.csv --top 2", "{expected}\n{ranking}")
+    },
+  )
 }
 
 test "a thousand small blocks keep their walkers" with scenarios {
@@ -273,10 +284,11 @@ test "a thousand small blocks keep their walkers" with scenarios {
     and 398 more
 
     """
-  with_tool(() => {
-    write_blocks(List.filled_by(1000, i => "B{i + 1}"), 3200)
-    expect run_command("n.csv p.csv --top 2") == CommandResult { stdout: expected }
-  })
+  with_files(
+    homes: blocks(List.filled_by(1000, i => "B{i + 1}")),
+    pantries: "{sites_header}Pantry,41.03,-83,3200\n",
+    () => expect_output("n.csv p.csv --top 2", expected),
+  )
 }
 
 test "a fraction of walkers' need is carried past rows that are whole" with scenarios {
@@ -310,11 +322,11 @@ test "a fraction of walkers' need is carried past rows that are whole" with scen
     Hazel                  1          0      1              0
 
     """
-  with_tool(() => {
-    write_file("n.csv", homes_header + rows)
-    write_file("p.csv", sites_header)
-    expect run_command("n.csv p.csv") == CommandResult { stdout: expected }
-  })
+  with_files(
+    homes: homes_header + rows,
+    pantries: sites_header,
+    () => expect_output("n.csv p.csv", expected),
+  )
 }
 
 test "a spreadsheet's empty rows are skipped in all three files" with scenarios {
@@ -336,18 +348,22 @@ test "a spreadsheet's empty rows are skipped in all three files" with scenarios 
 
     """
   homes = "{homes_header}Ash,41,-83,10,80\n,,,,\nBirch,41,-83,30,80\n,,,,\n,,,,\n"
-  with_tool(() => {
-    write_file("n.csv", homes.replace("\n", "\r\n"))
-    write_file("p.csv", "{sites_header}\"\",\"\",\"\",\"\"\nPantry,41.03,-83,16\n, , ,\n")
-    write_file("s.csv", "{sites_header}School Yard,41,-83,20\n,,,")
-    expect run_command("n.csv p.csv --stops s.csv") == CommandResult { stdout: expected }
-  })
+  with_files(
+    homes: homes.replace("\n", "\r\n"),
+    pantries: "{sites_header}\"\",\"\",\"\",\"\"\nPantry,41.03,-83,16\n, , ,\n",
+    stops: "{sites_header}School Yard,41,-83,20\n,,,",
+    () => expect_output("n.csv p.csv --stops s.csv", expected),
+  )
 }
 
 test "empty rows change nothing in the summary or the saved files" with scenarios {
-  with_tool(() => {
+  with_files(() => {
     before = run_command("n.csv p.csv --stops s.csv --out before")
-    for (file, text) in [("n.csv", neighborhoods), ("p.csv", pantries), ("s.csv", proposals)] {
+    for (file, text) in [
+      ("n.csv", usual_homes),
+      ("p.csv", usual_pantries),
+      ("s.csv", usual_stops),
+    ] {
       write_file(file, text.replace("\n", "\n,, \n") + "\n,,,,,,\n")
     }
 
@@ -359,15 +375,17 @@ test "empty rows change nothing in the summary or the saved files" with scenario
 
 test "a row with only a note is refused, on a line that counts the empty ones" with scenarios {
   rows = ",,,,\nPantry,41.03,-83,16,\n,,,,\n,,,,opens in May\n"
-  with_tool(() => {
-    write_file("n.csv", "{homes_header}Ash,41,-83,10,80\n")
-    write_file("p.csv", "name,latitude,longitude,supply,notes\n{rows}")
-    expect run_command("n.csv p.csv") == refusal("p.csv: name: can't be blank, on line 5")
-  })
+  with_files(
+    homes: "{homes_header}Ash,41,-83,10,80\n",
+    pantries: "name,latitude,longitude,supply,notes\n{rows}",
+    () => {
+      expect run_command("n.csv p.csv") == refusal("p.csv: name: can't be blank, on line 5")
+    },
+  )
 }
 
 test "a second list of stops is refused" with scenarios {
-  with_tool(() => {
+  with_files(() => {
     write_file("north.csv", "{sites_header}School Yard,41,-83,20\n")
     write_file("south.csv", "{sites_header}Grange,40.9,-83,20\n")
     outcome = run_command("n.csv p.csv --stops north.csv --stops south.csv")
@@ -386,7 +404,7 @@ test "a run ranks every stop that it's given, or else does nothing" (seed: u64) 
   var arguments = lists + ["--out results", "--top 5", "--top=9"]
   rng.shuffle(edit arguments)
   arguments.insert(rng.below(arguments.size + 1), "n.csv p.csv")
-  with_tool(() => {
+  with_files(() => {
     outcome = run_command(arguments.join(" "))
     if lists.size <= 1 {
       expect outcome.exit_code == 0
@@ -400,35 +418,18 @@ test "a run ranks every stop that it's given, or else does nothing" (seed: u64) 
 }
 
 test "a file that's called --stops isn't a second list" with scenarios {
-  with_tool(() => {
-    write_file("--stops", pantries)
+  with_files(() => {
+    write_file("--stops", usual_pantries)
     expect run_command("--stops s.csv --out=--stops=x -- n.csv --stops")
       == run_command("n.csv p.csv --stops s.csv")
   })
 }
 
 test "any other option may be repeated, and the last one counts" with scenarios {
-  with_tool(() => {
+  with_files(() => {
     expect run_command("n.csv p.csv --top 3 --top 1 --detour 9 --detour 1 --out a --out b")
       == run_command("n.csv p.csv --top 1 --detour 1")
     expect read_file("a/access.csv") is none and read_file("b/access.csv") is not none
-  })
-}
-
-// Runs with these rows below the three headers.
-fn expect_summary(
-  homes: Str,
-  open: Str,
-  proposed: Str,
-  options: Str,
-  expected: Str,
-  stops_header: Str = sites_header,
-) {
-  with_tool(() => {
-    write_file("n.csv", homes_header + homes)
-    write_file("p.csv", sites_header + open)
-    write_file("s.csv", stops_header + proposed)
-    expect run_command("n.csv p.csv --stops s.csv {options}") == CommandResult { stdout: expected }
   })
 }
 
@@ -457,12 +458,11 @@ test "a plan passes over a stop whose people are already served" with scenarios 
     The plan supplies 160, removes 160 and leaves 0 unmet.
 
     """
-  expect_summary(
-    "Riverside,40,-83,200,75\nHilltop,41,-83,60,50\n",
-    "Church,40,-83,100\n",
-    "Library,40,-83,100\nSchool,40,-83,100\nGrange,41,-83,60\n",
-    "--choose 2",
-    expected,
+  with_files(
+    homes: "{homes_header}Riverside,40,-83,200,75\nHilltop,41,-83,60,50\n",
+    pantries: "{sites_header}Church,40,-83,100\n",
+    stops: "{sites_header}Library,40,-83,100\nSchool,40,-83,100\nGrange,41,-83,60\n",
+    () => expect_output("n.csv p.csv --stops s.csv --choose 2", expected),
   )
 }
 
@@ -492,12 +492,12 @@ test "a plan ends when no stop that's left is worth opening" with scenarios {
     The plan supplies 1,900, removes 1,400 and leaves 360 unmet.
 
     """
-  expect_summary(
-    "Riverside,40,-83,2000,75\nHilltop,41,-83,60,50\n",
-    "Church,40.03,-83,300\n",
-    "Corner,40,-83,800\nMall,40.03,-83,1100\nDepot,40.03,-83,900\nFar Field,42,-83,500\n",
-    "--choose 9",
-    expected,
+  with_files(
+    homes: "{homes_header}Riverside,40,-83,2000,75\nHilltop,41,-83,60,50\n",
+    pantries: "{sites_header}Church,40.03,-83,300\n",
+    stops: sites_header
+      + "Corner,40,-83,800\nMall,40.03,-83,1100\nDepot,40.03,-83,900\nFar Field,42,-83,500\n",
+    () => expect_output("n.csv p.csv --stops s.csv --choose 9", expected),
   )
 }
 
@@ -527,12 +527,12 @@ test "a tie goes to whoever is worse off once the earlier stops are open" with s
     The plan supplies 600, removes 600 and leaves 100 unmet.
 
     """
-  expect_summary(
-    "Easton,40,-83,400,100\nWeston,41,-83,400,100\n",
-    "Church,41,-83,100\n",
-    "Weston Hall,41,-83,200\nEaston Park,40,-83,200\nEaston Yard,40,-83,200\n",
-    "--choose 3",
-    expected,
+  with_files(
+    homes: "{homes_header}Easton,40,-83,400,100\nWeston,41,-83,400,100\n",
+    pantries: "{sites_header}Church,41,-83,100\n",
+    stops: sites_header
+      + "Weston Hall,41,-83,200\nEaston Park,40,-83,200\nEaston Yard,40,-83,200\n",
+    () => expect_output("n.csv p.csv --stops s.csv --choose 3", expected),
   )
 }
 
@@ -559,12 +559,11 @@ test "a plan's table can be cut short, but not its last line" with scenarios {
     The plan supplies 300, removes 300 and leaves 700 unmet.
 
     """
-  expect_summary(
-    "Easton,40,-83,1000,90\n",
-    "",
-    "Market,40,-83,100\nMarket,40,-83,100\nMarket,40,-83,100\n",
-    "--top 1 --choose 5",
-    expected,
+  with_files(
+    homes: "{homes_header}Easton,40,-83,1000,90\n",
+    pantries: sites_header,
+    stops: "{sites_header}Market,40,-83,100\nMarket,40,-83,100\nMarket,40,-83,100\n",
+    () => expect_output("n.csv p.csv --stops s.csv --top 1 --choose 5", expected),
   )
 }
 
@@ -590,12 +589,11 @@ test "a score is in whole parcels, so a share of 6.6 scores 7.0" with scenarios 
     The plan supplies 33, removes 7 and leaves 13 unmet.
 
     """
-  expect_summary(
-    "Riverside,40,-83,100,80\n",
-    "Church,40.03,-83,80\n",
-    "Van,40,-83,4\nTruck,40,-83,33\n",
-    "--choose 2",
-    expected,
+  with_files(
+    homes: "{homes_header}Riverside,40,-83,100,80\n",
+    pantries: "{sites_header}Church,40.03,-83,80\n",
+    stops: "{sites_header}Van,40,-83,4\nTruck,40,-83,33\n",
+    () => expect_output("n.csv p.csv --stops s.csv --choose 2", expected),
   )
 }
 
@@ -619,12 +617,11 @@ test "a plan may have no stops" with scenarios {
     The plan has no stops.
 
     """
-  expect_summary(
-    "Riverside,40,-83,100,80\n",
-    "Church,40.03,-83,80\n",
-    "Mall,40.03,-83,50\nFar Field,42,-83,50\n",
-    "--choose 2",
-    expected,
+  with_files(
+    homes: "{homes_header}Riverside,40,-83,100,80\n",
+    pantries: "{sites_header}Church,40.03,-83,80\n",
+    stops: "{sites_header}Mall,40.03,-83,50\nFar Field,42,-83,50\n",
+    () => expect_output("n.csv p.csv --stops s.csv --choose 2", expected),
   )
 }
 
@@ -643,7 +640,7 @@ test "a wrong --choose is refused, and nothing is printed or saved" with scenari
     "--stops s.csv --choose",
   )
 
-  with_tool(() => {
+  with_files(() => {
     outcome = run_command("n.csv p.csv --out results {options}")
     expect outcome.exit_code == 2 and outcome.stdout == ""
     expect outcome.stderr.contains("--choose")
@@ -653,7 +650,7 @@ test "a wrong --choose is refused, and nothing is printed or saved" with scenari
 
 test "a plan may ask for any number of stops beyond those there are" with scenarios {
   most = each("3", "+3", "9223372036854775807", "99999999999999999999")
-  with_tool(() => {
+  with_files(() => {
     all = run_command("n.csv p.csv --stops s.csv --choose 2")
     expect all.stdout.ends_with("The plan supplies 120, removes 80 and leaves 220 unmet.\n")
     expect run_command("n.csv p.csv --stops s.csv --choose {most}") == all
@@ -661,7 +658,7 @@ test "a plan may ask for any number of stops beyond those there are" with scenar
 }
 
 test "the plan is saved as CSV, and drawn on the map" with scenarios {
-  with_tool(() => {
+  with_files(() => {
     expect run_command("n.csv p.csv --stops s.csv --choose 2 --out results").exit_code == 0
     expect saved_sheet("chosen_stops.csv") == """
       order,name,latitude,longitude,supply,unmet_removed,unmet_removed_without_car,still_unmet,walk_up
@@ -683,7 +680,7 @@ test "the plan is saved as CSV, and drawn on the map" with scenarios {
 test "a run with no plan leaves only headings in its files, and the same other sheets"
     with scenarios {
   others = ["access.csv", "allocations.csv", "ranking.csv"]
-  with_tool(() => {
+  with_files(() => {
     expect run_command("n.csv p.csv --stops s.csv --choose 2 --out results").exit_code == 0
     with_plan = others.map(name => saved_sheet(name))
     expect run_command("n.csv p.csv --stops s.csv --out results").exit_code == 0
@@ -698,7 +695,7 @@ test "a run with no plan leaves only headings in its files, and the same other s
 test "neither --top nor --out changes the plan" with scenarios {
   command = "n.csv p.csv --stops s.csv --choose 2"
   top = each(0, 1)
-  with_tool(() => {
+  with_files(() => {
     whole = run_command(command)
     expect run_command("{command} --out whole") == whole
     expect run_command("{command} --top {top} --out cut").stdout.lines().last()
@@ -709,16 +706,16 @@ test "neither --top nor --out changes the plan" with scenarios {
 
 test "the plan's files never overwrite an input, even if there's no plan" with scenarios {
   (name, choose) = (each("chosen_stops.csv", "chosen_allocations.csv"), each("", " --choose 1"))
-  with_tool(() => {
-    write_file(name, proposals)
+  with_files(() => {
+    write_file(name, usual_stops)
     expect run_command("n.csv p.csv --stops {name} --out .{choose}")
       == refusal("{name}: the results would overwrite this input")
-    expect read_file(name) == proposals
+    expect read_file(name) == usual_stops
     expect read_file("access.csv") is none
   })
 }
 
-const walk_up_header = "name,latitude,longitude,supply,walk_up\n"
+const elm = "{homes_header}Elm,41,-83,100,80\n"
 
 test "a walk-up stop scores for the walkers whose neighbors with cars are fed" with scenarios {
   expected = """
@@ -738,13 +735,11 @@ test "a walk-up stop scores for the walkers whose neighbors with cars are fed" w
     2. Parking lot         20                 4.0     20.0%
 
     """
-  expect_summary(
-    "Elm,41,-83,100,80\n",
-    "Depot,41.03,-83,80\n",
-    "Parking lot,41,-83,20,no\nCourtyard,41,-83,20,yes\n",
-    "",
-    expected,
-    walk_up_header,
+  with_files(
+    homes: elm,
+    pantries: "{sites_header}Depot,41.03,-83,80\n",
+    stops: "{walk_up_header}Parking lot,41,-83,20,no\nCourtyard,41,-83,20,yes\n",
+    () => expect_output("n.csv p.csv --stops s.csv", expected),
   )
 }
 
@@ -766,13 +761,11 @@ test "a walk-up stop that no walker can reach scores nothing" with scenarios {
     2. Terminal            50                 0.0      0.0%
 
     """
-  expect_summary(
-    "Elm,41,-83,100,80\n",
-    "",
-    "Terminal,41.02,-83,50,yes\nMall,41.02,-83,50,no\n",
-    "",
-    expected,
-    walk_up_header,
+  with_files(
+    homes: elm,
+    pantries: sites_header,
+    stops: "{walk_up_header}Terminal,41.02,-83,50,yes\nMall,41.02,-83,50,no\n",
+    () => expect_output("n.csv p.csv --stops s.csv", expected),
   )
 }
 
@@ -794,13 +787,11 @@ test "a walk-up stop goes by the walkers' limit, and removes only their need" wi
     2. Terminal            50                20.0    100.0%
 
     """
-  expect_summary(
-    "Elm,41,-83,100,80\n",
-    "",
-    "Terminal,41.02,-83,50,yes\nMall,41.02,-83,50,no\n",
-    "--walk-minutes 60",
-    expected,
-    walk_up_header,
+  with_files(
+    homes: elm,
+    pantries: sites_header,
+    stops: "{walk_up_header}Terminal,41.02,-83,50,yes\nMall,41.02,-83,50,no\n",
+    () => expect_output("n.csv p.csv --stops s.csv --walk-minutes 60", expected),
   )
 }
 
@@ -825,13 +816,12 @@ test "a walk-up stop is divided among walkers by their pull" with scenarios {
     3. Grange              40                30.0    100.0%
 
     """
-  expect_summary(
-    "Elm,41,-83,100,80\nOak,41.006,-83,200,70\nFarms,41.05,-83,300,90\n",
-    "",
-    "Courtyard,41,-83,72,yes\nSchool,41.006,-83,200,yes\nGrange,41.05,-83,40,yes\n",
-    "",
-    expected,
-    walk_up_header,
+  with_files(
+    homes: "{homes_header}Elm,41,-83,100,80\nOak,41.006,-83,200,70\nFarms,41.05,-83,300,90\n",
+    pantries: sites_header,
+    stops: walk_up_header
+      + "Courtyard,41,-83,72,yes\nSchool,41.006,-83,200,yes\nGrange,41.05,-83,40,yes\n",
+    () => expect_output("n.csv p.csv --stops s.csv", expected),
   )
 }
 
@@ -856,13 +846,12 @@ test "walk_up can be in any case and position, and both kinds share a ranking" w
     4. Elm Lot             10                 2.0     20.0%
 
     """
-  expect_summary(
-    "Elm,41,-83,100,80\nOak,42,-83,100,50\n",
-    "Depot,41.03,-83,80\nOak Church,42,-83,40\n",
-    " Yes ,Oak Hall,42,-83,10\n,Elm Lot,41,-83,10\nYES,Elm Yard,41,-83,10\nNo,Elm Garage,41,-83,15\n",
-    "",
-    expected,
-    "Walk_Up,name,latitude,longitude,supply\n",
+  with_files(
+    homes: "{homes_header}Elm,41,-83,100,80\nOak,42,-83,100,50\n",
+    pantries: "{sites_header}Depot,41.03,-83,80\nOak Church,42,-83,40\n",
+    stops: "Walk_Up,name,latitude,longitude,supply\n"
+      + " Yes ,Oak Hall,42,-83,10\n,Elm Lot,41,-83,10\nYES,Elm Yard,41,-83,10\nNo,Elm Garage,41,-83,15\n",
+    () => expect_output("n.csv p.csv --stops s.csv", expected),
   )
 }
 
@@ -888,19 +877,16 @@ test "a plan passes over a walk-up stop that only drivers can reach" with scenar
     The plan supplies 50, removes 50 and leaves 50 unmet.
 
     """
-  expect_summary(
-    "Elm,41,-83,100,80\n",
-    "",
-    "Terminal,41.02,-83,100,yes\nLibrary,41,-83,50,no\n",
-    "--choose 2",
-    expected,
-    walk_up_header,
+  with_files(
+    homes: elm,
+    pantries: sites_header,
+    stops: "{walk_up_header}Terminal,41.02,-83,100,yes\nLibrary,41,-83,50,no\n",
+    () => expect_output("n.csv p.csv --stops s.csv --choose 2", expected),
   )
 }
 
 test "a wrong walk_up is refused, and nothing is printed or saved" with scenarios {
-  with_tool(() => {
-    write_file("s.csv", "{walk_up_header}Parking lot,41,-83,20,no\nCourtyard,41,-83,20,maybe\n")
+  with_files(stops: "{walk_up_header}Parking lot,41,-83,20,no\nCourtyard,41,-83,20,maybe\n", () => {
     expect run_command("n.csv p.csv --stops s.csv{each("", " --out results")}")
       == refusal("s.csv: walk_up: must be yes or no, on line 3")
     expect saved_files("results").all(file => file is none)
@@ -914,11 +900,11 @@ fn with_walk_up(text: Str, cell: Str) -> Text {
 
 test "a walk_up column that marks nothing changes nothing" with scenarios {
   command = "n.csv p.csv --stops s.csv --choose 2"
-  with_tool(() => {
+  with_files(() => {
     before = run_command("{command} --out before")
-    write_file("n.csv", with_walk_up(neighborhoods, each("yes", "some")))
-    write_file("p.csv", with_walk_up(pantries, each("no", "")))
-    write_file("s.csv", with_walk_up(proposals, each("no", "")))
+    write_file("n.csv", with_walk_up(usual_homes, each("yes", "some")))
+    write_file("p.csv", with_walk_up(usual_pantries, each("no", "")))
+    write_file("s.csv", with_walk_up(usual_stops, each("no", "")))
     expect before.exit_code == 0
     expect run_command("{command} --out after") == before
     expect saved_files("after") == saved_files("before")
@@ -927,10 +913,7 @@ test "a walk_up column that marks nothing changes nothing" with scenarios {
 
 test "a plan with a walk-up stop keeps its promise" with scenarios {
   (courtyard, mall) = ("Courtyard,41,-83,30,yes\n", "Mall,41,-83,15,no\n")
-  with_tool(() => {
-    write_file("n.csv", "{homes_header}Elm,41,-83,100,80\n")
-    write_file("p.csv", sites_header)
-    write_file("s.csv", walk_up_header + mall + courtyard)
+  with_files(homes: elm, pantries: sites_header, stops: walk_up_header + mall + courtyard, () => {
     expect run_command("n.csv p.csv --stops s.csv --choose 2 --out results").exit_code == 0
     expect saved_sheet("chosen_stops.csv") == """
       order,name,latitude,longitude,supply,unmet_removed,unmet_removed_without_car,still_unmet,walk_up
@@ -954,25 +937,26 @@ test "a plan with a walk-up stop keeps its promise" with scenarios {
 }
 
 test "a walk-up pantry that only drivers can reach is stranded" with scenarios {
-  with_tool(() => {
-    write_file("p.csv", "{walk_up_header}Grange,42,-83,60,yes\n")
+  with_files(pantries: "{walk_up_header}Grange,42,-83,60,yes\n", () => {
     expect printed_row("n.csv p.csv", "Allocated") == "Allocated 0"
     expect printed_row("n.csv p.csv", "Grange") == "Grange 60"
   })
 }
 
 test "the help describes walk_up" with scenarios {
-  with_tool(() => { expect run_command("--help").stdout.contains("walk_up") })
+  with_files(() => { expect run_command("--help").stdout.contains("walk_up") })
 }
 
 test "a pantry's wrong walk_up is refused, and nothing is printed or saved" with scenarios {
-  with_tool(() => {
-    write_file("n.csv", "{homes_header}Elm,41,-83,100,80\n")
-    write_file("p.csv", "{walk_up_header}Depot,41.05,-83,80,\nCourtyard,41,-83,20,Y\n")
-    expect run_command("n.csv p.csv{each("", " --out results")}")
-      == refusal("p.csv: walk_up: must be yes or no, on line 3")
-    expect saved_files("results").all(file => file is none)
-  })
+  with_files(
+    homes: elm,
+    pantries: "{walk_up_header}Depot,41.05,-83,80,\nCourtyard,41,-83,20,Y\n",
+    () => {
+      expect run_command("n.csv p.csv{each("", " --out results")}")
+        == refusal("p.csv: walk_up: must be yes or no, on line 3")
+      expect saved_files("results").all(file => file is none)
+    },
+  )
 }
 
 test "a walk_up cell is obeyed or refused, and alike in both files" (seed: u64) with scenarios {
@@ -980,9 +964,7 @@ test "a walk_up cell is obeyed or refused, and alike in both files" (seed: u64) 
   pieces = ["yes", "YES", "no", "No", "y", "N", "1", "true", "?", " ", "\t", "\u{a0}"]
   cell = List.filled_by(rng.below(4), _ => pieces[rng.below(pieces.size)]).join("")
   word = cell.replace("\u{a0}", " ").trim().lower_ascii()
-  with_tool(() => {
-    write_file("n.csv", "{homes_header}Elm,41,-83,100,80\n")
-    write_file("p.csv", sites_header)
+  with_files(homes: elm, pantries: sites_header, () => {
     write_file("x.csv", "{walk_up_header}Hall,41,-83,50,{cell}\n")
     (as_pantry, as_stop) = ("n.csv x.csv", "n.csv p.csv --stops x.csv")
     if word is "yes" | "no" | "" {
@@ -996,13 +978,11 @@ test "a walk_up cell is obeyed or refused, and alike in both files" (seed: u64) 
   })
 }
 
-// Elm's drivers have all that they need, and its walkers have nothing.
-fn write_elm() {
-  write_file("n.csv", "{homes_header}Elm,41,-83,100,80\n")
-  write_file("p.csv", "{sites_header}Depot,41.05,-83,80\n")
-  rows = "Parking lot,41,-83,20,\nCourtyard,41,-83,20,Yes\n"
-  write_file("s.csv", "name,latitude,longitude,supply,Walk-up\n{rows}")
-}
+// Elm's drivers get all that they need from this, and its walkers get nothing.
+const far_depot = "{sites_header}Depot,41.05,-83,80\n"
+
+const loosely_headed_stops =
+  "name,latitude,longitude,supply,Walk-up\nParking lot,41,-83,20,\nCourtyard,41,-83,20,Yes\n"
 
 test "a column that's headed Walk-up marks stops as walk-up" with scenarios {
   expected = """
@@ -1026,11 +1006,12 @@ test "a column that's headed Walk-up marks stops as walk-up" with scenarios {
     The plan supplies 20, removes 20 and leaves 0 unmet.
 
     """
-  with_tool(() => {
-    write_elm()
-    expect run_command("n.csv p.csv --stops s.csv --choose 1 --out results")
-      == CommandResult { stdout: expected }
-  })
+  with_files(
+    homes: elm,
+    pantries: far_depot,
+    stops: loosely_headed_stops,
+    () => expect_output("n.csv p.csv --stops s.csv --choose 1 --out results", expected),
+  )
 }
 
 test "a walk-up stop stays so when the saved stops are used as inputs" with scenarios {
@@ -1051,17 +1032,16 @@ test "a walk-up stop stays so when the saved stops are used as inputs" with scen
     2. Courtyard           20                 0.0      0.0%
 
     """
-  with_tool(() => {
-    write_elm()
+  with_files(homes: elm, pantries: far_depot, stops: loosely_headed_stops, () => {
     expect run_command("n.csv p.csv --stops s.csv --choose 1 --out results").exit_code == 0
-    expect run_command("n.csv results/chosen_stops.csv --stops results/ranking.csv")
-      == CommandResult { stdout: expected }
+    expect_output("n.csv results/chosen_stops.csv --stops results/ranking.csv", expected)
   })
 }
 
 // A town of 1,000 blocks that are all alike, and a village without cars that's far from it.
 fn town_and_village(block_need: Int, car_percent: Int, village_need: Int) -> Text {
-  List.filled_by(1000, i => "Block {i + 1},41,-83,{block_need},{car_percent}\n").join("")
+  homes_header
+    + List.filled_by(1000, i => "Block {i + 1},41,-83,{block_need},{car_percent}\n").join("")
     + "Village,42,-83,{village_need},0\n"
 }
 
@@ -1080,7 +1060,12 @@ test "walkers in small blocks get their share of a pantry" with scenarios {
     and 1,000 more
 
     """
-  expect_summary(town_and_village(10, 70, 250), "Pantry,41,-83,1000\n", "", "--top 1", expected)
+  with_files(
+    homes: town_and_village(10, 70, 250),
+    pantries: "{sites_header}Pantry,41,-83,1000\n",
+    stops: sites_header,
+    () => expect_output("n.csv p.csv --stops s.csv --top 1", expected),
+  )
 }
 
 test "and their share of a hundred pantries that have a parcel each" with scenarios {
@@ -1099,7 +1084,12 @@ test "and their share of a hundred pantries that have a parcel each" with scenar
 
     """
   boxes = List.filled_by(100, i => "Box {i + 1},41,-83,1\n").join("")
-  expect_summary(town_and_village(10, 70, 250), boxes, "", "--top 1", expected)
+  with_files(
+    homes: town_and_village(10, 70, 250),
+    pantries: sites_header + boxes,
+    stops: sites_header,
+    () => expect_output("n.csv p.csv --stops s.csv --top 1", expected),
+  )
 }
 
 test "a stop among small blocks scores all that it removes" with scenarios {
@@ -1125,12 +1115,11 @@ test "a stop among small blocks scores all that it removes" with scenarios {
     The plan supplies 500, removes 500 and leaves 300 unmet.
 
     """
-  expect_summary(
-    town_and_village(1, 0, 300),
-    "Pantry,41,-83,500\n",
-    "Town,41,-83,500\nVillage,42,-83,500\n",
-    "--top 1 --choose 1",
-    expected,
+  with_files(
+    homes: town_and_village(1, 0, 300),
+    pantries: "{sites_header}Pantry,41,-83,500\n",
+    stops: "{sites_header}Town,41,-83,500\nVillage,42,-83,500\n",
+    () => expect_output("n.csv p.csv --stops s.csv --top 1 --choose 1", expected),
   )
 }
 
@@ -1156,12 +1145,11 @@ test "a plan has the stop that meets the last of a town's need" with scenarios {
     The plan supplies 30, removes 30 and leaves 300 unmet.
 
     """
-  expect_summary(
-    town_and_village(1, 0, 300),
-    "Pantry,41,-83,970\n",
-    "Town,41,-83,30\n",
-    "--top 1 --choose 1",
-    expected,
+  with_files(
+    homes: town_and_village(1, 0, 300),
+    pantries: "{sites_header}Pantry,41,-83,970\n",
+    stops: "{sites_header}Town,41,-83,30\n",
+    () => expect_output("n.csv p.csv --stops s.csv --top 1 --choose 1", expected),
   )
 }
 
@@ -1188,11 +1176,10 @@ test "a stop that scores for a town's walkers removes their need" with scenarios
     The plan supplies 1,000, removes 300 and leaves 2,950 unmet.
 
     """
-  expect_summary(
-    town_and_village(10, 70, 250),
-    "Depot,41.05,-83,7000\n",
-    "Town,41,-83,1000\nVillage,42,-83,1000\n",
-    "--top 1 --choose 1",
-    expected,
+  with_files(
+    homes: town_and_village(10, 70, 250),
+    pantries: "{sites_header}Depot,41.05,-83,7000\n",
+    stops: "{sites_header}Town,41,-83,1000\nVillage,42,-83,1000\n",
+    () => expect_output("n.csv p.csv --stops s.csv --top 1 --choose 1", expected),
   )
 }

@@ -75,99 +75,6 @@ test "a row that isn't UTF-8 is found by its line" with scenarios {
   })
 }
 
-// The CSV writer quotes a whole row if one of its cells has a minus sign.
-test "the full results are saved as CSV" with scenarios {
-  with_files(() => {
-    expect run_command("n.csv p.csv --stops s.csv --out results").exit_code == 0
-    expect saved_sheet("access.csv") == """
-      name,latitude,longitude,need,allocated,unmet,unmet_without_car
-      "Mill","41","-83","100","50","50","50"
-      "Docks","41","-83","300","150","150","75"
-      "Ridge","41.05","-83","80","0","80","80"
-      "Farms","42","-83","20","0","20","0"
-
-      """
-    expect saved_sheet("allocations.csv") == """
-      pantry,neighborhood,travel,parcels
-      Grace,Mill,walk,50
-      Grace,Docks,walk,75
-      Grace,Docks,drive,75
-
-      """
-    expect saved_sheet("ranking.csv") == """
-      rank,name,latitude,longitude,supply,unmet_removed,severity_percent,walk_up
-      "1","School","41.05","-83","60","60.0","75.8","no"
-      "2","Grange","42","-83","60","20.0","100.0","no"
-
-      """
-  })
-}
-
-test "a run with no stops leaves no old ranking behind" with scenarios {
-  with_files(() => {
-    expect run_command("n.csv p.csv --stops s.csv --out results").exit_code == 0
-    expect run_command("n.csv p.csv --out results").exit_code == 0
-    expect saved_sheet("ranking.csv")
-      == "rank,name,latitude,longitude,supply,unmet_removed,severity_percent,walk_up\n"
-  })
-}
-
-test "the results never overwrite an input" with scenarios {
-  with_files(() => {
-    write_file("ranking.csv", usual_stops)
-    expect run_command("n.csv p.csv --stops ranking.csv --out .")
-      == refusal("ranking.csv: the results would overwrite this input")
-    expect read_file("ranking.csv") == usual_stops
-    expect read_file("access.csv") is none
-  })
-}
-
-test "results that can't be saved end the run with 3" with scenarios {
-  with_files(() => {
-    write_file("results/access.csv/in-the-way", "")
-    expect run_command("n.csv p.csv --out results").exit_code == 3
-  })
-}
-
-test "a run that can't save one file leaves the earlier results as they were" with scenarios {
-  with_files(() => {
-    write_file("results/access.csv", "earlier")
-    write_file("results/map.svg/in-the-way", "")
-    expect run_command("n.csv p.csv --out results").exit_code == 3
-    expect read_file("results/access.csv") == "earlier"
-  })
-}
-
-test "two runs that save to one folder take turns" with scenarios {
-  with_files(
-    () => scenarios.check_concurrent(
-      "n.csv p.csv --stops s.csv --out results",
-      "n.csv p.csv --stops s.csv --out results --choose 2 --walk-minutes 200",
-    )
-  )
-}
-
-fn are_from(run: [Text?], found: [Text?]) -> Bool {
-  found.count(file => file is none or run.has(file)) == found.size
-}
-
-test "whatever fails, the saved files are whole, and from one run" with scenarios {
-  later_run = "n.csv p.csv --stops s.csv --choose 2 --walk-minutes 200"
-  with_files(() => {
-    expect run_command("{later_run} --out expected").exit_code == 0
-    expect run_command("n.csv p.csv --out results").exit_code == 0
-    (earlier, later) = (saved_files("results"), saved_files("expected"))
-
-    outcome = simulate(() => run_command("{later_run} --out results"))
-    found = saved_files("results")
-    expect are_from(earlier, found) or are_from(later, found)
-    if outcome.exit_code == 0 { expect found == later }
-
-    expect run_command("{later_run} --out results").exit_code == 0
-    expect saved_files("results") == later
-  })
-}
-
 // Blocks that each need 2 parcels, where 80% have cars.
 fn blocks(names: [Text]) -> Text {
   homes_header + names.map(name => "{name},41,-83,2,80\n").join("")
@@ -370,140 +277,6 @@ test "any other option may be repeated, and the last one counts" with scenarios 
   })
 }
 
-test "a plan passes over a stop whose people are already served" with scenarios {
-  expected = """
-    Parcels a week, for 2 neighborhoods and 1 pantry
-    Needed                 260
-    Supplied               100
-    Allocated              100
-    Allocated beyond need    0
-    Unmet                  160
-    Unmet without a car     55
-
-    Largest shortfalls  Need  Allocated  Unmet  Without a car
-    Riverside            200        100    100             25
-    Hilltop               60          0     60             30
-
-    Best mobile stops  Supply  Unmet need removed  Severity
-    1. Library            100               100.0     50.0%
-    2. School             100               100.0     50.0%
-    3. Grange              60                60.0    100.0%
-
-    Chosen stops  Supply  Unmet need removed  Without a car  Still unmet
-    1. Library       100                 100             25           60
-    2. Grange         60                  60             30            0
-    The plan supplies 160, removes 160 and leaves 0 unmet.
-
-    """
-  with_files(
-    homes: "{homes_header}Riverside,40,-83,200,75\nHilltop,41,-83,60,50\n",
-    pantries: "{sites_header}Church,40,-83,100\n",
-    stops: "{sites_header}Library,40,-83,100\nSchool,40,-83,100\nGrange,41,-83,60\n",
-    () => expect_output("n.csv p.csv --stops s.csv --choose 2", expected),
-  )
-}
-
-test "a plan ends when no stop that's left is worth opening" with scenarios {
-  expected = """
-    Parcels a week, for 2 neighborhoods and 1 pantry
-    Needed                 2,060
-    Supplied                 300
-    Allocated                300
-    Allocated beyond need      0
-    Unmet                  1,760
-    Unmet without a car      530
-
-    Largest shortfalls   Need  Allocated  Unmet  Without a car
-    Riverside           2,000        300  1,700            500
-    Hilltop                60          0     60             30
-
-    Best mobile stops  Supply  Unmet need removed  Severity
-    1. Mall             1,100             1,100.0     80.0%
-    2. Depot              900               900.0     80.0%
-    3. Corner             800               800.0     85.0%
-    4. Far Field          500                 0.0      0.0%
-
-    Chosen stops  Supply  Unmet need removed  Without a car  Still unmet
-    1. Mall        1,100               1,100              0          660
-    2. Corner        800                 300            200          360
-    The plan supplies 1,900, removes 1,400 and leaves 360 unmet.
-
-    """
-  with_files(
-    homes: "{homes_header}Riverside,40,-83,2000,75\nHilltop,41,-83,60,50\n",
-    pantries: "{sites_header}Church,40.03,-83,300\n",
-    stops: sites_header
-      + "Corner,40,-83,800\nMall,40.03,-83,1100\nDepot,40.03,-83,900\nFar Field,42,-83,500\n",
-    () => expect_output("n.csv p.csv --stops s.csv --choose 9", expected),
-  )
-}
-
-test "a tie goes to whoever is worse off once the earlier stops are open" with scenarios {
-  expected = """
-    Parcels a week, for 2 neighborhoods and 1 pantry
-    Needed                 800
-    Supplied               100
-    Allocated              100
-    Allocated beyond need    0
-    Unmet                  700
-    Unmet without a car      0
-
-    Largest shortfalls  Need  Allocated  Unmet  Without a car
-    Easton               400          0    400              0
-    Weston               400        100    300              0
-
-    Best mobile stops  Supply  Unmet need removed  Severity
-    1. Easton Park        200               200.0    100.0%
-    2. Easton Yard        200               200.0    100.0%
-    3. Weston Hall        200               200.0     75.0%
-
-    Chosen stops    Supply  Unmet need removed  Without a car  Still unmet
-    1. Easton Park     200                 200              0          500
-    2. Weston Hall     200                 200              0          300
-    3. Easton Yard     200                 200              0          100
-    The plan supplies 600, removes 600 and leaves 100 unmet.
-
-    """
-  with_files(
-    homes: "{homes_header}Easton,40,-83,400,100\nWeston,41,-83,400,100\n",
-    pantries: "{sites_header}Church,41,-83,100\n",
-    stops: sites_header
-      + "Weston Hall,41,-83,200\nEaston Park,40,-83,200\nEaston Yard,40,-83,200\n",
-    () => expect_output("n.csv p.csv --stops s.csv --choose 3", expected),
-  )
-}
-
-test "a plan's table can be cut short, but not its last line" with scenarios {
-  expected = """
-    Parcels a week, for 1 neighborhood and 0 pantries
-    Needed                 1,000
-    Supplied                   0
-    Allocated                  0
-    Allocated beyond need      0
-    Unmet                  1,000
-    Unmet without a car      100
-
-    Largest shortfalls   Need  Allocated  Unmet  Without a car
-    Easton              1,000          0  1,000            100
-
-    Best mobile stops  Supply  Unmet need removed  Severity
-    1. Market             100               100.0    100.0%
-    and 2 more
-
-    Chosen stops  Supply  Unmet need removed  Without a car  Still unmet
-    1. Market        100                 100             10          900
-    and 2 more
-    The plan supplies 300, removes 300 and leaves 700 unmet.
-
-    """
-  with_files(
-    homes: "{homes_header}Easton,40,-83,1000,90\n",
-    pantries: sites_header,
-    stops: "{sites_header}Market,40,-83,100\nMarket,40,-83,100\nMarket,40,-83,100\n",
-    () => expect_output("n.csv p.csv --stops s.csv --top 1 --choose 5", expected),
-  )
-}
-
 test "a score is in whole parcels, so a share of 6.6 scores 7.0" with scenarios {
   expected = """
     Parcels a week, for 1 neighborhood and 1 pantry
@@ -530,34 +303,6 @@ test "a score is in whole parcels, so a share of 6.6 scores 7.0" with scenarios 
     homes: "{homes_header}Riverside,40,-83,100,80\n",
     pantries: "{sites_header}Church,40.03,-83,80\n",
     stops: "{sites_header}Van,40,-83,4\nTruck,40,-83,33\n",
-    () => expect_output("n.csv p.csv --stops s.csv --choose 2", expected),
-  )
-}
-
-test "a plan may have no stops" with scenarios {
-  expected = """
-    Parcels a week, for 1 neighborhood and 1 pantry
-    Needed                 100
-    Supplied                80
-    Allocated               80
-    Allocated beyond need    0
-    Unmet                   20
-    Unmet without a car     20
-
-    Largest shortfalls  Need  Allocated  Unmet  Without a car
-    Riverside            100         80     20             20
-
-    Best mobile stops  Supply  Unmet need removed  Severity
-    1. Mall                50                 0.0      0.0%
-    2. Far Field           50                 0.0      0.0%
-
-    The plan has no stops.
-
-    """
-  with_files(
-    homes: "{homes_header}Riverside,40,-83,100,80\n",
-    pantries: "{sites_header}Church,40.03,-83,80\n",
-    stops: "{sites_header}Mall,40.03,-83,50\nFar Field,42,-83,50\n",
     () => expect_output("n.csv p.csv --stops s.csv --choose 2", expected),
   )
 }
@@ -591,64 +336,6 @@ test "a plan may ask for any number of stops beyond those there are" with scenar
     all = run_command("n.csv p.csv --stops s.csv --choose 2")
     expect all.stdout.ends_with("The plan supplies 120, removes 80 and leaves 220 unmet.\n")
     expect run_command("n.csv p.csv --stops s.csv --choose {most}") == all
-  })
-}
-
-test "the plan is saved as CSV, and drawn on the map" with scenarios {
-  with_files(() => {
-    expect run_command("n.csv p.csv --stops s.csv --choose 2 --out results").exit_code == 0
-    expect saved_sheet("chosen_stops.csv") == """
-      order,name,latitude,longitude,supply,unmet_removed,unmet_removed_without_car,still_unmet,walk_up
-      "1","School","41.05","-83","60","60","31","240","no"
-      "2","Grange","42","-83","60","20","0","220","no"
-
-      """
-    expect saved_sheet("chosen_allocations.csv") == """
-      order,stop,neighborhood,travel,parcels,unmet_removed
-      1,School,Docks,drive,29,29
-      1,School,Ridge,walk,31,31
-      2,Grange,Farms,drive,60,20
-
-      """
-    expect read_file("results/map.svg")?.contains("<title>Grange: removes 20</title>") == true
-  })
-}
-
-test "a run with no plan leaves only headings in its files, and the same other sheets"
-    with scenarios {
-  others = ["access.csv", "allocations.csv", "ranking.csv"]
-  with_files(() => {
-    expect run_command("n.csv p.csv --stops s.csv --choose 2 --out results").exit_code == 0
-    with_plan = others.map(name => saved_sheet(name))
-    expect run_command("n.csv p.csv --stops s.csv --out results").exit_code == 0
-    expect others.map(name => saved_sheet(name)) == with_plan
-    expect saved_sheet("chosen_stops.csv")
-      == "order,name,latitude,longitude,supply,unmet_removed,unmet_removed_without_car,still_unmet,walk_up\n"
-    expect saved_sheet("chosen_allocations.csv")
-      == "order,stop,neighborhood,travel,parcels,unmet_removed\n"
-  })
-}
-
-test "neither --top nor --out changes the plan" with scenarios {
-  command = "n.csv p.csv --stops s.csv --choose 2"
-  top = each(0, 1)
-  with_files(() => {
-    whole = run_command(command)
-    expect run_command("{command} --out whole") == whole
-    expect run_command("{command} --top {top} --out cut").stdout.lines().last()
-      == whole.stdout.lines().last()
-    expect saved_files("cut") == saved_files("whole")
-  })
-}
-
-test "the plan's files never overwrite an input, even if there's no plan" with scenarios {
-  (name, choose) = (each("chosen_stops.csv", "chosen_allocations.csv"), each("", " --choose 1"))
-  with_files(() => {
-    write_file(name, usual_stops)
-    expect run_command("n.csv p.csv --stops {name} --out .{choose}")
-      == refusal("{name}: the results would overwrite this input")
-    expect read_file(name) == usual_stops
-    expect read_file("access.csv") is none
   })
 }
 

@@ -1,7 +1,10 @@
 // The command line.
 import random
 import server/scenarios { read_file, run_command, write_file }
-import ./setup { printed_row, saved_files, saved_sheet, sites_header, usual_pantries, with_files }
+import ./setup {
+  expect_output, homes_header, printed_row, saved_files, saved_sheet, sites_header, usual_pantries,
+  with_files,
+}
 
 test "each travel option changes who can reach a pantry" with scenarios {
   with_files(() => {
@@ -13,6 +16,35 @@ test "each travel option changes who can reach a pantry" with scenarios {
       == "Farms 20 5 15 0"
     expect run_command("n.csv p.csv --walk-speed 0").exit_code == 2
   })
+}
+
+test "all five travel options can be given together" with scenarios {
+  expected = """
+    Parcels a week, for 3 neighborhoods and 1 pantry
+    Needed                 390
+    Supplied               157
+    Allocated              157
+    Allocated beyond need    0
+    Unmet                  233
+    Unmet without a car     68
+
+    Largest shortfalls  Need  Allocated  Unmet  Without a car
+    Oak                  200         91    109             50
+    Farms                 90          9     81              9
+    Elm                  100         57     43              9
+
+    Best mobile stops  Supply  Unmet need removed  Severity
+    1. Grange              60                60.0     69.8%
+    2. School              60                60.0     53.1%
+
+    """
+  travel = "--walk-minutes 30 --walk-speed 5 --drive-minutes 35 --drive-speed 60 --detour 1.2"
+  with_files(
+    homes: "{homes_header}Elm,41,-83,100,80\nOak,41.015,-83,200,70\nFarms,41.2,-83,90,90\n",
+    pantries: "{sites_header}Church,41.002,-83,157\n",
+    stops: "{sites_header}Grange,41.19,-83,60\nSchool,41.02,-83,60\n",
+    () => expect_output("n.csv p.csv --stops s.csv {travel}", expected),
+  )
 }
 
 test "a wrong --choose is refused, and nothing is printed or saved" with scenarios {

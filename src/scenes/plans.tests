@@ -105,6 +105,67 @@ test "a tie goes to whoever is worse off once the earlier stops are open" with s
   )
 }
 
+test "a chosen stop can remove more than its score in the ranking" with scenarios {
+  expected = """
+    Parcels a week, for 3 neighborhoods and 1 pantry
+    Needed                 23
+    Supplied                7
+    Allocated               7
+    Allocated beyond need   0
+    Unmet                  16
+    Unmet without a car    16
+
+    Largest shortfalls  Need  Allocated  Unmet  Without a car
+    Cedar                  9          0      9              9
+    Birch                  8          1      7              7
+
+    Best mobile stops  Supply  Unmet need removed  Severity
+    1. Library              1                 1.0     87.2%
+    2. School               3                 1.0     54.1%
+
+    Chosen stops  Supply  Unmet need removed  Without a car  Still unmet
+    1. Library         1                   1              1           15
+    2. School          3                   2              2           13
+    The plan supplies 4, removes 3 and leaves 13 unmet.
+
+    """
+  with_files(
+    homes: "{homes_header}Ash,41,-83,6,0\nBirch,41.005,-83,8,0\nCedar,41.012,-83,9,0\n",
+    pantries: "{sites_header}Church,40.996,-83,7\n",
+    stops: "{sites_header}Library,41.008,-83,1\nSchool,41.003,-83,3\n",
+    () => expect_output("n.csv p.csv --stops s.csv --choose 2", expected),
+  )
+}
+
+test "a chosen stop's odd parcel goes to the side that lost the last one" with scenarios {
+  expected = """
+    Parcels a week, for 1 neighborhood and 1 pantry
+    Needed                 20
+    Supplied                5
+    Allocated               5
+    Allocated beyond need   0
+    Unmet                  15
+    Unmet without a car     7
+
+    Largest shortfalls  Need  Allocated  Unmet  Without a car
+    Elm                   20          5     15              7
+
+    Best mobile stops  Supply  Unmet need removed  Severity
+    1. Box                  1                 1.0     75.0%
+
+    Chosen stops  Supply  Unmet need removed  Without a car  Still unmet
+    1. Box             1                   1              0           14
+    The plan supplies 1, removes 1 and leaves 14 unmet.
+
+    """
+  with_files(
+    homes: "{homes_header}Elm,41,-83,20,50\n",
+    pantries: "{sites_header}Church,41,-83,5\n",
+    stops: "{sites_header}Box,41,-83,1\n",
+    () => expect_output("n.csv p.csv --stops s.csv --choose 1", expected),
+  )
+}
+
 test "a plan's table can be cut short, but not its last line" with scenarios {
   expected = """
     Parcels a week, for 1 neighborhood and 0 pantries

@@ -19,6 +19,30 @@ test "a row that isn't UTF-8 is found by its line" with scenarios {
   })
 }
 
+test "a spreadsheet's export is read, with its odd headings, quotes and line ends" with scenarios {
+  expected = """
+    Parcels a week, for 2 neighborhoods and 1 pantry
+    Needed                 150
+    Supplied                60
+    Allocated               60
+    Allocated beyond need    0
+    Unmet                   90
+    Unmet without a car     18
+
+    Largest shortfalls  Need  Allocated  Unmet  Without a car
+    Elm, North           100         40     60             12
+    The "Flats"           50         20     30              6
+
+    """
+  header = "\u{feff}Notes, Car_Percent ,NEED,Name,longitude,Latitude,notes\r\n"
+  rows = "\"two\r\nlines\",80,100,\"Elm, North\",-83,41,x\r\n,80, 50 ,\"The \"\"Flats\"\"\",-83,41,"
+  with_files(
+    homes: header + rows,
+    pantries: "{sites_header}Hope,41,-83,60\n",
+    () => expect_output("n.csv p.csv", expected),
+  )
+}
+
 test "a spreadsheet's empty rows are skipped in all three files" with scenarios {
   expected = """
     Parcels a week, for 2 neighborhoods and 1 pantry

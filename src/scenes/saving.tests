@@ -1,6 +1,6 @@
 // The files that --out saves, and what it leaves when it fails.
 import server/scenarios { read_file, run_command, write_file }
-import ./setup { refusal, saved_files, saved_sheet, usual_stops, with_files }
+import ./setup { elm, refusal, saved_files, saved_sheet, sites_header, usual_stops, with_files }
 
 // The CSV writer quotes a whole row if one of its cells has a minus sign.
 test "the full results are saved as CSV" with scenarios {
@@ -81,6 +81,18 @@ test "the results never overwrite an input" with scenarios {
       == refusal("ranking.csv: the results would overwrite this input")
     expect read_file("ranking.csv") == usual_stops
     expect read_file("access.csv") is none
+  })
+}
+
+test "a run that would overwrite its stops prints nothing, and saves none of its files"
+    with scenarios {
+  school = "{sites_header}School,41,-83,20\n"
+  with_files(homes: elm, pantries: "{sites_header}Church,41,-83,30\n", () => {
+    write_file("ranking.csv", school)
+    before = saved_files(".")
+    expect run_command("n.csv p.csv --stops ranking.csv --out .")
+      == refusal("ranking.csv: the results would overwrite this input")
+    expect read_file("ranking.csv") == school and saved_files(".") == before
   })
 }
 

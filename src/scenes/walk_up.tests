@@ -242,6 +242,20 @@ test "a column that's headed Walk-up marks stops as walk-up" with scenarios {
   )
 }
 
+test "two headings that both spell walk_up are refused, and nothing is printed or saved"
+    with scenarios {
+  with_files(
+    homes: elm,
+    pantries: "{sites_header}Church,41,-83,30\n",
+    stops: "name,latitude,longitude,supply,walk_up,Walk-up\nSchool,41,-83,20,yes,no\n",
+    () => {
+      expect run_command("n.csv p.csv --stops s.csv --out results")
+        == refusal("s.csv: two columns have the same name, on line 1")
+      expect saved_files("results").all(file => file is none)
+    },
+  )
+}
+
 test "a walk-up stop stays so when the saved stops are used as inputs" with scenarios {
   expected = """
     Parcels a week, for 1 neighborhood and 1 pantry

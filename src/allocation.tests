@@ -37,7 +37,7 @@ test "every grant is the plain version's, whatever the size of a batch" (
 const sample_homes: Str = embed "../sample/neighborhoods.csv"
 const sample_pantries: Str = embed "../sample/pantries.csv"
 
-test "so is every grant in the sample county, even if each neighborhood ties with a twin" {
+test "every grant in the sample county is the plain version's, even if each row has a twin" {
   homes = input.parse_homes(sample_homes).rows.repeat(each(1, 2))
   expect_plain_grants(homes, input.parse_sites(sample_pantries).rows, plain.usual_travel, 20)
 }
@@ -116,7 +116,7 @@ test "walkers together get their share, and so do drivers, however small the row
   expect_plain_grants(homes, pantries, plain.usual_travel, 200)
 }
 
-test "that's so where thousands of shares are all a hair from being whole" {
+test "walkers and drivers get their shares where thousands are all a hair from being whole" {
   homes = homes_of(List.filled(1500, plain.home_at(41.0, 10, each(10.0, 70.0, 80.0))))
   pantries = [-1, 0, 1].map(more => plain.site_at(41.0, 150 * 15_000 + more))
   expect_fair_grants(homes, pantries, plain.usual_travel)

@@ -36,7 +36,7 @@ test "the bidders and their weights are those of the plain version" (seed: u64) 
   expect_plain_bids(plain.any_region(seed))
 }
 
-test "so are they over many blocks" (seed: u64) {
+test "the bidders and their weights are those of the plain version over many blocks" (seed: u64) {
   set_time_limit(120s)
   expect_plain_bids(plain.any_large_region(seed))
 }

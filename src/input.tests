@@ -52,7 +52,7 @@ test "a heading that isn't needed may be repeated" {
   expect parse_sites(text).rows == [Site { latitude: 41.0, longitude: -83.5, supply: 40 }]
 }
 
-test "a heading that's needed may not" {
+test "a heading that's needed may not be repeated" {
   text = "name,latitude,longitude,supply,{each("supply", " Supply")}\nHope,41,-83.5,40,50\n"
   expect parse_sites(text) fails csv.ParseError { line: 1, kind: :duplicate_column }
 }

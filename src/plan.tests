@@ -34,7 +34,7 @@ test "rows that differ only in supply or in longitude aren't taken for twins" {
   expect choose(today_in(region), 99, keeps_deliveries: false) == plan_by_hand(region, 99)
 }
 
-test "nor are a walk-up stop and an ordinary one on the same spot" {
+test "a walk-up stop and an ordinary one on the same spot aren't taken for twins" {
   proposals = [site_at(41.0, 5), walk_up_at(41.0, 5)].repeat(6)
   (homes, pantries) = ([home_at(41.0, 100, 80.0)], [site_at(41.03, 60)])
   region = Region { homes, pantries, stops: proposals, limits: usual_travel }
@@ -110,21 +110,19 @@ test "the plan is the one that running again and again would give" (seed: u64) {
   expect choose(today_in(region), 99, keeps_deliveries: false) == plan_by_hand(region, 99)
 }
 
-test "so is a plan over many blocks" (seed: u64) {
+test "a plan over many blocks is the one that running again and again would give" (seed: u64) {
   set_time_limit(120s)
   region = with_rivals(plain.any_large_region(seed), seed)
   expect choose(today_in(region), 5, keeps_deliveries: false) == plan_by_hand(region, 5)
 }
 
-test "so is a plan among small blocks, where opening one stop can raise another's score" (
-  seed: u64,
-) {
+test "a plan is the one made by hand even where opening a stop raises another's score" (seed: u64) {
   set_time_limit(120s)
   region = plain.any_fine_region(seed)
   expect choose(today_in(region), 99, keeps_deliveries: false) == plan_by_hand(region, 99)
 }
 
-test "the promise is kept where every leftover parcel is a tie" {
+test "a plan keeps its promise where every leftover parcel is a tie" {
   homes = List.filled(40, home_at(41.0, 3, 100.0))
   proposals = List.filled_by(8, i => site_at(41.0, 9 + i % 3))
   pantries = List.filled(each(0, 1, 7), site_at(41.0, 13))

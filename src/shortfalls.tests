@@ -19,7 +19,9 @@ test "meeting need a grant at a time leaves the shortfalls of a new run" (seed: 
   expect_shortfalls_of_a_new_run(plain.any_region(seed))
 }
 
-test "it does so over many blocks too" (seed: u64) {
+test "meeting need a grant at a time leaves the shortfalls of a new run over many blocks" (
+  seed: u64,
+) {
   set_time_limit(120s)
   expect_shortfalls_of_a_new_run(plain.any_large_region(seed))
 }

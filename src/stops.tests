@@ -20,7 +20,7 @@ test "people who have enough still compete for a stop" {
   expect ranking(homes, [site_at(41.0, 75)], [site_at(41.05, 10)]) == "0: 3.0"
 }
 
-test "but drivers don't compete for a walk-up stop, or make it worth opening" {
+test "drivers don't compete for a walk-up stop, or make it worth opening" {
   homes = [home_at(41.0, 100, 80.0), home_at(42.0, 100, 100.0)]
   stops = [site_at(41.0, 20), walk_up_at(42.0, 20), walk_up_at(41.02, 20), walk_up_at(41.0, 20)]
   expect ranking(homes, [site_at(41.03, 80)], stops) == "3: 20.0, 0: 4.0, 1: 0.0, 2: 0.0"
@@ -91,7 +91,9 @@ test "a score is exactly the fall in Unmet when the stop is the last pantry" (se
   expect_scores_of_opening(plain.any_region(seed))
 }
 
-test "that's so among small blocks too, where many tie for a parcel" (seed: u64) {
+test "a score is exactly the fall in Unmet among small blocks, where many tie for a parcel" (
+  seed: u64,
+) {
   set_time_limit(120s)
   expect_scores_of_opening(plain.any_fine_region(seed))
 }

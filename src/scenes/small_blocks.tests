@@ -160,7 +160,7 @@ test "walkers in small blocks get their share of a pantry" with scenarios {
   )
 }
 
-test "and their share of a hundred pantries that have a parcel each" with scenarios {
+test "walkers in small blocks get their share of a hundred pantries of one parcel" with scenarios {
   expected = """
     Parcels a week, for 1,001 neighborhoods and 100 pantries
     Needed                 10,250

@@ -2,12 +2,13 @@ import ./allocation
 import ./fixtures { demand_of, grants, study_of }
 import ./input { Neighborhood }
 import ./places { Site }
-import ./plain { home_at, site_at }
+import ./plain
+import ./regions { any_region, home_at, site_at, usual_travel }
 
 fn tallies_of(
   homes: [Neighborhood],
   pantries: [Site],
-  limits: travel.Travel = plain.usual_travel,
+  limits: travel.Travel = usual_travel,
 ) -> List<Tally> {
   study = study_of(homes, pantries, [], limits)
   List.filled_by(homes.size, i => study.tally(i))
@@ -29,7 +30,7 @@ test "a neighborhood with no need takes nothing" {
 }
 
 test "each pantry gives out its supply, fairly, to those within their limit" (seed: u64) {
-  region = plain.any_region(seed)
+  region = any_region(seed)
   demand = demand_of(region.homes, region.limits)
   outcomes = allocation.allocate(demand, region.pantries, keeps_winners: true).0.outcomes
   for i, site in region.pantries {
@@ -51,7 +52,7 @@ test "each pantry gives out its supply, fairly, to those within their limit" (se
 }
 
 test "a neighborhood's tally is the sum of its grants" (seed: u64) {
-  region = plain.any_region(seed)
+  region = any_region(seed)
   study = study_of(region.homes, region.pantries, [], region.limits)
   tallies = List.filled_by(region.homes.size, i => study.tally(i))
   var given = List.filled(region.homes.size * 2, 0.0)
@@ -79,7 +80,7 @@ test "a neighborhood's tally is the sum of its grants" (seed: u64) {
 }
 
 test "rounding doesn't pile up over many small pantries" (seed: u64) {
-  region = plain.any_region(seed)
+  region = any_region(seed)
   small = region.pantries.map(site => Site { ..site, supply: site.supply % 40 })
   pantries = small + small + small + small
   var exact = List.filled(region.homes.size, 0.0)
@@ -95,7 +96,7 @@ test "rounding doesn't pile up over many small pantries" (seed: u64) {
 
 test "a group can receive more parcels than 32 bits can count" {
   pantries = List.filled(each(5, 20), site_at(41.0, 1 << 29)).repeat(8)
-  study = study_of([home_at(41.0, 100, 0.0)], pantries, [site_at(41.0, 10)], plain.usual_travel)
+  study = study_of([home_at(41.0, 100, 0.0)], pantries, [site_at(41.0, 10)], usual_travel)
   expect study.tally(0) == Tally { need: 100, received: pantries.size << 29 }
   expect study.rank_stops()[0].merit.removed == 0
 }

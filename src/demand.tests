@@ -1,6 +1,7 @@
 import ./fixtures { demand_of }
 import ./input { Neighborhood }
 import ./plain
+import ./regions { Region, any_large_region, any_region, home_at, site_at, usual_travel }
 
 data Bid { group: Size, pull: F64 }
 
@@ -16,7 +17,7 @@ fn Demand.bids(self, site: Site) -> List<Bid> {
   bids
 }
 
-fn expect_plain_bids(region: plain.Region) {
+fn expect_plain_bids(region: Region) {
   demand = demand_of(region.homes, region.limits)
   for pantry in region.pantries {
     expected = plain.shares(region.homes, pantry, region.limits)
@@ -33,25 +34,25 @@ fn expect_plain_bids(region: plain.Region) {
 }
 
 test "the bidders and their weights are those of the plain version" (seed: u64) {
-  expect_plain_bids(plain.any_region(seed))
+  expect_plain_bids(any_region(seed))
 }
 
 test "the bidders and their weights are those of the plain version over many blocks" (seed: u64) {
   set_time_limit(120s)
-  expect_plain_bids(plain.any_large_region(seed))
+  expect_plain_bids(any_large_region(seed))
 }
 
 test "skipping blocks of tiles loses nobody" {
-  homes = List.filled_by(1500, i => plain.home_at(41.0 + F64(i) / 2000.0, 10, 50.0))
-  pantries = List.filled_by(25, i => plain.site_at(40.9 + F64(i) / 25.0, 100))
-  expect_plain_bids(plain.Region { homes, pantries, stops: [], limits: plain.usual_travel })
+  homes = List.filled_by(1500, i => home_at(41.0 + F64(i) / 2000.0, 10, 50.0))
+  pantries = List.filled_by(25, i => site_at(40.9 + F64(i) / 25.0, 100))
+  expect_plain_bids(Region { homes, pantries, stops: [], limits: usual_travel })
 }
 
 // The ways of reaching a site that is this far north of a neighborhood.
 fn modes_at(meters: F64, is_walk_up: Bool = false) -> List<Mode> {
   home = Neighborhood { name: "Elm", latitude: 41.0, longitude: -83.0, need: 2, car_percent: 50.0 }
-  demand = demand_of([home], plain.usual_travel)
-  site = Site { ..plain.site_at(41.0 + meters / 111_195.080_23, 1), is_walk_up }
+  demand = demand_of([home], usual_travel)
+  site = Site { ..site_at(41.0 + meters / 111_195.080_23, 1), is_walk_up }
   demand.bids(site).map(bid => demand.group(bid.group).mode)
 }
 
@@ -72,7 +73,7 @@ test "drivers never bid for a walk-up site, however close they live" {
 test "every group bids once, however full the last tile is" {
   count = each(0..=2 * lanes + 1)
   home = Neighborhood { name: "Elm", latitude: 0.0, longitude: 0.0, need: 1, car_percent: 0.0 }
-  bids = demand_of(List.filled(count, home), plain.usual_travel)
+  bids = demand_of(List.filled(count, home), usual_travel)
     .bids(Site { latitude: home.latitude, longitude: home.longitude, supply: 1 })
   expect bids.map(bid => Int(bid.group)) == List.filled_by(count, i => i)
 }

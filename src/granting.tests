@@ -1,10 +1,10 @@
 import cores
 import ./fixtures { study_of }
-import ./plain
+import ./regions { any_region }
 
 test "a new pantry gives out just what it would at the end of the file" (seed: u64) {
   cores.at_most(each(1, 4))
-  region = plain.any_region(seed)
+  region = any_region(seed)
   today = study_of(region.homes, region.pantries, [], region.limits)
   later = study_of(region.homes, region.pantries + region.stops, [], region.limits)
   var lister = GrantLister {}, ledger = copy today.baseline.ledger

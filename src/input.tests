@@ -1,6 +1,6 @@
 import random
 import system { FakeDisk }
-import ./plain
+import ./regions { site_at }
 
 with Fs, Disk, FileInfo, FileControl = FakeDisk.new()
 
@@ -79,8 +79,7 @@ test walk_up {
 }
 
 test "walk_up may be missing, but not repeated" {
-  expect parse_sites("name,latitude,longitude,supply\nHope,41,-83,40\n").rows
-    == [plain.site_at(41.0, 40)]
+  expect parse_sites("name,latitude,longitude,supply\nHope,41,-83,40\n").rows == [site_at(41.0, 40)]
   expect parse_sites("walk_up,name,latitude,longitude,supply, Walk_Up\n") fails csv.ParseError {
     line: 1,
     kind: :duplicate_column,

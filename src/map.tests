@@ -1,6 +1,6 @@
 import ./fixtures { study_of }
 import ./input { Name, Neighborhood }
-import ./plain { home_at, site_at, usual_travel }
+import ./regions { any_region, home_at, site_at, usual_travel }
 
 fn render(study: Study, most_stops: Size? = none) -> Text {
   chosen = most_stops.map(most => plan.choose(study, most, keeps_deliveries: false))
@@ -90,8 +90,8 @@ test "the map has room for a stop that's beyond everything else" {
 }
 
 test "what isn't drawn makes no difference to the map" (seed: u64) {
-  region = plain.any_region(seed)
-  elsewhere = plain.any_region(seed +% 1)
+  region = any_region(seed)
+  elsewhere = any_region(seed +% 1)
   homes = elsewhere.homes.map(home => Neighborhood { ..home, need: 0 }) + region.homes
   proposals = region.stops + elsewhere.pantries
   study = study_of(homes, region.pantries, proposals, region.limits)
@@ -112,7 +112,7 @@ test "a name can't break the image" {
 }
 
 test "every coordinate is a number" (seed: u64, count: u8) {
-  region = plain.any_region(seed)
+  region = any_region(seed)
   homes = region.homes.first_items(count)
   image = render(
     study_of(
@@ -146,7 +146,7 @@ fn plain_circles(study: Study, view: Projection) -> List<Html> {
 }
 
 test "the circles are those of the plain version" (seed: u64, name: Name) {
-  region = plain.any_region(seed)
+  region = any_region(seed)
   homes = region.homes + [Neighborhood { ..home_at(41.0, 1, 0.0), name }]
   study = study_of(homes, region.pantries.first_items(5), [], region.limits)
   layout = Layout(study, [])

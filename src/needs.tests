@@ -1,9 +1,10 @@
 import ./fixtures { homes_of }
 import ./plain
+import ./regions { home_at }
 
 // The split of a row that has none above it.
 fn split(need: Parcels, car_percent: Percent) -> (Int, Int) {
-  place = homes_of([plain.home_at(0.0, need, car_percent)])[0]
+  place = homes_of([home_at(0.0, need, car_percent)])[0]
   (place.need_of(:walk), place.need_of(:drive))
 }
 
@@ -29,8 +30,7 @@ test "a half goes to the walkers, at every tenth of a percent" {
 }
 
 fn walkers(rows: [(Parcels, Percent)]) -> List<Int> {
-  homes_of(rows.map(((need, cars)) => plain.home_at(0.0, need, cars)))
-    .map(home => Int(home.walking))
+  homes_of(rows.map(((need, cars)) => home_at(0.0, need, cars))).map(home => Int(home.walking))
 }
 
 test walkers {
@@ -44,7 +44,7 @@ test walkers {
 }
 
 test "need is split as the plain version does" (rows: List<(Parcels, Percent)>) {
-  homes = rows.map(((need, cars)) => plain.home_at(0.0, need, cars))
+  homes = rows.map(((need, cars)) => home_at(0.0, need, cars))
   expect homes_of(homes).flat_map(home => [F64(home.walking), F64(home.driving)])
     == plain.needs(homes)
 }

@@ -5,6 +5,7 @@ import ./demand { Group }
 import ./granting { Grant }
 import ./places { Home, Parcels, Site }
 import ./plain
+import ./regions { Region }
 import ./travel { Mode, Travel }
 
 pub const max_weight = 1 << 32
@@ -216,7 +217,7 @@ pub data Served {
 }
 
 // Opens every pantry.
-pub fn Served.new(region: plain.Region) -> Served {
+pub fn Served.new(region: Region) -> Served {
   lacking = plain.needs(region.homes)
   homes = List.filled_by(region.homes.size, i => Home {
     latitude: region.homes[i].latitude,
@@ -241,4 +242,4 @@ pub fn Served.after(take self, site: Site) -> Served {
   self
 }
 
-pub fn unmet(region: plain.Region) -> List<F64> { Served(region).lacking }
+pub fn unmet(region: Region) -> List<F64> { Served(region).lacking }

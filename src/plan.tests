@@ -2,8 +2,11 @@ import random
 import ./fixtures { study_of }
 import ./input { Neighborhood }
 import ./places { Site }
-import ./plain { Region, home_at, site_at, usual_travel, walk_up_at }
+import ./plain
 import ./plain_rounding
+import ./regions {
+  Region, any_fine_region, any_large_region, any_region, home_at, site_at, usual_travel, walk_up_at,
+}
 
 fn today_in(region: Region) -> Study {
   study_of(region.homes, region.pantries, region.stops, region.limits)
@@ -106,19 +109,19 @@ fn with_rivals(region: Region, seed: u64) -> Region {
 }
 
 test "the plan is the one that running again and again would give" (seed: u64) {
-  region = with_rivals(plain.any_region(seed), seed)
+  region = with_rivals(any_region(seed), seed)
   expect choose(today_in(region), 99, keeps_deliveries: false) == plan_by_hand(region, 99)
 }
 
 test "a plan over many blocks is the one that running again and again would give" (seed: u64) {
   set_time_limit(120s)
-  region = with_rivals(plain.any_large_region(seed), seed)
+  region = with_rivals(any_large_region(seed), seed)
   expect choose(today_in(region), 5, keeps_deliveries: false) == plan_by_hand(region, 5)
 }
 
 test "a plan is the one made by hand even where opening a stop raises another's score" (seed: u64) {
   set_time_limit(120s)
-  region = plain.any_fine_region(seed)
+  region = any_fine_region(seed)
   expect choose(today_in(region), 99, keeps_deliveries: false) == plan_by_hand(region, 99)
 }
 
@@ -131,7 +134,7 @@ test "a plan keeps its promise where every leftover parcel is a tie" {
 }
 
 test "each group is left with what the plain version says, so no need counts twice" (seed: u64) {
-  region = with_rivals(plain.any_region(seed), seed)
+  region = with_rivals(any_region(seed), seed)
   today = today_in(region)
   plan = choose(today, 99, keeps_deliveries: true)
   var lacking = plain_rounding.unmet(region)
@@ -155,7 +158,7 @@ test "a shorter plan is the start of a longer one, with or without deliveries" (
   seed: u64,
   most: u8,
 ) {
-  today = today_in(with_rivals(plain.any_region(seed), seed))
+  today = today_in(with_rivals(any_region(seed), seed))
   longer = choose(today, 99, keeps_deliveries: true)
   expect choose(today, most % 8, keeps_deliveries: false)
     == longer.first_items(most % 8).map(chosen => Chosen { ..chosen, deliveries: [] })

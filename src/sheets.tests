@@ -2,7 +2,7 @@ import random
 import ./fixtures
 import ./input
 import ./places { Site }
-import ./plain
+import ./regions { any_region }
 
 // The plain versions, in which the library writes every row.
 fn plain_access(study: Study) -> Text {
@@ -56,7 +56,7 @@ fn any_name(edit rng: random.Rng) -> Text {
 }
 
 test "the sheets are what the library would write, whatever the names" (seed: u64) {
-  region = plain.any_region(seed)
+  region = any_region(seed)
   var rng = random.new(seed), homes = Places<Home>(), pantries = Places<Site>()
   for home in fixtures.homes_of(region.homes.first_items(40)) {
     homes.push(any_name(edit rng), home)
@@ -101,7 +101,7 @@ fn plain_chosen_allocations(today: Study, opened: Study) -> Text {
 }
 
 test "a plan's allocations are those of its stops as pantries, whatever the names" (seed: u64) {
-  region = plain.any_region(seed)
+  region = any_region(seed)
   var rng = random.new(seed), homes = Places<Home>(), pantries = Places<Site>()
   var proposals = Places<Site>()
   for home in fixtures.homes_of(region.homes.first_items(40)) {
@@ -126,7 +126,7 @@ test "the saved ranking and plan read back as the very stops that were proposed"
   seed: u64,
   odd_stops: List<Site>,
 ) {
-  region = plain.any_region(seed)
+  region = any_region(seed)
   var rng = random.new(seed), homes = Places<Home>(), proposals = Places<Site>()
   for home in fixtures.homes_of(region.homes.first_items(40)) { homes.push("Home", home) }
   for stop in region.stops + odd_stops { proposals.push(any_name(edit rng), stop) }

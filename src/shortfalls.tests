@@ -1,7 +1,7 @@
 import ./fixtures { grants, study_of }
-import ./plain
+import ./regions { Region, any_large_region, any_region }
 
-fn expect_shortfalls_of_a_new_run(region: plain.Region) {
+fn expect_shortfalls_of_a_new_run(region: Region) {
   today = study_of(region.homes, region.pantries, [], region.limits)
   later = study_of(region.homes, region.pantries + region.stops, [], region.limits)
   var left = copy today.baseline.shortfalls, removed = 0
@@ -16,12 +16,12 @@ fn expect_shortfalls_of_a_new_run(region: plain.Region) {
 }
 
 test "meeting need a grant at a time leaves the shortfalls of a new run" (seed: u64) {
-  expect_shortfalls_of_a_new_run(plain.any_region(seed))
+  expect_shortfalls_of_a_new_run(any_region(seed))
 }
 
 test "meeting need a grant at a time leaves the shortfalls of a new run over many blocks" (
   seed: u64,
 ) {
   set_time_limit(120s)
-  expect_shortfalls_of_a_new_run(plain.any_large_region(seed))
+  expect_shortfalls_of_a_new_run(any_large_region(seed))
 }

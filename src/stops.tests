@@ -1,11 +1,14 @@
 import ./demand { Catchment }
 import ./fixtures { study_of }
 import ./input { Neighborhood }
-import ./plain { home_at, site_at, walk_up_at }
+import ./plain
 import ./plain_rounding
+import ./regions {
+  Region, any_fine_region, any_large_region, any_region, home_at, site_at, usual_travel, walk_up_at,
+}
 
 fn ranking(homes: [Neighborhood], pantries: [Site], stops: [Site]) -> Text {
-  scores = study_of(homes, pantries, stops, plain.usual_travel).rank_stops()
+  scores = study_of(homes, pantries, stops, usual_travel).rank_stops()
   scores.map(score => "{score.stop}: {score.merit.score()}").join(", ")
 }
 
@@ -27,7 +30,7 @@ test "drivers don't compete for a walk-up stop, or make it worth opening" {
 }
 
 test "a walk-up stop scores the same whatever drivers lack" (seed: u64) {
-  region = plain.any_region(seed)
+  region = any_region(seed)
   stops = (region.stops + region.pantries).map(site => Site { ..site, is_walk_up: true })
   today = study_of(region.homes, region.pantries.first_items(3), stops, region.limits)
   var left = copy today.baseline
@@ -46,7 +49,7 @@ test "a tie goes to the stop whose people are worse off, and then to the one lis
   expect ranking(homes, [site_at(41.0, 350)], stops) == "1: 10.0, 2: 10.0, 0: 10.0"
 }
 
-fn expect_plain_scores(region: plain.Region) {
+fn expect_plain_scores(region: Region) {
   today = study_of(region.homes, region.pantries, region.stops, region.limits)
   served = plain_rounding.Served(region)
   unmet = served.lacking
@@ -69,17 +72,15 @@ fn expect_plain_scores(region: plain.Region) {
   }
 }
 
-test "scores agree with the plain version" (seed: u64) {
-  expect_plain_scores(plain.any_region(seed))
-}
+test "scores agree with the plain version" (seed: u64) { expect_plain_scores(any_region(seed)) }
 
 test "scores agree with the plain version over many blocks" (seed: u64) {
   set_time_limit(120s)
-  expect_plain_scores(plain.any_large_region(seed))
+  expect_plain_scores(any_large_region(seed))
 }
 
 // Rule 4, by running the whole study again with each stop as its last pantry.
-fn expect_scores_of_opening(region: plain.Region) {
+fn expect_scores_of_opening(region: Region) {
   today = study_of(region.homes, region.pantries, region.stops, region.limits)
   for score in today.rank_stops() {
     opened = study_of(region.homes, region.pantries + [region.stops[score.stop]], [], region.limits)
@@ -88,17 +89,17 @@ fn expect_scores_of_opening(region: plain.Region) {
 }
 
 test "a score is exactly the fall in Unmet when the stop is the last pantry" (seed: u64) {
-  expect_scores_of_opening(plain.any_region(seed))
+  expect_scores_of_opening(any_region(seed))
 }
 
 test "a score is exactly the fall in Unmet among small blocks, where many tie for a parcel" (
   seed: u64,
 ) {
   set_time_limit(120s)
-  expect_scores_of_opening(plain.any_fine_region(seed))
+  expect_scores_of_opening(any_fine_region(seed))
 }
 
-fn expect_best_under_ceilings(region: plain.Region, count: Size) {
+fn expect_best_under_ceilings(region: Region, count: Size) {
   proposals = region.stops + region.pantries + region.stops
   today = study_of(region.homes, region.pantries, proposals, region.limits)
   (baseline, scores) = (today.baseline, today.rank_stops())
@@ -112,12 +113,12 @@ fn expect_best_under_ceilings(region: plain.Region, count: Size) {
 }
 
 test "no stop beats its ceiling, so the best are the start of the ranking" (seed: u64, count: u8) {
-  expect_best_under_ceilings(plain.any_region(seed), count % 12)
+  expect_best_under_ceilings(any_region(seed), count % 12)
 }
 
 test "no stop beats its ceiling over many blocks" (seed: u64, count: u8) {
   set_time_limit(120s)
-  expect_best_under_ceilings(plain.any_large_region(seed), count % 12)
+  expect_best_under_ceilings(any_large_region(seed), count % 12)
 }
 
 test "ceilings and scores are right over several districts, when only one corner is fed" {
@@ -137,7 +138,7 @@ test "ceilings and scores are right over several districts, when only one corner
     supply: 300,
   })
 
-  region = plain.Region { homes, pantries, stops, limits: plain.usual_travel }
+  region = Region { homes, pantries, stops, limits: usual_travel }
   expect_best_under_ceilings(region, 3)
   expect_plain_scores(region)
 }
@@ -150,7 +151,7 @@ test "walk-up stops are scored right in a dense town, where only the drivers are
   })
 
   pantries = [site_at(41.05, 20_000), site_at(41.0, 3000)]
-  region = plain.Region { homes, pantries, stops, limits: plain.usual_travel }
+  region = Region { homes, pantries, stops, limits: usual_travel }
   expect_best_under_ceilings(region, 3)
   expect_plain_scores(region)
 }
@@ -162,7 +163,7 @@ test "the best stops are found among many blocks" {
     homes,
     List.filled_by(9, i => site_at(41.05 + F64(i) / 10.0, 1000 * i + 500)),
     proposals,
-    plain.usual_travel,
+    usual_travel,
   )
   baseline = today.baseline
   for count in [1, 10, 45] {
@@ -171,7 +172,7 @@ test "the best stops are found among many blocks" {
 }
 
 // Opens the pantries one by one, and takes the best of the stops after each.
-fn expect_best_each_time(region: plain.Region) {
+fn expect_best_each_time(region: Region) {
   today = study_of(region.homes, [], region.stops, region.limits)
   var candidates = Candidates(today.demand, today.baseline, region.stops), taken = Set<Size>()
   var ceilings = List.filled(region.stops.size, List<Merit>())  // all that each stop has had
@@ -198,13 +199,13 @@ fn expect_best_each_time(region: plain.Region) {
 
 test "the best candidate is found among small blocks, where scores rise and fall" (seed: u64) {
   set_time_limit(120s)
-  expect_best_each_time(plain.any_fine_region(seed))
+  expect_best_each_time(any_fine_region(seed))
 }
 
 test "no stop ever beats a lasting ceiling, so the best candidate is found" (seed: u64) {
-  region = plain.any_region(seed)
+  region = any_region(seed)
   proposals = region.stops + region.pantries + region.stops
-  expect_best_each_time(plain.Region {
+  expect_best_each_time(Region {
     ..region,
     pantries: region.pantries.first_items(10),
     stops: proposals,
@@ -213,10 +214,10 @@ test "no stop ever beats a lasting ceiling, so the best candidate is found" (see
 
 test "the best candidate is found among hundreds that nearly tie" {
   set_time_limit(120s)
-  expect_best_each_time(plain.Region {
+  expect_best_each_time(Region {
     homes: List.filled_by(600, i => home_at(41.0 + F64(i) / 2000.0, 10 + i % 7, 80.0)),
     pantries: List.filled_by(12, i => site_at(41.0 + F64(i * 5 % 12) / 40.0, 700)),
     stops: List.filled_by(200, i => site_at(41.0 + F64(i * 37 % 100) / 330.0, 25)),
-    limits: plain.usual_travel,
+    limits: usual_travel,
   })
 }

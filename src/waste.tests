@@ -4,11 +4,11 @@ import ./granting { GrantLister }
 import ./input { Neighborhood }
 import ./merits
 import ./places { Site }
-import ./plain { home_at, site_at }
+import ./regions { Region, any_fine_region, any_large_region, home_at, site_at, usual_travel }
 
 // How many parcels the stops are said to waste, and how many they give to drivers who lack nothing.
 // No stop may be said to waste more than it does.
-fn wasted(region: plain.Region) -> (Int, Int) {
+fn wasted(region: Region) -> (Int, Int) {
   today = study_of(region.homes, region.pantries, [], region.limits)
   (demand, baseline) = (today.demand, today.baseline)
   offers =
@@ -33,7 +33,7 @@ fn wasted(region: plain.Region) -> (Int, Int) {
 test "a stop wastes at least what it's said to" (seed: u64) {
   set_time_limit(120s)
   var rng = random.new(seed)
-  region = if rng.chance(0.3) { plain.any_large_region(seed) } else { plain.any_fine_region(seed) }
+  region = if rng.chance(0.3) { any_large_region(seed) } else { any_fine_region(seed) }
 
   // Stops only get a shortlist if they're small, and it's tightest if they're close together.
   (most, degrees) = (2 + region.homes.size / groups_per_parcel, [0.0, 0.003, 0.1][rng.below(3)])
@@ -45,16 +45,16 @@ test "a stop wastes at least what it's said to" (seed: u64) {
 
   // A large row has whole parcels in its share.
   large = Neighborhood { ..region.homes[0], need: rng.below(2) * rng.below(2000) }
-  _ = wasted(plain.Region { ..region, homes: region.homes + [large], stops })
+  _ = wasted(Region { ..region, homes: region.homes + [large], stops })
 }
 
 test "in a dense town, most of the waste is found" {
   set_time_limit(120s)
-  (found, total) = wasted(plain.Region {
+  (found, total) = wasted(Region {
     homes: List.filled_by(2000, i => home_at(41.0 + F64(i) / 20_000.0, 1 + i % 5, 90.0)),
     pantries: List.filled_by(10, i => site_at(41.0 + F64(i) / 100.0, 650)),
     stops: List.filled_by(stops_per_shortlist + 9, i => site_at(41.05 + F64(i) / 20_000.0, 15)),
-    limits: plain.usual_travel,
+    limits: usual_travel,
   })
 
   expect total > 0 and 4 * found >= 3 * total

@@ -1,5 +1,5 @@
 import ./allocation
-import ./fixtures { demand_of, grants, study_of }
+import ./fixtures { demand_of, given_by_slot, grants, study_of }
 import ./input { Neighborhood }
 import ./places { Site }
 import ./plain
@@ -34,13 +34,12 @@ test "each pantry gives out its supply, fairly, to those within their limit" (se
   demand = demand_of(region.homes, region.limits)
   outcomes = allocation.allocate(demand, region.pantries, keeps_winners: true).0.outcomes
   for i, site in region.pantries {
-    var given = List.filled(region.homes.size * 2, 0)
     for grant in grants(demand, site, outcomes[i]) {
       group = demand.group(grant.group)
       expect plain.trip(region.homes[group.neighborhood], group.mode, site, region.limits) < 1.0
-      given[plain.slot(group.neighborhood, group.mode)] += grant.parcels
     }
 
+    given = given_by_slot(demand, site, outcomes[i], region.homes.size)
     shares = plain.shares(region.homes, site, region.limits)
     expect given.sum() == if shares.any(share => share > 0.0) { site.supply } else { 0 }
 
@@ -57,9 +56,8 @@ test "a neighborhood's tally is the sum of its grants" (seed: u64) {
   tallies = List.filled_by(region.homes.size, i => study.tally(i))
   var given = List.filled(region.homes.size * 2, 0.0)
   for i, pantry in region.pantries {
-    for grant in grants(study.demand, pantry, study.outcomes[i]) {
-      group = study.demand.group(grant.group)
-      given[plain.slot(group.neighborhood, group.mode)] += F64(grant.parcels)
+    for slot, parcels in given_by_slot(study.demand, pantry, study.outcomes[i], region.homes.size) {
+      given[slot] += F64(parcels)
     }
   }
 

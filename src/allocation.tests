@@ -1,5 +1,5 @@
 import random
-import ./fixtures { grants, homes_of }
+import ./fixtures { given_by_slot, grants, homes_of }
 import ./input
 import ./places
 import ./plain
@@ -55,12 +55,7 @@ fn expect_fair_grants(homes: [places.Home], pantries: [Site], limits: travel.Tra
   demand = Demand(homes, limits)
   groups = plain_rounding.groups_of(homes)
   for i, outcome in allocate(demand, pantries, keeps_winners: true).0.outcomes {
-    var given = List.filled(2 * homes.size, 0)
-    for grant in grants(demand, pantries[i], outcome) {
-      group = demand.group(grant.group)
-      given[plain.slot(group.neighborhood, group.mode)] += grant.parcels
-    }
-
+    given = given_by_slot(demand, pantries[i], outcome, homes.size)
     pulls = plain_rounding.pulls_on(pantries[i], homes, groups, limits)
     total = pulls.sorted().sum()
     var gained = [0.0, 0.0]  // by mode

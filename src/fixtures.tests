@@ -5,6 +5,7 @@ import ./granting { Grant, GrantLister }
 import ./input { Neighborhood }
 import ./needs { split_needs }
 import ./places { Home, Places, Site }
+import ./plain
 import ./study { Study }
 import ./travel { Travel }
 
@@ -30,4 +31,15 @@ pub fn grants(demand: Demand, pantry: Site, outcome: Outcome) -> List<Grant> {
   var lister = GrantLister {}
   lister.list(demand, pantry, outcome)
   lister.grants
+}
+
+// The parcels that a pantry gives to each group of this many neighborhoods, by `plain.slot`.
+pub fn given_by_slot(demand: Demand, pantry: Site, outcome: Outcome, homes: Size) -> List<Int> {
+  var given = List.filled(2 * homes, 0)
+  for grant in grants(demand, pantry, outcome) {
+    group = demand.group(grant.group)
+    given[plain.slot(group.neighborhood, group.mode)] += grant.parcels
+  }
+
+  given
 }

@@ -2,7 +2,7 @@ import random
 import ./fixtures
 import ./input
 import ./places { Site }
-import ./regions { any_region }
+import ./regions { Region, any_region }
 
 // The plain versions, in which the library writes every row.
 fn plain_access(study: Study) -> Text {
@@ -55,15 +55,34 @@ fn any_name(edit rng: random.Rng) -> Text {
   name
 }
 
+fn with_any_names<T: Plain>(rows: [T], edit rng: random.Rng) -> Places<T> {
+  var named = Places<T>()
+  for row in rows { named.push(any_name(edit rng), row) }
+  named
+}
+
+// A study of the region's first 40 neighborhoods and these sites, all with awkward names.
+fn named_study(
+  region: Region,
+  pantries: [Site],
+  stops: [Site],
+  seed: u64,
+  keeps_winners: Bool = true,
+) -> Study {
+  var rng = random.new(seed)
+  Study(
+    with_any_names(fixtures.homes_of(region.homes.first_items(40)), edit rng),
+    with_any_names(pantries, edit rng),
+    with_any_names(stops, edit rng),
+    region.limits,
+    keeps_winners,
+  )
+}
+
 test "the sheets are what the library would write, whatever the names" (seed: u64) {
   region = any_region(seed)
-  var rng = random.new(seed), homes = Places<Home>(), pantries = Places<Site>()
-  for home in fixtures.homes_of(region.homes.first_items(40)) {
-    homes.push(any_name(edit rng), home)
-  }
-
-  for pantry in region.pantries.first_items(8) { pantries.push(any_name(edit rng), pantry) }
-  study = Study(homes, pantries, Places<Site>(), region.limits, keeps_winners: true)
+  study = named_study(region, region.pantries.first_items(8), [], seed)
+  (homes, pantries) = (study.neighborhoods, study.pantries)
   quoting = quotings(homes)
   expect concat([access_header, access(study, quoting, 0, homes.rows.size)]).utf8()
     == plain_access(study)
@@ -102,15 +121,9 @@ fn plain_chosen_allocations(today: Study, opened: Study) -> Text {
 
 test "a plan's allocations are those of its stops as pantries, whatever the names" (seed: u64) {
   region = any_region(seed)
-  var rng = random.new(seed), homes = Places<Home>(), pantries = Places<Site>()
-  var proposals = Places<Site>()
-  for home in fixtures.homes_of(region.homes.first_items(40)) {
-    homes.push(any_name(edit rng), home)
-  }
-
-  for pantry in region.pantries.first_items(4) { pantries.push(any_name(edit rng), pantry) }
-  for stop in region.stops { proposals.push(any_name(edit rng), stop) }
-  today = Study(homes, pantries, proposals, region.limits, keeps_winners: true)
+  today = named_study(region, region.pantries.first_items(4), region.stops, seed)
+  (homes, proposals) = (today.neighborhoods, today.proposals)
+  var pantries = copy today.pantries
   chosen = plan.choose(today, 9, keeps_deliveries: true)
   for one in chosen {
     pantries.push(proposals.name(one.stop), proposals.rows[one.stop])
@@ -127,10 +140,8 @@ test "the saved ranking and plan read back as the very stops that were proposed"
   odd_stops: List<Site>,
 ) {
   region = any_region(seed)
-  var rng = random.new(seed), homes = Places<Home>(), proposals = Places<Site>()
-  for home in fixtures.homes_of(region.homes.first_items(40)) { homes.push("Home", home) }
-  for stop in region.stops + odd_stops { proposals.push(any_name(edit rng), stop) }
-  study = Study(homes, Places<Site>(), proposals, region.limits, keeps_winners: false)
+  study = named_study(region, [], region.stops + odd_stops, seed, keeps_winners: false)
+  proposals = study.proposals
 
   scores = study.rank_stops()
   saved_ranking = concat([ranking_header, ranking(study, scores, 0, scores.size)])

@@ -3,23 +3,14 @@
 # audits the files that it saves.
 set -eu
 
-# Prints COUNT places in a square of about 110 km, most of them near its middle.
-places() {
-  awk -v prefix="$1" -v count="$2" -v most="$3" -v columns="$4" 'BEGIN {
-    srand(count)
-    print "name,latitude,longitude," columns
-    for (i = 0; i < count; i++) {
-      latitude = 41 + (rand() + rand() + rand()) / 3
-      longitude = -88 + (rand() + rand() + rand()) / 2.25
-      printf "%s%d,%.6f,%.6f,%d", prefix, i, latitude, longitude, 1 + rand() * most
-      print (columns == "supply" ? "" : "," int(50 + rand() * 51))
-    }
-  }'
-}
+. "$(dirname "$0")/places"
 
-places N 100000 30 need,car_percent > n.csv
-places P 2000 1000 supply > p.csv
-places S 10000 600 supply | awk '{ print $0 "," (NR == 1 ? "walk_up" : NR % 3 ? "no" : "yes") }' > s.csv
+# A square of about 110 km.
+west=-88 degrees=1
+
+places N 100000 1 31 need,car_percent > n.csv
+places P 2000 1 1001 supply > p.csv
+places S 10000 1 601 supply | awk '{ print $0 "," (NR == 1 ? "walk_up" : NR % 3 ? "no" : "yes") }' > s.csv
 "$PROGRAM" n.csv p.csv --stops s.csv --top 200 --out results > summary
 
 # A summary alone keeps no grants and skips most stops, but has to say the same.

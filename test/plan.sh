@@ -3,19 +3,10 @@
 # the plan against runs that have its stops as pantries.
 set -eu
 
-# Prints COUNT places in a square of about 220 km, most of them near its middle.
-places() {
-  awk -v prefix="$1" -v count="$2" -v least="$3" -v most="$4" -v columns="$5" 'BEGIN {
-    srand(count)
-    print "name,latitude,longitude," columns
-    for (i = 0; i < count; i++) {
-      latitude = 41 + (rand() + rand() + rand()) / 1.5
-      longitude = 10 + (rand() + rand() + rand()) / 1.125
-      printf "%s%d,%.6f,%.6f,%d", prefix, i, latitude, longitude, least + rand() * (most - least)
-      print (columns == "supply" ? "" : "," int(50 + rand() * 51))
-    }
-  }'
-}
+. "$(dirname "$0")/places"
+
+# A square of about 220 km.
+west=10 degrees=2
 
 check_plan() {
   "$PROGRAM" n.csv p.csv --stops s.csv --choose 100 --top 100 --out results > summary

@@ -58,9 +58,9 @@ pub fn Candidates.note_opening(
 fn Candidates.forget_near(edit self, opened: Site, demand: Demand) {
   claim every stop: Int { @has(stop) == (old self).has(stop) }
 
+  // Going through the stops in the queue's order would wait for memory at each.
   point = opened.point()
-  for edit ceiling in @queue {
-    candidate = @by_stop[ceiling.stop]
+  is_near = @by_stop.map(candidate => {
     both_serve_drivers = opened.serves(:drive) and candidate.site.serves(:drive)
     range_squared = max(
       demand.walkers.range_squared,
@@ -68,9 +68,11 @@ fn Candidates.forget_near(edit self, opened: Site, demand: Demand) {
     )
 
     // Nobody can reach two sites that are twice their range apart. The rest is for rounding error.
-    if candidate.point.chord_squared(point) < 4.001 * range_squared {
-      ceiling.merit = candidate.lasting
-    }
+    candidate.point.chord_squared(point) < 4.001 * range_squared
+  })
+
+  for edit ceiling in @queue {
+    if is_near[ceiling.stop] { ceiling.merit = @by_stop[ceiling.stop].lasting }
   }
 
   put_in_order(edit @queue)

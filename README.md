@@ -200,8 +200,8 @@ able to reach a walk-up stop or pantry.
   unreachable.
 - **Nobody gets food that they can't reach.** Walkers and drivers get nothing from a pantry that's
   at or beyond their travel limit, and a walk-up pantry gives nothing to a household with a car.
-- **Both of those also hold in the saved rows,** for each pantry in allocations.csv and each stop in
-  chosen_allocations.csv.
+- **Both of those also hold in the rows to be saved,** for each pantry in allocations.csv and each
+  stop in chosen_allocations.csv.
 - **The totals add up.** What a neighborhood is allocated is the sum of what the pantries give it.
   The neighborhoods' totals add up to the total allocated, which is the supply of the reachable
   pantries. That the rows of allocations.csv add up to each neighborhood's total is only tested.
@@ -218,8 +218,8 @@ able to reach a walk-up stop or pantry.
 - **A summary's stops are in that order too.** It has as many as were asked for, if there are that
   many, with none twice. To save time, it skips stops whose quick upper bounds are too low. If those
   bounds are right, which is only tested, its stops are the start of the full ranking.
-- **A plan's figures add up.** It has no more stops than were asked for, and no row twice. Each stop
-  removes something, but no more than its supply, and "Still unmet" falls from today's Unmet by just
+- **A plan's figures add up.** It has no more stops than were asked for, and no row twice. No stop
+  removes more than its supply, and "Still unmet" falls from today's Unmet by just
   what each removes. A walk-up stop removes only need without a car.
 - **A plan counts no need twice.** In the rows of chosen_allocations.csv, its stops together remove
   from a group all that they give it, or what it lacks today if that's less. Each stop's rows add up
@@ -239,7 +239,7 @@ The proofs rest on these checks, and a run stops if one fails.
   of parcels match.
 - Dividing a supply again, for allocations.csv, leaves the same number of parcels over.
 - No score is more than the stop's supply, or than the total unmet need.
-- Each chosen stop removes just what it scored.
+- Each chosen stop removes just what it scored. From that it's proved that none removes 0.
 
 The range of each input is also checked as it's read.
 
